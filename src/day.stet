@@ -1,0 +1,27 @@
+// One day's tables, in sparse form.
+
+import time { Date }
+import ./forecast { Trips }
+
+pub const hours_per_day = 24
+
+pub type Hour = Int where 0 <= it < hours_per_day
+
+// The stations are positions in the day's `stations`.
+pub data Cell { origin: u32, destination: u32, trips: Trips }
+
+// It has the cells that aren't zero, in order of origin and then destination.
+pub data Table { hour: Hour, cells: List<Cell> }
+
+// It has the stations and the hours that saw any trips, both in order.
+pub data Day { date: Date, stations: List<Text>, tables: List<Table> }
+
+pub fn Cell.pair(self) -> Int { (Int(@origin) << 32) + @destination }
+
+// Puts the cells in order.
+pub fn Table.new(hour: Hour, take cells: List<Cell>) -> Table {
+  cells.sort_by_int(cell => cell.pair())
+  Table { hour, cells }
+}
+
+pub fn Table.trips(self) -> Trips { @cells.sum(cell => cell.trips) }

@@ -1,0 +1,177 @@
+// Converts between days and CSV rows of `date,hour,origin,destination,trips`.
+
+import csv
+import time { Date }
+import ./day { Cell, Day, Hour, Table, hours_per_day }
+import ./forecast { Trips, max_trips }
+
+pub table Problem | message: Str {
+  not_utf8        | "the text isn't UTF-8"
+  bad_quotes      | "a quote is misplaced, or isn't closed on its line"
+  not_five_fields | "expected date,hour,origin,destination,trips"
+  bad_date        | "expected a date such as 2026-03-31"
+  bad_hour        | "expected an hour from 0 to 23"
+  no_station      | "a station's name is empty"
+  bad_trips       | "expected a whole number of trips, from 0 to 10^18"
+  too_many_trips  | "this hour has more than 10^18 trips"
+  out_of_order    | "the date is earlier than the one before it, so sort the rows first"
+}
+
+pub data Duplicate { date: Date, hour: Hour, origin: Text, destination: Text }
+
+pub Duplicate is Shown {
+  fn text(self) -> Text {
+    "{@date} hour {@hour} has more than one row from {@origin} to {@destination}"
+  }
+}
+
+// Gathers rows into days. The dates have to be in order, but a day's rows needn't be.
+pub type Reader { today: Draft? = none }
+
+pub fn Reader.new() -> Reader { Reader {} }
+
+data Fields { date: [u8], hour: [u8], origin: [u8], destination: [u8], trips: [u8] }
+
+// Takes a line without its ending. If that starts a new day, it returns the day before.
+pub fn Reader.add_line(edit self, line: [u8], may_be_header: Bool) -> Day? {
+  if line.is_empty() { return none }
+  if not line.has('"') { return @add(split_plain(line), may_be_header) }
+
+  text = line.utf8() else fail Problem.not_utf8
+  parsed = csv.rows(text, ',') catch _ { fail Problem.bad_quotes }
+  [[date, hour, origin, destination, trips]] = parsed else fail Problem.not_five_fields
+  @add(Fields { date, hour, origin, destination, trips }, may_be_header)
+}
+
+// Returns the day that's being read, if there is one.
+pub fn Reader.end_day(edit self) -> Day? { (try @today.take()).finish() }
+
+fn split_plain(line: [u8]) -> Fields {
+  (date, some(after_date)) = line.cut(',') else fail Problem.not_five_fields
+  (hour, some(after_hour)) = after_date.cut(',') else fail Problem.not_five_fields
+  (origin, some(after_origin)) = after_hour.cut(',') else fail Problem.not_five_fields
+  (destination, some(trips)) = after_origin.cut(',') else fail Problem.not_five_fields
+  if trips.has(',') { fail Problem.not_five_fields }
+  Fields { date, hour, origin, destination, trips }
+}
+
+// A row with a mistake in it still has some digits, so it isn't taken for a header.
+fn Fields.is_header(self) -> Bool {
+  [@date, @hour, @trips].all(field => not field.any(byte => byte.is_digit()))
+}
+
+fn Reader.add(edit self, fields: Fields, may_be_header: Bool) -> Day? {
+  if edit @today is some(today) and today.date_field == fields.date {
+    today.add(fields)
+    return none
+  }
+
+  if may_be_header and fields.is_header() { return none }
+  date = Date.parse(fields.date) else fail Problem.bad_date
+  if @today is some(today) and date < today.date { fail Problem.out_of_order }
+  finished = @end_day()
+  var next = Draft { date, date_field: fields.date }
+  next.add(fields)
+  @today = next
+  finished
+}
+
+// A day that's still being read. Its stations are numbered as they first appear.
+type Draft {
+  date: Date,
+  date_field: List<u8>,
+  stations: List<Text> = [],
+  numbers: Map<List<u8>, u32> = Map(),
+  cells: List<List<Cell>> = List.filled(hours_per_day, List<Cell>()),
+  totals: [Trips; hours_per_day] = [0; hours_per_day],
+}
+
+fn Draft.add(edit self, fields: Fields) {
+  hour = Hour.of(fields.hour.parse_digits(10) else fail Problem.bad_hour) else fail Problem.bad_hour
+  number = fields.trips.parse_digits(10) else fail Problem.bad_trips
+  trips = Trips.of(number) else fail Problem.bad_trips
+  @totals[hour] = Trips.of(@totals[hour] + trips) else fail Problem.too_many_trips
+  origin = @station(fields.origin)
+  destination = @station(fields.destination)
+  @cells[hour].push(Cell { origin, destination, trips })
+}
+
+fn Draft.station(edit self, name: [u8]) -> u32 {
+  if @numbers.get(name) is some(known) { return known }
+  if name.is_empty() { fail Problem.no_station }
+  number = u32(@stations.size)
+  @stations.push(name.utf8() else fail Problem.not_utf8)
+  @numbers[copy name] = number
+  number
+}
+
+// Drops the zeros, and renumbers the stations in order of their names.
+fn Draft.finish(self) -> Day {
+  var has_trips = List.filled(@stations.size, false)
+  var tables = List<Table>()
+  for hour, cells in @cells {
+    var table = Table(hour, cells)
+    @refuse_duplicates(table)
+    table.cells.retain(cell => cell.trips > 0)
+    for cell in table.cells {
+      has_trips[cell.origin] = true
+      has_trips[cell.destination] = true
+    }
+
+    if not table.cells.is_empty() { tables.push(table) }
+  }
+
+  by_name = List
+    .filled_by(@stations.size, number => number)
+    .filter(number => has_trips[number])
+    .sorted_by(number => @stations[number][..])
+  var positions = List.filled(@stations.size, u32(0))
+  for position, number in by_name { positions[number] = u32(position) }
+  Day {
+    date: @date,
+    stations: by_name.map(number => copy @stations[number]),
+    tables: tables.map(table => renumbered(table, positions)),
+  }
+}
+
+fn renumbered(table: Table, positions: [u32]) -> Table {
+  cells = table.cells.map(cell => {
+    Cell { ..cell, origin: positions[cell.origin], destination: positions[cell.destination] }
+  })
+
+  Table(table.hour, cells)
+}
+
+fn Draft.refuse_duplicates(self, table: Table) {
+  for at in 1..table.cells.size {
+    cell = table.cells[at]
+    if cell.pair() == table.cells[at - 1].pair() {
+      (origin, destination) = (@stations[cell.origin], @stations[cell.destination])
+      fail Duplicate { date: @date, hour: table.hour, origin, destination }
+    }
+  }
+}
+
+// Returns the day's rows, in order of hour, origin and destination.
+pub fn format(day: Day) -> List<u8> {
+  names = day.stations.map(name => field_with_comma(name))
+  var out = List<u8>()
+  for table in day.tables {
+    prefix = "{day.date},{table.hour},"
+    for cell in table.cells {
+      out.extend(prefix)
+      out.extend(names[cell.origin])
+      out.extend(names[cell.destination])
+      out.extend_number(cell.trips, 10)
+      out.push('\n')
+    }
+  }
+
+  out
+}
+
+fn field_with_comma(name: Text) -> Text {
+  var line = ""
+  csv.add_exact_row(edit line, [name, ""], ',', :lf)
+  line.trim_suffix("\n")
+}
