@@ -1,6 +1,9 @@
 // Days for the other tests to use.
+import time { Date }
 import ./day { Day }
 import ./rows
+
+pub const monday = Date { year: 2026, month: 1, day: 5 }
 
 pub fn parse(text: [u8]) -> List<Day> {
   var reader = rows.Reader.new(), days = List<Day>()
@@ -10,4 +13,33 @@ pub fn parse(text: [u8]) -> List<Day> {
 
   if reader.end_day() is some(day) { days.push(day) }
   days
+}
+
+// Generated rows use few stations and hours, so that tables overlap. Their dates span weekends and
+// several weeks.
+pub data Row { day: DayOffset, hour: SomeHour, origin: Station, destination: Station, trips: Count }
+
+type DayOffset = Int where it is 0 | 1 | 2 | 5 | 6 | 40
+type SomeHour = Int where it is 0 | 8 | 9 | 17 | 23
+type Station = Int where 0 <= it < 4
+type Count = Int where 0 <= it <= 60_000_000_000_000_000
+
+// Returns a line for each cell, in the order that the cells first appear.
+pub fn text_of(generated: [Row]) -> Text { lines_by_cell(generated).values().join("") }
+
+// Returns what unpacking should give: the lines that aren't zero, in order.
+pub fn tidy_text_of(generated: [Row]) -> Text {
+  lines = lines_by_cell(generated).entry_list().sorted_by(entry => entry.key)
+  lines.map(entry => copy entry.value).filter(line => not line.ends_with(",0\n")).join("")
+}
+
+fn lines_by_cell(generated: [Row]) -> Map<(Int, Int, Int, Int), Text> {
+  var lines = Map<(Int, Int, Int, Int), Text>()
+  for row in generated.sorted_by(each => each.day) {
+    date = Date.from_day_number(monday.day_number() + row.day)
+    lines[(row.day, row.hour, row.origin, row.destination)] =
+      "{date},{row.hour},s{row.origin},s{row.destination},{row.trips}\n"
+  }
+
+  lines
 }
