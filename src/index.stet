@@ -1,0 +1,120 @@
+// The front of an archive, which says where each day is. The days' bodies follow it, in order.
+//
+//   8 bytes   "PAIRPACK"
+//   1 byte    the format's version
+//   4 bytes   the size of the listing, little-endian
+//   4 bytes   the listing's CRC-32
+//   listing   the number of stations, and each one's name after its length. Then for each day:
+//             how many dates were skipped before it, its body's size, and its body's CRC-32
+//
+// The listing's numbers are LEB128, apart from the checksums.
+
+// This reads an archive's bytes, so no bytes may crash it.
+must only panic explicitly
+
+import crc
+import cursor { Cursor }
+import leb128
+import time { Date, DayNumber }
+
+const magic = "PAIRPACK"
+const version: u8 = 1
+pub const header_size = 17
+
+const first_day_number = Date { year: 0, month: 1, day: 1 }.day_number()
+
+pub type Unreadable = not_an_archive | other_version | bad_index | extra_bytes | bad_day(Date)
+
+pub Unreadable is Shown {
+  fn text(self) -> Text {
+    match self {
+      :not_an_archive => "this isn't a pairpack archive"
+      :other_version => "the archive is in another version of the format"
+      :bad_index => "the archive's index is damaged or cut short"
+      :extra_bytes => "the archive has extra bytes at its end"
+      :bad_day(date) => "the archive's data for {date} is damaged or cut short"
+    }
+  }
+}
+
+// `offset` counts from the start of the first body.
+pub data Entry { date: Date, offset: Size, size: Size, checksum: u32 }
+
+pub type Index { pub stations: List<Text> = [], pub readonly entries: List<Entry> = [] }
+
+pub fn Index.new() -> Index { Index {} }
+
+pub fn Index.bodies_size(self) -> Int {
+  last = @entries.last() else return 0
+  last.offset + last.size
+}
+
+// Returns false if the day can't come next.
+pub fn Index.add(edit self, date: Date, size: Size, checksum: u32) -> Bool {
+  if @entries.last() is some(last) and date <= last.date { return false }
+  offset = Size.of(@bodies_size()) else return false
+  @entries.push(Entry { date, offset, size, checksum })
+  true
+}
+
+// Returns the header and the listing.
+pub fn Index.encode(self) -> List<u8> {
+  var listing = List<u8>(), next_day: Int = first_day_number
+  leb128.put(edit listing, u64(@stations.size))
+  for name in @stations { cursor.put_length_prefixed(edit listing, name) }
+  for entry in @entries {
+    invariant first_day_number <= next_day <= 1 << 32
+
+    skipped = u64.of(entry.date.day_number() - next_day) else panic("the dates are in order")
+    leb128.put(edit listing, skipped)
+    leb128.put(edit listing, u64(entry.size))
+    listing.put_le32(entry.checksum)
+    next_day = entry.date.day_number() + 1
+  }
+
+  var header = magic.bytes + [version]
+  header.put_le32(u32.of(listing.size) else panic("the stations' names take under 4 GB"))
+  header.put_le32(crc.crc32(0, listing))
+  header + listing
+}
+
+pub data Header { listing_size: u32, checksum: u32 }
+
+// Takes an archive's first `header_size` bytes, or all of it if it's shorter.
+pub fn Header.decode(bytes: [u8]) -> Header fails Unreadable {
+  claim never panics
+
+  rest = bytes.strip_prefix(magic) else fail :not_an_archive
+  if (rest.first() else fail :bad_index) != version { fail :other_version }
+  Header {
+    listing_size: rest.le32(1) else fail :bad_index,
+    checksum: rest.le32(5) else fail :bad_index,
+  }
+}
+
+pub fn Index.decode(header: Header, listing: [u8]) -> Index fails Unreadable {
+  claim never panics
+  claim if succeeds { crc.crc32(0, listing) == header.checksum }
+
+  if crc.crc32(0, listing) != header.checksum { fail :bad_index }
+  read_listing(cursor.new(listing)) catch _ { fail :bad_index }
+}
+
+fn read_listing(take input: Cursor) -> Index {
+  var index = Index.new(), next_day: Int = first_day_number
+  for _ in 0..input.varint_size() {
+    index.stations.push(input.length_prefixed().utf8() else fail Unreadable.bad_index)
+  }
+
+  while not input.is_at_end() {
+    invariant first_day_number <= next_day <= 1 << 32
+
+    day_number = DayNumber.of(next_day + input.varint_size()) else fail Unreadable.bad_index
+    size = input.varint_size()
+    checksum = input.le32()
+    if not index.add(Date.from_day_number(day_number), size, checksum) { fail Unreadable.bad_index }
+    next_day = day_number + 1
+  }
+
+  index
+}

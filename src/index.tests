@@ -1,0 +1,40 @@
+fn decode_front(bytes: [u8]) -> Index {
+  header = Header.decode(bytes.first_items(header_size))
+  listing =
+    bytes.slice(header_size, header_size + Int(header.listing_size)) else fail Unreadable.bad_index
+  Index.decode(header, listing)
+}
+
+fn sample() -> Index {
+  var index = Index { stations: ["a", "é"] }
+  expect index.add(Date { year: 0, month: 1, day: 1 }, 300, 7)
+  expect index.add(Date { year: 9999, month: 12, day: 31 }, 5, 8)
+  index
+}
+
+test "an index comes back" (stations: List<Text>, days: List<(Date, u32, u32)>) {
+  var index = Index { stations }
+  for (date, size, checksum) in days.sorted() { _ = index.add(date, size, checksum) }
+  expect decode_front(index.encode()) == index
+}
+
+test "each body starts where the last one ended" {
+  expect decode_front(sample().encode()).entries.map(entry => entry.offset) == [0, 300]
+}
+
+test "a date can't be listed twice" {
+  var index = sample()
+  expect not index.add(Date { year: 9999, month: 12, day: 31 }, 5, 8)
+}
+
+test "any flipped bit or missing end is refused" {
+  bytes = sample().encode()
+  for at in 0..bytes.size {
+    expect decode_front(bytes[..at]) fails _
+    for bit in 0..8 {
+      var damaged = copy bytes
+      damaged[at] ^= u8(1) << bit
+      expect decode_front(damaged) fails _
+    }
+  }
+}
