@@ -1,0 +1,85 @@
+// A day's part of an archive: its roster of stations, and then its coded tables.
+//
+// The roster picks from the index's stations. It has a number of runs, and for each run, how many
+// stations to skip and how many to take. These numbers are LEB128.
+
+import crc
+import cursor { Cursor }
+import leb128
+import time { Date }
+import ./day { Day }
+import ./day_coder
+import ./index { Entry, Unreadable }
+import ./range_coder { Corrupt }
+
+// `known` is the index's stations, which include the day's.
+pub fn encode(day: Day, known: [Text]) -> List<u8> {
+  var body = List<u8>()
+  write_roster(day.stations, known, edit body)
+  body.append(day_coder.encode(day.tables, day.stations.size))
+
+  // The user may delete the CSV afterward, so a bug has to show now, and not when it's unpacked.
+  restored = decode_intact(body, day.date, known) catch _ { panic("a packed day can't be read") }
+  if restored != day { panic("a packed day reads back differently") }
+  body
+}
+
+pub fn decode(body: [u8], entry: Entry, known: [Text]) -> Day {
+  claim if crc.crc32(0, body) != entry.checksum { fails }
+
+  if crc.crc32(0, body) != entry.checksum { fail Unreadable.bad_day(entry.date) }
+  decode_intact(body, entry.date, known) catch _ { fail Unreadable.bad_day(entry.date) }
+}
+
+fn decode_intact(body: [u8], date: Date, known: [Text]) -> Day {
+  var input = cursor.new(body)
+  stations = read_roster(edit input, known)
+  Day { date, tables: day_coder.decode(input.rest, stations.size), stations }
+}
+
+data Run { skipped: Size = 0, taken: Size = 0 }
+
+fn write_roster(stations: [Text], known: [Text], edit out: List<u8>) {
+  present = Set.of(stations)
+  var runs = List<Run>(), skipped = 0
+  for name in known {
+    if not present.has(name) {
+      skipped += 1
+      continue
+    }
+
+    if skipped > 0 or runs.is_empty() { runs.push(Run { skipped }) }
+    runs[runs.size - 1].taken += 1
+    skipped = 0
+  }
+
+  leb128.put(edit out, u64(runs.size))
+  for run in runs {
+    leb128.put(edit out, u64(run.skipped))
+    leb128.put(edit out, u64(run.taken))
+  }
+}
+
+fn read_roster(edit input: Cursor, known: [Text]) -> List<Text> {
+  var stations = List<Text>(), end = 0
+  for _ in 0..input.varint_size() {
+    start = end + input.varint_size()
+    end = start + input.varint_size()
+    stations.extend(known.slice(start, end) else fail Corrupt {})
+  }
+
+  stations.sort()
+  stations
+}
+
+type Letter = a | b | c | d | e
+
+test "a roster comes back, in order of name" (picked: List<Letter>) {
+  known: List<Text> = ["d", "a", "b", "e", "c"]
+  stations = known.filter(name => picked.any(letter => letter.name == name)).sorted()
+  var bytes = List<u8>()
+  write_roster(stations, known, edit bytes)
+  var input = cursor.new(bytes)
+  restored = read_roster(edit input, known)
+  expect restored == stations and input.is_at_end()
+}
