@@ -9,6 +9,7 @@ import leb128
 import time { Date }
 import ./day { Day }
 import ./day_coder
+import ./history { History }
 import ./index { Entry, Unreadable }
 import ./range_coder { Corrupt }
 
@@ -16,7 +17,7 @@ import ./range_coder { Corrupt }
 pub fn encode(day: Day, known: [Text]) -> List<u8> {
   var body = List<u8>()
   write_roster(day.stations, known, edit body)
-  body.append(day_coder.encode(day.tables, day.stations.size))
+  body.append(day_coder.encode(day.tables, History(day.stations.size)))
 
   // The user may delete the CSV afterward, so a bug has to show now, and not when it's unpacked.
   restored = decode_intact(body, day.date, known) catch _ { panic("a packed day can't be read") }
@@ -34,7 +35,8 @@ pub fn decode(body: [u8], entry: Entry, known: [Text]) -> Day {
 fn decode_intact(body: [u8], date: Date, known: [Text]) -> Day {
   var input = cursor.new(body)
   stations = read_roster(edit input, known)
-  Day { date, tables: day_coder.decode(input.rest, stations.size), stations }
+  (tables, _) = day_coder.decode(input.rest, History(stations.size))
+  Day { date, stations, tables }
 }
 
 data Run { skipped: Size = 0, taken: Size = 0 }

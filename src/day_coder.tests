@@ -1,17 +1,60 @@
+import random
+import ./day { Cell, Hour }
 import ./samples { Row, parse, text_of }
 
+// Returns what each table borrowed.
+fn round_trip(tables: [Table], history: History) -> List<Borrowed> {
+  (restored, borrowings) = decode(encode(tables, history), history)
+  expect restored == tables
+  borrowings
+}
+
 test "every table comes back" (generated: List<Row>) {
-  for day in parse(text_of(generated)) {
-    expect decode(encode(day.tables, day.stations.size), day.stations.size) == day.tables
-  }
+  for day in parse(text_of(generated)) { _ = round_trip(day.tables, History(day.stations.size)) }
 }
 
 test "the largest hour comes back" {
   day = parse("2026-01-05,8,a,b,999999999999999999\n2026-01-05,8,b,a,1")[0]
-  expect decode(encode(day.tables, 2), 2) == day.tables
+  _ = round_trip(day.tables, History(2))
 }
 
-test "any bytes are either refused or give tables that have trips" (bytes: List<u8>, stations: u8) {
-  tables = decode(bytes + List.filled(each(0, 6, 400), u8(0)), stations % 6) catch _ { return }
+test "any bytes are either refused or give tables that have trips" (bytes: List<u8>, size: u8) {
+  padded = bytes + List.filled(each(0, 6, 400), u8(0))
+  (tables, _) = decode(padded, History(size % 6)) catch _ { return }
   expect tables.all(table => table.trips() > 0)
+}
+
+const stations = 10
+
+// Tables with the same seed have the same pairings, and others have nothing in common.
+fn patterned(hour: Hour, seed: Int) -> Table {
+  var rng = random.new(seed)
+  cells = List.filled_by(stations * stations, at => {
+    Cell { origin: u32(at / stations), destination: u32(at % stations), trips: 1 + rng.below(80) }
+  })
+
+  Table(hour, cells)
+}
+
+fn turned_around(table: Table) -> Table {
+  cells =
+    table.cells.map(cell => Cell { ..cell, origin: cell.destination, destination: cell.origin })
+  Table(table.hour, cells)
+}
+
+test "each table borrows from the one that it resembles" {
+  tables = [patterned(7, 1), patterned(8, 2), patterned(9, 2), turned_around(patterned(17, 1))]
+  borrowings = round_trip(tables, History(stations))
+  expect borrowings[0] == Borrowed { totals: none, cells: none }
+  expect borrowings[2].totals == :earlier(8) and borrowings[2].cells?.lender == :earlier(8)
+  expect borrowings[3].totals == :reversed(7) and borrowings[3].cells?.lender == :reversed(7)
+}
+
+test "an evening that mirrors its morning is smaller than one that doesn't" {
+  evening = turned_around(patterned(17, 1))
+  sizes = [patterned(7, 1), patterned(7, 2)].map(morning => {
+    encode([morning, evening], History(stations)).size - encode([morning], History(stations)).size
+  })
+
+  expect sizes[0] * 4 < sizes[1] * 3
 }

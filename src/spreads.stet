@@ -9,8 +9,9 @@ const class_count = 12
 const prior_spread: F32 = 1.25
 const prior_mass: F32 = 16.0
 
-// How much of the evidence is carried over from one table to the next.
-const carried: F32 = 0.5
+// How much of the evidence is carried over from one table to the next. It's little, since the next
+// may have a much better lender.
+const carried: F32 = 0.0625
 
 data Evidence { squared_error: F32 = 0.0, mass: F32 = 0.0 }
 

@@ -1,0 +1,125 @@
+// What earlier tables say about the next one. The encoder and the decoder keep the same history.
+
+import ./day { Hour, Table }
+import ./grid { Grid, Totals, fit }
+import ./lenders { Lender, Summary }
+
+// How far a lender's cells are believed. A cell moves the estimate halfway to itself if it was
+// expected to have `doubt` trips, and further if more.
+pub table Trust | doubt: F32 {
+  light         | 32.0
+  medium        | 6.0
+  heavy         | 1.0
+}
+
+pub data Loan { lender: Lender, trust: Trust }
+
+data Seen { table: Table, totals: Totals }
+
+pub type History { pub readonly station_count: Size, today: List<Seen> = [] }
+
+pub fn History.new(station_count: Size) -> History { History { station_count } }
+
+pub fn History.add(edit self, take table: Table, take totals: Totals) {
+  @today.push(Seen { table, totals })
+}
+
+fn History.lenders(self) -> List<Lender> {
+  lenders.permitted(@today.map(seen => {
+    Summary { hour: seen.table.hour, trips: seen.totals.origins.sum() }
+  }))
+}
+
+// Returns the ways to predict the next table's totals. The first borrows nothing.
+pub fn History.total_options(self) -> List<Lender?> {
+  var options: List<Lender?> = [none]
+  for lender in @lenders() { options.push(lender) }
+  options
+}
+
+// Returns the ways to predict the next table's cells. The first borrows nothing.
+pub fn History.cell_options(self) -> List<Loan?> {
+  var options: List<Loan?> = [none]
+  for lender in @lenders() {
+    for trust in Trust.all { options.push(Loan { lender, trust }) }
+  }
+
+  options
+}
+
+fn History.find(self, lender: Lender) -> read Seen {
+  hour: Hour = match lender {
+    :earlier(at) | :reversed(at) => at
+  }
+
+  @today.first_where(seen => seen.table.hour == hour) else panic("a lender is an earlier table")
+}
+
+// Positive numbers, in proportion to the totals that are expected.
+pub data TotalWeights { origins: List<F32>, destinations: List<F32> }
+
+pub fn History.total_weights(self, option: Lender?) -> TotalWeights {
+  even = List.filled(@station_count, F32(0.5))
+  var weights = TotalWeights { origins: even, destinations: even }
+  lender = option else return weights
+  lent = @find(lender).totals
+  for station in 0..@station_count {
+    weights.origins[station] += F32(lent.origins[station])
+    weights.destinations[station] += F32(lent.destinations[station])
+  }
+
+  if lender is :reversed(_) { swap(edit weights.origins, edit weights.destinations) }
+  weights
+}
+
+// Estimates the grid's cells without a lender.
+pub fn History.baseline(self, grid: Grid) -> List<F32> {
+  grid.estimates(List.filled(grid.cell_count(), F32(1)))
+}
+
+// Scales each cell of the baseline by how much busier that pair was in the lender than the
+// lender's own totals would suggest.
+pub fn History.estimates(self, grid: Grid, baseline: [F32], option: Loan?) -> List<F32> {
+  loan = option else return copy baseline
+  lent = lay_out(@find(loan.lender).table, grid, loan.lender is :reversed(_))
+  var weights = copy baseline
+  fit(edit weights, lent.row_totals, lent.column_totals)
+  reweigh(edit weights, lent.counts, baseline, loan.trust.doubt)
+  grid.estimates(weights)
+}
+
+simd fn reweigh(edit expected: [F32], counts: [F32], baseline: [F32], doubt: F32) {
+  require counts.size == expected.size, baseline.size == expected.size
+
+  for at in 0..expected.size {
+    expected[at] = baseline[at] * ((counts[at] + doubt) / (expected[at] + doubt))
+  }
+}
+
+// A lender's cells on another table's grid.
+data Lent { counts: List<F32>, row_totals: List<F32>, column_totals: List<F32> }
+
+// Fitting divides by sums, so no total may be zero.
+const least_total: F32 = 0.01
+
+fn lay_out(table: Table, grid: Grid, is_reversed: Bool) -> Lent {
+  var counts = List.filled(grid.cell_count(), F32(0))
+  var row_totals = List.filled(grid.height(), least_total)
+  var column_totals = List.filled(grid.width(), least_total)
+  for cell in table.cells {
+    (origin, destination) = if is_reversed {
+      (cell.destination, cell.origin)
+    } else {
+      (cell.origin, cell.destination)
+    }
+
+    row = grid.rows.positions[origin] else continue
+    column = grid.columns.positions[destination] else continue
+    trips = F32(cell.trips)
+    counts[row * grid.width() + column] = trips
+    row_totals[row] += trips
+    column_totals[column] += trips
+  }
+
+  Lent { counts, row_totals, column_totals }
+}

@@ -1,0 +1,113 @@
+// Codes one table after another, each in the cheapest way that the earlier ones offer.
+//
+// A table has its number of trips, the option that predicts its totals, its row totals, its column
+// totals, the option that predicts its cells, and its cells.
+
+import ./cells
+import ./day { Hour, Table }
+import ./forecast { Trips, read_number, read_uniform, write_number, write_uniform }
+import ./grid { Grid, Totals }
+import ./history { History, Loan }
+import ./lenders { Lender }
+import ./range_coder { Corrupt, Decoder, Encoder, Meter, Sink }
+import ./spreads { Spreads }
+import ./totals as totals_coder
+
+// What both the encoder and the decoder know before each table.
+pub type Model {
+  history: History,
+  total_spreads: Spreads = Spreads.new(),
+  cell_spreads: Spreads = Spreads.new(),
+}
+
+pub fn Model.new(take history: History) -> Model { Model { history } }
+
+pub data Borrowed { totals: Lender?, cells: Loan? }
+
+// A table's cells, ready to be tried with each option.
+data Subject { grid: Grid, counts: List<Trips>, baseline: List<F32> }
+
+pub fn Model.write(edit self, table: Table, edit encoder: Encoder) {
+  write_number(table.trips(), edit encoder)
+
+  totals = Totals.of(table, @history.station_count)
+  lenders = @history.total_options()
+  lender = @cheapest_for_totals(totals, lenders)
+  write_uniform(lender, lenders.size - 1, edit encoder)
+  @total_spreads = @write_totals(totals, lenders[lender], edit encoder)
+
+  grid = Grid(totals)
+  subject = Subject { counts: grid.counts_of(table), baseline: @history.baseline(grid), grid }
+  loans = @history.cell_options()
+  loan = @cheapest_for_cells(subject, loans)
+  write_uniform(loan, loans.size - 1, edit encoder)
+  @cell_spreads = @write_cells(subject, loans[loan], edit encoder)
+
+  @history.add(table, totals)
+}
+
+pub fn Model.read(edit self, hour: Hour, edit decoder: Decoder) -> (Table, Borrowed) {
+  trips = read_number(edit decoder)
+  if trips == 0 or @history.station_count == 0 { fail Corrupt {} }
+
+  lenders = @history.total_options()
+  lender = lenders[read_uniform(lenders.size - 1, edit decoder)]
+  weights = @history.total_weights(lender)
+  origins = totals_coder.read(trips, weights.origins, edit @total_spreads, edit decoder)
+  destinations = totals_coder.read(trips, weights.destinations, edit @total_spreads, edit decoder)
+  totals = Totals { origins, destinations }
+
+  grid = Grid(totals)
+  loans = @history.cell_options()
+  loan = loans[read_uniform(loans.size - 1, edit decoder)]
+  estimates = @history.estimates(grid, @history.baseline(grid), loan)
+  table = Table(hour, cells.read(grid, estimates, edit @cell_spreads, edit decoder))
+
+  @history.add(table, totals)
+  (table, Borrowed { totals: lender, cells: loan })
+}
+
+fn Model.cheapest_for_totals(self, totals: Totals, options: [Lender?]) -> Int {
+  claim every option in options {
+    @totals_cost(totals, options[result]) <= @totals_cost(totals, option)
+  }
+
+  options.find_min_by(option => @totals_cost(totals, option)) else panic("there's always an option")
+}
+
+fn Model.cheapest_for_cells(self, subject: Subject, options: [Loan?]) -> Int {
+  claim every option in options {
+    @cells_cost(subject, options[result]) <= @cells_cost(subject, option)
+  }
+
+  options.find_min_by(option => @cells_cost(subject, option)) else panic("there's always an option")
+}
+
+// An option is priced by the same code that writes it, so the price isn't an approximation.
+fn Model.totals_cost(self, totals: Totals, option: Lender?) -> Int {
+  var meter = Meter.new()
+  _ = @write_totals(totals, option, edit meter)
+  meter.cost()
+}
+
+fn Model.cells_cost(self, subject: Subject, option: Loan?) -> Int {
+  var meter = Meter.new()
+  _ = @write_cells(subject, option, edit meter)
+  meter.cost()
+}
+
+// These two return what they've learned, which the caller keeps unless it's only a trial.
+fn Model.write_totals<S: Sink>(self, totals: Totals, option: Lender?, edit sink: S) -> Spreads {
+  var spreads = @total_spreads
+  weights = @history.total_weights(option)
+  totals_coder.write(totals.origins, weights.origins, edit spreads, edit sink)
+  totals_coder.write(totals.destinations, weights.destinations, edit spreads, edit sink)
+  spreads
+}
+
+fn Model.write_cells<S: Sink>(self, subject: Subject, option: Loan?, edit sink: S) -> Spreads {
+  var spreads = @cell_spreads
+  estimates = @history.estimates(subject.grid, subject.baseline, option)
+  cells.write(subject.counts, subject.grid, estimates, edit spreads, edit sink)
+  spreads
+}
