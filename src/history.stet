@@ -1,5 +1,6 @@
 // What earlier tables say about the next one. The encoder and the decoder keep the same history.
 
+import ./background { Background }
 import ./day { Hour, Table }
 import ./grid { Grid, Totals, fit }
 import ./lenders { Lender, Summary }
@@ -16,11 +17,18 @@ pub data Loan { lender: Lender, trust: Trust }
 
 data Seen { table: Table, totals: Totals }
 
-pub type History { pub readonly station_count: Size, today: List<Seen> = [] }
+pub type History {
+  pub readonly station_count: Size,
+  background: Background,
+  today: List<Seen> = [],
+}
 
-pub fn History.new(station_count: Size) -> History { History { station_count } }
+pub fn History.new(station_count: Size) -> History {
+  History { station_count, background: Background(station_count) }
+}
 
 pub fn History.add(edit self, take table: Table, take totals: Totals) {
+  @background.add(table)
   @today.push(Seen { table, totals })
 }
 
@@ -55,12 +63,20 @@ fn History.find(self, lender: Lender) -> read Seen {
   @today.first_where(seen => seen.table.hour == hour) else panic("a lender is an earlier table")
 }
 
+// In trips, what each station is given before anything is known of it, and what the background
+// gives an average one. A lender's totals are added to these.
+const least_weight: F32 = 0.25
+const background_weight: F32 = 8.0
+
 // Positive numbers, in proportion to the totals that are expected.
 pub data TotalWeights { origins: List<F32>, destinations: List<F32> }
 
 pub fn History.total_weights(self, option: Lender?) -> TotalWeights {
-  even = List.filled(@station_count, F32(0.5))
-  var weights = TotalWeights { origins: even, destinations: even }
+  usual = List.filled_by(@station_count, station => {
+    least_weight + background_weight * @background.activity(station)
+  })
+
+  var weights = TotalWeights { origins: usual, destinations: usual }
   lender = option else return weights
   lent = @find(lender).totals
   for station in 0..@station_count {
@@ -74,7 +90,7 @@ pub fn History.total_weights(self, option: Lender?) -> TotalWeights {
 
 // Estimates the grid's cells without a lender.
 pub fn History.baseline(self, grid: Grid) -> List<F32> {
-  grid.estimates(List.filled(grid.cell_count(), F32(1)))
+  grid.estimates(@background.pairings(grid))
 }
 
 // Scales each cell of the baseline by how much busier that pair was in the lender than the
