@@ -14,28 +14,31 @@ import ./index { Entry, Unreadable }
 import ./range_coder { Corrupt }
 
 // `known` is the index's stations, which include the day's.
-pub fn encode(day: Day, known: [Text]) -> List<u8> {
+pub fn encode(day: Day, key_day: read Day?, known: [Text]) -> List<u8> {
   var body = List<u8>()
   write_roster(day.stations, known, edit body)
-  body.append(day_coder.encode(day.tables, History(day.stations.size)))
+  body.append(day_coder.encode(day.tables, History.at_dawn(day.stations, key_day)))
 
   // The user may delete the CSV afterward, so a bug has to show now, and not when it's unpacked.
-  restored = decode_intact(body, day.date, known) catch _ { panic("a packed day can't be read") }
+  restored = decode_intact(body, day.date, key_day, known) catch _ {
+    panic("a packed day can't be read")
+  }
+
   if restored != day { panic("a packed day reads back differently") }
   body
 }
 
-pub fn decode(body: [u8], entry: Entry, known: [Text]) -> Day {
+pub fn decode(body: [u8], entry: Entry, key_day: read Day?, known: [Text]) -> Day {
   claim if crc.crc32(0, body) != entry.checksum { fails }
 
   if crc.crc32(0, body) != entry.checksum { fail Unreadable.bad_day(entry.date) }
-  decode_intact(body, entry.date, known) catch _ { fail Unreadable.bad_day(entry.date) }
+  decode_intact(body, entry.date, key_day, known) catch _ { fail Unreadable.bad_day(entry.date) }
 }
 
-fn decode_intact(body: [u8], date: Date, known: [Text]) -> Day {
+fn decode_intact(body: [u8], date: Date, key_day: read Day?, known: [Text]) -> Day {
   var input = cursor.new(body)
   stations = read_roster(edit input, known)
-  (tables, _) = day_coder.decode(input.rest, History(stations.size))
+  (tables, _) = day_coder.decode(input.rest, History.at_dawn(stations, key_day))
   Day { date, stations, tables }
 }
 

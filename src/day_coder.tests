@@ -1,6 +1,6 @@
 import random
-import ./day { Cell, Hour }
-import ./samples { Row, parse, text_of }
+import ./day { Cell, Day, Hour }
+import ./samples { Row, monday, parse, text_of }
 
 // Returns what each table borrowed.
 fn round_trip(tables: [Table], history: History) -> List<Borrowed> {
@@ -57,4 +57,11 @@ test "an evening that mirrors its morning is smaller than one that doesn't" {
   })
 
   expect sizes[0] * 4 < sizes[1] * 3
+}
+
+test "a table borrows from its key day, though the stations have changed" {
+  names = List.filled_by(stations, station => "s{station}")
+  key_day = Day { date: monday, stations: names, tables: [patterned(8, 1), patterned(9, 2)] }
+  history = History.at_dawn(names[..stations - 1] + ["the new one"], key_day)
+  expect round_trip([patterned(9, 2)], history)[0].cells?.lender == :key_day(9)
 }

@@ -1,7 +1,7 @@
 // What earlier tables say about the next one. The encoder and the decoder keep the same history.
 
 import ./background { Background }
-import ./day { Hour, Table }
+import ./day { Cell, Day, Hour, Table }
 import ./grid { Grid, Totals, fit }
 import ./lenders { Lender, Summary }
 
@@ -20,6 +20,7 @@ data Seen { table: Table, totals: Totals }
 pub type History {
   pub readonly station_count: Size,
   background: Background,
+  key_day: List<Seen> = [],
   today: List<Seen> = [],
 }
 
@@ -27,28 +28,53 @@ pub fn History.new(station_count: Size) -> History {
   History { station_count, background: Background(station_count) }
 }
 
+// Returns what's known at the start of a day that has these stations.
+pub fn History.at_dawn(stations: [Text], key_day: read Day?) -> History {
+  var history = History(stations.size)
+  key = key_day else return history
+  var by_name = Map<Text, u32>()
+  for position, name in stations { by_name[name] = u32(position) }
+  positions = key.stations.map(name => copy by_name.get(name))
+  for original in key.tables {
+    // A station that's idle today takes its cells with it.
+    cells = original.cells.filter_map(cell => {
+      origin = try positions[cell.origin]
+      destination = try positions[cell.destination]
+      Cell { ..cell, origin, destination }
+    })
+
+    table = Table { hour: original.hour, cells }
+    history.background.add(table)
+    history.key_day.push(Seen { totals: Totals.of(table, stations.size), table })
+  }
+
+  history
+}
+
 pub fn History.add(edit self, take table: Table, take totals: Totals) {
   @background.add(table)
   @today.push(Seen { table, totals })
 }
 
-fn History.lenders(self) -> List<Lender> {
-  lenders.permitted(@today.map(seen => {
+fn History.lenders(self, hour: Hour) -> List<Lender> {
+  today = @today.map(seen => {
     Summary { hour: seen.table.hour, trips: seen.totals.origins.sum() }
-  }))
+  })
+
+  lenders.permitted(hour, today, @key_day.map(seen => seen.table.hour))
 }
 
 // Returns the ways to predict the next table's totals. The first borrows nothing.
-pub fn History.total_options(self) -> List<Lender?> {
+pub fn History.total_options(self, hour: Hour) -> List<Lender?> {
   var options: List<Lender?> = [none]
-  for lender in @lenders() { options.push(lender) }
+  for lender in @lenders(hour) { options.push(lender) }
   options
 }
 
 // Returns the ways to predict the next table's cells. The first borrows nothing.
-pub fn History.cell_options(self) -> List<Loan?> {
+pub fn History.cell_options(self, hour: Hour) -> List<Loan?> {
   var options: List<Loan?> = [none]
-  for lender in @lenders() {
+  for lender in @lenders(hour) {
     for trust in Trust.all { options.push(Loan { lender, trust }) }
   }
 
@@ -56,11 +82,12 @@ pub fn History.cell_options(self) -> List<Loan?> {
 }
 
 fn History.find(self, lender: Lender) -> read Seen {
-  hour: Hour = match lender {
-    :earlier(at) | :reversed(at) => at
+  (tables, hour) = match lender {
+    :earlier(at) | :reversed(at) => (@today[..], at)
+    :key_day(at) => (@key_day[..], at)
   }
 
-  @today.first_where(seen => seen.table.hour == hour) else panic("a lender is an earlier table")
+  tables.first_where(seen => seen.table.hour == hour) else panic("a lender is an earlier table")
 }
 
 // In trips, what each station is given before anything is known of it, and what the background

@@ -5,7 +5,8 @@
 //   4 bytes   the size of the listing, little-endian
 //   4 bytes   the listing's CRC-32
 //   listing   the number of stations, and each one's name after its length. Then for each day:
-//             how many dates were skipped before it, its body's size, and its body's CRC-32
+//             how many dates were skipped before it, how many entries back its key day is or else
+//             0, its body's size, and its body's CRC-32
 //
 // The listing's numbers are LEB128, apart from the checksums.
 
@@ -37,10 +38,15 @@ pub Unreadable is Shown {
   }
 }
 
-// `offset` counts from the start of the first body.
-pub data Entry { date: Date, offset: Size, size: Size, checksum: u32 }
+// `offset` counts from the start of the first body. `key` is the position of the one other day
+// that's needed to restore this one.
+pub data Entry { date: Date, key: Size?, offset: Size, size: Size, checksum: u32 }
 
 pub type Index { pub stations: List<Text> = [], pub readonly entries: List<Entry> = [] }
+  // A key day comes earlier and needs no other day, so there's never a chain to follow.
+  claim every position, entry in @entries {
+    if entry.key is some(key) { key < position and @entries[key].key is none }
+  }
 
 pub fn Index.new() -> Index { Index {} }
 
@@ -50,10 +56,11 @@ pub fn Index.bodies_size(self) -> Int {
 }
 
 // Returns false if the day can't come next.
-pub fn Index.add(edit self, date: Date, size: Size, checksum: u32) -> Bool {
+pub fn Index.add(edit self, date: Date, key: Size?, size: Size, checksum: u32) -> Bool {
   if @entries.last() is some(last) and date <= last.date { return false }
+  if key is some(at) and (at >= @entries.size or @entries[at].key is not none) { return false }
   offset = Size.of(@bodies_size()) else return false
-  @entries.push(Entry { date, offset, size, checksum })
+  @entries.push(Entry { date, key, offset, size, checksum })
   true
 }
 
@@ -62,11 +69,12 @@ pub fn Index.encode(self) -> List<u8> {
   var listing = List<u8>(), next_day: Int = first_day_number
   leb128.put(edit listing, u64(@stations.size))
   for name in @stations { cursor.put_length_prefixed(edit listing, name) }
-  for entry in @entries {
+  for position, entry in @entries {
     invariant first_day_number <= next_day <= 1 << 32
 
     skipped = u64.of(entry.date.day_number() - next_day) else panic("the dates are in order")
     leb128.put(edit listing, skipped)
+    leb128.put(edit listing, u64(position - (entry.key else position)))
     leb128.put(edit listing, u64(entry.size))
     listing.put_le32(entry.checksum)
     next_day = entry.date.day_number() + 1
@@ -110,9 +118,15 @@ fn read_listing(take input: Cursor) -> Index {
     invariant first_day_number <= next_day <= 1 << 32
 
     day_number = DayNumber.of(next_day + input.varint_size()) else fail Unreadable.bad_index
+    back = input.varint_size()
+    if back > index.entries.size { fail Unreadable.bad_index }
+    key: Size? = if back > 0 { index.entries.size - back } else { none }
     size = input.varint_size()
     checksum = input.le32()
-    if not index.add(Date.from_day_number(day_number), size, checksum) { fail Unreadable.bad_index }
+    if not index.add(Date.from_day_number(day_number), key, size, checksum) {
+      fail Unreadable.bad_index
+    }
+
     next_day = day_number + 1
   }
 

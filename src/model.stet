@@ -31,14 +31,14 @@ pub fn Model.write(edit self, table: Table, edit encoder: Encoder) {
   write_number(table.trips(), edit encoder)
 
   totals = Totals.of(table, @history.station_count)
-  lenders = @history.total_options()
+  lenders = @history.total_options(table.hour)
   lender = @cheapest_for_totals(totals, lenders)
   write_uniform(lender, lenders.size - 1, edit encoder)
   @total_spreads = @write_totals(totals, lenders[lender], edit encoder)
 
   grid = Grid(totals)
   subject = Subject { counts: grid.counts_of(table), baseline: @history.baseline(grid), grid }
-  loans = @history.cell_options()
+  loans = @history.cell_options(table.hour)
   loan = @cheapest_for_cells(subject, loans)
   write_uniform(loan, loans.size - 1, edit encoder)
   @cell_spreads = @write_cells(subject, loans[loan], edit encoder)
@@ -50,7 +50,7 @@ pub fn Model.read(edit self, hour: Hour, edit decoder: Decoder) -> (Table, Borro
   trips = read_number(edit decoder)
   if trips == 0 or @history.station_count == 0 { fail Corrupt {} }
 
-  lenders = @history.total_options()
+  lenders = @history.total_options(hour)
   lender = lenders[read_uniform(lenders.size - 1, edit decoder)]
   weights = @history.total_weights(lender)
   origins = totals_coder.read(trips, weights.origins, edit @total_spreads, edit decoder)
@@ -58,7 +58,7 @@ pub fn Model.read(edit self, hour: Hour, edit decoder: Decoder) -> (Table, Borro
   totals = Totals { origins, destinations }
 
   grid = Grid(totals)
-  loans = @history.cell_options()
+  loans = @history.cell_options(hour)
   loan = loans[read_uniform(loans.size - 1, edit decoder)]
   estimates = @history.estimates(grid, @history.baseline(grid), loan)
   table = Table(hour, cells.read(grid, estimates, edit @cell_spreads, edit decoder))

@@ -3,6 +3,7 @@
 import parallel
 import time { Date }
 import ./body
+import ./day { Day }
 import ./index { Entry, Index }
 import ./rows
 
@@ -21,10 +22,19 @@ pub fn unpack<E>(
   emit: fn([u8]) fails E,
 ) {
   wanted = index.entries.filter(entry => period.has(entry.date))
+  var key_days = Map<Size?, Day>()
   for batch in wanted.chunks(batch_days) {
+    key_days.retain((key, _) => batch.any(entry => entry.key == key))
+    for entry in batch {
+      if entry.key is some(key) and not key_days.has(key) {
+        key_entry = index.entries[key]
+        key_days[key] = body.decode(read_body(key_entry), key_entry, none, index.stations)
+      }
+    }
+
     jobs = batch.map(entry => (entry, read_body(entry)))
     texts = parallel.map(jobs, ((entry, bytes)) => {
-      rows.format(body.decode(bytes, entry, index.stations))
+      rows.format(body.decode(bytes, entry, key_days.get(entry.key), index.stations))
     })
 
     for text in texts { emit(text) }

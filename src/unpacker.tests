@@ -38,3 +38,36 @@ test "a period gives just its own days" (generated: List<Row>) {
   expect unpacked(pack(text_of(generated)), period).text
     == tidy_text_of(generated.filter(row => first <= row.day <= last))
 }
+
+// A station opens every ten days, and the one before it closes.
+fn seventy_days() -> List<Text> {
+  List.filled_by(70, offset => {
+    date = Date.from_day_number(monday.day_number() + offset)
+    "{date},8,a,b,{offset + 1}\n{date},8,b,new{offset / 10},5\n{date},17,b,a,{offset + 2}\n"
+  })
+}
+
+test "any day is restored from itself and at most one key day" {
+  days = seventy_days()
+  archive = pack(days.join(""))
+  expect unpacked(archive, Period {}).text == days.join("")
+
+  var key_dates = List<Text>()
+  for offset, text in days {
+    date = monday.plus_days(offset)
+    result = unpacked(archive, Period { from: date, to: date })
+    expect result.text == text and result.dates_read.size <= 2
+    key_dates.push_unique("{result.dates_read[0]}".trim_prefix("2026-"))
+  }
+
+  expect key_dates.join(" ") == "01-05 01-10 01-13 01-17 02-10 02-14 03-10 03-14"
+}
+
+test "a flipped bit in any day is reported" {
+  archive = pack(seventy_days()[..3].join(""))
+  for at in header_size + Int(Header.decode(archive).listing_size)..archive.size {
+    var damaged = copy archive
+    damaged[at] ^= u8(1) << (at % 8)
+    expect unpacked(damaged, Period {}) fails :bad_day(_)
+  }
+}
