@@ -7,9 +7,6 @@ import ./grid { Grid }
 // `pairs` has a row for each station. Like `visits`, it counts each trip in both directions.
 pub type Background { pairs: List<F32>, visits: List<F32>, total: F32 = 1.0 }
 
-// A pair that hasn't had time to show itself is taken to be ordinary, with this much confidence.
-const doubt: F32 = 1.0
-
 pub fn Background.new(station_count: Size) -> Background {
   Background {
     pairs: List.filled(station_count * station_count, F32(0)),
@@ -36,6 +33,9 @@ pub fn Background.activity(self, station: Int) -> F32 {
 
 // Returns how much busier each of the grid's pairs has been than its two stations would suggest.
 pub fn Background.pairings(self, grid: Grid) -> List<F32> {
+  // A pair is taken to be ordinary until it was expected to have this many trips. Where most pairs
+  // have had none, as in a bike share, a single trip says a lot.
+  doubt = (@total / F32(@pairs.size)).clamp(0.0625, 2.0)
   shares = grid.columns.stations.map(station => @visits[station] / @total)
   var weights = List<F32>()
   weights.reserve(grid.cell_count())
