@@ -20,8 +20,12 @@ pub fn Cell.pair(self) -> Int { (Int(@origin) << 32) + @destination }
 
 // Puts the cells in order.
 pub fn Table.new(hour: Hour, take cells: List<Cell>) -> Table {
-  cells.sort_by_int(cell => cell.pair())
+  if not is_in_order(cells) { cells.sort_by_int(cell => cell.pair()) }
   Table { hour, cells }
+}
+
+fn is_in_order(cells: [Cell]) -> Bool {
+  every at in 1..cells.size { cells[at - 1].pair() <= cells[at].pair() }
 }
 
 pub fn Table.trips(self) -> Trips { @cells.sum(cell => cell.trips) }

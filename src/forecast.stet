@@ -35,12 +35,12 @@ data Bins { base: Trips, shift: Shift, curve: read Curve }
 type Shift = Int where 0 <= it <= max_shift
 const max_shift = 56
 
-inline fn Forecast.bins(self) -> Bins {
-  if @mean < small_mean {
-    return Bins { base: 0, shift: 0, curve: curves.nearest(@mean, @spread) }
-  }
+inline fn Forecast.single_bins(self) -> Bins {
+  Bins { base: 0, shift: 0, curve: curves.nearest(@mean, @spread) }
+}
 
-  // Widen the bins until the likely counts fit on a curve, and then slide the mean to its middle.
+// Widens the bins until the likely counts fit on a curve, and then slides the mean to its middle.
+inline fn Forecast.wide_bins(self) -> Bins {
   var shift = 0, scale = F32(1), variance = @mean * @spread
   while variance >= 32.0 and @mean * scale >= small_mean and shift < max_shift {
     shift += 1
@@ -81,7 +81,15 @@ inline fn Bins.share(self, bin: Int, first: Int, total: Int) -> Share {
 pub inline fn Forecast.write<S: Sink>(self, count: Trips, edit sink: S) {
   require @low <= count <= @high
 
-  bins = @bins()
+  // The usual case gets its own copy of the code, in which the bins' arithmetic folds away.
+  if @mean < small_mean {
+    @write_in(@single_bins(), count, edit sink)
+  } else {
+    @write_in(@wide_bins(), count, edit sink)
+  }
+}
+
+inline fn Forecast.write_in<S: Sink>(self, bins: Bins, count: Trips, edit sink: S) {
   (first, total) = bins.possible_points(self)
   bin = bins.holding(count)
   sink.put(bins.share(bin, first, total))
@@ -93,7 +101,7 @@ pub inline fn Forecast.read(self, edit decoder: Decoder) -> Trips {
   // Even damaged bytes can't give a count that the totals rule out.
   claim if succeeds { @low <= result <= @high }
 
-  bins = @bins()
+  bins = if @mean < small_mean { @single_bins() } else { @wide_bins() }
   (first, total) = bins.possible_points(self)
   point = first + decoder.peek(total)
   var bin = bins.holding(@low)

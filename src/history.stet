@@ -8,9 +8,8 @@ import ./lenders { Lender, Summary }
 // How far a lender's cells are believed. A cell moves the estimate halfway to itself if it was
 // expected to have `doubt` trips, and further if more.
 pub table Trust | doubt: F32 {
-  light         | 32.0
-  medium        | 6.0
-  heavy         | 1.0
+  light         | 24.0
+  heavy         | 3.0
 }
 
 pub data Loan { lender: Lender, trust: Trust }

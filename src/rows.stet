@@ -105,49 +105,45 @@ fn Draft.station(edit self, name: [u8]) -> u32 {
   number
 }
 
-// Drops the zeros, and renumbers the stations in order of their names.
-fn Draft.finish(self) -> Day {
-  var has_trips = List.filled(@stations.size, false)
-  var tables = List<Table>()
-  for hour, cells in @cells {
-    var table = Table(hour, cells)
-    @refuse_duplicates(table)
-    table.cells.retain(cell => cell.trips > 0)
-    for cell in table.cells {
-      has_trips[cell.origin] = true
-      has_trips[cell.destination] = true
+// Renumbers the stations in order of their names, and drops the zeros.
+fn Draft.finish(take self) -> Day {
+  var is_idle = List.filled(@stations.size, true)
+  for cells in @cells {
+    for cell in cells {
+      if cell.trips == 0 { continue }
+      is_idle[cell.origin] = false
+      is_idle[cell.destination] = false
     }
+  }
 
+  // Idle stations go last, so that they can be dropped once their rows have been checked.
+  order = List
+    .filled_by(@stations.size, number => number)
+    .sorted_by(number => (is_idle[number], @stations[number][..]))
+  var stations = order.map(number => copy @stations[number])
+  var positions = List.filled(order.size, u32(0)), tables = List<Table>()
+  for position, number in order { positions[number] = u32(position) }
+  for hour, cells in @cells {
+    var table = Table(hour, cells.map(cell => renumbered(cell, positions)))
+    refuse_duplicates(@date, table, stations)
+    table.cells.retain(cell => cell.trips > 0)
     if not table.cells.is_empty() { tables.push(table) }
   }
 
-  by_name = List
-    .filled_by(@stations.size, number => number)
-    .filter(number => has_trips[number])
-    .sorted_by(number => @stations[number][..])
-  var positions = List.filled(@stations.size, u32(0))
-  for position, number in by_name { positions[number] = u32(position) }
-  Day {
-    date: @date,
-    stations: by_name.map(number => copy @stations[number]),
-    tables: tables.map(table => renumbered(table, positions)),
-  }
+  stations.truncate(is_idle.count(idle => not idle))
+  Day { date: @date, stations, tables }
 }
 
-fn renumbered(table: Table, positions: [u32]) -> Table {
-  cells = table.cells.map(cell => {
-    Cell { ..cell, origin: positions[cell.origin], destination: positions[cell.destination] }
-  })
-
-  Table(table.hour, cells)
+fn renumbered(cell: Cell, positions: [u32]) -> Cell {
+  Cell { ..cell, origin: positions[cell.origin], destination: positions[cell.destination] }
 }
 
-fn Draft.refuse_duplicates(self, table: Table) {
+fn refuse_duplicates(date: Date, table: Table, stations: [Text]) {
   for at in 1..table.cells.size {
     cell = table.cells[at]
     if cell.pair() == table.cells[at - 1].pair() {
-      (origin, destination) = (@stations[cell.origin], @stations[cell.destination])
-      fail Duplicate { date: @date, hour: table.hour, origin, destination }
+      (origin, destination) = (stations[cell.origin], stations[cell.destination])
+      fail Duplicate { date, hour: table.hour, origin, destination }
     }
   }
 }
