@@ -11,6 +11,7 @@ import ./day { Day }
 import ./day_coder
 import ./history { History }
 import ./index { Entry, Unreadable }
+import ./model { Borrowed }
 import ./range_coder { Corrupt }
 
 // `known` is the index's stations, which include the day's.
@@ -24,22 +25,25 @@ pub fn encode(day: Day, key_day: read Day?, known: [Text]) -> List<u8> {
     panic("a packed day can't be read")
   }
 
-  if restored != day { panic("a packed day reads back differently") }
+  if restored.day != day { panic("a packed day reads back differently") }
   body
 }
 
-pub fn decode(body: [u8], entry: Entry, key_day: read Day?, known: [Text]) -> Day {
+// `borrowings` has an item for each of the day's tables.
+pub data Restored { day: Day, borrowings: List<Borrowed> }
+
+pub fn decode(body: [u8], entry: Entry, key_day: read Day?, known: [Text]) -> Restored {
   claim if crc.crc32(0, body) != entry.checksum { fails }
 
   if crc.crc32(0, body) != entry.checksum { fail Unreadable.bad_day(entry.date) }
   decode_intact(body, entry.date, key_day, known) catch _ { fail Unreadable.bad_day(entry.date) }
 }
 
-fn decode_intact(body: [u8], date: Date, key_day: read Day?, known: [Text]) -> Day {
+fn decode_intact(body: [u8], date: Date, key_day: read Day?, known: [Text]) -> Restored {
   var input = cursor.new(body)
   stations = read_roster(edit input, known)
-  (tables, _) = day_coder.decode(input.rest, History.at_dawn(stations, key_day))
-  Day { date, stations, tables }
+  (tables, borrowings) = day_coder.decode(input.rest, History.at_dawn(stations, key_day))
+  Restored { day: Day { date, stations, tables }, borrowings }
 }
 
 data Run { skipped: Size = 0, taken: Size = 0 }

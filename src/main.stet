@@ -7,6 +7,7 @@ import time { Date }
 import ./archive_file { ArchiveFile }
 import ./index { Unreadable }
 import ./packer { Packer }
+import ./reports
 import ./rows
 import ./unpacker { Period }
 
@@ -14,6 +15,8 @@ import ./unpacker { Period }
 type Command =
   | pack(files: Files, PackOptions)           // pack CSV files, or - for standard input
   | unpack(archive: cli.File, UnpackOptions)  // restore the rows of every day, or of some
+  | list(archive: cli.File)                   // show each day's size and key day
+  | explain(archive: cli.File, day: Date)     // show what each of a day's tables borrowed
 
 Command is cli.Cli
 
@@ -34,9 +37,8 @@ data UnpackOptions {
 
 UnpackOptions is cli.Cli { out as "-o --out" }
 
-// What was asked for can't be done with this data.
-data Refused { message: Text }
-
+data BadRow { file: Text, line_number: Int, problem: rows.Problem }
+data NoSuchDay {}
 data OutputIsInput {}
 
 fn pack(files: [cli.FileOrDash], out: Path) {
@@ -60,7 +62,7 @@ fn read_rows(file: cli.FileOrDash, edit reader: rows.Reader, edit packer: Packer
     line_number += 1
     if reader.add_line(line, line_number == 1) is some(day) { packer.add(day) }
   }) catch rows.Problem(problem) {
-    fail Refused { message: "{file.text()}:{line_number}: {problem.message}" }
+    fail BadRow { file: file.text(), line_number, problem }
   }
 }
 
@@ -70,7 +72,7 @@ fn unpack(path: Path, options: UnpackOptions) {
   archive = ArchiveFile.open(path)
   period = Period { from: options.day else options.from, to: options.day else options.to }
   if period != Period {} and not archive.index.entries.any(entry => period.has(entry.date)) {
-    fail Refused { message: "the archive has no such day" }
+    fail NoSuchDay {}
   }
 
   io.save_or_print(out, add => {
@@ -78,10 +80,19 @@ fn unpack(path: Path, options: UnpackOptions) {
   })
 }
 
+fn explain(path: Path, date: Date) {
+  archive = ArchiveFile.open(path)
+  wanted = archive.index.entries.first_where(entry => entry.date == date) else fail NoSuchDay {}
+  restored = unpacker.restore(archive.index, wanted, entry => archive.read_body(entry))
+  Console.print(reports.borrowings(restored))
+}
+
 fn run(command: Command) {
   match command {
     :pack(files, options) => pack(files, options.out.path())
     :unpack(archive, options) => unpack(archive.path(), options)
+    :list(archive) => Console.print(reports.days(ArchiveFile.open(archive.path()).index))
+    :explain(archive, date) => explain(archive.path(), date)
   }
 }
 
@@ -93,7 +104,8 @@ fn main() -> u8 {
   command = cli.read<Command>("pairpack") catch e { return cli.report(e) }
   run(command) catch failure {
     return match failure {
-      Refused(refused) => report(1, refused.message)
+      BadRow(row) => report(1, "{row.file}:{row.line_number}: {row.problem.message}")
+      NoSuchDay(_) => report(1, "the archive has no such day")
       rows.Duplicate(duplicate) => report(1, duplicate.text())
       Unreadable(reason) => report(1, reason.text())
       OutputIsInput(_) => report(2, "the output would overwrite an input")

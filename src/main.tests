@@ -73,6 +73,26 @@ test "a damaged archive is reported, and its intact days can still be restored" 
   })
 }
 
+test "list and explain show how the days were packed" with scenarios {
+  // The trips go one way around a ring, which only a lender can predict.
+  morning = ",8,Ash,Elm,900\n,8,Elm,Oak,300\n,8,Oak,Ash,50\n"
+  evening = ",17,Elm,Ash,900\n,17,Oak,Elm,300\n,17,Ash,Oak,50\n"
+  input = morning.replace(",8,", "2026-01-05,8,")
+    + morning.replace(",8,", "2026-01-06,8,")
+    + evening.replace(",17,", "2026-01-06,17,")
+  with_tool(() => {
+    expect run_command("pack - -o a", input: input) == CommandResult {}
+    expect run_command("list a").stdout.lines()
+      == ["date,bytes,key day", "2026-01-05,30,", "2026-01-06,24,2026-01-05"]
+    expect run_command("explain a 2026-01-06").stdout.lines() == [
+      "hour,pairs,trips,totals borrow from,cells borrow from",
+      "8,3,1250,hour 8 of the key day,hour 8 of the key day",
+      "17,3,1250,hour 8 reversed,hour 8 reversed",
+    ]
+    expect run_command("explain a 2026-01-07") == failure(1, "the archive has no such day")
+  })
+}
+
 test "whatever fails, the archive is the old one or the new one" with scenarios {
   with_archive(() => check_all_or_nothing("pack mon -o a", reads: ["unpack a"]))
 }

@@ -2,7 +2,7 @@
 
 import parallel
 import time { Date }
-import ./body
+import ./body { Restored }
 import ./day { Day }
 import ./index { Entry, Index }
 import ./rows
@@ -27,16 +27,30 @@ pub fn unpack<E>(
     key_days.retain((key, _) => batch.any(entry => entry.key == key))
     for entry in batch {
       if entry.key is some(key) and not key_days.has(key) {
-        key_entry = index.entries[key]
-        key_days[key] = body.decode(read_body(key_entry), key_entry, none, index.stations)
+        key_days[key] = restore_key_day(index, key, read_body)
       }
     }
 
     jobs = batch.map(entry => (entry, read_body(entry)))
     texts = parallel.map(jobs, ((entry, bytes)) => {
-      rows.format(body.decode(bytes, entry, key_days.get(entry.key), index.stations))
+      rows.format(body.decode(bytes, entry, key_days.get(entry.key), index.stations).day)
     })
 
     for text in texts { emit(text) }
   }
+}
+
+// Restores one day, along with what each of its tables borrowed.
+pub fn restore<E>(
+  index: Index,
+  entry: Entry,
+  read_body: fn(Entry) -> List<u8> fails E,
+) -> Restored {
+  key_day = entry.key.map(key => restore_key_day(index, key, read_body))
+  body.decode(read_body(entry), entry, key_day, index.stations)
+}
+
+fn restore_key_day<E>(index: Index, key: Size, read_body: fn(Entry) -> List<u8> fails E) -> Day {
+  entry = index.entries[key]
+  body.decode(read_body(entry), entry, none, index.stations).day
 }
