@@ -65,3 +65,17 @@ test "a table borrows from its key day, though the stations have changed" {
   history = History.at_dawn(names[..stations - 1] + ["the new one"], key_day)
   expect round_trip([patterned(9, 2)], history)[0].cells?.lender == :key_day(9)
 }
+
+// A checksum would catch these first, unless someone had forged it.
+test "a stream with any byte changed is refused, unless it only moves a table's hour" (
+  flipped: u8,
+) {
+  bytes = encode([patterned(8, 1), turned_around(patterned(17, 1))], History(stations))
+  for at in 0..bytes.size {
+    var damaged = copy bytes
+    damaged[at] ^= max(flipped, 1)
+    (tables, _) = decode(damaged, History(stations)) catch _ { continue }
+    expect at < hours_per_day / 8
+    expect tables == [patterned(tables[0].hour, 1), turned_around(patterned(tables[1].hour, 1))]
+  }
+}

@@ -17,6 +17,17 @@ pub data Summary { hour: Hour, trips: Trips }
 // `today` has the day's tables so far. The next may borrow from the last of them, or from one of
 // the busiest before noon with its directions reversed, or from its own hour on the key day.
 pub fn permitted(hour: Hour, today: [Summary], key_hours: [Hour]) -> List<Lender> {
+  // A table never borrows from one that the decoder doesn't have yet.
+  claim every lender in result {
+    match lender {
+      :earlier(at) | :reversed(at) => today.any(table => table.hour == at)
+      :key_day(at) => key_hours.has(at)
+    }
+  }
+
+  // Once there's been a morning table, one is offered in reverse.
+  claim if today.any(table => table.hour < 12) { result.any(lender => lender is :reversed(0..=11)) }
+
   var lenders = List<Lender>()
   if key_hours.has(hour) { lenders.push(:key_day(hour)) }
   if today.last() is some(previous) { lenders.push(:earlier(previous.hour)) }
