@@ -1,3 +1,4 @@
+import crc
 import ./index { Header, header_size }
 import ./packer { Packer }
 import ./samples { Row, monday, parse, text_of, tidy_text_of }
@@ -70,4 +71,22 @@ test "a flipped bit in any day is reported" {
     damaged[at] ^= u8(1) << (at % 8)
     expect unpacked(damaged, Period {}) fails :bad_day(_)
   }
+}
+
+const version1: [u8] = embed "../test/golden/version1.pp"
+
+// Any change to the estimates changes the format, and needs a new version number. This archive
+// holds `make_trips.py 3 12 20000`, and the size and checksum are that CSV's.
+test "an archive in the first version of the format still unpacks" {
+  text = unpacked(version1, Period {}).text
+  expect text.size == 126487 and crc.crc32(0, text) == 0x3b7af0ed
+}
+
+// The stream is still a valid one, so only its checksum can tell.
+test "damage that moves a table to another hour is reported" {
+  var archive = pack("2026-01-05,17,a,b,5")
+  other = pack("2026-01-05,16,a,b,5")
+  start = header_size + Int(Header.decode(archive).listing_size)
+  archive[start..].copy_from(other[start..])
+  expect unpacked(archive, Period {}) fails :bad_day(_)
 }
