@@ -2,9 +2,13 @@
 
 ## Open questions
 - SPEC.md gives no input format. The tool takes the sparse form that transit agencies publish: CSV
-  rows of `date,hour,origin,destination,trips`.
+  rows of `date,hour,origin,destination,trips`, with the dates in order.
 - SPEC.md doesn't say which earlier tables are permitted. So that any day is quick to restore, they
-  come from the same day and from one key day.
+  come from the same day and from one key day. README.md lists them.
+- SPEC.md speaks of one earlier table. Each table's cells do borrow from one, but on top of the sum
+  of the day's and the key day's tables, and its totals may borrow from another. That's smaller.
+- An hour that repeats when the clocks go back has no place of its own. Should its rows be added
+  together? For now they're refused as duplicates.
 
 ## Rules that must always hold
 1. Every count comes back exactly, under its own date, hour and stations.
@@ -14,3 +18,16 @@
 4. Restoring a day never needs more than one other day, however many years the archive holds.
 5. A damaged archive is reported, and never gives me wrong counts.
 6. A pack that fails or is interrupted leaves my files as they were.
+
+## Other rules
+- Two rows for the same date, hour and stations are refused, even if one is zero.
+- An hour may have up to 10^18 trips, so that its sums fit in 64 bits.
+- A file's first line is a header if its date, hour and trips have no digits. The columns' order is
+  fixed, whatever the header calls them. Empty lines are skipped.
+- A station's name is any UTF-8 that isn't empty and has no line feed. Names are compared and sorted
+  by their bytes, and quoted only where CSV needs it.
+- A day with no trips isn't stored. Asking for a day or a period that has none is an error.
+- `pack` replaces an archive that's already there, and never adds to it.
+- An archive has to be a file, and not a pipe.
+- Damage to a day loses that day, and any that have it as their key day. Damage to the index loses
+  them all. `unpack` stops at the damage: it may have printed earlier days, but leaves `-o` alone.
