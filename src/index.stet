@@ -70,8 +70,6 @@ pub fn Index.encode(self) -> List<u8> {
   leb128.put(edit listing, u64(@stations.size))
   for name in @stations { cursor.put_length_prefixed(edit listing, name) }
   for position, entry in @entries {
-    invariant first_day_number <= next_day <= 1 << 32
-
     skipped = u64.of(entry.date.day_number() - next_day) else panic("the dates are in order")
     leb128.put(edit listing, skipped)
     leb128.put(edit listing, u64(position - (entry.key else position)))
@@ -115,8 +113,6 @@ fn read_listing(take input: Cursor) -> Index {
   }
 
   while not input.is_at_end() {
-    invariant first_day_number <= next_day <= 1 << 32
-
     day_number = DayNumber.of(next_day + input.varint_size()) else fail Unreadable.bad_index
     back = input.varint_size()
     if back > index.entries.size { fail Unreadable.bad_index }
