@@ -76,7 +76,7 @@ test "a flipped bit in any day is reported" {
 const version1: [u8] = embed "../test/golden/version1.pp"
 
 // Any change to the estimates changes the format, and needs a new version number. This archive
-// holds `make_trips.py 3 12 20000`, and the size and checksum are that CSV's.
+// holds three simulated days of 12 stations, and the size and checksum are their CSV's.
 test "an archive in the first version of the format still unpacks" {
   text = unpacked(version1, Period {}).text
   expect text.size == 126487 and crc.crc32(0, text) == 0x3b7af0ed

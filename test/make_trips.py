@@ -13,10 +13,27 @@ import sys
 
 CASUAL_BY_HOUR = [1, 0.1, 0, 0, 0.2, 1, 2, 3, 4, 5, 6, 7, 8, 8, 8, 8, 8, 8, 8, 6, 5, 4, 3, 2]
 
+PLACES = """Ash Bank Bay Broadway Canal Castle Central Church Dock Elm Fulton Grand Harbor Jefferson Lake
+Lexington Market Mill Museum Oak Park Pennsylvania Queens River Union University Washington""".split()
+KINDS = ["", "", " St", " Ave", " Sq", " Road", " Heights", " Junction", " Boulevard"]
+
+
+def station_names(size):
+    """Returns different names of 4 to 25 bytes. As in a real city, many begin or end alike."""
+    rng = random.Random(2)
+    names = {}
+    while len(names) < size:
+        corner = rng.choice(["", "", f" & {rng.randint(1, 99)} St", f" & {rng.choice(PLACES)}"])
+        name = rng.choice(PLACES) + rng.choice(KINDS) + corner
+        if 4 <= len(name) <= 25:
+            names[name] = None
+
+    return list(names)
+
 
 def main(days, size=50, volume=400_000):
     rng = random.Random(1)
-    names = [f"S{station:03}" for station in range(size)]
+    names = station_names(size)
     places = [(rng.gauss(0, 10), rng.gauss(0, 10)) for _ in names]
     homes = [rng.lognormvariate(0, 0.5) for _ in names]
     jobs = [rng.lognormvariate(0, 0.9) * math.exp(-math.hypot(*place) / 8) for place in places]
