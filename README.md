@@ -25,13 +25,13 @@ or a file that can't be read or written.
 
 ## How it works
 
-1. **Totals first** (src/totals.stet). A table sends its trips, and how they divide among rows and
+1. **Totals first** (src/general/totals.stet). A table sends its trips, and how they divide among rows and
    columns.
-2. **An estimate for each cell** (src/history.stet). The earlier tables, summed, say which pairs are
+2. **An estimate for each cell** (src/general/history.stet). The earlier tables, summed, say which pairs are
    usually busy. One of them, the lender, adjusts that, and the result is scaled to fit the totals.
-3. **Cells** (src/cells.stet). What's left of the totals corrects each estimate and bounds its count.
+3. **Cells** (src/general/cells.stet). What's left of the totals corrects each estimate and bounds its count.
    Only counts within the bounds get any probability, and if there's just one, nothing is coded.
-4. **The cheapest lender** (src/model.stet). Each permitted one is priced by a trial run of the
+4. **The cheapest lender** (src/general/model.stet). Each permitted one is priced by a trial run of the
    coder, once for the totals and once for the cells. They are the day's previous table, its four
    busiest before noon with their directions reversed, the same hour of the key day, and none.
 5. **Key days** (src/lenders.stet). In each four weeks, the first weekday is the key day of the other

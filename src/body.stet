@@ -8,10 +8,10 @@ import cursor { Cursor }
 import leb128
 import time { Date }
 import ./day { Day }
-import ./day_coder
-import ./history { History }
+import ./general/day_coder
+import ./general/history { History }
 import ./index { Entry, Unreadable }
-import ./model { Borrowed }
+import ./general/model { Borrowed }
 import ./range_coder { Corrupt }
 
 // `known` is the index's stations, which include the day's.

@@ -1,11 +1,15 @@
 // One day's tables, in sparse form.
 
 import time { Date }
-import ./forecast { Trips }
 
 pub const hours_per_day = 24
 
 pub type Hour = Int where 0 <= it < hours_per_day
+
+// The most trips in one hour. It leaves room to add two counts in 64 bits.
+pub const max_trips = 1_000_000_000_000_000_000
+
+pub type Trips = Int where 0 <= it <= max_trips
 
 // The stations are positions in the day's `stations`.
 pub data Cell { origin: u32, destination: u32, trips: Trips }

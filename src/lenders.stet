@@ -1,8 +1,7 @@
 // Which earlier tables a table may borrow from.
 
 import time { Date }
-import ./day { Hour }
-import ./forecast { Trips }
+import ./day { Hour, Trips }
 
 pub type Lender = earlier(Hour) | reversed(Hour) | key_day(Hour)
 

@@ -2,8 +2,7 @@
 
 import csv
 import time { Date }
-import ./day { Cell, Day, Hour, Table, hours_per_day }
-import ./forecast { Trips, max_trips }
+import ./day { Cell, Day, Hour, Table, Trips, hours_per_day }
 
 pub table Problem | message: Str {
   not_utf8        | "the text isn't UTF-8"

@@ -1,9 +1,9 @@
 // What earlier tables say about the next one. The encoder and the decoder keep the same history.
 
 import ./background { Background }
-import ./day { Cell, Day, Hour, Table }
+import ../day { Cell, Day, Hour, Table }
 import ./grid { Grid, Totals, fit }
-import ./lenders { Lender, Summary }
+import ../lenders { Lender, Summary }
 
 // How far a lender's cells are believed. A cell moves the estimate halfway to itself if it was
 // expected to have `doubt` trips, and further if more.

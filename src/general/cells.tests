@@ -1,6 +1,6 @@
-import ./day { Table }
+import ../day { Table }
 import ./grid { Totals }
-import ./range_coder { Encoder, Share }
+import ../range_coder { Encoder, Share }
 
 // Makes a table of three stations from its counts, a row at a time.
 fn table_of(counts: [Int]) -> Table {

@@ -1,6 +1,6 @@
 import random
-import ./day { Cell, Day, Hour }
-import ./samples { Row, monday, parse, text_of }
+import ../day { Cell, Day, Hour }
+import ../samples { Row, monday, parse, text_of }
 
 // Returns what each table borrowed.
 fn round_trip(tables: [Table], history: History) -> List<Borrowed> {

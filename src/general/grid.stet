@@ -1,7 +1,6 @@
 // The dense part of a table: the rows and columns whose totals aren't zero.
 
-import ./day { Cell, Table }
-import ./forecast { Trips }
+import ../day { Cell, Table, Trips }
 
 // The trips from each of a day's stations, and to each.
 pub data Totals { origins: List<Trips>, destinations: List<Trips> }

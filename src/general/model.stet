@@ -4,14 +4,14 @@
 // totals, the option that predicts its cells, and its cells.
 
 import ./cells
-import ./day { Hour, Table }
-import ./forecast { Trips, read_number, read_uniform, write_number, write_uniform }
+import ../day { Hour, Table, Trips }
 import ./grid { Grid, Totals }
 import ./history { History, Loan }
-import ./lenders { Lender }
-import ./range_coder { Corrupt, Decoder, Encoder, Meter, Sink }
+import ../lenders { Lender }
+import ../range_coder { Corrupt, Decoder, Encoder, Meter, Sink }
 import ./spreads { Spreads }
 import ./totals as totals_coder
+import ../uniform
 
 // What both the encoder and the decoder know before each table.
 pub type Model {
@@ -28,30 +28,30 @@ pub data Borrowed { totals: Lender?, cells: Loan? }
 data Subject { grid: Grid, counts: List<Trips>, baseline: List<F32> }
 
 pub fn Model.write(edit self, table: Table, edit encoder: Encoder) {
-  write_number(table.trips(), edit encoder)
+  uniform.write_number(table.trips(), edit encoder)
 
   totals = Totals.of(table, @history.station_count)
   lenders = @history.total_options(table.hour)
   lender = @cheapest_for_totals(totals, lenders)
-  write_uniform(lender, lenders.size - 1, edit encoder)
+  uniform.write_uniform(lender, lenders.size - 1, edit encoder)
   @total_spreads = @write_totals(totals, lenders[lender], edit encoder)
 
   grid = Grid(totals)
   subject = Subject { counts: grid.counts_of(table), baseline: @history.baseline(grid), grid }
   loans = @history.cell_options(table.hour)
   loan = @cheapest_for_cells(subject, loans)
-  write_uniform(loan, loans.size - 1, edit encoder)
+  uniform.write_uniform(loan, loans.size - 1, edit encoder)
   @cell_spreads = @write_cells(subject, loans[loan], edit encoder)
 
   @history.add(table, totals)
 }
 
 pub fn Model.read(edit self, hour: Hour, edit decoder: Decoder) -> (Table, Borrowed) {
-  trips = read_number(edit decoder)
+  trips = uniform.read_number(edit decoder)
   if trips == 0 or @history.station_count == 0 { fail Corrupt {} }
 
   lenders = @history.total_options(hour)
-  lender = lenders[read_uniform(lenders.size - 1, edit decoder)]
+  lender = lenders[uniform.read_uniform(lenders.size - 1, edit decoder)]
   weights = @history.total_weights(lender)
   origins = totals_coder.read(trips, weights.origins, edit @total_spreads, edit decoder)
   destinations = totals_coder.read(trips, weights.destinations, edit @total_spreads, edit decoder)
@@ -59,7 +59,7 @@ pub fn Model.read(edit self, hour: Hour, edit decoder: Decoder) -> (Table, Borro
 
   grid = Grid(totals)
   loans = @history.cell_options(hour)
-  loan = loans[read_uniform(loans.size - 1, edit decoder)]
+  loan = loans[uniform.read_uniform(loans.size - 1, edit decoder)]
   estimates = @history.estimates(grid, @history.baseline(grid), loan)
   table = Table(hour, cells.read(grid, estimates, edit @cell_spreads, edit decoder))
 

@@ -1,4 +1,4 @@
-import ./day { Cell }
+import ../day { Cell }
 import ./grid { Totals }
 
 test "every pair starts out ordinary, and one with trips stands out in both directions" {

@@ -1,4 +1,4 @@
-import ./range_coder { Encoder, Meter }
+import ../range_coder { Encoder, Meter }
 
 fn round_trip(forecast: Forecast, count: Trips) -> Trips {
   var encoder = Encoder.new()
@@ -47,13 +47,4 @@ test "the possible counts share all of the probability" {
 test "a large count at its mean costs what the normal curve says" {
   // log2(sqrt(2 pi variance)), for a variance of a million.
   expect (bits(Forecast(0, max_trips, 1e6, 1.0), 1_000_000) - 11.29).abs() < 0.05
-}
-
-test "a number with no forecast comes back" (number: Trips) {
-  var encoder = Encoder.new()
-  write_number(number, edit encoder)
-  bytes = encoder.finish()
-  var decoder = Decoder.new(bytes)
-  restored = read_number(edit decoder)
-  expect restored == number
 }

@@ -1,7 +1,7 @@
 // The sum of all the tables in a history. One hour's counts are too few to show much about a quiet
 // pair, so a lender only adjusts what the background says.
 
-import ./day { Table }
+import ../day { Table }
 import ./grid { Grid }
 
 // `pairs` has a row for each station. Like `visits`, it counts each trip in both directions.

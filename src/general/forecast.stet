@@ -4,12 +4,9 @@
 // several possible counts, they're taken to be equally likely.
 
 import ./curves { Curve, bin_count }
-import ./range_coder { Decoder, Share, Sink, max_total }
-
-// The most trips in one hour. It leaves room to add two counts in 64 bits.
-pub const max_trips = 1_000_000_000_000_000_000
-
-pub type Trips = Int where 0 <= it <= max_trips
+import ../range_coder { Decoder, Share, Sink, max_total }
+import ../day { Trips, max_trips }
+import ../uniform
 
 // The count is certain to be in `low..=high`. The rest is a guess, which only affects the cost.
 pub type Forecast {
@@ -94,7 +91,7 @@ inline fn Forecast.write_in<S: Sink>(self, bins: Bins, count: Trips, edit sink: 
   bin = bins.holding(count)
   sink.put(bins.share(bin, first, total))
   (low, high) = bins.counts_in(bin, self)
-  if low < high { write_uniform(count - low, high - low, edit sink) }
+  if low < high { uniform.write_uniform(count - low, high - low, edit sink) }
 }
 
 pub inline fn Forecast.read(self, edit decoder: Decoder) -> Trips {
@@ -108,53 +105,5 @@ pub inline fn Forecast.read(self, edit decoder: Decoder) -> Trips {
   while bins.curve[bin + 1] <= point { bin += 1 }
   decoder.advance(bins.share(bin, first, total))
   (low, high) = bins.counts_in(bin, self)
-  if low == high { low } else { low + read_uniform(high - low, edit decoder) }
+  if low == high { low } else { low + uniform.read_uniform(high - low, edit decoder) }
 }
-
-// Writes a number in `0..=most`, where all are about equally likely, highest digits first.
-pub fn write_uniform<S: Sink>(number: Trips, most: Trips, edit sink: S) {
-  require number <= most
-
-  var rest = number, limit = most
-  while limit > 0 {
-    unit = digit_unit(limit)
-    digit = rest / unit
-    sink.put(Share { start: digit, end: digit + 1, total: limit / unit + 1 })
-    rest -= digit * unit
-    limit = min(limit - digit * unit, unit - 1)
-  }
-}
-
-pub fn read_uniform(most: Trips, edit decoder: Decoder) -> Trips {
-  claim if succeeds { result <= most }
-
-  var number = 0, limit = most
-  while limit > 0 {
-    invariant 0 <= limit and number + limit <= most
-
-    unit = digit_unit(limit)
-    total = limit / unit + 1
-    digit = decoder.peek(total)
-    decoder.advance(Share { start: digit, end: digit + 1, total })
-    number += digit * unit
-    limit = min(limit - digit * unit, unit - 1)
-  }
-
-  number
-}
-
-// Returns the smallest unit in which a number up to `limit` can be counted in one coding step.
-fn digit_unit(limit: Trips) -> Int { limit / max_total + 1 }
-
-// Writes a number that there's no forecast for: how many bits it has, and then those bits.
-pub fn write_number<S: Sink>(number: Trips, edit sink: S) {
-  write_uniform(number.bit_width(), max_trips.bit_width(), edit sink)
-  write_uniform(number, largest_of_width(number.bit_width()), edit sink)
-}
-
-pub fn read_number(edit decoder: Decoder) -> Trips {
-  width = read_uniform(max_trips.bit_width(), edit decoder)
-  read_uniform(largest_of_width(width), edit decoder)
-}
-
-fn largest_of_width(width: Int) -> Trips { min((1 << width) - 1, max_trips) }

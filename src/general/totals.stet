@@ -1,8 +1,9 @@
 // Codes how a table's trips are divided among its rows, or among its columns.
 
-import ./forecast { Forecast, Trips }
-import ./range_coder { Decoder, Sink }
+import ./forecast { Forecast }
+import ../range_coder { Decoder, Sink }
 import ./spreads { Spreads }
+import ../day { Trips }
 
 // The weights are positive, and in proportion to the totals that are expected.
 pub fn write<S: Sink>(totals: [Trips], weights: [F32], edit spreads: Spreads, edit sink: S) {

@@ -2,10 +2,10 @@
 //
 // Writing and reading share one walk over the grid, so that they always make the same forecasts.
 
-import ./day { Cell }
-import ./forecast { Forecast, Trips }
+import ../day { Cell, Trips }
+import ./forecast { Forecast }
 import ./grid { Grid }
-import ./range_coder { Decoder, Sink }
+import ../range_coder { Decoder, Sink }
 import ./spreads { Spreads }
 
 pub fn write<S: Sink>(

@@ -1,5 +1,5 @@
 import random
-import ./day { Cell }
+import ../day { Cell }
 
 const stations = 8
 
