@@ -18,7 +18,7 @@ import ./range_coder { Corrupt }
 pub fn encode(day: Day, key_day: read Day?, known: [Text]) -> List<u8> {
   var body = List<u8>()
   write_roster(day.stations, known, edit body)
-  body.append(day_coder.encode(day.tables, History.at_dawn(day.stations, key_day)))
+  body.append(day_coder.encode(day.wide_tables(), History.at_dawn(day.stations, key_day)))
 
   // The user may delete the CSV afterward, so a bug has to show now, and not when it's unpacked.
   restored = decode_intact(body, day.date, key_day, known) catch _ {
@@ -43,7 +43,7 @@ fn decode_intact(body: [u8], date: Date, key_day: read Day?, known: [Text]) -> R
   var input = cursor.new(body)
   stations = read_roster(edit input, known)
   (tables, borrowings) = day_coder.decode(input.rest, History.at_dawn(stations, key_day))
-  Restored { day: Day { date, stations, tables }, borrowings }
+  Restored { day: Day(date, stations, tables), borrowings }
 }
 
 data Run { skipped: Size = 0, taken: Size = 0 }

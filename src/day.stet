@@ -1,6 +1,7 @@
 // One day's tables, in sparse form.
 
 import time { Date }
+import ./compact
 
 pub const hours_per_day = 24
 
@@ -18,7 +19,26 @@ pub data Cell { origin: u32, destination: u32, trips: Trips }
 pub data Table { hour: Hour, cells: List<Cell> }
 
 // It has the stations and the hours that saw any trips, both in order.
-pub data Day { date: Date, stations: List<Text>, tables: List<Table> }
+pub data Day { date: Date, stations: List<Text>, tables: Tables }
+
+// Tables are compact whenever all of the day's fit that form.
+pub type Tables = compact(List<compact.Table>) | wide(List<Table>)
+
+pub fn Day.new(date: Date, take stations: List<Text>, take tables: List<Table>) -> Day {
+  if stations.size > compact.max_stations or not tables.all(table => compact.fits(table)) {
+    return Day { date, stations, tables: :wide(tables) }
+  }
+
+  compacted = tables.map(table => compact.Table.from_wide(table, stations.size))
+  Day { date, stations, tables: :compact(compacted) }
+}
+
+pub fn Day.wide_tables(self) -> List<Table> {
+  match @tables {
+    :compact(tables) => tables.map(table => table.to_wide())
+    :wide(tables) => tables
+  }
+}
 
 pub fn Cell.pair(self) -> Int { (Int(@origin) << 32) + @destination }
 

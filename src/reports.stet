@@ -16,7 +16,7 @@ pub fn days(index: Index) -> Text {
 
 pub fn borrowings(restored: Restored) -> Text {
   var report = "hour,pairs,trips,totals borrow from,cells borrow from"
-  for at, table in restored.day.tables {
+  for at, table in restored.day.wide_tables() {
     borrowed = restored.borrowings[at]
     report.add("\n{table.hour},{table.cells.size},{table.trips()},")
     report.add("{describe(borrowed.totals)},{describe(borrowed.cells?.lender)}")

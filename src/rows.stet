@@ -1,4 +1,4 @@
-// Converts between days and CSV rows of `date,hour,origin,destination,trips`.
+// Reads days from CSV rows of `date,hour,origin,destination,trips`.
 
 import csv
 import time { Date }
@@ -130,7 +130,7 @@ fn Draft.finish(take self) -> Day {
   }
 
   stations.truncate(is_idle.count(idle => not idle))
-  Day { date: @date, stations, tables }
+  Day(@date, stations, tables)
 }
 
 fn renumbered(cell: Cell, positions: [u32]) -> Cell {
@@ -145,28 +145,4 @@ fn refuse_duplicates(date: Date, table: Table, stations: [Text]) {
       fail Duplicate { date, hour: table.hour, origin, destination }
     }
   }
-}
-
-// Returns the day's rows, in order of hour, origin and destination.
-pub fn format(day: Day) -> List<u8> {
-  names = day.stations.map(name => field_with_comma(name))
-  var out = List<u8>()
-  for table in day.tables {
-    prefix = "{day.date},{table.hour},"
-    for cell in table.cells {
-      out.extend(prefix)
-      out.extend(names[cell.origin])
-      out.extend(names[cell.destination])
-      out.extend_number(cell.trips, 10)
-      out.push('\n')
-    }
-  }
-
-  out
-}
-
-fn field_with_comma(name: Text) -> Text {
-  var line = ""
-  csv.add_exact_row(edit line, [name, ""], ',', :lf)
-  line.trim_suffix("\n")
 }

@@ -1,6 +1,6 @@
-import ./samples { parse }
+import ./samples { parse, printed }
 
-fn tidied(text: [u8]) -> Text { parse(text).flat_map(day => format(day)).utf8_lossy() }
+fn tidied(text: [u8]) -> Text { parse(text).flat_map(day => printed(day)).utf8_lossy() }
 
 test "a day's rows are put in order, without the header or the zeros" {
   text = """

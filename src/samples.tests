@@ -1,6 +1,7 @@
 // Days for the other tests to use.
 import time { Date }
 import ./day { Day }
+import ./printer { Printer }
 import ./rows
 
 pub const monday = Date { year: 2026, month: 1, day: 5 }
@@ -13,6 +14,12 @@ pub fn parse(text: [u8]) -> List<Day> {
 
   if reader.end_day() is some(day) { days.push(day) }
   days
+}
+
+pub fn printed(day: Day) -> List<u8> {
+  var printer = Printer.new(), text = List<u8>()
+  printer.print(day, piece => text.extend(piece))
+  text
 }
 
 // Generated rows use few stations and hours, so that tables overlap. Their dates span weekends and

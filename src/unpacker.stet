@@ -5,7 +5,7 @@ import time { Date }
 import ./body { Restored }
 import ./day { Day }
 import ./index { Entry, Index }
-import ./rows
+import ./printer { Printer }
 
 const batch_days = 16
 
@@ -22,7 +22,7 @@ pub fn unpack<E>(
   emit: fn([u8]) fails E,
 ) {
   wanted = index.entries.filter(entry => period.has(entry.date))
-  var key_days = Map<Size?, Day>()
+  var key_days = Map<Size?, Day>(), printer = Printer.new()
   for batch in wanted.chunks(batch_days) {
     key_days.retain((key, _) => batch.any(entry => entry.key == key))
     for entry in batch {
@@ -32,11 +32,11 @@ pub fn unpack<E>(
     }
 
     jobs = batch.map(entry => (entry, read_body(entry)))
-    texts = parallel.map(jobs, ((entry, bytes)) => {
-      rows.format(body.decode(bytes, entry, key_days.get(entry.key), index.stations).day)
+    days = parallel.map(jobs, ((entry, bytes)) => {
+      body.decode(bytes, entry, key_days.get(entry.key), index.stations).day
     })
 
-    for text in texts { emit(text) }
+    for day in days { printer.print(day, emit) }
   }
 }
 

@@ -10,12 +10,14 @@ fn round_trip(tables: [Table], history: History) -> List<Borrowed> {
 }
 
 test "every table comes back" (generated: List<Row>) {
-  for day in parse(text_of(generated)) { _ = round_trip(day.tables, History(day.stations.size)) }
+  for day in parse(text_of(generated)) {
+    _ = round_trip(day.wide_tables(), History(day.stations.size))
+  }
 }
 
 test "the largest hour comes back" {
   day = parse("2026-01-05,8,a,b,999999999999999999\n2026-01-05,8,b,a,1")[0]
-  _ = round_trip(day.tables, History(2))
+  _ = round_trip(day.wide_tables(), History(2))
 }
 
 test "any bytes are either refused or give tables that have trips" (bytes: List<u8>, size: u8) {
@@ -61,7 +63,7 @@ test "an evening that mirrors its morning is smaller than one that doesn't" {
 
 test "a table borrows from its key day, though the stations have changed" {
   names = List.filled_by(stations, station => "s{station}")
-  key_day = Day { date: monday, stations: names, tables: [patterned(8, 1), patterned(9, 2)] }
+  key_day = Day(monday, names, [patterned(8, 1), patterned(9, 2)])
   history = History.at_dawn(names[..stations - 1] + ["the new one"], key_day)
   expect round_trip([patterned(9, 2)], history)[0].cells?.lender == :key_day(9)
 }

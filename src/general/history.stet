@@ -34,7 +34,7 @@ pub fn History.at_dawn(stations: [Text], key_day: read Day?) -> History {
   var by_name = Map<Text, u32>()
   for position, name in stations { by_name[name] = u32(position) }
   positions = key.stations.map(name => copy by_name.get(name))
-  for original in key.tables {
+  for original in key.wide_tables() {
     // A station that's idle today takes its cells with it.
     cells = original.cells.filter_map(cell => {
       origin = try positions[cell.origin]

@@ -1,0 +1,77 @@
+// Tables at four bytes a cell. The limits here are far above any real network's, and a day that
+// passes them is kept in the wide form of day.stet instead.
+
+import ./day { Hour }
+
+pub const max_stations = 0xffff
+pub const max_count = 0xffff
+
+// Any sum of a table's counts is exact in an F32.
+pub const max_table_trips = (1 << 23) - 1
+
+pub type TableTrips = Int where 0 <= it <= max_table_trips
+
+// A destination and its trips. It's one number, so that vectors can move it and a sort can order
+// it.
+pub type Cell = u32
+
+pub inline fn cell(destination: u16, trips: u16) -> Cell { (u32(destination) << 16) | u32(trips) }
+pub inline fn destination_of(cell: Cell) -> u16 { u16(cell >> 16) }
+pub inline fn trips_of(cell: Cell) -> u16 { u16.wrap(cell) }
+
+// Cells in order of origin and then destination. An origin's are
+// `starts[origin]..starts[origin + 1]`.
+pub data Rows { starts: List<u32>, cells: List<Cell> }
+
+pub fn Rows.station_count(self) -> Size { @starts.size - 1 }
+
+pub inline fn Rows.from(self, origin: Int) -> [Cell] {
+  @cells[@starts[origin]..@starts[origin + 1]]
+}
+
+// A table's trips, and how many of them go from each station and to each.
+pub data Totals { trips: TableTrips, origins: List<u32>, destinations: List<u32> }
+
+pub data Table { hour: Hour, rows: Rows, totals: Totals }
+
+pub fn Table.new(hour: Hour, take rows: Rows) -> Table {
+  var origins = List.filled(rows.station_count(), u32(0))
+  var destinations = List.filled(rows.station_count(), u32(0))
+  for origin, edit total in origins {
+    for each in rows.from(origin) {
+      total += trips_of(each)
+      destinations[destination_of(each)] += trips_of(each)
+    }
+  }
+
+  trips = origins.sum(total => Int(total))
+  Table { hour, rows, totals: Totals { trips, origins, destinations } }
+}
+
+pub fn fits(table: day.Table) -> Bool {
+  table.trips() <= max_table_trips and table.cells.all(each => each.trips <= max_count)
+}
+
+// The table has to fit.
+pub fn Table.from_wide(table: day.Table, station_count: Size) -> Table {
+  var starts = List<u32>()
+  for at, each in table.cells { starts.grow_to(each.origin + 1, u32(at)) }
+  starts.grow_to(station_count + 1, u32(table.cells.size))
+  cells = table.cells.map(each => cell(u16(each.destination), u16(each.trips)))
+  Table(table.hour, Rows { starts, cells })
+}
+
+pub fn Table.to_wide(self) -> day.Table {
+  var cells = List<day.Cell>()
+  for origin in 0..@rows.station_count() {
+    for each in @rows.from(origin) {
+      cells.push(day.Cell {
+        origin: u32(origin),
+        destination: destination_of(each),
+        trips: trips_of(each),
+      })
+    }
+  }
+
+  day.Table { hour: @hour, cells }
+}
