@@ -1,0 +1,350 @@
+// Range-codes many counts at once, with a coder for each lane of four vectors.
+//
+// A stream has:
+//   the side stream, after its size. That's an ordinary range coder's, for anything else.
+//   the number of lanes that were used, in one byte, and 4 bytes to start each of them
+//   2 bytes for each time that a lane runs low, in the order that the reader needs them
+
+import cursor
+import masks
+import cpu/filters
+import ../range_coder { Corrupt, Decoder, Encoder }
+import ../uniform { read_uniform, write_uniform }
+import ./curve { Curve, edge_of, first_edge, last_edge }
+import ./vectors { Floats, reciprocal, width, zeros }
+
+// A vector's step has to wait for its last one, so several take turns.
+const turns = 4
+
+type Words = [u32; width]
+
+const min_range: u32 = 1 << 15
+const max_range: u32 = (min_range - 1) << 16
+
+// A count that's less likely than this might get none of a small range. So it's coded as an escape,
+// which has the top of the range, and then sent in the side stream.
+const least_chance: F32 = 2.0 * escape_chance
+const escape_chance: F32 = 1.0 / F32(min_range)
+
+// A count is certain to be in `low..=high`. If those meet, it takes no step.
+pub data Forecast { low: F32, high: F32, curve: Curve }
+
+// A forecast for each lane.
+pub type Forecasts {
+  low: Floats = zeros,
+  high: Floats = zeros,
+  mean: Floats = zeros,
+  padded_mean: Floats = zeros,
+  slope: Floats = zeros,
+  intercept: Floats = zeros,
+}
+
+pub fn Forecasts.new() -> Forecasts { Forecasts {} }
+
+pub inline fn Forecasts.set(edit self, lane: Int, forecast: Forecast) {
+  @low[lane] = forecast.low
+  @high[lane] = forecast.high
+  @mean[lane] = forecast.curve.mean
+  @padded_mean[lane] = forecast.curve.padded_mean
+  @slope[lane] = forecast.curve.slope
+  @intercept[lane] = forecast.curve.intercept
+}
+
+inline fn Forecasts.at(self, lane: Int) -> Forecast {
+  curve = Curve {
+    mean: @mean[lane],
+    padded_mean: @padded_mean[lane],
+    slope: @slope[lane],
+    intercept: @intercept[lane],
+  }
+
+  Forecast { low: @low[lane], high: @high[lane], curve }
+}
+
+inline fn Forecast.is_open(self) -> Bool { @low < @high }
+
+// Returns the chance of this count or more. Only counts within the bounds have any.
+inline fn Forecast.tail(self, count: F32) -> F32 {
+  unbounded = @curve.tail(count)
+  if count <= @low { 1.0 } else if count > @high { 0.0 } else { unbounded }
+}
+
+// Returns how much of the range is below the escape.
+inline fn usable_part(range: u32) -> u32 { range - range / min_range }
+
+// A count owns the range from the next count's point up to its own.
+inline fn point(tail: F32, usable: u32) -> u32 {
+  min(u32((F32(i32.wrap(usable)) * tail).to_int_clamped(0, max_range)), usable)
+}
+
+// `passed` is the range that a lane has skipped since it was last refilled.
+data Refill { lane: u8, passed: u32 }
+
+pub type Writer {
+  pub side: Encoder = Encoder.new(),
+  ranges: [Words; turns] = [[max_range; width]; turns],
+  passed: [Words; turns] = [[0; width]; turns],
+  refills: List<Refill> = [],
+}
+
+pub fn Writer.new() -> Writer { Writer {} }
+
+pub simd fn Writer.write(edit self, forecasts: [Forecasts], counts: [Floats]) {
+  require counts.size == forecasts.size
+
+  var tails = [zeros; turns], next_tails = [zeros; turns], passed = [[u32(0); width]; turns]
+  for first in 0..forecasts.size by turns {
+    size = min(forecasts.size - first, turns)
+    for turn in 0..size {
+      for lane in 0..width {
+        (forecast, count) = (forecasts[first + turn].at(lane), counts[first + turn][lane])
+        tails[turn][lane] = forecast.tail(count)
+        next_tails[turn][lane] = forecast.tail(count + 1.0)
+      }
+    }
+
+    var refilled: u64 = 0, escaped: u64 = 0
+    for turn in 0..size {
+      var ranges = copy @ranges[turn], chances = zeros
+      for lane in 0..width {
+        chances[lane] = tails[turn][lane] - next_tails[turn][lane]
+        is_rare = chances[lane] < least_chance
+        is_open = forecasts[first + turn].at(lane).is_open()
+        usable = usable_part(ranges[lane])
+        start = if is_rare { usable } else { point(next_tails[turn][lane], usable) }
+        end = if is_rare | (not is_open) { ranges[lane] } else { point(tails[turn][lane], usable) }
+        passed[turn][lane] = @passed[turn][lane] +% start
+        ranges[lane] = end -% start
+      }
+
+      for lane in 0..width {
+        is_low = ranges[lane] < min_range
+        @passed[turn][lane] = if is_low { 0 } else { passed[turn][lane] }
+        @ranges[turn][lane] = if is_low { ranges[lane] << 16 } else { ranges[lane] }
+      }
+
+      refilled |= u64(masks.bitmask_x16(lane => ranges[lane] < min_range)) << (turn * width)
+      escaped |= u64(masks.bitmask_x16(lane => chances[lane] < least_chance)) << (turn * width)
+    }
+
+    each_bit(refilled, bit => {
+      @refills.push(Refill { lane: u8(bit), passed: passed[bit / width][bit % width] })
+    })
+
+    if escaped != 0 {
+      write_escaped(escaped, forecasts[first..], counts[first..], edit @side)
+    }
+  }
+}
+
+inline fn each_bit<E>(mask: u64, visit: fn(masks.Lane64) fails E) {
+  var rest = mask
+  while rest != 0 {
+    visit(masks.first_set_bit(rest))
+    rest = masks.clear_first_set_bit(rest)
+  }
+}
+
+fn write_escaped(lanes: u64, forecasts: [Forecasts], counts: [Floats], edit side: Encoder) {
+  each_bit(lanes, bit => {
+    forecast = forecasts[bit / width].at(bit % width)
+    count = counts[bit / width][bit % width]
+    write_uniform(whole(count - forecast.low), whole(forecast.high - forecast.low), edit side)
+  })
+}
+
+fn whole(count: F32) -> Int { count.to_int() else panic("a count is a number") }
+
+// Undoes the reader's steps from the last, where all of its offsets are zero. That needs no
+// carries.
+pub fn Writer.finish(take self) -> List<u8> {
+  var offsets = @passed.flat_map(words => words.list())
+  var refills = List.filled(2 * @refills.size, u8(0))
+  for at, refill in reverse @refills {
+    refills.store_le16(2 * at, u16.wrap(offsets[refill.lane]))
+    offsets[refill.lane] = (offsets[refill.lane] >> 16) + refill.passed
+  }
+
+  while offsets.last() == 0 { offsets.pop() }
+  var bytes = List<u8>()
+  cursor.put_length_prefixed(edit bytes, @side.finish())
+  bytes.push(u8(offsets.size))
+  bytes.put_le32s(offsets, offset => offset)
+  bytes + refills
+}
+
+// `refills` is padded, so that a whole vector can be loaded at its end.
+pub type Reader {
+  pub side: Decoder,
+  offsets: [Words; turns],
+  refills: List<u8>,
+  ranges: [Words; turns] = [[max_range; width]; turns],
+  at: Size = 0,
+}
+
+const padding = 2 * width
+
+pub fn Reader.new(bytes: [u8]) -> Reader {
+  var input = cursor.new(bytes), offsets = [[u32(0); width]; turns]
+  side = Decoder.new(input.length_prefixed())
+  lane_count = Int(input.u8())
+  if lane_count > turns * width { fail Corrupt {} }
+  for lane in 0..lane_count {
+    offset = input.le32()
+    if offset >= max_range { fail Corrupt {} }
+    offsets[lane / width][lane % width] = offset
+  }
+
+  Reader { side, offsets, refills: input.rest + [u8(0); padding] }
+}
+
+// Even damaged bytes can't give a count that's outside its bounds.
+pub simd fn Reader.read(edit self, forecasts: [Forecasts], edit counts: [Floats]) {
+  require counts.size == forecasts.size
+
+  var tails = [zeros; turns], next_tails = [zeros; turns]
+  for first in 0..forecasts.size by turns {
+    size = min(forecasts.size - first, turns)
+    for turn in 0..size {
+      for lane in 0..width {
+        forecast = forecasts[first + turn].at(lane)
+        above = F32(i32.wrap(@offsets[turn][lane])) + 1.0
+        below = max(F32(i32.wrap(usable_part(@ranges[turn][lane]))) - above, 0.0)
+        guess = forecast.curve.guess(above, below)
+        counts[first + turn][lane] = min(max(guess, forecast.low), forecast.high)
+      }
+    }
+
+    for turn in 0..size {
+      for lane in 0..width {
+        (forecast, count) = (forecasts[first + turn].at(lane), counts[first + turn][lane])
+        tails[turn][lane] = forecast.tail(count)
+        next_tails[turn][lane] = forecast.tail(count + 1.0)
+      }
+    }
+
+    for turn in 0..size {
+      var offsets = @offsets[turn], ranges = @ranges[turn]
+      for lane in 0..width {
+        usable = usable_part(ranges[lane])
+        start = point(next_tails[turn][lane], usable)
+        is_open = forecasts[first + turn].at(lane).is_open()
+        end = if is_open { point(tails[turn][lane], usable) } else { ranges[lane] }
+
+        // A guess that's too low wraps around, so one test finds a miss on either side.
+        offsets[lane] = offsets[lane] -% start
+        ranges[lane] = end -% start
+      }
+
+      missed = masks.bitmask_x16(lane => offsets[lane] >= ranges[lane])
+      if missed != 0 {
+        (offsets, ranges) =
+          @mend(turn, missed, forecasts[first + turn], offsets, ranges, edit counts[first + turn])
+      }
+
+      @refill(turn, offsets, ranges)
+    }
+  }
+}
+
+// Searches for the counts that were guessed wrongly, and returns the right offsets and ranges.
+fn Reader.mend(
+  edit self,
+  turn: Int,
+  lanes: u16,
+  forecasts: Forecasts,
+  take offsets: Words,
+  take ranges: Words,
+  edit counts: Floats,
+) -> (Words, Words) {
+  each_bit(lanes, lane => {
+    forecast = forecasts.at(lane)
+    offset = @offsets[turn][lane]
+    usable = usable_part(@ranges[turn][lane])
+    var start = usable, end = @ranges[turn][lane]
+    if offset >= usable {
+      counts[lane] =
+        forecast.low + F32(read_uniform(whole(forecast.high - forecast.low), edit @side))
+    } else {
+      counts[lane] = forecast.search(offset, usable)
+      start = point(forecast.tail(counts[lane] + 1.0), usable)
+      end = point(forecast.tail(counts[lane]), usable)
+    }
+
+    if offset >= end { fail Corrupt {} }
+    (offsets[lane], ranges[lane]) = (offset - start, end - start)
+  })
+
+  (offsets, ranges)
+}
+
+fn Forecast.search(self, offset: u32, usable: u32) -> F32 {
+  var low = whole(@low), high = whole(@high)
+  while low < high {
+    middle = (low + high + 1) / 2
+    if offset < point(@tail(F32(middle)), usable) { low = middle } else { high = middle - 1 }
+  }
+
+  F32(low)
+}
+
+inline fn Reader.refill(edit self, turn: Int, offsets: Words, ranges: Words) {
+  upcoming = @refills.slice(@at, @at + padding) else fail Corrupt {}
+  var words = [u32(0); width]
+  for lane in 0..width { words[lane] = upcoming.load_le16(2 * lane) }
+  low_lanes = masks.bitmask_x16(lane => ranges[lane] < min_range)
+  words = filters.expand_u32(words, low_lanes, [u32(0); width])
+  for lane in 0..width {
+    is_low = ranges[lane] < min_range
+    @offsets[turn][lane] = if is_low { (offsets[lane] <<% 16) | words[lane] } else { offsets[lane] }
+    @ranges[turn][lane] = if is_low { ranges[lane] << 16 } else { ranges[lane] }
+  }
+
+  @at += 2 * low_lanes.count_ones()
+}
+
+// Fails unless the bytes end exactly as a writer that stopped here would have ended them.
+pub fn Reader.finish(self) {
+  @side.finish()
+  if @at + padding != @refills.size or @offsets != [[u32(0); width]; turns] { fail Corrupt {} }
+}
+
+// What a meter needs to know of a count, whatever its curve.
+pub data Outcome { from_edge: F32, to_edge: F32, chance_if_rare: F32 }
+
+pub inline fn Outcome.new(count: F32, low: F32, high: F32) -> Outcome {
+  (from_edge, to_edge) = (edge_of(count), edge_of(count + 1.0))
+  Outcome {
+    from_edge: if count <= low { first_edge } else { from_edge },
+    to_edge: if count >= high { last_edge } else { to_edge },
+    chance_if_rare: escape_chance * reciprocal(high - low + 1.0),
+  }
+}
+
+// Measures what a Writer would write, without writing it. Each lane multiplies its counts' chances,
+// and scales the product up whenever it gets small.
+pub type Meter { products: Floats = [1.0; width], scalings: Floats = zeros }
+
+const scaling_bits = 60
+const scaling = F32(1 << scaling_bits)
+
+pub fn Meter.new() -> Meter { Meter {} }
+
+pub inline fn Meter.add(edit self, lane: Int, curve: Curve, outcome: Outcome) {
+  chance = curve.chance_between(outcome.from_edge, outcome.to_edge)
+  product = @products[lane] * if chance < least_chance { outcome.chance_if_rare } else { chance }
+  is_small = product < 1.0 / scaling
+  @products[lane] = if is_small { product * scaling } else { product }
+  @scalings[lane] = if is_small { @scalings[lane] + 1.0 } else { @scalings[lane] }
+}
+
+// Returns the cost so far, in thousandths of a bit.
+pub fn Meter.cost(self) -> Int {
+  var product = 1.0, bits = 0.0
+  for lane in 0..width {
+    product *= F64(@products[lane])
+    bits += F64(@scalings[lane]) * F64(scaling_bits)
+  }
+
+  ((bits - product.log2()) * 1000.0).round().to_int() else panic("every chance is positive")
+}

@@ -1,0 +1,92 @@
+import random
+import ./curve { least_mean, slope_for }
+import ./spread { Spread }
+
+data Case { count: Int, low: Int, high: Int, mean: F32, spread: Spread = Spread.nearest(1.5, 0.01) }
+
+fn Case.forecast(self) -> Forecast {
+  curve = Curve(@mean, slope_for(@spread, @mean), @spread)
+  Forecast { low: F32(@low), high: F32(@high), curve }
+}
+
+// Lanes that are left over get a fixed zero.
+fn in_lanes(cases: [Case]) -> (List<Forecasts>, List<Floats>) {
+  size = cases.size.ceil_div(width)
+  var forecasts = List.filled(size, Forecasts.new()), counts = List.filled(size, zeros)
+  for at in 0..size * width {
+    case = cases.get(at) else Case { count: 0, low: 0, high: 0, mean: 1.0 }
+    forecasts[at / width].set(at % width, case.forecast())
+    counts[at / width][at % width] = F32(case.count)
+  }
+
+  (forecasts, counts)
+}
+
+fn written(cases: [Case]) -> List<u8> {
+  (forecasts, counts) = in_lanes(cases)
+  var writer = Writer.new()
+  writer.write(forecasts, counts)
+  writer.finish()
+}
+
+fn read_back(bytes: [u8], cases: [Case]) -> List<Floats> {
+  (forecasts, _) = in_lanes(cases)
+  var reader = Reader.new(bytes), counts = List.filled(forecasts.size, zeros)
+  reader.read(forecasts, edit counts)
+  for at, case in cases {
+    expect case.low <= whole(counts[at / width][at % width]) <= case.high
+  }
+
+  reader.finish()
+  counts
+}
+
+// Most counts are near their means, and some are at a bound or nowhere near.
+fn varied_cases(seed: u32, size: Size) -> List<Case> {
+  var rng = random.new(seed)
+  List.filled_by(size, _ => {
+    count = rng.below(1 << rng.below(if rng.below(8) == 0 { 23 } else { 6 }))
+    guess = if rng.below(20) == 0 { rng.below(1 << rng.below(24)) } else { count + rng.below(3) }
+    low = max(count - rng.below(1 << rng.below(12)), 0)
+    Case { count, low, high: count + rng.below(1 << rng.below(23)), mean: F32(guess) + least_mean }
+  })
+}
+
+test "every count comes back, under any spread" (seed: u32, size: u8, base: F32, growth: F32) {
+  spread = Spread.nearest(base, growth)
+  cases = varied_cases(seed, 3 * Int(size)).map(case => Case { ..case, spread })
+  expect read_back(written(cases), cases) == in_lanes(cases).1
+}
+
+test "counts whose bounds meet take no step" (seed: u32) {
+  cases = varied_cases(seed, 100).map(case => Case { ..case, low: case.count, high: case.count })
+  (forecasts, counts) = in_lanes(cases)
+  var writer = Writer.new()
+  writer.write(forecasts, counts)
+  expect writer == Writer.new()
+  expect read_back(writer.finish(), cases) == counts
+}
+
+test "the meter matches the bytes, apart from those that end each lane" (seed: u32) {
+  cases = varied_cases(seed, 2000)
+  var meter = Meter.new()
+  for at, case in cases {
+    forecast = case.forecast()
+    meter.add(at % width, forecast.curve, Outcome(F32(case.count), forecast.low, forecast.high))
+  }
+
+  extra = written(cases).size - written([]).size - meter.cost() / 8000
+  expect 5 * 64 / 2 < extra < 7 * 64 / 2
+}
+
+test "bytes that are missing, left over or changed are refused" {
+  cases = varied_cases(1, 300)
+  bytes = written(cases)
+  expect read_back(bytes[..bytes.size - 2], cases) fails _
+  expect read_back(bytes + [0, 0], cases) fails _
+  for at in bytes.size / 2..bytes.size {
+    var damaged = copy bytes
+    damaged[at] ^= 16
+    expect read_back(damaged, cases) fails _
+  }
+}
