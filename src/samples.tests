@@ -1,6 +1,7 @@
 // Days for the other tests to use.
+import random
 import time { Date }
-import ./day { Day }
+import ./day { Cell, Day, Hour, Table }
 import ./printer { Printer }
 import ./rows
 
@@ -49,4 +50,20 @@ fn lines_by_cell(generated: [Row]) -> Map<(Int, Int, Int, Int), Text> {
   }
 
   lines
+}
+
+// Tables with the same seed have the same pairings, and others have nothing in common.
+pub fn patterned(hour: Hour, seed: Int, stations: Size = 10) -> Table {
+  var rng = random.new(seed)
+  cells = List.filled_by(stations * stations, at => {
+    Cell { origin: u32(at / stations), destination: u32(at % stations), trips: 1 + rng.below(80) }
+  })
+
+  Table(hour, cells)
+}
+
+pub fn turned_around(table: Table) -> Table {
+  cells =
+    table.cells.map(cell => Cell { ..cell, origin: cell.destination, destination: cell.origin })
+  Table(table.hour, cells)
 }

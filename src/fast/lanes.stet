@@ -309,16 +309,20 @@ pub fn Reader.finish(self) {
   if @at + padding != @refills.size or @offsets != [[u32(0); width]; turns] { fail Corrupt {} }
 }
 
-// What a meter needs to know of a count, whatever its curve.
-pub data Outcome { from_edge: F32, to_edge: F32, chance_if_rare: F32 }
+// What a meter needs to know of each lane's count, whatever its curve.
+pub type Outcomes {
+  from_edge: Floats = zeros,
+  to_edge: Floats = zeros,
+  rare_chance: Floats = zeros,
+}
 
-pub inline fn Outcome.new(count: F32, low: F32, high: F32) -> Outcome {
+pub fn Outcomes.new() -> Outcomes { Outcomes {} }
+
+pub inline fn Outcomes.set(edit self, lane: Int, count: F32, low: F32, high: F32) {
   (from_edge, to_edge) = (edge_of(count), edge_of(count + 1.0))
-  Outcome {
-    from_edge: if count <= low { first_edge } else { from_edge },
-    to_edge: if count >= high { last_edge } else { to_edge },
-    chance_if_rare: escape_chance * reciprocal(high - low + 1.0),
-  }
+  @from_edge[lane] = if count <= low { first_edge } else { from_edge }
+  @to_edge[lane] = if count >= high { last_edge } else { to_edge }
+  @rare_chance[lane] = escape_chance * reciprocal(high - low + 1.0)
 }
 
 // Measures what a Writer would write, without writing it. Each lane multiplies its counts' chances,
@@ -330,9 +334,10 @@ const scaling = F32(1 << scaling_bits)
 
 pub fn Meter.new() -> Meter { Meter {} }
 
-pub inline fn Meter.add(edit self, lane: Int, curve: Curve, outcome: Outcome) {
-  chance = curve.chance_between(outcome.from_edge, outcome.to_edge)
-  product = @products[lane] * if chance < least_chance { outcome.chance_if_rare } else { chance }
+pub inline fn Meter.add(edit self, lane: Int, curve: Curve, outcomes: Outcomes) {
+  chance = curve.chance_between(outcomes.from_edge[lane], outcomes.to_edge[lane])
+  product = @products[lane]
+    * if chance < least_chance { outcomes.rare_chance[lane] } else { chance }
   is_small = product < 1.0 / scaling
   @products[lane] = if is_small { product * scaling } else { product }
   @scalings[lane] = if is_small { @scalings[lane] + 1.0 } else { @scalings[lane] }

@@ -69,10 +69,11 @@ test "counts whose bounds meet take no step" (seed: u32) {
 
 test "the meter matches the bytes, apart from those that end each lane" (seed: u32) {
   cases = varied_cases(seed, 2000)
-  var meter = Meter.new()
+  var meter = Meter.new(), outcomes = Outcomes.new()
   for at, case in cases {
     forecast = case.forecast()
-    meter.add(at % width, forecast.curve, Outcome(F32(case.count), forecast.low, forecast.high))
+    outcomes.set(at % width, F32(case.count), forecast.low, forecast.high)
+    meter.add(at % width, forecast.curve, outcomes)
   }
 
   extra = written(cases).size - written([]).size - meter.cost() / 8000

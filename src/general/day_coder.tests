@@ -1,6 +1,5 @@
-import random
-import ../day { Cell, Day, Hour }
-import ../samples { Row, monday, parse, text_of }
+import ../day { Day }
+import ../samples { Row, monday, parse, patterned, text_of, turned_around }
 
 // Returns what each table borrowed.
 fn round_trip(tables: [Table], history: History) -> List<Borrowed> {
@@ -27,22 +26,6 @@ test "any bytes are either refused or give tables that have trips" (bytes: List<
 }
 
 const stations = 10
-
-// Tables with the same seed have the same pairings, and others have nothing in common.
-fn patterned(hour: Hour, seed: Int) -> Table {
-  var rng = random.new(seed)
-  cells = List.filled_by(stations * stations, at => {
-    Cell { origin: u32(at / stations), destination: u32(at % stations), trips: 1 + rng.below(80) }
-  })
-
-  Table(hour, cells)
-}
-
-fn turned_around(table: Table) -> Table {
-  cells =
-    table.cells.map(cell => Cell { ..cell, origin: cell.destination, destination: cell.origin })
-  Table(table.hour, cells)
-}
 
 test "each table borrows from the one that it resembles" {
   tables = [patterned(7, 1), patterned(8, 2), patterned(9, 2), turned_around(patterned(17, 1))]
