@@ -5,6 +5,9 @@ import ./day { Hour, Trips }
 
 pub type Lender = earlier(Hour) | reversed(Hour) | key_day(Hour)
 
+// What a table borrowed from, for each of its parts.
+pub data Borrowed { totals: Lender?, cells: Lender? }
+
 const noon = 12
 
 // Each lender is tried in full, so packing takes longer for every one. A quiet hour has too few

@@ -67,3 +67,61 @@ pub fn turned_around(table: Table) -> Table {
     table.cells.map(cell => Cell { ..cell, origin: cell.destination, destination: cell.origin })
   Table(table.hour, cells)
 }
+
+// Each table is a blend of one pattern, that pattern reversed, and noise.
+pub fn blended(hour: Hour, pattern: [Int], edit rng: random.Rng) -> Table {
+  stations = pattern.size.isqrt()
+  forward = rng.below(3)
+  backward = rng.below(3)
+  var blend = List<Cell>()
+  for from in 0..stations {
+    for to in 0..stations {
+      usual = forward * pattern[from * stations + to] + backward * pattern[to * stations + from]
+      blend.push(Cell { origin: u32(from), destination: u32(to), trips: usual + 1 + rng.below(9) })
+    }
+  }
+
+  Table(hour, blend)
+}
+
+// Tables of every density and size of count that can be compact. Each has at least one trip.
+pub fn scattered(hour: Hour, stations: Size, edit rng: random.Rng) -> Table {
+  size = 1 + rng.below(1 + rng.below(stations * stations))
+  most = min(rng.choice([1, 3, 50, 65_535]) else 1, 8_388_607 / size)
+  pairs = Set.of(List.filled_by(size, _ => rng.below(stations * stations)))
+  Table(hour, pairs.map(at => {
+    Cell { origin: u32(at / stations), destination: u32(at % stations), trips: 1 + rng.below(most) }
+  }))
+}
+
+// Makes a table of three stations from its counts, a row at a time.
+pub fn table_of(counts: [Int]) -> Table {
+  var cells = List<Cell>()
+  for at, trips in counts {
+    if trips > 0 {
+      cells.push(Cell { origin: u32(at / 3), destination: u32(at % 3), trips })
+    }
+  }
+
+  Table(0, cells)
+}
+
+// Visits the counts of every table of three stations and up to six trips, along with those of all
+// the tables that have its totals.
+pub fn each_small_table(visit: fn([Int], [List<Int>])) {
+  var tables: List<List<Int>> = [[]]
+  for _ in 0..9 {
+    tables = tables.flat_map(start => List.filled_by(7 - start.sum(), trips => start + [trips]))
+  }
+
+  groups = tables[1..].group_by(counts => {
+    List.filled_by(
+      3,
+      at => (counts.chunk(at, 3).sum(), counts[at] + counts[at + 3] + counts[at + 6]),
+    )
+  })
+
+  for _, rivals in groups {
+    for own in rivals { visit(own, rivals) }
+  }
+}

@@ -61,7 +61,7 @@ inline fn Forecasts.at(self, lane: Int) -> Forecast {
   Forecast { low: @low[lane], high: @high[lane], curve }
 }
 
-inline fn Forecast.is_open(self) -> Bool { @low < @high }
+pub inline fn Forecasts.is_open(self, lane: Int) -> Bool { @low[lane] < @high[lane] }
 
 // Returns the chance of this count or more. Only counts within the bounds have any.
 inline fn Forecast.tail(self, count: F32) -> F32 {
@@ -109,7 +109,7 @@ pub simd fn Writer.write(edit self, forecasts: [Forecasts], counts: [Floats]) {
       for lane in 0..width {
         chances[lane] = tails[turn][lane] - next_tails[turn][lane]
         is_rare = chances[lane] < least_chance
-        is_open = forecasts[first + turn].at(lane).is_open()
+        is_open = forecasts[first + turn].is_open(lane)
         usable = usable_part(ranges[lane])
         start = if is_rare { usable } else { point(next_tails[turn][lane], usable) }
         end = if is_rare | (not is_open) { ranges[lane] } else { point(tails[turn][lane], usable) }
@@ -228,7 +228,7 @@ pub simd fn Reader.read(edit self, forecasts: [Forecasts], edit counts: [Floats]
       for lane in 0..width {
         usable = usable_part(ranges[lane])
         start = point(next_tails[turn][lane], usable)
-        is_open = forecasts[first + turn].at(lane).is_open()
+        is_open = forecasts[first + turn].is_open(lane)
         end = if is_open { point(tails[turn][lane], usable) } else { ranges[lane] }
 
         // A guess that's too low wraps around, so one test finds a miss on either side.

@@ -1,18 +1,7 @@
 import ../day { Table }
 import ./grid { Totals }
 import ../range_coder { Encoder, Share }
-
-// Makes a table of three stations from its counts, a row at a time.
-fn table_of(counts: [Int]) -> Table {
-  var cells = List<Cell>()
-  for at, trips in counts {
-    if trips > 0 {
-      cells.push(Cell { origin: u32(at / 3), destination: u32(at % 3), trips })
-    }
-  }
-
-  Table(0, cells)
-}
+import ../samples { each_small_table, table_of }
 
 fn plain_estimates(grid: Grid) -> List<F32> {
   grid.estimates(List.filled(grid.cell_count(), F32(1)))
@@ -49,28 +38,16 @@ StepCounter is Sink {
 // The model knows nothing of bounds. A cell is open if another table has the same totals and the
 // same cells before it, but a different count there.
 test "a cell takes a step exactly if the totals leave it open, in every table of up to 6 trips" {
-  var counts: List<List<Int>> = [[]]
-  for _ in 0..9 {
-    counts = counts.flat_map(start => List.filled_by(7 - start.sum(), trips => start + [trips]))
-  }
-
-  var groups = Map<List<Trips>, List<Table>>()
-  for table in counts[1..].map(each => table_of(each)) {
-    totals = Totals.of(table, 3)
-    groups.get_or_insert(totals.origins + totals.destinations, []).push(table)
-  }
-
-  for _, tables in groups {
-    grid = Grid(Totals.of(tables[0], 3))
-    rivals = tables.map(table => grid.counts_of(table))
-    for index, own in rivals {
-      var open = 0, counter = StepCounter {}
-      for at in 0..own.size {
-        open += Int(rivals.any(rival => rival[..at] == own[..at] and rival[at] != own[at]))
-      }
-
-      write_table(tables[index], edit counter)
-      expect counter.steps == open
+  each_small_table((counts, others) => {
+    grid = Grid(Totals.of(table_of(counts), 3))
+    own = grid.counts_of(table_of(counts))
+    rivals = others.map(other => grid.counts_of(table_of(other)))
+    var open = 0, counter = StepCounter {}
+    for at in 0..own.size {
+      open += Int(rivals.any(rival => rival[..at] == own[..at] and rival[at] != own[at]))
     }
-  }
+
+    write_table(table_of(counts), edit counter)
+    expect counter.steps == open
+  })
 }

@@ -1,22 +1,7 @@
 import random
-import ../day { Cell }
+import ../samples { blended }
 
 const stations = 8
-
-// Each table is a blend of one pattern, that pattern reversed, and noise.
-fn blended(hour: Hour, pattern: [Int], edit rng: random.Rng) -> Table {
-  forward = rng.below(3)
-  backward = rng.below(3)
-  var blend = List<Cell>()
-  for from in 0..stations {
-    for to in 0..stations {
-      usual = forward * pattern[from * stations + to] + backward * pattern[to * stations + from]
-      blend.push(Cell { origin: u32(from), destination: u32(to), trips: usual + 1 + rng.below(9) })
-    }
-  }
-
-  Table(hour, blend)
-}
 
 fn size_written(write: fn(edit Encoder)) -> Int {
   var encoder = Encoder.new()
