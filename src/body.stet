@@ -6,44 +6,44 @@
 import crc
 import cursor { Cursor }
 import leb128
-import time { Date }
+import ./coders { Key, Restored, Start }
 import ./day { Day }
-import ./general/day_coder
-import ./general/history { History }
-import ./index { Entry, Unreadable }
-import ./general/model { Borrowed }
+import ./index { Coder, Entry, Unreadable }
 import ./range_coder { Corrupt }
 
+pub data Body { coder: Coder, bytes: List<u8> }
+
 // `known` is the index's stations, which include the day's.
-pub fn encode(day: Day, key_day: read Day?, known: [Text]) -> List<u8> {
-  var body = List<u8>()
-  write_roster(day.stations, known, edit body)
-  body.append(day_coder.encode(day.wide_tables(), History.at_dawn(day.stations, key_day)))
+pub fn encode(day: Day, key: read Key?, known: [Text]) -> Body {
+  coder = coders.choose(day, key)
+  start = Start(coder, day.stations, key) catch _ { panic("the coder suits the day") }
+  var bytes = List<u8>()
+  write_roster(day.stations, known, edit bytes)
+  bytes.append(start.encode(day))
 
   // The user may delete the CSV afterward, so a bug has to show now, and not when it's unpacked.
-  restored = decode_intact(body, day.date, key_day, known) catch _ {
+  var input = cursor.new(bytes)
+  is_same = {
+    read_roster(edit input, known) == day.stations and start.decode(input.rest, day.date).day == day
+  } catch _ {
     panic("a packed day can't be read")
   }
 
-  if restored.day != day { panic("a packed day reads back differently") }
-  body
+  if not is_same { panic("a packed day reads back differently") }
+  Body { coder, bytes }
 }
 
-// `borrowings` has an item for each of the day's tables.
-pub data Restored { day: Day, borrowings: List<Borrowed> }
-
-pub fn decode(body: [u8], entry: Entry, key_day: read Day?, known: [Text]) -> Restored {
+pub fn decode(body: [u8], entry: Entry, key: read Key?, known: [Text]) -> Restored {
   claim if crc.crc32(0, body) != entry.checksum { fails }
 
   if crc.crc32(0, body) != entry.checksum { fail Unreadable.bad_day(entry.date) }
-  decode_intact(body, entry.date, key_day, known) catch _ { fail Unreadable.bad_day(entry.date) }
+  decode_intact(body, entry, key, known) catch _ { fail Unreadable.bad_day(entry.date) }
 }
 
-fn decode_intact(body: [u8], date: Date, key_day: read Day?, known: [Text]) -> Restored {
+fn decode_intact(body: [u8], entry: Entry, key: read Key?, known: [Text]) -> Restored {
   var input = cursor.new(body)
   stations = read_roster(edit input, known)
-  (tables, borrowings) = day_coder.decode(input.rest, History.at_dawn(stations, key_day))
-  Restored { day: Day(date, stations, tables), borrowings }
+  Start(entry.coder, stations, key).decode(input.rest, entry.date)
 }
 
 data Run { skipped: Size = 0, taken: Size = 0 }

@@ -75,3 +75,19 @@ pub fn Table.to_wide(self) -> day.Table {
 
   day.Table { hour: @hour, cells }
 }
+
+// Moves each station to its new position, which keeps their order. One that has none takes its
+// cells with it.
+pub fn Table.renumbered(self, positions: [u16?], station_count: Size) -> Table {
+  var starts = List<u32>(), cells = List<Cell>()
+  cells.reserve(@rows.cells.size)
+  for origin, position in positions {
+    starts.grow_to(Int(position else continue) + 1, u32(cells.size))
+    for each in @rows.from(origin) {
+      cells.push(cell(positions[destination_of(each)] else continue, trips_of(each)))
+    }
+  }
+
+  starts.grow_to(station_count + 1, u32(cells.size))
+  Table(@hour, Rows { starts, cells })
+}

@@ -6,9 +6,10 @@
 //   4 bytes   the listing's CRC-32
 //   listing   the number of stations, and each one's name after its length. Then for each day:
 //             how many dates were skipped before it, how many entries back its key day is or else
-//             0, its body's size, and its body's CRC-32
+//             0, its coder, its body's size, and its body's CRC-32
 //
-// The listing's numbers are LEB128, apart from the checksums.
+// The listing's numbers are LEB128, apart from the checksums. Version 1 lists no coders, since it
+// only had the general one.
 
 // This reads an archive's bytes, so no bytes may crash it.
 must only panic explicitly
@@ -19,7 +20,7 @@ import leb128
 import time { Date, DayNumber }
 
 const magic = "PAIRPACK"
-const version: u8 = 1
+const version: u8 = 2
 pub const header_size = 17
 
 const first_day_number = Date { year: 0, month: 1, day: 1 }.day_number()
@@ -38,9 +39,12 @@ pub Unreadable is Shown {
   }
 }
 
+// Their order is part of the format.
+pub type Coder = general | dense
+
 // `offset` counts from the start of the first body. `key` is the position of the one other day
 // that's needed to restore this one.
-pub data Entry { date: Date, key: Size?, offset: Size, size: Size, checksum: u32 }
+pub data Entry { date: Date, key: Size?, offset: Size, size: Size, checksum: u32, coder: Coder }
 
 pub type Index { pub stations: List<Text> = [], pub readonly entries: List<Entry> = [] }
   // A key day comes earlier and needs no other day, so there's never a chain to follow.
@@ -56,11 +60,18 @@ pub fn Index.bodies_size(self) -> Int {
 }
 
 // Returns false if the day can't come next.
-pub fn Index.add(edit self, date: Date, key: Size?, size: Size, checksum: u32) -> Bool {
+pub fn Index.add(
+  edit self,
+  date: Date,
+  key: Size?,
+  size: Size,
+  checksum: u32,
+  coder: Coder,
+) -> Bool {
   if @entries.last() is some(last) and date <= last.date { return false }
   if key is some(at) and (at >= @entries.size or @entries[at].key is not none) { return false }
   offset = Size.of(@bodies_size()) else return false
-  @entries.push(Entry { date, key, offset, size, checksum })
+  @entries.push(Entry { date, key, offset, size, checksum, coder })
   true
 }
 
@@ -73,6 +84,7 @@ pub fn Index.encode(self) -> List<u8> {
     skipped = u64.of(entry.date.day_number() - next_day) else panic("the dates are in order")
     leb128.put(edit listing, skipped)
     leb128.put(edit listing, u64(position - (entry.key else position)))
+    leb128.put(edit listing, u64(Int(entry.coder)))
     leb128.put(edit listing, u64(entry.size))
     listing.put_le32(entry.checksum)
     next_day = entry.date.day_number() + 1
@@ -84,15 +96,17 @@ pub fn Index.encode(self) -> List<u8> {
   header + listing
 }
 
-pub data Header { listing_size: u32, checksum: u32 }
+pub data Header { lists_coders: Bool, listing_size: u32, checksum: u32 }
 
 // Takes an archive's first `header_size` bytes, or all of it if it's shorter.
 pub fn Header.decode(bytes: [u8]) -> Header fails Unreadable {
   claim never panics
 
   rest = bytes.strip_prefix(magic) else fail :not_an_archive
-  if (rest.first() else fail :bad_index) != version { fail :other_version }
+  its_version = rest.first() else fail :bad_index
+  if not (1 <= its_version <= version) { fail :other_version }
   Header {
+    lists_coders: its_version > 1,
     listing_size: rest.le32(1) else fail :bad_index,
     checksum: rest.le32(5) else fail :bad_index,
   }
@@ -103,10 +117,10 @@ pub fn Index.decode(header: Header, listing: [u8]) -> Index fails Unreadable {
   claim if succeeds { crc.crc32(0, listing) == header.checksum }
 
   if crc.crc32(0, listing) != header.checksum { fail :bad_index }
-  read_listing(cursor.new(listing)) catch _ { fail :bad_index }
+  read_listing(cursor.new(listing), header) catch _ { fail :bad_index }
 }
 
-fn read_listing(take input: Cursor) -> Index {
+fn read_listing(take input: Cursor, header: Header) -> Index {
   var index = Index.new(), next_day: Int = first_day_number
   for _ in 0..input.varint_size() {
     index.stations.push(input.length_prefixed().utf8() else fail Unreadable.bad_index)
@@ -117,9 +131,11 @@ fn read_listing(take input: Cursor) -> Index {
     back = input.varint_size()
     if back > index.entries.size { fail Unreadable.bad_index }
     key: Size? = if back > 0 { index.entries.size - back } else { none }
+    coder_number = if header.lists_coders { input.varint_size() } else { 0 }
+    coder = Coder.all.get(coder_number) else fail Unreadable.bad_index
     size = input.varint_size()
     checksum = input.le32()
-    if not index.add(Date.from_day_number(day_number), key, size, checksum) {
+    if not index.add(Date.from_day_number(day_number), key, size, checksum, coder) {
       fail Unreadable.bad_index
     }
 

@@ -7,15 +7,15 @@ fn decode_front(bytes: [u8]) -> Index {
 
 fn sample() -> Index {
   var index = Index { stations: ["a", "é"] }
-  expect index.add(Date { year: 0, month: 1, day: 1 }, none, 300, 7)
-  expect index.add(Date { year: 9999, month: 12, day: 31 }, 0, 5, 8)
+  expect index.add(Date { year: 0, month: 1, day: 1 }, none, 300, 7, :general)
+  expect index.add(Date { year: 9999, month: 12, day: 31 }, 0, 5, 8, :dense)
   index
 }
 
-test "an index comes back" (stations: List<Text>, days: List<(Date, u8, u32, u32)>) {
+test "an index comes back" (stations: List<Text>, days: List<(Date, u8, u32, u32, Coder)>) {
   var index = Index { stations }
-  for (date, key, size, checksum) in days.sorted() {
-    _ = index.add(date, Size.of(Int(key % 3) - 1), size, checksum)
+  for (date, key, size, checksum, coder) in days.sorted_by(day => day.0) {
+    _ = index.add(date, Size.of(Int(key % 3) - 1), size, checksum, coder)
   }
 
   expect decode_front(index.encode()) == index
@@ -27,14 +27,14 @@ test "each body starts where the last one ended" {
 
 test "a date can't be listed twice" {
   var index = sample()
-  expect not index.add(Date { year: 9999, month: 12, day: 31 }, 0, 5, 8)
+  expect not index.add(Date { year: 9999, month: 12, day: 31 }, 0, 5, 8, :dense)
 }
 
 test "a key day has to be there already, and have no key day itself" {
   var index = Index.new()
-  expect index.add(Date.from_day_number(0), none, 1, 0)
-  expect index.add(Date.from_day_number(1), 0, 1, 0)
-  expect not index.add(Date.from_day_number(2), Size(each(1, 2)), 1, 0)
+  expect index.add(Date.from_day_number(0), none, 1, 0, :general)
+  expect index.add(Date.from_day_number(1), 0, 1, 0, :general)
+  expect not index.add(Date.from_day_number(2), Size(each(1, 2)), 1, 0, :general)
 }
 
 test "any flipped bit or missing end is refused" {

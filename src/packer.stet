@@ -3,14 +3,15 @@
 import crc
 import parallel
 import time { Date }
-import ./body
+import ./body { Body }
+import ./coders { Key }
 import ./day { Day }
 import ./index { Index }
 import ./lenders { Family, family_of }
 
 const batch_days = 16
 
-data KeyDay { position: Size, day: Day }
+data KeyDay { position: Size, key: Key }
 
 pub type Packer {
   index: Index = Index.new(),
@@ -27,7 +28,7 @@ pub fn Packer.add(edit self, take day: Day) {
   @known.extend(day.stations)
   family = family_of(day.date)
   if not @key_days.has(family) {
-    @key_days[family] = KeyDay { position: @index.entries.size + @waiting.size, day }
+    @key_days[family] = KeyDay { position: @index.entries.size + @waiting.size, key: Key(day) }
   }
 
   @waiting.push(day)
@@ -42,18 +43,18 @@ pub fn Packer.finish(take self) -> List<u8> {
 // A key day has none of its own.
 fn Packer.key_for(self, date: Date) -> read KeyDay? {
   key = try @key_days.get(family_of(date))
-  if key.day.date == date { none } else { key }
+  if key.key.day.date == date { none } else { key }
 }
 
 fn Packer.code_waiting(edit self) {
   @index.stations = @known.keys()
   coded =
-    parallel.map(@waiting, day => { body.encode(day, @key_for(day.date)?.day, @index.stations) })
+    parallel.map(@waiting, day => { body.encode(day, @key_for(day.date)?.key, @index.stations) })
 
-  for at, bytes in coded {
+  for at, Body { coder, bytes } in coded {
     date = @waiting[at].date
     key = @key_for(date)?.position
-    if not @index.add(date, key, bytes.size, crc.crc32(0, bytes)) {
+    if not @index.add(date, key, bytes.size, crc.crc32(0, bytes), coder) {
       panic("the days are in order, and a key day has no key day")
     }
 

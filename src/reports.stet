@@ -1,6 +1,6 @@
 // Describes an archive, as CSV without a final line ending.
 
-import ./body { Restored }
+import ./coders { Restored }
 import ./index { Index }
 import ./lenders { Lender }
 
@@ -19,7 +19,7 @@ pub fn borrowings(restored: Restored) -> Text {
   for at, table in restored.day.wide_tables() {
     borrowed = restored.borrowings[at]
     report.add("\n{table.hour},{table.cells.size},{table.trips()},")
-    report.add("{describe(borrowed.totals)},{describe(borrowed.cells?.lender)}")
+    report.add("{describe(borrowed.totals)},{describe(borrowed.cells)}")
   }
 
   report

@@ -2,8 +2,8 @@
 
 import parallel
 import time { Date }
-import ./body { Restored }
-import ./day { Day }
+import ./body
+import ./coders { Key, Restored }
 import ./index { Entry, Index }
 import ./printer { Printer }
 
@@ -22,7 +22,7 @@ pub fn unpack<E>(
   emit: fn([u8]) fails E,
 ) {
   wanted = index.entries.filter(entry => period.has(entry.date))
-  var key_days = Map<Size?, Day>(), printer = Printer.new()
+  var key_days = Map<Size?, Key>(), printer = Printer.new()
   for batch in wanted.chunks(batch_days) {
     key_days.retain((key, _) => batch.any(entry => entry.key == key))
     for entry in batch {
@@ -50,7 +50,7 @@ pub fn restore<E>(
   body.decode(read_body(entry), entry, key_day, index.stations)
 }
 
-fn restore_key_day<E>(index: Index, key: Size, read_body: fn(Entry) -> List<u8> fails E) -> Day {
+fn restore_key_day<E>(index: Index, key: Size, read_body: fn(Entry) -> List<u8> fails E) -> Key {
   entry = index.entries[key]
-  body.decode(read_body(entry), entry, none, index.stations).day
+  Key(body.decode(read_body(entry), entry, none, index.stations).day)
 }

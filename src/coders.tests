@@ -1,0 +1,36 @@
+import ./day { Cell, Table }
+import ./samples { monday, patterned }
+
+fn names(from: Int, to: Int) -> List<Text> {
+  List.filled_by(to - from, at => "s{(from + at).zero_pad(3)}")
+}
+
+fn busy_day(stations: List<Text>) -> Day {
+  Day(monday, stations, [8, 9].map(hour => patterned(hour, hour, stations.size)))
+}
+
+fn round_trip(day: Day, key: Key?, coder: Coder) -> List<Borrowed> {
+  expect choose(day, key) == coder
+  bytes = Start(coder, day.stations, key).encode(day)
+  restored = Start(coder, day.stations, key).decode(bytes, day.date)
+  expect restored.day == day
+  restored.borrowings
+}
+
+test "a small day, a wide one, and one with a wide key day get the general coder" {
+  wide = Day(monday, names(0, 1), [Table(8, [Cell { origin: 0, destination: 0, trips: 70_000 }])])
+  busy = busy_day(names(0, 25))
+  _ = round_trip(busy_day(names(0, 10)), Key(busy), :general)
+  _ = round_trip(wide, Key(busy), :general)
+  _ = round_trip(busy, Key(wide), :general)
+}
+
+test "a dense day borrows from its key day, whether or not the stations have changed" {
+  day = busy_day(each(names(0, 25), names(0, 24) + ["the new one"], ["a new one"] + names(1, 25)))
+  expect round_trip(day, Key(busy_day(names(0, 25))), :dense)[1].cells == :key_day(9)
+}
+
+test "a day comes back when it has more stations than its key day, fewer, or none of the same" {
+  key = Key(busy_day(each(names(3, 20), names(0, 40), names(50, 80))))
+  _ = round_trip(busy_day(names(2, 28)), key, :dense)
+}
