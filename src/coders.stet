@@ -15,12 +15,24 @@ const least_fast_cells = 1000
 
 // A day is dense if at least one of its cells in this many has trips.
 const dense_share = 32
+const most_dense_stations = (dense_share * compact.max_table_trips).isqrt()
+
+// The sparse coder takes a step for each trip, so it only suits cells that have few.
+const most_sparse_mean = 4
 
 pub fn choose(day: Day, key: read Key?) -> Coder {
   :compact(tables) = day.tables else return :general
   cells = tables.sum(table => table.rows.cells.size)
   if cells < least_fast_cells or key?.day.tables is some(:wide(_)) { return :general }
-  if cells * dense_share >= tables.size * day.stations.size.pow(2) { :dense } else { :general }
+  if cells * dense_share >= tables.size * day.stations.size.pow(2) { return :dense }
+  trips = tables.sum(table => Int(table.totals.trips))
+  if trips <= cells * most_sparse_mean { :sparse } else { :general }
+}
+
+fn dawn_for(coder: Coder, stations: Size, key_day: [compact.Table]) -> Dawn {
+  require coder != :general
+
+  if coder == :dense { Dawn.dense(stations, key_day) } else { Dawn.sparse(stations, key_day) }
 }
 
 // A key day. `shared` is the dawn of any day that has the same stations and coder.
@@ -30,7 +42,7 @@ pub fn Key.new(take day: Day) -> Key {
   coder = choose(day, none)
   var shared: Dawn? = none
   if coder != :general and day.tables is :compact(tables) {
-    shared = Dawn(day.stations.size, tables)
+    shared = dawn_for(coder, day.stations.size, tables)
   }
 
   Key { day, coder, shared }
@@ -53,7 +65,8 @@ pub fn Start.new(coder: Coder, stations: [Text], key: read Key?) -> Start {
     return Start { stations, knowledge: :general(History.at_dawn(stations, key?.day)) }
   }
 
-  if not (1 <= stations.size.pow(2) <= dense_share * compact.max_table_trips) { fail Corrupt {} }
+  most = if coder == :dense { most_dense_stations } else { compact.max_stations }
+  if not (1 <= stations.size <= most) { fail Corrupt {} }
   var key_day = List<compact.Table>()
   if key is some(known) {
     :compact(tables) = known.day.tables else fail Corrupt {}
@@ -65,7 +78,7 @@ pub fn Start.new(coder: Coder, stations: [Text], key: read Key?) -> Start {
     key_day = tables.map(table => table.renumbered(positions, stations.size))
   }
 
-  dawn = Dawn(stations.size, key_day)
+  dawn = dawn_for(coder, stations.size, key_day)
   Start { stations, knowledge: :own(key_day, dawn) }
 }
 

@@ -34,3 +34,11 @@ test "a day comes back when it has more stations than its key day, fewer, or non
   key = Key(busy_day(each(names(3, 20), names(0, 40), names(50, 80))))
   _ = round_trip(busy_day(names(2, 28)), key, :dense)
 }
+
+test "a day whose pairs are mostly empty is sparse, unless its counts are large" {
+  trips = each(4, 5)
+  cells = List.filled_by(600, at => Cell { origin: u32(at), destination: u32(at * 7 % 600), trips })
+  day = Day(monday, names(0, 600), [Table(8, cells), Table(9, cells)])
+  key = Key(each(day, busy_day(names(590, 620))))
+  _ = round_trip(day, key, if trips == 4 { :sparse } else { :general })
+}

@@ -29,6 +29,21 @@ pub inline fn Rows.from(self, origin: Int) -> [Cell] {
   @cells[@starts[origin]..@starts[origin + 1]]
 }
 
+// Turns every trip around.
+pub fn Rows.reversed(self) -> Rows {
+  var starts = List.filled(@starts.size, u32(0)), cells = List.filled(@cells.size, u32(0))
+  for each in @cells { starts[destination_of(each)] += 1 }
+  for at in 1..starts.size { starts[at] += starts[at - 1] }
+  for origin in reverse 0..@station_count() {
+    for each in @from(origin) {
+      starts[destination_of(each)] -= 1
+      cells[starts[destination_of(each)]] = cell(u16(origin), trips_of(each))
+    }
+  }
+
+  Rows { starts, cells }
+}
+
 // A table's trips, and how many of them go from each station and to each.
 pub data Totals { trips: TableTrips, origins: List<u32>, destinations: List<u32> }
 

@@ -40,7 +40,7 @@ pub Unreadable is Shown {
 }
 
 // Their order is part of the format.
-pub type Coder = general | dense
+pub type Coder = general | dense | sparse
 
 // `offset` counts from the start of the first body. `key` is the position of the one other day
 // that's needed to restore this one.

@@ -8,18 +8,29 @@ import ../uniform { read_uniform, write_uniform }
 import ./dense
 import ./history { History, Visits }
 import ./lanes { Reader, Writer }
+import ./sparse
 import ./totals as totals_coder
 
 const all_hours = (1 << hours_per_day) - 1
 
 // What's known at the start of a day. Wherever a key day is passed here, its tables have to be on
 // the day's own stations.
-pub type Dawn { visits: Visits, model: dense.Model }
+pub type Dawn { visits: Visits, model: Model }
 
-pub fn Dawn.new(stations: Size, key_day: [Table]) -> Dawn {
+type Model = dense(dense.Model) | sparse(sparse.Model)
+
+pub fn Dawn.dense(stations: Size, key_day: [Table]) -> Dawn {
+  Dawn { visits: visits_of(key_day, stations), model: :dense(dense.Model(stations, key_day)) }
+}
+
+pub fn Dawn.sparse(stations: Size, key_day: [Table]) -> Dawn {
+  Dawn { visits: visits_of(key_day, stations), model: :sparse(sparse.Model(stations, key_day)) }
+}
+
+fn visits_of(key_day: [Table], stations: Size) -> Visits {
   var visits = Visits(stations)
   for table in key_day { visits.add(table.totals) }
-  Dawn { visits, model: dense.Model(stations, key_day) }
+  visits
 }
 
 pub fn encode(tables: [Table], key_day: [Table], take known: Dawn) -> List<u8> {
@@ -29,7 +40,11 @@ pub fn encode(tables: [Table], key_day: [Table], take known: Dawn) -> List<u8> {
     history = History { key_day, today: tables[..at], visits: known.visits }
     options = history.options(table.hour)
     totals_coder.write(table.totals, options, history, edit writer)
-    known.model.write(table, options, history, edit writer)
+    match edit known.model {
+      :dense(model) => model.write(table, options, history, edit writer)
+      :sparse(model) => model.write(table, options, history, edit writer.side)
+    }
+
     known.visits.add(table.totals)
   }
 
@@ -45,7 +60,11 @@ pub fn decode(bytes: [u8], key_day: [Table], take known: Dawn) -> (List<Table>, 
     history = History { key_day, today: tables, visits: known.visits }
     options = history.options(hour)
     (totals, for_totals) = totals_coder.read(options, history, edit reader)
-    (rows, for_cells) = known.model.read(hour, totals, options, history, edit reader)
+    (rows, for_cells) = match edit known.model {
+      :dense(model) => model.read(hour, totals, options, history, edit reader)
+      :sparse(model) => model.read(totals, options, history, edit reader.side)
+    }
+
     known.visits.add(totals)
     tables.push(Table { hour, rows, totals })
     borrowings.push(Borrowed { totals: for_totals, cells: for_cells })

@@ -8,9 +8,12 @@ fn compacted(tables: [day.Table], stations: Size = size) -> List<Table> {
   tables.map(table => Table.from_wide(table, stations))
 }
 
+fn either_dawn(stations: Size, key_day: [Table]) -> Dawn {
+  if each(true, false) { Dawn.dense(stations, key_day) } else { Dawn.sparse(stations, key_day) }
+}
+
 // Returns what each table borrowed.
-fn round_trip(tables: [Table], key_day: [Table]) -> List<Borrowed> {
-  dawn = Dawn(tables[0].rows.station_count(), key_day)
+fn round_trip(tables: [Table], key_day: [Table], dawn: Dawn) -> List<Borrowed> {
   (restored, borrowings) = decode(encode(tables, key_day, dawn), key_day, dawn)
   expect restored == tables
   borrowings
@@ -19,22 +22,27 @@ fn round_trip(tables: [Table], key_day: [Table]) -> List<Borrowed> {
 test "every table comes back" (seed: u32) {
   var rng = random.new(seed)
   stations = 1 + rng.below(1 + rng.below(70))
-  key_day = compacted([8, 17].map(hour => scattered(hour, stations, edit rng)), stations)
+  key_day =
+    compacted([8, 17][..rng.below(3)].map(hour => scattered(hour, stations, edit rng)), stations)
   tables = compacted([0, 8, 9, 17].map(hour => scattered(hour, stations, edit rng)), stations)
-  _ = round_trip(tables, key_day[..rng.below(3)])
+  _ = round_trip(tables, key_day, either_dawn(stations, key_day))
+}
+
+// Only a pattern's busiest pairs have trips.
+fn thinned(hour: Hour, seed: Int) -> day.Table {
+  day.Table(hour, patterned(hour, seed, size).cells.filter(cell => cell.trips > 50))
 }
 
 test "each table borrows from the one that it resembles" {
-  evening = turned_around(patterned(17, 1, size))
   tables = [
-    patterned(7, 1, size),
-    patterned(8, 2, size),
-    patterned(9, 2, size),
-    evening,
-    patterned(18, 4, size),
+    thinned(7, 1),
+    thinned(8, 2),
+    thinned(9, 2),
+    turned_around(thinned(17, 1)),
+    thinned(18, 4),
   ]
-  borrowings =
-    round_trip(compacted(tables), compacted([patterned(17, 3, size), patterned(18, 4, size)]))
+  key_day = compacted([thinned(17, 3), thinned(18, 4)])
+  borrowings = round_trip(compacted(tables), key_day, either_dawn(size, key_day))
   expect borrowings[0] == Borrowed { totals: none, cells: none }
   expect borrowings[2] == Borrowed { totals: :earlier(8), cells: :earlier(8) }
   expect borrowings[3] == Borrowed { totals: :reversed(7), cells: :reversed(7) }
@@ -45,11 +53,12 @@ test "each table borrows from the one that it resembles" {
 test "a stream with any byte changed is refused, or gives tables that match their totals" {
   var rng = random.new(each(1..4))
   tables = compacted([8, 17].map(hour => scattered(hour, 12, edit rng)), 12)
-  bytes = encode(tables, [], Dawn(12, []))
+  dawn = either_dawn(12, [])
+  bytes = encode(tables, [], dawn)
   for at in 0..bytes.size {
     var damaged = copy bytes
     damaged[at] ^= u8(1 + rng.below(255))
-    restored = (decode(damaged, [], Dawn(12, [])).0) catch _ { List<Table>() }
+    restored = (decode(damaged, [], dawn).0) catch _ { List<Table>() }
     expect restored.all(table => table == Table(table.hour, table.rows))
   }
 }
