@@ -6,6 +6,9 @@ import system
 import time { Date }
 import ./archive_file { ArchiveFile }
 import ./index { Unreadable }
+import ./input/gatherer { BadRow, Gatherer }
+import ./input/pieces
+import ./input/scanner { Scanner }
 import ./packer { Packer }
 import ./reports
 import ./rows
@@ -37,7 +40,6 @@ data UnpackOptions {
 
 UnpackOptions is cli.Cli { out as "-o --out" }
 
-data BadRow { file: Text, line_number: Int, problem: rows.Problem }
 data NoSuchDay {}
 data OutputIsInput {}
 
@@ -46,24 +48,34 @@ fn pack(files: [cli.FileOrDash], out: Path) {
   claim never uses files except [files.read, io.save]
   claim before io.save(_, _) { Packer.finish returned _ }
 
-  var reader = rows.Reader.new(), packer = Packer.new()
+  var gatherer = Gatherer.new(), packer = Packer.new()
   for file in files {
     if file.path() is some(input) and io.is_same_file(input, out) { fail OutputIsInput {} }
   }
 
-  for file in files { read_rows(file, edit reader, edit packer) }
-  if reader.end_day() is some(day) { packer.add(day) }
+  for file in files { read_rows(file, edit gatherer, edit packer) }
+  gatherer.end_day()
+  add_days(edit gatherer, edit packer)
   io.save(out, packer.finish())
 }
 
-fn read_rows(file: cli.FileOrDash, edit reader: rows.Reader, edit packer: Packer) {
-  var line_number = 0
-  io.reader_or_stdin(file.path()).each_line(line => {
-    line_number += 1
-    if reader.add_line(line, line_number == 1) is some(day) { packer.add(day) }
-  }) catch rows.Problem(problem) {
-    fail BadRow { file: file.text(), line_number, problem }
+fn read_rows(file: cli.FileOrDash, edit gatherer: Gatherer, edit packer: Packer) {
+  var input = io.reader_or_stdin(file.path()), is_first = true
+  gatherer.start_file(file.text())
+  while pieces.read_piece(edit input) is some(text) {
+    var scanner = Scanner(replace(edit is_first, false))
+    scanner.add(text)
+    gatherer.add(scanner.finish()) catch bad_row {
+      add_days(edit gatherer, edit packer)
+      fail bad_row
+    }
+
+    add_days(edit gatherer, edit packer)
   }
+}
+
+fn add_days(edit gatherer: Gatherer, edit packer: Packer) {
+  for draft in gatherer.ended.take() { packer.add(draft.finish()) }
 }
 
 fn unpack(path: Path, options: UnpackOptions) {

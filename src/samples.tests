@@ -2,19 +2,18 @@
 import random
 import time { Date }
 import ./day { Cell, Day, Hour, Table }
+import ./input/gatherer { Gatherer }
+import ./input/scanner { Scanner }
 import ./printer { Printer }
-import ./rows
 
 pub const monday = Date { year: 2026, month: 1, day: 5 }
 
 pub fn parse(text: [u8]) -> List<Day> {
-  var reader = rows.Reader.new(), days = List<Day>()
-  for index, line in text.split('\n').list() {
-    if reader.add_line(line, index == 0) is some(day) { days.push(day) }
-  }
-
-  if reader.end_day() is some(day) { days.push(day) }
-  days
+  var scanner = Scanner(true), gatherer = Gatherer.new()
+  scanner.add(text)
+  gatherer.add(scanner.finish()) catch row { fail row.problem }
+  gatherer.end_day()
+  gatherer.ended.map(draft => draft.finish())
 }
 
 pub fn printed(day: Day) -> List<u8> {
