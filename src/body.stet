@@ -11,26 +11,28 @@ import ./day { Day }
 import ./index { Coder, Entry, Unreadable }
 import ./range_coder { Corrupt }
 
-pub data Body { coder: Coder, bytes: List<u8> }
+// A day's tables, and the stations for the roster that goes before them.
+pub data Coded { coder: Coder, stations: List<Text>, tables: List<u8> }
 
-// `known` is the index's stations, which include the day's.
-pub fn encode(day: Day, key: read Key?, known: [Text]) -> Body {
+// The user may delete the CSV afterward, so a bug has to show now, and not when it's unpacked. So
+// this and `roster` both read back what they've written.
+pub fn encode(day: Day, key: read Key?) -> Coded {
   coder = coders.choose(day, key)
   start = Start(coder, day.stations, key) catch _ { panic("the coder suits the day") }
+  tables = start.encode(day)
+  restored = start.decode(tables, day.date) catch _ { panic("a packed day can't be read") }
+  if restored.day != day { panic("a packed day reads back differently") }
+  Coded { coder, stations: restored.day.stations, tables }
+}
+
+// `known` is the index's stations, which include these.
+pub fn roster(stations: [Text], known: [Text]) -> List<u8> {
   var bytes = List<u8>()
-  write_roster(day.stations, known, edit bytes)
-  bytes.append(start.encode(day))
-
-  // The user may delete the CSV afterward, so a bug has to show now, and not when it's unpacked.
+  write_roster(stations, known, edit bytes)
   var input = cursor.new(bytes)
-  is_same = {
-    read_roster(edit input, known) == day.stations and start.decode(input.rest, day.date).day == day
-  } catch _ {
-    panic("a packed day can't be read")
-  }
-
-  if not is_same { panic("a packed day reads back differently") }
-  Body { coder, bytes }
+  restored = read_roster(edit input, known) catch _ { panic("a roster can't be read") }
+  if restored != stations or not input.is_at_end() { panic("a roster reads back differently") }
+  bytes
 }
 
 pub fn decode(body: [u8], entry: Entry, key: read Key?, known: [Text]) -> Restored {

@@ -7,8 +7,7 @@ import time { Date }
 import ./archive_file { ArchiveFile }
 import ./index { Unreadable }
 import ./input/gatherer { BadRow, Gatherer }
-import ./input/pieces
-import ./input/scanner { Scanner }
+import ./intake
 import ./packer { Packer }
 import ./reports
 import ./rows
@@ -53,29 +52,14 @@ fn pack(files: [cli.FileOrDash], out: Path) {
     if file.path() is some(input) and io.is_same_file(input, out) { fail OutputIsInput {} }
   }
 
-  for file in files { read_rows(file, edit gatherer, edit packer) }
-  gatherer.end_day()
-  add_days(edit gatherer, edit packer)
-  io.save(out, packer.finish())
-}
-
-fn read_rows(file: cli.FileOrDash, edit gatherer: Gatherer, edit packer: Packer) {
-  var input = io.reader_or_stdin(file.path()), is_first = true
-  gatherer.start_file(file.text())
-  while pieces.read_piece(edit input) is some(text) {
-    var scanner = Scanner(replace(edit is_first, false))
-    scanner.add(text)
-    gatherer.add(scanner.finish()) catch bad_row {
-      add_days(edit gatherer, edit packer)
-      fail bad_row
-    }
-
-    add_days(edit gatherer, edit packer)
+  for file in files {
+    gatherer.start_file(file.text())
+    intake.read(file.path(), edit gatherer, edit packer)
   }
-}
 
-fn add_days(edit gatherer: Gatherer, edit packer: Packer) {
-  for draft in gatherer.ended.take() { packer.add(draft.finish()) }
+  gatherer.end_day()
+  intake.hand_over(edit gatherer, edit packer)
+  io.save(out, packer.finish())
 }
 
 fn unpack(path: Path, options: UnpackOptions) {

@@ -2,18 +2,21 @@
 import random
 import time { Date }
 import ./day { Cell, Day, Hour, Table }
+import ./input/draft { Draft }
 import ./input/gatherer { Gatherer }
 import ./input/scanner { Scanner }
 import ./printer { Printer }
 
 pub const monday = Date { year: 2026, month: 1, day: 5 }
 
-pub fn parse(text: [u8]) -> List<Day> {
+pub fn parse(text: [u8]) -> List<Day> { drafts(text).map(draft => draft.finish()) }
+
+pub fn drafts(text: [u8]) -> List<Draft> {
   var scanner = Scanner(true), gatherer = Gatherer.new()
   scanner.add(text)
   gatherer.add(scanner.finish()) catch row { fail row.problem }
   gatherer.end_day()
-  gatherer.ended.map(draft => draft.finish())
+  gatherer.ended
 }
 
 pub fn printed(day: Day) -> List<u8> {

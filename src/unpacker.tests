@@ -1,11 +1,11 @@
 import crc
 import ./index { Header, header_size }
 import ./packer { Packer }
-import ./samples { Row, monday, parse, text_of, tidy_text_of }
+import ./samples { Row, drafts, monday, text_of, tidy_text_of }
 
 fn pack(text: Str) -> List<u8> {
   var packer = Packer.new()
-  for day in parse(text) { packer.add(day) }
+  for draft in drafts(text) { packer.add(draft) }
   packer.finish()
 }
 
