@@ -5,7 +5,7 @@
 // no loop or table. Counts are whole numbers, held in floats.
 
 import ./spread { Spread }
-import ./vectors { reciprocal_root, root }
+import ./vectors { greater, reciprocal_root, root }
 
 // Exponents are in the units of a float's bits, so that `from_bits` raises 2 to them. That's exact
 // at whole numbers, and a straight line between them.
@@ -29,7 +29,7 @@ pub inline fn slope_for(spread: Spread, size: F32) -> F32 {
 }
 
 // Returns where a count starts, along the curve.
-pub inline fn edge_of(count: F32) -> F32 { max(count - edge_shift, 0.0).sqrt() }
+pub inline fn edge_of(count: F32) -> F32 { greater(count - edge_shift, 0.0).sqrt() }
 
 // The edges of the least possible count and the greatest, which take all of the curve beyond them.
 pub const first_edge: F32 = -1e9
@@ -62,7 +62,7 @@ pub inline fn Curve.chance_between(self, from_edge: F32, to_edge: F32) -> F32 {
 pub inline fn Curve.guess(self, above: F32, below: F32) -> F32 {
   power = @mean * below / (@padded_mean * above)
   edge = (F32(i32.wrap(power.bits())) - @intercept) / @slope
-  max(edge, 0.0).mul_add(edge, edge_shift).floor()
+  greater(edge, 0.0).mul_add(edge, edge_shift).floor()
 }
 
 fn poisson(mean: F32) -> Curve {

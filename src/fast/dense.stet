@@ -2,26 +2,27 @@
 //
 // A table has its spread, the option that predicts its cells, and then the cells.
 
+import masks
 import ../compact { Rows, Table, Totals, max_count }
 import ../day { Hour }
 import ../lenders { Lender }
 import ../range_coder { Corrupt }
 import ../uniform { read_uniform, write_uniform }
-import ./curve { Curve, slope_for }
-import ./diagonals { Layout, Margins, Place }
-import ./estimates { Baseline, Lent, Remainders, Rest, mean_of }
+import ./diagonals { Diagonal, Layout, Margins, Place }
+import ./estimates { Lent, Remainders, Rooms, Usual, find_usual }
 import ./history { History, cheapest }
-import ./lanes { Forecast, Forecasts, Meter, Outcomes, Reader, Writer }
+import ./lanes { Forecasts, Reader, Writer, shape_curves }
+import ./meter { Meter }
 import ./spread { Evidence, Spread }
-import ./vectors { Floats, width, zeros }
+import ./vectors { Floats, greater, width, zeros }
 
 // What both the encoder and the decoder know before each table. `lent` saves laying a lender out
-// again, and `lifts` is scratch space.
+// again, and `usual` is scratch space.
 pub type Model {
   layout: Layout,
   background: List<F32>,
   lent: Map<Lender?, Lent> = Map(),
-  lifts: List<Floats> = [],
+  usual: List<Usual> = [],
 }
 
 pub fn Model.new(stations: Size, key_day: [Table]) -> Model {
@@ -38,23 +39,15 @@ pub fn Model.write(
 ) {
   @lend(options, options, history)
   grid = @layout.lay_out(table.rows, false)
-  subject = Subject {
-    layout: @layout,
-    baseline: Baseline(@background, history.visits, table.totals),
-  }
-
-  lent = options.map(option => Loan { lent: @lent.get(option) else panic("it was just laid out") })
-  spread = subject.measure_spread(grid, lent[min(1, lent.size - 1)].lent)
-  chosen = cheapest(subject.costs(grid, lent, spread))
+  find_usual(table.totals, @background, history.visits, @layout, edit @usual)
+  subject = Subject { layout: @layout, totals: table.totals, usual: @usual }
+  loans = options.map(option => Loan { lent: @lent_by(option) })
+  spread = subject.measure_spread(grid, loans[min(1, loans.size - 1)].lent)
+  chosen = cheapest(subject.costs(grid, loans, spread))
 
   spread.write(edit writer.side)
   write_uniform(chosen, options.size - 1, edit writer.side)
-  subject.find_lifts(lent[chosen].lent, edit @lifts)
-  write_cells(
-    grid,
-    Plan { layout: @layout, totals: table.totals, lifts: @lifts, spread },
-    edit writer,
-  )
+  subject.write(grid, loans[chosen].lent, spread, edit writer)
   @add(table.hour, grid, table.totals)
 }
 
@@ -69,9 +62,9 @@ pub fn Model.read(
   spread = Spread.read(edit reader.side)
   option = options[read_uniform(options.size - 1, edit reader.side)]
   @lend([option], options, history)
-  subject = Subject { layout: @layout, baseline: Baseline(@background, history.visits, totals) }
-  subject.find_lifts(@lent.get(option) else panic("it was just laid out"), edit @lifts)
-  grid = read_cells(Plan { layout: @layout, totals, lifts: @lifts, spread }, edit reader)
+  find_usual(totals, @background, history.visits, @layout, edit @usual)
+  grid =
+    Subject { layout: @layout, totals, usual: @usual }.read(@lent_by(option), spread, edit reader)
   rows = @layout.rows_of(grid)
   @add(hour, grid, totals)
   (rows, option)
@@ -83,6 +76,10 @@ fn Model.lend(edit self, wanted: [Lender?], permitted: [Lender?], history: Histo
   for option in wanted {
     if not @lent.has(option) { @lent[option] = lay_out(option, history, @layout) }
   }
+}
+
+fn Model.lent_by(self, option: Lender?) -> read Lent {
+  @lent.get(option) else panic("a lender is laid out before it's used")
 }
 
 fn lay_out(option: Lender?, history: History, layout: Layout) -> Lent {
@@ -106,16 +103,9 @@ simd fn Model.add(edit self, hour: Hour, take counts: List<u16>, totals: Totals)
   }
 }
 
-data Subject { layout: read Layout, baseline: Baseline }
+// A table's cells, ready to be tried with each option.
+data Subject { layout: read Layout, totals: read Totals, usual: [Usual] }
 data Loan { lent: read Lent }
-
-// Visits the vectors of the last few diagonals, from the end of the grid.
-inline fn Subject.sweep_back(self, diagonals: Int, visit: fn(Place)) {
-  for sum in reverse max(@layout.diagonal_count() - diagonals, 0)..@layout.diagonal_count() {
-    diagonal = @layout.diagonal(sum)
-    for vector in 0..diagonal.vectors() { visit(diagonal.place(vector)) }
-  }
-}
 
 inline fn counts_at(grid: [u16], place: Place) -> Floats {
   part = grid[place.cell..][..width]
@@ -124,70 +114,57 @@ inline fn counts_at(grid: [u16], place: Place) -> Floats {
   counts
 }
 
+// Visits the vectors of a grid's first few diagonals, with their counts.
+inline fn Subject.sweep(self, grid: [u16], diagonals: Int, visit: fn(Place, Floats, Rooms, Usual)) {
+  var left = Remainders.at_start(@totals)
+  for sum in 0..min(diagonals, @layout.diagonal_count()) {
+    diagonal = @layout.diagonal(sum)
+    for vector in 0..diagonal.vectors() {
+      place = diagonal.place(vector)
+      (counts, rooms) = (counts_at(grid, place), left.rooms(place))
+      left.remove(place, counts)
+      visit(place, counts, rooms, @usual[place.cell / width])
+    }
+  }
+}
+
 // A corner of the table is enough to measure with.
 simd fn Subject.measure_spread(self, grid: [u16], lent: Lent) -> Spread {
-  var trips = Remainders.at_end(@layout.stations), weights = Remainders.at_end(@layout.stations)
   var evidence = Evidence.new()
-  @sweep_back(24 + @layout.stations / 5, place => {
-    counts = counts_at(grid, place)
-    rest = trips.add(place, counts)
-    lifts = weights.lifts(place, lent.adjust(@baseline.at(place), place))
+  @sweep(grid, 24 + @layout.stations / 5, (place, counts, rooms, usual) => {
+    means = lent.adjust(usual.means(rooms), usual, place)
     for lane in 0..width {
-      room = rest.room(lane)
-      evidence.add(lane, counts[lane], mean_of(room.size, room.high, lifts[lane]), room.size)
+      evidence.add(lane, counts[lane], means[lane], rooms.size[lane])
     }
   })
 
   evidence.spread()
 }
 
-data Trial { weights: Remainders, lifts: Floats = zeros, meter: Meter = Meter.new() }
-
 // Prices every cell against the very curve that each lender would have it written with.
 simd fn Subject.costs(self, grid: [u16], loans: [Loan], spread: Spread) -> List<Int> {
-  var trips = Remainders.at_end(@layout.stations), outcomes = Outcomes.new()
-  var trials = List.filled(loans.size, Trial { weights: trips })
-  @sweep_back(@layout.diagonal_count(), place => {
-    usual = @baseline.at(place)
-    for at, edit trial in trials {
-      trial.lifts = trial.weights.lifts(place, loans[at].lent.adjust(usual, place))
-    }
-
-    counts = counts_at(grid, place)
-    rest = trips.add(place, counts)
-    var sizes = zeros, highs = zeros, slopes = zeros
+  var meter = Meter(loans.size, spread)
+  @sweep(grid, @layout.diagonal_count(), (place, counts, rooms, usual) => {
+    if masks.bitmask_x16(lane => rooms.low[lane] < rooms.high[lane]) == 0 { return }
     for lane in 0..width {
-      room = rest.room(lane)
-      outcomes.set(lane, counts[lane], room.low, room.high)
-      (sizes[lane], highs[lane], slopes[lane]) =
-        (room.size, room.high, slope_for(spread, room.size))
+      meter.set(lane, counts[lane], rooms.low[lane], rooms.high[lane], rooms.size[lane])
     }
 
-    for edit trial in trials {
-      for lane in 0..width {
-        mean = mean_of(sizes[lane], highs[lane], trial.lifts[lane])
-        trial.meter.add(lane, Curve(mean, slopes[lane], spread), outcomes)
-      }
-    }
+    means = usual.means(rooms)
+    meter.add(option => loans[option].lent.adjust(means, usual, place))
   })
 
-  trials.map(trial => trial.meter.cost())
+  meter.costs()
 }
-
-simd fn Subject.find_lifts(self, lent: Lent, edit lifts: List<Floats>) {
-  var weights = Remainders.at_end(@layout.stations)
-  lifts.grow_to(@layout.size / width, zeros)
-  @sweep_back(@layout.diagonal_count(), place => {
-    lifts[place.cell / width] = weights.lifts(place, lent.adjust(@baseline.at(place), place))
-  })
-}
-
-// All that's needed to forecast a table's cells.
-data Plan { layout: read Layout, totals: read Totals, lifts: [Floats], spread: Spread }
 
 // Writing and reading share this walk, so that they always make the same forecasts. It gives `code`
-// a diagonal's start in the grid and its forecasts, to fill in the counts.
-inline fn Plan.walk<E>(self, code: fn(Int, [Forecasts], edit [Floats]) fails E) {
+// each diagonal's forecasts, to fill in the counts.
+inline fn Subject.walk<E>(
+  self,
+  lent: Lent,
+  spread: Spread,
+  code: fn(Diagonal, [Forecasts], edit [Floats]) fails E,
+) {
   var left = Remainders.at_start(@totals)
   var all_forecasts = List.filled(@layout.most_vectors(), Forecasts.new())
   var all_counts = List.filled(@layout.most_vectors(), zeros)
@@ -196,39 +173,34 @@ inline fn Plan.walk<E>(self, code: fn(Int, [Forecasts], edit [Floats]) fails E) 
     edit forecasts = all_forecasts[..diagonal.vectors()]
     for vector, edit lanes in forecasts {
       place = diagonal.place(vector)
-      (rest, lifts) = (left.at(place), @lifts[place.cell / width])
+      (rooms, usual) = (left.rooms(place), @usual[place.cell / width])
+      means = lent.adjust(usual.means(rooms), usual, place)
       for lane in 0..width {
-        room = rest.room(lane)
-        mean = mean_of(room.size, room.high, lifts[lane])
-        curve = Curve(mean, slope_for(@spread, room.size), @spread)
-        lanes.set(lane, Forecast { low: room.low, high: room.high, curve })
+        lanes.set(lane, rooms.low[lane], rooms.high[lane], means[lane], rooms.size[lane])
       }
     }
 
+    shape_curves(edit forecasts, spread)
     edit counts = all_counts[..diagonal.vectors()]
-    code(diagonal.first.cell, forecasts, edit counts)
+    code(diagonal, forecasts, edit counts)
     for vector, lanes in counts { left.remove(diagonal.place(vector), lanes) }
   }
 }
 
-simd fn write_cells(grid: [u16], plan: Plan, edit writer: Writer) {
-  plan.walk((start, forecasts, edit counts) => {
-    for vector, edit lanes in counts {
-      part = grid[start + vector * width..][..width]
-      for lane in 0..width { lanes[lane] = F32(part[lane]) }
-    }
-
+simd fn Subject.write(self, grid: [u16], lent: Lent, spread: Spread, edit writer: Writer) {
+  @walk(lent, spread, (diagonal, forecasts, edit counts) => {
+    for vector, edit lanes in counts { lanes = counts_at(grid, diagonal.place(vector)) }
     writer.write(forecasts, counts)
   })
 }
 
-simd fn read_cells(plan: Plan, edit reader: Reader) -> List<u16> {
-  var grid = List.filled(plan.layout.size, u16(0)), greatest = zeros
-  plan.walk((start, forecasts, edit counts) => {
+simd fn Subject.read(self, lent: Lent, spread: Spread, edit reader: Reader) -> List<u16> {
+  var grid = List.filled(@layout.size, u16(0)), greatest = zeros
+  @walk(lent, spread, (diagonal, forecasts, edit counts) => {
     reader.read(forecasts, edit counts)
     for vector, lanes in counts {
-      edit part = grid[start + vector * width..][..width]
-      for lane in 0..width { greatest[lane] = max(greatest[lane], lanes[lane]) }
+      edit part = grid[diagonal.place(vector).cell..][..width]
+      for lane in 0..width { greatest[lane] = greater(greatest[lane], lanes[lane]) }
       for lane in 0..width { part[lane] = u16(lanes[lane].to_int_clamped(0, max_count)) }
     }
   })

@@ -4,32 +4,33 @@ import ./history { Visits }
 
 test "a cell takes a step exactly if the totals leave it open, in every table of up to 6 trips" {
   layout = Layout(3)
-  lifts = List.filled(layout.size / width, [F32(1); width])
+  (visits, background) = (Visits(3), estimates.background_of([], layout))
+  lent = lay_out(none, History { key_day: [], today: [], visits }, layout)
   each_small_table((own, rivals) => {
     totals = Table.from_wide(samples.table_of(own), 3).totals
-    var sum = 0
-    Plan { layout, totals, lifts, spread: Spread.nearest(1.0, 0.0) }.walk(
-      (_, forecasts, edit counts) => {
-        counts[0] = zeros
-        for lane in 0..width {
-          row = max(sum - 2, 0) + lane
-          at = row * 3 + sum - row
-          is_cell = row <= min(sum, 2)
-          if is_cell { counts[0][lane] = F32(own[at]) }
-          expect forecasts[0].is_open(lane)
-            == (is_cell and rivals.any(rival => rival[..at] == own[..at] and rival[at] != own[at]))
-        }
-
-        sum += 1
+    var sum = 0, usual = List<Usual>()
+    find_usual(totals, background, visits, layout, edit usual)
+    subject = Subject { layout, totals, usual }
+    subject.walk(lent, Spread.nearest(1.0, 0.0), (_, forecasts, edit counts) => {
+      counts[0] = zeros
+      for lane in 0..width {
+        row = max(sum - 2, 0) + lane
+        at = row * 3 + sum - row
+        is_cell = row <= min(sum, 2)
+        if is_cell { counts[0][lane] = F32(own[at]) }
+        expect forecasts[0].is_open(lane)
+          == (is_cell and rivals.any(rival => rival[..at] == own[..at] and rival[at] != own[at]))
       }
-    )
+
+      sum += 1
+    })
   })
 }
 
 // Ending the lanes takes a few bytes more or less, so this repeats the table to drown them out.
-fn size_written(grid: [u16], plan: Plan) -> Int {
+fn size_written(write: fn(edit Writer)) -> Int {
   var writer = Writer.new()
-  for _ in 0..64 { write_cells(grid, plan, edit writer) }
+  for _ in 0..64 { write(edit writer) }
   writer.finish().size / 64
 }
 
@@ -41,7 +42,6 @@ test "no permitted option would have been written in fewer bytes" {
     table = Table.from_wide(blended(hour, pattern, edit rng), 8)
     history = History { key_day: [], today, visits }
     options = history.options(hour)
-    before = copy model
     var writer = Writer.new()
     model.write(table, options, history, edit writer)
     bytes = writer.finish()
@@ -49,17 +49,11 @@ test "no permitted option would have been written in fewer bytes" {
     spread = Spread.read(edit reader.side)
     chosen = read_uniform(options.size - 1, edit reader.side)
 
-    layout = before.layout
-    subject = Subject { layout, baseline: Baseline(before.background, visits, table.totals) }
+    subject = Subject { layout: model.layout, totals: table.totals, usual: model.usual }
+    grid = model.layout.lay_out(table.rows, false)
     sizes = options.map(option => {
-      var lifts = List<Floats>()
-      subject.find_lifts(lay_out(option, history, layout), edit lifts)
-      size_written(layout.lay_out(table.rows, false), Plan {
-        layout,
-        totals: table.totals,
-        lifts,
-        spread,
-      })
+      lent = lay_out(option, history, model.layout)
+      size_written((edit out) => subject.write(grid, lent, spread, edit out))
     })
 
     expect sizes[chosen] == sizes.min()

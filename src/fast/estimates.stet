@@ -1,14 +1,15 @@
 // Estimates every cell of a dense table, from its totals, the background and a lender.
 //
-// A cell's weight is its two totals, times how much busier its pair usually is than its stations
-// would suggest, times a lender's adjustment. Its *lift* compares that weight with those of the
-// cells that come after it, so the estimate can follow whatever is really left of the totals.
+// A cell's *pairing* is how much busier its pair usually is than its stations would suggest, and
+// its weight is that times its two totals. Its *lift* compares that weight with those of the cells
+// that come after it, so the estimate can follow whatever is really left of the totals. A lender
+// then adjusts it.
 
 import ../compact { Table, Totals }
 import ./curve { least_mean }
 import ./diagonals { Layout, Margins, Place }
 import ./history { Visits }
-import ./vectors { Floats, reciprocal, width, zeros }
+import ./vectors { Floats, greater, lesser, reciprocal, rough_reciprocal, width, zeros }
 
 // Returns the sum of the tables on a grid, counting each trip in both directions.
 pub simd fn background_of(tables: [Table], layout: Layout) -> List<F32> {
@@ -20,33 +21,53 @@ pub simd fn background_of(tables: [Table], layout: Layout) -> List<F32> {
   background
 }
 
-// What's expected of a table before it borrows.
-pub type Baseline { background: [F32], visits: Margins, totals: Margins, doubt: F32 }
+// What's expected of a vector of cells before they borrow. To stay in the cache, a lane has the top
+// half of its lift's bits, and then the top half of its pairing's.
+pub type Usual { lanes: [u32; width] }
 
-pub fn Baseline.new(background: [F32], visits: Visits, totals: Totals) -> Baseline {
-  stations = visits.by_station
-  Baseline {
-    background,
-    visits: Margins(stations, stations, visits.total),
-    totals: Margins(totals.origins, totals.destinations, totals.trips),
-    // A pair is taken to be ordinary until it was expected to have this many trips.
-    doubt: (F32(visits.total) / F32(stations.size * stations.size)).clamp(0.0625, 1.5),
+inline fn Usual.lift(self, lane: Int) -> F32 { F32.from_bits(@lanes[lane]) }
+inline fn Usual.pairing(self, lane: Int) -> F32 { F32.from_bits(@lanes[lane] <<% 16) }
+
+// Fills in `usual` for each of the grid's vectors.
+pub simd fn find_usual(
+  totals: Totals,
+  background: [F32],
+  visits: Visits,
+  layout: Layout,
+  edit usual: List<Usual>,
+) {
+  visited = Margins(visits.by_station, visits.by_station, visits.total)
+  margins = Margins(totals.origins, totals.destinations, totals.trips)
+
+  // A pair is taken to be ordinary until it was expected to have this many trips.
+  doubt = (F32(visits.total) / F32(layout.stations.pow(2))).clamp(0.0625, 1.5)
+  var sums = Remainders.at_end(layout.stations)
+  var all_pairings = List.filled(layout.most_vectors(), zeros)
+  usual.grow_to(layout.size / width, Usual { lanes: [0; width] })
+  for sum in reverse 0..layout.diagonal_count() {
+    diagonal = layout.diagonal(sum)
+    edit pairings = all_pairings[..diagonal.vectors()]
+    for vector, edit lanes in pairings {
+      place = diagonal.place(vector)
+      background.prefetch(place.cell - 2 * layout.stations)
+      (seen, expected) = (background[place.cell..][..width], products(visited, place))
+      for lane in 0..width {
+        lanes[lane] = (seen[lane] + doubt) * reciprocal(expected[lane] + doubt)
+      }
+    }
+
+    for vector, lanes in pairings {
+      place = diagonal.place(vector)
+      var weights = products(margins, place)
+      for lane in 0..width { weights[lane] *= lanes[lane] }
+      rest = sums.add(place, weights)
+      edit packed = usual[place.cell / width].lanes
+      for lane in 0..width {
+        lift = weights[lane] * rest.block[lane] / rest.row[lane].mul_add(rest.column[lane], 1e-30)
+        packed[lane] = ((lift + least_mean).bits() & 0xffff_0000) | (lanes[lane].bits() >> 16)
+      }
+    }
   }
-}
-
-// A vector of cells, before any lender's adjustment.
-pub type Usual { pairings: Floats, weights: Floats }
-
-pub inline fn Baseline.at(self, place: Place) -> Usual {
-  seen = @background[place.cell..][..width]
-  (visits, totals) = (products(@visits, place), products(@totals, place))
-  var pairings = zeros, weights = zeros
-  for lane in 0..width {
-    pairings[lane] = (seen[lane] + @doubt) * reciprocal(visits[lane] + @doubt)
-    weights[lane] = pairings[lane] * totals[lane]
-  }
-
-  Usual { pairings, weights }
 }
 
 inline fn products(margins: Margins, place: Place) -> Floats {
@@ -59,28 +80,40 @@ inline fn products(margins: Margins, place: Place) -> Floats {
 // A lender's table on a grid. An empty one adjusts nothing.
 pub data Lent { counts: List<u16>, totals: Margins }
 
-// Moves each weight toward how much busier its pair was in the lender than the lender's own totals
-// would suggest. It goes at most halfway, and less for a cell that was expected to have few trips.
-pub inline fn Lent.adjust(self, usual: Usual, place: Place) -> Floats {
-  (counts, totals) = (@counts[place.cell..][..width], products(@totals, place))
-  var weights = zeros
+// Returns the means of a vector of cells, if they borrow nothing.
+pub inline fn Usual.means(self, rooms: Rooms) -> Floats {
+  var means = zeros
   for lane in 0..width {
-    padded = usual.pairings[lane].mul_add(totals[lane], 1.0)
-    weights[lane] = usual.weights[lane] * (F32(counts[lane]) + padded) / (padded - 0.5)
+    means[lane] = lesser(rooms.size[lane] * @lift(lane), rooms.high[lane]) + least_mean
   }
 
-  weights
+  means
+}
+
+// Moves each mean toward how much busier its pair was in the lender than the lender's own totals
+// would suggest. It goes at most halfway, and less for a cell that was expected to have few trips.
+pub inline fn Lent.adjust(self, means: Floats, usual: Usual, place: Place) -> Floats {
+  @counts.prefetch(place.cell + 16 * width)
+  (counts, totals) = (@counts[place.cell..][..width], products(@totals, place))
+  var adjusted = zeros
+  for lane in 0..width {
+    half = 0.5 * means[lane]
+    expected = usual.pairing(lane).mul_add(totals[lane], 0.5)
+    adjusted[lane] = ((F32(counts[lane]) + 0.5) * half).mul_add(rough_reciprocal(expected), half)
+  }
+
+  adjusted
 }
 
 // For each lane's cell, a sum over the rest of its row, the rest of its column, and the block from
 // there to the table's last cell. All three include the cell.
-pub data Rest { row: Floats, column: Floats, block: Floats }
+data Rest { row: Floats, column: Floats, block: Floats }
 
 // Those sums, part of the way through a grid. Each row has its own block.
 pub type Remainders { margins: Margins, blocks: List<F32> }
 
 // For going backward through a grid, with `add`.
-pub fn Remainders.at_end(stations: Size) -> Remainders {
+fn Remainders.at_end(stations: Size) -> Remainders {
   Remainders { margins: Margins.zero(stations), blocks: List.filled(stations + width, F32(0)) }
 }
 
@@ -95,7 +128,7 @@ pub fn Remainders.at_start(totals: Totals) -> Remainders {
   Remainders { margins: Margins(totals.origins, totals.destinations, 1), blocks }
 }
 
-pub inline fn Remainders.at(self, place: Place) -> Rest {
+inline fn Remainders.at(self, place: Place) -> Rest {
   Rest {
     row: load(@margins.rows, place.row),
     column: load(@margins.columns, place.column),
@@ -121,7 +154,7 @@ inline fn Remainders.set(edit self, place: Place, rest: Rest) {
   store(edit @blocks, place.row, rest.block)
 }
 
-pub inline fn Remainders.add(edit self, place: Place, cells: Floats) -> Rest {
+inline fn Remainders.add(edit self, place: Place, cells: Floats) -> Rest {
   var rest = @at(place)
   for lane in 0..width {
     rest.row[lane] += cells[lane]
@@ -144,31 +177,20 @@ pub inline fn Remainders.remove(edit self, place: Place, cells: Floats) {
   @set(place, rest)
 }
 
-// Adds the weights to their sums, and returns their lifts.
-pub inline fn Remainders.lifts(edit self, place: Place, weights: Floats) -> Floats {
-  rest = @add(place, weights)
-  var lifts = zeros
+// What the remaining totals say of each lane's cell: its bounds, and its mean if no pair stood out.
+pub data Rooms { low: Floats = zeros, high: Floats = zeros, size: Floats = zeros }
+
+pub inline fn Remainders.rooms(self, place: Place) -> Rooms {
+  rest = @at(place)
+  var rooms = Rooms {}
   for lane in 0..width {
-    lifts[lane] =
-      weights[lane] * rest.block[lane] / rest.row[lane].mul_add(rest.column[lane], 1e-30)
+    (row, column, block) = (rest.row[lane], rest.column[lane], rest.block[lane])
+    rooms.high[lane] = lesser(row, column)
+
+    // Only a padding cell's could be above its high.
+    rooms.low[lane] = lesser(greater(row + column - block, 0.0), rooms.high[lane])
+    rooms.size[lane] = row * column * reciprocal(greater(block, 1.0))
   }
 
-  lifts
-}
-
-// What the remaining totals say of a cell: its bounds, and its mean if no pair stood out.
-pub data Room { low: F32, high: F32, size: F32 }
-
-// The sums have to be of trips.
-pub inline fn Rest.room(self, lane: Int) -> Room {
-  (row, column, block) = (@row[lane], @column[lane], @block[lane])
-  high = min(row, column)
-
-  // The last `min` only matters for padding cells.
-  low = min(max(row + column - block, 0.0), high)
-  Room { low, high, size: row * column * reciprocal(max(block, 1.0)) }
-}
-
-pub inline fn mean_of(size: F32, high: F32, lift: F32) -> F32 {
-  min(size * lift, high) + least_mean
+  rooms
 }

@@ -1,5 +1,8 @@
 // Range-codes many counts at once, with a coder for each lane of four vectors.
 //
+// The work is cut into short loops, here and in the code that feeds it. A processor overlaps the
+// passes of those, but stalls on one long chain of arithmetic.
+//
 // A stream has:
 //   the side stream, after its size. That's an ordinary range coder's, for anything else.
 //   the number of lanes that were used, in one byte, and 4 bytes to start each of them
@@ -10,8 +13,9 @@ import masks
 import cpu/filters
 import ../range_coder { Corrupt, Decoder, Encoder }
 import ../uniform { read_uniform, write_uniform }
-import ./curve { Curve, edge_of, first_edge, last_edge }
-import ./vectors { Floats, reciprocal, width, zeros }
+import ./curve { Curve, slope_for }
+import ./spread { Spread }
+import ./vectors { Floats, greater, lesser, width, zeros }
 
 // A vector's step has to wait for its last one, so several take turns.
 const turns = 4
@@ -23,11 +27,11 @@ const max_range: u32 = (min_range - 1) << 16
 
 // A count that's less likely than this might get none of a small range. So it's coded as an escape,
 // which has the top of the range, and then sent in the side stream.
-const least_chance: F32 = 2.0 * escape_chance
-const escape_chance: F32 = 1.0 / F32(min_range)
+pub const least_chance: F32 = 2.0 * escape_chance
+pub const escape_chance: F32 = 1.0 / F32(min_range)
 
 // A count is certain to be in `low..=high`. If those meet, it takes no step.
-pub data Forecast { low: F32, high: F32, curve: Curve }
+data Forecast { low: F32, high: F32, curve: Curve }
 
 // A forecast for each lane.
 pub type Forecasts {
@@ -41,13 +45,20 @@ pub type Forecasts {
 
 pub fn Forecasts.new() -> Forecasts { Forecasts {} }
 
-pub inline fn Forecasts.set(edit self, lane: Int, forecast: Forecast) {
-  @low[lane] = forecast.low
-  @high[lane] = forecast.high
-  @mean[lane] = forecast.curve.mean
-  @padded_mean[lane] = forecast.curve.padded_mean
-  @slope[lane] = forecast.curve.slope
-  @intercept[lane] = forecast.curve.intercept
+// The slope holds the size, until `shape_curves` has been called.
+pub inline fn Forecasts.set(edit self, lane: Int, low: F32, high: F32, mean: F32, size: F32) {
+  (@low[lane], @high[lane], @mean[lane], @slope[lane]) = (low, high, mean, size)
+}
+
+pub inline fn shape_curves(edit all: [Forecasts], spread: Spread) {
+  for edit forecasts in all {
+    for lane in 0..width {
+      curve = Curve(forecasts.mean[lane], slope_for(spread, forecasts.slope[lane]), spread)
+      forecasts.padded_mean[lane] = curve.padded_mean
+      forecasts.slope[lane] = curve.slope
+      forecasts.intercept[lane] = curve.intercept
+    }
+  }
 }
 
 inline fn Forecasts.at(self, lane: Int) -> Forecast {
@@ -69,6 +80,21 @@ inline fn Forecast.tail(self, count: F32) -> F32 {
   if count <= @low { 1.0 } else if count > @high { 0.0 } else { unbounded }
 }
 
+// For each turn's counts, the chance of that many or more, and of more.
+data Tails { own: [Floats; turns] = [zeros; turns], next: [Floats; turns] = [zeros; turns] }
+
+inline fn Tails.find(edit self, forecasts: [Forecasts], counts: [Floats]) {
+  require counts.size == forecasts.size <= turns
+
+  for turn, vector in counts {
+    for lane in 0..width {
+      forecast = forecasts[turn].at(lane)
+      @own[turn][lane] = forecast.tail(vector[lane])
+      @next[turn][lane] = forecast.tail(vector[lane] + 1.0)
+    }
+  }
+}
+
 // Returns how much of the range is below the escape.
 inline fn usable_part(range: u32) -> u32 { range - range / min_range }
 
@@ -85,6 +111,7 @@ pub type Writer {
   ranges: [Words; turns] = [[max_range; width]; turns],
   passed: [Words; turns] = [[0; width]; turns],
   refills: List<Refill> = [],
+  tails: Tails = Tails {},
 }
 
 pub fn Writer.new() -> Writer { Writer {} }
@@ -92,27 +119,25 @@ pub fn Writer.new() -> Writer { Writer {} }
 pub simd fn Writer.write(edit self, forecasts: [Forecasts], counts: [Floats]) {
   require counts.size == forecasts.size
 
-  var tails = [zeros; turns], next_tails = [zeros; turns], passed = [[u32(0); width]; turns]
+  var passed = [[u32(0); width]; turns]
   for first in 0..forecasts.size by turns {
     size = min(forecasts.size - first, turns)
-    for turn in 0..size {
-      for lane in 0..width {
-        (forecast, count) = (forecasts[first + turn].at(lane), counts[first + turn][lane])
-        tails[turn][lane] = forecast.tail(count)
-        next_tails[turn][lane] = forecast.tail(count + 1.0)
-      }
-    }
-
+    @tails.find(forecasts[first..][..size], counts[first..][..size])
     var refilled: u64 = 0, escaped: u64 = 0
     for turn in 0..size {
       var ranges = copy @ranges[turn], chances = zeros
       for lane in 0..width {
-        chances[lane] = tails[turn][lane] - next_tails[turn][lane]
+        chances[lane] = @tails.own[turn][lane] - @tails.next[turn][lane]
         is_rare = chances[lane] < least_chance
         is_open = forecasts[first + turn].is_open(lane)
         usable = usable_part(ranges[lane])
-        start = if is_rare { usable } else { point(next_tails[turn][lane], usable) }
-        end = if is_rare | (not is_open) { ranges[lane] } else { point(tails[turn][lane], usable) }
+        start = if is_rare { usable } else { point(@tails.next[turn][lane], usable) }
+        end = if is_rare | (not is_open) {
+          ranges[lane]
+        } else {
+          point(@tails.own[turn][lane], usable)
+        }
+
         passed[turn][lane] = @passed[turn][lane] +% start
         ranges[lane] = end -% start
       }
@@ -180,6 +205,7 @@ pub type Reader {
   refills: List<u8>,
   ranges: [Words; turns] = [[max_range; width]; turns],
   at: Size = 0,
+  tails: Tails = Tails {},
 }
 
 const padding = 2 * width
@@ -202,34 +228,26 @@ pub fn Reader.new(bytes: [u8]) -> Reader {
 pub simd fn Reader.read(edit self, forecasts: [Forecasts], edit counts: [Floats]) {
   require counts.size == forecasts.size
 
-  var tails = [zeros; turns], next_tails = [zeros; turns]
   for first in 0..forecasts.size by turns {
     size = min(forecasts.size - first, turns)
     for turn in 0..size {
       for lane in 0..width {
         forecast = forecasts[first + turn].at(lane)
         above = F32(i32.wrap(@offsets[turn][lane])) + 1.0
-        below = max(F32(i32.wrap(usable_part(@ranges[turn][lane]))) - above, 0.0)
+        below = greater(F32(i32.wrap(usable_part(@ranges[turn][lane]))) - above, 0.0)
         guess = forecast.curve.guess(above, below)
-        counts[first + turn][lane] = min(max(guess, forecast.low), forecast.high)
+        counts[first + turn][lane] = lesser(greater(guess, forecast.low), forecast.high)
       }
     }
 
-    for turn in 0..size {
-      for lane in 0..width {
-        (forecast, count) = (forecasts[first + turn].at(lane), counts[first + turn][lane])
-        tails[turn][lane] = forecast.tail(count)
-        next_tails[turn][lane] = forecast.tail(count + 1.0)
-      }
-    }
-
+    @tails.find(forecasts[first..][..size], counts[first..][..size])
     for turn in 0..size {
       var offsets = @offsets[turn], ranges = @ranges[turn]
       for lane in 0..width {
         usable = usable_part(ranges[lane])
-        start = point(next_tails[turn][lane], usable)
+        start = point(@tails.next[turn][lane], usable)
         is_open = forecasts[first + turn].is_open(lane)
-        end = if is_open { point(tails[turn][lane], usable) } else { ranges[lane] }
+        end = if is_open { point(@tails.own[turn][lane], usable) } else { ranges[lane] }
 
         // A guess that's too low wraps around, so one test finds a miss on either side.
         offsets[lane] = offsets[lane] -% start
@@ -307,49 +325,4 @@ inline fn Reader.refill(edit self, turn: Int, offsets: Words, ranges: Words) {
 pub fn Reader.finish(self) {
   @side.finish()
   if @at + padding != @refills.size or @offsets != [[u32(0); width]; turns] { fail Corrupt {} }
-}
-
-// What a meter needs to know of each lane's count, whatever its curve.
-pub type Outcomes {
-  from_edge: Floats = zeros,
-  to_edge: Floats = zeros,
-  rare_chance: Floats = zeros,
-}
-
-pub fn Outcomes.new() -> Outcomes { Outcomes {} }
-
-pub inline fn Outcomes.set(edit self, lane: Int, count: F32, low: F32, high: F32) {
-  (from_edge, to_edge) = (edge_of(count), edge_of(count + 1.0))
-  @from_edge[lane] = if count <= low { first_edge } else { from_edge }
-  @to_edge[lane] = if count >= high { last_edge } else { to_edge }
-  @rare_chance[lane] = escape_chance * reciprocal(high - low + 1.0)
-}
-
-// Measures what a Writer would write, without writing it. Each lane multiplies its counts' chances,
-// and scales the product up whenever it gets small.
-pub type Meter { products: Floats = [1.0; width], scalings: Floats = zeros }
-
-const scaling_bits = 60
-const scaling = F32(1 << scaling_bits)
-
-pub fn Meter.new() -> Meter { Meter {} }
-
-pub inline fn Meter.add(edit self, lane: Int, curve: Curve, outcomes: Outcomes) {
-  chance = curve.chance_between(outcomes.from_edge[lane], outcomes.to_edge[lane])
-  product = @products[lane]
-    * if chance < least_chance { outcomes.rare_chance[lane] } else { chance }
-  is_small = product < 1.0 / scaling
-  @products[lane] = if is_small { product * scaling } else { product }
-  @scalings[lane] = if is_small { @scalings[lane] + 1.0 } else { @scalings[lane] }
-}
-
-// Returns the cost so far, in thousandths of a bit.
-pub fn Meter.cost(self) -> Int {
-  var product = 1.0, bits = 0.0
-  for lane in 0..width {
-    product *= F64(@products[lane])
-    bits += F64(@scalings[lane]) * F64(scaling_bits)
-  }
-
-  ((bits - product.log2()) * 1000.0).round().to_int() else panic("every chance is positive")
 }

@@ -1,13 +1,8 @@
 import random
-import ./curve { least_mean, slope_for }
-import ./spread { Spread }
+import ./curve { least_mean }
+import ./meter { Meter }
 
 data Case { count: Int, low: Int, high: Int, mean: F32, spread: Spread = Spread.nearest(1.5, 0.01) }
-
-fn Case.forecast(self) -> Forecast {
-  curve = Curve(@mean, slope_for(@spread, @mean), @spread)
-  Forecast { low: F32(@low), high: F32(@high), curve }
-}
 
 // Lanes that are left over get a fixed zero.
 fn in_lanes(cases: [Case]) -> (List<Forecasts>, List<Floats>) {
@@ -15,10 +10,11 @@ fn in_lanes(cases: [Case]) -> (List<Forecasts>, List<Floats>) {
   var forecasts = List.filled(size, Forecasts.new()), counts = List.filled(size, zeros)
   for at in 0..size * width {
     case = cases.get(at) else Case { count: 0, low: 0, high: 0, mean: 1.0 }
-    forecasts[at / width].set(at % width, case.forecast())
+    forecasts[at / width].set(at % width, F32(case.low), F32(case.high), case.mean, case.mean)
     counts[at / width][at % width] = F32(case.count)
   }
 
+  if cases.first() is some(case) { shape_curves(edit forecasts, case.spread) }
   (forecasts, counts)
 }
 
@@ -63,20 +59,23 @@ test "counts whose bounds meet take no step" (seed: u32) {
   (forecasts, counts) = in_lanes(cases)
   var writer = Writer.new()
   writer.write(forecasts, counts)
-  expect writer == Writer.new()
+  expect writer == Writer { tails: writer.tails }
   expect read_back(writer.finish(), cases) == counts
 }
 
 test "the meter matches the bytes, apart from those that end each lane" (seed: u32) {
   cases = varied_cases(seed, 2000)
-  var meter = Meter.new(), outcomes = Outcomes.new()
-  for at, case in cases {
-    forecast = case.forecast()
-    outcomes.set(at % width, F32(case.count), forecast.low, forecast.high)
-    meter.add(at % width, forecast.curve, outcomes)
+  (forecasts, counts) = in_lanes(cases)
+  var meter = Meter(1, cases[0].spread)
+  for at, vector in forecasts {
+    for lane in 0..width {
+      meter.set(lane, counts[at][lane], vector.low[lane], vector.high[lane], vector.mean[lane])
+    }
+
+    meter.add(_ => vector.mean)
   }
 
-  extra = written(cases).size - written([]).size - meter.cost() / 8000
+  extra = written(cases).size - written([]).size - meter.costs()[0] / 8000
   expect 5 * 64 / 2 < extra < 7 * 64 / 2
 }
 

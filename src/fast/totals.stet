@@ -5,9 +5,10 @@ import ../compact { Totals, max_table_trips }
 import ../lenders { Lender }
 import ../range_coder { Corrupt }
 import ../uniform { read_uniform, write_uniform }
-import ./curve { Curve, least_mean, slope_for }
+import ./curve { least_mean }
 import ./history { History, cheapest }
-import ./lanes { Forecast, Forecasts, Meter, Outcomes, Reader, Writer }
+import ./lanes { Forecasts, Reader, Writer, shape_curves }
+import ./meter { Meter }
 import ./spread { Evidence, Spread }
 import ./vectors { Floats, width, zeros }
 
@@ -134,23 +135,17 @@ simd fn Subject.measure_spread(self, counts: [Floats], means: [Floats]) -> Sprea
 }
 
 simd fn Subject.costs(self, counts: [Floats], means: [List<Floats>], spread: Spread) -> List<Int> {
-  var meters = List.filled(means.size, Meter.new()), slopes = zeros, outcomes = Outcomes.new()
+  var meter = Meter(means.size, spread)
   for at, sizes in @sizes {
     highs = @highs(at)
     for lane in 0..width {
-      slopes[lane] = slope_for(spread, sizes[lane])
-      outcomes.set(lane, counts[at][lane], 0.0, highs[lane])
+      meter.set(lane, counts[at][lane], 0.0, highs[lane], sizes[lane])
     }
 
-    for option, edit meter in meters {
-      vector = means[option][at]
-      for lane in 0..width {
-        meter.add(lane, Curve(vector[lane], slopes[lane], spread), outcomes)
-      }
-    }
+    meter.add(option => means[option][at])
   }
 
-  meters.map(meter => meter.cost())
+  meter.costs()
 }
 
 simd fn Subject.forecasts(self, means: [Floats], spread: Spread) -> List<Forecasts> {
@@ -158,10 +153,10 @@ simd fn Subject.forecasts(self, means: [Floats], spread: Spread) -> List<Forecas
   for at, edit forecasts in all {
     highs = @highs(at)
     for lane in 0..width {
-      curve = Curve(means[at][lane], slope_for(spread, @sizes[at][lane]), spread)
-      forecasts.set(lane, Forecast { low: 0.0, high: highs[lane], curve })
+      forecasts.set(lane, 0.0, highs[lane], means[at][lane], @sizes[at][lane])
     }
   }
 
+  shape_curves(edit all, spread)
   all
 }

@@ -9,9 +9,21 @@ pub type Floats = [F32; width]
 
 pub const zeros: Floats = [0.0; width]
 
+// These take one instruction, where `min` and `max` take three to deal with NaNs.
+pub inline fn lesser(a: F32, b: F32) -> F32 {
+  if a < b { a } else { b }
+}
+
+pub inline fn greater(a: F32, b: F32) -> F32 {
+  if a > b { a } else { b }
+}
+
+// Returns 1 / x to within 6%, for a positive x.
+pub inline fn rough_reciprocal(x: F32) -> F32 { F32.from_bits(u32(0x7ef3_11c3) -% x.bits()) }
+
 // Returns 1 / x to within 0.2%, for a positive x.
 pub inline fn reciprocal(x: F32) -> F32 {
-  guess = F32.from_bits(u32(0x7ef3_11c3) -% x.bits())
+  guess = rough_reciprocal(x)
   guess * (-x).mul_add(guess, 2.0013)
 }
 
@@ -40,6 +52,7 @@ test "the approximations are as close as they say" {
     expect (reciprocal(x) * x).is_near(1.0, 0.002)
     expect (reciprocal_root(x) * x.sqrt()).is_near(1.0, 0.001)
     expect (root(x) / x.sqrt()).is_near(1.0, 0.001)
+    expect (rough_reciprocal(x) * x).is_near(1.0, 0.06)
     x *= 1.01
   }
 }
