@@ -7,6 +7,7 @@ import crc
 import cursor { Cursor }
 import leb128
 import ./coders { Key, Restored, Start }
+import ./compact
 import ./day { Day }
 import ./index { Coder, Entry, Unreadable }
 import ./range_coder { Corrupt }
@@ -20,7 +21,10 @@ pub fn encode(day: Day, key: read Key?) -> Coded {
   coder = coders.choose(day, key)
   start = Start(coder, day.stations, key) catch _ { panic("the coder suits the day") }
   tables = start.encode(day)
-  restored = start.decode(tables, day.date) catch _ { panic("a packed day can't be read") }
+  restored = start.decode(tables, day.date, (_, _) => {}) catch _ {
+    panic("a packed day can't be read")
+  }
+
   if restored.day != day { panic("a packed day reads back differently") }
   Coded { coder, stations: restored.day.stations, tables }
 }
@@ -35,17 +39,30 @@ pub fn roster(stations: [Text], known: [Text]) -> List<u8> {
   bytes
 }
 
-pub fn decode(body: [u8], entry: Entry, key: read Key?, known: [Text]) -> Restored {
+// A fast coder passes `preview` the stations and each table, as soon as it has decoded that.
+pub fn decode(
+  body: [u8],
+  entry: Entry,
+  key: read Key?,
+  known: [Text],
+  preview: fn([Text], compact.Table),
+) -> Restored {
   claim if crc.crc32(0, body) != entry.checksum { fails }
 
   if crc.crc32(0, body) != entry.checksum { fail Unreadable.bad_day(entry.date) }
-  decode_intact(body, entry, key, known) catch _ { fail Unreadable.bad_day(entry.date) }
+  decode_intact(body, entry, key, known, preview) catch _ { fail Unreadable.bad_day(entry.date) }
 }
 
-fn decode_intact(body: [u8], entry: Entry, key: read Key?, known: [Text]) -> Restored {
+fn decode_intact(
+  body: [u8],
+  entry: Entry,
+  key: read Key?,
+  known: [Text],
+  preview: fn([Text], compact.Table),
+) -> Restored {
   var input = cursor.new(body)
   stations = read_roster(edit input, known)
-  Start(entry.coder, stations, key).decode(input.rest, entry.date)
+  Start(entry.coder, stations, key).decode(input.rest, entry.date, preview)
 }
 
 data Run { skipped: Size = 0, taken: Size = 0 }

@@ -108,10 +108,15 @@ fn compact_tables(day: Day) -> [compact.Table] {
   tables
 }
 
-pub fn Start.decode(take self, bytes: [u8], date: Date) -> Restored {
+pub fn Start.decode(
+  take self,
+  bytes: [u8],
+  date: Date,
+  preview: fn([Text], compact.Table),
+) -> Restored {
   (tables, borrowings) = match take @knowledge {
-    :shared(key_day, dawn) => fast.decode(bytes, key_day, dawn)
-    :own(key_day, dawn) => fast.decode(bytes, key_day, dawn)
+    :shared(key_day, dawn) => fast.decode(bytes, key_day, dawn, table => preview(@stations, table))
+    :own(key_day, dawn) => fast.decode(bytes, key_day, dawn, table => preview(@stations, table))
     :general(history) => {
       (wide, loans) = general.decode(bytes, history)
       lenders = loans.map(loan => Borrowed { totals: loan.totals, cells: loan.cells?.lender })

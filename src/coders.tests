@@ -12,7 +12,7 @@ fn busy_day(stations: List<Text>) -> Day {
 fn round_trip(day: Day, key: Key?, coder: Coder) -> List<Borrowed> {
   expect choose(day, key) == coder
   bytes = Start(coder, day.stations, key).encode(day)
-  restored = Start(coder, day.stations, key).decode(bytes, day.date)
+  restored = Start(coder, day.stations, key).decode(bytes, day.date, (_, _) => {})
   expect restored.day == day
   restored.borrowings
 }

@@ -1,10 +1,12 @@
 // The pairpack command: its arguments, files and messages.
 
 import cli
+import cores
 import io
 import system
 import time { Date }
 import ./archive_file { ArchiveFile }
+import ./decoders { Crew, Inbox, Job }
 import ./index { Unreadable }
 import ./input/gatherer { BadRow, Gatherer }
 import ./intake
@@ -71,6 +73,16 @@ fn unpack(path: Path, options: UnpackOptions) {
     fail NoSuchDay {}
   }
 
+  with Crew = cores.Crew<Job>.new(), Inbox = decoders.new_inbox() {
+    cores.with_threads(
+      Crew,
+      () => print_days(archive, period, out),
+      job => job.run(archive.index.stations),
+    )
+  }
+}
+
+fn print_days(archive: ArchiveFile, period: Period, out: Path?) {
   io.save_or_print(out, add => {
     unpacker.unpack(archive.index, period, entry => archive.read_body(entry), add)
   })

@@ -1,6 +1,7 @@
 // Turns days into CSV rows, in order of hour, origin and destination.
 
 import csv
+import time { Date }
 import ./compact { destination_of, trips_of }
 import ./day { Day }
 
@@ -11,23 +12,36 @@ const piece_bytes = 256 * 1024
 const block_bytes = 32
 type Block = [u8; block_bytes]
 
-pub type Printer { buffer: List<u8> = [], used: Size = 0 }
+// `fields` are those of `stations`, which seldom change from one day to the next.
+pub type Printer {
+  stations: List<Text> = [],
+  fields: Fields = Fields {},
+  tables_printed: Size = 0,
+  buffer: List<u8> = [],
+  used: Size = 0,
+}
 
 pub fn Printer.new() -> Printer { Printer {} }
 
-pub fn Printer.print<E>(edit self, day: Day, emit: fn([u8]) fails E) {
-  names = day.stations.map(name => field_with_comma(name))
+// To print some of a day's tables early, call this and then `print_table` for each.
+pub fn Printer.start_day(edit self, stations: [Text]) {
+  if stations == @stations { return }
+  @stations = stations
+  @fields = Fields(stations.map(name => field_with_comma(name)))
+}
+
+// Prints whichever of the day's tables haven't been.
+pub fn Printer.finish_day<E>(edit self, day: Day, emit: fn([u8]) fails E) {
   match day.tables {
     :compact(tables) => {
-      fields = Fields(names)
-      for table in tables {
-        @print_rows("{day.date},{table.hour},", table.rows, fields, emit)
-      }
-
+      @start_day(day.stations)
+      for table in tables[@tables_printed..] { @print_table(day.date, table, emit) }
+      @tables_printed = 0
       @flush(emit)
     }
-    :wide(tables) => for table in tables {
-      emit(wide_rows("{day.date},{table.hour},", table, names))
+    :wide(tables) => {
+      names = day.stations.map(name => field_with_comma(name))
+      for table in tables { emit(wide_rows("{day.date},{table.hour},", table, names)) }
     }
   }
 }
@@ -81,23 +95,26 @@ fn first_block(bytes: [u8]) -> Block {
   block
 }
 
-fn Printer.print_rows<E>(
-  edit self,
-  time: Str,
-  rows: compact.Rows,
-  fields: Fields,
-  emit: fn([u8]) fails E,
-) {
+pub fn Printer.print_table<E>(edit self, date: Date, table: compact.Table, emit: fn([u8]) fails E) {
+  time = "{date},{table.hour},"
   start = Field { head: first_block(time), size: u32(time.size), first_tail: 0 }
-  for origin, name in fields.list {
-    cells = rows.from(origin)
+  for origin in 0..@stations.size {
+    cells = table.rows.from(origin)
     if cells.is_empty() { continue }
-    most = cells.size * (time.size + name.size + ending_bytes) + fields.total_size + block_bytes
+    name = @fields.list[origin]
+    most =
+      cells.size * (time.size + name.size + ending_bytes) + @fields.total_size + short_line_bytes
     @buffer.grow_to(@used + most, 0)
-    @used += write_lines(start, name, cells, fields, edit @buffer[@used..])
+    @used += write_lines(start, name, cells, @fields, edit @buffer[@used..])
     if @used >= piece_bytes { @flush(emit) }
   }
+
+  @tables_printed += 1
 }
+
+// Most lines have names of one block each, and a common ending.
+const time_bytes = 16
+const short_line_bytes = time_bytes + 2 * block_bytes + ending_bytes
 
 // Returns how many bytes the lines take.
 simd fn write_lines(
@@ -107,15 +124,29 @@ simd fn write_lines(
   fields: Fields,
   edit out: [u8],
 ) -> Size {
+  require time.size <= time_bytes
+
+  opening_size = Int(time.size) + origin.size
   var at: Size = 0
   for cell in cells {
-    write_field(time, fields.tails, edit out, edit at)
-    write_field(origin, fields.tails, edit out, edit at)
-    write_field(fields.list[destination_of(cell)], fields.tails, edit out, edit at)
+    destination = fields.list[destination_of(cell)]
     trips = trips_of(cell)
-    ending = if trips < common_endings.size { common_endings[trips] } else { ending_of(trips) }
-    out.store_le64(at, ending)
-    at += Int(ending >> 56)
+    if origin.size <= block_bytes
+        and destination.size <= block_bytes
+        and trips < common_endings.size {
+      edit line = out[at..][..short_line_bytes]
+      line[..time_bytes].copy_from(time.head[..time_bytes])
+      line[time.size..][..block_bytes].copy_from(origin.head)
+      line[opening_size..][..block_bytes].copy_from(destination.head)
+      line.store_le64(opening_size + destination.size, common_endings[trips])
+      at += opening_size + destination.size + Int(common_endings[trips] >> 56)
+    } else {
+      write_field(time, fields.tails, edit out, edit at)
+      write_field(origin, fields.tails, edit out, edit at)
+      write_field(destination, fields.tails, edit out, edit at)
+      out.store_le64(at, ending_of(trips))
+      at += Int(ending_of(trips) >> 56)
+    }
   }
 
   at

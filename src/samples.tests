@@ -21,7 +21,7 @@ pub fn drafts(text: [u8]) -> List<Draft> {
 
 pub fn printed(day: Day) -> List<u8> {
   var printer = Printer.new(), text = List<u8>()
-  printer.print(day, piece => text.extend(piece))
+  printer.finish_day(day, piece => text.extend(piece))
   text
 }
 

@@ -1,4 +1,5 @@
 import crc
+import ./decoders { Crew, Inbox }
 import ./index { Header, header_size }
 import ./packer { Packer }
 import ./samples { Row, drafts, monday, text_of, tidy_text_of }
@@ -14,18 +15,29 @@ data Unpacked { text: Text = "", dates_read: List<Date> = [] }
 fn unpacked(archive: List<u8>, period: Period) -> Unpacked {
   header = Header.decode(archive[..header_size])
   start = header_size + Int(header.listing_size)
-  var text = "", dates_read = List<Date>()
+  index = Index.decode(header, archive[header_size..start])
+  with Crew = cores.Crew<Job>.new(), Inbox = decoders.new_inbox() {
+    cores.with_threads(
+      Crew,
+      () => collected(index, archive[start..], period),
+      job => job.run(index.stations),
+    )
+  }
+}
+
+fn collected(index: Index, bodies: [u8], period: Period) -> Unpacked {
+  var text = List<u8>(), dates_read = List<Date>()
   unpack(
-    Index.decode(header, archive[header_size..start]),
+    index,
     period,
     entry => {
       dates_read.push(entry.date)
-      copy archive[start + entry.offset..][..entry.size]
+      copy bodies[entry.offset..][..entry.size]
     },
-    piece => text.add(piece.utf8_lossy()),
+    piece => text.extend(piece),
   )
 
-  Unpacked { text, dates_read }
+  Unpacked { text: text.into_text_lossy(), dates_read }
 }
 
 test "every count comes back" (generated: List<Row>) {

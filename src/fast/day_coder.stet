@@ -52,7 +52,12 @@ pub fn encode(tables: [Table], key_day: [Table], take known: Dawn) -> List<u8> {
 }
 
 // Returns the tables, and what each one borrowed.
-pub fn decode(bytes: [u8], key_day: [Table], take known: Dawn) -> (List<Table>, List<Borrowed>) {
+pub fn decode(
+  bytes: [u8],
+  key_day: [Table],
+  take known: Dawn,
+  preview: fn(Table),
+) -> (List<Table>, List<Borrowed>) {
   var reader = Reader.new(bytes), tables = List<Table>(), borrowings = List<Borrowed>()
   hours = read_uniform(all_hours, edit reader.side)
   for hour in 0..hours_per_day {
@@ -66,7 +71,9 @@ pub fn decode(bytes: [u8], key_day: [Table], take known: Dawn) -> (List<Table>, 
     }
 
     known.visits.add(totals)
-    tables.push(Table { hour, rows, totals })
+    table = Table { hour, rows, totals }
+    preview(table)
+    tables.push(table)
     borrowings.push(Borrowed { totals: for_totals, cells: for_cells })
   }
 

@@ -14,7 +14,7 @@ fn either_dawn(stations: Size, key_day: [Table]) -> Dawn {
 
 // Returns what each table borrowed.
 fn round_trip(tables: [Table], key_day: [Table], dawn: Dawn) -> List<Borrowed> {
-  (restored, borrowings) = decode(encode(tables, key_day, dawn), key_day, dawn)
+  (restored, borrowings) = decode(encode(tables, key_day, dawn), key_day, dawn, _ => {})
   expect restored == tables
   borrowings
 }
@@ -58,7 +58,7 @@ test "a stream with any byte changed is refused, or gives tables that match thei
   for at in 0..bytes.size {
     var damaged = copy bytes
     damaged[at] ^= u8(1 + rng.below(255))
-    restored = (decode(damaged, [], dawn).0) catch _ { List<Table>() }
+    restored = (decode(damaged, [], dawn, _ => {}).0) catch _ { List<Table>() }
     expect restored.all(table => table == Table(table.hour, table.rows))
   }
 }
