@@ -66,7 +66,7 @@ pub fn decode(
     options = history.options(hour)
     (totals, for_totals) = totals_coder.read(options, history, edit reader)
     (rows, for_cells) = match edit known.model {
-      :dense(model) => model.read(hour, totals, options, history, edit reader)
+      :dense(model) => model.read(totals, options, history, edit reader)
       :sparse(model) => model.read(totals, options, history, edit reader.side)
     }
 

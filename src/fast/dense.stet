@@ -3,8 +3,7 @@
 // A table has its spread, the option that predicts its cells, and then the cells.
 
 import masks
-import ../compact { Rows, Table, Totals, max_count }
-import ../day { Hour }
+import ../compact { Rows, Table, Totals, max_count, max_table_trips }
 import ../lenders { Lender }
 import ../range_coder { Corrupt }
 import ../uniform { read_uniform, write_uniform }
@@ -22,12 +21,13 @@ pub type Model {
   layout: Layout,
   background: List<F32>,
   lent: Map<Lender?, Lent> = Map(),
-  usual: List<Usual> = [],
+  usual: List<u32>,
 }
 
 pub fn Model.new(stations: Size, key_day: [Table]) -> Model {
   layout = Layout(stations)
-  Model { background: estimates.background_of(key_day, layout), layout }
+  var usual = List.filled(layout.size, u32(0))
+  Model { background: estimates.background_of(key_day, layout, edit usual), layout, usual }
 }
 
 pub fn Model.write(
@@ -41,19 +41,27 @@ pub fn Model.write(
   grid = @layout.lay_out(table.rows, false)
   find_usual(table.totals, @background, history.visits, @layout, edit @usual)
   subject = Subject { layout: @layout, totals: table.totals, usual: @usual }
-  loans = options.map(option => Loan { lent: @lent_by(option) })
+  loans = options.map(option => Loan { lent: lent_by(@lent, option) })
   spread = subject.measure_spread(grid, loans[min(1, loans.size - 1)].lent)
   chosen = cheapest(subject.costs(grid, loans, spread))
 
   spread.write(edit writer.side)
   write_uniform(chosen, options.size - 1, edit writer.side)
-  subject.write(grid, loans[chosen].lent, spread, edit writer)
-  @add(table.hour, grid, table.totals)
+  plan = Plan {
+    layout: @layout,
+    totals: table.totals,
+    lent: lent_by(@lent, options[chosen]),
+    spread,
+  }
+
+  write_cells(plan, grid, edit @usual, edit writer)
+  add_to_background(@usual, @layout, edit @background)
+  Totals { origins, destinations, trips } = table.totals
+  @lent[:earlier(table.hour)] = Lent { counts: grid, totals: Margins(origins, destinations, trips) }
 }
 
 pub fn Model.read(
   edit self,
-  hour: Hour,
   totals: Totals,
   options: [Lender?],
   history: History,
@@ -63,11 +71,13 @@ pub fn Model.read(
   option = options[read_uniform(options.size - 1, edit reader.side)]
   @lend([option], options, history)
   find_usual(totals, @background, history.visits, @layout, edit @usual)
-  grid =
-    Subject { layout: @layout, totals, usual: @usual }.read(@lent_by(option), spread, edit reader)
-  rows = @layout.rows_of(grid)
-  @add(hour, grid, totals)
-  (rows, option)
+  read_cells(
+    Plan { layout: @layout, totals, lent: lent_by(@lent, option), spread },
+    edit @usual,
+    edit reader,
+  )
+  add_to_background(@usual, @layout, edit @background)
+  (@layout.rows_of(@usual), option)
 }
 
 // Lays out the lenders that are wanted, and forgets those that are no longer permitted.
@@ -78,8 +88,8 @@ fn Model.lend(edit self, wanted: [Lender?], permitted: [Lender?], history: Histo
   }
 }
 
-fn Model.lent_by(self, option: Lender?) -> read Lent {
-  @lent.get(option) else panic("a lender is laid out before it's used")
+fn lent_by(laid_out: Map<Lender?, Lent>, option: Lender?) -> read Lent {
+  laid_out.get(option) else panic("a lender is laid out before it's used")
 }
 
 fn lay_out(option: Lender?, history: History, layout: Layout) -> Lent {
@@ -95,16 +105,12 @@ fn lay_out(option: Lender?, history: History, layout: Layout) -> Lent {
   }
 }
 
-simd fn Model.add(edit self, hour: Hour, take counts: List<u16>, totals: Totals) {
-  @layout.add_both_ways(counts, edit @background, trips => F32(trips))
-  @lent[:earlier(hour)] = Lent {
-    counts,
-    totals: Margins(totals.origins, totals.destinations, totals.trips),
-  }
+simd fn add_to_background(counts: [u32], layout: Layout, edit background: [F32]) {
+  layout.add_both_ways(counts, edit background)
 }
 
 // A table's cells, ready to be tried with each option.
-data Subject { layout: read Layout, totals: read Totals, usual: [Usual] }
+data Subject { layout: read Layout, totals: read Totals, usual: [u32] }
 data Loan { lent: read Lent }
 
 inline fn counts_at(grid: [u16], place: Place) -> Floats {
@@ -123,7 +129,7 @@ inline fn Subject.sweep(self, grid: [u16], diagonals: Int, visit: fn(Place, Floa
       place = diagonal.place(vector)
       (counts, rooms) = (counts_at(grid, place), left.rooms(place))
       left.remove(place, counts)
-      visit(place, counts, rooms, @usual[place.cell / width])
+      visit(place, counts, rooms, Usual.at(@usual, place))
     }
   }
 }
@@ -157,12 +163,15 @@ simd fn Subject.costs(self, grid: [u16], loans: [Loan], spread: Spread) -> List<
   meter.costs()
 }
 
+// How a table's cells are forecast.
+data Plan { layout: read Layout, totals: read Totals, lent: read Lent, spread: Spread }
+
 // Writing and reading share this walk, so that they always make the same forecasts. It gives `code`
-// each diagonal's forecasts, to fill in the counts.
-inline fn Subject.walk<E>(
+// each diagonal's forecasts, to fill in the counts. The grid starts with what's usual, and ends
+// with the counts, which saves a second one's room in the cache.
+inline fn Plan.walk<E>(
   self,
-  lent: Lent,
-  spread: Spread,
+  edit grid: [u32],
   code: fn(Diagonal, [Forecasts], edit [Floats]) fails E,
 ) {
   var left = Remainders.at_start(@totals)
@@ -173,38 +182,42 @@ inline fn Subject.walk<E>(
     edit forecasts = all_forecasts[..diagonal.vectors()]
     for vector, edit lanes in forecasts {
       place = diagonal.place(vector)
-      (rooms, usual) = (left.rooms(place), @usual[place.cell / width])
-      means = lent.adjust(usual.means(rooms), usual, place)
+      (rooms, usual) = (left.rooms(place), Usual.at(grid, place))
+      means = @lent.adjust(usual.means(rooms), usual, place)
       for lane in 0..width {
         lanes.set(lane, rooms.low[lane], rooms.high[lane], means[lane], rooms.size[lane])
       }
     }
 
-    shape_curves(edit forecasts, spread)
+    shape_curves(edit forecasts, @spread)
     edit counts = all_counts[..diagonal.vectors()]
     code(diagonal, forecasts, edit counts)
-    for vector, lanes in counts { left.remove(diagonal.place(vector), lanes) }
+    for vector, lanes in counts {
+      place = diagonal.place(vector)
+      left.remove(place, lanes)
+      edit part = grid[place.cell..][..width]
+      for lane in 0..width {
+        part[lane] = u32(lanes[lane].to_int_clamped(0, max_table_trips))
+      }
+    }
   }
 }
 
-simd fn Subject.write(self, grid: [u16], lent: Lent, spread: Spread, edit writer: Writer) {
-  @walk(lent, spread, (diagonal, forecasts, edit counts) => {
-    for vector, edit lanes in counts { lanes = counts_at(grid, diagonal.place(vector)) }
+simd fn write_cells(plan: Plan, own: [u16], edit grid: [u32], edit writer: Writer) {
+  plan.walk(edit grid, (diagonal, forecasts, edit counts) => {
+    for vector, edit lanes in counts { lanes = counts_at(own, diagonal.place(vector)) }
     writer.write(forecasts, counts)
   })
 }
 
-simd fn Subject.read(self, lent: Lent, spread: Spread, edit reader: Reader) -> List<u16> {
-  var grid = List.filled(@layout.size, u16(0)), greatest = zeros
-  @walk(lent, spread, (diagonal, forecasts, edit counts) => {
+simd fn read_cells(plan: Plan, edit grid: [u32], edit reader: Reader) {
+  var greatest = zeros
+  plan.walk(edit grid, (_, forecasts, edit counts) => {
     reader.read(forecasts, edit counts)
-    for vector, lanes in counts {
-      edit part = grid[diagonal.place(vector).cell..][..width]
+    for lanes in counts {
       for lane in 0..width { greatest[lane] = greater(greatest[lane], lanes[lane]) }
-      for lane in 0..width { part[lane] = u16(lanes[lane].to_int_clamped(0, max_count)) }
     }
   })
 
   if greatest.any(count => count > F32(max_count)) { fail Corrupt {} }
-  grid
 }

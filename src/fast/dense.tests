@@ -4,14 +4,14 @@ import ./history { Visits }
 
 test "a cell takes a step exactly if the totals leave it open, in every table of up to 6 trips" {
   layout = Layout(3)
-  (visits, background) = (Visits(3), estimates.background_of([], layout))
+  (visits, background) = (Visits(3), Model(3, []).background)
   lent = lay_out(none, History { key_day: [], today: [], visits }, layout)
   each_small_table((own, rivals) => {
     totals = Table.from_wide(samples.table_of(own), 3).totals
-    var sum = 0, usual = List<Usual>()
+    var sum = 0, usual = List.filled(layout.size, u32(0))
     find_usual(totals, background, visits, layout, edit usual)
-    subject = Subject { layout, totals, usual }
-    subject.walk(lent, Spread.nearest(1.0, 0.0), (_, forecasts, edit counts) => {
+    plan = Plan { layout, totals, lent, spread: Spread.nearest(1.0, 0.0) }
+    plan.walk(edit usual, (_, forecasts, edit counts) => {
       counts[0] = zeros
       for lane in 0..width {
         row = max(sum - 2, 0) + lane
@@ -42,18 +42,22 @@ test "no permitted option would have been written in fewer bytes" {
     table = Table.from_wide(blended(hour, pattern, edit rng), 8)
     history = History { key_day: [], today, visits }
     options = history.options(hour)
-    var writer = Writer.new()
+    var writer = Writer.new(), usual = copy model.usual
+    find_usual(table.totals, model.background, visits, model.layout, edit usual)
     model.write(table, options, history, edit writer)
     bytes = writer.finish()
     var reader = Reader.new(bytes)
     spread = Spread.read(edit reader.side)
     chosen = read_uniform(options.size - 1, edit reader.side)
 
-    subject = Subject { layout: model.layout, totals: table.totals, usual: model.usual }
     grid = model.layout.lay_out(table.rows, false)
     sizes = options.map(option => {
       lent = lay_out(option, history, model.layout)
-      size_written((edit out) => subject.write(grid, lent, spread, edit out))
+      plan = Plan { layout: model.layout, totals: table.totals, lent, spread }
+      size_written((edit out) => {
+        var scratch = copy usual
+        write_cells(plan, grid, edit scratch, edit out)
+      })
     })
 
     expect sizes[chosen] == sizes.min()

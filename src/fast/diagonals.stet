@@ -74,8 +74,8 @@ pub simd fn Margins.new(origins: [u32], destinations: [u32], trips: Int) -> Marg
 }
 
 // Adds a table's counts to a grid.
-pub fn Layout.add(self, rows: Rows, edit grid: [F32]) {
-  @each_cell(rows, false, (place, trips) => { grid[place] += F32(trips) })
+pub fn Layout.add(self, rows: Rows, edit grid: [u32]) {
+  @each_cell(rows, false, (place, trips) => { grid[place] += trips })
 }
 
 pub fn Layout.lay_out(self, rows: Rows, is_reversed: Bool) -> List<u16> {
@@ -95,19 +95,20 @@ inline fn Layout.each_cell(self, rows: Rows, is_reversed: Bool, visit: fn(Int, u
 }
 
 // Returns the cells that aren't zero.
-pub simd fn Layout.rows_of(self, grid: [u16]) -> Rows {
-  require grid.size > 0
+pub simd fn Layout.rows_of(self, grid: [u32]) -> Rows {
+  require 0 < grid.size < 1 << 31
 
   simd.enable_gathers()
-  var count = 0
-  for trips in grid { count += Int(trips > 0) }
+  var count: u32 = 0
+  for trips in grid { count = count +% min(trips, 1) }
   var cells = List.filled(count + width, u32(0)), starts: List<u32> = [0], end = 0
   last = u32(grid.size - 1)
   for origin in 0..@stations {
     for first in 0..@stations by width {
       bases = @bases[origin + first..][..width]
       var found = [u32(0); width]
-      for lane in 0..width { found[lane] = grid[min(bases[lane] +% u32(origin), last)] }
+      for lane in 0..width { found[lane] = min(bases[lane] +% u32(origin), last) }
+      for lane in 0..width { found[lane] = grid[Int(found[lane])] }
       in_row = (u64(1) << min(@stations - first, width)) - 1
       wanted = masks.bitmask_x16(lane => found[lane] != 0) & in_row
       for lane in 0..width { found[lane] |= (u32(first) +% u32(lane)) <<% 16 }
@@ -122,21 +123,18 @@ pub simd fn Layout.rows_of(self, grid: [u16]) -> Rows {
 }
 
 // Adds each of a grid's cells to `sums`, both at its own place and with its direction reversed.
-pub inline fn Layout.add_both_ways<T: Plain>(
-  self,
-  grid: [T],
-  edit sums: [F32],
-  value: fn(T) -> F32,
-) {
+pub inline fn Layout.add_both_ways(self, grid: [u32], edit sums: [F32]) {
   for sum in 0..@diagonal_count() {
     diagonal = @diagonal(sum)
     for vector in 0..diagonal.vectors() {
       own = grid[diagonal.place(vector).cell..][..width]
       opposite = grid[diagonal.first.cell + diagonal.cells - (vector + 1) * width..][..width]
       var mirrored = vectors.zeros
-      for lane in 0..width { mirrored[lane] = value(opposite[lane]) }
+      for lane in 0..width { mirrored[lane] = F32(i32.wrap(opposite[lane])) }
       edit part = sums[diagonal.place(vector).cell..][..width]
-      for lane in 0..width { part[lane] += value(own[lane]) + mirrored[width - 1 - lane] }
+      for lane in 0..width {
+        part[lane] += F32(i32.wrap(own[lane])) + mirrored[width - 1 - lane]
+      }
     }
   }
 }

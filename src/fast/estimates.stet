@@ -11,13 +11,13 @@ import ./diagonals { Layout, Margins, Place }
 import ./history { Visits }
 import ./vectors { Floats, greater, lesser, reciprocal, rough_reciprocal, width, zeros }
 
-// Returns the sum of the tables on a grid, counting each trip in both directions.
-pub simd fn background_of(tables: [Table], layout: Layout) -> List<F32> {
+// Returns the sum of the tables on a grid, counting each trip in both directions. `one_way` is
+// scratch space, and has to start as zeros.
+pub simd fn background_of(tables: [Table], layout: Layout, edit one_way: [u32]) -> List<F32> {
   var background = List.filled(layout.size, F32(0))
   if tables.is_empty() { return background }
-  var one_way = List.filled(layout.size, F32(0))
   for table in tables { layout.add(table.rows, edit one_way) }
-  layout.add_both_ways(one_way, edit background, trips => trips)
+  layout.add_both_ways(one_way, edit background)
   background
 }
 
@@ -25,16 +25,23 @@ pub simd fn background_of(tables: [Table], layout: Layout) -> List<F32> {
 // half of its lift's bits, and then the top half of its pairing's.
 pub type Usual { lanes: [u32; width] }
 
+pub inline fn Usual.at(grid: [u32], place: Place) -> Usual {
+  part = grid[place.cell..][..width]
+  var lanes = [u32(0); width]
+  for lane in 0..width { lanes[lane] = part[lane] }
+  Usual { lanes }
+}
+
 inline fn Usual.lift(self, lane: Int) -> F32 { F32.from_bits(@lanes[lane]) }
 inline fn Usual.pairing(self, lane: Int) -> F32 { F32.from_bits(@lanes[lane] <<% 16) }
 
-// Fills in `usual` for each of the grid's vectors.
+// Fills a grid with what's usual.
 pub simd fn find_usual(
   totals: Totals,
   background: [F32],
   visits: Visits,
   layout: Layout,
-  edit usual: List<Usual>,
+  edit usual: [u32],
 ) {
   visited = Margins(visits.by_station, visits.by_station, visits.total)
   margins = Margins(totals.origins, totals.destinations, totals.trips)
@@ -43,7 +50,6 @@ pub simd fn find_usual(
   doubt = (F32(visits.total) / F32(layout.stations.pow(2))).clamp(0.0625, 1.5)
   var sums = Remainders.at_end(layout.stations)
   var all_pairings = List.filled(layout.most_vectors(), zeros)
-  usual.grow_to(layout.size / width, Usual { lanes: [0; width] })
   for sum in reverse 0..layout.diagonal_count() {
     diagonal = layout.diagonal(sum)
     edit pairings = all_pairings[..diagonal.vectors()]
@@ -61,7 +67,7 @@ pub simd fn find_usual(
       var weights = products(margins, place)
       for lane in 0..width { weights[lane] *= lanes[lane] }
       rest = sums.add(place, weights)
-      edit packed = usual[place.cell / width].lanes
+      edit packed = usual[place.cell..][..width]
       for lane in 0..width {
         lift = weights[lane] * rest.block[lane] / rest.row[lane].mul_add(rest.column[lane], 1e-30)
         packed[lane] = ((lift + least_mean).bits() & 0xffff_0000) | (lanes[lane].bits() >> 16)

@@ -103,14 +103,15 @@ inline fn point(tail: F32, usable: u32) -> u32 {
   min(u32((F32(i32.wrap(usable)) * tail).to_int_clamped(0, max_range)), usable)
 }
 
-// `passed` is the range that a lane has skipped since it was last refilled.
-data Refill { lane: u8, passed: u32 }
-
+// `passed` is the range that each lane has skipped since it was last refilled. For each refill,
+// `refilled` has the lane and `refilled_after` has that. Both lists have spare room at the end.
 pub type Writer {
   pub side: Encoder = Encoder.new(),
   ranges: [Words; turns] = [[max_range; width]; turns],
   passed: [Words; turns] = [[0; width]; turns],
-  refills: List<Refill> = [],
+  refill_count: Size = 0,
+  refilled: List<u32> = [],
+  refilled_after: List<u32> = [],
   tails: Tails = Tails {},
 }
 
@@ -119,13 +120,17 @@ pub fn Writer.new() -> Writer { Writer {} }
 pub simd fn Writer.write(edit self, forecasts: [Forecasts], counts: [Floats]) {
   require counts.size == forecasts.size
 
-  var passed = [[u32(0); width]; turns]
+  room = @refill_count + forecasts.size * width
+  if @refilled.size < room {
+    @refilled.grow_to(room + 4096, 0)
+    @refilled_after.grow_to(room + 4096, 0)
+  }
+
   for first in 0..forecasts.size by turns {
     size = min(forecasts.size - first, turns)
     @tails.find(forecasts[first..][..size], counts[first..][..size])
-    var refilled: u64 = 0, escaped: u64 = 0
     for turn in 0..size {
-      var ranges = copy @ranges[turn], chances = zeros
+      var ranges = copy @ranges[turn], passed = copy @passed[turn], chances = zeros
       for lane in 0..width {
         chances[lane] = @tails.own[turn][lane] - @tails.next[turn][lane]
         is_rare = chances[lane] < least_chance
@@ -138,26 +143,27 @@ pub simd fn Writer.write(edit self, forecasts: [Forecasts], counts: [Floats]) {
           point(@tails.own[turn][lane], usable)
         }
 
-        passed[turn][lane] = @passed[turn][lane] +% start
+        passed[lane] = passed[lane] +% start
         ranges[lane] = end -% start
       }
 
       for lane in 0..width {
         is_low = ranges[lane] < min_range
-        @passed[turn][lane] = if is_low { 0 } else { passed[turn][lane] }
+        @passed[turn][lane] = if is_low { 0 } else { passed[lane] }
         @ranges[turn][lane] = if is_low { ranges[lane] << 16 } else { ranges[lane] }
       }
 
-      refilled |= u64(masks.bitmask_x16(lane => ranges[lane] < min_range)) << (turn * width)
-      escaped |= u64(masks.bitmask_x16(lane => chances[lane] < least_chance)) << (turn * width)
-    }
+      var numbers = [u32(turn * width); width]
+      for lane in 0..width { numbers[lane] += u32(lane) }
+      low_lanes = masks.bitmask_x16(lane => ranges[lane] < min_range)
+      _ = filters.append_selected_u32(numbers, low_lanes, edit @refilled, @refill_count)
+      @refill_count =
+        filters.append_selected_u32(passed, low_lanes, edit @refilled_after, @refill_count)
 
-    each_bit(refilled, bit => {
-      @refills.push(Refill { lane: u8(bit), passed: passed[bit / width][bit % width] })
-    })
-
-    if escaped != 0 {
-      write_escaped(escaped, forecasts[first..], counts[first..], edit @side)
+      escaped = masks.bitmask_x16(lane => chances[lane] < least_chance)
+      if escaped != 0 {
+        write_escaped(escaped, forecasts[first + turn], counts[first + turn], edit @side)
+      }
     }
   }
 }
@@ -170,10 +176,9 @@ inline fn each_bit<E>(mask: u64, visit: fn(masks.Lane64) fails E) {
   }
 }
 
-fn write_escaped(lanes: u64, forecasts: [Forecasts], counts: [Floats], edit side: Encoder) {
-  each_bit(lanes, bit => {
-    forecast = forecasts[bit / width].at(bit % width)
-    count = counts[bit / width][bit % width]
+fn write_escaped(lanes: u16, forecasts: Forecasts, counts: Floats, edit side: Encoder) {
+  each_bit(lanes, lane => {
+    (forecast, count) = (forecasts.at(lane), counts[lane])
     write_uniform(whole(count - forecast.low), whole(forecast.high - forecast.low), edit side)
   })
 }
@@ -184,10 +189,10 @@ fn whole(count: F32) -> Int { count.to_int() else panic("a count is a number") }
 // carries.
 pub fn Writer.finish(take self) -> List<u8> {
   var offsets = @passed.flat_map(words => words.list())
-  var refills = List.filled(2 * @refills.size, u8(0))
-  for at, refill in reverse @refills {
-    refills.store_le16(2 * at, u16.wrap(offsets[refill.lane]))
-    offsets[refill.lane] = (offsets[refill.lane] >> 16) + refill.passed
+  var refills = List.filled(2 * @refill_count, u8(0))
+  for at, lane in reverse @refilled[..@refill_count] {
+    refills.store_le16(2 * at, u16.wrap(offsets[lane]))
+    offsets[lane] = (offsets[lane] >> 16) + @refilled_after[at]
   }
 
   while offsets.last() == 0 { offsets.pop() }

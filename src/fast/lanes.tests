@@ -59,7 +59,8 @@ test "counts whose bounds meet take no step" (seed: u32) {
   (forecasts, counts) = in_lanes(cases)
   var writer = Writer.new()
   writer.write(forecasts, counts)
-  expect writer == Writer { tails: writer.tails }
+  expect writer.ranges == Writer.new().ranges and writer.refill_count == 0
+  expect writer.side == Encoder.new()
   expect read_back(writer.finish(), cases) == counts
 }
 
