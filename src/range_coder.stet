@@ -95,6 +95,14 @@ pub inline fn Decoder.peek(self, total: Total) -> Int {
   target
 }
 
+// Returns whether `peek` would be less than this point, without dividing.
+pub inline fn Decoder.is_before(self, point: Total, total: Total) -> Bool {
+  require point <= total
+  claim never panics
+
+  @offset < @range / total * point
+}
+
 // Moves past the next step, whose share the caller has found with `peek`.
 pub inline fn Decoder.advance(edit self, share: Share) {
   claim never panics
@@ -102,6 +110,14 @@ pub inline fn Decoder.advance(edit self, share: Share) {
   point = @range / share.total
   var offset = @offset - point * share.start, range = point * (share.end - share.start)
   if not (0 <= offset < range) { fail Corrupt {} }
+  if @rest.be32(0) is some(next) {
+    // Takes as many bytes as the loop below would, without a branch for each.
+    count = Int(range < min_range) + Int(range < min_range >> 8) + Int(range < min_range >> 16)
+    offset = (offset << (8 * count)) + (Int(next) >> (32 - 8 * count))
+    range <<= 8 * count
+    @rest = @rest[count..]
+  }
+
   while range < min_range {
     byte = @rest.first() else fail Corrupt {}
     @rest = @rest[1..]

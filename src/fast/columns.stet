@@ -3,10 +3,11 @@
 
 import masks
 
-const block_size = 32
+pub const block_size = 32
 type Sums = [u32; block_size]
 
-// `within` has the trips before each column in its block, and `blocks` those before each block.
+// `left` is padded to whole blocks. `within` has the trips before each column in its block, and
+// `blocks` those before each block.
 pub type Columns {
   pub readonly left: List<u32>,
   pub readonly total: u32,
@@ -30,7 +31,9 @@ pub fn Columns.new(totals: [u32]) -> Columns {
     total += sum
   }
 
-  Columns { left: totals, total, within, blocks }
+  var left = copy totals
+  left.grow_to(within.size * block_size, 0)
+  Columns { left, total, within, blocks }
 }
 
 // Returns the trips that are left in the columns before this one.
@@ -84,5 +87,5 @@ test "the sums follow what's left" (removed: List<u16>) {
     sum += trips
   }
 
-  expect columns.left == left and columns.total == sum
+  expect columns.left[..left.size] == left and columns.total == sum
 }

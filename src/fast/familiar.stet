@@ -52,6 +52,11 @@ fn merge_repeats(edit list: List<Cell>, edit sightings: [u16]) {
 
 pub inline fn Familiar.partners_of(self, station: u16) -> [Cell] { @partners[station] }
 
+pub inline fn Familiar.prefetch(self, station: Int) {
+  partners = @partners.get(station) else return
+  for at in 0..128 by 16 { partners.prefetch(at) }
+}
+
 // The pair mustn't be familiar yet.
 pub inline fn Familiar.introduce(edit self, origin: u16, destination: u16) {
   @partners[origin].push(cell(destination, 1))

@@ -7,14 +7,20 @@
 //
 // The encoder walks with a lane for each option, and the decoder with one.
 
+import masks
 import ../compact { Rows, Totals, destination_of, trips_of }
 import ../range_coder { Corrupt }
-import ./columns { Columns }
+import ./columns { Columns, block_size }
 import ./familiar { Familiar }
 
-// How much likelier a pair is for having had trips in the lender. With `most_sightings`, it keeps a
-// row's mass within 31 bits.
-const lender_boost: u32 = 8
+// A pair is 8 times likelier for having had trips in the lender. With `most_sightings`, that keeps
+// a row's mass within 30 bits. This has each lane's shift, given a bit for each lender that has the
+// pair.
+const boosts: List<[u32; 8]> = List.filled_by(256, marks => {
+  var shifts = [u32(0); 8]
+  for lane in 0..8 { shifts[lane] = u32(3 * ((marks >> lane) & 1)) }
+  shifts
+})
 
 // Every step shares out this many points, apart from the last, which is an escape.
 pub const all_points = 1 << 24
@@ -29,86 +35,98 @@ data Tally { hits: F32 = 1.0, tries: F32 = 2.0 }
 
 inline fn Tally.rate(self) -> F32 { @hits / @tries }
 
-// - `pulls` has each column's trips that are left, for each lane.
-// - `sums` has the mass before each partner of this row, without the gain.
-// - `slots` has each partner's place in the row, plus `first_slot`. Less than that is out of date.
+// - `sums` has the mass before each partner of this row, for each lane, without the gain.
+// - `tags` has each partner's place in the row, counted in steps of 256 from `first_tag`. Less than
+//   that is out of date. While a row is being started, the low bits mark the lenders that have it.
 // - `gains` is how much likelier a familiar pair is, and is learned as `for_gain / against_gain`.
+// - `mass_left` is the mass before the cursor, as a float's bits.
 // - Nothing is fixed while the cursor is at or after `roomy_from`.
 pub type Walk<lanes> {
   memory: Memory,
+  stations: u32,
   columns: Columns,
-  pulls: List<[u32; lanes]>,
-  sums: List<[u32; lanes]>,
-  slots: List<u32>,
-  first_slot: u32 = 1,
+  sums: List<u32>,
+  tags: List<u32>,
+  first_tag: u32 = 256,
   for_gain: [F32; lanes] = [2.0; lanes],
   against_gain: [F32; lanes] = [0.5; lanes],
   gains: [F32; lanes] = [0.0; lanes],
+  unfamiliar_mass: F32 = 0.0,
+  mass_left: [u32; lanes] = [0; lanes],
   origin: u16 = 0,
   partner_count: u32 = 0,
   roomy_from: u32 = 0,
-  cells_per_trip: F32 = 0.0,
+  cells_per_trip: u32 = 0,
   pub readonly cursor: u32 = 0,
   pub readonly row_left: u32 = 0,
 }
 
 pub fn Walk.new<lanes>(take memory: Memory, totals: Totals) -> Walk<lanes> {
-  stations = totals.destinations.size
+  (stations, columns) = (totals.destinations.size, Columns(totals.destinations))
   Walk {
     memory,
-    columns: Columns(totals.destinations),
-    pulls: totals.destinations.map(total => [total; lanes]),
-    sums: List.filled(stations + 1, [u32(0); lanes]),
-    slots: List.filled(stations, u32(0)),
+    stations: u32(stations),
+    sums: List.filled((stations + 1) * lanes + block_size, u32(0)),
+    tags: List.filled(stations.round_up(block_size), u32(0)),
+    columns,
   }
 }
 
 pub fn Walk.finish<lanes>(take self) -> Memory { @memory }
 
-inline fn Walk.stations<lanes>(self) -> u32 { u32(@slots.size) }
-
-// `lent` has the lenders' tables, for the first few lanes.
 pub inline fn Walk.start_row<lanes>(edit self, origin: u16, total: u32, lent: [Loan]) {
+  @memory.familiar.prefetch(Int(origin) + 1)
+  @first_tag += 256 * @partner_count
+  if @first_tag >= 1 << 31 {
+    @tags.fill(0)
+    @first_tag = 256
+  }
+
   for loan in lent {
-    for each in loan.rows.from(origin) { @pulls[destination_of(each)][loan.lane] *= lender_boost }
+    for each in loan.rows.from(origin) { @tags[destination_of(each)] |= loan.mark }
   }
 
   partners = @memory.familiar.partners_of(origin)
-  @first_slot += @partner_count
-  sum_masses(partners, @pulls, @first_slot, edit @sums[1..][..partners.size], edit @slots)
-  for loan in lent {
-    for each in loan.rows.from(origin) { @pulls[destination_of(each)][loan.lane] /= lender_boost }
-  }
-
+  sum_masses<lanes>(
+    partners,
+    @columns.left,
+    @first_tag,
+    edit @sums[lanes..][..partners.size * lanes],
+    edit @tags,
+  )
   for lane in 0..lanes { @gains[lane] = @for_gain[lane] / @against_gain[lane] }
   @origin = origin
   @partner_count = u32(partners.size)
-  @cursor = @stations() + @partner_count
+  @unfamiliar_mass = F32(@columns.total)
+  @set_cursor(@stations + @partner_count, @mass_before(@stations + @partner_count))
   @row_left = total
-  @cells_per_trip = @memory.cells.rate()
+  @cells_per_trip = u32((256.0 * @memory.cells.rate()).to_int_clamped(0, 256))
   @roomy_from = @room_before(@cursor).end
 }
 
-pub data Loan { lane: Size, rows: read Rows }
+// A lender's table. Its mark has the bit for its lane.
+pub data Loan { mark: u32, rows: read Rows }
 
 inline fn sum_masses<lanes>(
   partners: [compact.Cell],
-  pulls: [[u32; lanes]],
-  first_slot: u32,
-  edit sums: [[u32; lanes]],
-  edit slots: [u32],
+  left: [u32],
+  first_tag: u32,
+  edit sums: [u32],
+  edit tags: [u32],
 ) {
-  require sums.size == partners.size, slots.size == pulls.size
+  require sums.size == partners.size * lanes, tags.size == left.size
 
-  var sum = [u32(0); lanes]
+  var sum = [u32(0); lanes], tag = first_tag
   for slot, partner in partners {
-    pull = pulls[destination_of(partner)]
+    column = destination_of(partner)
+    (mass, marks) = (left[column] *% u32(trips_of(partner)), u8.wrap(tags[column]))
     for lane in 0..lanes {
-      sum[lane] = sum[lane] +% pull[lane] *% u32(trips_of(partner))
+      sum[lane] = sum[lane] +% (mass <<% (boosts[marks][lane] & 31))
     }
 
-    sums[slot] = sum
-    slots[destination_of(partner)] = first_slot +% u32.wrap(slot)
+    for lane in 0..lanes { sums[slot * lanes + lane] = sum[lane] }
+    tags[column] = tag
+    tag = tag +% 256
   }
 }
 
@@ -117,36 +135,52 @@ inline fn sum_masses<lanes>(
 // is past the position.
 data Room { trips: u32, last: u32, end: u32 }
 
-fn Walk.room_before<lanes>(self, limit: u32) -> Room {
-  var trips: u32 = 0, last: u32 = 0
-  for position in u32(0)..limit {
-    left = @left_at(position)
-    if (trips >= @row_left) & (left > 0) {
-      return Room { trips, last: position, end: position + 1 }
+simd fn Walk.room_before<lanes>(self, limit: u32) -> Room {
+  var room = Room { trips: 0, last: 0, end: limit + 1 }
+  for first in 0..min(limit, @stations) by block_size {
+    (left, tags) = (@columns.left[first..][..block_size], @tags[first..][..block_size])
+    var open: u64 = masks.bitmask_x32(at => (left[at] > 0) & (tags[at] < @first_tag))
+    open &= (u64(1) << min(limit - first, block_size)) - 1
+    while open != 0 {
+      at = masks.first_set_bit(open)
+      if room.add(u32(first + at), left[at], @row_left) { return room }
+      open = masks.clear_first_set_bit(open)
     }
-
-    trips += left
-    last = max(last, position * u32(Int(left > 0)))
   }
 
-  Room { trips, last, end: limit + 1 }
+  for position in @stations..limit {
+    if @left_at(position) > 0 and room.add(position, @left_at(position), @row_left) { break }
+  }
+
+  room
 }
 
-inline fn Walk.is_familiar<lanes>(self, column: u16) -> Bool { @slots[column] >= @first_slot }
+// Adds a cell that could hold some trips, and returns whether that makes them roomy.
+inline fn Room.add(edit self, position: u32, trips: u32, row_left: u32) -> Bool {
+  if @trips >= row_left {
+    @end = position + 1
+    return true
+  }
+
+  (@trips, @last) = (@trips + trips, position)
+  false
+}
+
+inline fn Walk.is_familiar<lanes>(self, column: u16) -> Bool { @tags[column] >= @first_tag }
 
 inline fn Walk.column_at<lanes>(self, position: u32) -> u16 {
-  if position < @stations() { return u16(position) }
-  destination_of(@memory.familiar.partners_of(@origin)[position - @stations()])
+  if position < @stations { return u16(position) }
+  destination_of(@memory.familiar.partners_of(@origin)[position - @stations])
 }
 
 // Returns the most trips that could be found at a position.
 inline fn Walk.left_at<lanes>(self, position: u32) -> u32 {
   column = @column_at(position)
-  @columns.left[column] * u32(Int((position >= @stations()) | (not @is_familiar(column))))
+  @columns.left[column] * u32(Int((position >= @stations) | (not @is_familiar(column))))
 }
 
 pub inline fn Walk.position_of<lanes>(self, column: u16) -> u32 {
-  if @is_familiar(column) { @stations() + (@slots[column] - @first_slot) } else { column }
+  if @is_familiar(column) { @stations + (@tags[column] - @first_tag) / 256 } else { column }
 }
 
 // Returns the next position that has trips, if the totals leave no choice.
@@ -157,25 +191,34 @@ pub inline fn Walk.forced_position<lanes>(self) -> u32? {
 }
 
 inline fn Walk.mass_before<lanes>(self, position: u32) -> [F32; lanes] {
-  if position < @stations() { return [F32(@columns.before(u16(position))); lanes] }
-  sums = @sums[position - @stations()]
-  var masses = [F32(@columns.total); lanes]
+  if position < @stations { return [F32(@columns.before(u16(position))); lanes] }
+  sums = @sums.chunk(position - @stations, lanes)
+  var masses = [@unfamiliar_mass; lanes]
   for lane in 0..lanes { masses[lane] += F32(i32.wrap(sums[lane])) * @gains[lane] }
   masses
 }
 
-// How many more cells of this row are likely to have trips.
-inline fn Walk.cells_to_come<lanes>(self) -> F32 { 1.0 + F32(@row_left - 1) * @cells_per_trip }
+// A position, with the mass before it and before the next one.
+pub data Span<lanes> { position: u32, start: [F32; lanes], end: [F32; lanes] }
 
-// Returns the chance, in points, that all of those come before a position. That's its share of the
-// mass to the power of their number, with a float's bits standing in for its logarithm.
-pub inline fn Walk.points_before<lanes>(self, position: u32) -> [u32; lanes] {
-  (masses, all) = (@mass_before(position), @mass_before(@cursor))
+pub inline fn Walk.span_of<lanes>(self, position: u32) -> Span<lanes> {
+  Span { position, start: @mass_before(position), end: @mass_before(position + 1) }
+}
+
+// How many more cells of this row are likely to have trips, in 256ths.
+inline fn Walk.cells_to_come<lanes>(self) -> u32 { 256 + (@row_left - 1) * @cells_per_trip }
+
+// Returns the chance, in points, that all of those cells are within some of the mass. That's its
+// share to the power of their number, with a float's bits standing in for its logarithm.
+pub inline fn Walk.points_within<lanes>(self, masses: [F32; lanes]) -> [u32; lanes] {
+  power = @cells_to_come()
   var points = [u32(0); lanes]
   for lane in 0..lanes {
-    fall = F32(i32.wrap(all[lane].bits() -% masses[lane].bits())) * @cells_to_come()
-    bits = F32(escape_point).bits() -% u32(fall.to_int_clamped(0, 25 << 23))
-    points[lane] = u32(F32.from_bits(bits).to_int_clamped(0, escape_point))
+    fall = u64(@mass_left[lane] -% masses[lane].bits()) * u64(power) / 256
+    bits = F32(escape_point).bits() -% u32(min(fall, 25 << 23))
+
+    // This is the whole part of the float that has those bits, and is quicker than converting it.
+    points[lane] = ((bits & 0x7f_ffff) | 0x80_0000) >> ((150 -% (bits >> 23)) & 31)
   }
 
   points
@@ -183,15 +226,24 @@ pub inline fn Walk.points_before<lanes>(self, position: u32) -> [u32; lanes] {
 
 // Returns the position that has a point. Rounding may put it a little off.
 pub inline fn Walk.guess<lanes>(self, point: Int) -> u32 {
-  fall = F32(i32.wrap(F32(escape_point).bits() -% F32(point + 1).bits())) / @cells_to_come()
-  mass = F32.from_bits(@mass_before(@cursor)[0].bits() -% u32(fall.to_int_clamped(1, 25 << 23)))
-  if mass < F32(@columns.total) {
-    return @columns.holding(u32(mass.to_int_clamped(0, all_points)))
+  require lanes == 1
+
+  inverse = (u64(256) << 32) / u64(@cells_to_come())
+  fall = (u64(F32(escape_point).bits() - F32(point + 1).bits()) * inverse) >> 32
+  mass = F32.from_bits(@mass_left[0] - u32(fall) - 1)
+  if mass < @unfamiliar_mass {
+    return @columns.holding(min(u32(mass.to_int_clamped(0, all_points)), @columns.total - 1))
   }
 
-  wanted = u32(((mass - F32(@columns.total)) / @gains[0]).to_int_clamped(0, 1 << 31))
-  var position = @stations()
-  for sum in @sums[1..][..@partner_count] { position = position +% u32(Int(sum[0] <= wanted)) }
+  wanted = u32(((mass - @unfamiliar_mass) * (1.0 / @gains[0])).to_int_clamped(0, 1 << 30))
+  var position = @stations
+  while position < @cursor {
+    sums = @sums[position - @stations + 1..][..block_size]
+    passed = masks.bitmask_x32(at => sums[at] > wanted).trailing_zeros()
+    position += u32(passed)
+    if passed < block_size { break }
+  }
+
   position
 }
 
@@ -199,7 +251,8 @@ pub inline fn Walk.guess<lanes>(self, point: Int) -> u32 {
 pub data Stop<lanes> { column: u16, low: u32, high: u32, shares: [F32; lanes] }
 
 // Fails if the totals don't allow the next trips to be there.
-pub inline fn Walk.move_to<lanes>(edit self, position: u32) -> Stop<lanes> {
+pub inline fn Walk.move_to<lanes>(edit self, span: Span<lanes>) -> Stop<lanes> {
+  position = span.position
   high = min(@row_left, @left_at(position))
   var low: u32 = 1
   if position < @roomy_from {
@@ -208,11 +261,15 @@ pub inline fn Walk.move_to<lanes>(edit self, position: u32) -> Stop<lanes> {
 
   if low > high { fail Corrupt {} }
 
-  (before, through) = (@mass_before(position), @mass_before(position + 1))
   var shares = [F32(0); lanes]
-  for lane in 0..lanes { shares[lane] = 1.0 - before[lane] / through[lane] }
-  @cursor = position
+  for lane in 0..lanes { shares[lane] = 1.0 - span.start[lane] / span.end[lane] }
+  @set_cursor(position, span.start)
   Stop { column: @column_at(position), low, high, shares }
+}
+
+inline fn Walk.set_cursor<lanes>(edit self, position: u32, masses: [F32; lanes]) {
+  @cursor = position
+  for lane in 0..lanes { @mass_left[lane] = masses[lane].bits() }
 }
 
 // Riders travel in parties. Another is likelier if there's been a second, or would use up a total.
@@ -241,18 +298,17 @@ pub inline fn Walk.learn_more<lanes>(edit self, stop: Stop<lanes>, count: u32, h
 
 // Takes the trips that were found at the cursor out of the totals.
 pub inline fn Walk.remove<lanes>(edit self, column: u16, trips: u32) {
-  is_familiar = @cursor >= @stations()
-  unfamiliar = F32(@columns.total)
-  sums = @sums[@partner_count]
+  is_familiar = @cursor >= @stations
+  sums = @sums.chunk(@partner_count, lanes)
   for lane in 0..lanes {
     familiar = F32(i32.wrap(sums[lane]))
-    weight = 1.0 / (unfamiliar + familiar * @gains[lane])
-    @for_gain[lane] += unfamiliar * weight * F32(Int(is_familiar))
+    weight = 1.0 / (@unfamiliar_mass + familiar * @gains[lane])
+    @for_gain[lane] += @unfamiliar_mass * weight * F32(Int(is_familiar))
     @against_gain[lane] += familiar * weight * F32(Int(not is_familiar))
   }
 
   if is_familiar {
-    @memory.familiar.see_again(@origin, @cursor - @stations())
+    @memory.familiar.see_again(@origin, @cursor - @stations)
   } else {
     @memory.familiar.introduce(@origin, column)
   }
@@ -260,5 +316,4 @@ pub inline fn Walk.remove<lanes>(edit self, column: u16, trips: u32) {
   @memory.cells = Tally { hits: @memory.cells.hits + 1.0, tries: @memory.cells.tries + F32(trips) }
   @row_left -= trips
   @columns.remove(column, trips)
-  @pulls[column] = [@columns.left[column]; lanes]
 }

@@ -3,13 +3,14 @@
 // A table has the option that predicts its cells. Then each cell that has trips takes one step to
 // pass the empty ones before it, and one for each trip that its bounds leave in doubt.
 
+import cpu/simd512
 import ../compact { Cell, Rows, Table, Totals, cell, destination_of, trips_of }
 import ../lenders { Lender }
 import ../range_coder { Corrupt, Decoder, Encoder, Share, Sink }
 import ../uniform { read_uniform, write_uniform }
 import ./familiar { Familiar }
 import ./history { History, cheapest }
-import ./row_walk { Loan, Memory, Stop, Walk, all_points, escape_point }
+import ./row_walk { Loan, Memory, Span, Stop, Walk, all_points, escape_point }
 
 // There's a lane for every option.
 const lanes = 8
@@ -70,7 +71,10 @@ fn loans(options: [Lender?], history: History, reversed: Map<Lender, Rows>) -> L
   var all = List<Loan>()
   for lane, option in options {
     lender = option else continue
-    all.push(Loan { lane, rows: reversed.get(lender) else history.find(lender).rows })
+    all.push(Loan {
+      mark: u32(1) << lane,
+      rows: reversed.get(lender) else history.find(lender).rows,
+    })
   }
 
   all
@@ -81,6 +85,7 @@ fn loans(options: [Lender?], history: History, reversed: Map<Lender, Rows>) -> L
 data Step { starts: [u32; lanes], ends: [u32; lanes], position: u32 = 0, cursor: u32 = 1 }
 
 simd fn plan(table: Table, lent: [Loan], edit walk: Walk<lanes>) -> List<Step> {
+  simd512.enable()
   var steps = List<Step>(), targets = List<u64>()
   steps.reserve(table.rows.cells.size + table.totals.trips)
   for origin, total in table.totals.origins {
@@ -101,12 +106,13 @@ simd fn plan(table: Table, lent: [Loan], edit walk: Walk<lanes>) -> List<Step> {
 }
 
 inline fn plan_cell(position: u32, trips: u32, edit walk: Walk<lanes>, edit steps: List<Step>) {
+  span = walk.span_of(position)
   if walk.forced_position() is none {
-    (starts, ends) = (walk.points_before(position), walk.points_before(position + 1))
+    (starts, ends) = (walk.points_within(span.start), walk.points_within(span.end))
     steps.push(Step { starts, ends, position, cursor: walk.cursor })
   }
 
-  stop = walk.move_to(position)
+  stop = walk.move_to(span)
   for count in stop.low..min(trips + 1, stop.high) {
     points = walk.points_for_more(stop, count)
     if count < trips {
@@ -153,6 +159,7 @@ fn write_steps<S: Sink>(steps: [Step], lane: Int, edit sink: S) {
 inline fn share(start: Int, end: Int) -> Share { Share { start, end, total: all_points } }
 
 simd fn read_rows(totals: Totals, lent: [Loan], edit walk: Walk<1>, edit decoder: Decoder) -> Rows {
+  simd512.enable()
   var starts: List<u32> = [0], cells = List<Cell>()
   starts.reserve_exact(totals.origins.size)
   cells.reserve_exact(totals.trips)
@@ -160,7 +167,8 @@ simd fn read_rows(totals: Totals, lent: [Loan], edit walk: Walk<1>, edit decoder
     first = cells.size
     if total > 0 { walk.start_row(u16(origin), total, lent) }
     while walk.row_left > 0 {
-      stop = walk.move_to(walk.forced_position() else read_position(walk, edit decoder))
+      forced = walk.forced_position().map(position => walk.span_of(position))
+      stop = walk.move_to(forced else read_position(walk, edit decoder))
       trips = read_count(stop, edit walk, edit decoder)
       cells.push(cell(stop.column, u16.of(trips) else fail Corrupt {}))
       walk.remove(stop.column, trips)
@@ -173,19 +181,20 @@ simd fn read_rows(totals: Totals, lent: [Loan], edit walk: Walk<1>, edit decoder
   Rows { starts, cells }
 }
 
-inline fn read_position(walk: Walk<1>, edit decoder: Decoder) -> u32 {
+inline fn read_position(walk: Walk<1>, edit decoder: Decoder) -> Span<1> {
   point = decoder.peek(all_points)
   if point == escape_point {
     decoder.advance(share(escape_point, all_points))
-    return u32(read_uniform(walk.cursor - 1, edit decoder))
+    return walk.span_of(u32(read_uniform(walk.cursor - 1, edit decoder)))
   }
 
   var position = min(walk.guess(point), walk.cursor - 1)
   loop {
-    (start, end) = (walk.points_before(position)[0], walk.points_before(position + 1)[0])
+    span = walk.span_of(position)
+    (start, end) = (walk.points_within(span.start)[0], walk.points_within(span.end)[0])
     if start <= point < end {
       decoder.advance(share(start, end))
-      return position
+      return span
     }
 
     if point < start { position -= 1 } else { position += 1 }
@@ -195,7 +204,7 @@ inline fn read_position(walk: Walk<1>, edit decoder: Decoder) -> u32 {
 inline fn read_count(stop: Stop<1>, edit walk: Walk<1>, edit decoder: Decoder) -> u32 {
   for count in stop.low..stop.high {
     points = walk.points_for_more(stop, count)[0]
-    has_more = decoder.peek(all_points) < points
+    has_more = decoder.is_before(points, all_points)
     decoder.advance(if has_more { share(0, points) } else { share(points, all_points) })
     walk.learn_more(stop, count, has_more)
     if not has_more { return count }
