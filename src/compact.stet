@@ -53,10 +53,13 @@ pub fn Table.new(hour: Hour, take rows: Rows) -> Table {
   var origins = List.filled(rows.station_count(), u32(0))
   var destinations = List.filled(rows.station_count(), u32(0))
   for origin, edit total in origins {
+    var sum = 0
     for each in rows.from(origin) {
-      total += trips_of(each)
+      sum += trips_of(each)
       destinations[destination_of(each)] += trips_of(each)
     }
+
+    total = u32(sum)
   }
 
   trips = origins.sum(total => Int(total))

@@ -24,14 +24,7 @@ pub Duplicate is Shown {
   }
 }
 
-pub data Fields {
-  date: [u8],
-  hour: [u8],
-  origin: [u8],
-  destination: [u8],
-  trips: [u8],
-  has_quotes: Bool = false,
-}
+pub data Fields { date: [u8], hour: [u8], origin: [u8], destination: [u8], trips: [u8] }
 
 // Takes a line without its ending.
 pub fn with_fields<E>(line: [u8], visit: fn(Fields) fails E) {
@@ -40,7 +33,7 @@ pub fn with_fields<E>(line: [u8], visit: fn(Fields) fails E) {
   text = line.utf8() else fail Problem.not_utf8
   parsed = csv.rows(text, ',') catch _ { fail Problem.bad_quotes }
   [[date, hour, origin, destination, trips]] = parsed else fail Problem.not_five_fields
-  visit(Fields { date, hour, origin, destination, trips, has_quotes: true })
+  visit(Fields { date, hour, origin, destination, trips })
 }
 
 fn split_plain(line: [u8]) -> Fields {

@@ -100,16 +100,17 @@ inline fn Draft.each_run_backward(
 
 // Returns false if a row has the same destination twice.
 simd fn sort_rows(edit rows: Rows) -> Bool {
+  if is_sorted(rows) { return true }
   var by_destination = List<[compact.Cell; 64]>(), present = List<u64>()
   for origin in 0..rows.station_count() {
     edit cells = rows.cells[rows.starts[origin]..rows.starts[origin + 1]]
-    if is_rising(cells) { continue }
+    if count_falls(cells) == 0 { continue }
 
     // Dealing the cells out is quicker than comparing them, unless they're few.
     words = rows.starts.size.ceil_div(64)
     if cells.size < words {
       cells.sort()
-      if is_rising(cells) { continue } else { return false }
+      if count_falls(cells) == 0 { continue } else { return false }
     }
 
     by_destination.grow_to(words, [0; 64])
@@ -120,10 +121,27 @@ simd fn sort_rows(edit rows: Rows) -> Bool {
   true
 }
 
-inline fn is_rising(cells: [compact.Cell]) -> Bool {
-  var falls: u32 = 0
-  for at in 1..cells.size { falls |= u32(Int((cells[at - 1] | 0xffff) >= cells[at])) }
-  falls == 0
+// The destinations may only fall where a row starts. Counting is quicker than a loop for each row.
+inline fn is_sorted(rows: Rows) -> Bool {
+  var allowed = 0
+  for origin in 1..rows.starts.size {
+    start = rows.starts[origin]
+    if rows.starts[origin - 1] < start < rows.cells.size {
+      allowed += Int(falls_at(rows.cells, start))
+    }
+  }
+
+  count_falls(rows.cells) == allowed
+}
+
+inline fn falls_at(cells: [compact.Cell], at: Int) -> Bool {
+  destination_of(cells[at - 1]) >= destination_of(cells[at])
+}
+
+inline fn count_falls(cells: [compact.Cell]) -> Int {
+  var falls = 0
+  for at in 1..cells.size { falls += Int(falls_at(cells, at)) }
+  falls
 }
 
 // Sorts the cells, and returns how many are different. `present` is all zeros, before and after.

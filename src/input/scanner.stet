@@ -4,6 +4,7 @@
 // Most rows are like those before them, and go through `skim`. It stops at anything else, and that
 // line is then read in full, with every check.
 
+import hint
 import masks
 import time { Date }
 import ../compact { Cell, cell, max_count, trips_of }
@@ -92,12 +93,14 @@ fn Scanner.add_line(edit self, text: [u8]) {
   is_first = @starts_input and @line_count == 0
   line = if is_first { text.strip_prefix("\u{feff}") else text } else { text }
   if line.is_empty() { return }
-  rows.with_fields(line, fields => if not (is_first and fields.is_header()) { @add_row(fields) })
+  rows.with_fields(line, fields => if not (is_first and fields.is_header()) {
+    @add_row(fields, line)
+  })
 }
 
 // A row's date and its trips are recorded before its names are checked, since a date that's out of
 // order or a total that's too large is the first thing to report.
-fn Scanner.add_row(edit self, fields: Fields) {
+fn Scanner.add_row(edit self, fields: Fields, line: [u8]) {
   if @parts.is_empty() or fields.date != @date_field or not @stations.has_room_for_row() {
     date = Date.parse(fields.date) else fail Problem.bad_date
     @end_part()
@@ -110,8 +113,8 @@ fn Scanner.add_row(edit self, fields: Fields) {
   trips = Trips.of(number) else fail Problem.bad_trips
   edit part = @parts[@parts.size - 1]
   part.totals[hour] += trips
-  origin = @stations.number(fields.origin, fields.has_quotes)
-  destination = @stations.number(fields.destination, fields.has_quotes)
+  origin = @stations.number(fields.origin, line)
+  destination = @stations.number(fields.destination, line)
   part.start_run(hour, origin, @line_count)
   if trips > max_count { part.large[part.cells.size] = trips }
   part.cells.push(cell(destination, u16(min(trips, max_count))))
@@ -137,27 +140,46 @@ simd fn skim(
 ) -> Size {
   require date.size == date_bytes
 
-  var at: Size = 0
+  var at: Size = 0, cells = [u32(0); most_run_cells]
   while at + skim_bytes < text.size {
-    first = text[at..][..skim_bytes]
-    opening = skim_opening(first, date, stations) else break
-    var ending = skim_ending(first, opening.size, stations) else break
+    opening = skim_opening(text[at..][..skim_bytes], date, stations) else break
+    (count, trips, size) = skim_run(text[at..], opening.size, stations, edit cells)
+    if count == 0 { break }
     part.start_run(opening.hour, opening.origin, line_offset + part.cells.size)
-    var trips = 0
-    loop {
-      part.cells.push(ending.cell)
-      trips += trips_of(ending.cell)
-      at += ending.line_size
-      if at + skim_bytes >= text.size { break }
-      line = text[at..][..skim_bytes]
-      if masks.first_set_bit(masks.bitmask_x64(k => line[k] != first[k])) < opening.size { break }
-      ending = skim_ending(line, opening.size, stations) else break
-    }
-
+    part.cells.extend(cells[..count])
     part.totals[opening.hour] += trips
+    at += size
   }
 
   at
+}
+
+const most_run_cells = 256
+
+// Reads the lines that have the first one's opening. Returns how many there are, their trips and
+// their size.
+simd fn skim_run(
+  text: [u8],
+  opening_size: OpeningSize,
+  stations: Stations,
+  edit cells: [Cell; most_run_cells],
+) -> (Size, Int, Size) {
+  require text.size > skim_bytes
+
+  hint.no_inline()
+  var at: Size = 0, trips = 0
+  for count in 0..most_run_cells {
+    if at + skim_bytes >= text.size { return (count, trips, at) }
+    line = text[at..][..skim_bytes]
+    same = masks.first_set_bit(masks.bitmask_x64(k => line[k] != text[k]))
+    if same < opening_size { return (count, trips, at) }
+    ending = skim_ending(line, opening_size, stations) else return (count, trips, at)
+    cells[count] = ending.cell
+    trips += trips_of(ending.cell)
+    at += ending.line_size
+  }
+
+  (most_run_cells, trips, at)
 }
 
 // A row's first three fields, and their commas.
