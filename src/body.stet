@@ -21,12 +21,9 @@ pub fn encode(day: Day, key: read Key?) -> Coded {
   coder = coders.choose(day, key)
   start = Start(coder, day.stations, key) catch _ { panic("the coder suits the day") }
   tables = start.encode(day)
-  restored = start.decode(tables, day.date, (_, _) => {}) catch _ {
-    panic("a packed day can't be read")
-  }
-
-  if restored.day != day { panic("a packed day reads back differently") }
-  Coded { coder, stations: restored.day.stations, tables }
+  is_same = start.reads_back(tables, day) catch _ { panic("a packed day can't be read") }
+  if not is_same { panic("a packed day reads back differently") }
+  Coded { coder, stations: day.stations, tables }
 }
 
 // `known` is the index's stations, which include these.

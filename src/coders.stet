@@ -126,3 +126,12 @@ pub fn Start.decode(
 
   Restored { day: Day { date, stations: @stations, tables: :compact(tables) }, borrowings }
 }
+
+// Returns whether `decode` would give this day.
+pub fn Start.reads_back(take self, bytes: [u8], day: Day) -> Bool {
+  match take @knowledge {
+    :general(history) => general.decode(bytes, history).0 == day.wide_tables()
+    :shared(key_day, dawn) => fast.reads_back(bytes, compact_tables(day), key_day, dawn)
+    :own(key_day, dawn) => fast.reads_back(bytes, compact_tables(day), key_day, dawn)
+  }
+}

@@ -14,8 +14,9 @@ type Finished = packed(Done) | scanned(Scanned)
 // to it.
 pub fn read(path: Path?, edit gatherer: Gatherer, edit packer: Packer) {
   read_in_rounds(pieces.open(path), edit gatherer, edit packer) catch failure {
+    // A duplicate in an earlier day is the first thing to report.
     hand_over(edit gatherer, edit packer)
-    packer.check_waiting()
+    packer.check_unsorted()
     fail failure
   }
 }

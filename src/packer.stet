@@ -1,25 +1,20 @@
 // Builds an archive from days. The work is offered as jobs, which may run on any cores.
 
+import cores
 import crc
-import parallel
 import time { Date }
 import ./body { Coded }
 import ./coders { Key }
+import ./day { Day }
 import ./index { Index }
 import ./input/draft { Draft }
 import ./lenders { Family, family_of }
 
-// A key day's rows are put in order by a job of their own, since its family has to wait for that.
-type Waiting = raw_key(Draft) | key(Date) | other(Draft)
+// A day's rows are put in order by one job, and then it's coded by another.
+data Unsorted { draft: Draft, is_key: Bool }
+type Uncoded = key(Date) | other(Day)
 
-fn Waiting.date(self) -> Date {
-  match self {
-    :raw_key(draft) | :other(draft) => draft.date
-    :key(date) => date
-  }
-}
-
-data KeyDay { position: Size, prepared: Key? = none }
+data KeyDay { position: Size, key: Key }
 
 // Most days have the same stations as the day before.
 data Roster { stations: List<Text>, bytes: List<u8> }
@@ -29,7 +24,9 @@ pub type Packer {
   known: Set<Text> = Set(),
   roster: Roster? = none,
   key_days: Map<Family, KeyDay> = Map(),
-  waiting: List<Waiting> = [],
+  families: Set<Family> = Set(),
+  unsorted: Deque<Unsorted> = Deque(),
+  uncoded: Deque<Uncoded> = Deque(),
   bodies: List<u8> = [],
 }
 
@@ -37,67 +34,71 @@ pub fn Packer.new() -> Packer { Packer {} }
 
 // The days have to come in order.
 pub fn Packer.add(edit self, take draft: Draft) {
-  family = family_of(draft.date)
-  if @key_days.has(family) { return @waiting.push(:other(draft)) }
-  @key_days[family] = KeyDay { position: @index.entries.size + @waiting.size }
-  @waiting.push(:raw_key(draft))
+  @unsorted.push_back(Unsorted { is_key: @families.add(family_of(draft.date)), draft })
 }
 
-pub type Job { waiting: Size }
-pub type Done = prepared(Size, Key) | coded(Coded)
+pub type Job = code(Size) | sort(Size)
+pub type Done = coded(Coded) | sorted(Day) | sorted_key(Key)
 
-// Returns the jobs that are ready. Days are coded in multiples of `at_once`, to keep that many
-// cores equally busy. All of the results have to be accepted, in order, before it's called again.
+// Returns the jobs that are ready, longest first. Days are coded in multiples of `at_once`, to keep
+// that many cores equally busy. All of the results have to be accepted, in order, before it's
+// called again.
 pub fn Packer.jobs(self, at_once: Size) -> List<Job> {
-  ready = @waiting.find_where(day => day is :raw_key(_)) else @waiting.size
-  var jobs = List.filled_by(ready - ready % at_once, waiting => Job { waiting })
-
-  // These go first, so that they're accepted before the others move the waiting days up.
-  for waiting, day in @waiting {
-    if day is :raw_key(_) { jobs.insert(0, Job { waiting }) }
-  }
-
-  jobs
+  List.filled_by(@uncoded.size - @uncoded.size % at_once, at => Job.code(at))
+    + List.filled_by(@unsorted.size, at => Job.sort(at))
 }
 
 pub fn Packer.run(self, job: Job) -> Done {
-  match @waiting[job.waiting] {
-    :raw_key(draft) => :prepared(job.waiting, Key(draft.finish()))
-    :key(date) => :coded(body.encode(@key_for(date).day, none))
-    :other(draft) => :coded(body.encode(draft.finish(), @key_for(draft.date)))
+  match job {
+    :sort(at) => {
+      day = @unsorted[at].draft.finish()
+      if @unsorted[at].is_key { :sorted_key(Key(day)) } else { :sorted(day) }
+    }
+    :code(at) => match @uncoded[at] {
+      :key(date) => :coded(body.encode(@key_day_for(date).key.day, none))
+      :other(day) => :coded(body.encode(day, @key_day_for(day.date).key))
+    }
   }
 }
 
-fn Packer.key_for(self, date: Date) -> read Key {
-  @key_days.get(family_of(date))?.prepared else panic("a day waits for its key day")
+fn Packer.key_day_for(self, date: Date) -> read KeyDay {
+  @key_days.get(family_of(date)) else panic("a key day is sorted before the rest of its family")
 }
 
 pub fn Packer.accept(edit self, take done: Done) {
+  if done is not :coded(_) { _ = @unsorted.pop_front() }
   match take done {
-    :prepared(waiting, key) => {
+    :coded(coded) => @store(coded)
+    :sorted(day) => @uncoded.push_back(:other(day))
+    :sorted_key(key) => {
       date = key.day.date
-      @waiting[waiting] = :key(date)
-      @key_days[family_of(date)] = KeyDay { position: @index.entries.size + waiting, prepared: key }
+      @key_days[family_of(date)] = KeyDay { position: @index.entries.size + @uncoded.size, key }
+      @uncoded.push_back(:key(date))
     }
-    :coded(coded) => @store(@waiting.remove(0), coded)
   }
 }
 
-fn Packer.store(edit self, day: Waiting, take coded: Coded) {
+fn Packer.store(edit self, take coded: Coded) {
+  first = @uncoded.pop_front() else panic("a day was being coded")
+  date = match first {
+    :key(own) => own
+    :other(day) => day.date
+  }
+
+  key: Size? = if first is :key(_) { none } else { @key_day_for(date).position }
+
   start = @bodies.size
   roster = @roster_of(take coded.stations)
   @bodies.extend(roster.bytes)
   @bodies.extend(coded.tables)
   @roster = roster
 
-  family = family_of(day.date())
-  key = if day is :other(_) { @key_days.get(family)?.position } else { none }
   bytes = @bodies[start..]
-  if not @index.add(day.date(), key, bytes.size, crc.crc32(0, bytes), coded.coder) {
+  if not @index.add(date, key, bytes.size, crc.crc32(0, bytes), coded.coder) {
     panic("the days are in order, and a key day has no key day")
   }
 
-  @key_days.retain((other, _) => other.period >= family.period)
+  @key_days.retain((other, _) => other.period >= family_of(date).period)
 }
 
 fn Packer.roster_of(edit self, take stations: List<Text>) -> Roster {
@@ -109,22 +110,15 @@ fn Packer.roster_of(edit self, take stations: List<Text>) -> Roster {
   Roster { bytes: body.roster(stations, @index.stations), stations }
 }
 
-// Fails with the earliest duplicate among the waiting days. Jobs can come upon them in any order,
-// and after a later row was found to be bad.
-pub fn Packer.check_waiting(self) {
-  for day in @waiting {
-    if day is :raw_key(draft) | :other(draft) { _ = draft.finish() }
-  }
+// Fails with the earliest duplicate that no job has come to yet.
+pub fn Packer.check_unsorted(self) {
+  for day in @unsorted { _ = day.draft.finish() }
 }
 
 pub fn Packer.finish(take self) -> List<u8> {
-  while not @waiting.is_empty() {
-    results = parallel.map(@jobs(1), job => @run(job)) catch duplicate {
-      @check_waiting()
-      fail duplicate
-    }
-
-    for done in take results { @accept(done) }
+  // The first round sorts the last days, and the second codes whatever is left.
+  for at_once in [cores.count(), 1] {
+    for done in take cores.map(@jobs(at_once), job => @run(job)) { @accept(done) }
   }
 
   @bodies.replace_range(0, 0, @index.encode())

@@ -2,7 +2,7 @@
 // cells.
 
 import ../compact { Table }
-import ../day { hours_per_day }
+import ../day { Hour, hours_per_day }
 import ../lenders { Borrowed }
 import ../uniform { read_uniform, write_uniform }
 import ./dense
@@ -59,24 +59,51 @@ pub fn decode(
   preview: fn(Table),
 ) -> (List<Table>, List<Borrowed>) {
   var reader = Reader.new(bytes), tables = List<Table>(), borrowings = List<Borrowed>()
-  hours = read_uniform(all_hours, edit reader.side)
-  for hour in 0..hours_per_day {
-    if (hours >> hour) & 1 == 0 { continue }
-    history = History { key_day, today: tables, visits: known.visits }
-    options = history.options(hour)
-    (totals, for_totals) = totals_coder.read(options, history, edit reader)
-    (rows, for_cells) = match edit known.model {
-      :dense(model) => model.read(totals, options, history, edit reader)
-      :sparse(model) => model.read(totals, options, history, edit reader.side)
-    }
-
-    known.visits.add(totals)
-    table = Table { hour, rows, totals }
+  for hour in read_hours(edit reader) {
+    (table, borrowed) = known.read_table(hour, key_day, tables, edit reader)
     preview(table)
     tables.push(table)
-    borrowings.push(Borrowed { totals: for_totals, cells: for_cells })
+    borrowings.push(borrowed)
   }
 
   reader.finish()
   (tables, borrowings)
+}
+
+// Returns whether `decode` would give these tables, without keeping a second copy of them.
+pub fn reads_back(bytes: [u8], tables: [Table], key_day: [Table], take known: Dawn) -> Bool {
+  var reader = Reader.new(bytes)
+  hours = read_hours(edit reader)
+  if hours.size != tables.size { return false }
+  for at, hour in hours {
+    (table, _) = known.read_table(hour, key_day, tables[..at], edit reader)
+    if table != tables[at] { return false }
+  }
+
+  reader.finish()
+  true
+}
+
+fn read_hours(edit reader: Reader) -> List<Hour> {
+  bits = read_uniform(all_hours, edit reader.side)
+  List.filled_by(hours_per_day, hour => Hour(hour)).filter(hour => (bits >> hour) & 1 == 1)
+}
+
+fn Dawn.read_table(
+  edit self,
+  hour: Hour,
+  key_day: [Table],
+  today: [Table],
+  edit reader: Reader,
+) -> (Table, Borrowed) {
+  history = History { key_day, today, visits: @visits }
+  options = history.options(hour)
+  (totals, for_totals) = totals_coder.read(options, history, edit reader)
+  (rows, for_cells) = match edit @model {
+    :dense(model) => model.read(totals, options, history, edit reader)
+    :sparse(model) => model.read(totals, options, history, edit reader.side)
+  }
+
+  @visits.add(totals)
+  (Table { hour, rows, totals }, Borrowed { totals: for_totals, cells: for_cells })
 }

@@ -1,5 +1,4 @@
 import random
-import ../day { Hour }
 import ../samples { patterned, scattered, turned_around }
 
 const size = 20

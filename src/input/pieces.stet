@@ -6,7 +6,7 @@ import ./scanner { Scanned, Scanner }
 const piece_bytes = 2 << 20
 
 // A stream's pieces are in memory, so fewer are taken at once.
-const file_batch = 24
+const file_batch = 12
 const stream_batch = 8
 
 // A file is read this much at a time, which stays in the processor's cache.

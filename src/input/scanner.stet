@@ -86,6 +86,8 @@ pub fn Scanner.finish(take self) -> Scanned {
 
 fn Scanner.end_part(edit self) {
   edit part = @parts.last() else return
+  part.cells.shrink_to_fit()
+  part.runs.shrink_to_fit()
   part.names = replace(edit @stations, Stations.new()).names
 }
 
