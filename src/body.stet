@@ -6,7 +6,7 @@
 import crc
 import cursor { Cursor }
 import leb128
-import ./coders { Key, Restored, Start }
+import ./coders { Restored }
 import ./compact
 import ./day { Day }
 import ./index { Coder, Entry, Unreadable }
@@ -17,11 +17,13 @@ pub data Coded { coder: Coder, stations: List<Text>, tables: List<u8> }
 
 // The user may delete the CSV afterward, so a bug has to show now, and not when it's unpacked. So
 // this and `roster` both read back what they've written.
-pub fn encode(day: Day, key: read Key?) -> Coded {
+pub fn encode(day: Day, key: read Day?) -> Coded {
   coder = coders.choose(day, key)
-  start = Start(coder, day.stations, key) catch _ { panic("the coder suits the day") }
-  tables = start.encode(day)
-  is_same = start.reads_back(tables, day) catch _ { panic("a packed day can't be read") }
+  tables = coders.encode(day, coder, key)
+  is_same = coders.reads_back(tables, day, coder, key) catch _ {
+    panic("a packed day can't be read")
+  }
+
   if not is_same { panic("a packed day reads back differently") }
   Coded { coder, stations: day.stations, tables }
 }
@@ -36,30 +38,25 @@ pub fn roster(stations: [Text], known: [Text]) -> List<u8> {
   bytes
 }
 
-// A fast coder passes `preview` the stations and each table, as soon as it has decoded that.
-pub fn decode(
+// The last two parameters are for `coders.decode`.
+pub fn decode<E>(
   body: [u8],
   entry: Entry,
-  key: read Key?,
+  key: read Day?,
   known: [Text],
+  more_of_key: fn() -> compact.Table? fails E,
   preview: fn([Text], compact.Table),
 ) -> Restored {
   claim if crc.crc32(0, body) != entry.checksum { fails }
 
   if crc.crc32(0, body) != entry.checksum { fail Unreadable.bad_day(entry.date) }
-  decode_intact(body, entry, key, known, preview) catch _ { fail Unreadable.bad_day(entry.date) }
-}
-
-fn decode_intact(
-  body: [u8],
-  entry: Entry,
-  key: read Key?,
-  known: [Text],
-  preview: fn([Text], compact.Table),
-) -> Restored {
   var input = cursor.new(body)
-  stations = read_roster(edit input, known)
-  Start(entry.coder, stations, key).decode(input.rest, entry.date, preview)
+  {
+    stations = read_roster(edit input, known)
+    coders.decode(input.rest, entry, stations, key, more_of_key, preview)
+  } catch _ {
+    fail Unreadable.bad_day(entry.date)
+  }
 }
 
 data Run { skipped: Size = 0, taken: Size = 0 }

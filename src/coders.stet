@@ -1,12 +1,11 @@
 // Picks one of the coders for each day, and gives it what it needs of the key day.
 
-import time { Date }
-import ./compact
+import ./compact { Table }
 import ./day { Day }
-import ./fast/day_coder as fast { Dawn }
+import ./fast/day_coder as fast { Knowledge }
 import ./general/day_coder as general
 import ./general/history { History }
-import ./index { Coder }
+import ./index { Coder, Entry }
 import ./lenders { Borrowed }
 import ./range_coder { Corrupt }
 
@@ -20,66 +19,107 @@ const most_dense_stations = (dense_share * compact.max_table_trips).isqrt()
 // The sparse coder takes a step for each trip, so it only suits cells that have few.
 const most_sparse_mean = 4
 
-pub fn choose(day: Day, key: read Key?) -> Coder {
+pub fn choose(day: Day, key: read Day?) -> Coder {
   :compact(tables) = day.tables else return :general
   cells = tables.sum(table => table.rows.cells.size)
-  if cells < least_fast_cells or key?.day.tables is some(:wide(_)) { return :general }
+  if cells < least_fast_cells or key?.tables is some(:wide(_)) { return :general }
   if cells * dense_share >= tables.size * day.stations.size.pow(2) { return :dense }
   trips = tables.sum(table => Int(table.totals.trips))
   if trips <= cells * most_sparse_mean { :sparse } else { :general }
 }
 
-fn dawn_for(coder: Coder, stations: Size, key_day: [compact.Table]) -> Dawn {
-  require coder != :general
-
-  if coder == :dense { Dawn.dense(stations, key_day) } else { Dawn.sparse(stations, key_day) }
-}
-
-// A key day. `shared` is the dawn of any day that has the same stations and coder.
-pub type Key { pub readonly day: Day, coder: Coder, shared: Dawn? }
-
-pub fn Key.new(take day: Day) -> Key {
-  coder = choose(day, none)
-  var shared: Dawn? = none
-  if coder != :general and day.tables is :compact(tables) {
-    shared = dawn_for(coder, day.stations.size, tables)
+// The coder has to be the one that was chosen.
+pub fn encode(day: Day, coder: Coder, key: read Day?) -> List<u8> {
+  if coder == :general {
+    return general.encode(day.wide_tables(), History.at_dawn(day.stations, key))
   }
 
-  Key { day, coder, shared }
+  var lent = KeyTables(key, day.stations)
+  fast.encode(
+    compact_tables(day),
+    knowledge_for(coder, day.stations.size),
+    () => lent.next(() => none),
+  )
+}
+
+// Returns whether `decode` would give this day.
+pub fn reads_back(bytes: [u8], day: Day, coder: Coder, key: read Day?) -> Bool {
+  if coder == :general {
+    return general.decode(bytes, History.at_dawn(day.stations, key)).0 == day.wide_tables()
+  }
+
+  refuse_unsuited(coder, day.stations.size, key)
+  var lent = KeyTables(key, day.stations)
+  known = knowledge_for(coder, day.stations.size)
+  fast.reads_back(bytes, compact_tables(day), known, () => lent.next(() => none))
 }
 
 // `borrowings` has an item for each of the day's tables.
 pub data Restored { day: Day, borrowings: List<Borrowed> }
 
-// What a coder knows before a day's first table.
-pub type Start { stations: [Text], knowledge: Knowledge }
-
-type Knowledge =
-  | general(History)
-  | shared(key_day: [compact.Table], read Dawn)
-  | own(key_day: List<compact.Table>, Dawn)
-
-// Fails if the packer couldn't have chosen this coder.
-pub fn Start.new(coder: Coder, stations: [Text], key: read Key?) -> Start {
-  if coder == :general {
-    return Start { stations, knowledge: :general(History.at_dawn(stations, key?.day)) }
+// A fast coder can start on a key day that's incomplete, and asks `more_of_key` for each of its
+// other tables. It also passes `preview` the stations and each table, as soon as it has decoded
+// that.
+pub fn decode<E>(
+  bytes: [u8],
+  entry: Entry,
+  take stations: List<Text>,
+  key: read Day?,
+  more_of_key: fn() -> Table? fails E,
+  preview: fn([Text], Table),
+) -> Restored {
+  if entry.coder == :general {
+    (wide, loans) = general.decode(bytes, History.at_dawn(stations, key))
+    lenders = loans.map(loan => Borrowed { totals: loan.totals, cells: loan.cells?.lender })
+    return Restored { day: Day(entry.date, stations, wide), borrowings: lenders }
   }
 
+  refuse_unsuited(entry.coder, stations.size, key)
+  var lent = KeyTables(key, stations)
+  (tables, borrowings) = fast.decode(
+    bytes,
+    knowledge_for(entry.coder, stations.size),
+    () => lent.next(more_of_key),
+    table => preview(stations, table),
+  )
+
+  Restored { day: Day { date: entry.date, stations, tables: :compact(tables) }, borrowings }
+}
+
+// Fails if `choose` couldn't have picked this fast coder.
+fn refuse_unsuited(coder: Coder, stations: Size, key: read Day?) {
   most = if coder == :dense { most_dense_stations } else { compact.max_stations }
-  if not (1 <= stations.size <= most) { fail Corrupt {} }
-  var key_day = List<compact.Table>()
-  if key is some(known) {
-    :compact(tables) = known.day.tables else fail Corrupt {}
-    if known.shared is some(dawn) and known.coder == coder and known.day.stations == stations {
-      return Start { stations, knowledge: :shared(tables, dawn) }
-    }
+  if not (1 <= stations <= most) or key?.tables is some(:wide(_)) { fail Corrupt {} }
+}
 
-    positions = positions_in(stations, known.day.stations)
-    key_day = tables.map(table => table.renumbered(positions, stations.size))
+fn knowledge_for(coder: Coder, stations: Size) -> Knowledge {
+  require coder != :general
+
+  if coder == :dense { Knowledge.dense(stations) } else { Knowledge.sparse(stations) }
+}
+
+fn compact_tables(day: Day) -> [Table] {
+  :compact(tables) = day.tables else panic("only the general coder is given wide days")
+  tables
+}
+
+// Gives out a key day's tables on another day's stations. It has no `positions` if they're the
+// same.
+type KeyTables { rest: [Table], positions: List<u16?>?, station_count: Size }
+
+fn KeyTables.new(key: read Day?, stations: [Text]) -> KeyTables {
+  day = key else return KeyTables { rest: [], positions: none, station_count: stations.size }
+  KeyTables {
+    rest: compact_tables(day),
+    positions: if day.stations == stations { none } else { positions_in(stations, day.stations) },
+    station_count: stations.size,
   }
+}
 
-  dawn = dawn_for(coder, stations.size, key_day)
-  Start { stations, knowledge: :own(key_day, dawn) }
+fn KeyTables.next<E>(edit self, more: fn() -> Table? fails E) -> Table? {
+  table = copy @rest.first() else try more()
+  @rest = @rest[min(1, @rest.size)..]
+  if @positions is some(positions) { table.renumbered(positions, @station_count) } else { table }
 }
 
 // Both lists are in order.
@@ -93,45 +133,4 @@ fn positions_in(stations: [Text], names: [Text]) -> List<u16?> {
   }
 
   positions
-}
-
-pub fn Start.encode(self, day: Day) -> List<u8> {
-  match @knowledge {
-    :general(history) => general.encode(day.wide_tables(), history)
-    :shared(key_day, dawn) => fast.encode(compact_tables(day), key_day, dawn)
-    :own(key_day, dawn) => fast.encode(compact_tables(day), key_day, dawn)
-  }
-}
-
-fn compact_tables(day: Day) -> [compact.Table] {
-  :compact(tables) = day.tables else panic("a wide day gets the general coder")
-  tables
-}
-
-pub fn Start.decode(
-  take self,
-  bytes: [u8],
-  date: Date,
-  preview: fn([Text], compact.Table),
-) -> Restored {
-  (tables, borrowings) = match take @knowledge {
-    :shared(key_day, dawn) => fast.decode(bytes, key_day, dawn, table => preview(@stations, table))
-    :own(key_day, dawn) => fast.decode(bytes, key_day, dawn, table => preview(@stations, table))
-    :general(history) => {
-      (wide, loans) = general.decode(bytes, history)
-      lenders = loans.map(loan => Borrowed { totals: loan.totals, cells: loan.cells?.lender })
-      return Restored { day: Day(date, @stations, wide), borrowings: lenders }
-    }
-  }
-
-  Restored { day: Day { date, stations: @stations, tables: :compact(tables) }, borrowings }
-}
-
-// Returns whether `decode` would give this day.
-pub fn Start.reads_back(take self, bytes: [u8], day: Day) -> Bool {
-  match take @knowledge {
-    :general(history) => general.decode(bytes, history).0 == day.wide_tables()
-    :shared(key_day, dawn) => fast.reads_back(bytes, compact_tables(day), key_day, dawn)
-    :own(key_day, dawn) => fast.reads_back(bytes, compact_tables(day), key_day, dawn)
-  }
 }

@@ -1,4 +1,4 @@
-import ./day { Cell, Table }
+import ./day as days { Cell }
 import ./samples { monday, patterned }
 
 fn names(from: Int, to: Int) -> List<Text> {
@@ -9,36 +9,39 @@ fn busy_day(stations: List<Text>) -> Day {
   Day(monday, stations, [8, 9].map(hour => patterned(hour, hour, stations.size)))
 }
 
-fn round_trip(day: Day, key: Key?, coder: Coder) -> List<Borrowed> {
+fn round_trip(day: Day, key: Day?, coder: Coder) -> List<Borrowed> {
   expect choose(day, key) == coder
-  bytes = Start(coder, day.stations, key).encode(day)
-  restored = Start(coder, day.stations, key).decode(bytes, day.date, (_, _) => {})
+  bytes = encode(day, coder, key)
+  expect reads_back(bytes, day, coder, key)
+  entry = Entry { date: day.date, key: none, offset: 0, size: bytes.size, checksum: 0, coder }
+  restored = decode(bytes, entry, day.stations, key, () => none, (_, _) => {})
   expect restored.day == day
   restored.borrowings
 }
 
 test "a small day, a wide one, and one with a wide key day get the general coder" {
-  wide = Day(monday, names(0, 1), [Table(8, [Cell { origin: 0, destination: 0, trips: 70_000 }])])
+  wide =
+    Day(monday, names(0, 1), [days.Table(8, [Cell { origin: 0, destination: 0, trips: 70_000 }])])
   busy = busy_day(names(0, 25))
-  _ = round_trip(busy_day(names(0, 10)), Key(busy), :general)
-  _ = round_trip(wide, Key(busy), :general)
-  _ = round_trip(busy, Key(wide), :general)
+  _ = round_trip(busy_day(names(0, 10)), busy, :general)
+  _ = round_trip(wide, busy, :general)
+  _ = round_trip(busy, wide, :general)
 }
 
 test "a dense day borrows from its key day, whether or not the stations have changed" {
   day = busy_day(each(names(0, 25), names(0, 24) + ["the new one"], ["a new one"] + names(1, 25)))
-  expect round_trip(day, Key(busy_day(names(0, 25))), :dense)[1].cells == :key_day(9)
+  expect round_trip(day, busy_day(names(0, 25)), :dense)[1].cells == :key_day(9)
 }
 
 test "a day comes back when it has more stations than its key day, fewer, or none of the same" {
-  key = Key(busy_day(each(names(3, 20), names(0, 40), names(50, 80))))
+  key = busy_day(each(names(3, 20), names(0, 40), names(50, 80)))
   _ = round_trip(busy_day(names(2, 28)), key, :dense)
 }
 
 test "a day whose pairs are mostly empty is sparse, unless its counts are large" {
   trips = each(4, 5)
   cells = List.filled_by(600, at => Cell { origin: u32(at), destination: u32(at * 7 % 600), trips })
-  day = Day(monday, names(0, 600), [Table(8, cells), Table(9, cells)])
-  key = Key(each(day, busy_day(names(590, 620))))
+  day = Day(monday, names(0, 600), [days.Table(8, cells), days.Table(9, cells)])
+  key = each(day, busy_day(names(590, 620)))
   _ = round_trip(day, key, if trips == 4 { :sparse } else { :general })
 }

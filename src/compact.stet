@@ -47,7 +47,8 @@ pub fn Rows.reversed(self) -> Rows {
 // A table's trips, and how many of them go from each station and to each.
 pub data Totals { trips: TableTrips, origins: List<u32>, destinations: List<u32> }
 
-pub data Table { hour: Hour, rows: Rows, totals: Totals }
+// A copy shares the rows, so it's cheap to hand to another day or thread.
+pub data Table { hour: Hour, rows: Frozen<Rows>, totals: Totals }
 
 pub fn Table.new(hour: Hour, take rows: Rows) -> Table {
   var origins = List.filled(rows.station_count(), u32(0))
@@ -63,7 +64,7 @@ pub fn Table.new(hour: Hour, take rows: Rows) -> Table {
   }
 
   trips = origins.sum(total => Int(total))
-  Table { hour, rows, totals: Totals { trips, origins, destinations } }
+  Table { hour, rows: Frozen.of(rows), totals: Totals { trips, origins, destinations } }
 }
 
 pub fn fits(table: day.Table) -> Bool {

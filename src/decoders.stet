@@ -1,54 +1,92 @@
 // Decodes days on other threads, which report to the thread that prints them.
 
 import cores
-import queue
+import queue { Queue, Request, Response }
 import ./body
-import ./coders { Key }
-import ./compact
+import ./compact { Table }
 import ./day { Day }
 import ./index { Entry, Unreadable }
 
-// An urgent job sends its tables as it decodes them, so that they can be printed meanwhile.
-pub data Job { position: Size, entry: Entry, bytes: List<u8>, key: Frozen<Key>?, is_urgent: Bool }
+// Most jobs wait for their key day, and report when they're done. To restore the first day sooner,
+// its key day `leads` and passes it each table, and it passes its own to the printer.
+pub data Job { position: Size, entry: Entry, bytes: List<u8>, key: Key, role: Role }
+pub type Key = not_needed | ready(Frozen<Day>) | from_leader
+pub type Role = leads | goes_first | goes_later
 
-pub type Decoded = key(Frozen<Key>) | day(Frozen<Day>) | damaged(Unreadable)
+pub type Decoded = day(Frozen<Day>) | damaged(Unreadable)
 
-// An urgent job sends either all of its tables, after its stations, or else none of them.
-pub type News = stations(List<Text>) | table(Frozen<compact.Table>) | done(position: Size, Decoded)
+// A job sends either all of its tables, after its stations, or else none of them.
+pub type News = stations(List<Text>) | table(Table) | done(position: Size, Decoded)
 
 pub locked port Crew = cores.Crew<Job>
-pub locked port Inbox = queue.Queue<News> { handle }
+pub locked port ForPrinter = Queue<News> { handle }
+pub locked port FromLeader = Queue<News> { handle }
 
-fn inbox(take request: queue.Request<News>) -> queue.Response<News> { Inbox.handle(request) }
+fn for_printer(take request: Request<News>) -> Response<News> { ForPrinter.handle(request) }
+fn from_leader(take request: Request<News>) -> Response<News> { FromLeader.handle(request) }
 
 // It never fills up, so a job can run on the printing thread if the system refuses it another.
-pub fn new_inbox() -> queue.Queue<News> { queue.Queue<News>.new(1 << 20) }
+pub fn new_queue() -> Queue<News> { Queue<News>.new(1 << 20) }
 
 // `known` is the index's stations.
 pub fn Job.start(self, known: [Text]) {
   if not Crew.start(self) { @run(known) }
 }
 
+// Sending only fails once the printing has, and then nobody is listening.
 pub fn Job.run(self, known: [Text]) {
-  send(:done(@position, @decode(known) catch reason { Decoded.damaged(reason) }))
+  decoded = Decoded.day(Frozen.of(@decode(known))) catch reason { Decoded.damaged(reason) }
+  if @role == :leads { _ = queue.put(from_leader, :done(@position, decoded)) }
+  _ = queue.put(for_printer, :done(@position, decoded))
 }
 
-fn Job.decode(self, known: [Text]) -> Decoded {
+fn Job.send_early(self, take news: News) {
+  _ = if @role == :leads { queue.put(from_leader, news) } else { queue.put(for_printer, news) }
+}
+
+fn Job.decode(self, known: [Text]) -> Day {
+  match @key {
+    :not_needed => @decode_with(none, known, () => none)
+    :ready(day) => @decode_with(day.value, known, () => none)
+    :from_leader => {
+      // A leader that has no tables has nothing to lend.
+      :stations(stations) = @hear_leader() else return @decode_with(none, known, () => none)
+      var is_done = false
+      @decode_with(Day { date: @entry.date, stations, tables: :compact([]) }, known, () => {
+        if not is_done and @hear_leader() is :table(table) { return table }
+        is_done = true
+        none
+      })
+    }
+  }
+}
+
+fn Job.decode_with<E>(
+  self,
+  key: read Day?,
+  known: [Text],
+  more_of_key: fn() -> Table? fails E,
+) -> Day {
   var is_first = true
-  restored = body.decode(@bytes, @entry, @key?.value, known, (stations, table) => {
-    if not @is_urgent { return }
-    if replace(edit is_first, false) { send(:stations(stations)) }
-    send(:table(Frozen.of(table)))
+  restored = body.decode(@bytes, @entry, key, known, more_of_key, (stations, table) => {
+    if @role == :goes_later { return }
+    if replace(edit is_first, false) { @send_early(:stations(stations)) }
+    @send_early(:table(table))
   })
 
-  if @key is none { :key(Frozen.of(Key(restored.day))) } else { :day(Frozen.of(restored.day)) }
+  restored.day
 }
 
-// This only fails once the printing has, and then nobody is listening.
-fn send(take news: News) { _ = queue.put(inbox, news) }
+// Fails if the leader has, or if the printing has and so the wait is canceled.
+fn Job.hear_leader(self) -> News {
+  :ok(news) = take queue.pop(from_leader) else fail Unreadable.bad_day(@entry.date)
+  if news is :done(_, :damaged(reason)) { fail reason }
+  news
+}
 
 // A job has to be under way.
 pub fn receive() -> News {
-  :ok(news) = take queue.pop(inbox) else panic("nothing closes the inbox or cancels its reader")
+  :ok(news) =
+    take queue.pop(for_printer) else panic("nothing closes the queue or cancels the printer")
   news
 }

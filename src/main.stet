@@ -6,7 +6,7 @@ import io
 import system
 import time { Date }
 import ./archive_file { ArchiveFile }
-import ./decoders { Crew, Inbox, Job }
+import ./decoders { Crew, ForPrinter, FromLeader, Job, new_queue }
 import ./index { Unreadable }
 import ./input/gatherer { BadRow, Gatherer }
 import ./intake
@@ -73,7 +73,7 @@ fn unpack(path: Path, options: UnpackOptions) {
     fail NoSuchDay {}
   }
 
-  with Crew = cores.Crew<Job>.new(), Inbox = decoders.new_inbox() {
+  with Crew = cores.Crew<Job>.new(), ForPrinter = new_queue(), FromLeader = new_queue() {
     cores.with_threads(
       Crew,
       () => print_days(archive, period, out),

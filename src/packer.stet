@@ -4,41 +4,34 @@ import cores
 import crc
 import time { Date }
 import ./body { Coded }
-import ./coders { Key }
 import ./day { Day }
 import ./index { Index }
 import ./input/draft { Draft }
 import ./lenders { Family, family_of }
 
-// A day's rows are put in order by one job, and then it's coded by another.
-data Unsorted { draft: Draft, is_key: Bool }
-type Uncoded = key(Date) | other(Day)
-
-data KeyDay { position: Size, key: Key }
+data KeyDay { position: Size, day: Day }
 
 // Most days have the same stations as the day before.
 data Roster { stations: List<Text>, bytes: List<u8> }
 
+// A day's rows are put in order by one job, and then it's coded by another.
 pub type Packer {
   index: Index = Index.new(),
   known: Set<Text> = Set(),
   roster: Roster? = none,
   key_days: Map<Family, KeyDay> = Map(),
-  families: Set<Family> = Set(),
-  unsorted: Deque<Unsorted> = Deque(),
-  uncoded: Deque<Uncoded> = Deque(),
+  unsorted: Deque<Draft> = Deque(),
+  uncoded: Deque<Day> = Deque(),
   bodies: List<u8> = [],
 }
 
 pub fn Packer.new() -> Packer { Packer {} }
 
 // The days have to come in order.
-pub fn Packer.add(edit self, take draft: Draft) {
-  @unsorted.push_back(Unsorted { is_key: @families.add(family_of(draft.date)), draft })
-}
+pub fn Packer.add(edit self, take draft: Draft) { @unsorted.push_back(draft) }
 
 pub type Job = code(Size) | sort(Size)
-pub type Done = coded(Coded) | sorted(Day) | sorted_key(Key)
+pub type Done = coded(Coded) | sorted(Day)
 
 // Returns the jobs that are ready, longest first. Days are coded in multiples of `at_once`, to keep
 // that many cores equally busy. All of the results have to be accepted, in order, before it's
@@ -50,43 +43,35 @@ pub fn Packer.jobs(self, at_once: Size) -> List<Job> {
 
 pub fn Packer.run(self, job: Job) -> Done {
   match job {
-    :sort(at) => {
-      day = @unsorted[at].draft.finish()
-      if @unsorted[at].is_key { :sorted_key(Key(day)) } else { :sorted(day) }
-    }
-    :code(at) => match @uncoded[at] {
-      :key(date) => :coded(body.encode(@key_day_for(date).key.day, none))
-      :other(day) => :coded(body.encode(day, @key_day_for(day.date).key))
-    }
+    :sort(at) => :sorted(@unsorted[at].finish())
+    :code(at) => :coded(body.encode(@uncoded[at], @key_for(@uncoded[at].date)?.day))
   }
 }
 
-fn Packer.key_day_for(self, date: Date) -> read KeyDay {
-  @key_days.get(family_of(date)) else panic("a key day is sorted before the rest of its family")
+// A key day has none of its own.
+fn Packer.key_for(self, date: Date) -> read KeyDay? {
+  key = try @key_days.get(family_of(date))
+  if key.day.date == date { none } else { key }
 }
 
 pub fn Packer.accept(edit self, take done: Done) {
-  if done is not :coded(_) { _ = @unsorted.pop_front() }
   match take done {
     :coded(coded) => @store(coded)
-    :sorted(day) => @uncoded.push_back(:other(day))
-    :sorted_key(key) => {
-      date = key.day.date
-      @key_days[family_of(date)] = KeyDay { position: @index.entries.size + @uncoded.size, key }
-      @uncoded.push_back(:key(date))
+    :sorted(day) => {
+      family = family_of(day.date)
+      if not @key_days.has(family) {
+        @key_days[family] = KeyDay { position: @index.entries.size + @uncoded.size, day }
+      }
+
+      _ = @unsorted.pop_front()
+      @uncoded.push_back(day)
     }
   }
 }
 
 fn Packer.store(edit self, take coded: Coded) {
-  first = @uncoded.pop_front() else panic("a day was being coded")
-  date = match first {
-    :key(own) => own
-    :other(day) => day.date
-  }
-
-  key: Size? = if first is :key(_) { none } else { @key_day_for(date).position }
-
+  date = @uncoded.pop_front()?.date else panic("a day was being coded")
+  key = @key_for(date)?.position
   start = @bodies.size
   roster = @roster_of(take coded.stations)
   @bodies.extend(roster.bytes)
@@ -112,7 +97,7 @@ fn Packer.roster_of(edit self, take stations: List<Text>) -> Roster {
 
 // Fails with the earliest duplicate that no job has come to yet.
 pub fn Packer.check_unsorted(self) {
-  for day in @unsorted { _ = day.draft.finish() }
+  for draft in @unsorted { _ = draft.finish() }
 }
 
 pub fn Packer.finish(take self) -> List<u8> {

@@ -3,8 +3,9 @@
 import cores
 import time { Date }
 import ./body
-import ./coders { Key, Restored }
-import ./decoders { Decoded, Job }
+import ./coders { Restored }
+import ./day { Day }
+import ./decoders { Decoded, Job, Key, Role }
 import ./index { Entry, Index }
 import ./printer { Printer }
 
@@ -24,6 +25,7 @@ pub fn unpack<E>(
   var wanted = List.filled_by(index.entries.size, position => Size(position))
   wanted.retain(position => period.has(index.entries[position].date))
   var progress = Progress { index, first: wanted.first() else return }, printer = Printer.new()
+  progress.start_first_with_key(read_body)
   ahead = cores.count() + 2
   for at, position in wanted {
     // Key days are started sooner, since others have to wait for them.
@@ -35,13 +37,12 @@ pub fn unpack<E>(
       if progress.decoded(position) is not none { break }
       match take decoders.receive() {
         :stations(stations) => printer.start_day(stations)
-        :table(table) => printer.print_table(index.entries[position].date, table.value, emit)
+        :table(table) => printer.print_table(index.entries[position].date, table, emit)
         :done(finished, decoded) => progress.days[finished] = decoded
       }
     }
 
     match progress.decoded(position) else panic("it was waited for") {
-      :key(key) => printer.finish_day(key.day, emit)
       :day(day) => printer.finish_day(day.value, emit)
       :damaged(reason) => fail reason
     }
@@ -53,24 +54,36 @@ data Progress { index: read Index, first: Size, days: Map<Size, Decoded?> = Map(
 
 fn Progress.decoded(self, position: Size) -> read Decoded? { try try @days.get(position) }
 
+// If both have fast coders, the first day needn't wait for all of its key day.
+fn Progress.start_first_with_key<E>(edit self, read_body: fn(Entry) -> List<u8> fails E) {
+  key = @index.entries[@first].key else return
+  if [key, @first].any(position => @index.entries[position].coder == :general) { return }
+  @launch(key, :not_needed, :leads, read_body)
+  @launch(@first, :from_leader, :goes_first, read_body)
+}
+
 // Does nothing if the day has been started, or its key day isn't ready.
 fn Progress.start<E>(edit self, position: Size, read_body: fn(Entry) -> List<u8> fails E) {
   if @days.has(position) { return }
-  entry = @index.entries[position]
-  var key: Frozen<Key>? = none
-  if entry.key is some(key_position) {
-    key_day = copy (@decoded(key_position) else return)
-    :key(ready) = key_day else {
-      @days[position] = key_day
-      return
-    }
-
-    key = ready
+  role: Role = if position == @first { :goes_first } else { :goes_later }
+  key = @index.entries[position].key else return @launch(position, :not_needed, role, read_body)
+  match copy @decoded(key) {
+    some(:day(day)) => @launch(position, :ready(day), role, read_body)
+    some(damaged) => @days[position] = damaged
+    none => {}
   }
+}
 
-  job = Job { position, entry, bytes: read_body(entry), key, is_urgent: position == @first }
+fn Progress.launch<E>(
+  edit self,
+  position: Size,
+  take key: Key,
+  role: Role,
+  read_body: fn(Entry) -> List<u8> fails E,
+) {
+  entry = @index.entries[position]
+  Job { position, entry, bytes: read_body(entry), key, role }.start(@index.stations)
   @days[position] = none
-  job.start(@index.stations)
 }
 
 // Restores one day, along with what each of its tables borrowed.
@@ -79,11 +92,15 @@ pub fn restore<E>(
   entry: Entry,
   read_body: fn(Entry) -> List<u8> fails E,
 ) -> Restored {
-  key_day = entry.key.map(key => restore_key_day(index, key, read_body))
-  body.decode(read_body(entry), entry, key_day, index.stations, (_, _) => {})
+  key_day = entry.key.map(key => restore_with(none, index, index.entries[key], read_body).day)
+  restore_with(key_day, index, entry, read_body)
 }
 
-fn restore_key_day<E>(index: Index, key: Size, read_body: fn(Entry) -> List<u8> fails E) -> Key {
-  entry = index.entries[key]
-  Key(body.decode(read_body(entry), entry, none, index.stations, (_, _) => {}).day)
+fn restore_with<E>(
+  key: read Day?,
+  index: Index,
+  entry: Entry,
+  read_body: fn(Entry) -> List<u8> fails E,
+) -> Restored {
+  body.decode(read_body(entry), entry, key, index.stations, () => none, (_, _) => {})
 }

@@ -1,5 +1,5 @@
 import crc
-import ./decoders { Crew, Inbox }
+import ./decoders { Crew, ForPrinter, FromLeader, new_queue }
 import ./index { Header, header_size }
 import ./packer { Packer }
 import ./samples { Row, drafts, monday, text_of, tidy_text_of }
@@ -16,7 +16,7 @@ fn unpacked(archive: List<u8>, period: Period) -> Unpacked {
   header = Header.decode(archive[..header_size])
   start = header_size + Int(header.listing_size)
   index = Index.decode(header, archive[header_size..start])
-  with Crew = cores.Crew<Job>.new(), Inbox = decoders.new_inbox() {
+  with Crew = cores.Crew<Job>.new(), ForPrinter = new_queue(), FromLeader = new_queue() {
     cores.with_threads(
       Crew,
       () => collected(index, archive[start..], period),
@@ -101,4 +101,44 @@ test "damage that moves a table to another hour is reported" {
   start = header_size + Int(Header.decode(archive).listing_size)
   archive[start..].copy_from(other[start..])
   expect unpacked(archive, Period {}) fails :bad_day(_)
+}
+
+// Three weekdays for a fast coder. The second has a station that the others don't.
+fn busy_days(coder: index.Coder) -> List<Text> {
+  stations = if coder == :dense { 20 } else { 400 }
+  List.filled_by(3, offset => {
+    var text = ""
+    for hour in [8, 9, 17] {
+      for at in 0..400 {
+        (origin, destination) = (at * stations / 400, at % stations)
+        text.add("2026-01-0{5 + offset},{hour},s{origin.zero_pad(3)},s{destination.zero_pad(3)},")
+        text.add("{1 + (at * hour + offset) % 5}\n")
+      }
+    }
+
+    if offset == 1 { text + "2026-01-06,23,new,new,1\n" } else { text }
+  })
+}
+
+fn index_of(archive: [u8]) -> Index {
+  header = Header.decode(archive)
+  Index.decode(header, archive[header_size..][..header.listing_size])
+}
+
+test "a day that's decoded along with its key day comes back, however the threads take turns" {
+  set_time_limit(120s)
+  coder = each(index.Coder.dense, index.Coder.sparse)
+  days = busy_days(coder)
+  archive = pack(days.join(""))
+  expect index_of(archive).entries.all(entry => entry.coder == coder)
+  expect unpacked(archive, Period {}).text == days.join("")
+  simulate(() => {
+    expect unpacked(archive, Period { from: monday.plus_days(1) }).text == days[1..].join("")
+  })
+}
+
+test "damage to a key day is reported for a day that's decoded along with it" {
+  var archive = pack(busy_days(:dense).join(""))
+  archive[archive.size - index_of(archive).bodies_size() + 100] ^= 1
+  expect unpacked(archive, Period { from: monday.plus_days(2) }) fails :bad_day(Date { day: 5, .. })
 }

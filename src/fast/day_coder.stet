@@ -1,5 +1,8 @@
 // Codes a day of compact tables: a bit for each hour that has one, and then each table's totals and
 // cells.
+//
+// Each function here takes `next_key`, which gives the key day's tables in turn. They have to be on
+// the day's own stations.
 
 import ../compact { Table }
 import ../day { Hour, hours_per_day }
@@ -13,54 +16,55 @@ import ./totals as totals_coder
 
 const all_hours = (1 << hours_per_day) - 1
 
-// What's known at the start of a day. Wherever a key day is passed here, its tables have to be on
-// the day's own stations.
-pub type Dawn { visits: Visits, model: Model }
+// What both the encoder and the decoder know before each table, apart from the day's own tables.
+pub type Knowledge { visits: Visits, model: Model, key_day: List<Table> = [] }
 
 type Model = dense(dense.Model) | sparse(sparse.Model)
 
-pub fn Dawn.dense(stations: Size, key_day: [Table]) -> Dawn {
-  Dawn { visits: visits_of(key_day, stations), model: :dense(dense.Model(stations, key_day)) }
+pub fn Knowledge.dense(stations: Size) -> Knowledge {
+  Knowledge { visits: Visits(stations), model: :dense(dense.Model(stations)) }
 }
 
-pub fn Dawn.sparse(stations: Size, key_day: [Table]) -> Dawn {
-  Dawn { visits: visits_of(key_day, stations), model: :sparse(sparse.Model(stations, key_day)) }
+pub fn Knowledge.sparse(stations: Size) -> Knowledge {
+  Knowledge { visits: Visits(stations), model: :sparse(sparse.Model(stations)) }
 }
 
-fn visits_of(key_day: [Table], stations: Size) -> Visits {
-  var visits = Visits(stations)
-  for table in key_day { visits.add(table.totals) }
-  visits
+// Learns from the key day, as far as its first table after this hour. Its later tables would save
+// about 1% more, but this way a day can be decoded at the same time as its key day.
+fn Knowledge.catch_up<E>(edit self, hour: Hour, next_key: fn() -> Table? fails E) {
+  while (@key_day.last()?.hour else hour) <= hour and next_key() is some(table) {
+    @visits.add(table.totals)
+    match edit @model {
+      :dense(model) => model.add_key_table(table)
+      :sparse(model) => model.add_key_table(table)
+    }
+
+    @key_day.push(table)
+  }
 }
 
-pub fn encode(tables: [Table], key_day: [Table], take known: Dawn) -> List<u8> {
+pub fn encode(tables: [Table], take known: Knowledge, next_key: fn() -> Table?) -> List<u8> {
   var writer = Writer.new()
   write_uniform(tables.sum(table => 1 << table.hour), all_hours, edit writer.side)
   for at, table in tables {
-    history = History { key_day, today: tables[..at], visits: known.visits }
-    options = history.options(table.hour)
-    totals_coder.write(table.totals, options, history, edit writer)
-    match edit known.model {
-      :dense(model) => model.write(table, options, history, edit writer)
-      :sparse(model) => model.write(table, options, history, edit writer.side)
-    }
-
-    known.visits.add(table.totals)
+    known.catch_up(table.hour, next_key)
+    known.write_table(table, tables[..at], edit writer)
   }
 
   writer.finish()
 }
 
-// Returns the tables, and what each one borrowed.
-pub fn decode(
+// Returns the tables, and what each one borrowed. `preview` gets each as soon as it's decoded.
+pub fn decode<E>(
   bytes: [u8],
-  key_day: [Table],
-  take known: Dawn,
+  take known: Knowledge,
+  next_key: fn() -> Table? fails E,
   preview: fn(Table),
 ) -> (List<Table>, List<Borrowed>) {
   var reader = Reader.new(bytes), tables = List<Table>(), borrowings = List<Borrowed>()
   for hour in read_hours(edit reader) {
-    (table, borrowed) = known.read_table(hour, key_day, tables, edit reader)
+    known.catch_up(hour, next_key)
+    (table, borrowed) = known.read_table(hour, tables, edit reader)
     preview(table)
     tables.push(table)
     borrowings.push(borrowed)
@@ -71,12 +75,18 @@ pub fn decode(
 }
 
 // Returns whether `decode` would give these tables, without keeping a second copy of them.
-pub fn reads_back(bytes: [u8], tables: [Table], key_day: [Table], take known: Dawn) -> Bool {
+pub fn reads_back(
+  bytes: [u8],
+  tables: [Table],
+  take known: Knowledge,
+  next_key: fn() -> Table?,
+) -> Bool {
   var reader = Reader.new(bytes)
   hours = read_hours(edit reader)
   if hours.size != tables.size { return false }
   for at, hour in hours {
-    (table, _) = known.read_table(hour, key_day, tables[..at], edit reader)
+    known.catch_up(hour, next_key)
+    (table, _) = known.read_table(hour, tables[..at], edit reader)
     if table != tables[at] { return false }
   }
 
@@ -89,14 +99,25 @@ fn read_hours(edit reader: Reader) -> List<Hour> {
   List.filled_by(hours_per_day, hour => Hour(hour)).filter(hour => (bits >> hour) & 1 == 1)
 }
 
-fn Dawn.read_table(
+fn Knowledge.write_table(edit self, table: Table, today: [Table], edit writer: Writer) {
+  history = History { key_day: @key_day, today, visits: @visits }
+  options = history.options(table.hour)
+  totals_coder.write(table.totals, options, history, edit writer)
+  match edit @model {
+    :dense(model) => model.write(table, options, history, edit writer)
+    :sparse(model) => model.write(table, options, history, edit writer.side)
+  }
+
+  @visits.add(table.totals)
+}
+
+fn Knowledge.read_table(
   edit self,
   hour: Hour,
-  key_day: [Table],
   today: [Table],
   edit reader: Reader,
 ) -> (Table, Borrowed) {
-  history = History { key_day, today, visits: @visits }
+  history = History { key_day: @key_day, today, visits: @visits }
   options = history.options(hour)
   (totals, for_totals) = totals_coder.read(options, history, edit reader)
   (rows, for_cells) = match edit @model {
@@ -105,5 +126,5 @@ fn Dawn.read_table(
   }
 
   @visits.add(totals)
-  (Table { hour, rows, totals }, Borrowed { totals: for_totals, cells: for_cells })
+  (Table { hour, rows: Frozen.of(rows), totals }, Borrowed { totals: for_totals, cells: for_cells })
 }

@@ -7,13 +7,15 @@ fn compacted(tables: [day.Table], stations: Size = size) -> List<Table> {
   tables.map(table => Table.from_wide(table, stations))
 }
 
-fn either_dawn(stations: Size, key_day: [Table]) -> Dawn {
-  if each(true, false) { Dawn.dense(stations, key_day) } else { Dawn.sparse(stations, key_day) }
+fn either_coder(stations: Size) -> Knowledge {
+  if each(true, false) { Knowledge.dense(stations) } else { Knowledge.sparse(stations) }
 }
 
 // Returns what each table borrowed.
-fn round_trip(tables: [Table], key_day: [Table], dawn: Dawn) -> List<Borrowed> {
-  (restored, borrowings) = decode(encode(tables, key_day, dawn), key_day, dawn, _ => {})
+fn round_trip(tables: [Table], key_day: [Table], known: Knowledge) -> List<Borrowed> {
+  var for_encoder = key_day.reversed(), for_decoder = key_day.reversed()
+  bytes = encode(tables, known, () => for_encoder.pop())
+  (restored, borrowings) = decode(bytes, known, () => for_decoder.pop(), _ => {})
   expect restored == tables
   borrowings
 }
@@ -24,7 +26,7 @@ test "every table comes back" (seed: u32) {
   key_day =
     compacted([8, 17][..rng.below(3)].map(hour => scattered(hour, stations, edit rng)), stations)
   tables = compacted([0, 8, 9, 17].map(hour => scattered(hour, stations, edit rng)), stations)
-  _ = round_trip(tables, key_day, either_dawn(stations, key_day))
+  _ = round_trip(tables, key_day, either_coder(stations))
 }
 
 // Only a pattern's busiest pairs have trips.
@@ -41,7 +43,7 @@ test "each table borrows from the one that it resembles" {
     thinned(18, 4),
   ]
   key_day = compacted([thinned(17, 3), thinned(18, 4)])
-  borrowings = round_trip(compacted(tables), key_day, either_dawn(size, key_day))
+  borrowings = round_trip(compacted(tables), key_day, either_coder(size))
   expect borrowings[0] == Borrowed { totals: none, cells: none }
   expect borrowings[2] == Borrowed { totals: :earlier(8), cells: :earlier(8) }
   expect borrowings[3] == Borrowed { totals: :reversed(7), cells: :reversed(7) }
@@ -52,12 +54,12 @@ test "each table borrows from the one that it resembles" {
 test "a stream with any byte changed is refused, or gives tables that match their totals" {
   var rng = random.new(each(1..4))
   tables = compacted([8, 17].map(hour => scattered(hour, 12, edit rng)), 12)
-  dawn = either_dawn(12, [])
-  bytes = encode(tables, [], dawn)
+  known = either_coder(12)
+  bytes = encode(tables, known, () => none)
   for at in 0..bytes.size {
     var damaged = copy bytes
     damaged[at] ^= u8(1 + rng.below(255))
-    restored = (decode(damaged, [], dawn, _ => {}).0) catch _ { List<Table>() }
+    restored = (decode(damaged, known, () => none, _ => {}).0) catch _ { List<Table>() }
     expect restored.all(table => table == Table(table.hour, table.rows))
   }
 }

@@ -15,7 +15,8 @@ import ./meter { Meter }
 import ./spread { Evidence, Spread }
 import ./vectors { Floats, greater, width, zeros }
 
-// What both the encoder and the decoder know before each table. `lent` saves laying a lender out
+// What both the encoder and the decoder know before each table. `background` is the sum of the
+// earlier tables on a grid, counting each trip in both directions. `lent` saves laying a lender out
 // again, and `usual` is scratch space.
 pub type Model {
   layout: Layout,
@@ -24,10 +25,26 @@ pub type Model {
   usual: List<u32>,
 }
 
-pub fn Model.new(stations: Size, key_day: [Table]) -> Model {
+pub fn Model.new(stations: Size) -> Model {
   layout = Layout(stations)
-  var usual = List.filled(layout.size, u32(0))
-  Model { background: estimates.background_of(key_day, layout, edit usual), layout, usual }
+  Model {
+    background: List.filled(layout.size, F32(0)),
+    usual: List.filled(layout.size, u32(0)),
+    layout,
+  }
+}
+
+pub simd fn Model.add_key_table(edit self, table: Table) {
+  counts = @layout.lay_out(table.rows, false)
+  @layout.add_both_ways(counts, edit @background, trips => F32(trips))
+  @keep(:key_day(table.hour), counts, table.totals)
+}
+
+fn Model.keep(edit self, lender: Lender, take counts: List<u16>, totals: Totals) {
+  @lent[lender] = Lent {
+    counts,
+    totals: Margins(totals.origins, totals.destinations, totals.trips),
+  }
 }
 
 pub fn Model.write(
@@ -56,8 +73,7 @@ pub fn Model.write(
 
   write_cells(plan, grid, edit @usual, edit writer)
   add_to_background(@usual, @layout, edit @background)
-  Totals { origins, destinations, trips } = table.totals
-  @lent[:earlier(table.hour)] = Lent { counts: grid, totals: Margins(origins, destinations, trips) }
+  @keep(:earlier(table.hour), grid, table.totals)
 }
 
 pub fn Model.read(
@@ -80,9 +96,10 @@ pub fn Model.read(
   (@layout.rows_of(@usual), option)
 }
 
-// Lays out the lenders that are wanted, and forgets those that are no longer permitted.
+// Lays out the lenders that are wanted, and forgets those that won't be permitted again.
 fn Model.lend(edit self, wanted: [Lender?], permitted: [Lender?], history: History) {
-  @lent.retain((option, _) => permitted.has(option))
+  upcoming = history.key_day.last().map(table => Lender.key_day(table.hour))
+  @lent.retain((option, _) => permitted.has(option) or option == upcoming)
   for option in wanted {
     if not @lent.has(option) { @lent[option] = lay_out(option, history, @layout) }
   }
@@ -106,7 +123,7 @@ fn lay_out(option: Lender?, history: History, layout: Layout) -> Lent {
 }
 
 simd fn add_to_background(counts: [u32], layout: Layout, edit background: [F32]) {
-  layout.add_both_ways(counts, edit background)
+  layout.add_both_ways(counts, edit background, trips => F32(trips))
 }
 
 // A table's cells, ready to be tried with each option.

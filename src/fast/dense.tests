@@ -4,7 +4,7 @@ import ./history { Visits }
 
 test "a cell takes a step exactly if the totals leave it open, in every table of up to 6 trips" {
   layout = Layout(3)
-  (visits, background) = (Visits(3), Model(3, []).background)
+  (visits, background) = (Visits(3), Model(3).background)
   lent = lay_out(none, History { key_day: [], today: [], visits }, layout)
   each_small_table((own, rivals) => {
     totals = Table.from_wide(samples.table_of(own), 3).totals
@@ -36,7 +36,7 @@ fn size_written(write: fn(edit Writer)) -> Int {
 
 // This goes by real bytes, and by what the decoder finds in them, so it doesn't rely on the meter.
 test "no permitted option would have been written in fewer bytes" {
-  var rng = random.new(each(0..6)), model = Model(8, []), visits = Visits(8), today = List<Table>()
+  var rng = random.new(each(0..6)), model = Model(8), visits = Visits(8), today = List<Table>()
   pattern = List.filled_by(8 * 8, _ => rng.below(60))
   for hour in [7, 8, 12, 17, 18] {
     table = Table.from_wide(blended(hour, pattern, edit rng), 8)

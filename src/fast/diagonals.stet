@@ -73,25 +73,17 @@ pub simd fn Margins.new(origins: [u32], destinations: [u32], trips: Int) -> Marg
   margins
 }
 
-// Adds a table's counts to a grid.
-pub fn Layout.add(self, rows: Rows, edit grid: [u32]) {
-  @each_cell(rows, false, (place, trips) => { grid[place] += trips })
-}
-
 pub fn Layout.lay_out(self, rows: Rows, is_reversed: Bool) -> List<u16> {
   var grid = List.filled(@size, u16(0))
-  @each_cell(rows, is_reversed, (place, trips) => { grid[place] = trips })
-  grid
-}
-
-inline fn Layout.each_cell(self, rows: Rows, is_reversed: Bool, visit: fn(Int, u16)) {
   for origin in 0..@stations {
     bases = @bases[origin..]
     for cell in rows.from(origin) {
       destination = Int(destination_of(cell))
-      visit(bases[destination] + if is_reversed { destination } else { origin }, trips_of(cell))
+      grid[bases[destination] + if is_reversed { destination } else { origin }] = trips_of(cell)
     }
   }
+
+  grid
 }
 
 // Returns the cells that aren't zero.
@@ -123,18 +115,21 @@ pub simd fn Layout.rows_of(self, grid: [u32]) -> Rows {
 }
 
 // Adds each of a grid's cells to `sums`, both at its own place and with its direction reversed.
-pub inline fn Layout.add_both_ways(self, grid: [u32], edit sums: [F32]) {
+pub inline fn Layout.add_both_ways<T: Plain>(
+  self,
+  grid: [T],
+  edit sums: [F32],
+  value: fn(T) -> F32,
+) {
   for sum in 0..@diagonal_count() {
     diagonal = @diagonal(sum)
     for vector in 0..diagonal.vectors() {
       own = grid[diagonal.place(vector).cell..][..width]
       opposite = grid[diagonal.first.cell + diagonal.cells - (vector + 1) * width..][..width]
       var mirrored = vectors.zeros
-      for lane in 0..width { mirrored[lane] = F32(i32.wrap(opposite[lane])) }
+      for lane in 0..width { mirrored[lane] = value(opposite[lane]) }
       edit part = sums[diagonal.place(vector).cell..][..width]
-      for lane in 0..width {
-        part[lane] += F32(i32.wrap(own[lane])) + mirrored[width - 1 - lane]
-      }
+      for lane in 0..width { part[lane] += value(own[lane]) + mirrored[width - 1 - lane] }
     }
   }
 }

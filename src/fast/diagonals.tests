@@ -16,9 +16,9 @@ test "a table comes back from its grid, and from a reversed one it comes back tu
   size = each(1, 2, 15, 16, 17, 33)
   layout = Layout(size)
   rows = Table.from_wide(holed(size), size).rows
-  expect layout.rows_of(grid_of(layout, rows, false)) == rows
+  expect layout.rows_of(grid_of(layout, rows, false)) == rows.value
   expect layout.rows_of(grid_of(layout, rows, true))
-    == Table.from_wide(turned_around(holed(size)), size).rows
+    == Table.from_wide(turned_around(holed(size)), size).rows.value
 }
 
 test "adding a grid both ways adds its table and the reverse" {
@@ -26,7 +26,7 @@ test "adding a grid both ways adds its table and the reverse" {
   layout = Layout(size)
   var sums = List.filled(layout.size, F32(0)), expected = List.filled(size * size, 0)
   grid = grid_of(layout, Table.from_wide(holed(size), size).rows, false)
-  layout.add_both_ways(grid, edit sums)
+  layout.add_both_ways(grid, edit sums, trips => F32(trips))
   for cell in holed(size).cells {
     expected[cell.origin * size + cell.destination] += cell.trips
     expected[cell.destination * size + cell.origin] += cell.trips

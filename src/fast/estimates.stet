@@ -11,16 +11,6 @@ import ./diagonals { Layout, Margins, Place }
 import ./history { Visits }
 import ./vectors { Floats, greater, lesser, reciprocal, rough_reciprocal, width, zeros }
 
-// Returns the sum of the tables on a grid, counting each trip in both directions. `one_way` is
-// scratch space, and has to start as zeros.
-pub simd fn background_of(tables: [Table], layout: Layout, edit one_way: [u32]) -> List<F32> {
-  var background = List.filled(layout.size, F32(0))
-  if tables.is_empty() { return background }
-  for table in tables { layout.add(table.rows, edit one_way) }
-  layout.add_both_ways(one_way, edit background)
-  background
-}
-
 // What's expected of a vector of cells before they borrow. To stay in the cache, a lane has the top
 // half of its lift's bits, and then the top half of its pairing's.
 pub type Usual { lanes: [u32; width] }

@@ -27,7 +27,11 @@ pub const all_points = 1 << 24
 pub const escape_point = all_points - 1
 
 // What carries over from one table to the next.
-pub type Memory { familiar: Familiar, parties: [Tally; 4] = [Tally {}; 4], cells: Tally = Tally {} }
+pub type Memory {
+  pub familiar: Familiar,
+  parties: [Tally; 4] = [Tally {}; 4],
+  cells: Tally = Tally {},
+}
 
 pub fn Memory.new(take familiar: Familiar) -> Memory { Memory { familiar } }
 
@@ -86,17 +90,20 @@ pub inline fn Walk.start_row<lanes>(edit self, origin: u16, total: u32, lent: [L
     for each in loan.rows.from(origin) { @tags[destination_of(each)] |= loan.mark }
   }
 
-  partners = @memory.familiar.partners_of(origin)
-  sum_masses<lanes>(
-    partners,
-    @columns.left,
-    @first_tag,
-    edit @sums[lanes..][..partners.size * lanes],
-    edit @tags,
-  )
-  for lane in 0..lanes { @gains[lane] = @for_gain[lane] / @against_gain[lane] }
   @origin = origin
-  @partner_count = u32(partners.size)
+  known = @memory.familiar.partners_of(origin).size
+  @sum_partners(0)
+  @memory.familiar.admit_reported(origin, (column, free) => {
+    // A tag that's out of date wraps around, to more than any slot.
+    tag = @tags[column]
+    slot = min((tag -% @first_tag) / 256, free)
+    @tags[column] = @first_tag + 256 * slot + tag % 256
+    slot
+  })
+
+  @sum_partners(known)
+  for lane in 0..lanes { @gains[lane] = @for_gain[lane] / @against_gain[lane] }
+  @partner_count = u32(@memory.familiar.partners_of(origin).size)
   @unfamiliar_mass = F32(@columns.total)
   @set_cursor(@stations + @partner_count, @mass_before(@stations + @partner_count))
   @row_left = total
@@ -107,6 +114,13 @@ pub inline fn Walk.start_row<lanes>(edit self, origin: u16, total: u32, lent: [L
 // A lender's table. Its mark has the bit for its lane.
 pub data Loan { mark: u32, rows: read Rows }
 
+// Fills in the sums and the tags of the row's partners, from this slot on.
+inline fn Walk.sum_partners<lanes>(edit self, first: Size) {
+  partners = @memory.familiar.partners_of(@origin)[first..]
+  edit sums = @sums[first * lanes..][..(partners.size + 1) * lanes]
+  sum_masses<lanes>(partners, @columns.left, @first_tag + 256 * u32(first), edit sums, edit @tags)
+}
+
 inline fn sum_masses<lanes>(
   partners: [compact.Cell],
   left: [u32],
@@ -114,9 +128,10 @@ inline fn sum_masses<lanes>(
   edit sums: [u32],
   edit tags: [u32],
 ) {
-  require sums.size == partners.size * lanes, tags.size == left.size
+  require sums.size == (partners.size + 1) * lanes, tags.size == left.size
 
   var sum = [u32(0); lanes], tag = first_tag
+  for lane in 0..lanes { sum[lane] = sums[lane] }
   for slot, partner in partners {
     column = destination_of(partner)
     (mass, marks) = (left[column] *% u32(trips_of(partner)), u8.wrap(tags[column]))
@@ -124,7 +139,7 @@ inline fn sum_masses<lanes>(
       sum[lane] = sum[lane] +% (mass <<% (boosts[marks][lane] & 31))
     }
 
-    for lane in 0..lanes { sums[slot * lanes + lane] = sum[lane] }
+    for lane in 0..lanes { sums[(slot + 1) * lanes + lane] = sum[lane] }
     tags[column] = tag
     tag = tag +% 256
   }

@@ -19,9 +19,9 @@ const lanes = 8
 // around again.
 pub type Model { memory: Memory, reversed: Map<Lender, Rows> = Map() }
 
-pub fn Model.new(stations: Size, key_day: [Table]) -> Model {
-  Model { memory: Memory(Familiar(stations, key_day)) }
-}
+pub fn Model.new(stations: Size) -> Model { Model { memory: Memory(Familiar(stations)) } }
+
+pub fn Model.add_key_table(edit self, table: Table) { @memory.familiar.report(table.rows) }
 
 pub fn Model.write(
   edit self,
@@ -57,7 +57,7 @@ pub fn Model.read(
   (rows, option)
 }
 
-fn Model.take_memory(edit self) -> Memory { replace(edit @memory, Memory(Familiar(0, []))) }
+fn Model.take_memory(edit self) -> Memory { replace(edit @memory, Memory(Familiar(0))) }
 
 fn Model.turn_around(edit self, options: [Lender?], history: History) {
   for option in options {

@@ -8,7 +8,8 @@ import ./history { Visits }
 test "a step is taken exactly if the totals leave it open, in every table of up to 6 trips" {
   set_time_limit(120s)
   seen = each([0, 0, 0, 0, 0, 0, 0, 0, 0], [1, 0, 1, 0, 0, 1, 0, 0, 0], [1, 1, 1, 0, 1, 1, 0, 0, 1])
-  memory = Memory(Familiar(3, [Table.from_wide(table_of(seen), 3)]))
+  var memory = Memory(Familiar(3))
+  memory.familiar.report(Table.from_wide(table_of(seen), 3).rows)
   each_small_table((own, all_rivals) => {
     table = Table.from_wide(table_of(own), 3)
     var walk = Walk<lanes>(memory, table.totals), rivals = copy all_rivals
@@ -39,7 +40,7 @@ test "a step is taken exactly if the totals leave it open, in every table of up 
 
 // This goes by real bytes, and by what the decoder finds in them, so it doesn't rely on the prices.
 test "no permitted option would have been written in fewer bytes" (seed: u32) {
-  var rng = random.new(seed), model = Model(12, []), today = List<Table>()
+  var rng = random.new(seed), model = Model(12), today = List<Table>()
   pattern = List.filled_by(12 * 12, _ => rng.below(60))
   visits = Visits(12)
   for hour in [7, 8, 12, 17, 18] {
