@@ -64,10 +64,9 @@ pub inline fn Columns.remove(edit self, column: u16, trips: u32) {
   for at, edit sums in @blocks { lower_after(edit sums, block - i32(at * block_size), trips) }
 }
 
-// Those sums include the trips, so they can't wrap.
 inline fn lower_after(edit sums: Sums, after: i32, trips: u32) {
   for at in 0..block_size {
-    sums[at] = if i32(at) > after { sums[at] -% trips } else { sums[at] }
+    sums[at] -= if i32(at) > after { trips } else { 0 }
   }
 }
 

@@ -61,7 +61,7 @@ pub inline fn Curve.chance_between(self, from_edge: F32, to_edge: F32) -> F32 {
 // a little off.
 pub inline fn Curve.guess(self, above: F32, below: F32) -> F32 {
   power = @mean * below / (@padded_mean * above)
-  edge = (F32(i32.wrap(power.bits())) - @intercept) / @slope
+  edge = (F32(power.bits()) - @intercept) / @slope
   greater(edge, 0.0).mul_add(edge, edge_shift).floor()
 }
 

@@ -3,7 +3,7 @@
 // A table has its spread, the option that predicts its cells, and then the cells.
 
 import masks
-import ../compact { Rows, Table, Totals, max_count, max_table_trips }
+import ../compact { Rows, Table, Totals, max_count }
 import ../lenders { Lender }
 import ../range_coder { Corrupt }
 import ../uniform { read_uniform, write_uniform }
@@ -13,7 +13,7 @@ import ./history { History, cheapest }
 import ./lanes { Forecasts, Reader, Writer, shape_curves }
 import ./meter { Meter }
 import ./spread { Evidence, Spread }
-import ./vectors { Floats, greater, width, zeros }
+import ./vectors { Floats, greater, whole, width, zeros }
 
 // What both the encoder and the decoder know before each table. `background` is the sum of the
 // earlier tables on a grid, counting each trip in both directions. `lent` saves laying a lender out
@@ -213,9 +213,7 @@ inline fn Plan.walk<E>(
       place = diagonal.place(vector)
       left.remove(place, lanes)
       edit part = grid[place.cell..][..width]
-      for lane in 0..width {
-        part[lane] = u32(lanes[lane].to_int_clamped(0, max_table_trips))
-      }
+      for lane in 0..width { part[lane] = whole(lanes[lane]) }
     }
   }
 }

@@ -5,7 +5,6 @@
 
 import masks
 import cpu/filters
-import cpu/simd
 import ../compact { Rows, destination_of, trips_of }
 import ./vectors { width }
 
@@ -88,22 +87,17 @@ pub fn Layout.lay_out(self, rows: Rows, is_reversed: Bool) -> List<u16> {
 
 // Returns the cells that aren't zero.
 pub simd fn Layout.rows_of(self, grid: [u32]) -> Rows {
-  require 0 < grid.size < 1 << 31
-
-  simd.enable_gathers()
   var count: u32 = 0
-  for trips in grid { count = count +% min(trips, 1) }
+  for trips in grid { count += min(trips, 1) }
   var cells = List.filled(count + width, u32(0)), starts: List<u32> = [0], end = 0
-  last = u32(grid.size - 1)
   for origin in 0..@stations {
     for first in 0..@stations by width {
       bases = @bases[origin + first..][..width]
       var found = [u32(0); width]
-      for lane in 0..width { found[lane] = min(bases[lane] +% u32(origin), last) }
-      for lane in 0..width { found[lane] = grid[Int(found[lane])] }
+      for lane in 0..width { found[lane] = grid[bases[lane] + origin] }
       in_row = (u64(1) << min(@stations - first, width)) - 1
       wanted = masks.bitmask_x16(lane => found[lane] != 0) & in_row
-      for lane in 0..width { found[lane] |= (u32(first) +% u32(lane)) <<% 16 }
+      for lane in 0..width { found[lane] |= (u32(first) + u32(lane)) << 16 }
       end = filters.append_selected_u32(found, wanted, edit cells, end)
     }
 

@@ -15,7 +15,7 @@ import ../range_coder { Corrupt, Decoder, Encoder }
 import ../uniform { read_uniform, write_uniform }
 import ./curve { Curve, slope_for }
 import ./spread { Spread }
-import ./vectors { Floats, greater, lesser, width, zeros }
+import ./vectors { Floats, greater, lesser, whole, width, zeros }
 
 // A vector's step has to wait for its last one, so several take turns.
 const turns = 4
@@ -100,7 +100,7 @@ inline fn usable_part(range: u32) -> u32 { range - range / min_range }
 
 // A count owns the range from the next count's point up to its own.
 inline fn point(tail: F32, usable: u32) -> u32 {
-  min(u32((F32(i32.wrap(usable)) * tail).to_int_clamped(0, max_range)), usable)
+  min(u32((F32(usable) * tail).to_int_clamped(0, max_range)), usable)
 }
 
 // `passed` is the range that each lane has skipped since it was last refilled. For each refill,
@@ -143,8 +143,8 @@ pub simd fn Writer.write(edit self, forecasts: [Forecasts], counts: [Floats]) {
           point(@tails.own[turn][lane], usable)
         }
 
-        passed[lane] = passed[lane] +% start
-        ranges[lane] = end -% start
+        passed[lane] += start
+        ranges[lane] = end - start
       }
 
       for lane in 0..width {
@@ -182,8 +182,6 @@ fn write_escaped(lanes: u16, forecasts: Forecasts, counts: Floats, edit side: En
     write_uniform(whole(count - forecast.low), whole(forecast.high - forecast.low), edit side)
   })
 }
-
-fn whole(count: F32) -> Int { count.to_int() else panic("a count is a number") }
 
 // Undoes the reader's steps from the last, where all of its offsets are zero. That needs no
 // carries.
@@ -238,8 +236,8 @@ pub simd fn Reader.read(edit self, forecasts: [Forecasts], edit counts: [Floats]
     for turn in 0..size {
       for lane in 0..width {
         forecast = forecasts[first + turn].at(lane)
-        above = F32(i32.wrap(@offsets[turn][lane])) + 1.0
-        below = greater(F32(i32.wrap(usable_part(@ranges[turn][lane]))) - above, 0.0)
+        above = F32(@offsets[turn][lane]) + 1.0
+        below = greater(F32(usable_part(@ranges[turn][lane])) - above, 0.0)
         guess = forecast.curve.guess(above, below)
         counts[first + turn][lane] = lesser(greater(guess, forecast.low), forecast.high)
       }
@@ -256,7 +254,7 @@ pub simd fn Reader.read(edit self, forecasts: [Forecasts], edit counts: [Floats]
 
         // A guess that's too low wraps around, so one test finds a miss on either side.
         offsets[lane] = offsets[lane] -% start
-        ranges[lane] = end -% start
+        ranges[lane] = end - start
       }
 
       missed = masks.bitmask_x16(lane => offsets[lane] >= ranges[lane])

@@ -13,14 +13,9 @@ import ../range_coder { Corrupt }
 import ./columns { Columns, block_size }
 import ./familiar { Familiar }
 
-// A pair is 8 times likelier for having had trips in the lender. With `most_sightings`, that keeps
-// a row's mass within 30 bits. This has each lane's shift, given a bit for each lender that has the
-// pair.
-const boosts: List<[u32; 8]> = List.filled_by(256, marks => {
-  var shifts = [u32(0); 8]
-  for lane in 0..8 { shifts[lane] = u32(3 * ((marks >> lane) & 1)) }
-  shifts
-})
+// A pair is this many times likelier for having had trips in the lender. With `most_sightings`,
+// that keeps a row's mass within 30 bits.
+const boost: u32 = 8
 
 // Every step shares out this many points, apart from the last, which is an escape.
 pub const all_points = 1 << 24
@@ -134,14 +129,15 @@ inline fn sum_masses<lanes>(
   for lane in 0..lanes { sum[lane] = sums[lane] }
   for slot, partner in partners {
     column = destination_of(partner)
-    (mass, marks) = (left[column] *% u32(trips_of(partner)), u8.wrap(tags[column]))
+    (mass, marks) = (left[column] * u32(trips_of(partner)), tags[column])
+    boosted = boost * mass
     for lane in 0..lanes {
-      sum[lane] = sum[lane] +% (mass <<% (boosts[marks][lane] & 31))
+      sum[lane] += if marks & (u32(1) << lane) == 0 { mass } else { boosted }
     }
 
     for lane in 0..lanes { sums[(slot + 1) * lanes + lane] = sum[lane] }
     tags[column] = tag
-    tag = tag +% 256
+    tag += 256
   }
 }
 
@@ -209,7 +205,7 @@ inline fn Walk.mass_before<lanes>(self, position: u32) -> [F32; lanes] {
   if position < @stations { return [F32(@columns.before(u16(position))); lanes] }
   sums = @sums.chunk(position - @stations, lanes)
   var masses = [@unfamiliar_mass; lanes]
-  for lane in 0..lanes { masses[lane] += F32(i32.wrap(sums[lane])) * @gains[lane] }
+  for lane in 0..lanes { masses[lane] += F32(sums[lane]) * @gains[lane] }
   masses
 }
 
@@ -229,11 +225,11 @@ pub inline fn Walk.points_within<lanes>(self, masses: [F32; lanes]) -> [u32; lan
   power = @cells_to_come()
   var points = [u32(0); lanes]
   for lane in 0..lanes {
-    fall = u64(@mass_left[lane] -% masses[lane].bits()) * u64(power) / 256
-    bits = F32(escape_point).bits() -% u32(min(fall, 25 << 23))
+    fall = u64(@mass_left[lane] - masses[lane].bits()) * u64(power) / 256
+    bits = F32(escape_point).bits() - u32(min(fall, 25 << 23))
 
     // This is the whole part of the float that has those bits, and is quicker than converting it.
-    points[lane] = ((bits & 0x7f_ffff) | 0x80_0000) >> ((150 -% (bits >> 23)) & 31)
+    points[lane] = ((bits & 0x7f_ffff) | 0x80_0000) >> (150 - (bits >> 23))
   }
 
   points
@@ -316,7 +312,7 @@ pub inline fn Walk.remove<lanes>(edit self, column: u16, trips: u32) {
   is_familiar = @cursor >= @stations
   sums = @sums.chunk(@partner_count, lanes)
   for lane in 0..lanes {
-    familiar = F32(i32.wrap(sums[lane]))
+    familiar = F32(sums[lane])
     weight = 1.0 / (@unfamiliar_mass + familiar * @gains[lane])
     @for_gain[lane] += @unfamiliar_mass * weight * F32(Int(is_familiar))
     @against_gain[lane] += familiar * weight * F32(Int(not is_familiar))

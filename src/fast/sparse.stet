@@ -134,7 +134,7 @@ simd fn costs(steps: [Step]) -> List<Int> {
     var chances = [1.0; lanes]
     for step in some_steps {
       for lane in 0..lanes {
-        points = max(F64(i32.wrap(step.ends[lane] -% step.starts[lane])), 1.0 / F64(step.cursor))
+        points = max(F64(step.ends[lane]) - F64(step.starts[lane]), 1.0 / F64(step.cursor))
         chances[lane] *= points / F64(all_points)
       }
     }

@@ -10,7 +10,7 @@ import ./history { History, cheapest }
 import ./lanes { Forecasts, Reader, Writer, shape_curves }
 import ./meter { Meter }
 import ./spread { Evidence, Spread }
-import ./vectors { Floats, width, zeros }
+import ./vectors { Floats, whole, width, zeros }
 
 pub fn write(totals: Totals, options: [Lender?], history: History, edit writer: Writer) {
   subject = Subject(totals.trips, history)
@@ -59,9 +59,7 @@ simd fn whole_numbers(vectors: [Floats]) -> List<u32> {
   var numbers = List.filled(vectors.size * width, u32(0))
   for at, vector in vectors {
     edit part = numbers.chunk(at, width)
-    for lane in 0..width {
-      part[lane] = u32(vector[lane].to_int_clamped(0, max_table_trips))
-    }
+    for lane in 0..width { part[lane] = whole(vector[lane]) }
   }
 
   numbers

@@ -18,6 +18,12 @@ pub inline fn greater(a: F32, b: F32) -> F32 {
   if a > b { a } else { b }
 }
 
+// From here to twice as much, a float's bits count up by one for each whole number.
+const unit_spacing: F32 = 8_388_608.0
+
+// Returns a count as an integer. It has to be below 2^23, as a compact table's counts all are.
+pub inline fn whole(count: F32) -> u32 { (count + unit_spacing).bits() - unit_spacing.bits() }
+
 // Returns 1 / x to within 6%, for a positive x.
 pub inline fn rough_reciprocal(x: F32) -> F32 { F32.from_bits(u32(0x7ef3_11c3) -% x.bits()) }
 
@@ -55,4 +61,9 @@ test "the approximations are as close as they say" {
     expect (rough_reciprocal(x) * x).is_near(1.0, 0.06)
     x *= 1.01
   }
+}
+
+test "a count is the same as an integer" (number: u32) {
+  count = each(0, number % (1 << 23), (1 << 23) - 1)
+  expect whole(F32(count)) == count
 }
