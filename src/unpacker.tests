@@ -86,12 +86,21 @@ test "a flipped bit in any day is reported" {
 }
 
 const version1: [u8] = embed "../test/golden/version1.pp"
+const version2: [u8] = embed "../test/golden/version2.pp"
 
 // Any change to the estimates changes the format, and needs a new version number. This archive
 // holds three simulated days of 12 stations, and the size and checksum are their CSV's.
 test "an archive in the first version of the format still unpacks" {
   text = unpacked(version1, Period {}).text
   expect text.size == 126487 and crc.crc32(0, text) == 0x3b7af0ed
+}
+
+// This one holds simulated days of 20 stations, around a weekend of 150.
+test "an archive in the second version still unpacks, with each of its coders" {
+  coders = index_of(version2).entries.map(entry => entry.coder)
+  expect coders == [:dense, :dense, :sparse, :sparse, :general]
+  text = unpacked(version2, Period {}).text
+  expect text.size == 545307 and crc.crc32(0, text) == 0x65ea2e1c
 }
 
 // The stream is still a valid one, so only its checksum can tell.
