@@ -6,9 +6,11 @@
 - SPEC.md doesn't say which earlier tables are permitted. So that any day is quick to restore, they
   come from the same day and from one key day. README.md lists them.
 - SPEC.md speaks of one earlier table. Each table's cells do borrow from one, but on top of the sum
-  of the day's and the key day's tables, and its totals may borrow from another. That's smaller.
+  of the day's tables and the key day's, as far as its first after this hour. Its totals may borrow
+  from another. That's smaller.
 - An hour that repeats when the clocks go back has no place of its own. Should its rows be added
   together? For now they're refused as duplicates.
+- Should a day whose rows are all zero count as missing? For now it's stored, with no rows.
 
 ## Rules that must always hold
 1. Every count comes back exactly, under its own date, hour and stations.
@@ -26,7 +28,7 @@
   fixed, whatever the header calls them. Empty lines are skipped.
 - A station's name is any UTF-8 that isn't empty and has no line feed. Names are compared and sorted
   by their bytes, and quoted only where CSV needs it.
-- A day with no trips isn't stored. Asking for a day or a period that has none is an error.
+- A day with no rows isn't stored. Asking for a day or a period that has none is an error.
 - `pack` replaces an archive that's already there, and never adds to it.
 - An archive has to be a file, and not a pipe.
 - Damage to a day loses that day, and any that have it as their key day. Damage to the index loses

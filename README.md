@@ -25,54 +25,65 @@ or a file that can't be read or written.
 
 ## How it works
 
-1. **Totals first** (src/general/totals.stet). A table sends its trips, and how they divide among rows and
-   columns.
-2. **An estimate for each cell** (src/general/history.stet). The earlier tables, summed, say which pairs are
-   usually busy. One of them, the lender, adjusts that, and the result is scaled to fit the totals.
-3. **Cells** (src/general/cells.stet). What's left of the totals corrects each estimate and bounds its count.
-   Only counts within the bounds get any probability, and if there's just one, nothing is coded.
-4. **The cheapest lender** (src/general/model.stet). Each permitted one is priced by a trial run of the
-   coder, once for the totals and once for the cells. They are the day's previous table, its four
-   busiest before noon with their directions reversed, the same hour of the key day, and none.
+1. **Totals first.** A table sends its trips, and how they divide among rows and columns.
+2. **An estimate for each cell.** The earlier tables together say which pairs are usually busy. One
+   of them, the lender, adjusts that, and the result is scaled to fit the totals.
+3. **Cells.** What's left of the totals corrects each estimate and bounds its count. If that leaves
+   just one count, nothing is coded.
+4. **The cheapest lender.** Each permitted one is priced on the whole table, once for the totals and
+   once for the cells. They are the day's previous table, its four busiest before noon with their
+   directions reversed, the same hour of the key day, and none.
 5. **Key days** (src/lenders.stet). In each four weeks, the first weekday is the key day of the other
    weekdays, and likewise for weekends. So restoring a day decodes at most two.
 
-src/index.stet and src/body.stet describe the file's layout.
+Three coders work that way, and src/coders.stet picks one for each day.
+
+- The **dense** coder (src/fast/dense.stet) is for a day when at least one cell in 32 has trips. It
+  codes a whole diagonal of the table at once, with vector instructions.
+- The **sparse** coder (src/fast/sparse.stet) skips from one cell that has trips to the next.
+- The **general** coder (src/general/) takes a cell at a time, and is much slower. It gets days of
+  under 1,000 rows, sparse days whose counts average over 4, and days that are too large for the
+  others, or whose key day is: over 65,535 stations or trips in a cell, or 8,388,607 in an hour.
+
+src/index.stet and src/body.stet describe the file's layout. `pack` writes version 2 of it. Archives
+in version 1, which has only the general coder, still open.
 
 ## Size and speed
 
-These are for riders simulated by test/make_trips.py, on four cores. No real ridership has been tried.
+These are for riders simulated by test/make_trips.py, on four cores with AVX-512. slow/timings.sh
+measures them again. No real ridership has been tried.
 
 | Network | Rows | CSV | Archive | Pack | Unpack all | One day |
 |-|-:|-:|-:|-:|-:|-:|
-| 50 stations, 1 year | 11.8 M | 306 MB | 5.7 MB | 2.4 s | 0.5 s | 0.01 s |
-| 50 stations, 3 years | 35.5 M | 920 MB | 17.1 MB | 6.8 s | 1.4 s | 0.01 s |
-| 430 stations, 2 weeks | 14.9 M | 383 MB | 7.1 MB | 4.9 s | 0.9 s | 0.3 s |
-| 2,000 quiet stations, 2 weeks | 1.0 M | 28 MB | 1.2 MB | 18 s | 2.4 s | 1.0 s |
+| 50 stations, 3 years | 35.5 M | 1,627 MB | 17.7 MB | 0.8 s | 0.3 s | 2.5 ms |
+| 400 stations, 30 days | 22.6 M | 1,087 MB | 11.1 MB | 0.8 s | 0.2 s | 30 ms |
+| 2,000 quiet stations, 30 days | 2.6 M | 138 MB | 2.9 MB | 0.4 s | 0.2 s | 25 ms |
 
-The first of those takes 42.6 MB with gzip, and 16.8 MB with xz. The three years were packed in 48 MB
-of memory. Time and memory grow with the square of the stations in use, even if most pairs are empty.
+Packing those takes about 50, 80 and 60 MB of memory, and restoring a day 6, 23 and 14 MB. Only in the
+general coder do time and memory grow with the square of the stations, when most pairs are empty.
 
 ## What's proved
 
-- The bounds allow a count exactly if it fits what's left of its row, its column and the later
-  columns, and a forecast is never made for a count whose bounds meet. Keeping track of what's left
-  is only tested.
+- In the general coder, the bounds allow a count exactly if it fits what's left of its row, its column
+  and the later columns, and a forecast is never made for a count whose bounds meet. Keeping track of
+  what's left is only tested, and so are the other two coders' bounds.
 - The option that's picked is priced no higher than any other that's offered. That the prices match
   real bytes, and that every permitted lender is offered, are only tested.
 - A permitted lender is always among the tables listed as earlier, and if any of those is from the
   morning, a morning table is permitted in reverse.
 - In every index, a day names at most one key day, which comes earlier and names none.
 - An index or a day whose checksum doesn't match is refused. No bytes can crash the reader of the
-  index or the range decoder. The rest of decoding is only tested on damaged bytes.
+  index, or the decoder in src/range_coder.stet. The rest of decoding, including the vector range
+  decoder, is only tested on damaged bytes.
 
 ## What's checked at run time, or only tested
 
 - That every count comes back isn't proved. `pack` decodes each day that it codes, and stops without
-  saving if there's any difference. The whole trip from CSV to CSV is tested on generated rows, and
-  on six simulated weeks. slow/years.sh tries three years.
-- Which cells take a coding step is compared with a brute-force model, on every table of three
-  stations and up to six trips.
+  saving if there's any difference. The whole trip from CSV to CSV is tested on generated rows, on
+  six simulated weeks, and on a few days of two large networks. slow/years.sh tries three years.
+- The reader of CSV is compared with a plain one, on generated rows and damaged ones.
+- For each coder, which cells take a coding step is compared with a brute-force model, on every table
+  of three stations and up to six trips.
 - Tests check that restoring a day reads at most one other, and that a kill, a power loss, a failing
   disk or a second command leaves the old archive or the new one.
-- An archive in test/golden/ guards the format against accidental change.
+- The archives in test/golden/ guard both versions of the format against accidental change.
