@@ -12,12 +12,20 @@ import ./day { Day }
 import ./index { Coder, Entry, Unreadable }
 import ./range_coder { Corrupt }
 
-// A day's tables, and the stations for the roster that goes before them.
-pub data Coded { coder: Coder, stations: List<Text>, tables: List<u8> }
+// A day's tables, and the stations for the roster that goes before them. Only `encode` makes one,
+// so the packer can't store a day that hasn't been read back.
+pub type Coded {
+  pub readonly coder: Coder,
+  pub stations: List<Text>,
+  pub readonly tables: List<u8>,
+}
 
 // The user may delete the CSV afterward, so a bug has to show now, and not when it's unpacked. So
 // this and `roster` both read back what they've written.
 pub fn encode(day: Day, key: read Day?) -> Coded {
+  claim coders.reads_back(result.tables, day, result.coder, key) returned true
+  claim result.stations == day.stations
+
   coder = coders.choose(day, key)
   tables = coders.encode(day, coder, key)
   is_same = coders.reads_back(tables, day, coder, key) catch _ {

@@ -44,6 +44,16 @@ pub fn encode(day: Day, coder: Coder, key: read Day?) -> List<u8> {
 
 // Returns whether `decode` would give this day.
 pub fn reads_back(bytes: [u8], day: Day, coder: Coder, key: read Day?) -> Bool {
+  claim if succeeds and result {
+    if coder == :general {
+      any general.decode(decoded, _) returned (tables, _) {
+        decoded == bytes and tables == day.wide_tables()
+      }
+    } else {
+      fast.reads_back(bytes, compact_tables(day), _, _) returned true
+    }
+  }
+
   if coder == :general {
     return general.decode(bytes, History.at_dawn(day.stations, key)).0 == day.wide_tables()
   }

@@ -45,3 +45,60 @@ test "a day whose pairs are mostly empty is sparse, unless its counts are large"
   key = each(day, busy_day(names(590, 620)))
   _ = round_trip(day, key, if trips == 4 { :sparse } else { :general })
 }
+
+// The first table starts with a square of cells, in which trips can move and leave the totals
+// alone.
+fn tables_for(coder: Coder) -> (List<Text>, List<days.Table>) {
+  size = match coder {
+    :general => 10
+    :dense => 25
+    :sparse => 300
+  }
+
+  tables = [8, 9].map(hour => {
+    cells = patterned(hour, hour, size).cells
+      .filter(cell => size < 300 or cell.origin / 2 == cell.destination / 2)
+    days.Table(hour, cells.map(cell => Cell { ..cell, trips: 2 + cell.trips % 3 }))
+  })
+
+  (names(0, size), tables)
+}
+
+type Slip = one_more_trip | same_totals | other_hour | lost_cell | lost_table | extra_table
+
+fn with_slip(take tables: List<days.Table>, at: Int, slip: Slip) -> List<days.Table> {
+  match slip {
+    :one_more_trip => tables[at].cells[50].trips += 1
+    :same_totals => for edit cell in tables[at].cells {
+      if cell.origin < 2 and cell.destination < 2 {
+        cell.trips += if cell.origin == cell.destination { 1 } else { -1 }
+      }
+    }
+    :other_hour => tables[at].hour = [7, 10][at]
+    :lost_cell => _ = tables[at].cells.pop()
+    :lost_table => _ = tables.remove(at)
+    :extra_table => tables.push(days.Table { ..tables[at], hour: 23 })
+  }
+
+  tables
+}
+
+test "the read-back notices any difference from the day, even one that keeps the totals" {
+  coder = each(Coder.all)
+  (stations, tables) = tables_for(coder)
+  day = Day(monday, stations, tables)
+  expect choose(day, none) == coder
+  for at in 0..tables.size {
+    for slip in Slip.all {
+      wrong = Day(monday, stations, with_slip(tables, at, slip))
+      expect not reads_back(encode(wrong, coder, none), day, coder, none)
+    }
+  }
+}
+
+test "the read-back refuses bytes that are left over" {
+  coder = each(Coder.all)
+  (stations, tables) = tables_for(coder)
+  day = Day(monday, stations, tables)
+  expect reads_back(encode(day, coder, none) + [0, 0], day, coder, none) fails _
+}

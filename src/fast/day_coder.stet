@@ -81,6 +81,15 @@ pub fn reads_back(
   take known: Knowledge,
   next_key: fn() -> Table?,
 ) -> Bool {
+  // It only says so if it decoded just these tables, and that used up the bytes.
+  claim if succeeds and result {
+    Reader.finish returned _ and every at, table in tables {
+      any Knowledge.read_table(today: before) returned (decoded, _) {
+        before == tables[..at] and decoded == table
+      }
+    }
+  }
+
   var reader = Reader.new(bytes)
   hours = read_hours(edit reader)
   if hours.size != tables.size { return false }
