@@ -40,6 +40,13 @@ fn Numbering.new(parts: [Part]) -> Numbering {
 
 // The quick way. It returns none if the day is too large for it, or has a duplicate.
 fn Draft.compact_day(self, numbering: Numbering) -> Day? {
+  // The fast coders keep stations and counts in 16 bits, and add up an hour's trips in floats.
+  claim if succeeds and result is some(day) {
+    day.stations.size < 1 << 16
+      and @totals.all(total => total < 1 << 23)
+      and @parts.all(part => part.large.is_empty())
+  }
+
   if numbering.names.size > compact.max_stations { return none }
   if @totals.any(total => total > compact.max_table_trips) { return none }
   if @parts.any(part => not part.large.is_empty()) { return none }
@@ -186,6 +193,8 @@ simd fn drop_zeros(edit rows: Rows) {
 }
 
 fn without_idle_stations(date: Date, names: [Text], take tables: List<compact.Table>) -> Day {
+  claim result.stations.size <= names.size
+
   var stations = List<Text>(), positions = List<u16?>()
   for at, name in names {
     is_idle = tables.all(table => table.totals.origins[at] + table.totals.destinations[at] == 0)

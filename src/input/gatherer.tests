@@ -112,8 +112,37 @@ test "so does any one change to a row that would have been skimmed" {
   _ = read_both_ways(text, 100)
 }
 
-test "a day can have more stations than a part or a compact table can" {
+test "a day is compact up to 65,535 stations, and can have more than a part or a compact table can" {
   set_time_limit(120s)
-  text = List.filled_by(32_800, at => "2026-01-05,8,a{at},b{at},1\n").join("")
-  expect read_both_ways(text, 40_000) is :days([day]) and day.stations.size == 65_600
+  stations = each(65_535, 65_536, 65_600)
+  lines = List.filled_by(stations.ceil_div(2), at => {
+    "2026-01-05,8,s{2 * at},s{min(2 * at + 1, stations - 1)},1\n"
+  })
+
+  :days([day]) = read_both_ways(lines.join(""), 40_000) else panic("the rows are valid")
+  expect day.stations.size == stations
+  expect (day.tables is :compact(_)) == (stations == 65_535)
+}
+
+// Counts of four digits are skimmed, and longer ones are read in full.
+test "a day is compact up to 65,535 trips in a cell and 8,388,607 in an hour, however it's cut up" {
+  extra = each(0, 1)
+  counts: List<Int> = each(
+    [1, 65_535 + extra],
+    List.filled(128, 65_535) + [127 + extra],
+    List.filled(1024, 8191) + [1023 + extra],
+  )
+
+  lines = List.filled_by(counts.size, at => "2026-01-05,8,s{at / 32},s{at % 32},{counts[at]}\n")
+  outcome = read_both_ways(lines.join("") + "2026-01-05,9,s0,s0,1\n", each(1, 100, 2000))
+  :days([day]) = outcome else panic("the rows are valid")
+  expect (day.tables is :compact(_)) == (extra == 0)
+}
+
+// These rows are too few to be dealt out, so they're sorted another way.
+test "a few rows among many stations are put in order, and a duplicate among them is found" {
+  others = List.filled_by(300, at => "2026-01-05,7,s{at},s{at},1\n").join("")
+  last = each("s1", "s5", "s9")
+  text = others + ["s9", "s3", last].map(name => "2026-01-05,8,s0,{name},2\n").join("")
+  expect (read_both_ways(text, 1000) is :duplicate(_)) == (last == "s9")
 }
