@@ -102,3 +102,23 @@ test "the read-back refuses bytes that are left over" {
   day = Day(monday, stations, tables)
   expect reads_back(encode(day, coder, none) + [0, 0], day, coder, none) fails _
 }
+
+test "a day is refused if its index names a fast coder that couldn't have been picked" {
+  wide =
+    Day(monday, names(0, 1), [days.Table(8, [Cell { origin: 0, destination: 0, trips: 70_000 }])])
+  (coder, stations, has_wide_key) = each(
+    (Coder.dense, 0, false),
+    (Coder.sparse, 0, false),
+    (Coder.dense, 16_384, false),
+    (Coder.sparse, 65_536, false),
+    (Coder.dense, 25, true),
+    (Coder.sparse, 25, true),
+  )
+
+  // A day with no tables has the same bytes on any number of stations.
+  bytes = encode(Day(monday, names(0, 25), []), coder, none)
+  entry = Entry { date: monday, key: none, offset: 0, size: bytes.size, checksum: 0, coder }
+  expect decode(bytes, entry, names(0, 25), none, () => none, (_, _) => {}) succeeds
+  key: Day? = if has_wide_key { wide } else { none }
+  expect decode(bytes, entry, names(0, stations), key, () => none, (_, _) => {}) fails Corrupt {}
+}

@@ -101,3 +101,17 @@ test "two commands at once act as if one ran after the other" with scenarios {
   first = each("unpack a", "pack tue -o a")
   with_archive(() => check_concurrent(first, "pack mon -o a", reads: ["unpack a"]))
 }
+
+// The header has no checksum of its own, so a changed version has to show some other way.
+test "an archive that's cut anywhere, or has another version, is reported" with scenarios {
+  with_archive(() => {
+    bytes = read_file_bytes("a") else panic("it was just packed")
+    var damaged = List.filled_by(bytes.size, size => copy bytes[..size])
+    for version in [0, 1, 3, 255] { damaged.push(bytes[..8] + [u8(version)] + bytes[9..]) }
+    for archive in damaged {
+      write_file("damaged", archive)
+      result = run_command("unpack damaged")
+      expect result.exit_code == 1 and (result.stdout == "" or result.stdout == monday)
+    }
+  })
+}

@@ -1,5 +1,8 @@
 import random
+import ../compact { Totals, cell }
+import ../range_coder { Corrupt }
 import ../samples { patterned, scattered, turned_around }
+import ./spread { Spread }
 
 const size = 20
 
@@ -62,4 +65,55 @@ test "a stream with any byte changed is refused, or gives tables that match thei
     restored = (decode(damaged, known, () => none, _ => {}).0) catch _ { List<Table>() }
     expect restored.all(table => table == Table(table.hour, table.rows))
   }
+}
+
+test "so is one with several bytes changed, on more than a vector of stations and with a key day" (
+  seed: u32,
+) {
+  var rng = random.new(seed)
+  key_day = compacted([light(8, edit rng)])
+  tables = compacted([8, 17].map(hour => light(hour, edit rng)))
+  known = either_coder(size)
+  var for_encoder = copy key_day, for_decoder = copy key_day
+  var bytes = encode(tables, known, () => for_encoder.pop())
+  for _ in 0..1 + rng.below(4) { bytes[rng.below(bytes.size)] = u8(rng.below(256)) }
+  var previewed = List<Table>()
+  _ = decode(bytes, known, () => for_decoder.pop(), table => previewed.push(table)) catch _ {}
+  expect previewed.all(table => table == Table(table.hour, table.rows))
+}
+
+fn light(hour: Hour, edit rng: random.Rng) -> day.Table {
+  cells = scattered(hour, size, edit rng).cells
+  day.Table(hour, cells.map(each => day.Cell { ..each, trips: 1 + each.trips % 5 }))
+}
+
+// No table can hold such a count, so this writes just the totals, which fix every cell.
+fn forged_with_one_cell(origin: Int, destination: Int, trips: u32, known: Knowledge) -> List<u8> {
+  totals = Totals {
+    trips,
+    origins: List.filled_by(size, at => if at == origin { trips } else { 0 }),
+    destinations: List.filled_by(size, at => if at == destination { trips } else { 0 }),
+  }
+
+  var writer = Writer.new()
+  write_uniform(1 << 8, all_hours, edit writer.side)
+  totals_coder.write(
+    totals,
+    [none],
+    History { key_day: [], today: [], visits: known.visits },
+    edit writer,
+  )
+  if known.model is :dense(_) { Spread.nearest(1.0, 0.0).write(edit writer.side) }
+  writer.finish()
+}
+
+test "a count that a cell can't hold is refused, wherever it is, and the largest that it can isn't" {
+  known = either_coder(size)
+  (origin, destination) = each((0, 0), (7, 3), (15, 4), (17, 2), (19, 19))
+  largest = forged_with_one_cell(origin, destination, 65_535, known)
+  (tables, _) = decode(largest, known, () => none, _ => {})
+  expect tables[0].rows.from(origin) == [cell(u16(destination), 65_535)]
+
+  too_large = forged_with_one_cell(origin, destination, each(65_536, 8_388_607), known)
+  expect decode(too_large, known, () => none, _ => {}) fails Corrupt {}
 }
