@@ -1,4 +1,5 @@
 import random
+import ../rivals { Puzzle }
 import ../samples { blended, each_small_table }
 import ./history { Visits }
 
@@ -24,6 +25,53 @@ test "a cell takes a step exactly if the totals leave it open, in every table of
 
       sum += 1
     })
+  })
+}
+
+// Gives `check` each lane's forecasts and its number, with its row and column unless it's padding.
+fn each_forecast(puzzle: Puzzle, check: fn(Forecasts, Int, (Int, Int)?)) {
+  stations = puzzle.stations
+  (layout, visits) = (Layout(stations), Visits(stations))
+  totals = Table.from_wide(puzzle.table(), stations).totals
+  var sum = 0, usual = List.filled(layout.size, u32(0))
+  find_usual(totals, Model(stations).background, visits, layout, edit usual)
+  lent = lay_out(none, History { key_day: [], today: [], visits }, layout)
+  plan = Plan { layout, totals, lent, spread: Spread.nearest(1.0, 0.0) }
+  plan.walk(edit usual, (_, forecasts, edit counts) => {
+    for at in 0..forecasts.size * width {
+      row = max(sum - stations + 1, 0) + at
+      is_cell = row <= min(sum, stations - 1)
+      check(forecasts[at / width], at % width, if is_cell { (row, sum - row) } else { none })
+      counts[at / width][at % width] = if is_cell {
+        F32(puzzle.counts[row * stations + sum - row])
+      } else {
+        0.0
+      }
+    }
+
+    sum += 1
+  })
+}
+
+test "and in tables that fill one vector, two or three" {
+  var rng = random.new(each(0..8))
+  stations = each(15, 16, 17, 32, 35)
+  puzzle = Puzzle.uneven(stations, edit rng)
+  var so_far = copy puzzle, diagonal = 0
+  each_forecast(puzzle, (forecasts, lane, place) => {
+    (row, column) = place else {
+      expect not forecasts.is_open(lane)
+      return
+    }
+
+    if row + column > diagonal {
+      diagonal = row + column
+      for at, edit is_known in so_far.is_known {
+        is_known = at / stations + at % stations < diagonal
+      }
+    }
+
+    expect forecasts.is_open(lane) == so_far.is_open(row * stations + column)
   })
 }
 

@@ -1,5 +1,6 @@
 import random
 import ../day
+import ../rivals { Puzzle }
 import ../samples { blended, each_small_table, table_of }
 import ./history { Visits }
 
@@ -36,6 +37,47 @@ test "a step is taken exactly if the totals leave it open, in every table of up 
       }
     }
   })
+}
+
+// Returns how many steps it takes to say that the next trips are in this cell, and how many they
+// are.
+fn steps_needed(edit puzzle: Puzzle, skipped: [Int], at: Int) -> Int {
+  is_place_open = skipped.any(other => puzzle.can_change(other, 1)) or puzzle.least(at) == 0
+  for other in skipped { puzzle.is_known[other] = true }
+  steps = Int(is_place_open)
+    + puzzle.counts[at]
+    - max(puzzle.least(at), 1)
+    + Int(puzzle.can_change(at, 1))
+  puzzle.is_known[at] = true
+  steps
+}
+
+test "and in tables that fill one block of columns, two or three" {
+  var rng = random.new(each(0..8))
+  stations = each(31, 32, 33, 70)
+  var memory = Memory(Familiar(stations))
+  memory.familiar.report(Table.from_wide(Puzzle.uneven(stations, edit rng).table(), stations).rows)
+  var puzzle = Puzzle.uneven(stations, edit rng)
+  totals = Table.from_wide(puzzle.table(), stations).totals
+  var walk = Walk<lanes>(memory, totals)
+  for origin, total in totals.origins {
+    if total > 0 { walk.start_row(u16(origin), total, []) }
+    var ahead = List.filled_by(
+      stations,
+      column => (walk.position_of(u16(column)), origin * stations + column),
+    )
+    ahead.sort()
+    while ahead.find_last_where(((_, at)) => puzzle.counts[at] > 0) is some(next) {
+      (position, at) = ahead[next]
+      var steps = List<Step>()
+      plan_cell(position, u32(puzzle.counts[at]), edit walk, edit steps)
+      needed = steps_needed(edit puzzle, ahead[next + 1..].map(other => other.1), at)
+      expect steps.size == needed
+      ahead.truncate(next)
+    }
+
+    for (_, at) in ahead { puzzle.is_known[at] = true }
+  }
 }
 
 // This goes by real bytes, and by what the decoder finds in them, so it doesn't rely on the prices.
