@@ -5,6 +5,7 @@ import ./day { Cell, Day, Hour, Table }
 import ./input/draft { Draft }
 import ./input/gatherer { Gatherer }
 import ./input/scanner { Scanner }
+import ./lenders { Lender }
 import ./printer { Printer }
 
 pub const monday = Date { year: 2026, month: 1, day: 5 }
@@ -84,6 +85,30 @@ pub fn blended(hour: Hour, pattern: [Int], edit rng: random.Rng) -> Table {
   }
 
   Table(hour, blend)
+}
+
+// Either no tables, or those of a key day that has this pattern.
+pub fn blended_key_day(has_tables: Bool, pattern: [Int], edit rng: random.Rng) -> List<Table> {
+  if has_tables { [7, 8, 12, 18].map(hour => blended(hour, pattern, edit rng)) } else { [] }
+}
+
+// What README.md permits each table of a day to borrow from. The day has these hours, and the key
+// day is the one above. The mornings may be in either order.
+pub fn permitted_by_hour(has_key_day: Bool) -> List<(Hour, List<Lender?>)> {
+  all: List<(Hour, List<Lender?>)> = [
+    (7, [none, :key_day(7)]),
+    (8, [none, :key_day(8), :earlier(7), :reversed(7)]),
+    (12, [none, :key_day(12), :earlier(8), :reversed(7), :reversed(8)]),
+    (17, [none, :earlier(12), :reversed(7), :reversed(8)]),
+    (18, [none, :key_day(18), :earlier(17), :reversed(7), :reversed(8)]),
+  ]
+
+  all.map(
+    ((hour, options)) => (
+      hour,
+      options.filter(option => has_key_day or option is not some(:key_day(_))),
+    )
+  )
 }
 
 // Tables of every density and size of count that can be compact. Each has at least one trip.

@@ -1,6 +1,6 @@
 import random
 import ../rivals { Puzzle }
-import ../samples { blended, each_small_table }
+import ../samples { blended, blended_key_day, each_small_table, permitted_by_hour }
 import ./history { Visits }
 
 test "a cell takes a step exactly if the totals leave it open, in every table of up to 6 trips" {
@@ -84,12 +84,22 @@ fn size_written(write: fn(edit Writer)) -> Int {
 
 // This goes by real bytes, and by what the decoder finds in them, so it doesn't rely on the meter.
 test "no permitted option would have been written in fewer bytes" {
-  var rng = random.new(each(0..6)), model = Model(8), visits = Visits(8), today = List<Table>()
-  pattern = List.filled_by(8 * 8, _ => rng.below(60))
-  for hour in [7, 8, 12, 17, 18] {
-    table = Table.from_wide(blended(hour, pattern, edit rng), 8)
-    history = History { key_day: [], today, visits }
+  (stations, has_key_day) = each((8, false), (8, true), (18, true))
+  var rng = random.new(each(0..6)), model = Model(stations), visits = Visits(stations)
+  pattern = List.filled_by(stations * stations, _ => rng.below(60))
+  var key_day = List<Table>(), today = List<Table>()
+  for wide in blended_key_day(has_key_day, pattern, edit rng) {
+    table = Table.from_wide(wide, stations)
+    model.add_key_table(table)
+    visits.add(table.totals)
+    key_day.push(table)
+  }
+
+  for (hour, permitted) in permitted_by_hour(has_key_day) {
+    table = Table.from_wide(blended(hour, pattern, edit rng), stations)
+    history = History { key_day, today, visits }
     options = history.options(hour)
+    expect Set.of(options) == Set.of(permitted)
     var writer = Writer.new(), usual = copy model.usual
     find_usual(table.totals, model.background, visits, model.layout, edit usual)
     model.write(table, options, history, edit writer)

@@ -1,7 +1,7 @@
 import random
 import ../day
 import ../rivals { Puzzle }
-import ../samples { blended, each_small_table, table_of }
+import ../samples { blended, blended_key_day, each_small_table, permitted_by_hour, table_of }
 import ./history { Visits }
 
 // The model knows nothing of bounds. It keeps the tables that have the same totals, and that agree
@@ -80,17 +80,24 @@ test "and in tables that fill one block of columns, two or three" {
   }
 }
 
+fn thinned(table: day.Table) -> Table {
+  cells = table.cells.map(each => day.Cell { ..each, trips: each.trips / 50 })
+  Table.from_wide(day.Table(table.hour, cells.filter(each => each.trips > 0)), 12)
+}
+
 // This goes by real bytes, and by what the decoder finds in them, so it doesn't rely on the prices.
 test "no permitted option would have been written in fewer bytes" (seed: u32) {
   var rng = random.new(seed), model = Model(12), today = List<Table>()
   pattern = List.filled_by(12 * 12, _ => rng.below(60))
   visits = Visits(12)
-  for hour in [7, 8, 12, 17, 18] {
-    cells = blended(hour, pattern, edit rng).cells
-      .map(each => day.Cell { ..each, trips: each.trips / 50 })
-    table = Table.from_wide(day.Table(hour, cells.filter(each => each.trips > 0)), 12)
-    history = History { key_day: [], today, visits }
+  has_key_day = each(false, true)
+  key_day = blended_key_day(has_key_day, pattern, edit rng).map(table => thinned(table))
+  for table in key_day { model.add_key_table(table) }
+  for (hour, permitted) in permitted_by_hour(has_key_day) {
+    table = thinned(blended(hour, pattern, edit rng))
+    history = History { key_day, today, visits }
     options = history.options(hour)
+    expect Set.of(options) == Set.of(permitted)
     var walk = Walk<lanes>(model.memory, table.totals), encoder = Encoder.new()
     model.write(table, options, history, edit encoder)
     bytes = encoder.finish()

@@ -1,5 +1,7 @@
 import random
-import ../samples { blended }
+import ../day { Day }
+import ./history { Trust }
+import ../samples { blended, blended_key_day, monday, permitted_by_hour }
 
 const stations = 8
 
@@ -11,9 +13,13 @@ fn size_written(write: fn(edit Encoder)) -> Int {
 
 // This goes by real bytes, and by what the decoder finds in them, so it doesn't rely on the meter.
 test "no permitted option would have been written in fewer bytes" (seed: u32) {
-  var rng = random.new(seed), model = Model(History(stations))
+  var rng = random.new(seed)
   pattern = List.filled_by(stations * stations, _ => rng.below(60))
-  for hour in [7, 8, 12, 17, 18] {
+  has_key_day = each(false, true)
+  names = List.filled_by(stations, station => "s{station}")
+  key_day = Day(monday, names, blended_key_day(has_key_day, pattern, edit rng))
+  var model = Model(History.at_dawn(names, key_day))
+  for (hour, permitted) in permitted_by_hour(has_key_day) {
     table = blended(hour, pattern, edit rng)
     before = copy model
     var encoder = Encoder.new(), reader = copy model
@@ -23,7 +29,7 @@ test "no permitted option would have been written in fewer bytes" (seed: u32) {
     (_, chosen) = reader.read(hour, edit decoder)
 
     totals = Totals.of(table, stations)
-    for option in before.history.total_options(hour) {
+    for option in permitted {
       expect size_written((edit out) => {
         _ = before.write_totals(totals, chosen.totals, edit out)
       }) <= size_written((edit out) => { _ = before.write_totals(totals, option, edit out) })
@@ -36,7 +42,12 @@ test "no permitted option would have been written in fewer bytes" (seed: u32) {
       grid,
     }
 
-    for option in before.history.cell_options(hour) {
+    loans = permitted.flat_map(option => Trust.all.map(trust => option.map(lender => Loan {
+      lender,
+      trust,
+    })))
+
+    for option in loans {
       expect size_written((edit out) => { _ = before.write_cells(subject, chosen.cells, edit out) })
         <= size_written((edit out) => { _ = before.write_cells(subject, option, edit out) })
     }
