@@ -30,6 +30,23 @@ pub fn permitted(hour: Hour, today: [Summary], key_hours: [Hour]) -> List<Lender
   // Once there's been a morning table, one is offered in reverse.
   claim if today.any(table => table.hour < 12) { result.any(lender => lender is :reversed(0..=11)) }
 
+  // So is the busiest of them, or one that's as busy.
+  claim every table in today {
+    if table.hour < 12 {
+      today.any(
+        other => other.trips >= table.trips
+          and other.hour < 12
+          and result.has(:reversed(other.hour))
+      )
+    }
+  }
+
+  claim if key_hours.has(hour) { result.has(:key_day(hour)) }
+  claim if today.last() is some(previous) { result.has(:earlier(previous.hour)) }
+
+  // With the option of none, they fit the sparse coder's eight lanes.
+  claim result.size < 8
+
   var lenders = List<Lender>()
   if key_hours.has(hour) { lenders.push(:key_day(hour)) }
   if today.last() is some(previous) { lenders.push(:earlier(previous.hour)) }

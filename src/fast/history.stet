@@ -8,6 +8,11 @@ pub data History { key_day: [Table], today: [Table], visits: read Visits }
 
 // Returns what the next table may borrow from. The first option is to borrow nothing.
 pub fn History.options(self, hour: Hour) -> List<Lender?> {
+  claim result.has(none)
+  claim any lenders.permitted(its_hour, _, _) returned permitted {
+    its_hour == hour and permitted.all(lender => result.has(lender))
+  }
+
   today = @today.map(table => Summary { hour: table.hour, trips: table.totals.trips })
   var options: List<Lender?> = [none]
   for lender in lenders.permitted(hour, today, @key_day.map(table => table.hour)) {

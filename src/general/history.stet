@@ -65,6 +65,8 @@ fn History.lenders(self, hour: Hour) -> List<Lender> {
 
 // Returns the ways to predict the next table's totals. The first borrows nothing.
 pub fn History.total_options(self, hour: Hour) -> List<Lender?> {
+  claim result.has(none) and every lender in @lenders(hour) { result.has(lender) }
+
   var options: List<Lender?> = [none]
   for lender in @lenders(hour) { options.push(lender) }
   options
@@ -72,8 +74,17 @@ pub fn History.total_options(self, hour: Hour) -> List<Lender?> {
 
 // Returns the ways to predict the next table's cells. The first borrows nothing.
 pub fn History.cell_options(self, hour: Hour) -> List<Loan?> {
+  claim result.has(none) and every lender in @lenders(hour) {
+    every trust: Trust { result.has(Loan { lender, trust }) }
+  }
+
   var options: List<Loan?> = [none]
-  for lender in @lenders(hour) {
+  for at, lender in @lenders(hour) {
+    invariant options.has(none)
+    invariant every done in @lenders(hour)[..at] {
+      every trust: Trust { options.has(Loan { lender: done, trust }) }
+    }
+
     for trust in Trust.all { options.push(Loan { lender, trust }) }
   }
 
