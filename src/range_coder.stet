@@ -3,6 +3,8 @@
 // The decoder reads an archive's bytes, so no bytes may crash it.
 must only panic explicitly
 
+part proofs/range_coder
+
 pub const max_total = 1 << 25
 
 const window_bytes = 6
@@ -23,16 +25,29 @@ pub trait Sink { put(edit self, share: Share) }
 
 pub type Encoder { bytes: List<u8> = [], low: Int = 0, range: Range = window }
   where 0 <= low < window
+  // A carry never runs off the front.
+  claim big_endian(@bytes) * window + @low + @range <= pow256(@bytes.size) * window
 
-pub fn Encoder.new() -> Encoder { Encoder {} }
+pub fn Encoder.new() -> Encoder {
+  claim result.interval() == interval_after([])
+
+  Encoder {}
+}
 
 pub Encoder is Sink {
   fn put(edit self, share: Share) {
+    claim @interval() == (old self).interval().narrowed(share).widened()
+
+    spec narrowed = @interval().narrowed(share)
     point = @range / share.total
     var low = @low + point * share.start, range = point * (share.end - share.start)
     if low >= window { carry(edit @bytes) }
     low %= window
     while range < min_range {
+      invariant 0 <= low < window and 0 < range <= window
+      invariant big_endian(@bytes) * window + low + range <= pow256(@bytes.size) * window
+      invariant interval_of(@bytes, low, range).widened() == narrowed.widened()
+
       @bytes.push(u8(low / min_range))
       low = low % min_range * 256
       range *= 256
@@ -45,13 +60,31 @@ pub Encoder is Sink {
 
 // Adds one to a big-endian number.
 fn carry(edit bytes: [u8]) {
-  for at in reverse 0..bytes.size {
-    bytes[at] = bytes[at] +% 1
-    if bytes[at] != 0 { return }
+  claim if big_endian(old bytes) + 1 < pow256(bytes.size) {
+    big_endian(bytes) == big_endian(old bytes) + 1
   }
+
+  for at in reverse 0..bytes.size {
+    invariant bytes[..at] == (old bytes)[..at]
+    invariant every done in at..bytes.size { bytes[done] == 0 and (old bytes)[done] == 255 }
+
+    bytes[at] = bytes[at] +% 1
+    if bytes[at] != 0 {
+      proof carried(old bytes, bytes, at)
+      return
+    }
+  }
+
+  proof all_ones(old bytes)
 }
 
-pub fn Encoder.finish(take self) -> List<u8> { @bytes + u64(@low).be_bytes()[8 - window_bytes..] }
+pub fn Encoder.finish(take self) -> List<u8> {
+  claim result.size == (old self).interval().size
+    and big_endian(result) == (old self).interval().low
+
+  proof big_endian_join(@bytes, u64(@low).be_bytes()[8 - window_bytes..])
+  @bytes + u64(@low).be_bytes()[8 - window_bytes..]
+}
 
 // Measures what an Encoder would write, without writing it. It multiplies the steps' odds, so that
 // a logarithm is needed only at the end.
@@ -79,6 +112,8 @@ pub type Decoder { rest: [u8], offset: Int, range: Range } where 0 <= offset < r
 
 pub fn Decoder.new(bytes: [u8]) -> Decoder {
   claim never panics
+  claim succeeds == (bytes.size >= window_bytes)
+  claim if succeeds { result.reading() == interval_after([]).reading(bytes) }
 
   if bytes.size < window_bytes { fail Corrupt {} }
   offset = (Int(bytes.load_be16(0)) << 32) + bytes.load_be32(2)
@@ -89,6 +124,10 @@ pub fn Decoder.new(bytes: [u8]) -> Decoder {
 pub inline fn Decoder.peek(self, total: Total) -> Int {
   claim never panics
   claim if succeeds { 0 <= result < total }
+  claim succeeds == (@offset < @range / total * total)
+  claim if succeeds {
+    @range / total * result <= @offset < @range / total * (result + 1)
+  }
 
   target = @offset / (@range / total)
   if target >= total { fail Corrupt {} }
@@ -99,6 +138,7 @@ pub inline fn Decoder.peek(self, total: Total) -> Int {
 pub inline fn Decoder.is_before(self, point: Total, total: Total) -> Bool {
   require point <= total
   claim never panics
+  claim if @peek(total) returns peeked { result == (peeked < point) }
 
   @offset < @range / total * point
 }
@@ -106,7 +146,12 @@ pub inline fn Decoder.is_before(self, point: Total, total: Total) -> Bool {
 // Moves past the next step, whose share the caller has found with `peek`.
 pub inline fn Decoder.advance(edit self, share: Share) {
   claim never panics
+  claim succeeds == (old self).reading().narrowed(share).can_refill()
+  claim if succeeds {
+    @reading() == (old self).reading().narrowed(share).refilled()
+  }
 
+  spec narrowed = @reading().narrowed(share)
   point = @range / share.total
   var offset = @offset - point * share.start, range = point * (share.end - share.start)
   if not (0 <= offset < range) { fail Corrupt {} }
@@ -119,6 +164,9 @@ pub inline fn Decoder.advance(edit self, share: Share) {
   }
 
   while range < min_range {
+    invariant 0 <= offset < range <= window
+    invariant Reading { rest: @rest, offset, range }.refilled() == narrowed.refilled()
+
     byte = @rest.first() else fail Corrupt {}
     @rest = @rest[1..]
     offset = offset * 256 + byte
@@ -130,5 +178,7 @@ pub inline fn Decoder.advance(edit self, share: Share) {
 
 // Fails unless the bytes end exactly as an encoder that stopped here would have ended them.
 pub fn Decoder.finish(self) {
+  claim succeeds == (@offset == 0 and @rest.is_empty())
+
   if @offset != 0 or not @rest.is_empty() { fail Corrupt {} }
 }
