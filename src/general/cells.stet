@@ -15,7 +15,7 @@ pub fn write<S: Sink>(
   edit spreads: Spreads,
   edit sink: S,
 ) {
-  walk(
+  _ = walk(
     grid,
     estimates,
     edit spreads,
@@ -35,7 +35,7 @@ pub fn read(
   edit decoder: Decoder,
 ) -> List<Cell> {
   var cells = List<Cell>()
-  walk(
+  _ = walk(
     grid,
     estimates,
     edit spreads,
@@ -58,15 +58,44 @@ fn bounds(row_left: Trips, column_left: Trips, later_columns: Trips) -> (Trips, 
   (max(row_left - later_columns, 0), min(row_left, column_left))
 }
 
+data Found { row: Int, column: Int, trips: Trips }
+
+// What's left of a total, after the cells that have been found.
+spec fn left_in_row(grid: Grid, cells: [Found], row: Int) -> Int {
+  (grid.rows.totals.get(row) else 0)
+    - cells.sum(cell => if cell.row == row { cell.trips } else { 0 })
+}
+
+spec fn left_in_column(grid: Grid, cells: [Found], column: Int) -> Int {
+  (grid.columns.totals.get(column) else 0)
+    - cells.sum(cell => if cell.column == column { cell.trips } else { 0 })
+}
+
+spec fn has_untouched_rows(grid: Grid, cells: [Found], first: Int) -> Bool {
+  every row in max(first, 0)..grid.rows.totals.size {
+    left_in_row(grid, cells, row) == grid.rows.totals[row]
+  }
+}
+
 // Asks `code` for the count of each cell that the totals leave open. It tells `found` the row,
-// column and count of every cell, apart from the zeros at the end of a row.
+// column and count of every cell, apart from the zeros at the end of a row. For proofs, it
+// returns those cells.
 inline fn walk<E>(
   grid: Grid,
   take estimates: List<F32>,
   edit spreads: Spreads,
   found: fn(Int, Int, Trips),
   code: fn(Int, Forecast) -> Trips fails E,
-) {
+) -> ProofOnly<List<Found>> {
+  require grid.rows.totals.sum() == grid.columns.totals.sum()
+
+  // The cells use up every total exactly, even if they're read from damaged bytes.
+  claim if succeeds {
+    (every row in 0..grid.height() { left_in_row(grid, result, row) == 0 })
+      and every column in 0..grid.width() { left_in_column(grid, result, column) == 0 }
+  }
+
+  spec var cells = List<Found>()
   width = grid.width()
   to_column_shares(edit estimates, width)
   var columns_left = copy grid.columns.totals
@@ -74,9 +103,25 @@ inline fn walk<E>(
   var shares = List.filled(width, F32(0))
   spreads.fade()
   for row, total in grid.rows.totals {
+    invariant columns_left.size == width and shares.size == width
+    invariant every at in 0..width { columns_left[at] == left_in_column(grid, cells, at) }
+    invariant table_left == columns_left.sum() and table_left == grid.rows.totals[row..].sum()
+    invariant every at in 0..row { left_in_row(grid, cells, at) == 0 }
+    invariant has_untouched_rows(grid, cells, row)
+
     find_row_shares(estimates[row * width..][..width], columns_left, edit shares)
     var row_left = total, later_columns = table_left
     for column, share in shares {
+      // The bounds come from what's really left of the row, the column and the later columns.
+      invariant row_left == left_in_row(grid, cells, row)
+        and columns_left.size == width
+        and (every at in 0..width { columns_left[at] == left_in_column(grid, cells, at) })
+        and later_columns == columns_left[column..].sum()
+
+      invariant row_left <= later_columns and columns_left.sum() == table_left - total + row_left
+      invariant every at in 0..row { left_in_row(grid, cells, at) == 0 }
+      invariant has_untouched_rows(grid, cells, row + 1)
+
       if row_left == 0 { break }
       later_columns -= columns_left[column]
       (low, high) = bounds(row_left, columns_left[column], later_columns)
@@ -88,12 +133,15 @@ inline fn walk<E>(
       }
 
       found(row, column, count)
+      spec cells += [Found { row, column, trips: count }]
       row_left -= count
       columns_left[column] -= count
     }
 
     table_left -= total
   }
+
+  proof_only(cells)
 }
 
 // Divides each estimate by the sum of itself and those below it.
