@@ -16,6 +16,9 @@ pub type Columns {
 }
 
 pub fn Columns.new(totals: [u32]) -> Columns {
+  claim every column, trips in result.left { trips == (totals.get(column) else 0) }
+  claim result.left.size >= totals.size
+
   var within = List.filled(totals.size.ceil_div(block_size), [u32(0); block_size])
   var blocks = List.filled(within.size.ceil_div(block_size), [u32(0); block_size]), total: u32 = 0
   for block in 0..blocks.size * block_size {
@@ -57,6 +60,11 @@ inline fn count_up_to(sums: Sums, limit: u32) -> Int {
 }
 
 pub inline fn Columns.remove(edit self, column: u16, trips: u32) {
+  claim column < @left.size and @left.size == (old @left).size
+  claim every other, left in @left {
+    left == (old @left)[other] - if other == column { trips } else { 0 }
+  }
+
   @left[column] -= trips
   @total -= trips
   block = i32(column / block_size)

@@ -50,6 +50,10 @@ inline fn add_sighting(edit partner: Cell) {
 
 pub inline fn Familiar.partners_of(self, station: u16) -> [Cell] { @partners[station] }
 
+pub spec fn Familiar.partner_at(self, station: u16, slot: Int) -> Cell? {
+  (try @partners.get(station)).get(slot)
+}
+
 pub inline fn Familiar.prefetch(self, station: Int) {
   partners = @partners.get(station) else return
   for at in 0..128 by 16 { partners.prefetch(at) }

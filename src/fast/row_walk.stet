@@ -7,6 +7,8 @@
 //
 // The encoder walks with a lane for each option, and the decoder with one.
 
+part proofs/row_walk
+
 import masks
 import ../compact { Rows, Totals, destination_of, trips_of }
 import ../range_coder { Corrupt }
@@ -59,6 +61,7 @@ pub type Walk<lanes> {
   pub readonly cursor: u32 = 0,
   pub readonly row_left: u32 = 0,
 }
+  claim every column in Int(@stations)..@columns.left.size { @columns.left[column] == 0 }
 
 pub fn Walk.new<lanes>(take memory: Memory, totals: Totals) -> Walk<lanes> {
   (stations, columns) = (totals.destinations.size, Columns(totals.destinations))
@@ -74,6 +77,8 @@ pub fn Walk.new<lanes>(take memory: Memory, totals: Totals) -> Walk<lanes> {
 pub fn Walk.finish<lanes>(take self) -> Memory { @memory }
 
 pub inline fn Walk.start_row<lanes>(edit self, origin: u16, total: u32, lent: [Loan]) {
+  claim @row_left == total and @columns.left == old @columns.left and @knows_its_room()
+
   @memory.familiar.prefetch(Int(origin) + 1)
   @first_tag += 256 * @partner_count
   if @first_tag >= 1 << 31 {
@@ -147,19 +152,41 @@ inline fn sum_masses<lanes>(
 data Room { trips: u32, last: u32, end: u32 }
 
 simd fn Walk.room_before<lanes>(self, limit: u32) -> Room {
+  claim if result.end > limit {
+    result.end == limit + 1 and @is_tight(result, limit)
+  } else {
+    @is_roomy(result.end) and result.trips == @space_before(result.end - 1)
+  }
+
+  spec var done = 0
   var room = Room { trips: 0, last: 0, end: limit + 1 }
   for first in 0..min(limit, @stations) by block_size {
+    invariant done == first and room.end == limit + 1 and @is_tight(room, done)
+
     (left, tags) = (@columns.left[first..][..block_size], @tags[first..][..block_size])
     var open: u64 = masks.bitmask_x32(at => (left[at] > 0) & (tags[at] < @first_tag))
     open &= (u64(1) << min(limit - first, block_size)) - 1
+    spec block_end = min(first + block_size, min(limit, @stations))
     while open != 0 {
+      invariant first <= done <= block_end and room.end == limit + 1 and @is_tight(room, done)
+      invariant every k in 0..64 {
+        has_bit(open, k) == (done <= first + k < block_end and @space_at(first + k) > 0)
+      }
+
       at = masks.first_set_bit(open)
+      proof skip_empty(self, room, done, first + at)
       if room.add(u32(first + at), left[at], @row_left) { return room }
       open = masks.clear_first_set_bit(open)
+      spec done = first + at + 1
     }
+
+    proof skip_empty(self, room, done, block_end)
+    spec done = block_end
   }
 
   for position in @stations..limit {
+    invariant room.end == limit + 1 and @is_tight(room, min(position, limit))
+
     if @left_at(position) > 0 and room.add(position, @left_at(position), @row_left) { break }
   }
 
@@ -186,6 +213,8 @@ inline fn Walk.column_at<lanes>(self, position: u32) -> u16 {
 
 // Returns the most trips that could be found at a position.
 inline fn Walk.left_at<lanes>(self, position: u32) -> u32 {
+  claim result == @space_at(position)
+
   column = @column_at(position)
   @columns.left[column] * u32(Int((position >= @stations) | (not @is_familiar(column))))
 }
@@ -196,6 +225,10 @@ pub inline fn Walk.position_of<lanes>(self, column: u16) -> u32 {
 
 // Returns the next position that has trips, if the totals leave no choice.
 pub inline fn Walk.forced_position<lanes>(self) -> u32? {
+  claim if @knows_its_room() and 0 < @row_left <= @space_before(@cursor) {
+    if result is some(forced) { not @has_choice() and @may_be_next(forced) } else { @has_choice() }
+  }
+
   if @cursor >= @roomy_from { return none }
   room = @room_before(@cursor)
   if room.end > @cursor { room.last } else { none }
@@ -263,6 +296,22 @@ pub data Stop<lanes> { column: u16, low: u32, high: u32, shares: [F32; lanes] }
 
 // Fails if the totals don't allow the next trips to be there.
 pub inline fn Walk.move_to<lanes>(edit self, span: Span<lanes>) -> Stop<lanes> {
+  // The bounds allow a count exactly if it fits its column, and the rest of the row fits further
+  // on.
+  claim if (old self).knows_its_room() and span.position < old @cursor {
+    succeeds == ((old self).may_be_next(span.position) and old @row_left > 0)
+      and if succeeds {
+        @knows_its_room() and every count: u32 {
+          (result.low <= count <= result.high)
+            == (1 <= count <= (old self).space_at(span.position)
+              and 0 <= old @row_left - count <= (old self).space_before(span.position))
+        }
+      }
+  }
+
+  claim if succeeds { 1 <= result.low <= result.high }
+  claim @row_left == old @row_left and @columns.left == old @columns.left
+
   position = span.position
   high = min(@row_left, @left_at(position))
   var low: u32 = 1
@@ -309,6 +358,19 @@ pub inline fn Walk.learn_more<lanes>(edit self, stop: Stop<lanes>, count: u32, h
 
 // Takes the trips that were found at the cursor out of the totals.
 pub inline fn Walk.remove<lanes>(edit self, column: u16, trips: u32) {
+  claim @row_left == old @row_left - trips
+  claim @columns.left.size == (old @columns.left).size and every other, left in @columns.left {
+    left == (old @columns.left)[other] - if other == column { trips } else { 0 }
+  }
+
+  // The rest of the row has the same space as before.
+  claim if (old self).is_only_place_for(column) {
+    @cursor == old @cursor
+      and @space_before(@cursor) == (old self).space_before(@cursor)
+      and if (old self).knows_its_room() { @knows_its_room() }
+  }
+
+  spec before = self
   is_familiar = @cursor >= @stations
   sums = @sums.chunk(@partner_count, lanes)
   for lane in 0..lanes {
@@ -327,4 +389,10 @@ pub inline fn Walk.remove<lanes>(edit self, column: u16, trips: u32) {
   @memory.cells = Tally { hits: @memory.cells.hits + 1.0, tries: @memory.cells.tries + F32(trips) }
   @row_left -= trips
   @columns.remove(column, trips)
+  prove if before.is_only_place_for(column) {
+    every position in 0..Int(@cursor) { @space_at(position) == before.space_at(position) }
+  }
+
+  proof same_space(before, self, @cursor)
+  proof same_space(before, self, @roomy_from - 1)
 }

@@ -106,14 +106,30 @@ simd fn plan(table: Table, lent: [Loan], edit walk: Walk<lanes>) -> List<Step> {
 }
 
 inline fn plan_cell(position: u32, trips: u32, edit walk: Walk<lanes>, edit steps: List<Step>) {
+  // It takes a step for the position only if there's a choice, and one for each trip that's in
+  // doubt.
+  spec start = old walk
+  spec least = max(start.row_left - start.space_before(position), 1)
+  spec most = min(Int(start.row_left), start.space_at(position))
+  spec fits = start.knows_its_room() and position < start.cursor and least <= trips <= most
+  claim if fits {
+    succeeds
+      and steps.size - (old steps).size
+        == Int(start.has_choice()) + trips - least + Int(trips < most)
+  }
+
   span = walk.span_of(position)
   if walk.forced_position() is none {
     (starts, ends) = (walk.points_within(span.start), walk.points_within(span.end))
     steps.push(Step { starts, ends, position, cursor: walk.cursor })
   }
 
+  spec steps_to_place = steps.size
   stop = walk.move_to(span)
+  prove if fits { stop.low == least and stop.high == most }
   for count in stop.low..min(trips + 1, stop.high) {
+    invariant steps.size == steps_to_place + count - stop.low
+
     points = walk.points_for_more(stop, count)
     if count < trips {
       steps.push(Step { starts: [0; lanes], ends: points })
@@ -202,6 +218,10 @@ inline fn read_position(walk: Walk<1>, edit decoder: Decoder) -> Span<1> {
 }
 
 inline fn read_count(stop: Stop<1>, edit walk: Walk<1>, edit decoder: Decoder) -> u32 {
+  // Even damaged bytes can't give a count that the totals rule out.
+  claim if succeeds and stop.low <= stop.high { stop.low <= result <= stop.high }
+  claim if stop.low == stop.high { succeeds and identical(decoder, old decoder) }
+
   for count in stop.low..stop.high {
     points = walk.points_for_more(stop, count)[0]
     has_more = decoder.is_before(points, all_points)
