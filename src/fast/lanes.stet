@@ -98,9 +98,44 @@ inline fn Tails.find(edit self, forecasts: [Forecasts], counts: [Floats]) {
 // Returns how much of the range is below the escape.
 inline fn usable_part(range: u32) -> u32 { range - range / min_range }
 
-// A count owns the range from the next count's point up to its own.
 inline fn point(tail: F32, usable: u32) -> u32 {
   min(u32((F32(usable) * tail).to_int_clamped(0, max_range)), usable)
+}
+
+data Part { start: u32, end: u32 }
+
+// A count owns the range from the next count's point up to its own. A fixed one has all of it.
+inline fn own_part(range: u32, own_tail: F32, next_tail: F32, is_open: Bool) -> Part {
+  usable = usable_part(range)
+  Part {
+    start: point(next_tail, usable),
+    end: if is_open { point(own_tail, usable) } else { range },
+  }
+}
+
+inline fn escape_part(range: u32) -> Part { Part { start: usable_part(range), end: range } }
+
+inline fn written_part(range: u32, own_tail: F32, next_tail: F32, is_open: Bool) -> Part {
+  (own, escape) = (own_part(range, own_tail, next_tail, is_open), escape_part(range))
+  is_rare = own_tail - next_tail < least_chance
+  Part {
+    start: if is_rare { escape.start } else { own.start },
+    end: if is_rare { escape.end } else { own.end },
+  }
+}
+
+// A range that has run low gains 16 bits, and so does the reader's offset.
+inline fn widened(range: u32) -> u32 {
+  if range < min_range { range << 16 } else { range }
+}
+
+inline fn refilled(offset: u32, range: u32, word: u32) -> u32 {
+  if range < min_range { (offset <<% 16) | word } else { offset }
+}
+
+// Returns a lane's offset as it was `passed` ago, before a refill, and that refill's word.
+inline fn unwound(offset: u32, passed: u32) -> (u32, u16) {
+  ((offset >> 16) + passed, u16.wrap(offset))
 }
 
 // `passed` is the range that each lane has skipped since it was last refilled. For each refill,
@@ -130,42 +165,36 @@ pub simd fn Writer.write(edit self, forecasts: [Forecasts], counts: [Floats]) {
     size = min(forecasts.size - first, turns)
     @tails.find(forecasts[first..][..size], counts[first..][..size])
     for turn in 0..size {
-      var ranges = copy @ranges[turn], passed = copy @passed[turn], chances = zeros
-      for lane in 0..width {
-        chances[lane] = @tails.own[turn][lane] - @tails.next[turn][lane]
-        is_rare = chances[lane] < least_chance
-        is_open = forecasts[first + turn].is_open(lane)
-        usable = usable_part(ranges[lane])
-        start = if is_rare { usable } else { point(@tails.next[turn][lane], usable) }
-        end = if is_rare | (not is_open) {
-          ranges[lane]
-        } else {
-          point(@tails.own[turn][lane], usable)
-        }
-
-        passed[lane] += start
-        ranges[lane] = end - start
-      }
-
-      for lane in 0..width {
-        is_low = ranges[lane] < min_range
-        @passed[turn][lane] = if is_low { 0 } else { passed[lane] }
-        @ranges[turn][lane] = if is_low { ranges[lane] << 16 } else { ranges[lane] }
-      }
-
-      var numbers = [u32(turn * width); width]
-      for lane in 0..width { numbers[lane] += u32(lane) }
-      low_lanes = masks.bitmask_x16(lane => ranges[lane] < min_range)
-      _ = filters.append_selected_u32(numbers, low_lanes, edit @refilled, @refill_count)
-      @refill_count =
-        filters.append_selected_u32(passed, low_lanes, edit @refilled_after, @refill_count)
-
-      escaped = masks.bitmask_x16(lane => chances[lane] < least_chance)
-      if escaped != 0 {
-        write_escaped(escaped, forecasts[first + turn], counts[first + turn], edit @side)
-      }
+      @write_vector(turn, forecasts[first + turn], counts[first + turn])
     }
   }
+}
+
+// The tails have to have been found.
+inline fn Writer.write_vector(edit self, turn: Int, forecasts: Forecasts, counts: Floats) {
+  var ranges = copy @ranges[turn], passed = copy @passed[turn], chances = zeros
+  for lane in 0..width {
+    (own, next) = (@tails.own[turn][lane], @tails.next[turn][lane])
+    chances[lane] = own - next
+    part = written_part(ranges[lane], own, next, forecasts.is_open(lane))
+    passed[lane] += part.start
+    ranges[lane] = part.end - part.start
+  }
+
+  for lane in 0..width {
+    @passed[turn][lane] = if ranges[lane] < min_range { 0 } else { passed[lane] }
+    @ranges[turn][lane] = widened(ranges[lane])
+  }
+
+  var numbers = [u32(turn * width); width]
+  for lane in 0..width { numbers[lane] += u32(lane) }
+  low_lanes = masks.bitmask_x16(lane => ranges[lane] < min_range)
+  _ = filters.append_selected_u32(numbers, low_lanes, edit @refilled, @refill_count)
+  @refill_count =
+    filters.append_selected_u32(passed, low_lanes, edit @refilled_after, @refill_count)
+
+  escaped = masks.bitmask_x16(lane => chances[lane] < least_chance)
+  if escaped != 0 { write_escaped(escaped, forecasts, counts, edit @side) }
 }
 
 inline fn each_bit<E>(mask: u64, visit: fn(masks.Lane64) fails E) {
@@ -189,8 +218,9 @@ pub fn Writer.finish(take self) -> List<u8> {
   var offsets = @passed.flat_map(words => words.list())
   var refills = List.filled(2 * @refill_count, u8(0))
   for at, lane in reverse @refilled[..@refill_count] {
-    refills.store_le16(2 * at, u16.wrap(offsets[lane]))
-    offsets[lane] = (offsets[lane] >> 16) + @refilled_after[at]
+    (earlier, word) = unwound(offsets[lane], @refilled_after[at])
+    refills.store_le16(2 * at, word)
+    offsets[lane] = earlier
   }
 
   while offsets.last() == 0 { offsets.pop() }
@@ -245,27 +275,29 @@ pub simd fn Reader.read(edit self, forecasts: [Forecasts], edit counts: [Floats]
 
     @tails.find(forecasts[first..][..size], counts[first..][..size])
     for turn in 0..size {
-      var offsets = @offsets[turn], ranges = @ranges[turn]
-      for lane in 0..width {
-        usable = usable_part(ranges[lane])
-        start = point(@tails.next[turn][lane], usable)
-        is_open = forecasts[first + turn].is_open(lane)
-        end = if is_open { point(@tails.own[turn][lane], usable) } else { ranges[lane] }
-
-        // A guess that's too low wraps around, so one test finds a miss on either side.
-        offsets[lane] = offsets[lane] -% start
-        ranges[lane] = end - start
-      }
-
-      missed = masks.bitmask_x16(lane => offsets[lane] >= ranges[lane])
-      if missed != 0 {
-        (offsets, ranges) =
-          @mend(turn, missed, forecasts[first + turn], offsets, ranges, edit counts[first + turn])
-      }
-
-      @refill(turn, offsets, ranges)
+      @read_vector(turn, forecasts[first + turn], edit counts[first + turn])
     }
   }
+}
+
+// The counts start as guesses, whose tails have to have been found.
+inline fn Reader.read_vector(edit self, turn: Int, forecasts: Forecasts, edit counts: Floats) {
+  var offsets = @offsets[turn], ranges = @ranges[turn]
+  for lane in 0..width {
+    (own, next) = (@tails.own[turn][lane], @tails.next[turn][lane])
+    part = own_part(ranges[lane], own, next, forecasts.is_open(lane))
+
+    // A guess that's too low wraps around, so one test finds a miss on either side.
+    offsets[lane] = offsets[lane] -% part.start
+    ranges[lane] = part.end - part.start
+  }
+
+  missed = masks.bitmask_x16(lane => offsets[lane] >= ranges[lane])
+  if missed != 0 {
+    (offsets, ranges) = @mend(turn, missed, forecasts, offsets, ranges, edit counts)
+  }
+
+  @refill(turn, offsets, ranges)
 }
 
 // Searches for the counts that were guessed wrongly, and returns the right offsets and ranges.
@@ -279,24 +311,28 @@ fn Reader.mend(
   edit counts: Floats,
 ) -> (Words, Words) {
   each_bit(lanes, lane => {
-    forecast = forecasts.at(lane)
     offset = @offsets[turn][lane]
-    usable = usable_part(@ranges[turn][lane])
-    var start = usable, end = @ranges[turn][lane]
-    if offset >= usable {
-      counts[lane] =
-        forecast.low + F32(read_uniform(whole(forecast.high - forecast.low), edit @side))
-    } else {
-      counts[lane] = forecast.search(offset, usable)
-      start = point(forecast.tail(counts[lane] + 1.0), usable)
-      end = point(forecast.tail(counts[lane]), usable)
-    }
-
-    if offset >= end { fail Corrupt {} }
-    (offsets[lane], ranges[lane]) = (offset - start, end - start)
+    (count, part) = forecasts.at(lane).find(offset, @ranges[turn][lane], edit @side)
+    (counts[lane], offsets[lane], ranges[lane]) =
+      (count, offset - part.start, part.end - part.start)
   })
 
   (offsets, ranges)
+}
+
+// Returns the count that an offset stands for, and its part of the range.
+inline fn Forecast.find(self, offset: u32, range: u32, edit side: Decoder) -> (F32, Part) {
+  (low, high) = (whole(@low), whole(@high))
+  var count = F32(0), part = escape_part(range)
+  if offset >= part.start {
+    count = F32(low + read_uniform(high - low, edit side))
+  } else {
+    count = @search(offset, usable_part(range))
+    part = own_part(range, @tail(count), @tail(count + 1.0), true)
+  }
+
+  if offset >= part.end { fail Corrupt {} }
+  (count, part)
 }
 
 fn Forecast.search(self, offset: u32, usable: u32) -> F32 {
@@ -316,9 +352,8 @@ inline fn Reader.refill(edit self, turn: Int, offsets: Words, ranges: Words) {
   low_lanes = masks.bitmask_x16(lane => ranges[lane] < min_range)
   words = filters.expand_u32(words, low_lanes, [u32(0); width])
   for lane in 0..width {
-    is_low = ranges[lane] < min_range
-    @offsets[turn][lane] = if is_low { (offsets[lane] <<% 16) | words[lane] } else { offsets[lane] }
-    @ranges[turn][lane] = if is_low { ranges[lane] << 16 } else { ranges[lane] }
+    @offsets[turn][lane] = refilled(offsets[lane], ranges[lane], words[lane])
+    @ranges[turn][lane] = widened(ranges[lane])
   }
 
   @at += 2 * low_lanes.count_ones()
