@@ -8,6 +8,8 @@
 //   the number of lanes that were used, in one byte, and 4 bytes to start each of them
 //   2 bytes for each time that a lane runs low, in the order that the reader needs them
 
+part proofs/lanes
+
 import cursor
 import masks
 import cpu/filters
@@ -85,9 +87,15 @@ data Tails { own: [Floats; turns] = [zeros; turns], next: [Floats; turns] = [zer
 
 inline fn Tails.find(edit self, forecasts: [Forecasts], counts: [Floats]) {
   require counts.size == forecasts.size <= turns
+  claim every turn in 0..counts.size { @are_for(turn, forecasts[turn], counts[turn], width) }
 
   for turn, vector in counts {
+    invariant every done in 0..turn { @are_for(done, forecasts[done], counts[done], width) }
+
     for lane in 0..width {
+      invariant every done in 0..turn { @are_for(done, forecasts[done], counts[done], width) }
+      invariant @are_for(turn, forecasts[turn], vector, lane)
+
       forecast = forecasts[turn].at(lane)
       @own[turn][lane] = forecast.tail(vector[lane])
       @next[turn][lane] = forecast.tail(vector[lane] + 1.0)
@@ -155,6 +163,13 @@ pub fn Writer.new() -> Writer { Writer {} }
 pub simd fn Writer.write(edit self, forecasts: [Forecasts], counts: [Floats]) {
   require counts.size == forecasts.size
 
+  // Fixed counts take no step, whatever the other lanes do.
+  claim every turn in 0..turns {
+    every lane in 0..width {
+      if is_always_fixed(forecasts, counts, turn, lane) { @is_unmoved(old self, turn, lane) }
+    }
+  }
+
   room = @refill_count + forecasts.size * width
   if @refilled.size < room {
     @refilled.grow_to(room + 4096, 0)
@@ -162,18 +177,61 @@ pub simd fn Writer.write(edit self, forecasts: [Forecasts], counts: [Floats]) {
   }
 
   for first in 0..forecasts.size by turns {
+    invariant first % turns == 0
+    invariant every turn in 0..turns {
+      every lane in 0..width {
+        if is_always_fixed(forecasts, counts, turn, lane) { @is_unmoved(old self, turn, lane) }
+      }
+    }
+
     size = min(forecasts.size - first, turns)
     @tails.find(forecasts[first..][..size], counts[first..][..size])
     for turn in 0..size {
+      invariant every later in 0..size {
+        @tails.are_for(later, forecasts[first + later], counts[first + later], width)
+      }
+
+      invariant every any_turn in 0..turns {
+        every lane in 0..width {
+          if is_always_fixed(forecasts, counts, any_turn, lane) {
+            @is_unmoved(old self, any_turn, lane)
+          }
+        }
+      }
+
       @write_vector(turn, forecasts[first + turn], counts[first + turn])
     }
   }
 }
 
-// The tails have to have been found.
 inline fn Writer.write_vector(edit self, turn: Int, forecasts: Forecasts, counts: Floats) {
+  proved require 0 <= turn < turns and @tails.are_for(turn, forecasts, counts, width)
+  claim identical(@tails, old @tails)
+  claim every other in 0..turns {
+    every lane in 0..width {
+      if other != turn or forecasts.fixes(lane, counts[lane]) { @is_unmoved(old self, other, lane) }
+    }
+  }
+
+  // Nor is a fixed count sent in the side stream.
+  claim before write_escaped(lanes, _, _, _) {
+    every lane in 0..width {
+      if forecasts.fixes(lane, counts[lane]) { not has_bit(lanes, lane) }
+    }
+  }
+
   var ranges = copy @ranges[turn], passed = copy @passed[turn], chances = zeros
   for lane in 0..width {
+    invariant every at in 0..width {
+      if at >= lane or forecasts.fixes(at, counts[at]) {
+        ranges[at] == @ranges[turn][at] and passed[at] == @passed[turn][at]
+      }
+    }
+
+    invariant every at in 0..lane {
+      if forecasts.fixes(at, counts[at]) { chances[at] >= least_chance }
+    }
+
     (own, next) = (@tails.own[turn][lane], @tails.next[turn][lane])
     chances[lane] = own - next
     part = written_part(ranges[lane], own, next, forecasts.is_open(lane))
@@ -182,6 +240,12 @@ inline fn Writer.write_vector(edit self, turn: Int, forecasts: Forecasts, counts
   }
 
   for lane in 0..width {
+    invariant every other in 0..turns {
+      every at in 0..width {
+        if other != turn or forecasts.fixes(at, counts[at]) { @is_unmoved(old self, other, at) }
+      }
+    }
+
     @passed[turn][lane] = if ranges[lane] < min_range { 0 } else { passed[lane] }
     @ranges[turn][lane] = widened(ranges[lane])
   }
@@ -257,14 +321,25 @@ pub fn Reader.new(bytes: [u8]) -> Reader {
   Reader { side, offsets, refills: input.rest + [u8(0); padding] }
 }
 
-// Even damaged bytes can't give a count that's outside its bounds.
 pub simd fn Reader.read(edit self, forecasts: [Forecasts], edit counts: [Floats]) {
   require counts.size == forecasts.size
 
+  // Even damaged bytes can't give a count that's outside its bounds.
+  claim if succeeds { are_within(forecasts, counts, counts.size) }
+
   for first in 0..forecasts.size by turns {
+    invariant are_within(forecasts, counts, first)
+
     size = min(forecasts.size - first, turns)
     for turn in 0..size {
+      invariant are_within(forecasts, counts, first + turn)
+
       for lane in 0..width {
+        invariant are_within(forecasts, counts, first + turn)
+        invariant every done in 0..lane {
+          forecasts[first + turn].allows(done, counts[first + turn][done])
+        }
+
         forecast = forecasts[first + turn].at(lane)
         above = F32(@offsets[turn][lane]) + 1.0
         below = greater(F32(usable_part(@ranges[turn][lane])) - above, 0.0)
@@ -275,6 +350,8 @@ pub simd fn Reader.read(edit self, forecasts: [Forecasts], edit counts: [Floats]
 
     @tails.find(forecasts[first..][..size], counts[first..][..size])
     for turn in 0..size {
+      invariant are_within(forecasts, counts, first + size)
+
       @read_vector(turn, forecasts[first + turn], edit counts[first + turn])
     }
   }
@@ -282,6 +359,8 @@ pub simd fn Reader.read(edit self, forecasts: [Forecasts], edit counts: [Floats]
 
 // The counts start as guesses, whose tails have to have been found.
 inline fn Reader.read_vector(edit self, turn: Int, forecasts: Forecasts, edit counts: Floats) {
+  claim if succeeds and forecasts.allows_all(old counts) { forecasts.allows_all(counts) }
+
   var offsets = @offsets[turn], ranges = @ranges[turn]
   for lane in 0..width {
     (own, next) = (@tails.own[turn][lane], @tails.next[turn][lane])
@@ -310,7 +389,11 @@ fn Reader.mend(
   take ranges: Words,
   edit counts: Floats,
 ) -> (Words, Words) {
+  claim if succeeds and forecasts.allows_all(old counts) { forecasts.allows_all(counts) }
+
   each_bit(lanes, lane => {
+    invariant if forecasts.allows_all(old counts) { forecasts.allows_all(counts) }
+
     offset = @offsets[turn][lane]
     (count, part) = forecasts.at(lane).find(offset, @ranges[turn][lane], edit @side)
     (counts[lane], offsets[lane], ranges[lane]) =
@@ -322,6 +405,8 @@ fn Reader.mend(
 
 // Returns the count that an offset stands for, and its part of the range.
 inline fn Forecast.find(self, offset: u32, range: u32, edit side: Decoder) -> (F32, Part) {
+  claim if succeeds and @has_whole_bounds() { @low <= result.0 <= @high }
+
   (low, high) = (whole(@low), whole(@high))
   var count = F32(0), part = escape_part(range)
   if offset >= part.start {
@@ -336,8 +421,12 @@ inline fn Forecast.find(self, offset: u32, range: u32, edit side: Decoder) -> (F
 }
 
 fn Forecast.search(self, offset: u32, usable: u32) -> F32 {
+  claim if @has_whole_bounds() { @low <= result <= @high }
+
   var low = whole(@low), high = whole(@high)
   while low < high {
+    invariant if @has_whole_bounds() { whole(@low) <= low <= high <= whole(@high) }
+
     middle = (low + high + 1) / 2
     if offset < point(@tail(F32(middle)), usable) { low = middle } else { high = middle - 1 }
   }
