@@ -213,6 +213,16 @@ inline fn Writer.write_vector(edit self, turn: Int, forecasts: Forecasts, counts
     }
   }
 
+  // Each lane moves into its count's part of the range.
+  claim every lane in 0..width {
+    @has_moved(
+      old self,
+      turn,
+      lane,
+      forecasts.at(lane).written_part((old @ranges)[turn][lane], counts[lane]),
+    )
+  }
+
   // Nor is a fixed count sent in the side stream.
   claim before write_escaped(lanes, _, _, _) {
     every lane in 0..width {
@@ -232,6 +242,12 @@ inline fn Writer.write_vector(edit self, turn: Int, forecasts: Forecasts, counts
       if forecasts.fixes(at, counts[at]) { chances[at] >= least_chance }
     }
 
+    invariant every at in 0..lane {
+      ranges[at] == forecasts.at(at).written_part(@ranges[turn][at], counts[at]).size()
+        and passed[at]
+          == @passed[turn][at] + forecasts.at(at).written_part(@ranges[turn][at], counts[at]).start
+    }
+
     (own, next) = (@tails.own[turn][lane], @tails.next[turn][lane])
     chances[lane] = own - next
     part = written_part(ranges[lane], own, next, forecasts.is_open(lane))
@@ -244,6 +260,11 @@ inline fn Writer.write_vector(edit self, turn: Int, forecasts: Forecasts, counts
       every at in 0..width {
         if other != turn or forecasts.fixes(at, counts[at]) { @is_unmoved(old self, other, at) }
       }
+    }
+
+    invariant every at in 0..lane {
+      @ranges[turn][at] == widened(ranges[at])
+        and @passed[turn][at] == if ranges[at] < min_range { 0 } else { passed[at] }
     }
 
     @passed[turn][lane] = if ranges[lane] < min_range { 0 } else { passed[lane] }
@@ -261,19 +282,14 @@ inline fn Writer.write_vector(edit self, turn: Int, forecasts: Forecasts, counts
   if escaped != 0 { write_escaped(escaped, forecasts, counts, edit @side) }
 }
 
-inline fn each_bit<E>(mask: u64, visit: fn(masks.Lane64) fails E) {
-  var rest = mask
-  while rest != 0 {
-    visit(masks.first_set_bit(rest))
-    rest = masks.clear_first_set_bit(rest)
-  }
-}
-
 fn write_escaped(lanes: u16, forecasts: Forecasts, counts: Floats, edit side: Encoder) {
-  each_bit(lanes, lane => {
+  var rest = u64(lanes)
+  while rest != 0 {
+    lane = masks.first_set_bit(rest)
+    rest = masks.clear_first_set_bit(rest)
     (forecast, count) = (forecasts.at(lane), counts[lane])
     write_uniform(whole(count - forecast.low), whole(forecast.high - forecast.low), edit side)
-  })
+  }
 }
 
 // Undoes the reader's steps from the last, where all of its offsets are zero. That needs no
@@ -352,17 +368,45 @@ pub simd fn Reader.read(edit self, forecasts: [Forecasts], edit counts: [Floats]
     for turn in 0..size {
       invariant are_within(forecasts, counts, first + size)
 
+      invariant every later in turn..size {
+        @tails.are_for(later, forecasts[first + later], counts[first + later], width)
+      }
+
       @read_vector(turn, forecasts[first + turn], edit counts[first + turn])
     }
   }
 }
 
-// The counts start as guesses, whose tails have to have been found.
+// The counts start as guesses.
 inline fn Reader.read_vector(edit self, turn: Int, forecasts: Forecasts, edit counts: Floats) {
+  proved require 0 <= turn < turns and @tails.are_for(turn, forecasts, counts, width)
+  claim identical(@tails, old @tails)
+
+  // Whatever the guess was, each lane moves into the part of its range that has its offset.
+  claim if succeeds {
+    every lane in 0..width {
+      forecasts.at(lane)
+        .leads_to(counts[lane], (old self).lane_at(turn, lane), @lane_at(turn, lane))
+    }
+  }
+
   claim if succeeds and forecasts.allows_all(old counts) { forecasts.allows_all(counts) }
 
   var offsets = @offsets[turn], ranges = @ranges[turn]
   for lane in 0..width {
+    invariant every at in lane..width {
+      offsets[at] == @offsets[turn][at] and ranges[at] == @ranges[turn][at]
+    }
+
+    invariant every at in 0..lane {
+      if offsets[at] < ranges[at] {
+        forecasts.at(at).narrows_to(counts[at], @lane_at(turn, at), Lane {
+          offset: offsets[at],
+          range: ranges[at],
+        })
+      }
+    }
+
     (own, next) = (@tails.own[turn][lane], @tails.next[turn][lane])
     part = own_part(ranges[lane], own, next, forecasts.is_open(lane))
 
@@ -374,6 +418,13 @@ inline fn Reader.read_vector(edit self, turn: Int, forecasts: Forecasts, edit co
   missed = masks.bitmask_x16(lane => offsets[lane] >= ranges[lane])
   if missed != 0 {
     (offsets, ranges) = @mend(turn, missed, forecasts, offsets, ranges, edit counts)
+  }
+
+  prove every lane in 0..width {
+    forecasts.at(lane).narrows_to(counts[lane], (old self).lane_at(turn, lane), Lane {
+      offset: offsets[lane],
+      range: ranges[lane],
+    })
   }
 
   @refill(turn, offsets, ranges)
@@ -391,14 +442,48 @@ fn Reader.mend(
 ) -> (Words, Words) {
   claim if succeeds and forecasts.allows_all(old counts) { forecasts.allows_all(counts) }
 
-  each_bit(lanes, lane => {
-    invariant if forecasts.allows_all(old counts) { forecasts.allows_all(counts) }
+  claim if succeeds {
+    every lane in 0..width {
+      if has_bit(lanes, lane) {
+        forecasts.at(lane).narrows_to(counts[lane], (old self).lane_at(turn, lane), Lane {
+          offset: result.0[lane],
+          range: result.1[lane],
+        })
+      } else {
+        identical(counts[lane], (old counts)[lane])
+          and result.0[lane] == (old offsets)[lane]
+          and result.1[lane] == (old ranges)[lane]
+      }
+    }
+  }
 
+  var rest = u64(lanes)
+  while rest != 0 {
+    invariant if forecasts.allows_all(old counts) { forecasts.allows_all(counts) }
+    invariant every at in 0..64 {
+      if has_bit(rest, at) { has_bit(lanes, at) }
+    }
+
+    invariant every at in 0..width {
+      if has_bit(lanes, at) and not has_bit(rest, at) {
+        forecasts.at(at).narrows_to(counts[at], @lane_at(turn, at), Lane {
+          offset: offsets[at],
+          range: ranges[at],
+        })
+      } else {
+        identical(counts[at], (old counts)[at])
+          and offsets[at] == (old offsets)[at]
+          and ranges[at] == (old ranges)[at]
+      }
+    }
+
+    lane = masks.first_set_bit(rest)
+    rest = masks.clear_first_set_bit(rest)
     offset = @offsets[turn][lane]
     (count, part) = forecasts.at(lane).find(offset, @ranges[turn][lane], edit @side)
     (counts[lane], offsets[lane], ranges[lane]) =
       (count, offset - part.start, part.end - part.start)
-  })
+  }
 
   (offsets, ranges)
 }
@@ -406,6 +491,11 @@ fn Reader.mend(
 // Returns the count that an offset stands for, and its part of the range.
 inline fn Forecast.find(self, offset: u32, range: u32, edit side: Decoder) -> (F32, Part) {
   claim if succeeds and @has_whole_bounds() { @low <= result.0 <= @high }
+  claim if succeeds {
+    result.1 == escape_part(range) or result.1 == @own_part(range, result.0)
+  }
+
+  claim if succeeds { offset < result.1.end }
 
   (low, high) = (whole(@low), whole(@high))
   var count = F32(0), part = escape_part(range)
@@ -413,7 +503,7 @@ inline fn Forecast.find(self, offset: u32, range: u32, edit side: Decoder) -> (F
     count = F32(low + read_uniform(high - low, edit side))
   } else {
     count = @search(offset, usable_part(range))
-    part = own_part(range, @tail(count), @tail(count + 1.0), true)
+    part = own_part(range, @tail(count), @tail(count + 1.0), @low < @high)
   }
 
   if offset >= part.end { fail Corrupt {} }
@@ -435,6 +525,14 @@ fn Forecast.search(self, offset: u32, usable: u32) -> F32 {
 }
 
 inline fn Reader.refill(edit self, turn: Int, offsets: Words, ranges: Words) {
+  claim if succeeds {
+    every lane in 0..width {
+      if offsets[lane] < ranges[lane] {
+        @lane_at(turn, lane).before_refill(ranges[lane]) == offsets[lane]
+      } and @lane_at(turn, lane).range == widened(ranges[lane])
+    }
+  }
+
   upcoming = @refills.slice(@at, @at + padding) else fail Corrupt {}
   var words = [u32(0); width]
   for lane in 0..width { words[lane] = upcoming.load_le16(2 * lane) }

@@ -54,6 +54,19 @@ test "every count comes back, under any spread" (seed: u32, size: u8, base: F32,
   expect read_back(written(cases), cases) == in_lanes(cases).1
 }
 
+// The proofs about a step take this for granted, and the prover can't follow a float's bits.
+test "a tail is a chance, and never rises with the count" (seed: u32, base: F32, growth: F32) {
+  var rng = random.new(seed)
+  mean = F32(rng.float()) * F32(1 << rng.below(41)) / 1024.0 + least_mean
+  case = Case { count: 0, low: 0, high: 8_388_607, mean, spread: Spread.nearest(base, growth) }
+  forecast = in_lanes([case]).0[0].at(0)
+  for middle in [0, mean.to_int_clamped(0, case.high), rng.below(case.high), case.high] {
+    for count in max(middle - 200, 0)..min(middle + 200, case.high + 1) {
+      expect 0.0 <= forecast.tail(F32(count) + 1.0) <= forecast.tail(F32(count)) <= 1.0
+    }
+  }
+}
+
 test "counts whose bounds meet take no step" (seed: u32) {
   cases = varied_cases(seed, 100).map(case => Case { ..case, low: case.count, high: case.count })
   (forecasts, counts) = in_lanes(cases)

@@ -63,7 +63,9 @@ test "the approximations are as close as they say" {
   }
 }
 
-test "a count is the same as an integer" (number: u32) {
-  count = each(0, number % (1 << 23), (1 << 23) - 1)
-  expect whole(F32(count)) == count
+// The prover can't follow a float's bits, so this tries every count.
+test "a count is the same as an integer" {
+  expect every count in u32(0)..1 << 23 {
+    whole(F32(count)) == count and F32(count) + 1.0 == F32(count + 1)
+  }
 }
