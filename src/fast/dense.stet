@@ -8,10 +8,11 @@ import ../lenders { Lender }
 import ../range_coder { Corrupt }
 import ../uniform { read_uniform, write_uniform }
 import ./diagonals { Diagonal, Layout, Margins, Place }
-import ./estimates { Lent, Remainders, Rooms, Usual, find_usual }
+import ./estimates { Lent, Usual, find_usual }
 import ./history { History, cheapest }
 import ./lanes { Forecasts, Reader, Writer, shape_curves }
 import ./meter { Meter }
+import ./remainders { Counts, Remainders, Rooms }
 import ./spread { Evidence, Spread }
 import ./vectors { Floats, greater, whole, width, zeros }
 
@@ -139,14 +140,16 @@ inline fn counts_at(grid: [u16], place: Place) -> Floats {
 
 // Visits the vectors of a grid's first few diagonals, with their counts.
 inline fn Subject.sweep(self, grid: [u16], diagonals: Int, visit: fn(Place, Floats, Rooms, Usual)) {
-  var left = Remainders.at_start(@totals)
+  var left = Remainders(@totals)
   for sum in 0..min(diagonals, @layout.diagonal_count()) {
     diagonal = @layout.diagonal(sum)
     for vector in 0..diagonal.vectors() {
       place = diagonal.place(vector)
-      (counts, rooms) = (counts_at(grid, place), left.rooms(place))
+      (part, rooms) = (grid[place.cell..][..width], left.rooms(place))
+      var counts: Counts = [0; width]
+      for lane in 0..width { counts[lane] = part[lane] }
       left.remove(place, counts)
-      visit(place, counts, rooms, Usual.at(@usual, place))
+      visit(place, counts_at(grid, place), rooms, Usual.at(@usual, place))
     }
   }
 }
@@ -191,7 +194,7 @@ inline fn Plan.walk<E>(
   edit grid: [u32],
   code: fn(Diagonal, [Forecasts], edit [Floats]) fails E,
 ) {
-  var left = Remainders.at_start(@totals)
+  var left = Remainders(@totals)
   var all_forecasts = List.filled(@layout.most_vectors(), Forecasts.new())
   var all_counts = List.filled(@layout.most_vectors(), zeros)
   for sum in 0..@layout.diagonal_count() {
@@ -211,9 +214,11 @@ inline fn Plan.walk<E>(
     code(diagonal, forecasts, edit counts)
     for vector, lanes in counts {
       place = diagonal.place(vector)
-      left.remove(place, lanes)
+      var found: Counts = [0; width]
+      for lane in 0..width { found[lane] = i32.wrap(whole(lanes[lane])) }
+      left.remove(place, found)
       edit part = grid[place.cell..][..width]
-      for lane in 0..width { part[lane] = whole(lanes[lane]) }
+      for lane in 0..width { part[lane] = u32.wrap(found[lane]) }
     }
   }
 }

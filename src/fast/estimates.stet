@@ -9,7 +9,8 @@ import ../compact { Table, Totals }
 import ./curve { least_mean }
 import ./diagonals { Layout, Margins, Place }
 import ./history { Visits }
-import ./vectors { Floats, greater, lesser, reciprocal, rough_reciprocal, width, zeros }
+import ./remainders { Rooms }
+import ./vectors { Floats, lesser, reciprocal, rough_reciprocal, width, zeros }
 
 // What's expected of a vector of cells before they borrow. To stay in the cache, a lane has the top
 // half of its lift's bits, and then the top half of its pairing's.
@@ -38,7 +39,7 @@ pub simd fn find_usual(
 
   // A pair is taken to be ordinary until it was expected to have this many trips.
   doubt = (F32(visits.total) / F32(layout.stations.pow(2))).clamp(0.0625, 1.5)
-  var sums = Remainders.at_end(layout.stations)
+  var sums = Sums(layout.stations)
   var all_pairings = List.filled(layout.most_vectors(), zeros)
   for sum in reverse 0..layout.diagonal_count() {
     diagonal = layout.diagonal(sum)
@@ -105,26 +106,14 @@ pub inline fn Lent.adjust(self, means: Floats, usual: Usual, place: Place) -> Fl
 // there to the table's last cell. All three include the cell.
 data Rest { row: Floats, column: Floats, block: Floats }
 
-// Those sums, part of the way through a grid. Each row has its own block.
-pub type Remainders { margins: Margins, blocks: List<F32> }
+// Those sums, part of the way backward through a grid. Each row has its own block.
+type Sums { margins: Margins, blocks: List<F32> }
 
-// For going backward through a grid, with `add`.
-fn Remainders.at_end(stations: Size) -> Remainders {
-  Remainders { margins: Margins.zero(stations), blocks: List.filled(stations + width, F32(0)) }
+fn Sums.new(stations: Size) -> Sums {
+  Sums { margins: Margins.zero(stations), blocks: List.filled(stations + width, F32(0)) }
 }
 
-// For going forward, with `remove`.
-pub fn Remainders.at_start(totals: Totals) -> Remainders {
-  var blocks = List.filled(totals.origins.size + width, F32(0)), left: Int = totals.trips
-  for row, total in totals.origins {
-    blocks[row] = F32(left)
-    left -= total
-  }
-
-  Remainders { margins: Margins(totals.origins, totals.destinations, 1), blocks }
-}
-
-inline fn Remainders.at(self, place: Place) -> Rest {
+inline fn Sums.at(self, place: Place) -> Rest {
   Rest {
     row: load(@margins.rows, place.row),
     column: load(@margins.columns, place.column),
@@ -144,13 +133,13 @@ inline fn store(edit numbers: [F32], at: Int, vector: Floats) {
   for lane in 0..width { part[lane] = vector[lane] }
 }
 
-inline fn Remainders.set(edit self, place: Place, rest: Rest) {
+inline fn Sums.set(edit self, place: Place, rest: Rest) {
   store(edit @margins.rows, place.row, rest.row)
   store(edit @margins.columns, place.column, rest.column)
   store(edit @blocks, place.row, rest.block)
 }
 
-inline fn Remainders.add(edit self, place: Place, cells: Floats) -> Rest {
+inline fn Sums.add(edit self, place: Place, cells: Floats) -> Rest {
   var rest = @at(place)
   for lane in 0..width {
     rest.row[lane] += cells[lane]
@@ -160,33 +149,4 @@ inline fn Remainders.add(edit self, place: Place, cells: Floats) -> Rest {
 
   @set(place, rest)
   rest
-}
-
-pub inline fn Remainders.remove(edit self, place: Place, cells: Floats) {
-  var rest = @at(place)
-  for lane in 0..width {
-    rest.block[lane] -= rest.column[lane]
-    rest.row[lane] -= cells[lane]
-    rest.column[lane] -= cells[lane]
-  }
-
-  @set(place, rest)
-}
-
-// What the remaining totals say of each lane's cell: its bounds, and its mean if no pair stood out.
-pub data Rooms { low: Floats = zeros, high: Floats = zeros, size: Floats = zeros }
-
-pub inline fn Remainders.rooms(self, place: Place) -> Rooms {
-  rest = @at(place)
-  var rooms = Rooms {}
-  for lane in 0..width {
-    (row, column, block) = (rest.row[lane], rest.column[lane], rest.block[lane])
-    rooms.high[lane] = lesser(row, column)
-
-    // Only a padding cell's could be above its high.
-    rooms.low[lane] = lesser(greater(row + column - block, 0.0), rooms.high[lane])
-    rooms.size[lane] = row * column * reciprocal(greater(block, 1.0))
-  }
-
-  rooms
 }
