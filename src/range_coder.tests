@@ -21,7 +21,12 @@ test "the format, worked by hand" {
   expect encode_all([upper_half, second_quarter]) == [0b1010_0000, 0, 0, 0, 0, 0]
 }
 
-test "every step comes back" (shares: List<Share>) { expect reads_back(encode_all(shares), shares) }
+test "every step comes back" (shares: List<Share>) {
+  expect reads_back(encode_all(shares), shares)
+
+  // This one's proof is only about calls that return.
+  expect every_step_comes_back(shares)
+}
 
 test "a carry runs back through many bytes" {
   // Middle thirds close in on one half from both sides, and the last step ends up above it.

@@ -1,6 +1,9 @@
 // What's left of a dense table's totals, part of the way through its diagonals.
 //
-// These are integers, since the prover can't tell that sums of whole floats are exact.
+// These are integers, since the prover can't tell that sums of whole floats are exact. Nothing here
+// wraps, as proofs/remainders.stet shows, and checking that as it runs would be slower.
+
+part proofs/remainders
 
 import ../compact { Totals }
 import ./diagonals { Place }
@@ -13,10 +16,15 @@ pub type Counts = [i32; width]
 pub type Remainders { rows: List<i32>, columns: List<i32>, blocks: List<i32> }
 
 pub fn Remainders.new(totals: Totals) -> Remainders {
+  claim result.is_at_start(totals, totals.origins.size)
+
   stations = totals.origins.size
   var rows = List.filled(stations + width, i32(0)), columns = copy rows, blocks = copy rows
   var left = i32(totals.trips)
   for at, total in totals.origins {
+    invariant Remainders { rows, columns, blocks }.is_at_start(totals, at)
+    invariant left == totals.trips - totals.origins[..at].sum()
+
     (rows[at], blocks[at]) = (i32(total), left)
     columns[at] = i32(totals.destinations[stations - 1 - at])
     left -= i32(total)
@@ -26,6 +34,9 @@ pub fn Remainders.new(totals: Totals) -> Remainders {
 }
 
 inline fn load(numbers: [i32], at: Int) -> Counts {
+  claim 0 <= at <= numbers.size - width
+    and every lane in 0..width { result[lane] == numbers[at + lane] }
+
   part = numbers[at..][..width]
   var vector = [i32(0); width]
   for lane in 0..width { vector[lane] = part[lane] }
@@ -33,11 +44,17 @@ inline fn load(numbers: [i32], at: Int) -> Counts {
 }
 
 inline fn store(edit numbers: [i32], at: Int, vector: Counts) {
+  claim numbers.size == (old numbers).size and every index, number in numbers {
+    number == if at <= index < at + width { vector[index - at] } else { (old numbers)[index] }
+  }
+
   edit part = numbers[at..][..width]
   for lane in 0..width { part[lane] = vector[lane] }
 }
 
 pub inline fn Remainders.remove(edit self, place: Place, counts: Counts) {
+  claim @has_lost(old self, place, counts)
+
   var rows = load(@rows, place.row), columns = load(@columns, place.column)
   var blocks = load(@blocks, place.row)
   for lane in 0..width {
@@ -55,10 +72,23 @@ pub inline fn Remainders.remove(edit self, place: Place, counts: Counts) {
 pub data Rooms { low: Floats = zeros, high: Floats = zeros, size: Floats = zeros }
 
 pub inline fn Remainders.rooms(self, place: Place) -> Rooms {
+  claim @has_place(place) and every lane in 0..width {
+    result.has_bounds(
+      lane,
+      @rows[place.row + lane],
+      @columns[place.column + lane],
+      @blocks[place.row + lane],
+    )
+  }
+
   (rows, columns) = (load(@rows, place.row), load(@columns, place.column))
   blocks = load(@blocks, place.row)
   var rooms = Rooms {}
   for lane in 0..width {
+    invariant every done in 0..lane {
+      rooms.has_bounds(done, rows[done], columns[done], blocks[done])
+    }
+
     (row, column, block) = (rows[lane], columns[lane], blocks[lane])
     high = min(row, column)
     rooms.high[lane] = F32(high)
