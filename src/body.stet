@@ -38,6 +38,8 @@ pub fn encode(day: Day, key: read Day?) -> Coded {
 
 // `known` is the index's stations, which include these.
 pub fn roster(stations: [Text], known: [Text]) -> List<u8> {
+  claim any read_roster(_, _) returned restored { restored == stations }
+
   var bytes = List<u8>()
   write_roster(stations, known, edit bytes)
   var input = cursor.new(bytes)
@@ -56,6 +58,9 @@ pub fn decode<E>(
   preview: fn([Text], compact.Table),
 ) -> Restored {
   claim if crc.crc32(0, body) != entry.checksum { fails }
+
+  // Tables may be printed as they're decoded, so failing afterward would be too late.
+  claim before coders.decode(_, _, _, _, _, _) { crc.crc32(0, body) == entry.checksum }
 
   if crc.crc32(0, body) != entry.checksum { fail Unreadable.bad_day(entry.date) }
   var input = cursor.new(body)

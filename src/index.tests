@@ -48,3 +48,25 @@ test "any flipped bit or missing end is refused" {
     }
   }
 }
+
+// A checksum would catch these first, unless someone had forged it.
+test "a listing that breaks a rule is refused, though its checksum matches" {
+  day = [u8(0), 0, 0, 5, 1, 2, 3, 4]  // The next date, with no key day and a body of five bytes.
+  keyed = [u8(0), 1, 0, 5, 1, 2, 3, 4]
+  expect decode_listing(concat([[1, 1, 'a'], day, keyed])).entries[1].key == 0
+
+  not_utf8 = concat([[1, 1, 0xff], day])
+  key_before_the_first = concat([[0], keyed])
+  key_with_a_key = concat([[0], day, keyed, keyed])
+  unknown_coder = concat([[0], [0, 0, 3, 5, 1, 2, 3, 4]])
+  date_too_late = concat([[0], [0xff, 0xff, 0xff, 0x7f], day[1..]])
+  cut_short = concat([[0], day[..7]])
+  listing =
+    each(not_utf8, key_before_the_first, key_with_a_key, unknown_coder, date_too_late, cut_short)
+  expect decode_listing(listing) fails :bad_index
+}
+
+fn decode_listing(listing: [u8]) -> Index {
+  checksum = crc.crc32(0, listing)
+  Index.decode(Header { lists_coders: true, listing_size: u32(listing.size), checksum }, listing)
+}

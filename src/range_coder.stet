@@ -178,6 +178,7 @@ pub inline fn Decoder.advance(edit self, share: Share) {
 
 // Fails unless the bytes end exactly as an encoder that stopped here would have ended them.
 pub fn Decoder.finish(self) {
+  claim never panics
   claim succeeds == (@offset == 0 and @rest.is_empty())
 
   if @offset != 0 or not @rest.is_empty() { fail Corrupt {} }
