@@ -65,9 +65,6 @@ fn carry(edit bytes: [u8]) {
   }
 
   for at in reverse 0..bytes.size {
-    invariant bytes[..at] == (old bytes)[..at]
-    invariant every done in at..bytes.size { bytes[done] == 0 and (old bytes)[done] == 255 }
-
     bytes[at] = bytes[at] +% 1
     if bytes[at] != 0 {
       proof carried(old bytes, bytes, at)
@@ -82,7 +79,6 @@ pub fn Encoder.finish(take self) -> List<u8> {
   claim result.size == (old self).interval().size
     and big_endian(result) == (old self).interval().low
 
-  proof big_endian_join(@bytes, u64(@low).be_bytes()[8 - window_bytes..])
   @bytes + u64(@low).be_bytes()[8 - window_bytes..]
 }
 
@@ -164,7 +160,6 @@ pub inline fn Decoder.advance(edit self, share: Share) {
   }
 
   while range < min_range {
-    invariant 0 <= offset < range <= window
     invariant Reading { rest: @rest, offset, range }.refilled() == narrowed.refilled()
 
     byte = @rest.first() else fail Corrupt {}

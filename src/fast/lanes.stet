@@ -90,10 +90,7 @@ inline fn Tails.find(edit self, forecasts: [Forecasts], counts: [Floats]) {
   claim every turn in 0..counts.size { @are_for(turn, forecasts[turn], counts[turn], width) }
 
   for turn, vector in counts {
-    invariant every done in 0..turn { @are_for(done, forecasts[done], counts[done], width) }
-
     for lane in 0..width {
-      invariant every done in 0..turn { @are_for(done, forecasts[done], counts[done], width) }
       invariant @are_for(turn, forecasts[turn], vector, lane)
 
       forecast = forecasts[turn].at(lane)
@@ -187,18 +184,6 @@ pub simd fn Writer.write(edit self, forecasts: [Forecasts], counts: [Floats]) {
     size = min(forecasts.size - first, turns)
     @tails.find(forecasts[first..][..size], counts[first..][..size])
     for turn in 0..size {
-      invariant every later in 0..size {
-        @tails.are_for(later, forecasts[first + later], counts[first + later], width)
-      }
-
-      invariant every any_turn in 0..turns {
-        every lane in 0..width {
-          if is_always_fixed(forecasts, counts, any_turn, lane) {
-            @is_unmoved(old self, any_turn, lane)
-          }
-        }
-      }
-
       @write_vector(turn, forecasts[first + turn], counts[first + turn])
     }
   }
@@ -351,7 +336,6 @@ pub simd fn Reader.read(edit self, forecasts: [Forecasts], edit counts: [Floats]
       invariant are_within(forecasts, counts, first + turn)
 
       for lane in 0..width {
-        invariant are_within(forecasts, counts, first + turn)
         invariant every done in 0..lane {
           forecasts[first + turn].allows(done, counts[first + turn][done])
         }
@@ -366,12 +350,6 @@ pub simd fn Reader.read(edit self, forecasts: [Forecasts], edit counts: [Floats]
 
     @tails.find(forecasts[first..][..size], counts[first..][..size])
     for turn in 0..size {
-      invariant are_within(forecasts, counts, first + size)
-
-      invariant every later in turn..size {
-        @tails.are_for(later, forecasts[first + later], counts[first + later], width)
-      }
-
       @read_vector(turn, forecasts[first + turn], edit counts[first + turn])
     }
   }
@@ -394,10 +372,6 @@ inline fn Reader.read_vector(edit self, turn: Int, forecasts: Forecasts, edit co
 
   var offsets = @offsets[turn], ranges = @ranges[turn]
   for lane in 0..width {
-    invariant every at in lane..width {
-      offsets[at] == @offsets[turn][at] and ranges[at] == @ranges[turn][at]
-    }
-
     invariant every at in 0..lane {
       if offsets[at] < ranges[at] {
         forecasts.at(at).narrows_to(counts[at], @lane_at(turn, at), Lane {
@@ -418,13 +392,6 @@ inline fn Reader.read_vector(edit self, turn: Int, forecasts: Forecasts, edit co
   missed = masks.bitmask_x16(lane => offsets[lane] >= ranges[lane])
   if missed != 0 {
     (offsets, ranges) = @mend(turn, missed, forecasts, offsets, ranges, edit counts)
-  }
-
-  prove every lane in 0..width {
-    forecasts.at(lane).narrows_to(counts[lane], (old self).lane_at(turn, lane), Lane {
-      offset: offsets[lane],
-      range: ranges[lane],
-    })
   }
 
   @refill(turn, offsets, ranges)
@@ -459,7 +426,6 @@ fn Reader.mend(
 
   var rest = u64(lanes)
   while rest != 0 {
-    invariant if forecasts.allows_all(old counts) { forecasts.allows_all(counts) }
     invariant every at in 0..64 {
       if has_bit(rest, at) { has_bit(lanes, at) }
     }

@@ -22,9 +22,6 @@ pub fn Remainders.new(totals: Totals) -> Remainders {
   var rows = List.filled(stations + width, i32(0)), columns = copy rows, blocks = copy rows
   var left = i32(totals.trips)
   for at, total in totals.origins {
-    invariant Remainders { rows, columns, blocks }.is_at_start(totals, at)
-    invariant left == totals.trips - totals.origins[..at].sum()
-
     (rows[at], blocks[at]) = (i32(total), left)
     columns[at] = i32(totals.destinations[stations - 1 - at])
     left -= i32(total)

@@ -103,10 +103,7 @@ inline fn walk<E>(
   var shares = List.filled(width, F32(0))
   spreads.fade()
   for row, total in grid.rows.totals {
-    invariant columns_left.size == width and shares.size == width
-    invariant every at in 0..width { columns_left[at] == left_in_column(grid, cells, at) }
     invariant table_left == columns_left.sum() and table_left == grid.rows.totals[row..].sum()
-    invariant every at in 0..row { left_in_row(grid, cells, at) == 0 }
     invariant has_untouched_rows(grid, cells, row)
 
     find_row_shares(estimates[row * width..][..width], columns_left, edit shares)

@@ -17,7 +17,6 @@ pub fn every_step_comes_back(shares: [Share]) -> Bool {
   }
 
   stream = encoder.finish()
-  proof holds_earlier(shares, stream, 0)
   var decoder = Decoder.new(stream)
   for at, share in shares {
     invariant decoder.reading() == interval_after(shares[..at]).reading(stream)

@@ -19,7 +19,6 @@ pub fn bounds_follow_the_table(table: [List<u16>], totals: Totals) -> ProofOnly<
 
     diagonal = layout.diagonal(sum)
     spec first_row = max(sum - table.size + 1, 0)
-    proof same_frontier(left, table, sum, 0, sum, first_row)
     for vector in 0..diagonal.vectors() {
       invariant are_right and left.follows(table, sum, first_row + vector * width)
 
@@ -30,10 +29,6 @@ pub fn bounds_follow_the_table(table: [List<u16>], totals: Totals) -> ProofOnly<
 
       var counts: Counts = [0; width]
       for lane in 0..width {
-        invariant every done in 0..lane {
-          counts[done] == cell(table, place.row + done, sum - place.row - done)
-        }
-
         counts[lane] = table.get(place.row + lane)?.get(sum - place.row - lane) else 0
       }
 
@@ -41,8 +36,6 @@ pub fn bounds_follow_the_table(table: [List<u16>], totals: Totals) -> ProofOnly<
       left.remove(place, counts)
       proof removing_follows(before, left, table, sum, place, counts)
     }
-
-    proof same_frontier(left, table, sum, first_row + diagonal.vectors() * width, sum + 1, 0)
   }
 
   proof_only(are_right)
@@ -57,6 +50,7 @@ pub proof fn bounds_allow_what_fits(table: [List<u16>], row: Int, column: Int, c
       and 0 <= row_from(table, row, column) - count <= block_from(table, row, column + 1))
   claim least(table, row, column) <= cell(table, row, column) <= most(table, row, column)
 
+  // The later columns hold the rest of this row, and the rows below it besides.
   block_by_rows(table, row, column + 1)
 }
 
@@ -231,7 +225,6 @@ proof fn block_is_within_table(table: [List<u16>], row: Int, column: Int) {
   claim block_from(table, row, column) <= block_from(table, 0, 0)
 
   if row > 0 {
-    block_by_rows(table, row - 1, column)
     block_is_within_table(table, row - 1, column)
   } else if column > 0 {
     block_is_within_table(table, row, column - 1)
@@ -256,20 +249,6 @@ proof fn starts_right(left: Remainders, totals: Totals, table: [List<u16>]) {
   prove every row in 0..table.size { left.blocks[row] == block_from(table, row, 0) } by {
     block_at_start(totals, table, row)
   }
-}
-
-proof fn same_frontier(
-  left: Remainders,
-  table: [List<u16>],
-  sum: Int,
-  next_row: Int,
-  other_sum: Int,
-  other_row: Int,
-) {
-  require left.follows(table, sum, next_row)
-  require (other_sum == sum and next_row == 0 and other_row == max(sum - table.size + 1, 0))
-    or (other_sum == sum + 1 and other_row == 0 and next_row >= min(sum + 1, table.size))
-  claim left.follows(table, other_sum, other_row)
 }
 
 spec fn is_on_diagonal(place: Place, size: Int, sum: Int) -> Bool {
@@ -326,7 +305,6 @@ proof fn rooms_are_right(
     }
   } by {
     lane_is_right(left, table, sum, place, lane)
-    block_by_rows(table, place.row + lane, sum - place.row - lane + 1)
   }
 }
 
@@ -345,23 +323,4 @@ proof fn removing_follows(
   }
 
   claim after.follows(table, sum, place.row + width)
-
-  size = table.size
-  prove every at in 0..size + width {
-    after.rows[at] == row_from(table, at, next_column(size, sum, place.row + width, at))
-      and after.blocks[at] == block_from(table, at, next_column(size, sum, place.row + width, at))
-  } by {
-    if place.row <= at < place.row + width {
-      lane_is_right(before, table, sum, place, at - place.row)
-    }
-  }
-
-  prove every at in 0..size + width {
-    after.columns[at]
-      == column_from(table, next_row_in(size, sum, place.row + width, size - 1 - at), size - 1 - at)
-  } by {
-    if place.column <= at < place.column + width {
-      lane_is_right(before, table, sum, place, at - place.column)
-    }
-  }
 }
