@@ -192,6 +192,8 @@ pub simd fn Writer.write(edit self, forecasts: [Forecasts], counts: [Floats]) {
 inline fn Writer.write_vector(edit self, turn: Int, forecasts: Forecasts, counts: Floats) {
   proved require 0 <= turn < turns and @tails.are_for(turn, forecasts, counts, width)
   claim identical(@tails, old @tails)
+
+  // A fixed count leaves its lane as it was.
   claim every other in 0..turns {
     every lane in 0..width {
       if other != turn or forecasts.fixes(lane, counts[lane]) { @is_unmoved(old self, other, lane) }
@@ -208,7 +210,7 @@ inline fn Writer.write_vector(edit self, turn: Int, forecasts: Forecasts, counts
     )
   }
 
-  // Nor is a fixed count sent in the side stream.
+  // A fixed count is never sent in the side stream.
   claim before write_escaped(lanes, _, _, _) {
     every lane in 0..width {
       if forecasts.fixes(lane, counts[lane]) { not has_bit(lanes, lane) }

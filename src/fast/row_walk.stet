@@ -64,6 +64,8 @@ pub type Walk<lanes> {
   claim every column in Int(@stations)..@columns.left.size { @columns.left[column] == 0 }
 
 pub fn Walk.new<lanes>(take memory: Memory, totals: Totals) -> Walk<lanes> {
+  claim result.columns.left.starts_with(totals.destinations)
+
   (stations, columns) = (totals.destinations.size, Columns(totals.destinations))
   Walk {
     memory,
