@@ -8,6 +8,9 @@
 - SPEC.md speaks of one earlier table. Each table's cells do borrow from one, but on top of the sum
   of the day's tables and the key day's, as far as its first after this hour. Its totals may borrow
   from another. That's smaller.
+- SPEC.md doesn't say how a lender's cost is measured. The dense coder, and both fast coders' totals,
+  measure how far counts stray once, with the first lender, and price every lender with that. Should
+  each get its own measure? For now it doesn't.
 - An hour that repeats when the clocks go back has no place of its own. Should its rows be added
   together? For now they're refused as duplicates.
 - Should a day whose rows are all zero count as missing? For now it's stored, with no rows.

@@ -64,26 +64,60 @@ general coder do time and memory grow with the square of the stations, when most
 
 ## What's proved
 
-- In the general coder, the bounds allow a count exactly if it fits what's left of its row, its column
-  and the later columns, and a forecast is never made for a count whose bounds meet. Keeping track of
-  what's left is only tested, and so are the other two coders' bounds.
+**Coding steps**
+- Any list of steps comes back from the range coder in src/range_coder.stet, which has all of the
+  general coder's steps and the sparse coder's cells. Turning a count into steps and back is only
+  tested.
+- The vector range coder (src/fast/lanes.stet) has the dense coder's cells and both fast coders'
+  totals. One step of it is proved. Every count gets a part of its lane's range, no two parts
+  overlap, the reader only moves into a part that has its offset, and a refill undoes what the writer
+  did for it. That takes for granted that a curve's chances are between 0 and 1 and fall as the count
+  rises. That, the search for a count, escapes, and the order of the lanes' bytes are only tested.
+
+**Bounds, and cells that take no step.** In each coder, the bounds allow a count exactly if it fits
+what's left of its row, its column and the columns still to come. A decoded count is within its
+bounds, even from damaged bytes.
+- General: what's left is the totals less the cells so far, and the cells use up every total. A
+  forecast is never made for a count whose bounds meet.
+- Dense: going through any table by diagonals gives every cell those bounds, and a count whose bounds
+  meet leaves the vector coder as it was. The first is proved of a copy of the coder's loop, which
+  calls the same functions. The real loop is only tested, and so is that counts and bounds pass
+  exactly between floats and integers, which the claim on decoded counts relies on.
+- Sparse: each cell's trips come off its row and its column. The encoder takes a step for the next
+  cell's place only if there's a choice, and one for each trip that its bounds leave in doubt. Going
+  on to the row's next cell takes for granted that no column is listed twice in the row, which is
+  only tested.
+
+**Lenders**
+- A permitted lender is always among the tables listed as earlier. The key day's hour, the previous
+  table and the busiest morning table in reverse are permitted whenever they're listed, and every
+  permitted lender is offered. Making that list, and the other three mornings, are only tested.
 - The option that's picked is priced no higher than any other that's offered. That the prices match
-  real bytes, and that every permitted lender is offered, are only tested.
-- A permitted lender is always among the tables listed as earlier, and if any of those is from the
-  morning, a morning table is permitted in reverse.
+  real bytes is only tested.
+
+**Archives**
+- The quick way of reading a day never passes the fast coders' limits on stations or on an hour's
+  trips, or takes a count that was marked as too large. The marking, and the slow way, are only tested.
 - In every index, a day names at most one key day, which comes earlier and names none.
-- An index or a day whose checksum doesn't match is refused. No bytes can crash the reader of the
-  index, or the decoder in src/range_coder.stet. The rest of decoding, including the vector range
-  decoder, is only tested on damaged bytes.
+- An index or a day whose checksum doesn't match is refused, before any of it is decoded. No bytes can
+  crash the reader of the index, or the decoder in src/range_coder.stet. That they can't crash the
+  rest of decoding is only tested.
+- `pack` changes files only by saving, and only once the whole archive is built.
 
 ## What's checked at run time, or only tested
 
-- That every count comes back isn't proved. `pack` decodes each day that it codes, and stops without
-  saving if there's any difference. The whole trip from CSV to CSV is tested on generated rows, on
-  six simulated weeks, and on a few days of two large networks. slow/years.sh tries three years.
+- That every count comes back isn't proved as a whole. `pack` decodes each day that it codes, and
+  stops without saving if there's any difference. It's proved that a day is only coded with that
+  check, and that the check compares every table in full. Tests give it days that differ slightly.
+- The whole trip from CSV to CSV is tested on generated rows, on six simulated weeks, on a few days
+  of two large networks, and on days at the fast coders' limits. slow/years.sh tries three years. A
+  day of over 65,535 stations is read in a test but never coded, which would take over 17 GB.
 - The reader of CSV is compared with a plain one, on generated rows and damaged ones.
 - For each coder, which cells take a coding step is compared with a brute-force model, on every table
-  of three stations and up to six trips.
+  of three stations and up to six trips. A second model takes the dense coder to 35 stations, and
+  the sparse one to 70.
+- For each coder's totals and cells, the chosen lender is compared with the real bytes of all that
+  are permitted, with a key day and without.
 - Tests check that restoring a day reads at most one other, and that a kill, a power loss, a failing
   disk or a second command leaves the old archive or the new one.
 - The archives in test/golden/ guard both versions of the format against accidental change.
