@@ -151,3 +151,27 @@ test "damage to a key day is reported for a day that's decoded along with it" {
   archive[archive.size - index_of(archive).bodies_size() + 100] ^= 1
   expect unpacked(archive, Period { from: monday.plus_days(2) }) fails :bad_day(Date { day: 5, .. })
 }
+
+// It's just large enough for a fast coder, and its counts are like no other date's.
+fn busy_day(date: Date) -> Text {
+  var text = ""
+  for at in 0..1024 {
+    trips = if at == 0 { date.day_number() } else { 1 + at % 3 }
+    text.add("{date},8,s{(at / 32).zero_pad(2)},s{(at % 32).zero_pad(2)},{trips}\n")
+  }
+
+  text
+}
+
+// Four weeks that share their key days start on the Tuesday before.
+const saturday = Date { year: 2026, month: 1, day: 17 }
+
+test "two Saturdays come back, with only weekdays in the three weeks between them" {
+  dates = List.filled_by(22, offset => Date.from_day_number(saturday.day_number() + offset))
+  days = dates
+    .filter(date => date.weekday() < 6 or date == dates[0] or date == dates[21])
+    .map(date => busy_day(date))
+  restored = unpacked(pack(days.join("")), Period {}).text.lines()
+  for at, line in days.join("").lines() { expect restored.get(at) == line }
+  expect restored.size == 1024 * days.size
+}
