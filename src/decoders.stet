@@ -16,7 +16,7 @@ pub type Role = leads | goes_first | goes_later
 pub type Decoded = day(Frozen<Day>) | damaged(Unreadable)
 
 // A job sends either all of its tables, after its stations, or else none of them.
-pub type News = stations(List<Text>) | table(Table) | done(position: Size, Decoded)
+pub type News = stations(position: Size, List<Text>) | table(Table) | done(position: Size, Decoded)
 
 pub locked port Crew = cores.Crew<Job>
 pub locked port ForPrinter = Queue<News> { handle }
@@ -50,7 +50,7 @@ fn Job.decode(self, known: [Text]) -> Day {
     :ready(day) => @decode_with(day.value, known, () => none)
     :from_leader => {
       // A leader that has no tables has nothing to lend.
-      :stations(stations) = @hear_leader() else return @decode_with(none, known, () => none)
+      :stations(_, stations) = @hear_leader() else return @decode_with(none, known, () => none)
       var is_done = false
       @decode_with(Day { date: @entry.date, stations, tables: :compact([]) }, known, () => {
         if not is_done and @hear_leader() is :table(table) { return table }
@@ -70,7 +70,7 @@ fn Job.decode_with<E>(
   var is_first = true
   restored = body.decode(@bytes, @entry, key, known, more_of_key, (stations, table) => {
     if @role == :goes_later { return }
-    if replace(edit is_first, false) { @send_early(:stations(stations)) }
+    if replace(edit is_first, false) { @send_early(:stations(@position, stations)) }
     @send_early(:table(table))
   })
 

@@ -36,7 +36,10 @@ pub fn unpack<E>(
       for next in upcoming { progress.start(next, read_body) }
       if progress.decoded(position) is not none { break }
       match take decoders.receive() {
-        :stations(stations) => printer.start_day(stations)
+        :stations(sender, stations) => {
+          if sender != position { panic("only the day that's being printed sends its tables") }
+          printer.start_day(stations)
+        }
         :table(table) => printer.print_table(index.entries[position].date, table, emit)
         :done(finished, decoded) => progress.days[finished] = decoded
       }

@@ -166,12 +166,37 @@ fn busy_day(date: Date) -> Text {
 // Four weeks that share their key days start on the Tuesday before.
 const saturday = Date { year: 2026, month: 1, day: 17 }
 
+fn four_weeks() -> List<Date> {
+  List.filled_by(28, offset => Date.from_day_number(saturday.day_number() + offset))
+}
+
 test "two Saturdays come back, with only weekdays in the three weeks between them" {
-  dates = List.filled_by(22, offset => Date.from_day_number(saturday.day_number() + offset))
+  dates = copy four_weeks()[..22]
   days = dates
     .filter(date => date.weekday() < 6 or date == dates[0] or date == dates[21])
     .map(date => busy_day(date))
   restored = unpacked(pack(days.join("")), Period {}).text.lines()
   for at, line in days.join("").lines() { expect restored.get(at) == line }
   expect restored.size == 1024 * days.size
+}
+
+type Week = weekdays | saturday | whole
+
+// Each week starts on a Saturday, and the fourth runs into the next key days.
+test "large days come back under their own dates, whichever days the calendar has" {
+  set_time_limit(120s)
+  weeks = [each(Week.all), each(Week.all), each(Week.all), each(Week.all)]
+  dates = four_weeks().filter(date => {
+    match weeks[(date.day_number() - saturday.day_number()) / 7] {
+      :weekdays => date.weekday() < 6
+      :saturday => date.weekday() == 6
+      :whole => true
+    }
+  })
+
+  days = dates.map(date => busy_day(date))
+  archive = pack(days.join(""))
+  for first in 0..3 {
+    expect unpacked(archive, Period { from: dates[first] }).text == days[first..].join("")
+  }
 }
