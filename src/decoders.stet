@@ -7,11 +7,12 @@ import ./compact { Table }
 import ./day { Day }
 import ./index { Entry, Unreadable }
 
-// Most jobs wait for their key day, and report when they're done. To restore the first day sooner,
-// its key day `leads` and passes it each table, and it passes its own to the printer.
+// Most jobs wait for their key day, and report when they're done. One that the printer is already
+// waiting for `goes_now`, and passes it each table. To restore the first day sooner, its key day
+// `leads`, and passes its own tables to that day's job.
 pub data Job { position: Size, entry: Entry, bytes: List<u8>, key: Key, role: Role }
 pub type Key = not_needed | ready(Frozen<Day>) | from_leader
-pub type Role = leads | goes_first | goes_later
+pub type Role = leads | goes_now | goes_later
 
 pub type Decoded = day(Frozen<Day>) | damaged(Unreadable)
 

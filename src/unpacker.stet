@@ -24,8 +24,8 @@ pub fn unpack<E>(
 ) {
   var wanted = List.filled_by(index.entries.size, position => Size(position))
   wanted.retain(position => period.has(index.entries[position].date))
-  var progress = Progress { index, first: wanted.first() else return }, printer = Printer.new()
-  progress.start_first_with_key(read_body)
+  var progress = Progress { index }, printer = Printer.new()
+  progress.start_with_key(wanted.first() else return, read_body)
   ahead = cores.count() + 2
   for at, position in wanted {
     // Key days are started sooner, since others have to wait for them.
@@ -33,7 +33,10 @@ pub fn unpack<E>(
     progress.days.retain((other, _) => other >= position or keys.has(other))
     upcoming = keys + wanted[at..].first_items(ahead)
     loop {
-      for next in upcoming { progress.start(next, read_body) }
+      for next in upcoming {
+        progress.start(next, if next == position { :goes_now } else { :goes_later }, read_body)
+      }
+
       if progress.decoded(position) is not none { break }
       match take decoders.receive() {
         :stations(sender, stations) => {
@@ -52,23 +55,28 @@ pub fn unpack<E>(
   }
 }
 
-// `days` has those that have been started, by their positions. `first` is the first to be printed.
-data Progress { index: read Index, first: Size, days: Map<Size, Decoded?> = Map() }
+// `days` has those that have been started, by their positions. A key day is dropped while no day
+// needs it, and may be started again after it's been printed.
+data Progress { index: read Index, days: Map<Size, Decoded?> = Map() }
 
 fn Progress.decoded(self, position: Size) -> read Decoded? { try try @days.get(position) }
 
 // If both have fast coders, the first day needn't wait for all of its key day.
-fn Progress.start_first_with_key<E>(edit self, read_body: fn(Entry) -> List<u8> fails E) {
-  key = @index.entries[@first].key else return
-  if [key, @first].any(position => @index.entries[position].coder == :general) { return }
+fn Progress.start_with_key<E>(edit self, first: Size, read_body: fn(Entry) -> List<u8> fails E) {
+  key = @index.entries[first].key else return
+  if [key, first].any(position => @index.entries[position].coder == :general) { return }
   @launch(key, :not_needed, :leads, read_body)
-  @launch(@first, :from_leader, :goes_first, read_body)
+  @launch(first, :from_leader, :goes_now, read_body)
 }
 
 // Does nothing if the day has been started, or its key day isn't ready.
-fn Progress.start<E>(edit self, position: Size, read_body: fn(Entry) -> List<u8> fails E) {
+fn Progress.start<E>(
+  edit self,
+  position: Size,
+  role: Role,
+  read_body: fn(Entry) -> List<u8> fails E,
+) {
   if @days.has(position) { return }
-  role: Role = if position == @first { :goes_first } else { :goes_later }
   key = @index.entries[position].key else return @launch(position, :not_needed, role, read_body)
   match copy @decoded(key) {
     some(:day(day)) => @launch(position, :ready(day), role, read_body)
