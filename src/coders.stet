@@ -20,13 +20,23 @@ const most_dense_stations = (dense_share * compact.max_table_trips).isqrt()
 const most_sparse_mean = 4
 
 pub fn choose(day: Day, key: read Day?) -> Coder {
+  // A large day that fits the fast coders never has all of its pairs visited, unless there are at
+  // most 32 of them for each row or for each trip.
+  claim if day.tables is :compact(own) and key?.tables is not some(:wide(_)) {
+    result == :sparse
+      or row_count(own) < 1000
+      or own.size * day.stations.size.pow(2) <= 32 * max(row_count(own), trip_count(own))
+  }
+
   :compact(tables) = day.tables else return :general
-  cells = tables.sum(table => table.rows.cells.size)
+  cells = row_count(tables)
   if cells < least_fast_cells or key?.tables is some(:wide(_)) { return :general }
   if cells * dense_share >= tables.size * day.stations.size.pow(2) { return :dense }
-  trips = tables.sum(table => Int(table.totals.trips))
-  if trips <= cells * most_sparse_mean { :sparse } else { :general }
+  if trip_count(tables) <= cells * most_sparse_mean { :sparse } else { :general }
 }
+
+fn row_count(tables: [Table]) -> Int { tables.sum(table => table.rows.cells.size) }
+fn trip_count(tables: [Table]) -> Int { tables.sum(table => Int(table.totals.trips)) }
 
 // The coder has to be the one that was chosen.
 pub fn encode(day: Day, coder: Coder, key: read Day?) -> List<u8> {
