@@ -38,12 +38,13 @@ or a file that can't be read or written.
 
 Three coders work that way, and src/coders.stet picks one for each day.
 
-- The **dense** coder (src/fast/dense.stet) is for a day when at least one cell in 32 has trips. It
-  codes a whole diagonal of the table at once, with vector instructions.
+- The **dense** coder (src/fast/dense.stet) is for a day when at least one cell in 32 has trips, or
+  there's a trip for every three cells. It codes a whole diagonal of the table at once, with vector
+  instructions.
 - The **sparse** coder (src/fast/sparse.stet) skips from one cell that has trips to the next.
 - The **general** coder (src/general/) takes a cell at a time, and is much slower. It gets days of
-  under 1,000 rows, sparse days whose counts average over 4, and days that are too large for the
-  others, or whose key day is: over 65,535 stations or trips in a cell, or 8,388,607 in an hour.
+  under 1,000 rows, and days that are too large for the others, or whose key day is: over 65,535
+  stations or trips in a cell, or 8,388,607 in an hour.
 
 src/index.stet and src/body.stet describe the file's layout. `pack` writes version 2 of it. Archives
 in version 1, which has only the general coder, still open.

@@ -16,8 +16,9 @@ const least_fast_cells = 1000
 const dense_share = 32
 const most_dense_stations = (dense_share * compact.max_table_trips).isqrt()
 
-// The sparse coder takes a step for each trip, so it only suits cells that have few.
-const most_sparse_mean = 4
+// The sparse coder takes a step for each trip, in the time that the dense one takes for this many
+// cells. So a day is dense too if it has enough trips, however few cells they're in.
+const cells_per_step = 3
 
 pub fn choose(day: Day, key: read Day?) -> Coder {
   // A large day that fits the fast coders never has all of its pairs visited, unless there are at
@@ -31,8 +32,12 @@ pub fn choose(day: Day, key: read Day?) -> Coder {
   :compact(tables) = day.tables else return :general
   cells = row_count(tables)
   if cells < least_fast_cells or key?.tables is some(:wide(_)) { return :general }
-  if cells * dense_share >= tables.size * day.stations.size.pow(2) { return :dense }
-  if trip_count(tables) <= cells * most_sparse_mean { :sparse } else { :general }
+  pairs = tables.size * day.stations.size.pow(2)
+  if pairs <= max(cells * dense_share, trip_count(tables) * cells_per_step) {
+    :dense
+  } else {
+    :sparse
+  }
 }
 
 fn row_count(tables: [Table]) -> Int { tables.sum(table => table.rows.cells.size) }

@@ -38,12 +38,12 @@ test "a day comes back when it has more stations than its key day, fewer, or non
   _ = round_trip(busy_day(names(2, 28)), key, :dense)
 }
 
-test "a day whose pairs are mostly empty is sparse, unless its counts are large" {
-  trips = each(4, 5)
+test "a day whose pairs are mostly empty is sparse, unless it has a trip for every three" {
+  trips = each(4, 5, 199, 200)
   cells = List.filled_by(600, at => Cell { origin: u32(at), destination: u32(at * 7 % 600), trips })
   day = Day(monday, names(0, 600), [days.Table(8, cells), days.Table(9, cells)])
   key = each(day, busy_day(names(590, 620)))
-  _ = round_trip(day, key, if trips == 4 { :sparse } else { :general })
+  _ = round_trip(day, key, if trips < 200 { :sparse } else { :dense })
 }
 
 // The first table starts with a square of cells, in which trips can move and leave the totals

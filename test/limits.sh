@@ -27,6 +27,10 @@ for extra in 0 1; do
   try_day "for (i = 0; i < 1270; i++) row(i / 127, i % 127, i < 127 ? 65535 : i == 500 ? 64520 + $extra : 1)"
 done
 
+# Nearly the most trips, in few cells: for the sparse coder, and for the dense one.
+try_day "for (i = 0; i < 6000; i++) row(i, (i * 7 + 1) % 6000, i < 127 ? 65535 : 11)"
+try_day "for (i = 0; i < 1500; i++) row(i, (i * 7 + 1) % 1500, i < 127 ? 65535 : 47)"
+
 # The most trips in a sparse hour, and the most stations. With one more, the general coder would take
 # minutes and gigabytes.
 try_day "for (i = 0; i < 2097152; i++) row(i / 128, i % 128 * 128 + int(i / 128) % 128, i ? 4 : 3)"
