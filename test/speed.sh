@@ -16,3 +16,6 @@ try_day() {
 
 # Most pairs are empty, and the rest are busy.
 try_day "for (i = 0; i < 5000; i++) row(i, (i * 7 + hour) % 5000, 5)"
+
+# Every trip starts at one station.
+try_day "for (i = 0; i < 20000; i++) row(0, i, 1)"
