@@ -17,5 +17,13 @@ try_day() {
 # Most pairs are empty, and the rest are busy.
 try_day "for (i = 0; i < 5000; i++) row(i, (i * 7 + hour) % 5000, 5)"
 
-# Every trip starts at one station.
-try_day "for (i = 0; i < 20000; i++) row(0, i, 1)"
+# A hub has a trip to every station, from every station, or both. It comes first, midway or last.
+for hub in 0 10000 19999; do
+  out="for (j = 0; j < 20000; j++) row($hub, j, 1)"
+  try_day "$out"
+  try_day "for (i = 0; i < 20000; i++) row(i, $hub, 1)"
+  try_day "for (i = 0; i < 20000; i++) if (i == $hub) $out; else row(i, $hub, 1)"
+done
+
+# A few hubs share the trips, so no row has the table to itself until the last.
+try_day "for (i = 0; i < 60000; i++) row(i / 20000, i % 20000, 1 + i % 2)"
