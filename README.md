@@ -60,8 +60,9 @@ measures them again. No real ridership has been tried.
 | 400 stations, 30 days | 22.6 M | 1,087 MB | 11.1 MB | 0.8 s | 0.2 s | 30 ms |
 | 2,000 quiet stations, 30 days | 2.6 M | 138 MB | 2.9 MB | 0.4 s | 0.2 s | 25 ms |
 
-Packing those takes about 50, 80 and 60 MB of memory, and restoring a day 6, 23 and 14 MB. Only in the
-general coder do time and memory grow with the square of the stations, when most pairs are empty.
+Packing those takes about 50, 80 and 60 MB of memory, and restoring a day 6, 23 and 14 MB. The dense and
+general coders visit every pair, so their time and memory grow with the square of the stations. The
+sparse coder's follow the trips, though each row may also scan the stations, 32 at a time.
 
 ## What's proved
 

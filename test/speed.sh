@@ -1,7 +1,10 @@
 #!/bin/sh
-# Gives the built program, $PROGRAM, days that have many stations and few rows. Each takes about a
-# second, and would take minutes if the time grew with the square of the stations.
+# Gives the built program, $PROGRAM, days that have many stations and few rows. Each takes a few
+# seconds at most, and would take minutes if a coder went through every pair of stations.
 set -e
+
+# This is processor time, for each command, so a busy machine doesn't matter.
+ulimit -t 30
 
 # The argument is an awk program that calls `row` for each cell of an hour, in order.
 try_day() {
@@ -10,8 +13,8 @@ try_day() {
     function row(from, to, trips) { printf "2026-01-06,%d,s%05d,s%05d,%d\n", hour, from, to, trips }
     BEGIN { for (hour = 0; hour < 24; hour++) { '"$1"' } }' > trips.csv
 
-  timeout 30 "$PROGRAM" pack trips.csv -o trips.pp
-  timeout 30 "$PROGRAM" unpack trips.pp | cmp - trips.csv
+  "$PROGRAM" pack trips.csv -o trips.pp
+  "$PROGRAM" unpack trips.pp | cmp - trips.csv
 }
 
 # Most pairs are empty, and the rest are busy.

@@ -41,13 +41,15 @@ inline fn Tally.rate(self) -> F32 { @hits / @tries }
 //   that is out of date. While a row is being started, the low bits mark the lenders that have it.
 // - `gains` is how much likelier a familiar pair is, and is learned as `for_gain / against_gain`.
 // - `mass_left` is the mass before the cursor, as a float's bits.
-// - Nothing is fixed while the cursor is at or after `roomy_from`.
+// - Nothing is fixed while the cursor is at or after `roomy_from`. Below that, `rooms` has the room
+//   before each position that the cursor could be at.
 pub type Walk<lanes> {
   memory: Memory,
   stations: u32,
   columns: Columns,
   sums: List<u32>,
   tags: List<u32>,
+  rooms: List<Room>,
   first_tag: u32 = 256,
   for_gain: [F32; lanes] = [2.0; lanes],
   against_gain: [F32; lanes] = [0.5; lanes],
@@ -72,6 +74,7 @@ pub fn Walk.new<lanes>(take memory: Memory, totals: Totals) -> Walk<lanes> {
     stations: u32(stations),
     sums: List.filled((stations + 1) * lanes + block_size, u32(0)),
     tags: List.filled(stations.round_up(block_size), u32(0)),
+    rooms: List.filled(2 * stations + 1, Room {}),
     columns,
   }
 }
@@ -110,7 +113,9 @@ pub inline fn Walk.start_row<lanes>(edit self, origin: u16, total: u32, lent: [L
   @set_cursor(@stations + @partner_count, @mass_before(@stations + @partner_count))
   @row_left = total
   @cells_per_trip = u32((256.0 * @memory.cells.rate()).to_int_clamped(0, 256))
-  @roomy_from = @room_before(@cursor).end
+  var rooms = @rooms.take()
+  @roomy_from = @count_rooms(edit rooms)
+  @rooms = rooms
 }
 
 // A lender's table. Its mark has the bit for its lane.
@@ -148,62 +153,62 @@ inline fn sum_masses<lanes>(
   }
 }
 
-// What the cells before a position could hold, and the last that could hold any. Counting stops at
-// `end` if they're roomy, which means that the row could do without that one. If they aren't, `end`
-// is past the position.
-data Room { trips: u32, last: u32, end: u32 }
+// What the cells before a position could hold, and the last that could hold any.
+data Room { trips: u32 = 0, last: u32 = 0 }
 
-simd fn Walk.room_before<lanes>(self, limit: u32) -> Room {
-  claim if result.end > limit {
-    result.end == limit + 1 and @is_tight(result, limit)
+// Notes the room before each position that has space, as far as one that the row could do without,
+// and returns the position after that. If there's none, it ends with the room before the cursor.
+// It's done once for the row, since counting again at each cell would take a long row's square.
+simd fn Walk.count_rooms<lanes>(self, edit rooms: [Room]) -> u32 {
+  claim @has_counted(rooms, result)
+  claim if result > @cursor {
+    result == @cursor + 1 and @is_room_before(rooms[@cursor], @cursor)
   } else {
-    @is_roomy(result.end) and result.trips == @space_before(result.end - 1)
+    @is_roomy(result)
   }
 
   spec var done = 0
-  var room = Room { trips: 0, last: 0, end: limit + 1 }
-  for first in 0..min(limit, @stations) by block_size {
-    invariant done == first and room.end == limit + 1 and @is_tight(room, done)
+  var room = Room {}
+  for first in 0..min(@cursor, @stations) by block_size {
+    invariant done == first and @is_room_before(room, done) and @has_counted(rooms, done)
 
     (left, tags) = (@columns.left[first..][..block_size], @tags[first..][..block_size])
     var open: u64 = masks.bitmask_x32(at => (left[at] > 0) & (tags[at] < @first_tag))
-    open &= (u64(1) << min(limit - first, block_size)) - 1
-    spec block_end = min(first + block_size, min(limit, @stations))
+    open &= (u64(1) << min(@cursor - first, block_size)) - 1
+    spec block_end = min(first + block_size, min(@cursor, @stations))
     while open != 0 {
-      invariant first <= done <= block_end and room.end == limit + 1 and @is_tight(room, done)
+      invariant first <= done <= block_end
+      invariant @is_room_before(room, done) and @has_counted(rooms, done)
       invariant every k in 0..64 {
         has_bit(open, k) == (done <= first + k < block_end and @space_at(first + k) > 0)
       }
 
       at = masks.first_set_bit(open)
-      proof skip_empty(self, room, done, first + at)
-      if room.add(u32(first + at), left[at], @row_left) { return room }
+      position = u32(first + at)
+      proof skip_empty(self, room, done, position)
+      rooms[position] = room
+      if room.trips >= @row_left { return position + 1 }
+      room = Room { trips: room.trips + left[at], last: position }
       open = masks.clear_first_set_bit(open)
-      spec done = first + at + 1
+      spec done = position + 1
     }
 
     proof skip_empty(self, room, done, block_end)
     spec done = block_end
   }
 
-  for position in @stations..limit {
-    invariant room.end == limit + 1 and @is_tight(room, min(position, limit))
+  for position in @stations..@cursor {
+    invariant @is_room_before(room, min(position, @cursor))
+    invariant @has_counted(rooms, min(position, @cursor))
 
-    if @left_at(position) > 0 and room.add(position, @left_at(position), @row_left) { break }
+    if @left_at(position) == 0 { continue }
+    rooms[position] = room
+    if room.trips >= @row_left { return position + 1 }
+    room = Room { trips: room.trips + @left_at(position), last: position }
   }
 
-  room
-}
-
-// Adds a cell that could hold some trips, and returns whether that makes them roomy.
-inline fn Room.add(edit self, position: u32, trips: u32, row_left: u32) -> Bool {
-  if @trips >= row_left {
-    @end = position + 1
-    return true
-  }
-
-  (@trips, @last) = (@trips + trips, position)
-  false
+  rooms[@cursor] = room
+  @cursor + 1
 }
 
 inline fn Walk.is_familiar<lanes>(self, column: u16) -> Bool { @tags[column] >= @first_tag }
@@ -232,8 +237,8 @@ pub inline fn Walk.forced_position<lanes>(self) -> u32? {
   }
 
   if @cursor >= @roomy_from { return none }
-  room = @room_before(@cursor)
-  if room.end > @cursor { room.last } else { none }
+  room = @rooms[@cursor]
+  if room.trips < @row_left + @left_at(room.last) { room.last } else { none }
 }
 
 inline fn Walk.mass_before<lanes>(self, position: u32) -> [F32; lanes] {
@@ -282,8 +287,15 @@ pub inline fn Walk.guess<lanes>(self, point: Int) -> u32 {
   }
 
   wanted = u32(((mass - @unfamiliar_mass) * (1.0 / @gains[0])).to_int_clamped(0, 1 << 30))
-  var position = @stations
-  while position < @cursor {
+
+  // A long row is halved until what's left is quick to scan.
+  var position = @stations, end = @cursor
+  while end > position + 8 * block_size {
+    middle = (position + end) / 2
+    if @sums[middle - @stations] <= wanted { position = middle } else { end = middle }
+  }
+
+  while position < end {
     sums = @sums[position - @stations + 1..][..block_size]
     passed = masks.bitmask_x32(at => sums[at] > wanted).trailing_zeros()
     position += u32(passed)
@@ -318,7 +330,7 @@ pub inline fn Walk.move_to<lanes>(edit self, span: Span<lanes>) -> Stop<lanes> {
   high = min(@row_left, @left_at(position))
   var low: u32 = 1
   if position < @roomy_from {
-    low = max(@row_left.saturating_sub(@room_before(position).trips), 1)
+    low = max(@row_left.saturating_sub(@rooms[position].trips), 1)
   }
 
   if low > high { fail Corrupt {} }
@@ -396,5 +408,4 @@ pub inline fn Walk.remove<lanes>(edit self, column: u16, trips: u32) {
   }
 
   proof same_space(before, self, @cursor)
-  proof same_space(before, self, @roomy_from - 1)
 }

@@ -32,9 +32,14 @@ pub spec fn Walk.has_choice<lanes>(self) -> Bool {
   }
 }
 
-// Whether the shortcut that `roomy_from` gives is right.
+// Whether the shortcuts that `roomy_from` and `rooms` give are right.
 pub spec fn Walk.knows_its_room<lanes>(self) -> Bool {
-  @roomy_from > @cursor or @is_roomy(@roomy_from)
+  @has_counted(@rooms, min(@roomy_from, @cursor))
+    and if @roomy_from > @cursor {
+      @cursor < @rooms.size and @is_room_before(@rooms[@cursor], @cursor)
+    } else {
+      @is_roomy(@roomy_from)
+    }
 }
 
 // Whether none of the positions before the cursor could have trips in this column.
@@ -50,22 +55,28 @@ spec fn Walk.is_roomy<lanes>(self, end: Int) -> Bool {
   end > 0 and @space_at(end - 1) > 0 and @row_left <= @space_before(end - 1)
 }
 
-// The room has counted every position before the limit, and the row needs the last that has space.
-spec fn Walk.is_tight<lanes>(self, room: Room, limit: Int) -> Bool {
+// The room has counted every position before the limit.
+spec fn Walk.is_room_before<lanes>(self, room: Room, limit: Int) -> Bool {
   room.trips == @space_before(limit)
     and if room.trips > 0 {
-      room.last < limit
-        and @space_at(room.last) > 0
-        and @space_before(room.last) < @row_left
-        and @space_before(room.last + 1) == room.trips
+      room.last < limit and @space_at(room.last) > 0 and @space_before(room.last + 1) == room.trips
     }
 }
 
+// Each position before the limit has its room, if it has any space.
+spec fn Walk.has_counted<lanes>(self, rooms: [Room], limit: Int) -> Bool {
+  every position in 0..limit {
+    if @space_at(position) > 0 {
+      position < rooms.size and @is_room_before(rooms[position], position)
+    }
+  }
+}
+
 proof fn skip_empty<lanes>(walk: Walk<lanes>, room: Room, from: Int, to: Int) {
-  require 0 <= from <= to, walk.is_tight(room, from)
+  require 0 <= from <= to, walk.is_room_before(room, from)
   require every position in from..to { walk.space_at(position) == 0 }
   decreases to
-  claim walk.is_tight(room, to)
+  claim walk.is_room_before(room, to)
 
   if from < to { skip_empty(walk, room, from, to - 1) }
 }
@@ -81,7 +92,7 @@ proof fn space_grows<lanes>(walk: Walk<lanes>, from: Int, to: Int) {
 proof fn same_space<lanes>(a: Walk<lanes>, b: Walk<lanes>, limit: Int) {
   decreases limit
   claim if every position in 0..limit { a.space_at(position) == b.space_at(position) } {
-    a.space_before(limit) == b.space_before(limit)
+    every end in 0..=limit { a.space_before(end) == b.space_before(end) }
   }
 
   if limit > 0 { same_space(a, b, limit - 1) }
