@@ -10,3 +10,10 @@ code=0
 "$PROGRAM" unpack trips.csv 2> err || code=$?
 test "$code" = 1
 grep -q "isn't a pairpack archive" err
+
+# An input isn't overwritten when it comes as standard input.
+cp trips.csv kept.csv
+code=0
+"$PROGRAM" pack - -o kept.csv < kept.csv 2> err || code=$?
+cmp kept.csv trips.csv
+test "$code" = 2
