@@ -11,9 +11,20 @@ code=0
 test "$code" = 1
 grep -q "isn't a pairpack archive" err
 
-# An input isn't overwritten when it comes as standard input.
+# An input is never overwritten, however it and the output are named.
 cp trips.csv kept.csv
-code=0
-"$PROGRAM" pack - -o kept.csv < kept.csv 2> err || code=$?
-cmp kept.csv trips.csv
-test "$code" = 2
+ln -s kept.csv soft.csv
+ln kept.csv hard.csv
+: > empty.csv
+for out in kept.csv ./kept.csv soft.csv hard.csv; do
+  for inputs in kept.csv soft.csv hard.csv /dev/stdin "empty.csv kept.csv" - "empty.csv -"; do
+    code=0
+    "$PROGRAM" pack $inputs -o $out < kept.csv 2> err || code=$?
+    cmp $out trips.csv
+    test "$code" = 2
+    grep -q "would overwrite an input" err
+  done
+done
+
+# Standard input only counts if it's read.
+"$PROGRAM" pack trips.csv -o trips.pp < trips.pp
