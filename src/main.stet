@@ -51,7 +51,7 @@ fn pack(files: [cli.FileOrDash], out: Path) {
 
   var gatherer = Gatherer.new(), packer = Packer.new()
   for file in files {
-    if file.path() is some(input) and io.is_same_file(input, out) { fail OutputIsInput {} }
+    if would_overwrite(out, file) { fail OutputIsInput {} }
   }
 
   for file in files {
@@ -62,6 +62,13 @@ fn pack(files: [cli.FileOrDash], out: Path) {
   gatherer.end_day()
   intake.hand_over(edit gatherer, edit packer)
   io.save(out, packer.finish())
+}
+
+fn would_overwrite(out: Path, input: cli.FileOrDash) -> Bool {
+  if input.path() is some(path) { return io.is_same_file(path, out) }
+  Stdin.stat_file() is :ok(redirected)
+    and io.stat(out) is some(old_file)
+    and old_file.is_same_file(redirected)
 }
 
 fn unpack(path: Path, options: UnpackOptions) {
