@@ -9,8 +9,16 @@
   of the day's tables and the key day's, as far as its first after this hour. Its totals may borrow
   from another. That's smaller.
 - SPEC.md doesn't say how a lender's cost is measured. The dense coder, and both fast coders' totals,
-  measure how far counts stray once, with the first lender, and price every lender with that. Should
-  each get its own measure? For now it doesn't.
+  measure the spread, or how far counts stray, with the first lender, and price every lender with
+  that. Should each get its own? For now it doesn't. On simulated riders that would change up to 6% of
+  the choices, and save under 0.1%. It saved 4% on a day that was nothing like its key day.
+- Do real tables have over 65,535 stations or trips in a cell, or 8,388,607 trips in an hour? For now
+  such a day, and each that has it as its key day, goes to the general coder. With 2,000 stations
+  that's 100 times slower, and with over 65,535 it runs out of memory.
+- Should `pack` refuse an input that has no rows? For now it saves an empty archive, so a pipe whose
+  writer failed replaces a good one.
+- Should `unpack` print every day before the cut, if an archive is cut short? For now it reads ahead,
+  and stops some days sooner. `--day` and `--to` still give those.
 - An hour that repeats when the clocks go back has no place of its own. Should its rows be added
   together? For now they're refused as duplicates.
 - Should a day whose rows are all zero count as missing? For now it's stored, with no rows.
@@ -33,6 +41,7 @@
   by their bytes, and quoted only where CSV needs it.
 - A day with no rows isn't stored. Asking for a day or a period that has none is an error.
 - `pack` replaces an archive that's already there, and never adds to it.
+- `-o` is refused if it's one of the inputs, by any name or as `< file`.
 - An archive has to be a file, and not a pipe.
 - Damage to a day loses that day, and any that have it as their key day. Damage to the index loses
   them all. `unpack` stops at the damage: it may have printed earlier days, but leaves `-o` alone.

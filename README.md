@@ -94,12 +94,15 @@ bounds, even from damaged bytes.
 - A permitted lender is always among the tables listed as earlier. The key day's hour, the previous
   table and the busiest morning table in reverse are permitted whenever they're listed, and every
   permitted lender is offered. Making that list, and the other three mornings, are only tested.
-- The option that's picked is priced no higher than any other that's offered. That the prices match
-  real bytes is only tested.
+- The general coder picks an option that's priced no higher than any other that's offered. The fast
+  coders pick the lowest from a list of prices, and making that list is only tested. So is that the
+  prices match real bytes.
 
 **Archives**
 - The quick way of reading a day never passes the fast coders' limits on stations or on an hour's
   trips, or takes a count that was marked as too large. The marking, and the slow way, are only tested.
+- A day of 1,000 rows or more that fits the fast coders, as its key day does, only gets a coder that
+  visits every pair if there are at most 32 pairs for each trip.
 - In every index, a day names at most one key day, which comes earlier and names none.
 - An index or a day whose checksum doesn't match is refused, before any of it is decoded. No bytes can
   crash the reader of the index, or the decoder in src/range_coder.stet. That they can't crash the
@@ -111,15 +114,18 @@ bounds, even from damaged bytes.
 - That every count comes back isn't proved as a whole. `pack` decodes each day that it codes, and
   stops without saving if there's any difference. It's proved that a day is only coded with that
   check, and that the check compares every table in full. Tests give it days that differ slightly.
+  The check doesn't cover reading the CSV, or how `unpack` puts the days in order and prints them.
 - The whole trip from CSV to CSV is tested on generated rows, on six simulated weeks, on a few days
-  of two large networks, and on days at the fast coders' limits. slow/years.sh tries three years. A
-  day of over 65,535 stations is read in a test but never coded, which would take over 17 GB.
+  of two large networks, on calendars with gaps, and on days at the fast coders' limits.
+  slow/years.sh tries three years. A day of over 65,535 stations is read in a test but never coded:
+  it needs over 17 GB, and `pack` stops without saving if memory runs out.
+- test/speed.sh limits the time for days that have thousands of stations, with busy pairs or hubs.
 - The reader of CSV is compared with a plain one, on generated rows and damaged ones.
 - For each coder, which cells take a coding step is compared with a brute-force model, on every table
   of three stations and up to six trips. A second model takes the dense coder to 35 stations, and
   the sparse one to 70.
 - For each coder's totals and cells, the chosen lender is compared with the real bytes of all that
-  are permitted, with a key day and without.
+  are permitted, with a key day and without. They all get the same spread, as NOTES.md explains.
 - Tests check that restoring a day reads at most one other, and that a kill, a power loss, a failing
   disk or a second command leaves the old archive or the new one.
 - The archives in test/golden/ guard both versions of the format against accidental change.
