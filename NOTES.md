@@ -8,10 +8,10 @@
 - SPEC.md speaks of one earlier table. Each table's cells do borrow from one, but on top of the sum
   of the day's tables and the key day's, as far as its first after this hour. Its totals may borrow
   from another. That's smaller.
-- SPEC.md doesn't say how a lender's cost is measured. The dense coder, and both fast coders' totals,
-  measure the spread, or how far counts stray, with the first lender, and price every lender with
-  that. Should each get its own? For now it doesn't. On simulated riders that would change up to 6% of
-  the choices, and save under 0.1%. It saved 4% on a day that was nothing like its key day.
+- SPEC.md doesn't say how a lender's cost is measured. The dense coder, and both fast coders'
+  totals, measure the spread, or how far counts stray, with the first lender, and price every lender
+  with that. Should each get its own? For now it doesn't. On simulated riders that would change up
+  to 6% of the choices, and save under 0.1%. It saved 4% on a day that was nothing like its key day.
 - Do real tables have over 65,535 stations or trips in a cell, or 8,388,607 trips in an hour? For now
   such a day, and each that has it as its key day, goes to the general coder. With 2,000 stations
   that's 100 times slower, and with over 65,535 it runs out of memory.
