@@ -115,3 +115,31 @@ test "an archive that's cut anywhere, or has another version, is reported" with 
     }
   })
 }
+
+// Earlier releases wrote these, in each version of the format.
+const day_of_zeros1: [u8] = embed "../test/golden/day_of_zeros1.pp"
+const day_of_zeros2: [u8] = embed "../test/golden/day_of_zeros2.pp"
+const no_days1: [u8] = embed "../test/golden/no_days1.pp"
+const no_days2: [u8] = embed "../test/golden/no_days2.pp"
+
+test "an old archive opens, though a day of zeros is its key day" with scenarios {
+  archive = each(day_of_zeros1, day_of_zeros2)
+  with_tool(() => {
+    write_file("old", archive)
+    expect run_command("list old")
+      == CommandResult { stdout: "date,bytes,key day\n2026-01-06,9,\n2026-01-07,14,2026-01-06\n" }
+    expect run_command("unpack old --day 2026-01-06") == CommandResult {}
+    for command in ["unpack old", "unpack old --day 2026-01-07"] {
+      expect run_command(command) == CommandResult { stdout: "2026-01-07,8,Elm,Oak,12\n" }
+    }
+  })
+}
+
+test "an old archive opens, though it has no days" with scenarios {
+  archive = each(no_days1, no_days2)
+  with_tool(() => {
+    write_file("old", archive)
+    expect run_command("list old") == CommandResult { stdout: "date,bytes,key day\n" }
+    expect run_command("unpack old") == CommandResult {}
+  })
+}
