@@ -43,6 +43,31 @@ test "standard input may have a header, CR LF endings, or nothing at all" with s
   })
 }
 
+test "a day of zeros isn't stored, but its rows are still checked" with scenarios {
+  zero = "2026-01-06,8,Elm,Oak,0\n"
+  trips = "2026-01-07,8,Elm,Oak,12\n2026-01-08,8,Elm,Oak,9\n"
+  with_tool(() => {
+    write_file("none", "")
+    write_file("jan", "date,hour,origin,destination,trips\n{zero}{trips}2026-01-09,17,Oak,Elm,0\n")
+    expect run_command("pack none jan -o a") == CommandResult {}
+    expect run_command("list a")
+      == CommandResult { stdout: "date,bytes,key day\n2026-01-07,14,\n2026-01-08,14,2026-01-07\n" }
+    expect run_command("unpack a") == CommandResult { stdout: trips }
+    for command in ["unpack a --day 2026-01-06", "explain a 2026-01-06"] {
+      expect run_command(command) == failure(1, "the archive has no such day")
+    }
+
+    expect run_command("pack - -o b", input: zero + zero + trips)
+      == failure(1, "2026-01-06 hour 8 has more than one row from Elm to Oak")
+    for (input, line) in [(trips + zero, 3), (zero + monday, 2)] {
+      expect run_command("pack - -o b", input: input) == failure(
+        1,
+        "-:{line}: the date is earlier than the one before it, so sort the rows first",
+      )
+    }
+  })
+}
+
 test "a pack that's refused says why, and leaves the files alone" with scenarios {
   with_archive(() => {
     expect run_command("pack tue mon -o a")
