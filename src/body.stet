@@ -23,6 +23,9 @@ pub type Coded {
 // The user may delete the CSV afterward, so a bug has to show now, and not when it's unpacked. So
 // this and `roster` both read back what they've written.
 pub fn encode(day: Day, key: read Day?) -> Coded {
+  // Every day that's stored has at least one trip.
+  proved require day.has_trips()
+
   claim coders.reads_back(result.tables, day, result.coder, key) returned true
   claim result.stations == day.stations
 

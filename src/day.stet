@@ -33,6 +33,13 @@ pub fn Day.new(date: Date, take stations: List<Text>, take tables: List<Table>) 
   Day { date, stations, tables: :compact(compacted) }
 }
 
+pub fn Day.has_trips(self) -> Bool {
+  match @tables {
+    :compact(tables) => tables.any(table => table.totals.trips > 0)
+    :wide(tables) => tables.any(table => table.cells.any(cell => cell.trips > 0))
+  }
+}
+
 pub fn Day.wide_tables(self) -> List<Table> {
   match @tables {
     :compact(tables) => tables.map(table => table.to_wide())

@@ -24,6 +24,8 @@ pub type Packer {
   uncoded: Deque<Day> = Deque(),
   bodies: List<u8> = [],
 }
+  claim every day in @uncoded { day.has_trips() }
+  claim every _, key in @key_days { key.day.has_trips() }
 
 pub fn Packer.new() -> Packer { Packer {} }
 

@@ -52,6 +52,12 @@ test "a period gives just its own days" (generated: List<Row>) {
     == tidy_text_of(generated.filter(row => first <= row.day <= last))
 }
 
+test "the archive is the same with rows of zero as without them" (generated: List<Row>) {
+  zeroed_day = each(0, 1, 5, 40)
+  rows = generated.map(row => if row.day == zeroed_day { Row { ..row, trips: 0 } } else { row })
+  expect pack(text_of(rows)) == pack(tidy_text_of(rows))
+}
+
 // A station opens every ten days, and the one before it closes.
 fn seventy_days() -> List<Text> {
   List.filled_by(70, offset => {
