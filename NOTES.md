@@ -21,7 +21,6 @@
   and stops some days sooner. `--day` and `--to` still give those.
 - An hour that repeats when the clocks go back has no place of its own. Should its rows be added
   together? For now they're refused as duplicates.
-- Should a day whose rows are all zero count as missing? For now it's stored, with no rows.
 
 ## Rules that must always hold
 1. Every count comes back exactly, under its own date, hour and stations.
@@ -31,6 +30,7 @@
 4. Restoring a day never needs more than one other day, however many years the archive holds.
 5. A damaged archive is reported, and never gives me wrong counts.
 6. A pack that fails or is interrupted leaves my files as they were.
+7. Every day that `pack` stores has at least one trip.
 
 ## Other rules
 - Two rows for the same date, hour and stations are refused, even if one is zero.
@@ -39,7 +39,10 @@
   fixed, whatever the header calls them. Empty lines are skipped.
 - A station's name is any UTF-8 that isn't empty and has no line feed. Names are compared and sorted
   by their bytes, and quoted only where CSV needs it.
-- A day with no rows isn't stored. Asking for a day or a period that has none is an error.
+- A day with no trips isn't stored, so it's never a key day, but its rows are still checked. Asking
+  for a day or a period that has no stored day is an error.
+- An old archive may hold a day of zeros, or no days. It opens as it always did: such a day is listed,
+  and restoring it gives no rows.
 - `pack` replaces an archive that's already there, and never adds to it.
 - `-o` is refused if it's one of the inputs, by any name or as `< file`.
 - An archive has to be a file, and not a pipe.

@@ -60,12 +60,15 @@ pub fn Packer.accept(edit self, take done: Done) {
   match take done {
     :coded(coded) => @store(coded)
     :sorted(day) => {
+      _ = @unsorted.pop_front()
+
+      // A day of zeros gets this far so that its rows are checked for duplicates.
+      if not day.has_trips() { return }
       family = family_of(day.date)
       if not @key_days.has(family) {
         @key_days[family] = KeyDay { position: @index.entries.size + @uncoded.size, day }
       }
 
-      _ = @unsorted.pop_front()
       @uncoded.push_back(day)
     }
   }
