@@ -33,13 +33,29 @@ test "an archive gives back all of its days, or some" with scenarios {
   })
 }
 
-test "standard input may have a header, CR LF endings, or nothing at all" with scenarios {
+test "standard input may have a header, and CR LF endings" with scenarios {
   with_tool(() => {
     input = "\u{feff}Date,Hour,From,To,Trips\r\n" + monday.replace("\n", "\r\n")
     expect run_command("pack - -o a", input: input) == CommandResult {}
     expect run_command("unpack a") == CommandResult { stdout: monday }
-    expect run_command("pack - -o a") == CommandResult {}
-    expect run_command("unpack a") == CommandResult {}
+  })
+}
+
+test "inputs that have no trips are refused, and nothing is written" with scenarios {
+  header = "date,hour,origin,destination,trips\n"
+  zeros = "2026-03-02,8,Elm,Oak,0\n2026-03-03,8,Elm,Oak,0\n"
+  input = each("", "\n", header, zeros, header + zeros)
+  with_archive(() => {
+    write_file("none", "")
+    for command in ["pack - -o a", "pack none - none -o a", "pack - -o b"] {
+      expect run_command(command, input: input) == failure(1, "the input has no trips")
+    }
+
+    expect run_command("unpack a") == CommandResult { stdout: monday + tuesday }
+    expect read_file_bytes("b") is none
+
+    expect run_command("pack none mon - -o a", input: input) == CommandResult {}
+    expect run_command("unpack a") == CommandResult { stdout: monday }
   })
 }
 
