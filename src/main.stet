@@ -47,7 +47,7 @@ data OutputIsInput {}
 fn pack(files: [cli.FileOrDash], out: Path) {
   // The archive is saved once and whole, after every input has been read.
   claim never uses files except [files.read, io.save]
-  claim before io.save(_, _) { Packer.finish returned _ }
+  claim before io.save(_, saved) { any Packer.finish(_) returned archive { saved == archive } }
 
   var gatherer = Gatherer.new(), packer = Packer.new()
   for file in files {

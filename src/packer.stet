@@ -106,6 +106,11 @@ pub fn Packer.check_unsorted(self) {
 }
 
 pub fn Packer.finish(take self) -> List<u8> {
+  // An archive has at least one day, and so at least one trip.
+  claim if succeeds {
+    any Index.encode(index) returned front { index.entries.size > 0 and result.starts_with(front) }
+  }
+
   // The first round sorts the last days, and the second codes whatever is left.
   for at_once in [cores.count(), 1] {
     for done in take cores.map(@jobs(at_once), job => @run(job)) { @accept(done) }
