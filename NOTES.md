@@ -15,8 +15,6 @@
 - Do real tables have over 65,535 stations or trips in a cell, or 8,388,607 trips in an hour? For now
   such a day, and each that has it as its key day, goes to the general coder. With 2,000 stations
   that's 100 times slower, and with over 65,535 it runs out of memory.
-- Should `pack` refuse an input that has no rows? For now it saves an empty archive, so a pipe whose
-  writer failed replaces a good one.
 - Should `unpack` print every day before the cut, if an archive is cut short? For now it reads ahead,
   and stops some days sooner. `--day` and `--to` still give those.
 - An hour that repeats when the clocks go back has no place of its own. Should its rows be added
@@ -30,7 +28,7 @@
 4. Restoring a day never needs more than one other day, however many years the archive holds.
 5. A damaged archive is reported, and never gives me wrong counts.
 6. A pack that fails or is interrupted leaves my files as they were.
-7. Every day that `pack` stores has at least one trip.
+7. Every day that `pack` stores has at least one trip, and it never saves an archive with no trips.
 
 ## Other rules
 - Two rows for the same date, hour and stations are refused, even if one is zero.

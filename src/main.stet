@@ -10,7 +10,7 @@ import ./decoders { Crew, ForPrinter, FromLeader, Job, new_queue }
 import ./index { Unreadable }
 import ./input/gatherer { BadRow, Gatherer }
 import ./intake
-import ./packer { Packer }
+import ./packer { NoTrips, Packer }
 import ./reports
 import ./rows
 import ./unpacker { Period }
@@ -47,7 +47,9 @@ data OutputIsInput {}
 fn pack(files: [cli.FileOrDash], out: Path) {
   // The archive is saved once and whole, after every input has been read.
   claim never uses files except [files.read, io.save]
-  claim before io.save(_, saved) { any Packer.finish(_) returned archive { saved == archive } }
+  claim before io.save(_, saved) {
+    any Packer.finish(_) returned archive { saved == archive }
+  }
 
   var gatherer = Gatherer.new(), packer = Packer.new()
   for file in files {
@@ -120,6 +122,7 @@ fn main() -> u8 {
   run(command) catch failure {
     return match failure {
       BadRow(row) => report(1, "{row.file}:{row.line_number}: {row.problem.message}")
+      NoTrips(_) => report(1, "the input has no trips")
       NoSuchDay(_) => report(1, "the archive has no such day")
       rows.Duplicate(duplicate) => report(1, duplicate.text())
       Unreadable(reason) => report(1, reason.text())

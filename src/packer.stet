@@ -105,6 +105,8 @@ pub fn Packer.check_unsorted(self) {
   for draft in @unsorted { _ = draft.finish() }
 }
 
+pub data NoTrips {}
+
 pub fn Packer.finish(take self) -> List<u8> {
   // An archive has at least one day, and so at least one trip.
   claim if succeeds {
@@ -116,6 +118,7 @@ pub fn Packer.finish(take self) -> List<u8> {
     for done in take cores.map(@jobs(at_once), job => @run(job)) { @accept(done) }
   }
 
+  if @index.entries.is_empty() { fail NoTrips {} }
   @bodies.replace_range(0, 0, @index.encode())
   @bodies
 }

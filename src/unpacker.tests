@@ -1,7 +1,7 @@
 import crc
 import ./decoders { Crew, ForPrinter, FromLeader, new_queue }
 import ./index { Header, header_size }
-import ./packer { Packer }
+import ./packer { NoTrips, Packer }
 import ./samples { Row, drafts, monday, text_of, tidy_text_of }
 
 fn pack(text: Str) -> List<u8> {
@@ -40,22 +40,32 @@ fn collected(index: Index, bodies: [u8], period: Period) -> Unpacked {
   Unpacked { text: text.into_text_lossy(), dates_read }
 }
 
+// Returns none if the rows have no trips, which has to be just when they're refused.
+fn pack_rows(rows: [Row]) -> List<u8>? {
+  if tidy_text_of(rows) != "" { return pack(text_of(rows)) }
+  expect pack(text_of(rows)) fails NoTrips {}
+  none
+}
+
 test "every count comes back" (generated: List<Row>) {
-  expect unpacked(pack(text_of(generated)), Period {}).text == tidy_text_of(generated)
+  archive = pack_rows(generated) else return
+  expect unpacked(archive, Period {}).text == tidy_text_of(generated)
 }
 
 test "a period gives just its own days" (generated: List<Row>) {
   first = each(0, 2)
   last = each(2, 6, 40)
   period = Period { from: monday.plus_days(first), to: monday.plus_days(last) }
-  expect unpacked(pack(text_of(generated)), period).text
+  archive = pack_rows(generated) else return
+  expect unpacked(archive, period).text
     == tidy_text_of(generated.filter(row => first <= row.day <= last))
 }
 
 test "the archive is the same with rows of zero as without them" (generated: List<Row>) {
   zeroed_day = each(0, 1, 5, 40)
   rows = generated.map(row => if row.day == zeroed_day { Row { ..row, trips: 0 } } else { row })
-  expect pack(text_of(rows)) == pack(tidy_text_of(rows))
+  archive = pack_rows(rows) else return
+  expect archive == pack(tidy_text_of(rows))
 }
 
 // A station opens every ten days, and the one before it closes.
