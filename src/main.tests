@@ -99,6 +99,20 @@ test "a pack that's refused says why, and leaves the files alone" with scenarios
   })
 }
 
+fn not_an_archive(name: Str) -> CommandResult {
+  failure(2, "the output would overwrite {name}, which is not an archive")
+}
+
+test "forgetting the archive's name doesn't lose a CSV" with scenarios {
+  with_tool(() => {
+    expect run_command("pack -o mon tue") == not_an_archive("mon")
+
+    // It's refused before any row is read.
+    expect run_command("pack -o mon -", input: "1,2,3\n") == not_an_archive("mon")
+    expect read_file("mon") == monday
+  })
+}
+
 test "a damaged archive is reported, and its intact days can still be restored" with scenarios {
   with_archive(() => {
     bytes = read_file_bytes("a") else panic("it was just packed")
