@@ -1,7 +1,7 @@
 // These tests run the real main on a simulated machine.
 import server/scenarios {
   CommandResult, check_all_or_nothing, check_concurrent, read_file, read_file_bytes, run_command,
-  write_file,
+  start_command, write_file,
 }
 
 const monday = "2026-01-05,8,Elm,Oak,12\n2026-01-05,8,Oak,Elm,3\n2026-01-05,17,Oak,Elm,11\n"
@@ -110,6 +110,32 @@ test "forgetting the archive's name doesn't lose a CSV" with scenarios {
     // It's refused before any row is read.
     expect run_command("pack -o mon -", input: "1,2,3\n") == not_an_archive("mon")
     expect read_file("mon") == monday
+  })
+}
+
+test "a file is replaced only if it's empty or starts as an archive does" (rest: List<u8>)
+    with scenarios {
+  contents = concat(["PAIRPACK".first_bytes(each(0, 1, 7, 8)), rest])
+  with_tool(() => {
+    write_file("old", contents)
+    result = run_command("pack mon -o old")
+    if contents.is_empty() or contents.starts_with("PAIRPACK") {
+      expect result == CommandResult {} and run_command("unpack old").stdout == monday
+    } else {
+      expect result == not_an_archive("old") and read_file_bytes("old") == contents
+    }
+  })
+}
+
+test "nor is a file replaced that was written while the rows were being read" with scenarios {
+  with_tool(() => {
+    packing = start_command("pack - -o new")
+    packing.type_text(monday)
+    expect packing.wait_for_exit(1s) is none
+    write_file("new", tuesday)
+    packing.close_input()
+    expect packing.wait_for_exit(1s) == 2 and packing.stderr() == not_an_archive("new").stderr
+    expect read_file("new") == tuesday
   })
 }
 

@@ -26,5 +26,26 @@ for out in kept.csv ./kept.csv soft.csv hard.csv; do
   done
 done
 
+# Nor is any other file that isn't an archive.
+for out in kept.csv soft.csv hard.csv /dev/stdout; do
+  code=0
+  "$PROGRAM" pack trips.csv -o $out >> kept.csv 2> err || code=$?
+  cmp kept.csv trips.csv
+  test "$code" = 2
+  grep -q "not an archive" err
+done
+
+# An archive can still go through a link, or to a stream.
+ln -s linked.pp link.pp
+for _ in new replaced; do
+  "$PROGRAM" pack trips.csv -o link.pp
+  cmp linked.pp trips.pp
+done
+
+"$PROGRAM" pack trips.csv -o /dev/null
+"$PROGRAM" pack trips.csv -o /dev/stdout | cmp - trips.pp
+"$PROGRAM" pack trips.csv -o /dev/stdout > printed.pp
+cmp printed.pp trips.pp
+
 # Standard input only counts if it's read.
 "$PROGRAM" pack trips.csv -o trips.pp < trips.pp
