@@ -29,6 +29,7 @@
 5. A damaged archive is reported, and never gives me wrong counts.
 6. A pack that fails or is interrupted leaves my files as they were.
 7. Every day that `pack` stores has at least one trip, and it never saves an archive with no trips.
+8. `pack` never replaces a file that has something in it and isn't an archive.
 
 ## Other rules
 - Two rows for the same date, hour and stations are refused, even if one is zero.
@@ -41,7 +42,9 @@
   for a day or a period that has no stored day is an error.
 - An old archive may hold a day of zeros, or no days. It opens as it always did: such a day is listed,
   and restoring it gives no rows.
-- `pack` replaces an archive that's already there, and never adds to it.
+- `pack` replaces an archive that's already there, and never adds to it. Any file that starts with
+  `PAIRPACK` counts as one. It looks before it reads any row, and again just before it saves, and
+  refuses a file that it may not read.
 - `-o` is refused if it's one of the inputs, by any name or as `< file`.
 - An archive has to be a file, and not a pipe.
 - Damage to a day loses that day, and any that have it as their key day. Damage to the index loses

@@ -19,7 +19,8 @@ against the estimate. Every count comes back exactly, and any day can be restore
 A row is `date,hour,origin,destination,trips`, and a file may start with a header. The dates have to
 be in order, but a day's rows needn't be. An archive keeps the counts and not the file's layout, so
 rows come back sorted, without the header or any zeros. A day with no trips isn't stored, and if the
-inputs together have none, `pack` says so and writes nothing.
+inputs together have none, `pack` says so and writes nothing. It replaces an archive or an empty
+file, and refuses any other, so `pack -o *.csv` loses nothing.
 
 The exit code is 1 for a bad row, no trips, a damaged archive or a missing day, and 2 for a wrong
 command line or a file that can't be read or written.

@@ -1,7 +1,7 @@
 // An archive on disk. Opening it reads only its index.
 
 import io
-import ./index { Entry, Header, Index, Unreadable, header_size }
+import ./index { Entry, Header, Index, Unreadable, header_size, magic }
 
 pub type ArchiveFile { pub readonly index: Index, file: io.File, bodies_start: Int }
 
@@ -23,4 +23,25 @@ pub fn ArchiveFile.open(path: Path) -> ArchiveFile {
 pub fn ArchiveFile.read_body(self, entry: Entry) -> List<u8> {
   @file.read_exact(@bodies_start + entry.offset, entry.size)
     else fail Unreadable.bad_day(entry.date)
+}
+
+pub data NotAnArchive { name: Text }
+
+// Fails if the path leads to a regular file that has something in it, and doesn't start as an
+// archive does. Damage further on makes no difference.
+pub fn refuse_other_file(path: Path) {
+  claim never uses files except [files.read]
+  claim every contents: List<u8> {
+    if succeeds and io.holds(path.display(), contents) {
+      any io.stat(looked_at) returned found {
+        looked_at == path
+          and (found?.kind != :file or contents.is_empty() or contents.starts_with("PAIRPACK"))
+      }
+    }
+  }
+
+  if io.stat(path)?.kind != :file { return }
+  var front = [u8(0); magic.size]
+  size = io.open(path).read_at(0, edit front)
+  if size > 0 and front[..size] != magic.bytes { fail NotAnArchive { name: path.display() } }
 }

@@ -19,7 +19,7 @@ import cursor { Cursor }
 import leb128
 import time { Date, DayNumber }
 
-const magic = "PAIRPACK"
+pub const magic = "PAIRPACK"
 const version: u8 = 2
 pub const header_size = 17
 

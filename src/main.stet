@@ -5,7 +5,7 @@ import cores
 import io
 import system
 import time { Date }
-import ./archive_file { ArchiveFile }
+import ./archive_file { ArchiveFile, NotAnArchive, refuse_other_file }
 import ./decoders { Crew, ForPrinter, FromLeader, Job, new_queue }
 import ./index { Unreadable }
 import ./input/gatherer { BadRow, Gatherer }
@@ -51,11 +51,16 @@ fn pack(files: [cli.FileOrDash], out: Path) {
     any Packer.finish(_) returned archive { saved == archive }
   }
 
+  // No row is read, and nothing is saved, unless the output may be replaced.
+  claim before intake.read(_, _, _) { refuse_other_file(out) returned _ }
+  claim before io.save(path, _) { last refuse_other_file(path) returned _ }
+
   var gatherer = Gatherer.new(), packer = Packer.new()
   for file in files {
     if would_overwrite(out, file) { fail OutputIsInput {} }
   }
 
+  refuse_other_file(out)
   for file in files {
     gatherer.start_file(file.text())
     intake.read(file.path(), edit gatherer, edit packer)
@@ -63,7 +68,11 @@ fn pack(files: [cli.FileOrDash], out: Path) {
 
   gatherer.end_day()
   intake.hand_over(edit gatherer, edit packer)
-  io.save(out, packer.finish())
+  archive = packer.finish()
+
+  // Reading a pipe can take long enough for another file to have been put there.
+  refuse_other_file(out)
+  io.save(out, archive)
 }
 
 fn would_overwrite(out: Path, input: cli.FileOrDash) -> Bool {
@@ -127,6 +136,8 @@ fn main() -> u8 {
       rows.Duplicate(duplicate) => report(1, duplicate.text())
       Unreadable(reason) => report(1, reason.text())
       OutputIsInput(_) => report(2, "the output would overwrite an input")
+      NotAnArchive(file) =>
+        report(2, "the output would overwrite {file.name}, which is not an archive")
       io.Error(error) => report(2, "{error}")
     }
   }
