@@ -154,6 +154,27 @@ test "a damaged archive is reported, and its intact days can still be restored" 
   })
 }
 
+fn damaged_day(date: Str) -> CommandResult {
+  failure(1, "the archive's data for {date} is damaged or cut short")
+}
+
+fn cut_short_at(date: Str) -> CommandResult {
+  failure(1, "the archive is cut short, and its first incomplete day is {date}")
+}
+
+test "an archive that's cut short gives the days before the cut, and list reports it"
+    with scenarios {
+  with_archive(() => {
+    bytes = read_file_bytes("a") else panic("it was just packed")
+    write_file("cut", bytes[..bytes.size - 1])
+    expect run_command("unpack cut")
+      == CommandResult { ..damaged_day("2026-01-06"), stdout: monday }
+    expect run_command("list cut")
+      == CommandResult { ..cut_short_at("2026-01-06"), stdout: run_command("list a").stdout }
+    expect run_command("explain cut 2026-01-05") == run_command("explain a 2026-01-05")
+  })
+}
+
 test "list and explain show how the days were packed" with scenarios {
   // The trips go one way around a ring, which only a lender can predict.
   morning = ",8,Ash,Elm,900\n,8,Elm,Oak,300\n,8,Oak,Ash,50\n"
