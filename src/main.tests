@@ -175,6 +175,32 @@ test "an archive that's cut short gives the days before the cut, and list report
   })
 }
 
+// The days run into a weekend and past it, so a later day may have an earlier key day.
+test "wherever the cut is, and on any number of cores, each whole day comes back" with scenarios {
+  set_time_limit(120s)
+  cores = each(1, 3, 64)
+  dates = List.filled_by(10, offset => "2026-01-{(7 + offset).zero_pad(2)}")
+  days = dates.map(date => "{date},8,Elm,Oak,{date.last_bytes(2).trim_prefix("0")}\n")
+  scenarios.run(main, autostart: false, settings: ["STET_CORES={cores}"], () => {
+    expect run_command("pack - -o a", input: days.join("")) == CommandResult {}
+    bytes = read_file_bytes("a") else panic("it was just packed")
+    listed = run_command("list a").stdout
+    sizes = listed.lines()[1..].map(line => line.split(',').get(1)?.to_int() else panic("no size"))
+    for at, date in dates {
+      start = bytes.size - sizes[at..].sum()
+      for kept in [0, 1, sizes[at] - 1] {
+        write_file("cut", bytes[..start + kept])
+        expect run_command("list cut") == CommandResult { ..cut_short_at(date), stdout: listed }
+        expect run_command("unpack cut")
+          == CommandResult { ..damaged_day(date), stdout: days[..at].join("") }
+        if at == 0 { continue }
+        expect run_command("unpack cut --to {dates[at - 1]}")
+          == CommandResult { stdout: days[..at].join("") }
+      }
+    }
+  })
+}
+
 test "list and explain show how the days were packed" with scenarios {
   // The trips go one way around a ring, which only a lender can predict.
   morning = ",8,Ash,Elm,900\n,8,Elm,Oak,300\n,8,Oak,Ash,50\n"
@@ -213,7 +239,8 @@ test "an archive that's cut anywhere, or has another version, is reported" with 
     for archive in damaged {
       write_file("damaged", archive)
       result = run_command("unpack damaged")
-      expect result.exit_code == 1 and (result.stdout == "" or result.stdout == monday)
+      expect result.exit_code == 1
+      expect result.stdout == if result.stderr.contains("2026-01-06") { monday } else { "" }
     }
   })
 }

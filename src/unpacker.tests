@@ -1,4 +1,5 @@
 import crc
+import io
 import ./decoders { Crew, ForPrinter, FromLeader, new_queue }
 import ./index { Header, header_size }
 import ./packer { NoTrips, Packer }
@@ -214,5 +215,73 @@ test "large days come back under their own dates, whichever days the calendar ha
   archive = pack(days.join(""))
   for first in 0..3 {
     expect unpacked(archive, Period { from: dates[first] }).text == days[first..].join("")
+  }
+}
+
+type Harm = flipped_bit | cut_short | bad_sector
+
+// Returns what's printed, and the failure's message, if one day can't be restored.
+fn harmed(archive: List<u8>, period: Period, date: Date, harm: Harm) -> (Text, Text?) {
+  index = index_of(archive)
+  bodies = archive.last_items(index.bodies_size())
+  with Crew = cores.Crew<Job>.new(), ForPrinter = new_queue(), FromLeader = new_queue() {
+    cores.with_threads(
+      Crew,
+      () => {
+        var text = List<u8>(), message: Text? = none
+        print_harmed(index, bodies, period, (date, harm), edit text) catch failure {
+          message = "{failure}"
+        }
+
+        (text.into_text_lossy(), message)
+      },
+      job => job.run(index.stations),
+    )
+  }
+}
+
+fn print_harmed(
+  index: Index,
+  bodies: [u8],
+  period: Period,
+  harm: (Date, Harm),
+  edit text: List<u8>,
+) {
+  unpack(
+    index,
+    period,
+    entry => read_harmed(bodies, entry, if entry.date == harm.0 { harm.1 } else { none }),
+    piece => text.extend(piece),
+  )
+}
+
+fn read_harmed(bodies: [u8], entry: Entry, harm: Harm?) -> List<u8> {
+  var bytes = copy bodies[entry.offset..][..entry.size]
+  match harm else return bytes {
+    :flipped_bit => bytes[entry.size / 2] ^= 1
+    :cut_short => fail index.Unreadable.bad_day(entry.date)
+    :bad_sector => fail io.error("./{entry.date}", :busy)
+  }
+
+  bytes
+}
+
+// The key days are Saturday's and Monday's. Wednesday is small enough for the general coder.
+test "every wanted day is printed, up to the first that needs a harmed one" {
+  set_time_limit(120s)
+  dates = copy four_weeks()[..9]
+  days = dates.map(date => if date.weekday() == 3 { "{date},8,a,b,1\n" } else { busy_day(date) })
+  archive = pack(days.join(""))
+  harm = each(Harm.all)
+  for bad, bad_date in dates {
+    for first in [0, 1, 3, 4] {
+      lost = List.filled_by(dates.size - first, at => first + at).first_where(at => {
+        bad == at or bad == if dates[at].weekday() >= 6 { 0 } else { 2 }
+      })
+
+      (text, message) = harmed(archive, Period { from: dates[first] }, bad_date, harm)
+      expect text == days[first..(lost else days.size)].join("")
+      expect message?.contains("{bad_date}") == lost.map(_ => true)
+    }
   }
 }
