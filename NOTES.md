@@ -15,8 +15,6 @@
 - Do real tables have over 65,535 stations or trips in a cell, or 8,388,607 trips in an hour? For now
   such a day, and each that has it as its key day, goes to the general coder. With 2,000 stations
   that's 100 times slower, and with over 65,535 it runs out of memory.
-- Should `unpack` print every day before the cut, if an archive is cut short? For now it reads ahead,
-  and stops some days sooner. `--day` and `--to` still give those.
 - An hour that repeats when the clocks go back has no place of its own. Should its rows be added
   together? For now they're refused as duplicates.
 
@@ -30,6 +28,8 @@
 6. A pack that fails or is interrupted leaves my files as they were.
 7. Every day that `pack` stores has at least one trip, and it never saves an archive with no trips.
 8. `pack` never replaces a file that has something in it and isn't an archive.
+9. When `unpack` reports damage, it has printed every wanted day before the first that it can't
+   restore, and no wrong count.
 
 ## Other rules
 - Two rows for the same date, hour and stations are refused, even if one is zero.
@@ -48,4 +48,5 @@
 - `-o` is refused if it's one of the inputs, by any name or as `< file`.
 - An archive has to be a file, and not a pipe.
 - Damage to a day loses that day, and any that have it as their key day. Damage to the index loses
-  them all. `unpack` stops at the damage: it may have printed earlier days, but leaves `-o` alone.
+  them all. `unpack` then leaves the file that `-o` names alone. A pipe gets the earlier days, as
+  standard output does.

@@ -22,6 +22,11 @@ rows come back sorted, without the header or any zeros. A day with no trips isn'
 inputs together have none, `pack` says so and writes nothing. It replaces an archive or an empty
 file, and refuses any other, so `pack -o *.csv` loses nothing.
 
+If an archive is damaged or cut short, `unpack` prints each wanted day before the first that it can't
+restore, and then reports the damage. Days that are whole can still be asked for. `list` prints its
+lines, and then names the first incomplete day if the archive is cut short. It doesn't read the days,
+so it sees no other damage to them.
+
 The exit code is 1 for a bad row, no trips, a damaged archive or a missing day, and 2 for a wrong
 command line or a file that can't be read or written.
 

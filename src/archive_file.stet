@@ -25,6 +25,14 @@ pub fn ArchiveFile.read_body(self, entry: Entry) -> List<u8> {
     else fail Unreadable.bad_day(entry.date)
 }
 
+// Fails if the file ends before one of its days does. It reads none of them.
+pub fn ArchiveFile.check_size(self) {
+  present = @file.size() - @bodies_start
+  if @index.entries.first_where(entry => entry.offset + entry.size > present) is some(entry) {
+    fail Unreadable.cut_short(entry.date)
+  }
+}
+
 pub data NotAnArchive { name: Text }
 
 // Fails if the path leads to a regular file that has something in it, and doesn't start as an

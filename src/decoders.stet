@@ -1,6 +1,7 @@
 // Decodes days on other threads, which report to the thread that prints them.
 
 import cores
+import io
 import queue { Queue, Request, Response }
 import ./body
 import ./compact { Table }
@@ -14,7 +15,7 @@ pub data Job { position: Size, entry: Entry, bytes: List<u8>, key: Key, role: Ro
 pub type Key = not_needed | ready(Frozen<Day>) | from_leader
 pub type Role = leads | goes_now | goes_later
 
-pub type Decoded = day(Frozen<Day>) | damaged(Unreadable)
+pub type Decoded = day(Frozen<Day>) | damaged(Unreadable) | unread(io.Error)
 
 // A job sends either all of its tables, after its stations, or else none of them.
 pub type News = stations(position: Size, List<Text>) | table(Table) | done(position: Size, Decoded)

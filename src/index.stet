@@ -25,7 +25,13 @@ pub const header_size = 17
 
 const first_day_number = Date { year: 0, month: 1, day: 1 }.day_number()
 
-pub type Unreadable = not_an_archive | other_version | bad_index | extra_bytes | bad_day(Date)
+pub type Unreadable =
+  | not_an_archive
+  | other_version
+  | bad_index
+  | extra_bytes
+  | bad_day(Date)
+  | cut_short(Date)
 
 pub Unreadable is Shown {
   fn text(self) -> Text {
@@ -35,6 +41,7 @@ pub Unreadable is Shown {
       :bad_index => "the archive's index is damaged or cut short"
       :extra_bytes => "the archive has extra bytes at its end"
       :bad_day(date) => "the archive's data for {date} is damaged or cut short"
+      :cut_short(date) => "the archive is cut short, and its first incomplete day is {date}"
     }
   }
 }

@@ -91,19 +91,41 @@ fn unpack(path: Path, options: UnpackOptions) {
     fail NoSuchDay {}
   }
 
+  saves_file = out is some(target) and is_saved_whole(target)
   with Crew = cores.Crew<Job>.new(), ForPrinter = new_queue(), FromLeader = new_queue() {
     cores.with_threads(
       Crew,
-      () => print_days(archive, period, out),
+      () => print_days(archive, period, out, saves_file),
       job => job.run(archive.index.stations),
     )
   }
 }
 
-fn print_days(archive: ArchiveFile, period: Period, out: Path?) {
+// A pipe or a device is written as the rows come.
+fn is_saved_whole(out: Path) -> Bool { io.stat(out)?.kind is none | some(:file) }
+
+// Damage leaves a file as it was. A stream gets the rest of what's buffered first.
+fn print_days(archive: ArchiveFile, period: Period, out: Path?, saves_file: Bool) {
+  var damage: Unreadable? = none
   io.save_or_print(out, add => {
-    unpacker.unpack(archive.index, period, entry => archive.read_body(entry), add)
+    unpacker.unpack(
+      archive.index,
+      period,
+      entry => archive.read_body(entry),
+      add,
+    ) catch Unreadable(reason) {
+      if saves_file { fail reason }
+      damage = reason
+    }
   })
+
+  if damage is some(reason) { fail reason }
+}
+
+fn list(path: Path) {
+  archive = ArchiveFile.open(path)
+  Console.print(reports.days(archive.index))
+  archive.check_size()
 }
 
 fn explain(path: Path, date: Date) {
@@ -117,7 +139,7 @@ fn run(command: Command) {
   match command {
     :pack(files, options) => pack(files, options.out.path())
     :unpack(archive, options) => unpack(archive.path(), options)
-    :list(archive) => Console.print(reports.days(ArchiveFile.open(archive.path()).index))
+    :list(archive) => list(archive.path())
     :explain(archive, date) => explain(archive.path(), date)
   }
 }

@@ -1,12 +1,13 @@
 // Restores days from an archive, reading only the bodies that they need.
 
 import cores
+import io
 import time { Date }
 import ./body
 import ./coders { Restored }
 import ./day { Day }
 import ./decoders { Decoded, Job, Key, Role }
-import ./index { Entry, Index }
+import ./index { Entry, Index, Unreadable }
 import ./printer { Printer }
 
 // Both ends are included, and a missing one is no limit.
@@ -15,12 +16,13 @@ pub data Period { from: Date? = none, to: Date? = none }
 pub fn Period.has(self, date: Date) -> Bool { (@from else date) <= date <= (@to else date) }
 
 // Passes `emit` the CSV of each day in the period, in order, while other threads decode the next
-// few. Call it inside `cores.with_threads`, with the ports of decoders.stet.
-pub fn unpack<E>(
+// few. A day that can't be restored only fails it once all those before have been passed on. Call
+// it inside `cores.with_threads`, with the ports of decoders.stet.
+pub fn unpack(
   index: Index,
   period: Period,
-  read_body: fn(Entry) -> List<u8> fails E,
-  emit: fn([u8]) fails E,
+  read_body: fn(Entry) -> List<u8> fails Unreadable | io.Error,
+  emit: fn([u8]) fails io.Error,
 ) {
   var wanted = List.filled_by(index.entries.size, position => Size(position))
   wanted.retain(position => period.has(index.entries[position].date))
@@ -51,6 +53,7 @@ pub fn unpack<E>(
     match progress.decoded(position) else panic("it was waited for") {
       :day(day) => printer.finish_day(day.value, emit)
       :damaged(reason) => fail reason
+      :unread(error) => fail error
     }
   }
 }
@@ -62,38 +65,56 @@ data Progress { index: read Index, days: Map<Size, Decoded?> = Map() }
 fn Progress.decoded(self, position: Size) -> read Decoded? { try try @days.get(position) }
 
 // If both have fast coders, the first day needn't wait for all of its key day.
-fn Progress.start_with_key<E>(edit self, first: Size, read_body: fn(Entry) -> List<u8> fails E) {
+fn Progress.start_with_key(
+  edit self,
+  first: Size,
+  read_body: fn(Entry) -> List<u8> fails Unreadable | io.Error,
+) {
   key = @index.entries[first].key else return
   if [key, first].any(position => @index.entries[position].coder == :general) { return }
   @launch(key, :not_needed, :leads, read_body)
-  @launch(first, :from_leader, :goes_now, read_body)
+
+  // A key day that couldn't be read has no job to follow.
+  if @decoded(key) is none { @launch(first, :from_leader, :goes_now, read_body) }
 }
 
 // Does nothing if the day has been started, or its key day isn't ready.
-fn Progress.start<E>(
+fn Progress.start(
   edit self,
   position: Size,
   role: Role,
-  read_body: fn(Entry) -> List<u8> fails E,
+  read_body: fn(Entry) -> List<u8> fails Unreadable | io.Error,
 ) {
   if @days.has(position) { return }
   key = @index.entries[position].key else return @launch(position, :not_needed, role, read_body)
   match copy @decoded(key) {
     some(:day(day)) => @launch(position, :ready(day), role, read_body)
-    some(damaged) => @days[position] = damaged
+    some(lost) => @days[position] = lost
     none => {}
   }
 }
 
-fn Progress.launch<E>(
+fn Progress.launch(
   edit self,
   position: Size,
   take key: Key,
   role: Role,
-  read_body: fn(Entry) -> List<u8> fails E,
+  read_body: fn(Entry) -> List<u8> fails Unreadable | io.Error,
 ) {
+  // Days are read ahead, so a failure has to wait for its day's turn.
+  claim succeeds
+
   entry = @index.entries[position]
-  Job { position, entry, bytes: read_body(entry), key, role }.start(@index.stations)
+  bytes = read_body(entry) catch failure {
+    @days[position] = match failure {
+      Unreadable(reason) => Decoded.damaged(reason)
+      io.Error(error) => Decoded.unread(error)
+    }
+
+    return
+  }
+
+  Job { position, entry, bytes, key, role }.start(@index.stations)
   @days[position] = none
 }
 

@@ -1,5 +1,4 @@
 import crc
-import io
 import ./decoders { Crew, ForPrinter, FromLeader, new_queue }
 import ./index { Header, header_size }
 import ./packer { NoTrips, Packer }
@@ -229,7 +228,12 @@ fn harmed(archive: List<u8>, period: Period, date: Date, harm: Harm) -> (Text, T
       Crew,
       () => {
         var text = List<u8>(), message: Text? = none
-        print_harmed(index, bodies, period, (date, harm), edit text) catch failure {
+        unpack(
+          index,
+          period,
+          entry => read_harmed(bodies, entry, if entry.date == date { harm } else { none }),
+          piece => text.extend(piece),
+        ) catch failure {
           message = "{failure}"
         }
 
@@ -240,26 +244,11 @@ fn harmed(archive: List<u8>, period: Period, date: Date, harm: Harm) -> (Text, T
   }
 }
 
-fn print_harmed(
-  index: Index,
-  bodies: [u8],
-  period: Period,
-  harm: (Date, Harm),
-  edit text: List<u8>,
-) {
-  unpack(
-    index,
-    period,
-    entry => read_harmed(bodies, entry, if entry.date == harm.0 { harm.1 } else { none }),
-    piece => text.extend(piece),
-  )
-}
-
 fn read_harmed(bodies: [u8], entry: Entry, harm: Harm?) -> List<u8> {
   var bytes = copy bodies[entry.offset..][..entry.size]
   match harm else return bytes {
     :flipped_bit => bytes[entry.size / 2] ^= 1
-    :cut_short => fail index.Unreadable.bad_day(entry.date)
+    :cut_short => fail Unreadable.bad_day(entry.date)
     :bad_sector => fail io.error("./{entry.date}", :busy)
   }
 
