@@ -50,3 +50,4 @@ exits 1 unpack cut.pp -o pipe
 wait
 test "$(cat piped.csv)" = 2026-01-05,8,Elm,Oak,12
 exits 2 unpack cut.pp > /dev/full
+exits 2 list cut.pp > /dev/full

@@ -49,3 +49,11 @@ cmp printed.pp trips.pp
 
 # Standard input only counts if it's read.
 "$PROGRAM" pack trips.csv -o trips.pp < trips.pp
+
+# Every command says so if its output can't be written.
+for command in "unpack trips.pp" "list trips.pp" "explain trips.pp 2026-01-05" --help "pack --help"; do
+  code=0
+  "$PROGRAM" $command > /dev/full 2> err || code=$?
+  test "$code" = 2
+  test "$(cat err)" = 'pairpack: "standard output": the disk is full'
+done
