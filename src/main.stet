@@ -124,7 +124,7 @@ fn print_days(archive: ArchiveFile, period: Period, out: Path?, saves_file: Bool
 
 fn list(path: Path) {
   archive = ArchiveFile.open(path)
-  Console.print(reports.days(archive.index))
+  print(reports.days(archive.index))
   archive.check_size()
 }
 
@@ -132,16 +132,27 @@ fn explain(path: Path, date: Date) {
   archive = ArchiveFile.open(path)
   wanted = archive.index.entries.first_where(entry => entry.date == date) else fail NoSuchDay {}
   restored = unpacker.restore(archive.index, wanted, entry => archive.read_body(entry))
-  Console.print(reports.borrowings(restored))
+  print(reports.borrowings(restored))
 }
 
-fn run(command: Command) {
+// Unlike `Console.print`, it fails if the output can't be written.
+fn print(text: Str) { io.with_stdout(add => add("{text}\n")) }
+
+fn run() -> u8 {
+  command = cli.read<Command>("pairpack", prints_help: false) catch e {
+    if e.reason != :help { return cli.report(e) }
+    print(e.help.map(line => "{line}").join("\n"))
+    return 0
+  }
+
   match command {
     :pack(files, options) => pack(files, options.out.path())
     :unpack(archive, options) => unpack(archive.path(), options)
     :list(archive) => list(archive.path())
     :explain(archive, date) => explain(archive.path(), date)
   }
+
+  0
 }
 
 fn report(exit_code: u8, message: Str) -> u8 {
@@ -149,9 +160,8 @@ fn report(exit_code: u8, message: Str) -> u8 {
 }
 
 fn main() -> u8 {
-  command = cli.read<Command>("pairpack") catch e { return cli.report(e) }
-  run(command) catch failure {
-    return match failure {
+  run() catch failure {
+    match failure {
       BadRow(row) => report(1, "{row.file}:{row.line_number}: {row.problem.message}")
       NoTrips(_) => report(1, "the input has no trips")
       NoSuchDay(_) => report(1, "the archive has no such day")
@@ -163,6 +173,4 @@ fn main() -> u8 {
       io.Error(error) => report(2, "{error}")
     }
   }
-
-  0
 }
