@@ -1,8 +1,9 @@
 // These tests run the real main on a simulated machine.
 import server/scenarios {
   CommandResult, check_all_or_nothing, check_concurrent, read_file, read_file_bytes, run_command,
-  start_command, write_file,
+  main_host, set_disk_fault, start_command, write_file,
 }
+import unix
 
 const monday = "2026-01-05,8,Elm,Oak,12\n2026-01-05,8,Oak,Elm,3\n2026-01-05,17,Oak,Elm,11\n"
 const tuesday = "2026-01-06,8,Elm,\"Ash, North\",2\n2026-01-06,8,Elm,Oak,14\n"
@@ -223,6 +224,27 @@ test "list and explain show how the days were packed" with scenarios {
 
 test "whatever fails, the archive is the old one or the new one" with scenarios {
   with_archive(() => check_all_or_nothing("pack mon -o a", reads: ["unpack a"]))
+}
+
+fn files_on_disk() -> Map<Text, List<u8>> { main_host().edit_disk(disk => copy disk.files) }
+
+test "a signal at any time leaves every file as it was, or as it would have been" with scenarios {
+  command = each("pack mon -o a", "pack mon -o b", "unpack a -o b", "unpack a -o tue")
+  (signal, number) = each((unix.SignalKind.int, 2), (:term, 15), (:hup, 1))
+  delay = 50ms * each(0..5)
+  with_archive(() => {
+    before = files_on_disk()
+    set_disk_fault(:slow(100ms), optional: true)
+    process = start_command(command)
+    if process.wait_for_exit(delay) is none {
+      process.signal(signal)
+      expect process.wait_for_exit(1s) == 128 + number and process.stderr() == ""
+    }
+
+    after = files_on_disk()
+    expect run_command(command) == CommandResult {}
+    expect after == before or after == files_on_disk()
+  })
 }
 
 test "two commands at once act as if one ran after the other" with scenarios {

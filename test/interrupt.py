@@ -44,4 +44,17 @@ with open("out.csv", "w") as out:
 # Long names make 600 MB of rows, which the fast coders restore as quickly as they can be written.
 names = [f"{number:02}" * 250 for number in range(40)]
 pack("long.pp", 365, [f"8,{origin},{destination},2" for origin in names for destination in names])
-interrupt("long.pp", signal.SIGINT)
+
+# The general coder gets these days, and is still busy with them when the signal comes.
+pack("slow.pp", 3, [f"8,a{number},b{number},1" for number in range(999)])
+
+for archive in ["long.pp", "slow.pp"]:
+    for kind in [signal.SIGINT, signal.SIGTERM, signal.SIGHUP]:
+        interrupt(archive, kind)
+
+# A stream leaves nothing to remove, so it stops at once even if nobody is reading it.
+for options in [[], ["-o", "/dev/stdout"]]:
+    with subprocess.Popen([PROGRAM, "unpack", "long.pp", *options], stdout=subprocess.PIPE) as printing:
+        printing.stdout.read(1)
+        printing.terminate()
+        assert printing.wait(timeout=4) == -signal.SIGTERM
