@@ -46,6 +46,8 @@
   `PAIRPACK` counts as one. It looks before it reads any row, and again just before it saves, and
   refuses a file that it may not read.
 - `-o` is refused if it's one of the inputs, by any name or as `< file`.
+- SIGINT, SIGTERM and SIGHUP end a command by that signal, with no message, unless it started with
+  them ignored.
 - An archive has to be a file, and not a pipe.
 - Damage to a day loses that day, and any that have it as their key day. Damage to the index loses
   them all. `unpack` then leaves the file that `-o` names alone. A pipe gets the earlier days, as

@@ -27,6 +27,10 @@ restore, and then reports the damage. Days that are whole can still be asked for
 lines, and then names the first incomplete day if the archive is cut short. It doesn't read the days,
 so it sees no other damage to them.
 
+Ctrl-C or an ordinary `kill` stops a command and leaves nothing behind. If the output is already being
+synced to the disk, it waits up to a minute for that. A second Ctrl-C, `kill -9` or a power cut may
+leave a hidden file beside the output, such as `.out.csv.….saving~`, which is safe to delete.
+
 The exit code is 1 for a bad row, no trips, a damaged archive or a missing day, and 2 for a wrong
 command line or a file that can't be read or written.
 

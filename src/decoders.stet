@@ -86,9 +86,10 @@ fn Job.hear_leader(self) -> News {
   news
 }
 
+pub data Canceled {}
+
 // A job has to be under way.
 pub fn receive() -> News {
-  :ok(news) =
-    take queue.pop(for_printer) else panic("nothing closes the queue or cancels the printer")
+  :ok(news) = take queue.pop(for_printer) else fail Canceled {}
   news
 }

@@ -6,10 +6,11 @@ import io
 import system
 import time { Date }
 import ./archive_file { ArchiveFile, NotAnArchive, refuse_other_file }
-import ./decoders { Crew, ForPrinter, FromLeader, Job, new_queue }
+import ./decoders { Canceled, Crew, ForPrinter, FromLeader, Job, new_queue }
 import ./index { Unreadable }
 import ./input/gatherer { BadRow, Gatherer }
 import ./intake
+import ./output { Output, with_output }
 import ./packer { NoTrips, Packer }
 import ./reports
 import ./rows
@@ -72,7 +73,7 @@ fn pack(files: [cli.FileOrDash], out: Path) {
 
   // Reading a pipe can take long enough for another file to have been put there.
   refuse_other_file(out)
-  io.save(out, archive)
+  with_output(out, _ => io.save(out, archive))
 }
 
 fn would_overwrite(out: Path, input: cli.FileOrDash) -> Bool {
@@ -91,33 +92,34 @@ fn unpack(path: Path, options: UnpackOptions) {
     fail NoSuchDay {}
   }
 
-  saves_file = out is some(target) and is_saved_whole(target)
-  with Crew = cores.Crew<Job>.new(), ForPrinter = new_queue(), FromLeader = new_queue() {
-    cores.with_threads(
-      Crew,
-      () => print_days(archive, period, out, saves_file),
-      job => job.run(archive.index.stations),
-    )
-  }
+  with_output(out, output => {
+    with Crew = cores.Crew<Job>.new(), ForPrinter = new_queue(), FromLeader = new_queue() {
+      cores.with_threads(
+        Crew,
+        () => print_days(archive, period, output),
+        job => job.run(archive.index.stations),
+      )
+    }
+  })
 }
 
-// A pipe or a device is written as the rows come.
-fn is_saved_whole(out: Path) -> Bool { io.stat(out)?.kind is none | some(:file) }
-
 // Damage leaves a file as it was. A stream gets the rest of what's buffered first.
-fn print_days(archive: ArchiveFile, period: Period, out: Path?, saves_file: Bool) {
+fn print_days(archive: ArchiveFile, period: Period, output: Output) {
   var damage: Unreadable? = none
-  io.save_or_print(out, add => {
+  io.save_or_print(output.path, add => {
     unpacker.unpack(
       archive.index,
       period,
       entry => archive.read_body(entry),
       add,
     ) catch Unreadable(reason) {
-      if saves_file { fail reason }
+      if output.is_file() { fail reason }
       damage = reason
     }
-  })
+  }) catch failure {
+    output.quit_if_canceled()  // The days that are being decoded may take much longer.
+    fail failure
+  }
 
   if damage is some(reason) { fail reason }
 }
@@ -171,6 +173,7 @@ fn main() -> u8 {
       NotAnArchive(file) =>
         report(2, "the output would overwrite {file.name}, which is not an archive")
       io.Error(error) => report(2, "{error}")
+      Canceled(_) => panic("only a signal cancels the printer, and with_output handles that")
     }
   }
 }

@@ -38,6 +38,12 @@ def interrupt(archive, kind):
     assert (unpacking.returncode, messages) == (-kind, b""), (unpacking.returncode, messages)
 
 
+def processor_time(run):
+    before = os.times().children_user
+    run()
+    return os.times().children_user - before
+
+
 with open("out.csv", "w") as out:
     out.write("kept\n")
 
@@ -45,16 +51,19 @@ with open("out.csv", "w") as out:
 names = [f"{number:02}" * 250 for number in range(40)]
 pack("long.pp", 365, [f"8,{origin},{destination},2" for origin in names for destination in names])
 
-# The general coder gets these days, and is still busy with them when the signal comes.
-pack("slow.pp", 3, [f"8,a{number},b{number},1" for number in range(999)])
+# The general coder gets this day, and is still busy with it when the signal comes.
+cells = [f"s{at},s{at * 7 % 2500},{1 if at else 70000}" for at in range(2500)]
+pack("slow.pp", 1, [f"{hour},{cell}" for hour in range(8) for cell in cells])
+whole = processor_time(lambda: subprocess.check_output([PROGRAM, "unpack", "slow.pp"]))
 
-for archive in ["long.pp", "slow.pp"]:
-    for kind in [signal.SIGINT, signal.SIGTERM, signal.SIGHUP]:
-        interrupt(archive, kind)
+for kind in [signal.SIGINT, signal.SIGTERM, signal.SIGHUP]:
+    interrupt("long.pp", kind)
+    assert processor_time(lambda: interrupt("slow.pp", kind)) < whole / 2, "it kept decoding"
 
 # A stream leaves nothing to remove, so it stops at once even if nobody is reading it.
 for options in [[], ["-o", "/dev/stdout"]]:
-    with subprocess.Popen([PROGRAM, "unpack", "long.pp", *options], stdout=subprocess.PIPE) as printing:
+    command = [PROGRAM, "unpack", "long.pp", *options]
+    with subprocess.Popen(command, stdout=subprocess.PIPE) as printing:
         printing.stdout.read(1)
         printing.terminate()
         assert printing.wait(timeout=4) == -signal.SIGTERM

@@ -1,0 +1,44 @@
+// Where a command writes. A file is saved by way of a hidden temporary one, which a signal would
+// leave behind. So while it's being saved, a signal cancels the save, and then ends the program.
+
+import io
+import sockets { SignalQueue }
+import tasks
+import unix { SignalKind }
+
+const stop_signals: List<SignalKind> = [:int, :term, :hup]
+
+// A sync can't be canceled, and a large file's may be slow. A second Ctrl-C doesn't wait for it.
+const grace = 1m
+
+// It's standard output if there's no path. A stream has no `signals`, since they aren't caught.
+pub type Output { pub readonly path: Path?, signals: read SignalQueue? }
+
+// A file is saved whole or not at all. A pipe or a device is written as the bytes come.
+pub fn Output.is_file(self) -> Bool { @signals is not none }
+
+pub fn with_output<E>(path: Path?, write: fn(Output) fails E | io.Error) {
+  is_file = path is some(named) and io.stat(named)?.kind is none | some(:file)
+  if not is_file { return write(Output { path, signals: none }) }
+
+  (_, received) = sockets.until_signal(stop_signals, grace, () => {
+    sockets.receive_signals(stop_signals, signals => write(Output {
+      path,
+      signals,
+    })) catch failure {
+      if not tasks.is_canceled() { fail failure }
+    }
+  })
+
+  if received is some(signal) { Signals.exit_with_signal(signal) }
+}
+
+// Ends the program now if a signal has canceled the save, without waiting for any other threads.
+// Call it once the save has failed.
+pub fn Output.quit_if_canceled(self) {
+  signals = @signals else return
+  if tasks.is_canceled() and as_cleanup(() => signals.next(wait: 0s)) is some(signal) {
+    Signals.exit_with_signal(signal)
+    tasks.quit(signal.exit_code())
+  }
+}
