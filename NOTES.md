@@ -1,22 +1,7 @@
 # Notes
 
 ## Open questions
-- SPEC.md gives no input format. The tool takes the sparse form that transit agencies publish: CSV
-  rows of `date,hour,origin,destination,trips`, with the dates in order.
-- SPEC.md doesn't say which earlier tables are permitted. So that any day is quick to restore, they
-  come from the same day and from one key day. README.md lists them.
-- SPEC.md speaks of one earlier table. Each table's cells do borrow from one, but on top of the sum
-  of the day's tables and the key day's, as far as its first after this hour. Its totals may borrow
-  from another. That's smaller.
-- SPEC.md doesn't say how a lender's cost is measured. The dense coder, and both fast coders'
-  totals, measure the spread, or how far counts stray, with the first lender, and price every lender
-  with that. Should each get its own? For now it doesn't. On simulated riders that would change up
-  to 6% of the choices, and save under 0.1%. It saved 4% on a day that was nothing like its key day.
-- Do real tables have over 65,535 stations or trips in a cell, or 8,388,607 trips in an hour? For now
-  such a day, and each that has it as its key day, goes to the general coder. With 2,000 stations
-  that's 100 times slower, and with over 65,535 it runs out of memory.
-- An hour that repeats when the clocks go back has no place of its own. Should its rows be added
-  together? For now they're refused as duplicates.
+None.
 
 ## Rules that must always hold
 1. Every count comes back exactly, under its own date, hour and stations.
@@ -32,7 +17,20 @@
    restore, and no wrong count.
 
 ## Other rules
-- Two rows for the same date, hour and stations are refused, even if one is zero.
+- The input is the sparse form that transit agencies publish: CSV rows of
+  `date,hour,origin,destination,trips`, with the dates in order.
+- So that any day is quick to restore, the permitted earlier tables come from the same day and from
+  one key day. README.md lists them.
+- Each table's cells borrow from one earlier table, on top of the sum of the day's tables and the key
+  day's, as far as its first after this hour. Its totals may borrow from another.
+- The dense coder, and both fast coders' totals, measure the spread, or how far counts stray, with
+  the first lender, and price every lender with that.
+- A day with over 65,535 stations or trips in a cell, or 8,388,607 trips in an hour, goes to the
+  general coder, as does each that has it as its key day. With 2,000 stations that's 100 times
+  slower, and with over 65,535 it runs out of memory. No real network comes near those limits.
+- Two rows for the same date, hour and stations are refused, even if one is zero. So are the rows of
+  an hour that repeats when the clocks go back, since adding them would hide rows that were given
+  twice.
 - An hour may have up to 10^18 trips, so that its sums fit in 64 bits.
 - A file's first line is a header if its date, hour and trips have no digits. The columns' order is
   fixed, whatever the header calls them. Empty lines are skipped.

@@ -17,10 +17,13 @@ against the estimate. Every count comes back exactly, and any day can be restore
     ./pairpack explain trips.pp 2026-01-05        # what each hour borrowed from
 
 A row is `date,hour,origin,destination,trips`, and a file may start with a header. The dates have to
-be in order, but a day's rows needn't be. An archive keeps the counts and not the file's layout, so
-rows come back sorted, without the header or any zeros. A day with no trips isn't stored, and if the
-inputs together have none, `pack` says so and writes nothing. It replaces an archive or an empty
-file, and refuses any other, so `pack -o *.csv` loses nothing.
+be in order, but a day's rows needn't be. Two rows for the same hour and stations are refused, so if
+an hour repeats when the clocks go back, add up its rows first. An archive keeps the counts and not
+the file's layout, so rows come back sorted, without the header or any zeros.
+
+A day with no trips isn't stored, and if the inputs together have none, `pack` says so and writes
+nothing. It replaces an archive or an empty file, and refuses any other, so `pack -o *.csv` loses
+nothing.
 
 If an archive is damaged or cut short, `unpack` prints each wanted day before the first that it can't
 restore, and then reports the damage. Days that are whole can still be asked for. `list` prints its
@@ -119,6 +122,11 @@ bounds, even from damaged bytes.
   crash the reader of the index, or the decoder in src/range_coder.stet. That they can't crash the
   rest of decoding is only tested.
 - `pack` changes files only by saving, and only once the whole archive is built.
+- Every day that `pack` stores has a trip, going by its tables' totals, and the archive that it saves
+  has at least one day. That it leaves out no other day is only tested.
+- `pack` reads no row and saves nothing until it has seen that the output is missing, is empty, isn't
+  a regular file, or starts as an archive does. That it looks again just before it saves is only
+  tested. A file that another program puts there during the save itself is still replaced.
 
 ## What's checked at run time, or only tested
 
@@ -139,4 +147,10 @@ bounds, even from damaged bytes.
   are permitted, with a key day and without. They all get the same spread, as NOTES.md explains.
 - Tests check that restoring a day reads at most one other, and that a kill, a power loss, a failing
   disk or a second command leaves the old archive or the new one.
-- The archives in test/golden/ guard both versions of the format against accidental change.
+- That `unpack` prints every wanted day before the damage is tested with a cut, a flipped bit and a
+  failing read in each day of small archives, and with cuts on 1 to 64 cores. So is what `list` says
+  of a cut.
+- That a signal leaves nothing behind is tested at several points in each command's save, and on the
+  built program.
+- The archives in test/golden/ guard both versions of the format against accidental change. They
+  include old ones that have a day of zeros, or no days.
