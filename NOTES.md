@@ -48,5 +48,6 @@ None.
   them ignored.
 - An archive has to be a file, and not a pipe.
 - Damage to a day loses that day, and any that have it as their key day. Damage to the index loses
-  them all. `unpack` then leaves the file that `-o` names alone. A pipe gets the earlier days, as
-  standard output does.
+  them all.
+- If `unpack` meets damage, it leaves the file that `-o` names alone. A pipe that `-o` names gets the
+  earlier days, as standard output does.
