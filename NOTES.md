@@ -1,7 +1,10 @@
 # Notes
 
 ## Open questions
-None.
+1. Is an old archive's day of zeros a stored day, for `add`? `list` shows it, so for now it is: giving
+   it trips needs `--replace`, and counts as `replaced`. Giving it zeros is `unchanged`.
+2. May `add --replace` repair an archive that has extra bytes at its end? They may be a second
+   archive, whose days would be lost, so for now it's refused whatever the input gives.
 
 ## Rules that must always hold
 1. Every count comes back exactly, under its own date, hour and stations.
@@ -15,6 +18,14 @@ None.
 8. `pack` never replaces a file that has something in it and isn't an archive.
 9. When `unpack` reports damage, it has printed every wanted day before the first that it can't
    restore, and no wrong count.
+10. Starting from an archive that today's `pack` wrote, any series of adds leaves, byte for byte, what
+    `pack` would make of the final rows.
+11. `add` never changes the counts of a date that isn't in its input, or of any stored date without
+    `--replace`.
+12. An `add` that's refused leaves the archive as it was. One that fails or is interrupted leaves that
+    or the finished one.
+13. Two runs of `add` on one archive never lose each other's days.
+14. `add` never saves an archive that has no trips, a day of zeros or a damaged day.
 
 ## Other rules
 - The input is the sparse form that transit agencies publish: CSV rows of
@@ -51,3 +62,14 @@ None.
   them all.
 - If `unpack` meets damage, it leaves the file that `-o` names alone. A pipe that `-o` names gets the
   earlier days, as standard output does.
+- Adding or correcting a day takes about as long as copying the archive, plus unpacking and packing
+  that day's four weeks at most. So `add` finds damage to the other days by their checksums, and
+  doesn't decode them.
+- `add` names the first damaged day, as `unpack` does. If `--replace` was given that day but lacks
+  another that can't be restored, a second line names the earliest of those.
+- If `add` has several reasons to refuse, it gives the first of: the archive's file or index, a bad
+  row, no rows, a damaged day, "already has", and no trips being left.
+- An `add` takes its turn before it reads any row, so a slow input keeps the next one waiting. No other
+  command waits. If `pack` or another program changes the archive meanwhile, `add` saves nothing and
+  exits with 2.
+- `add` gives an old archive that has no days "no trips", even if every date is `unchanged`.
