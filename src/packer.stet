@@ -1,9 +1,10 @@
 // Builds an archive from days. The work is offered as jobs, which may run on any cores.
 
 import cores
-import crc
 import time { Date }
+import ./archive { Archive }
 import ./body { Coded }
+import ./builder { Builder }
 import ./day { Day }
 import ./index { Index }
 import ./input/draft { Draft }
@@ -11,18 +12,12 @@ import ./lenders { Family, family_of }
 
 data KeyDay { position: Size, day: Day }
 
-// Most days have the same stations as the day before.
-data Roster { stations: List<Text>, bytes: List<u8> }
-
 // A day's rows are put in order by one job, and then it's coded by another.
 pub type Packer {
-  index: Index = Index.new(),
-  known: Set<Text> = Set(),
-  roster: Roster? = none,
+  builder: Builder = Builder.new(),
   key_days: Map<Family, KeyDay> = Map(),
   unsorted: Deque<Draft> = Deque(),
   uncoded: Deque<Day> = Deque(),
-  bodies: List<u8> = [],
 }
   claim every day in @uncoded { day.has_trips() }
   claim every _, key in @key_days { key.day.has_trips() }
@@ -66,7 +61,7 @@ pub fn Packer.accept(edit self, take done: Done) {
       if not day.has_trips() { return }
       family = family_of(day.date)
       if not @key_days.has(family) {
-        @key_days[family] = KeyDay { position: @index.entries.size + @uncoded.size, day }
+        @key_days[family] = KeyDay { position: @builder.day_count() + @uncoded.size, day }
       }
 
       @uncoded.push_back(day)
@@ -76,28 +71,8 @@ pub fn Packer.accept(edit self, take done: Done) {
 
 fn Packer.store(edit self, take coded: Coded) {
   date = @uncoded.pop_front()?.date else panic("a day was being coded")
-  key = @key_for(date)?.position
-  start = @bodies.size
-  roster = @roster_of(take coded.stations)
-  @bodies.extend(roster.bytes)
-  @bodies.extend(coded.tables)
-  @roster = roster
-
-  bytes = @bodies[start..]
-  if not @index.add(date, key, bytes.size, crc.crc32(0, bytes), coded.coder) {
-    panic("the days are in order, and a key day has no key day")
-  }
-
+  @builder.add(date, @key_for(date)?.position, coded)
   @key_days.retain((other, _) => other.period >= family_of(date).period)
-}
-
-fn Packer.roster_of(edit self, take stations: List<Text>) -> Roster {
-  if @roster.take() is some(last) and last.stations == stations { return last }
-  for name in stations {
-    if @known.add(name) { @index.stations.push(name) }
-  }
-
-  Roster { bytes: body.roster(stations, @index.stations), stations }
 }
 
 // Fails with the earliest duplicate that no job has come to yet.
@@ -113,12 +88,18 @@ pub fn Packer.finish(take self) -> List<u8> {
     any Index.encode(index) returned front { index.entries.size > 0 and result.starts_with(front) }
   }
 
+  var archive = @into_archive()
+  if archive.index.entries.is_empty() { fail NoTrips {} }
+  archive.bodies.replace_range(0, 0, archive.index.encode())
+  archive.bodies
+}
+
+// Unlike `finish`, it may give an archive that has no days.
+pub fn Packer.into_archive(take self) -> Archive {
   // The first round sorts the last days, and the second codes whatever is left.
   for at_once in [cores.count(), 1] {
     for done in take cores.map(@jobs(at_once), job => @run(job)) { @accept(done) }
   }
 
-  if @index.entries.is_empty() { fail NoTrips {} }
-  @bodies.replace_range(0, 0, @index.encode())
-  @bodies
+  @builder.finish()
 }
