@@ -51,6 +51,31 @@ pub fn roster(stations: [Text], known: [Text]) -> List<u8> {
   bytes
 }
 
+// The same, for stations that are given by their positions among the index's, in order.
+pub fn numbered_roster(numbers: [Size], known_count: Size) -> List<u8> {
+  claim any read_numbers(_, _) returned restored { restored == numbers }
+
+  var bytes = List<u8>()
+  write_numbers(numbers, edit bytes)
+  var input = cursor.new(bytes)
+  restored = read_numbers(edit input, known_count) catch _ { panic("a roster can't be read") }
+  if restored != numbers or not input.is_at_end() { panic("a roster reads back differently") }
+  bytes
+}
+
+// `numbers` are the positions of the day's stations among the index's. The tables don't depend on
+// those, so they can go into another archive as they are.
+pub data Parts { numbers: List<Size>, tables: [u8] }
+
+pub fn split(body: [u8], entry: Entry, known_count: Size) -> Parts {
+  claim if crc.crc32(0, body) != entry.checksum { fails }
+
+  if crc.crc32(0, body) != entry.checksum { fail Unreadable.bad_day(entry.date) }
+  var input = cursor.new(body)
+  numbers = read_numbers(edit input, known_count) catch _ { fail Unreadable.bad_day(entry.date) }
+  Parts { numbers, tables: input.rest }
+}
+
 // The last two parameters are for `coders.decode`.
 pub fn decode<E>(
   body: [u8],
@@ -79,16 +104,20 @@ data Run { skipped: Size = 0, taken: Size = 0 }
 
 fn write_roster(stations: [Text], known: [Text], edit out: List<u8>) {
   present = Set.of(stations)
-  var runs = List<Run>(), skipped = 0
-  for name in known {
-    if not present.has(name) {
-      skipped += 1
-      continue
-    }
+  var numbers = List<Size>()
+  for number, name in known {
+    if present.has(name) { numbers.push(number) }
+  }
 
-    if skipped > 0 or runs.is_empty() { runs.push(Run { skipped }) }
+  write_numbers(numbers, edit out)
+}
+
+fn write_numbers(numbers: [Size], edit out: List<u8>) {
+  var runs = List<Run>(), end = 0
+  for number in numbers {
+    if number != end or runs.is_empty() { runs.push(Run { skipped: number - end }) }
     runs[runs.size - 1].taken += 1
-    skipped = 0
+    end = number + 1
   }
 
   leb128.put(edit out, u64(runs.size))
@@ -99,15 +128,21 @@ fn write_roster(stations: [Text], known: [Text], edit out: List<u8>) {
 }
 
 fn read_roster(edit input: Cursor, known: [Text]) -> List<Text> {
-  var stations = List<Text>(), end = 0
+  var stations = read_numbers(edit input, known.size).map(number => copy known[number])
+  stations.sort()
+  stations
+}
+
+fn read_numbers(edit input: Cursor, known_count: Size) -> List<Size> {
+  var numbers = List<Size>(), end = 0
   for _ in 0..input.varint_size() {
     start = end + input.varint_size()
     end = start + input.varint_size()
-    stations.extend(known.slice(start, end) else fail Corrupt {})
+    if end > known_count { fail Corrupt {} }
+    for number in start..end { numbers.push(number) }
   }
 
-  stations.sort()
-  stations
+  numbers
 }
 
 type Letter = a | b | c | d | e

@@ -4,7 +4,7 @@ import crc
 import time { Date }
 import ./archive { Archive }
 import ./body { Coded }
-import ./index { Coder, Index }
+import ./index { Coder, Entry, Index, Unreadable }
 
 // Most days have the same stations as the day before.
 data Roster { stations: List<Text>, bytes: List<u8> }
@@ -33,6 +33,31 @@ fn Builder.roster_of(edit self, take stations: List<Text>) -> Roster {
   if @roster.take() is some(last) and last.stations == stations { return last }
   for name in stations { _ = @number_of(name) }
   Roster { bytes: body.roster(stations, @index.stations), stations }
+}
+
+// An archive that one builder copies days from. `numbers` has that builder's number for each of its
+// stations, once a day has needed it. Looking up every day's names would take longer than copying.
+pub type Source { archive: read Archive, numbers: List<Size?> }
+
+pub fn Source.new(archive: Archive) -> Source {
+  Source { archive, numbers: List<Size?>.filled(archive.index.stations.size, none) }
+}
+
+// Adds a day without decoding it. `key` has to have the counts of the key day that it had there.
+pub fn Builder.copy_day(edit self, edit source: Source, entry: Entry, key: Size?) {
+  parts = source.archive.parts(entry)
+  names = source.archive.index.stations
+  unnumbered = parts.numbers.filter(number => source.numbers[number] is none)
+  for number in unnumbered.sorted_by(number => names[number][..]) {
+    source.numbers[number] = @number_of(names[number])
+  }
+
+  var numbers = parts.numbers.map(number => source.numbers[number] else panic("it has one now"))
+  numbers.sort_by_int(number => number)
+  numbers.dedup()
+  if numbers.size < parts.numbers.size { fail Unreadable.bad_index }  // It has a name twice.
+  roster = body.numbered_roster(numbers, @index.stations.size)
+  @store(entry.date, key, entry.coder, roster, parts.tables)
 }
 
 fn Builder.number_of(edit self, name: Str) -> Size {

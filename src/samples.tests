@@ -1,11 +1,13 @@
 // Days for the other tests to use.
 import random
 import time { Date }
+import ./archive { Archive }
 import ./day { Cell, Day, Hour, Table }
 import ./input/draft { Draft }
 import ./input/gatherer { Gatherer }
 import ./input/scanner { Scanner }
 import ./lenders { Lender }
+import ./packer { Packer }
 import ./printer { Printer }
 
 pub const monday = Date { year: 2026, month: 1, day: 5 }
@@ -18,6 +20,12 @@ pub fn drafts(text: [u8]) -> List<Draft> {
   gatherer.add(scanner.finish()) catch row { fail row.problem }
   gatherer.end_day()
   gatherer.ended
+}
+
+pub fn archive_of(text: [u8]) -> Archive {
+  var packer = Packer.new()
+  for draft in drafts(text) { packer.add(draft) }
+  packer.into_archive()
 }
 
 pub fn printed(day: Day) -> List<u8> {
