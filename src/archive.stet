@@ -1,6 +1,9 @@
 // An archive in memory.
 
+import cores
+import time { Date }
 import ./body { Parts }
+import ./day { Day }
 import ./index { Entry, Index, Unreadable }
 
 // `bodies` may be damaged or cut short.
@@ -12,4 +15,33 @@ fn Archive.body_of(self, entry: Entry) -> [u8] {
 
 pub fn Archive.parts(self, entry: Entry) -> Parts {
   body.split(@body_of(entry), entry, @index.stations.size)
+}
+
+// Only an old archive has a day of zeros. A day's roster lists just the stations that saw trips.
+pub fn Archive.has_trips(self, entry: Entry) -> Bool { not @parts(entry).numbers.is_empty() }
+
+fn Archive.decode(self, entry: Entry, key: read Day?) -> Day {
+  body.decode(@body_of(entry), entry, key, @index.stations, () => none, (_, _) => {}).day
+}
+
+// Restores some of an archive's days, on any cores. It holds their key days, or none for one that
+// couldn't be decoded.
+pub type Restorer { archive: read Archive, keys: Map<Date, Day?> }
+
+pub fn Restorer.new(archive: Archive, wanted: [Entry]) -> Restorer {
+  var needed = List<Entry>()
+  for entry in wanted { needed.push_unique(archive.index.key_or_self(entry)) }
+  decoded = cores.map(needed, key => {
+    day: Day? = archive.decode(key, none) catch _ { none }
+    (key.date, day)
+  })
+
+  Restorer { archive, keys: Map.of_pairs(decoded) }
+}
+
+pub fn Restorer.day(self, entry: Entry) -> Day {
+  key_date = @archive.index.key_or_self(entry).date
+  held = @keys.get(key_date) else panic("the day was wanted")
+  key = held else fail Unreadable.bad_day(key_date)
+  if entry.key is none { key } else { @archive.decode(entry, key) }
 }

@@ -66,6 +66,14 @@ pub fn Index.bodies_size(self) -> Int {
   last.offset + last.size
 }
 
+pub fn Index.find(self, date: Date) -> Entry? {
+  entry = try @entries.get(@entries.partition_point(other => other.date < date))
+  if entry.date == date { entry } else { none }
+}
+
+// Returns the day's key day, or the day itself if it has none.
+pub fn Index.key_or_self(self, entry: Entry) -> Entry { @entries[entry.key else return entry] }
+
 // Returns false if the day can't come next.
 pub fn Index.add(
   edit self,

@@ -12,8 +12,10 @@ import ./lenders { Family, family_of }
 
 data KeyDay { position: Size, day: Day }
 
-// A day's rows are put in order by one job, and then it's coded by another.
+// A day's rows are put in order by one job, and then it's coded by another. `dates` has every day
+// that was added, even one of zeros.
 pub type Packer {
+  pub readonly dates: List<Date> = [],
   builder: Builder = Builder.new(),
   key_days: Map<Family, KeyDay> = Map(),
   unsorted: Deque<Draft> = Deque(),
@@ -25,7 +27,10 @@ pub type Packer {
 pub fn Packer.new() -> Packer { Packer {} }
 
 // The days have to come in order.
-pub fn Packer.add(edit self, take draft: Draft) { @unsorted.push_back(draft) }
+pub fn Packer.add(edit self, take draft: Draft) {
+  @dates.push(draft.date)
+  @unsorted.push_back(draft)
+}
 
 pub type Job = code(Size) | sort(Size)
 pub type Done = coded(Coded) | sorted(Day)

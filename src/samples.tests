@@ -2,6 +2,7 @@
 import random
 import time { Date }
 import ./archive { Archive }
+import ./changes { Feed }
 import ./day { Cell, Day, Hour, Table }
 import ./input/draft { Draft }
 import ./input/gatherer { Gatherer }
@@ -22,10 +23,12 @@ pub fn drafts(text: [u8]) -> List<Draft> {
   gatherer.ended
 }
 
-pub fn archive_of(text: [u8]) -> Archive {
+pub fn archive_of(text: [u8]) -> Archive { feed_of(text).archive }
+
+pub fn feed_of(text: [u8]) -> Feed {
   var packer = Packer.new()
   for draft in drafts(text) { packer.add(draft) }
-  packer.into_archive()
+  Feed(packer)
 }
 
 pub fn printed(day: Day) -> List<u8> {
