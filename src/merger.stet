@@ -1,0 +1,92 @@
+// Builds the archive that `add` leaves. A day's coded tables depend only on its own counts and its
+// key day's. So unless its key day has changed, it's copied from the old archive or the input's.
+
+import cores
+import time { Date }
+import ./archive { Archive, Restorer }
+import ./body { Coded }
+import ./builder { Builder, Source }
+import ./changes { Changes }
+import ./day { Day }
+import ./index { Entry, Unreadable }
+import ./lenders { Family, family_of }
+
+// One of the new archive's days, and the archive that it comes from.
+data Pick { side: Side, entry: Entry }
+type Side = stored | given
+
+pub data NoTripsLeft {}
+
+// Returns none if nothing changes. `given` is the input's archive.
+pub fn merge(stored: Archive, given: Archive, changes: Changes) -> Archive? {
+  picks = pick_days(stored, given, changes)
+  if picks.is_empty() { fail NoTripsLeft {} }
+  if changes.all((_, change) => change == :unchanged) { return none }
+
+  var recoded = Map<Date, Coded>()
+  for _, family in picks.group_by(pick => family_of(pick.entry.date)) {
+    for (date, coded) in take recode_stale(family, stored, given) { recoded[date] = coded }
+  }
+
+  var builder = Builder.new(), key_days = Map<Family, Size>()
+  var from_stored = Source(stored), from_given = Source(given)
+  for position, pick in picks {
+    first = copy key_days.get_or_insert(family_of(pick.entry.date), position)
+    key: Size? = if first == position { none } else { first }
+    if recoded.swap_remove(pick.entry.date) is some(coded) {
+      builder.add(pick.entry.date, key, coded)
+    } else {
+      edit source = if pick.side == :stored { from_stored } else { from_given }
+      builder.copy_day(edit source, pick.entry, key)
+    }
+  }
+
+  builder.finish()
+}
+
+fn pick_days(stored: Archive, given: Archive, changes: Changes) -> List<Pick> {
+  kept = stored.index.entries.filter(entry => {
+    changes.get(entry.date) is none | some(:unchanged) and stored.has_trips(entry)
+  })
+
+  taken = given.index.entries.filter(entry => changes.get(entry.date) is some(:added | :replaced))
+  picks = kept.map(entry => Pick { side: :stored, entry })
+    + taken.map(entry => Pick { side: :given, entry })
+  picks.sorted_by(pick => pick.entry.date)
+}
+
+// Returns whether a day was coded with other counts than `key`, its family's first day, has now.
+// `home` is the archive that it comes from. The input's days are never out of date themselves.
+fn Pick.is_stale(self, home: Archive, key: Pick) -> Bool {
+  home.index.key_or_self(@entry).date != key.entry.date or (@side == :stored and key.side == :given)
+}
+
+fn recode_stale(family: [Pick], stored: Archive, given: Archive) -> List<(Date, Coded)> {
+  key = family[0]
+  stale =
+    family.filter(pick => pick.is_stale(if pick.side == :stored { stored } else { given }, key))
+  if stale.is_empty() { return [] }
+
+  needed = stale + [key]
+  days = Days {
+    stored: Restorer(stored, entries_from(:stored, needed)),
+    given: Restorer(given, entries_from(:given, needed)),
+  }
+
+  key_day = days.restore(key)
+  cores.map(stale, pick => {
+    day = if pick == key { key_day } else { days.restore(pick) }
+    if not day.has_trips() { fail Unreadable.bad_day(day.date) }  // Its roster said that it had.
+    (day.date, body.encode(day, if pick == key { none } else { key_day }))
+  })
+}
+
+fn entries_from(side: Side, picks: [Pick]) -> List<Entry> {
+  picks.filter(pick => pick.side == side).map(pick => pick.entry)
+}
+
+data Days { stored: Restorer, given: Restorer }
+
+fn Days.restore(self, pick: Pick) -> Day {
+  if pick.side == :stored { @stored.day(pick.entry) } else { @given.day(pick.entry) }
+}

@@ -1,0 +1,119 @@
+import ./changes { AlreadyHas, Change, find }
+import ./samples { Row, archive_of, feed_of, monday, text_of, tidy_text_of }
+
+// The model keeps each stored day's rows, as `unpack` would print them, by its offset from Monday.
+type Model = Map<Int, Text>
+
+fn packed(model: Model) -> Archive {
+  archive_of(model.keys().sorted().map(offset => copy model.get(offset) else "").join(""))
+}
+
+// An empty text is a day of zeros.
+fn tidy_days(rows: [Row]) -> Model {
+  var days = Model()
+  for offset, own in rows.sorted_by(row => row.day).group_by(row => row.day) {
+    days[offset] = tidy_text_of(own)
+  }
+
+  days
+}
+
+fn expected_change(model: Model, offset: Int, text: Str) -> Change {
+  if (model.get(offset) else "") == text { return :unchanged }
+  if not model.has(offset) { return :added }
+  if text == "" { :removed } else { :replaced }
+}
+
+// Adds the rows to both the archive and the model, and expects them to agree.
+fn add_to_both(
+  edit archive: Archive,
+  edit model: Model,
+  input: Str,
+  days: Model,
+  may_replace: Bool,
+) {
+  feed = feed_of(input)
+  expected = days.map(
+    (offset, text) => (monday.plus_days(offset) else monday, expected_change(model, offset, text))
+  )
+  if not may_replace
+      and expected.first_where(line => line.1 is :replaced | :removed) is some(clash) {
+    expect find(archive, feed, may_replace) fails AlreadyHas { date } and date == clash.0
+    return
+  }
+
+  changes = find(archive, feed, may_replace)
+  expect changes.map((date, change) => (date, change)) == expected
+
+  var next = copy model
+  for offset, text in days { next[offset] = text }
+  next.retain((_, text) => text != "")
+  if next.is_empty() {
+    expect merge(archive, feed.archive, changes) fails NoTripsLeft {}
+    return
+  }
+
+  merged = merge(archive, feed.archive, changes)
+  expect (merged is none) == (next == model)
+  if merged is some(changed) { archive = changed }
+  model = next
+  expect archive == packed(model)
+}
+
+test "any series of adds leaves what pack makes of the final rows" (
+  inputs: List<(List<Row>, Bool)>,
+) {
+  var archive = archive_of(""), model = Model()
+  for (rows, may_replace) in inputs {
+    add_to_both(edit archive, edit model, text_of(rows), tidy_days(rows), may_replace)
+  }
+}
+
+// Each version of a day has its own stations, counts and coder.
+type Version = missing | zeros | small | other_stations | dense | sparse | wide
+
+fn day_text(offset: Int, version: Version) -> Text {
+  date = Date.from_day_number(monday.day_number() + offset)
+  lines = match version {
+    :missing => List<Text>()
+    :zeros => ["8,s001,s002,0"]
+    :small => ["8,s001,s002,{50 + offset}", "8,s002,s001,7", "8,s002,s002,90"]
+    :other_stations => ["8,s000,s002,4", "8,s001,s002,50", "8,s002,s001,7", "9,new{offset},s001,1"]
+    :dense => List.filled_by(1024, at => "8,{pair(at / 32, at % 32)},{1 + (at + offset) % 3}")
+    :sparse => List.filled_by(1000, at => "8,{pair(at / 4, at % 4 * 60 + offset)},{1 + at % 2}")
+    :wide => ["8,s001,s002,70000", "8,s002,s001,7"]
+  }
+
+  lines.map(line => "{date},{line}\n").join("")
+}
+
+fn pair(from: Int, to: Int) -> Text { "s{from.zero_pad(3)},s{to.zero_pad(3)}" }
+
+// The versions are for the days from Tuesday on, which are one family.
+fn add_versions(edit archive: Archive, edit model: Model, versions: [Version]) {
+  var input = "", days = Model()
+  for at, version in versions {
+    if version == :missing { continue }
+    text = day_text(1 + at, version)
+    input.add(text)
+    days[1 + at] = if version == :zeros { "" } else { text }
+  }
+
+  add_to_both(edit archive, edit model, input, days, true)
+}
+
+test "three days of a family come out right, whichever are stored and whichever are given" {
+  set_time_limit(120s)
+  stored = [0, 1, 2].map(_ => each(Version.missing, Version.small))
+  given = [0, 1, 2].map(_ => each(Version.missing, :zeros, :small, :other_stations))
+  var archive = archive_of(""), model = Model()
+  add_versions(edit archive, edit model, stored)
+  add_versions(edit archive, edit model, given)
+}
+
+test "a key day may change to any coder, or go, and its family follows" {
+  set_time_limit(120s)
+  var archive = archive_of(""), model = Model()
+  add_versions(edit archive, edit model, [each(Version.missing, :dense, :wide), :sparse, :dense])
+  add_versions(edit archive, edit model, [each(Version.all), :missing, :missing, :dense])
+}
