@@ -1,12 +1,22 @@
 // An archive on disk. Opening it reads only its index.
 
 import io
+import ./archive { Archive }
 import ./index { Entry, Header, Index, Unreadable, header_size, magic }
 
 pub type ArchiveFile { pub readonly index: Index, file: io.File, bodies_start: Int }
 
-pub fn ArchiveFile.open(path: Path) -> ArchiveFile {
+pub fn ArchiveFile.open(path: Path) -> ArchiveFile { read_index(io.open(path)) }
+
+pub data NothingToAddTo { name: Text }
+
+pub fn ArchiveFile.open_to_change(path: Path) -> ArchiveFile {
   file = io.open(path)
+  if file.stat().kind != :file { fail NothingToAddTo { name: path.display() } }
+  read_index(file) catch Unreadable.not_an_archive { fail NothingToAddTo { name: path.display() } }
+}
+
+fn read_index(take file: io.File) -> ArchiveFile {
   front = file.read_exact(0, min(file.size(), header_size)) else fail Unreadable.bad_index
   header = Header.decode(front)
   bodies_start = header_size + Int(header.listing_size)
@@ -23,6 +33,13 @@ pub fn ArchiveFile.open(path: Path) -> ArchiveFile {
 pub fn ArchiveFile.read_body(self, entry: Entry) -> List<u8> {
   @file.read_exact(@bodies_start + entry.offset, entry.size)
     else fail Unreadable.bad_day(entry.date)
+}
+
+// Reads all of the days, or as much of them as the file has.
+pub fn ArchiveFile.load(self) -> Archive {
+  size = max(@file.size() - @bodies_start, 0)
+  bodies = @file.read_exact(@bodies_start, size) else fail @file.error(:changed)
+  Archive { index: @index, bodies }
 }
 
 // Fails if the file ends before one of its days does. It reads none of them.

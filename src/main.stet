@@ -5,11 +5,13 @@ import cores
 import io
 import system
 import time { Date }
-import ./archive_file { ArchiveFile, NotAnArchive, refuse_other_file }
+import ./archive_file { ArchiveFile, NotAnArchive, NothingToAddTo, refuse_other_file }
+import ./changes { AlreadyHas, Feed }
 import ./decoders { Canceled, Crew, ForPrinter, FromLeader, Job, new_queue }
 import ./index { Unreadable }
 import ./input/gatherer { BadRow, Gatherer }
 import ./intake
+import ./merger { NoTripsLeft }
 import ./output { Output, with_output }
 import ./packer { NoTrips, Packer }
 import ./reports
@@ -18,10 +20,11 @@ import ./unpacker { Period }
 
 // Packs hourly tables of trips between stations. A row is date,hour,origin,destination,trips.
 type Command =
-  | pack(files: Files, PackOptions)           // pack CSV files, or - for standard input
-  | unpack(archive: cli.File, UnpackOptions)  // restore the rows of every day, or of some
-  | list(archive: cli.File)                   // show each day's size and key day
-  | explain(archive: cli.File, day: Date)     // show what each of a day's tables borrowed
+  | pack(files: Files, PackOptions)                   // pack CSV files, or - for standard input
+  | add(archive: cli.File, files: Files, AddOptions)  // add new or corrected days to an archive
+  | unpack(archive: cli.File, UnpackOptions)          // restore the rows of every day, or of some
+  | list(archive: cli.File)                           // show each day's size and key day
+  | explain(archive: cli.File, day: Date)             // show what each of a day's tables borrowed
 
 Command is cli.Cli
 
@@ -32,6 +35,10 @@ data PackOptions {
 }
 
 PackOptions is cli.Cli { out as "-o --out ARCHIVE" }
+
+data AddOptions {
+  replace: Bool,  // replace or remove the stored days that differ
+}
 
 data UnpackOptions {
   day: Date?,            // only this day
@@ -44,6 +51,7 @@ UnpackOptions is cli.Cli { out as "-o --out" }
 
 data NoSuchDay {}
 data OutputIsInput {}
+data SavedButNotPrinted { cause: io.Error }
 
 fn pack(files: [cli.FileOrDash], out: Path) {
   // The archive is saved once and whole, after every input has been read.
@@ -56,12 +64,40 @@ fn pack(files: [cli.FileOrDash], out: Path) {
   claim before intake.read(_, _, _) { refuse_other_file(out) returned _ }
   claim before io.save(path, _) { last refuse_other_file(path) returned _ }
 
-  var gatherer = Gatherer.new(), packer = Packer.new()
-  for file in files {
-    if would_overwrite(out, file) { fail OutputIsInput {} }
+  refuse_inputs_at(out, files)
+  refuse_other_file(out)
+  archive = read_rows(files).finish()
+
+  // Reading a pipe can take long enough for another file to have been put there.
+  refuse_other_file(out)
+  with_output(out, _ => io.save(out, archive))
+}
+
+fn add_days(path: Path, files: [cli.FileOrDash], may_replace: Bool) {
+  refuse_inputs_at(path, files)
+  file = ArchiveFile.open_to_change(path)
+  feed = Feed(read_rows(files))
+  if feed.dates.is_empty() { fail NoTrips {} }
+
+  stored = file.load()
+  found = changes.find(stored, feed, may_replace)
+  lines = "{reports.date_changes(found)}\n"
+  merged = merger.merge(stored, feed.archive, found) else {
+    io.sync_parent(path)  // The run that added these days may have been stopped before it did this.
+    return io.write_stdout(lines)
   }
 
-  refuse_other_file(out)
+  with_output(path, _ => io.save_with(path, write => {
+    write(merged.index.encode())
+    write(merged.bodies)
+  }))
+
+  // Unlike `print`, this also fails if the pipe is closed.
+  io.write_stdout(lines) catch cause { fail SavedButNotPrinted { cause } }
+}
+
+fn read_rows(files: [cli.FileOrDash]) -> Packer {
+  var gatherer = Gatherer.new(), packer = Packer.new()
   for file in files {
     gatherer.start_file(file.text())
     intake.read(file.path(), edit gatherer, edit packer)
@@ -69,11 +105,13 @@ fn pack(files: [cli.FileOrDash], out: Path) {
 
   gatherer.end_day()
   intake.hand_over(edit gatherer, edit packer)
-  archive = packer.finish()
+  packer
+}
 
-  // Reading a pipe can take long enough for another file to have been put there.
-  refuse_other_file(out)
-  with_output(out, _ => io.save(out, archive))
+fn refuse_inputs_at(out: Path, files: [cli.FileOrDash]) {
+  for file in files {
+    if would_overwrite(out, file) { fail OutputIsInput {} }
+  }
 }
 
 fn would_overwrite(out: Path, input: cli.FileOrDash) -> Bool {
@@ -149,6 +187,7 @@ fn run() -> u8 {
 
   match command {
     :pack(files, options) => pack(files, options.out.path())
+    :add(archive, files, options) => add_days(archive.path(), files, options.replace)
     :unpack(archive, options) => unpack(archive.path(), options)
     :list(archive) => list(archive.path())
     :explain(archive, date) => explain(archive.path(), date)
@@ -166,12 +205,20 @@ fn main() -> u8 {
     match failure {
       BadRow(row) => report(1, "{row.file}:{row.line_number}: {row.problem.message}")
       NoTrips(_) => report(1, "the input has no trips")
+      NoTripsLeft(_) => report(1, "the archive would be left with no trips")
+      AlreadyHas(clash) => report(
+        1,
+        "the archive already has other counts for {clash.date}, and --replace wasn't given",
+      )
       NoSuchDay(_) => report(1, "the archive has no such day")
       rows.Duplicate(duplicate) => report(1, duplicate.text())
       Unreadable(reason) => report(1, reason.text())
       OutputIsInput(_) => report(2, "the output would overwrite an input")
       NotAnArchive(file) =>
         report(2, "the output would overwrite {file.name}, which is not an archive")
+      NothingToAddTo(file) => report(2, "{file.name} is not an archive")
+      SavedButNotPrinted(lost) =>
+        report(2, "the archive was saved, but its changes couldn't be printed: {lost.cause}")
       io.Error(error) => report(2, "{error}")
       Canceled(_) => panic("only a signal cancels the printer, and with_output handles that")
     }

@@ -1,5 +1,6 @@
 // Describes an archive, as CSV without a final line ending.
 
+import ./changes { Changes }
 import ./coders { Restored }
 import ./index { Index }
 import ./lenders { Lender }
@@ -11,6 +12,12 @@ pub fn days(index: Index) -> Text {
     if entry.key is some(key) { report.add("{index.entries[key].date}") }
   }
 
+  report
+}
+
+pub fn date_changes(changes: Changes) -> Text {
+  var report = "date,change"
+  for date, change in changes { report.add("\n{date},{change.name}") }
   report
 }
 
