@@ -20,6 +20,22 @@ pub fn Archive.parts(self, entry: Entry) -> Parts {
 // Only an old archive has a day of zeros. A day's roster lists just the stations that saw trips.
 pub fn Archive.has_trips(self, entry: Entry) -> Bool { not @parts(entry).numbers.is_empty() }
 
+// Returns the days that are damaged or cut short, or whose key day is, in order. It goes by their
+// checksums and rosters, and decodes no table.
+pub fn Archive.lost_dates(self) -> Set<Date> {
+  var lost = Set<Date>()
+  for entry in @index.entries {
+    if lost.has(@index.key_or_self(entry).date) or not @is_whole(entry) { _ = lost.add(entry.date) }
+  }
+
+  lost
+}
+
+fn Archive.is_whole(self, entry: Entry) -> Bool {
+  _ = @parts(entry) catch _ { return false }
+  true
+}
+
 fn Archive.decode(self, entry: Entry, key: read Day?) -> Day {
   body.decode(@body_of(entry), entry, key, @index.stations, () => none, (_, _) => {}).day
 }

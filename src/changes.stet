@@ -3,6 +3,7 @@
 import cores
 import time { Date }
 import ./archive { Archive, Restorer }
+import ./index { Unreadable }
 import ./lenders { family_of }
 import ./packer { Packer }
 
@@ -20,7 +21,7 @@ pub type Change = unchanged | added | replaced | removed
 // They're in order of date.
 pub type Changes = Map<Date, Change>
 
-// How the stored day compares with the input's.
+// How the stored day compares with the input's. One that can't be restored is different.
 type Standing = absent | same | different
 
 table change_for(standing: Standing, has_trips: Bool) -> Change {
@@ -33,10 +34,16 @@ table change_for(standing: Standing, has_trips: Bool) -> Change {
 
 pub data AlreadyHas { date: Date }
 
+// The input gives the first damaged day, but not every day that's lost.
+pub data PartlyRepaired { damage: Unreadable, lacking: Date }
+
 pub fn find(stored: Archive, feed: Feed, may_replace: Bool) -> Changes {
+  lost = stored.lost_dates()
+  refuse_damage(lost.keys(), feed.dates, may_replace)
+
   var changes = Changes()
   for dates in feed.dates.chunks_by(date => family_of(date).period) {
-    for at, standing in compare(stored, feed.archive, dates) {
+    for at, standing in compare(stored, lost, feed.archive, dates, may_replace) {
       date = dates[at]
       if standing == :different and not may_replace { fail AlreadyHas { date } }
       changes[date] = change_for(standing, feed.archive.index.find(date) is not none)
@@ -46,18 +53,39 @@ pub fn find(stored: Archive, feed: Feed, may_replace: Bool) -> Changes {
   changes
 }
 
+// The first day that's lost is damaged itself, so it's the one that `unpack` would name.
+fn refuse_damage(lost: [Date], given: [Date], may_replace: Bool) {
+  first = lost.first() else return
+  if not may_replace { fail Unreadable.bad_day(first) }
+  is_given = Set.of(given)
+  lacking = lost.first_where(date => not is_given.has(date)) else return
+  if lacking == first { fail Unreadable.bad_day(first) }
+  fail PartlyRepaired { damage: :bad_day(first), lacking }
+}
+
 // Only the days that both archives have are decoded.
-fn compare(stored: Archive, given: Archive, dates: [Date]) -> List<Standing> {
+fn compare(
+  stored: Archive,
+  lost: Set<Date>,
+  given: Archive,
+  dates: [Date],
+  may_replace: Bool,
+) -> List<Standing> {
   in_both = dates.filter_map(date => (try stored.index.find(date), try given.index.find(date)))
   stored_days = Restorer(stored, in_both.map(pair => pair.0))
   given_days = Restorer(given, in_both.map(pair => pair.1))
   cores.map(dates, date => {
     entry = stored.index.find(date) else return Standing.absent
-    is_same = match given.index.find(date) {
-      some(other) => stored_days.day(entry) == given_days.day(other)
-      none => not stored.has_trips(entry)
+    if lost.has(date) { return Standing.different }
+    other = given.index.find(date) else {
+      return if stored.has_trips(entry) { Standing.different } else { Standing.same }
     }
 
-    if is_same { Standing.same } else { Standing.different }
+    // A checksum can miss damage, though only by a rare chance.
+    day = stored_days.day(entry) catch damage {
+      if may_replace { return Standing.different } else { fail damage }
+    }
+
+    if day == given_days.day(other) { Standing.same } else { Standing.different }
   })
 }

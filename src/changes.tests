@@ -1,3 +1,5 @@
+import crc
+import ./index { Index }
 import ./samples { archive_of, feed_of }
 
 const key_day = "2026-01-07,8,Elm,Oak,12\n"
@@ -33,4 +35,16 @@ test "any other counts differ, and need --replace" {
   expect changes_for("2026-01-07,8,Elm,Oak,0\n{input}", false) fails AlreadyHas {
     date: Date { day: 7, .. },
   }
+}
+
+test "a day that can't be decoded counts as damaged, though its checksum matches" {
+  var stored = archive_of(key_day)
+  stored.bodies.extend([0, 0, 0, 0, 0, 0, 0, 0, 0])
+  date = stored.index.entries[0].date
+  var forged = Index.new()
+  forged.stations = stored.index.stations
+  expect forged.add(date, none, stored.bodies.size, crc.crc32(0, stored.bodies), :general)
+  stored.index = forged
+  expect find(stored, feed_of(key_day), false) fails Unreadable.bad_day(_)
+  expect find(stored, feed_of(key_day), true).values() == [:replaced]
 }

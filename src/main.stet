@@ -6,7 +6,7 @@ import io
 import system
 import time { Date }
 import ./archive_file { ArchiveFile, NotAnArchive, NothingToAddTo, refuse_other_file }
-import ./changes { AlreadyHas, Feed }
+import ./changes { AlreadyHas, Feed, PartlyRepaired }
 import ./decoders { Canceled, Crew, ForPrinter, FromLeader, Job, new_queue }
 import ./index { Unreadable }
 import ./input/gatherer { BadRow, Gatherer }
@@ -37,7 +37,7 @@ data PackOptions {
 PackOptions is cli.Cli { out as "-o --out ARCHIVE" }
 
 data AddOptions {
-  replace: Bool,  // replace or remove the stored days that differ
+  replace: Bool,  // replace or remove the stored days that differ, or are damaged
 }
 
 data UnpackOptions {
@@ -213,6 +213,10 @@ fn main() -> u8 {
       NoSuchDay(_) => report(1, "the archive has no such day")
       rows.Duplicate(duplicate) => report(1, duplicate.text())
       Unreadable(reason) => report(1, reason.text())
+      PartlyRepaired(repair) => {
+        _ = report(1, repair.damage.text())
+        report(1, "{repair.lacking} can't be restored either, and isn't in the input")
+      }
       OutputIsInput(_) => report(2, "the output would overwrite an input")
       NotAnArchive(file) =>
         report(2, "the output would overwrite {file.name}, which is not an archive")

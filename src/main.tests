@@ -443,3 +443,78 @@ test "whatever fails, an add leaves the old archive or the finished one" with sc
     ])
   })
 }
+
+// The key days are Wednesday the 7th and Saturday the 10th, and then Tuesday the 13th.
+const week: List<Text> = [
+  "2026-01-07", "2026-01-08", "2026-01-10", "2026-01-11", "2026-01-12", "2026-01-13",
+]
+
+fn rows_for(dates: [Text], trips: Int = 4) -> Text {
+  dates.map(date => "{date},8,Elm,s{date.last_bytes(2)},{trips}\n").join("")
+}
+
+// Packs the week as "a", and flips a bit in one day or cuts the file there.
+fn harm_week(day: Size, is_cut: Bool) {
+  expect run_command("pack - -o a", input: rows_for(week)) == CommandResult {}
+  var bytes = read_file_bytes("a") else panic("it was just packed")
+  lines = run_command("list a").stdout.lines()[1..].map(line => copy line)
+  sizes = lines.map(line => line.split(',').get(1)?.to_int() else panic("no size"))
+  at = bytes.size - sizes[day..].sum() + sizes[day] / 2
+  if is_cut { bytes.truncate(at) } else { bytes[at] ^= 4 }
+  write_file("a", bytes)
+}
+
+test "add reports damage anywhere, unless --replace is given every day that's lost" with scenarios {
+  set_time_limit(120s)
+  (day, is_cut) = (Size(each(0..6)), each(false, true))
+  with_tool(() => {
+    harm_week(day, is_cut)
+    lost = week.filter(date => run_command("unpack a --day {date}").exit_code == 1)
+    damage = CommandResult { ..run_command("unpack a"), stdout: "" }
+    expect damage == damaged_day(week[day])
+
+    before = files_on_disk()
+    for input in [rows_for(["2027-06-01"]), rows_for(["2027-06-01"], 0), rows_for(week, 9)] {
+      expect run_command("add a -", input: input) == damage
+    }
+
+    for lacking in lost {
+      hint = "pairpack: {lacking} can't be restored either, and isn't in the input\n"
+      expect run_command("add a - --replace", input: rows_for(week.filter(date => date != lacking)))
+        == CommandResult {
+          ..damage,
+          stderr: damage.stderr + if lacking == lost[0] { "" } else { hint },
+        }
+    }
+
+    expect files_on_disk() == before
+
+    // The first is withdrawn, and the rest come back with the counts that they had.
+    expect run_command(
+      "add a - --replace",
+      input: rows_for(lost[..1], 0) + rows_for(lost[1..]) + rows_for(["2027-06-01"]),
+    )
+      == changed(
+        ["{lost[0]},removed"] + lost[1..].map(date => "{date},replaced") + ["2027-06-01,added"]
+      )
+    expect_packed("a", rows_for(week.filter(date => date != lost[0]) + ["2027-06-01"]))
+  })
+}
+
+test "add can't repair an index, or an archive that has extra bytes" with scenarios {
+  with_archive(() => {
+    bytes = read_file_bytes("a") else panic("it was just packed")
+    for damaged in [
+      copy bytes[..8],
+      copy bytes[..20],
+      bytes[..8] + [u8(3)] + bytes[9..],
+      bytes[..20] + [bytes[20] ^ 1] + bytes[21..],
+      bytes + bytes,
+    ] {
+      write_file("a", damaged)
+      result = run_command("add a mon tue --replace")
+      expect result.exit_code == 1 and result == run_command("unpack a")
+      expect read_file_bytes("a") == damaged
+    }
+  })
+}
