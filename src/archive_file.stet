@@ -6,17 +6,9 @@ import ./index { Entry, Header, Index, Unreadable, header_size, magic }
 
 pub type ArchiveFile { pub readonly index: Index, file: io.File, bodies_start: Int }
 
-pub fn ArchiveFile.open(path: Path) -> ArchiveFile { read_index(io.open(path)) }
+pub fn ArchiveFile.open(path: Path) -> ArchiveFile { ArchiveFile.from_file(io.open(path)) }
 
-pub data NothingToAddTo { name: Text }
-
-pub fn ArchiveFile.open_to_change(path: Path) -> ArchiveFile {
-  file = io.open(path)
-  if file.stat().kind != :file { fail NothingToAddTo { name: path.display() } }
-  read_index(file) catch Unreadable.not_an_archive { fail NothingToAddTo { name: path.display() } }
-}
-
-fn read_index(take file: io.File) -> ArchiveFile {
+pub fn ArchiveFile.from_file(take file: io.File) -> ArchiveFile {
   front = file.read_exact(0, min(file.size(), header_size)) else fail Unreadable.bad_index
   header = Header.decode(front)
   bodies_start = header_size + Int(header.listing_size)

@@ -5,7 +5,7 @@ import cores
 import io
 import system
 import time { Date }
-import ./archive_file { ArchiveFile, NotAnArchive, NothingToAddTo, refuse_other_file }
+import ./archive_file { ArchiveFile, NotAnArchive, refuse_other_file }
 import ./changes { AlreadyHas, Feed, PartlyRepaired }
 import ./decoders { Canceled, Crew, ForPrinter, FromLeader, Job, new_queue }
 import ./index { Unreadable }
@@ -16,6 +16,7 @@ import ./output { Output, with_output }
 import ./packer { NoTrips, Packer }
 import ./reports
 import ./rows
+import ./turn { NothingToAddTo, Turn }
 import ./unpacker { Period }
 
 // Packs hourly tables of trips between stations. A row is date,hour,origin,destination,trips.
@@ -75,22 +76,19 @@ fn pack(files: [cli.FileOrDash], out: Path) {
 
 fn add_days(path: Path, files: [cli.FileOrDash], may_replace: Bool) {
   refuse_inputs_at(path, files)
-  file = ArchiveFile.open_to_change(path)
+  turn = Turn.wait_for(path)
+  stored = turn.load()
   feed = Feed(read_rows(files))
   if feed.dates.is_empty() { fail NoTrips {} }
 
-  stored = file.load()
   found = changes.find(stored, feed, may_replace)
   lines = "{reports.date_changes(found)}\n"
   merged = merger.merge(stored, feed.archive, found) else {
-    io.sync_parent(path)  // The run that added these days may have been stopped before it did this.
+    turn.leave_as_it_is()
     return io.write_stdout(lines)
   }
 
-  with_output(path, _ => io.save_with(path, write => {
-    write(merged.index.encode())
-    write(merged.bodies)
-  }))
+  turn.save(merged)
 
   // Unlike `print`, this also fails if the pipe is closed.
   io.write_stdout(lines) catch cause { fail SavedButNotPrinted { cause } }

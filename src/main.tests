@@ -3,6 +3,7 @@ import server/scenarios {
   CommandResult, check_all_or_nothing, check_concurrent, read_file, read_file_bytes, run_command,
   main_host, set_disk_fault, start_command, write_file,
 }
+import file_details
 import unix
 
 const monday = "2026-01-05,8,Elm,Oak,12\n2026-01-05,8,Oak,Elm,3\n2026-01-05,17,Oak,Elm,11\n"
@@ -229,10 +230,11 @@ test "whatever fails, the archive is the old one or the new one" with scenarios 
 fn files_on_disk() -> Map<Text, List<u8>> { main_host().edit_disk(disk => copy disk.files) }
 
 test "a signal at any time leaves every file as it was, or as it would have been" with scenarios {
-  command = each("pack mon -o a", "pack mon -o b", "unpack a -o b", "unpack a -o tue")
+  command = each("pack mon -o a", "pack mon -o b", "unpack a -o b", "unpack a -o tue", "add a wed")
   (signal, number) = each((unix.SignalKind.int, 2), (:term, 15), (:hup, 1))
   delay = 50ms * each(0..5)
   with_archive(() => {
+    write_file("wed", wednesday)
     before = files_on_disk()
     set_disk_fault(:slow(100ms), optional: true)
     process = start_command(command)
@@ -242,7 +244,13 @@ test "a signal at any time leaves every file as it was, or as it would have been
     }
 
     after = files_on_disk()
-    expect run_command(command) == CommandResult {}
+    printed = if command != "add a wed" {
+      ""
+    } else {
+      "date,change\n2026-01-07,{if after == before { "added" } else { "unchanged" }}\n"
+    }
+
+    expect run_command(command) == CommandResult { stdout: printed }
     expect after == before or after == files_on_disk()
   })
 }
@@ -516,5 +524,80 @@ test "add can't repair an index, or an archive that has extra bytes" with scenar
       expect result.exit_code == 1 and result == run_command("unpack a")
       expect read_file_bytes("a") == damaged
     }
+  })
+}
+
+test "an add acts as if it ran before or after another command" with scenarios {
+  set_time_limit(120s)
+  other = each("add a thu", "add a wed", "add a - --replace", "unpack a")
+  with_archive(() => {
+    write_file("wed", wednesday)
+    write_file("thu", thursday)
+    check_concurrent("add a wed", other, reads: ["unpack a"], second_input: "2026-01-07,8,a,b,1\n")
+  })
+}
+
+test "adds wait their turns, however many there are, and keep each other's days" with scenarios {
+  days = [wednesday, thursday, "2026-01-09,8,Ash,Ash,1\n", "2026-01-10,8,Elm,Ash,2\n"]
+  with_archive(() => {
+    first = start_command("add a -")
+    expect first.wait_for_exit(1s) is none
+    others = days[1..].map(text => start_command("add a -", piped_input: text))
+    expect others.all(other => other.wait_for_exit(1s) is none)
+    expect run_command("unpack a") == CommandResult { stdout: monday + tuesday }
+
+    first.type_text(days[0])
+    first.close_input()
+    expect ([first] + others).all(process => process.wait_for_exit(1m) == 0)
+    expect_packed("a", monday + tuesday + days.join(""))
+  })
+}
+
+test "a signal ends an add that's waiting for its turn, or for its rows" with scenarios {
+  with_archive(() => {
+    before = files_on_disk()
+    reading = start_command("add a -")
+    expect reading.wait_for_exit(1s) is none
+    waiting = start_command("add a -", piped_input: thursday)
+    for process in [waiting, reading] {
+      expect process.wait_for_exit(1s) is none
+      process.signal(:int)
+      expect process.wait_for_exit(1s) == 130 and process.stderr() == ""
+    }
+
+    expect files_on_disk() == before
+  })
+}
+
+test "an add doesn't undo what was put there while it ran" with scenarios {
+  by_pack = each(true, false)
+  with_archive(() => {
+    adding = start_command("add a -")
+    adding.type_text(wednesday)
+    expect adding.wait_for_exit(1s) is none
+    if by_pack {
+      expect run_command("pack tue -o a") == CommandResult {}
+    } else {
+      write_file("a", monday)
+    }
+
+    before = files_on_disk()
+    adding.close_input()
+    expect adding.wait_for_exit(1s) == 2 and adding.stderr().contains("changed")
+    expect files_on_disk() == before
+  })
+}
+
+test "a read-only archive can't take a day, but may have it already" with scenarios {
+  with_archive(() => {
+    main_host().edit_disk(disk => {
+      with Fs, Disk, FileInfo, FileControl = edit disk {
+        for name in ["a", "mon"] { file_details.chmod("./{name}", 0o444) }
+      }
+    })
+
+    expect run_command("add a tue") == changed(["2026-01-06,unchanged"])
+    expect run_command("add a -", input: wednesday) == failure(2, "\"a\": access is denied")
+    expect run_command("add mon tue") == failure(2, "mon is not an archive")
   })
 }
