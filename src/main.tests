@@ -601,3 +601,58 @@ test "a read-only archive can't take a day, but may have it already" with scenar
     expect run_command("add mon tue") == failure(2, "mon is not an archive")
   })
 }
+
+const old_wednesday = "2026-01-07,8,Elm,Oak,12\n"
+
+test "an old archive loses its day of zeros once it's changed, and not before" with scenarios {
+  archive = each(day_of_zeros1, day_of_zeros2)
+  with_tool(() => {
+    write_file("old", archive)
+    expect run_command("add old -", input: "2026-01-06,8,Elm,Oak,0\n{old_wednesday}")
+      == changed(["2026-01-06,unchanged", "2026-01-07,unchanged"])
+    expect run_command("add old tue") == already_has("2026-01-06")
+    expect run_command("add old - --replace", input: "2026-01-07,8,Elm,Oak,0\n")
+      == failure(1, none_left)
+    expect read_file_bytes("old") == archive
+
+    expect run_command("add old -", input: thursday) == changed(["2026-01-08,added"])
+    expect_packed("old", old_wednesday + thursday)
+
+    write_file("old", archive)
+    expect run_command("add old tue --replace") == changed(["2026-01-06,replaced"])
+    expect_packed("old", tuesday + old_wednesday)
+  })
+}
+
+test "an old archive that has no days takes some" with scenarios {
+  archive = each(no_days1, no_days2)
+  with_tool(() => {
+    write_file("old", archive)
+    expect run_command("add old -", input: "2026-01-06,8,Elm,Oak,0\n") == failure(1, none_left)
+    expect run_command("add old mon tue") == changed(["2026-01-05,added", "2026-01-06,added"])
+    expect_packed("old", monday + tuesday)
+  })
+}
+
+const version1: [u8] = embed "../test/golden/version1.pp"
+
+// Its days are large enough that `pack` would now give them to a fast coder.
+test "an archive in the first version keeps its counts, whichever of its days changes"
+    with scenarios {
+  set_time_limit(120s)
+  date = each("2023-12-31", "2024-01-01", "2024-01-02", "2024-01-03", "2024-01-04")
+  row = "{date},8,Elm,Oak,1"
+  with_tool(() => {
+    write_file("old", version1)
+    before = run_command("unpack old").stdout
+    expect run_command("add old -", input: before)
+      == changed(["2024-01-01,unchanged", "2024-01-02,unchanged", "2024-01-03,unchanged"])
+    expect read_file_bytes("old") == version1
+
+    expect run_command("add old - --replace", input: row)
+      == changed(["{date},{if before.contains(date) { "replaced" } else { "added" }}"])
+    lines = before.lines().filter(line => not line.starts_with(date)) + [row[..]]
+    expect run_command("unpack old").stdout.lines() == lines.sorted_by(line => line[..10])
+    expect read_file_bytes("old")?.get(8) == 2
+  })
+}
