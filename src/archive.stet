@@ -17,8 +17,8 @@ pub fn Archive.parts(self, entry: Entry) -> Parts {
   body.split(@body_of(entry), entry, @index.stations.size)
 }
 
-// Only an old archive has a day of zeros. A day's roster lists just the stations that saw trips.
-pub fn Archive.has_trips(self, entry: Entry) -> Bool { not @parts(entry).numbers.is_empty() }
+// The day mustn't be among the `lost_dates`.
+pub fn Archive.has_trips(self, entry: Entry) -> Bool { body.has_trips(@body_of(entry)) }
 
 // Returns the days that are damaged or cut short, or whose key day is, in order. It goes by their
 // checksums and rosters, and decodes no table.

@@ -63,9 +63,15 @@ pub fn numbered_roster(numbers: [Size], known_count: Size) -> List<u8> {
   bytes
 }
 
-// `numbers` are the positions of the day's stations among the index's. The tables don't depend on
-// those, so they can go into another archive as they are.
-pub data Parts { numbers: List<Size>, tables: [u8] }
+// A stored day. Only `split` makes one, so its checksum has matched. `numbers` are its stations'
+// positions among the index's. The tables don't depend on those, so they can go into another
+// archive as they are.
+pub type Parts {
+  pub readonly entry: Entry,
+  pub readonly numbers: List<Size>,
+  roster: [u8],
+  pub readonly tables: [u8],
+}
 
 pub fn split(body: [u8], entry: Entry, known_count: Size) -> Parts {
   claim if crc.crc32(0, body) != entry.checksum { fails }
@@ -73,8 +79,16 @@ pub fn split(body: [u8], entry: Entry, known_count: Size) -> Parts {
   if crc.crc32(0, body) != entry.checksum { fail Unreadable.bad_day(entry.date) }
   var input = cursor.new(body)
   numbers = read_numbers(edit input, known_count) catch _ { fail Unreadable.bad_day(entry.date) }
-  Parts { numbers, tables: input.rest }
+  Parts { entry, numbers, roster: body[..body.size - input.rest.size], tables: input.rest }
 }
+
+// Returns the checksum of a body that has this roster before the same tables.
+pub fn Parts.checksum_with(self, roster: [u8]) -> u32 {
+  if roster == @roster { @entry.checksum } else { crc.crc32(crc.crc32(0, roster), @tables) }
+}
+
+// Only an old archive has a day of zeros, and its roster has no runs.
+pub fn has_trips(body: [u8]) -> Bool { body.first() != 0 }
 
 // The last two parameters are for `coders.decode`.
 pub fn decode<E>(

@@ -1,10 +1,9 @@
-// Puts an archive together, a day at a time and in order.
+// Builds an archive's index, a day at a time and in order, and gives each day its body.
 
 import crc
 import time { Date }
-import ./archive { Archive }
-import ./body { Coded }
-import ./index { Coder, Entry, Index, Unreadable }
+import ./body { Coded, Parts }
+import ./index { Coder, Index, Unreadable }
 
 // Most days have the same stations as the day before.
 data Roster { stations: List<Text>, bytes: List<u8> }
@@ -15,18 +14,19 @@ pub type Builder {
   index: Index = Index.new(),
   numbers: Map<Text, Size> = Map(),
   roster: Roster? = none,
-  bodies: List<u8> = [],
 }
 
 pub fn Builder.new() -> Builder { Builder {} }
 
 pub fn Builder.day_count(self) -> Size { @index.entries.size }
 
-// `key` is the position of the key day that it was coded with.
-pub fn Builder.add(edit self, date: Date, key: Size?, take coded: Coded) {
+// Returns the day's body. `key` is the position of the key day that it was coded with.
+pub fn Builder.add(edit self, date: Date, key: Size?, take coded: Coded) -> List<u8> {
   roster = @roster_of(take coded.stations)
-  @store(date, key, coded.coder, roster.bytes, coded.tables)
+  bytes = roster.bytes + coded.tables
   @roster = roster
+  @list(date, key, bytes.size, crc.crc32(0, bytes), coded.coder)
+  bytes
 }
 
 fn Builder.roster_of(edit self, take stations: List<Text>) -> Roster {
@@ -35,21 +35,20 @@ fn Builder.roster_of(edit self, take stations: List<Text>) -> Roster {
   Roster { bytes: body.roster(stations, @index.stations), stations }
 }
 
-// An archive that one builder copies days from. `numbers` has that builder's number for each of its
-// stations, once a day has needed it. Looking up every day's names would take longer than copying.
-pub type Source { archive: read Archive, numbers: List<Size?> }
+// The stations of an archive that one builder copies days from. `numbers` has that builder's number
+// for each, once a day has needed it. Looking up every day's names would take longer than copying.
+pub type Source { names: [Text], numbers: List<Size?> }
 
-pub fn Source.new(archive: Archive) -> Source {
-  Source { archive, numbers: List<Size?>.filled(archive.index.stations.size, none) }
+pub fn Source.new(index: Index) -> Source {
+  Source { names: index.stations, numbers: List<Size?>.filled(index.stations.size, none) }
 }
 
-// Adds a day without decoding it. `key` has to have the counts of the key day that it had there.
-pub fn Builder.copy_day(edit self, edit source: Source, entry: Entry, key: Size?) {
-  parts = source.archive.parts(entry)
-  names = source.archive.index.stations
+// Adds one of the source's days without decoding it, and returns the roster to put before its
+// tables. `key` has to have the counts of the key day that it had there.
+pub fn Builder.copy_day(edit self, edit source: Source, parts: Parts, key: Size?) -> List<u8> {
   unnumbered = parts.numbers.filter(number => source.numbers[number] is none)
-  for number in unnumbered.sorted_by(number => names[number][..]) {
-    source.numbers[number] = @number_of(names[number])
+  for number in unnumbered.sorted_by(number => source.names[number][..]) {
+    source.numbers[number] = @number_of(source.names[number])
   }
 
   var numbers = parts.numbers.map(number => source.numbers[number] else panic("it has one now"))
@@ -57,7 +56,9 @@ pub fn Builder.copy_day(edit self, edit source: Source, entry: Entry, key: Size?
   numbers.dedup()
   if numbers.size < parts.numbers.size { fail Unreadable.bad_index }  // It has a name twice.
   roster = body.numbered_roster(numbers, @index.stations.size)
-  @store(entry.date, key, entry.coder, roster, parts.tables)
+  size = roster.size + parts.tables.size
+  @list(parts.entry.date, key, size, parts.checksum_with(roster), parts.entry.coder)
+  roster
 }
 
 fn Builder.number_of(edit self, name: Str) -> Size {
@@ -68,15 +69,10 @@ fn Builder.number_of(edit self, name: Str) -> Size {
   number
 }
 
-fn Builder.store(edit self, date: Date, key: Size?, coder: Coder, roster: [u8], tables: [u8]) {
-  start = @bodies.size
-  @bodies.extend(roster)
-  @bodies.extend(tables)
-
-  bytes = @bodies[start..]
-  if not @index.add(date, key, bytes.size, crc.crc32(0, bytes), coder) {
+fn Builder.list(edit self, date: Date, key: Size?, size: Size, checksum: u32, coder: Coder) {
+  if not @index.add(date, key, size, checksum, coder) {
     panic("the days are in order, and a key day has no key day")
   }
 }
 
-pub fn Builder.finish(take self) -> Archive { Archive { index: @index, bodies: @bodies } }
+pub fn Builder.finish(take self) -> Index { @index }

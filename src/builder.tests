@@ -1,13 +1,16 @@
+import ./archive { Archive }
 import ./samples { Row, archive_of, text_of }
 
 // The days that are copied mustn't have had a key day that's left out.
 fn copied(archive: Archive, first: Size) -> Archive {
-  var builder = Builder.new(), source = Source(archive)
+  var builder = Builder.new(), source = Source(archive.index), bodies = List<u8>()
   for entry in archive.index.entries[first..] {
-    builder.copy_day(edit source, entry, entry.key.map(key => Size(key - first)))
+    parts = archive.parts(entry)
+    bodies.extend(builder.copy_day(edit source, parts, entry.key.map(key => Size(key - first))))
+    bodies.extend(parts.tables)
   }
 
-  builder.finish()
+  Archive { index: builder.finish(), bodies }
 }
 
 // The earlier day is no other's key day, and gives the stations other numbers than they'd have had.

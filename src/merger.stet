@@ -8,17 +8,25 @@ import ./body { Coded }
 import ./builder { Builder, Source }
 import ./changes { Changes }
 import ./day { Day }
-import ./index { Entry, Unreadable }
+import ./index { Entry, Index, Unreadable }
 import ./lenders { Family, family_of }
 
 // One of the new archive's days, and the archive that it comes from.
 data Pick { side: Side, entry: Entry }
 type Side = stored | given
 
+fn Pick.home(self, stored: Archive, given: Archive) -> read Archive {
+  if @side == :stored { stored } else { given }
+}
+
+// The tables that are copied stay where they are until they're saved.
+pub data Merged { index: Index, bodies: List<Body> }
+pub data Body { new_bytes: List<u8>, copied_tables: [u8] }
+
 pub data NoTripsLeft {}
 
 // Returns none if nothing changes. `given` is the input's archive.
-pub fn merge(stored: Archive, given: Archive, changes: Changes) -> Archive? {
+pub fn merge(stored: Archive, given: Archive, changes: Changes) -> Merged? {
   picks = pick_days(stored, given, changes)
   if picks.is_empty() { fail NoTripsLeft {} }
   if changes.all((_, change) => change == :unchanged) { return none }
@@ -28,20 +36,22 @@ pub fn merge(stored: Archive, given: Archive, changes: Changes) -> Archive? {
     for (date, coded) in take recode_stale(family, stored, given) { recoded[date] = coded }
   }
 
-  var builder = Builder.new(), key_days = Map<Family, Size>()
-  var from_stored = Source(stored), from_given = Source(given)
+  var builder = Builder.new(), key_days = Map<Family, Size>(), bodies = List<Body>()
+  var from_stored = Source(stored.index), from_given = Source(given.index)
   for position, pick in picks {
     first = copy key_days.get_or_insert(family_of(pick.entry.date), position)
     key: Size? = if first == position { none } else { first }
     if recoded.swap_remove(pick.entry.date) is some(coded) {
-      builder.add(pick.entry.date, key, coded)
+      bodies.push(Body { new_bytes: builder.add(pick.entry.date, key, coded), copied_tables: [] })
     } else {
       edit source = if pick.side == :stored { from_stored } else { from_given }
-      builder.copy_day(edit source, pick.entry, key)
+      parts = pick.home(stored, given).parts(pick.entry)
+      roster = builder.copy_day(edit source, parts, key)
+      bodies.push(Body { new_bytes: roster, copied_tables: parts.tables })
     }
   }
 
-  builder.finish()
+  Merged { index: builder.finish(), bodies }
 }
 
 fn pick_days(stored: Archive, given: Archive, changes: Changes) -> List<Pick> {
@@ -63,8 +73,7 @@ fn Pick.is_stale(self, home: Archive, key: Pick) -> Bool {
 
 fn recode_stale(family: [Pick], stored: Archive, given: Archive) -> List<(Date, Coded)> {
   key = family[0]
-  stale =
-    family.filter(pick => pick.is_stale(if pick.side == :stored { stored } else { given }, key))
+  stale = family.filter(pick => pick.is_stale(pick.home(stored, given), key))
   if stale.is_empty() { return [] }
 
   needed = stale + [key]

@@ -53,7 +53,11 @@ fn add_to_both(
     return
   }
 
-  merged = merge(archive, feed.archive, changes)
+  merged = merge(archive, feed.archive, changes).map(result => Archive {
+    index: result.index,
+    bodies: result.bodies.flat_map(body => body.new_bytes + body.copied_tables),
+  })
+
   expect (merged is none) == (next == model)
   if merged is some(changed) { archive = changed }
   model = next
@@ -116,4 +120,22 @@ test "a key day may change to any coder, or go, and its family follows" {
   var archive = archive_of(""), model = Model()
   add_versions(edit archive, edit model, [each(Version.missing, :dense, :wide), :sparse, :dense])
   add_versions(edit archive, edit model, [each(Version.all), :missing, :missing, :dense])
+}
+
+test "only the days whose key day has changed are coded again" {
+  stored = archive_of(List.filled_by(90, offset => day_text(offset, :small)).join(""))
+
+  // The 8th day after Monday is a key day, with 19 other weekdays in its four weeks.
+  (offset, version, expected) = each(
+    (90, Version.small, 1),
+    (9, Version.other_stations, 1),
+    (9, Version.zeros, 0),
+    (8, Version.other_stations, 19),
+    (8, Version.zeros, 19),
+    (-30, Version.other_stations, 0),
+  )
+
+  feed = feed_of(day_text(offset, version))
+  merged = merge(stored, feed.archive, find(stored, feed, true)) else panic("a day has changed")
+  expect merged.bodies.count(body => body.copied_tables.is_empty()) == expected
 }

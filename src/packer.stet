@@ -20,6 +20,7 @@ pub type Packer {
   key_days: Map<Family, KeyDay> = Map(),
   unsorted: Deque<Draft> = Deque(),
   uncoded: Deque<Day> = Deque(),
+  bodies: List<u8> = [],
 }
   claim every day in @uncoded { day.has_trips() }
   claim every _, key in @key_days { key.day.has_trips() }
@@ -76,7 +77,7 @@ pub fn Packer.accept(edit self, take done: Done) {
 
 fn Packer.store(edit self, take coded: Coded) {
   date = @uncoded.pop_front()?.date else panic("a day was being coded")
-  @builder.add(date, @key_for(date)?.position, coded)
+  @bodies.extend(@builder.add(date, @key_for(date)?.position, coded))
   @key_days.retain((other, _) => other.period >= family_of(date).period)
 }
 
@@ -106,5 +107,5 @@ pub fn Packer.into_archive(take self) -> Archive {
     for done in take cores.map(@jobs(at_once), job => @run(job)) { @accept(done) }
   }
 
-  @builder.finish()
+  Archive { index: @builder.finish(), bodies: @bodies }
 }

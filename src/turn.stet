@@ -5,6 +5,7 @@ import io
 import ./archive { Archive }
 import ./archive_file { ArchiveFile }
 import ./index { Unreadable }
+import ./merger { Merged }
 import ./output { with_output }
 
 // `seen` is how the file looked when the turn began.
@@ -48,10 +49,13 @@ fn open_locked(path: Path) -> io.File {
 
 pub fn Turn.load(self) -> Archive { @file.load() }
 
-pub fn Turn.save(take self, archive: Archive) {
+pub fn Turn.save(take self, merged: Merged) {
   with_output(@path, _ => file_changes.save_by_writer(@path, writer => {
-    writer.add(archive.index.encode())
-    writer.add(archive.bodies)
+    writer.add(merged.index.encode())
+    for body in merged.bodies {
+      writer.add(body.new_bytes)
+      writer.add(body.copied_tables)
+    }
 
     // `pack` doesn't take turns. Syncing first leaves it only an instant to come after this look.
     writer.sync()
