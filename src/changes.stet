@@ -38,6 +38,17 @@ pub data AlreadyHas { date: Date }
 pub data PartlyRepaired { damage: Unreadable, lacking: Date }
 
 pub fn find(stored: Archive, feed: Feed, may_replace: Bool) -> Changes {
+  // Only the input's dates change, and without `--replace`, only those that aren't stored.
+  claim if succeeds {
+    every date, _ in result { feed.dates.has(date) }
+  }
+
+  claim if succeeds and not may_replace {
+    every date, change in result {
+      change == :unchanged or (change == :added and stored.index.find(date) is none)
+    }
+  }
+
   lost = stored.lost_dates()
   refuse_damage(lost.keys(), feed.dates, may_replace)
 
@@ -55,6 +66,8 @@ pub fn find(stored: Archive, feed: Feed, may_replace: Bool) -> Changes {
 
 // The first day that's lost is damaged itself, so it's the one that `unpack` would name.
 fn refuse_damage(lost: [Date], given: [Date], may_replace: Bool) {
+  claim succeeds == every date in lost { may_replace and given.has(date) }
+
   first = lost.first() else return
   if not may_replace { fail Unreadable.bad_day(first) }
   is_given = Set.of(given)
@@ -71,6 +84,11 @@ fn compare(
   dates: [Date],
   may_replace: Bool,
 ) -> List<Standing> {
+  claim if succeeds {
+    result.size == dates.size
+      and every at, date in dates { (result[at] == :absent) == (stored.index.find(date) is none) }
+  }
+
   in_both = dates.filter_map(date => (try stored.index.find(date), try given.index.find(date)))
   stored_days = Restorer(stored, in_both.map(pair => pair.0))
   given_days = Restorer(given, in_both.map(pair => pair.1))

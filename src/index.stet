@@ -59,6 +59,11 @@ pub type Index { pub stations: List<Text> = [], pub readonly entries: List<Entry
     if entry.key is some(key) { key < position and @entries[key].key is none }
   }
 
+  // The days are in order, so none is listed twice.
+  claim every later, entry in @entries {
+    every earlier in 0..later { @entries[earlier].date < entry.date }
+  }
+
 pub fn Index.new() -> Index { Index {} }
 
 pub fn Index.bodies_size(self) -> Int {
@@ -67,12 +72,17 @@ pub fn Index.bodies_size(self) -> Int {
 }
 
 pub fn Index.find(self, date: Date) -> Entry? {
+  claim (result is none) == every entry in @entries { entry.date != date }
+  claim if result is some(found) { found.date == date and @entries.has(found) }
+
   entry = try @entries.get(@entries.partition_point(other => other.date < date))
   if entry.date == date { entry } else { none }
 }
 
 // Returns the day's key day, or the day itself if it has none.
-pub fn Index.key_or_self(self, entry: Entry) -> Entry { @entries[entry.key else return entry] }
+pub fn Index.key_or_self(self, entry: Entry) -> Entry {
+  @entries.get(entry.key else return entry) else panic("the entry is from this index")
+}
 
 // Returns false if the day can't come next.
 pub fn Index.add(

@@ -2,10 +2,12 @@
 
 import cli
 import cores
+import file_changes
 import io
 import system
 import time { Date }
 import ./archive_file { ArchiveFile, NotAnArchive, refuse_other_file }
+import ./builder
 import ./changes { AlreadyHas, Feed, PartlyRepaired }
 import ./decoders { Canceled, Crew, ForPrinter, FromLeader, Job, new_queue }
 import ./index { Unreadable }
@@ -61,6 +63,9 @@ fn pack(files: [cli.FileOrDash], out: Path) {
     any Packer.finish(_) returned archive { saved == archive }
   }
 
+  // Every day is coded afresh, and so read back.
+  claim builder.Builder.copy_day never called
+
   // No row is read, and nothing is saved, unless the output may be replaced.
   claim before intake.read(_, _, _) { refuse_other_file(out) returned _ }
   claim before io.save(path, _) { last refuse_other_file(path) returned _ }
@@ -75,6 +80,24 @@ fn pack(files: [cli.FileOrDash], out: Path) {
 }
 
 fn add_days(path: Path, files: [cli.FileOrDash], may_replace: Bool) {
+  // The archive is saved once at most, after every refusal, and is otherwise only locked or synced.
+  claim never uses files except [
+    files.read,
+    io.open_to_write,
+    io.File.lock,
+    io.sync_parent,
+    file_changes.save_by_writer,
+    file_changes.Writer.add,
+    file_changes.Writer.sync,
+  ]
+  claim file_changes.save_by_writer.calls.size <= 1
+  claim before file_changes.save_by_writer(_, _, _) {
+    changes.find(_, _, may_replace) returned _ and merger.merge returned some(_)
+  }
+
+  // No row is read until it has its turn at a file that starts as an archive does.
+  claim before intake.read(_, _, _) { Turn.wait_for(path) returned _ }
+
   refuse_inputs_at(path, files)
   turn = Turn.wait_for(path)
   stored = turn.load()

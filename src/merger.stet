@@ -27,6 +27,8 @@ pub data NoTripsLeft {}
 
 // Returns none if nothing changes. `given` is the input's archive.
 pub fn merge(stored: Archive, given: Archive, changes: Changes) -> Merged? {
+  claim if succeeds and result is some(merged) { merged.index.entries.size > 0 }
+
   picks = pick_days(stored, given, changes)
   if picks.is_empty() { fail NoTripsLeft {} }
   if changes.all((_, change) => change == :unchanged) { return none }
@@ -55,13 +57,33 @@ pub fn merge(stored: Archive, given: Archive, changes: Changes) -> Merged? {
 }
 
 fn pick_days(stored: Archive, given: Archive, changes: Changes) -> List<Pick> {
-  kept = stored.index.entries.filter(entry => {
-    changes.get(entry.date) is none | some(:unchanged) and stored.has_trips(entry)
-  })
+  // A stored day that has trips is kept unless it's to change, and only such a change brings a day
+  // from the input.
+  claim every entry in stored.index.entries {
+    if succeeds and changes.get(entry.date) is none | some(:unchanged) and stored.has_trips(entry) {
+      result.has(Pick { side: :stored, entry })
+    }
+  }
 
-  taken = given.index.entries.filter(entry => changes.get(entry.date) is some(:added | :replaced))
-  picks = kept.map(entry => Pick { side: :stored, entry })
-    + taken.map(entry => Pick { side: :given, entry })
+  claim if succeeds {
+    every pick in result {
+      if pick.side == :given { changes.get(pick.entry.date) is some(:added | :replaced) }
+    }
+  }
+
+  var picks = List<Pick>()
+  for entry in stored.index.entries {
+    if changes.get(entry.date) is none | some(:unchanged) and stored.has_trips(entry) {
+      picks.push(Pick { side: :stored, entry })
+    }
+  }
+
+  for entry in given.index.entries {
+    if changes.get(entry.date) is some(:added | :replaced) {
+      picks.push(Pick { side: :given, entry })
+    }
+  }
+
   picks.sorted_by(pick => pick.entry.date)
 }
 
