@@ -14,11 +14,19 @@ try_network() {
   shift
   test -f "$name.csv" || python3 "$(dirname "$0")/../test/make_trips.py" "$@" > "$name.csv"
 
-  echo "$name: seconds to pack, to unpack, and to restore thirty days"
+  echo "$name: seconds to pack, to unpack, to restore thirty days, and to add one"
   time "$PROGRAM" pack "$name.csv" -o "$name.pp"
   time "$PROGRAM" unpack "$name.pp" > /dev/null
   days=$("$PROGRAM" list "$name.pp" | awk -F, "NR > 1 && (NR - 1) % $(($1 / 30)) == 0 { print \$1 }")
   time thirty_days "$name.pp" "$days" > /dev/null
+
+  # The last day is taken out, and then added again.
+  last=$(tail -n 1 "$name.csv" | cut -d, -f1)
+  "$PROGRAM" unpack "$name.pp" --day "$last" > last.csv
+  cp "$name.pp" added.pp
+  echo "$last,0,a,a,0" | "$PROGRAM" add added.pp - --replace > /dev/null
+  time "$PROGRAM" add added.pp last.csv > /dev/null
+  cmp added.pp "$name.pp"
 
   "$PROGRAM" unpack "$name.pp" | cmp - "$name.csv"
   echo "$(wc -l < "$name.csv") rows in $(wc -c < "$name.pp") bytes"
