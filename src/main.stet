@@ -95,6 +95,11 @@ fn add_days(path: Path, files: [cli.FileOrDash], may_replace: Bool) {
     changes.find(_, _, may_replace) returned _ and merger.merge returned some(_)
   }
 
+  // Changes are only printed once they've been saved.
+  claim before io.write_stdout(_) {
+    file_changes.save_by_writer returned _ or merger.merge returned none
+  }
+
   // No row is read until it has its turn at a file that starts as an archive does.
   claim before intake.read(_, _, _) { Turn.wait_for(path) returned _ }
 

@@ -241,6 +241,9 @@ test "a signal at any time leaves every file as it was, or as it would have been
     if process.wait_for_exit(delay) is none {
       process.signal(signal)
       expect process.wait_for_exit(1s) == 128 + number and process.stderr() == ""
+
+      // `add` mustn't list changes that the signal kept it from saving.
+      expect process.stdout() == "" or files_on_disk() != before
     }
 
     after = files_on_disk()

@@ -21,16 +21,26 @@ pub fn with_output<E>(path: Path?, write: fn(Output) fails E | io.Error) {
   is_file = path is some(named) and io.stat(named)?.kind is none | some(:file)
   if not is_file { return write(Output { path, signals: none }) }
 
-  (_, received) = sockets.until_signal(stop_signals, grace, () => {
+  (is_written, received) = sockets.until_signal(stop_signals, grace, () => {
     sockets.receive_signals(stop_signals, signals => write(Output {
       path,
       signals,
     })) catch failure {
-      if not tasks.is_canceled() { fail failure }
+      if tasks.is_canceled() { return false }
+      fail failure
     }
+
+    true
   })
 
-  if received is some(signal) { Signals.exit_with_signal(signal) }
+  // The caller mustn't go on as if the file had been saved.
+  if received is some(signal) { end_by(signal) }
+  if not is_written { panic("only a signal cancels a save") }
+}
+
+fn end_by(signal: SignalKind) {
+  Signals.exit_with_signal(signal)
+  tasks.quit(signal.exit_code())
 }
 
 // Ends the program now if a signal has canceled the save, without waiting for any other threads.
@@ -38,7 +48,6 @@ pub fn with_output<E>(path: Path?, write: fn(Output) fails E | io.Error) {
 pub fn Output.quit_if_canceled(self) {
   signals = @signals else return
   if tasks.is_canceled() and as_cleanup(() => signals.next(wait: 0s)) is some(signal) {
-    Signals.exit_with_signal(signal)
-    tasks.quit(signal.exit_code())
+    end_by(signal)
   }
 }
