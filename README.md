@@ -10,6 +10,7 @@ against the estimate. Every count comes back exactly, and any day can be restore
 
     printf '2026-01-05,8,Elm,Oak,12\n2026-01-05,17,Oak,Elm,11\n' > trips.csv
     ./pairpack pack trips.csv -o trips.pp         # several files will do, or - for standard input
+    echo 2026-01-06,8,Elm,Oak,9 | ./pairpack add trips.pp -    # files will do here too
     ./pairpack unpack trips.pp                    # every row
     ./pairpack unpack trips.pp --day 2026-01-05
     ./pairpack unpack trips.pp --from 2026-01-01 --to 2026-01-31 -o january.csv
@@ -30,12 +31,33 @@ restore, and then reports the damage. Days that are whole can still be asked for
 lines, and then names the first incomplete day if the archive is cut short. It doesn't read the days,
 so it sees no other damage to them.
 
+`add ARCHIVE FILES...` changes an archive in place, all or nothing. It reads rows as `pack` does, and
+their dates may fall before, among or after the stored days. Each date is taken as that whole day.
+Once it has saved, it prints `date,change` and a line for each:
+
+| Change | When |
+|-|-|
+| `unchanged` | The archive has those counts, or they're all zeros and the day isn't stored |
+| `added` | The day has trips, and wasn't stored |
+| `replaced` | It differs from the stored day, and you gave `--replace` |
+| `removed` | The same, but its rows are all zeros |
+
+Without `--replace`, a day that differs is refused. So is an input with no rows, or one that would
+leave no trips. If every date is `unchanged`, the file isn't touched. Otherwise it becomes what `pack`
+would make of the final rows, though an old archive's other days may stay coded as they were. A second
+`add` waits for the first, and says so after ten seconds.
+
+`add` refuses an archive that's damaged anywhere. To repair one whose index is sound, use `--replace`
+and give every day that can't be restored. Those are the damaged days, and any that `list` shows with
+one of them as their key day. Giving more days does no harm.
+
 Ctrl-C or an ordinary `kill` stops a command and leaves nothing behind. If the output is already being
 synced to the disk, it waits up to a minute for that. A second Ctrl-C, `kill -9` or a power cut may
 leave a hidden file beside the output, such as `.out.csv.….saving~`, which is safe to delete.
 
-The exit code is 1 for a bad row, no trips, a damaged archive or a missing day, and 2 for a wrong
-command line or a file that can't be read or written.
+The exit code is 1 for a bad row, no trips, a damaged archive, a missing day or one that the archive
+already has. It's 2 for a wrong command line, a file that can't be read or written, or one that
+`pack` or `add` won't change because it isn't an archive. If `add` saves but can't print, it says so.
 
 ## How it works
 
@@ -60,8 +82,12 @@ Three coders work that way, and src/coders.stet picks one for each day.
   under 1,000 rows, and days that are too large for the others, or whose key day is: over 65,535
   stations or trips in a cell, or 8,388,607 in an hour.
 
-src/index.stet and src/body.stet describe the file's layout. `pack` writes version 2 of it. Archives
-in version 1, which has only the general coder, still open.
+src/index.stet and src/body.stet describe the file's layout. `pack` and `add` write version 2 of it.
+Archives in version 1, which has only the general coder, still open.
+
+`add` packs its input on its own, and decodes the dates that both archives have to compare them
+(src/changes.stet). It then copies each day from one archive or the other, and codes again only those
+whose key day has changed (src/merger.stet).
 
 ## Size and speed
 
@@ -77,6 +103,11 @@ measures them again. No real ridership has been tried.
 Packing those takes about 50, 80 and 60 MB of memory, and restoring a day 6, 23 and 14 MB. The dense and
 general coders visit every pair, so their time and memory grow with the square of the stations. The
 sparse coder's follow the trips, though each row may also scan the stations, 32 at a time.
+
+**Adding one more day to the three years takes 45 ms,** and correcting a key day 60 ms. On that machine,
+which packs them in 1.1 s, copying and syncing the archive takes 20 ms, and unpacking and packing four
+weeks 70 ms. On three years of the other two networks (403 and 104 MB), one more day takes 0.8 and
+0.3 s, and a key day 1.5 and 0.8 s. `add` holds the archive in memory, and its input once that's packed.
 
 ## What's proved
 
@@ -117,7 +148,8 @@ bounds, even from damaged bytes.
   trips, or takes a count that was marked as too large. The marking, and the slow way, are only tested.
 - A day of 1,000 rows or more that fits the fast coders, as its key day does, only gets a coder that
   visits every pair if there are at most 32 pairs for each trip.
-- In every index, a day names at most one key day, which comes earlier and names none.
+- In every index, the dates are in order, and a day names at most one key day, which comes earlier and
+  names none.
 - An index or a day whose checksum doesn't match is refused, before any of it is decoded. No bytes can
   crash the reader of the index, or the decoder in src/range_coder.stet. That they can't crash the
   rest of decoding is only tested.
@@ -127,6 +159,17 @@ bounds, even from damaged bytes.
 - `pack` reads no row and saves nothing until it has seen that the output is missing, is empty, isn't
   a regular file, or starts as an archive does. That it looks again just before it saves is only
   tested. A file that another program puts there during the save itself is still replaced.
+
+**Adding days**
+- `add` decides on changes only for dates in its input. Without `--replace`, each is `unchanged`, or is
+  `added` and wasn't stored. That the counts are compared rightly is only tested.
+- Every other stored day that has trips is picked for the new archive, and a day is only picked from
+  the input if it's `added` or `replaced`. Telling an old day of zeros, and copying or recoding the
+  days that were picked, are only tested.
+- If any days were found to be lost, it goes on only with `--replace` and all of them in the input.
+  Finding them is only tested. A day whose checksum doesn't match is never copied.
+- It saves once at most, after it has worked out every change, and what it built has at least one day.
+  It prints its lines only if it has saved, or found nothing to save.
 
 ## What's checked at run time, or only tested
 
@@ -138,6 +181,13 @@ bounds, even from damaged bytes.
   of two large networks, on calendars with gaps, and on days at the fast coders' limits.
   slow/years.sh tries three years. A day of over 65,535 stations is read in a test but never coded:
   it needs over 17 GB, and `pack` stops without saving if memory runs out.
+- `add` reads back each day that it codes, and each list of stations that it renumbers. That it leaves
+  what `pack` would make is tested against a model on generated series of adds, on every mix of three
+  days, with key days for each coder, and through the built program. So are repairs, with a flipped
+  bit and a cut in each day of a small archive, and old archives in both versions.
+- That runs of `add` take turns is tested by pausing one at each file operation, and with twenty real
+  ones at once. It looks just before it saves, and fails if another program has changed the archive.
+  A change in the instant after that is still lost.
 - test/speed.sh limits the time for days that have thousands of stations, with busy pairs or hubs.
 - The reader of CSV is compared with a plain one, on generated rows and damaged ones.
 - For each coder, which cells take a coding step is compared with a brute-force model, on every table
