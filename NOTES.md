@@ -1,13 +1,14 @@
 # Notes
 
 ## Open questions
-1. Is an old archive's day of zeros a stored day, for `add`? `list` shows it, so for now it is: giving
-   it trips needs `--replace`, and counts as `replaced`. Giving it zeros is `unchanged`.
-2. May `add --replace` repair an archive that has extra bytes at its end? They may be a second
-   archive, whose days would be lost, so for now it's refused whatever the input gives.
+1. What should `rename` do if two stored rows would end up with the same date, hour and stations? The
+   feed may have given those trips twice, once under each name, and a sum couldn't be undone. So for
+   now it's refused with exit code 1, as `pack` refuses such rows. Both names may share a day or an
+   hour as long as no two rows meet.
 
 ## Rules that must always hold
-1. Every count comes back exactly, under its own date, hour and stations.
+1. Every count comes back exactly, under its own date, hour and stations. Only `rename` changes a
+   station's name.
 2. A cell that the remaining totals already fix takes no coding step.
 3. Each table borrows from whichever permitted earlier table costs least, and the morning's table
    with its directions reversed is one of those.
@@ -18,14 +19,14 @@
 8. `pack` never replaces a file that has something in it and isn't an archive.
 9. When `unpack` reports damage, it has printed every wanted day before the first that it can't
    restore, and no wrong count.
-10. Starting from an archive that today's `pack` wrote, any series of adds leaves, byte for byte, what
-    `pack` would make of the final rows.
+10. Starting from an archive that today's `pack` wrote, any series of adds and renames leaves, byte for
+    byte, what `pack` would make of the final rows.
 11. `add` never changes the counts of a date that isn't in its input, or of any stored date without
     `--replace`.
-12. An `add` that's refused leaves the archive as it was. One that fails or is interrupted leaves that
-    or the finished one.
-13. Two runs of `add` on one archive never lose each other's days.
-14. `add` never saves an archive that has no trips, a day of zeros or a damaged day.
+12. An `add` or a `rename` that's refused leaves the archive as it was. One that fails or is
+    interrupted leaves that or the finished one.
+13. Runs of `add` and `rename` on one archive take turns, and never lose each other's changes.
+14. Neither `add` nor `rename` saves an archive that has no trips, a day of zeros or a damaged day.
 
 ## Other rules
 - The input is the sparse form that transit agencies publish: CSV rows of
@@ -50,7 +51,9 @@
 - A day with no trips isn't stored, so it's never a key day, but its rows are still checked. Asking
   for a day or a period that has no stored day is an error.
 - An old archive may hold a day of zeros, or no days. It opens as it always did: such a day is listed,
-  and restoring it gives no rows.
+  and restoring it gives no rows. It counts as stored, so giving it trips needs `--replace`, and
+  giving it zeros is `unchanged`. An `add` or a `rename` that saves leaves it out.
+- An archive that has extra bytes at its end is always refused, even by `add --replace`.
 - `pack` replaces an archive that's already there, and never adds to it. Any file that starts with
   `PAIRPACK` counts as one. It looks before it reads any row, and again just before it saves, and
   refuses a file that it may not read.
@@ -69,7 +72,13 @@
   another that can't be restored, a second line names the earliest of those.
 - If `add` has several reasons to refuse, it gives the first of: the archive's file or index, a bad
   row, no rows, a damaged day, "already has", and no trips being left.
-- An `add` takes its turn before it reads any row, so a slow input keeps the next one waiting. No other
-  command waits. If `pack` or another program changes the archive meanwhile, `add` saves nothing and
-  exits with 2.
+- An `add` takes its turn before it reads any row, so a slow input keeps the next `add` or `rename`
+  waiting. No other command waits. If `pack` or another program changes the archive during a turn,
+  that run saves nothing and exits with 2.
 - `add` gives an old archive that has no days "no trips", even if every date is `unchanged`.
+- If `rename` has several reasons to refuse, it gives the first of: the new name, the archive's file or
+  index, a damaged day, "no such station", and the earliest two rows that would meet. So renaming a
+  station to its own name still reports damage, or that there's no such station.
+- `rename` finds damage to the days that it doesn't code again by their checksums, as `add` does.
+- An old name that `pack` wouldn't take is "no such station", as is any name in an old archive that
+  has no days.
