@@ -49,6 +49,10 @@ pub fn Day.wide_tables(self) -> List<Table> {
 
 pub fn Cell.pair(self) -> Int { (Int(@origin) << 32) + @destination }
 
+pub fn Cell.renumbered(self, positions: [u32]) -> Cell {
+  Cell { ..self, origin: positions[@origin], destination: positions[@destination] }
+}
+
 // Puts the cells in order.
 pub fn Table.new(hour: Hour, take cells: List<Cell>) -> Table {
   if not is_in_order(cells) { cells.sort_by_int(cell => cell.pair()) }

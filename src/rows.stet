@@ -2,7 +2,7 @@
 
 import csv
 import time { Date }
-import ./day { Hour }
+import ./day { Hour, Table }
 
 pub table Problem | message: Str {
   not_utf8        | "the text isn't UTF-8"
@@ -21,6 +21,17 @@ pub data Duplicate { date: Date, hour: Hour, origin: Text, destination: Text }
 pub Duplicate is Shown {
   fn text(self) -> Text {
     "{@date} hour {@hour} has more than one row from {@origin} to {@destination}"
+  }
+}
+
+// The cells have to be in order.
+pub fn refuse_duplicates(date: Date, table: Table, stations: [Text]) {
+  for at in 1..table.cells.size {
+    each = table.cells[at]
+    if each.pair() == table.cells[at - 1].pair() {
+      (origin, destination) = (stations[each.origin], stations[each.destination])
+      fail Duplicate { date, hour: table.hour, origin, destination }
+    }
   }
 }
 

@@ -4,7 +4,7 @@ import masks
 import time { Date }
 import ../compact { Rows, cell, destination_of, trips_of }
 import ../day { Cell, Day, Hour, Table, Trips, hours_per_day }
-import ../rows { Duplicate }
+import ../rows { refuse_duplicates }
 import ./scanner { Part }
 
 pub data Draft {
@@ -215,7 +215,7 @@ fn Draft.any_day(self, numbering: Numbering) -> Day {
   var hours = List.filled(hours_per_day, List<Cell>()), is_idle = List.filled(names.size, true)
   for index, part in @parts {
     part.each_row((_, hour, row) => {
-      each = renumbered(row, numbering.positions[index])
+      each = row.renumbered(numbering.positions[index])
       hours[hour].push(each)
       if each.trips > 0 {
         (is_idle[each.origin], is_idle[each.destination]) = (false, false)
@@ -229,7 +229,7 @@ fn Draft.any_day(self, numbering: Numbering) -> Day {
   var positions = List.filled(order.size, u32(0)), tables = List<Table>()
   for position, number in order { positions[number] = u32(position) }
   for hour, cells in hours {
-    var table = Table(hour, cells.map(each => renumbered(each, positions)))
+    var table = Table(hour, cells.map(each => each.renumbered(positions)))
     refuse_duplicates(@date, table, stations)
     table.cells.retain(each => each.trips > 0)
     if not table.cells.is_empty() { tables.push(table) }
@@ -237,18 +237,4 @@ fn Draft.any_day(self, numbering: Numbering) -> Day {
 
   stations.truncate(is_idle.count(idle => not idle))
   Day(@date, stations, tables)
-}
-
-fn renumbered(row: Cell, positions: [u32]) -> Cell {
-  Cell { ..row, origin: positions[row.origin], destination: positions[row.destination] }
-}
-
-fn refuse_duplicates(date: Date, table: Table, stations: [Text]) {
-  for at in 1..table.cells.size {
-    each = table.cells[at]
-    if each.pair() == table.cells[at - 1].pair() {
-      (origin, destination) = (stations[each.origin], stations[each.destination])
-      fail Duplicate { date, hour: table.hour, origin, destination }
-    }
-  }
 }
