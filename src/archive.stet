@@ -20,6 +20,11 @@ pub fn Archive.parts(self, entry: Entry) -> Parts {
 // The day mustn't be among the `lost_dates`.
 pub fn Archive.has_trips(self, entry: Entry) -> Bool { body.has_trips(@body_of(entry)) }
 
+// It goes by the day's roster, which has only the stations where its trips start or end.
+pub fn Archive.has_station(self, entry: Entry, name: Str) -> Bool {
+  @parts(entry).numbers.any(number => @index.stations[number] == name)
+}
+
 // Returns the days that are damaged or cut short, or whose key day is, in order. It goes by their
 // checksums and rosters, and decodes no table.
 pub fn Archive.lost_dates(self) -> Set<Date> {

@@ -1,4 +1,4 @@
-// What `add` does to each date in its input.
+// What `add` does to each date in its input, and `rename` to each day that has the station.
 
 import cores
 import time { Date }
@@ -20,6 +20,10 @@ pub type Change = unchanged | added | replaced | removed
 
 // They're in order of date.
 pub type Changes = Map<Date, Change>
+
+pub fn all_replaced(given: Archive) -> Changes {
+  Map.of(given.index.entries, entry => (entry.date, Change.replaced))
+}
 
 // How the stored day compares with the input's. One that can't be restored is different.
 type Standing = absent | same | different

@@ -1,5 +1,6 @@
-// Builds the archive that `add` leaves. A day's coded tables depend only on its own counts and its
-// key day's. So unless its key day has changed, it's copied from the old archive or the input's.
+// Builds the archive that `add` or `rename` leaves. A day's coded tables depend only on its own
+// counts and its key day's. So unless its key day has changed, it's copied from the old archive or
+// the input's. For `rename`, the input is the days that it has changed.
 
 import cores
 import time { Date }

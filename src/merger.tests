@@ -1,4 +1,6 @@
-import ./changes { AlreadyHas, Change, find }
+import ./changes { AlreadyHas, Change, all_replaced, find }
+import ./renaming { NoSuchStation, Renaming }
+import ./rows { Duplicate }
 import ./samples { Row, archive_of, feed_of, monday, text_of, tidy_text_of }
 
 // The model keeps each stored day's rows, as `unpack` would print them, by its offset from Monday.
@@ -53,7 +55,17 @@ fn add_to_both(
     return
   }
 
-  merged = merge(archive, feed.archive, changes).map(result => Archive {
+  merge_into_both(edit archive, edit model, feed.archive, changes, next)
+}
+
+fn merge_into_both(
+  edit archive: Archive,
+  edit model: Model,
+  given: Archive,
+  changes: Changes,
+  next: Model,
+) {
+  merged = merge(archive, given, changes).map(result => Archive {
     index: result.index,
     bodies: result.bodies.flat_map(body => body.new_bytes + body.copied_tables),
   })
@@ -137,5 +149,102 @@ test "only the days whose key day has changed are coded again" {
 
   feed = feed_of(day_text(offset, version))
   merged = merge(stored, feed.archive, find(stored, feed, true)) else panic("a day has changed")
+  expect merged.bodies.count(body => body.copied_tables.is_empty()) == expected
+}
+
+data Line { date: Text, hour: Int, origin: Text, destination: Text, trips: Text }
+
+// The model's names need no quotes.
+fn lines_in(text: Str) -> List<Line> {
+  text.lines().map(line => {
+    [date, hour, origin, destination, trips] = line.split(',').list() else panic("not a row")
+    Line { date, hour: hour.to_int() else panic("not an hour"), origin, destination, trips }
+  })
+}
+
+// Renames a station in both the archive and the model, and expects them to agree.
+fn rename_in_both(edit archive: Archive, edit model: Model, old_name: Str, new_name: Str) {
+  renaming = Renaming { old_name, new_name }
+  var next = Model(), is_known = false
+  for offset in model.keys().sorted() {
+    var rows = Map<(Int, Text, Text), Text>()
+    var lines = lines_in(model.get(offset) else "")
+    for edit line in lines {
+      is_known = is_known or line.origin == old_name or line.destination == old_name
+      if line.origin == old_name { line.origin = new_name }
+      if line.destination == old_name { line.destination = new_name }
+    }
+
+    for line in lines.sorted_by(each => (each.hour, each.origin[..], each.destination[..])) {
+      Line { date, hour, origin, destination, trips } = line
+      if rows.has((hour, origin, destination)) {
+        expect renaming.changed_days(archive) fails Duplicate(found)
+          and found.text()
+            == "{date} hour {hour} has more than one row from {origin} to {destination}"
+        return
+      }
+
+      rows[(hour, origin, destination)] = "{date},{hour},{origin},{destination},{trips}\n"
+    }
+
+    next[offset] = rows.values().join("")
+  }
+
+  if not is_known {
+    expect renaming.changed_days(archive) fails NoSuchStation {}
+    return
+  }
+
+  given = renaming.changed_days(archive)
+  merge_into_both(edit archive, edit model, given, all_replaced(given), next)
+}
+
+// Generated rows have the four in the middle.
+type Name = a | s0 | s1 | s2 | s3 | s30
+
+test "any series of adds and renames leaves what pack makes of the final rows" (
+  steps: List<(List<Row>, Name, Name)>,
+) {
+  var archive = archive_of(""), model = Model()
+  for (rows, from, to) in steps {
+    add_to_both(edit archive, edit model, text_of(rows), tidy_days(rows), true)
+    rename_in_both(edit archive, edit model, from.name, to.name)
+  }
+}
+
+// Both days are one family. A day that has only the new name now borrows from the old name's rows.
+test "a day follows its key day, whichever of the names each one has" {
+  stations = [0, 1].map(_ => each("Ash", "Elm", "Oak"))
+  var archive = archive_of(""), model = Model(), days = Model()
+  for at, name in stations {
+    days[1 + at] = day_text(1 + at, :small).replace("s001", name)
+  }
+
+  add_to_both(edit archive, edit model, days.values().join(""), days, false)
+  rename_in_both(edit archive, edit model, "Elm", "Oak")
+}
+
+test "a station is renamed in each coder's days, with each coder's key day" {
+  set_time_limit(120s)
+
+  // Only the sparse days have s240, and only a small key day has new1. The last makes rows meet.
+  (from, to) = each(("s001", "t"), ("s240", "a"), ("new1", "s005"), ("s000", "s001"))
+  var archive = archive_of(""), model = Model()
+  add_versions(edit archive, edit model, [
+    each(Version.other_stations, :dense, :sparse, :wide),
+    :sparse,
+    :dense,
+  ])
+  rename_in_both(edit archive, edit model, from, to)
+}
+
+test "a rename codes again only the days that have the station, or whose key day has" {
+  (offset, expected) = each((9, 1), (8, 19))
+  texts =
+    List.filled_by(90, at => day_text(at, if at == offset { :other_stations } else { :small }))
+  stored = archive_of(texts.join(""))
+  given = Renaming { old_name: "s000", new_name: "t" }.changed_days(stored)
+  merged = merge(stored, given, all_replaced(given)) else panic("a day has changed")
+  expect given.index.entries.size == 1
   expect merged.bodies.count(body => body.copied_tables.is_empty()) == expected
 }

@@ -33,6 +33,16 @@ pub fn Packer.add(edit self, take draft: Draft) {
   @unsorted.push_back(draft)
 }
 
+// The same, for a day whose rows are in order already. It runs the jobs itself.
+pub fn Packer.add_sorted(edit self, take day: Day) {
+  proved require day.has_trips()
+  require @unsorted.is_empty()
+
+  @dates.push(day.date)
+  @queue(day)
+  @run_jobs(cores.count())
+}
+
 pub type Job = code(Size) | sort(Size)
 pub type Done = coded(Coded) | sorted(Day)
 
@@ -64,15 +74,24 @@ pub fn Packer.accept(edit self, take done: Done) {
       _ = @unsorted.pop_front()
 
       // A day of zeros gets this far so that its rows are checked for duplicates.
-      if not day.has_trips() { return }
-      family = family_of(day.date)
-      if not @key_days.has(family) {
-        @key_days[family] = KeyDay { position: @builder.day_count() + @uncoded.size, day }
-      }
-
-      @uncoded.push_back(day)
+      if day.has_trips() { @queue(day) }
     }
   }
+}
+
+fn Packer.queue(edit self, take day: Day) {
+  proved require day.has_trips()
+
+  family = family_of(day.date)
+  if not @key_days.has(family) {
+    @key_days[family] = KeyDay { position: @builder.day_count() + @uncoded.size, day }
+  }
+
+  @uncoded.push_back(day)
+}
+
+fn Packer.run_jobs(edit self, at_once: Size) {
+  for done in take cores.map(@jobs(at_once), job => @run(job)) { @accept(done) }
 }
 
 fn Packer.store(edit self, take coded: Coded) {
@@ -103,9 +122,6 @@ pub fn Packer.finish(take self) -> List<u8> {
 // Unlike `finish`, it may give an archive that has no days.
 pub fn Packer.into_archive(take self) -> Archive {
   // The first round sorts the last days, and the second codes whatever is left.
-  for at_once in [cores.count(), 1] {
-    for done in take cores.map(@jobs(at_once), job => @run(job)) { @accept(done) }
-  }
-
+  for at_once in [cores.count(), 1] { @run_jobs(at_once) }
   Archive { index: @builder.finish(), bodies: @bodies }
 }

@@ -1,9 +1,40 @@
-// Gives a station another name on one day.
+// Gives a station another name. The coders number a day's stations in order of their names, so each
+// day that has it is coded again.
 
+import cores
+import ./archive { Archive, Restorer }
 import ./day { Day, Table }
+import ./index { Unreadable }
+import ./lenders { family_of }
+import ./packer { Packer }
 import ./rows { refuse_duplicates }
 
 pub data Renaming { old_name: Text, new_name: Text }
+
+pub data NoSuchStation {}
+
+// Returns the days that change, packed on their own, for the merger. Only a few are decoded at a
+// time, so that years of them fit in memory.
+pub fn Renaming.changed_days(self, stored: Archive) -> Archive {
+  if stored.lost_dates().keys().first() is some(date) { fail Unreadable.bad_day(date) }
+  served = stored.index.entries.filter(entry => stored.has_station(entry, @old_name))
+  if served.is_empty() { fail NoSuchStation {} }
+
+  var packer = Packer.new()
+  if @old_name == @new_name { return packer.into_archive() }
+  for period in served.chunks_by(entry => family_of(entry.date).period) {
+    days = Restorer(stored, period)
+    for batch in period.chunks(cores.count()) {
+      for day in take cores.map(batch, entry => @apply(days.day(entry))) {
+        // Its roster said that it had.
+        if not day.has_trips() { fail Unreadable.bad_day(day.date) }
+        packer.add_sorted(day)
+      }
+    }
+  }
+
+  packer.into_archive()
+}
 
 fn Renaming.name_for(self, name: Text) -> Text {
   if name == @old_name { @new_name } else { name }
@@ -11,7 +42,7 @@ fn Renaming.name_for(self, name: Text) -> Text {
 
 // The day may have both names, and then they become one station. Two rows that meet aren't added
 // up, since they may be the same trips, given once under each name. It fails with a Duplicate.
-pub fn Renaming.apply(self, day: Day) -> Day {
+fn Renaming.apply(self, day: Day) -> Day {
   var stations = day.stations.map(name => @name_for(name))
   stations.sort()
   stations.dedup()

@@ -1,5 +1,7 @@
+import crc
+import ./index { Index }
 import ./rows { Duplicate }
-import ./samples { monday, parse }
+import ./samples { archive_of, monday, parse }
 
 // Each row is `hour,origin,destination,trips`.
 fn day_of(rows: [Text]) -> Day { parse(rows.map(row => "{monday},{row}\n").join(""))[0] }
@@ -37,4 +39,14 @@ test "two rows that would meet are refused, and not added up" {
   day = day_of(["7,Elm,Ash,1", "8,{first},5", "8,Fir,Fir,1", "8,{second},5"])
   expect elm_to_oak.apply(day) fails Duplicate(found)
     and found == Duplicate { date: monday, hour: 8, origin, destination }
+}
+
+test "a day that can't be decoded is reported, though its checksum matches" {
+  var stored = archive_of("{monday},8,Elm,Ash,12\n")
+  stored.bodies.extend([0, 0, 0, 0, 0, 0, 0, 0, 0])
+  var forged = Index.new()
+  forged.stations = stored.index.stations
+  expect forged.add(monday, none, stored.bodies.size, crc.crc32(0, stored.bodies), :general)
+  stored.index = forged
+  expect elm_to_oak.changed_days(stored) fails Unreadable.bad_day(_)
 }
