@@ -21,7 +21,7 @@ pub fn Archive.parts(self, entry: Entry) -> Parts {
 pub fn Archive.has_trips(self, entry: Entry) -> Bool { body.has_trips(@body_of(entry)) }
 
 // It goes by the day's roster, which has only the stations where its trips start or end.
-pub fn Archive.has_station(self, entry: Entry, name: Str) -> Bool {
+pub fn Archive.has_station(self, entry: Entry, name: [u8]) -> Bool {
   @parts(entry).numbers.any(number => @index.stations[number] == name)
 }
 

@@ -16,15 +16,17 @@ import ./intake
 import ./merger { NoTripsLeft }
 import ./output { Output, with_output }
 import ./packer { NoTrips, Packer }
+import ./renaming { NoSuchStation, Renaming }
 import ./reports
 import ./rows
-import ./turn { NothingToAddTo, Turn }
+import ./turn { NothingToChange, Turn }
 import ./unpacker { Period }
 
 // Packs hourly tables of trips between stations. A row is date,hour,origin,destination,trips.
 type Command =
   | pack(files: Files, PackOptions)                   // pack CSV files, or - for standard input
   | add(archive: cli.File, files: Files, AddOptions)  // add new or corrected days to an archive
+  | rename(archive: cli.File, old: Text, new: Text)   // give a station another name on every day
   | unpack(archive: cli.File, UnpackOptions)          // restore the rows of every day, or of some
   | list(archive: cli.File)                           // show each day's size and key day
   | explain(archive: cli.File, day: Date)             // show what each of a day's tables borrowed
@@ -53,6 +55,8 @@ data UnpackOptions {
 UnpackOptions is cli.Cli { out as "-o --out" }
 
 data NoSuchDay {}
+data BadNewName {}
+data RowsWouldMeet { duplicate: rows.Duplicate }
 data OutputIsInput {}
 data SavedButNotPrinted { cause: io.Error }
 
@@ -120,6 +124,20 @@ fn add_days(path: Path, files: [cli.FileOrDash], may_replace: Bool) {
 
   // Unlike `print`, this also fails if the pipe is closed.
   io.write_stdout(lines) catch cause { fail SavedButNotPrinted { cause } }
+}
+
+// The names are as they were typed, and so may not be UTF-8.
+fn rename_station(path: Path, old_name: [u8], new_name: [u8]) {
+  renaming = Renaming { old_name, new_name: rows.station_name(new_name) else fail BadNewName {} }
+  turn = Turn.wait_for(path)
+  stored = turn.load()
+  given = renaming.changed_days(stored) catch rows.Duplicate(duplicate) {
+    fail RowsWouldMeet { duplicate }
+  }
+
+  merged =
+    merger.merge(stored, given, changes.all_replaced(given)) else return turn.leave_as_it_is()
+  turn.save(merged)
 }
 
 fn read_rows(files: [cli.FileOrDash]) -> Packer {
@@ -214,6 +232,8 @@ fn run() -> u8 {
   match command {
     :pack(files, options) => pack(files, options.out.path())
     :add(archive, files, options) => add_days(archive.path(), files, options.replace)
+    :rename(archive, from, to) =>
+      rename_station(archive.path(), system.raw_name_bytes(from), system.raw_name_bytes(to))
     :unpack(archive, options) => unpack(archive.path(), options)
     :list(archive) => list(archive.path())
     :explain(archive, date) => explain(archive.path(), date)
@@ -237,16 +257,19 @@ fn main() -> u8 {
         "the archive already has other counts for {clash.date}, and --replace wasn't given",
       )
       NoSuchDay(_) => report(1, "the archive has no such day")
+      NoSuchStation(_) => report(1, "the archive has no such station")
       rows.Duplicate(duplicate) => report(1, duplicate.text())
+      RowsWouldMeet(clash) => report(1, "can't rename, because then {clash.duplicate.text()}")
       Unreadable(reason) => report(1, reason.text())
       PartlyRepaired(repair) => {
         _ = report(1, repair.damage.text())
         report(1, "{repair.lacking} can't be restored either, and isn't in the input")
       }
+      BadNewName(_) => report(2, "the new name has to be UTF-8, not empty, and on one line")
       OutputIsInput(_) => report(2, "the output would overwrite an input")
       NotAnArchive(file) =>
         report(2, "the output would overwrite {file.name}, which is not an archive")
-      NothingToAddTo(file) => report(2, "{file.name} is not an archive")
+      NothingToChange(file) => report(2, "{file.name} is not an archive")
       SavedButNotPrinted(lost) =>
         report(2, "the archive was saved, but its changes couldn't be printed: {lost.cause}")
       io.Error(error) => report(2, "{error}")

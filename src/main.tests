@@ -4,6 +4,7 @@ import server/scenarios {
   main_host, set_disk_fault, start_command, write_file,
 }
 import file_details
+import shlex
 import unix
 
 const monday = "2026-01-05,8,Elm,Oak,12\n2026-01-05,8,Oak,Elm,3\n2026-01-05,17,Oak,Elm,11\n"
@@ -657,5 +658,105 @@ test "an archive in the first version keeps its counts, whichever of its days ch
     lines = before.lines().filter(line => not line.starts_with(date)) + [row[..]]
     expect run_command("unpack old").stdout.lines() == lines.sorted_by(line => line[..10])
     expect read_file_bytes("old")?.get(8) == 2
+  })
+}
+
+fn rename_command(old_name: [u8], new_name: [u8]) -> Text {
+  (from, to) = (system.decode_file_name(old_name), system.decode_file_name(new_name))
+  shlex.join(["rename", "a", "--", from, to])
+}
+
+const no_such_station = "the archive has no such station"
+const bad_new_name = "the new name has to be UTF-8, not empty, and on one line"
+
+test "a station is renamed on every day, and a later add takes its names as given" with scenarios {
+  base = """
+    2026-01-05,8,Ash,Elm,12
+    2026-01-05,8,Elm,Elm,1
+    2026-01-05,17,Elm,Oak,11
+    2026-01-05,17,Oak,Elmwood,2
+    2026-01-06,8,Ash,Oak,4
+    2026-01-07,8,Ash,Elm Park,9
+    2026-01-07,9,Pine,Ash,0
+    """
+  later = `2026-01-06,8,Ash,"Oak, ""North""",4` + "\n2026-01-08,8,Ash,Elm,5\n"
+  final_rows = [
+    "2026-01-05,8,Ash,Elm Park,12",
+    "2026-01-05,8,Elm Park,Elm Park,1",
+    `2026-01-05,17,Elm Park,"Oak, ""North""",11`,
+    `2026-01-05,17,"Oak, ""North""",Elmwood,2`,
+    `2026-01-06,8,Ash,"Oak, ""North""",4`,
+    "2026-01-07,8,Ash,Elm Park,9",
+    "2026-01-08,8,Ash,Elm,5",
+  ].join("\n")
+
+  with_tool(() => {
+    expect run_command("pack - -o a", input: base) == CommandResult {}
+    expect run_command("rename a Elm 'Elm Park'") == CommandResult {}
+    expect run_command(`rename a Oak 'Oak, "North"'`) == CommandResult {}
+    expect run_command("rename a Pine Poplar") == failure(1, no_such_station)
+    expect run_command("rename a Ash ''") == failure(2, bad_new_name)
+    expect run_command("rename a Ash Ash") == CommandResult {}
+    expect run_command("add a -", input: later)
+      == changed(["2026-01-06,unchanged", "2026-01-08,added"])
+    expect run_command("unpack a") == CommandResult { stdout: "{final_rows}\n" }
+    expect_packed("a", final_rows)
+  })
+}
+
+// U+10FEFF is how an argument's byte 0xff is escaped.
+test "names are taken as they are, and may follow --" with scenarios {
+  name = each("-", "--", "--help", "-x", " Elm ", "elm", `"Elm"`, "a,b", "a\r", "É", "\u{10feff}")
+  field = `"` + name.replace(`"`, `""`) + `"`
+  with_archive(() => {
+    expect run_command(rename_command(name, "Fir")) == failure(1, no_such_station)
+    expect run_command(rename_command("Elm", name)) == CommandResult {}
+    expect_packed("a", (monday + tuesday).replace("Elm", field))
+    expect run_command(rename_command([0xff], "Fir")) == failure(1, no_such_station)
+    expect run_command(rename_command(name, [0xff])) == failure(2, bad_new_name)
+    expect run_command(rename_command(name, "Elm")) == CommandResult {}
+    expect_packed("a", monday + tuesday)
+  })
+}
+
+test "a rename that's refused says why, and leaves the files alone" with scenarios {
+  with_archive(() => {
+    write_file("empty", "")
+    write_file("short", "PAIRPAC")
+    before = files_on_disk()
+    for (command, result) in [
+      ("rename a Elm ''", failure(2, bad_new_name)),
+      ("rename a Elm 'Elm\nPark'", failure(2, bad_new_name)),
+      ("rename a '' ''", failure(2, bad_new_name)),
+      ("rename b Fir ''", failure(2, bad_new_name)),
+      ("rename a Ash Fir", failure(1, no_such_station)),
+      ("rename a '' Fir", failure(1, no_such_station)),
+      ("rename a Fir Fir", failure(1, no_such_station)),
+      (
+        "rename a Oak 'Ash, North'",
+        failure(
+          1,
+          "can't rename, because then 2026-01-06 hour 8 has more than one row from Elm to Ash, North",
+        ),
+      ),
+      ("rename b Elm Fir", failure(2, "\"b\": no such file or folder")),
+      ("rename mon Elm Fir", failure(2, "mon is not an archive")),
+      ("rename empty Elm Fir", failure(2, "empty is not an archive")),
+      ("rename short Elm Elm", failure(2, "short is not an archive")),
+    ] {
+      expect run_command(command) == result
+      expect files_on_disk() == before
+    }
+
+    for command in ["rename a Elm", "rename a Elm -x", "rename a Elm Elm Park"] {
+      expect run_command(command).exit_code == 2 and files_on_disk() == before
+    }
+  })
+}
+
+test "renaming a station to its own name writes nothing" with scenarios {
+  with_archive(() => {
+    set_disk_fault(:full, optional: true)
+    expect run_command("rename a Elm Elm") == CommandResult {}
   })
 }

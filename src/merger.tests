@@ -164,7 +164,7 @@ fn lines_in(text: Str) -> List<Line> {
 
 // Renames a station in both the archive and the model, and expects them to agree.
 fn rename_in_both(edit archive: Archive, edit model: Model, old_name: Str, new_name: Str) {
-  renaming = Renaming { old_name, new_name }
+  renaming = Renaming { old_name: old_name.bytes, new_name }
   var next = Model(), is_known = false
   for offset in model.keys().sorted() {
     var rows = Map<(Int, Text, Text), Text>()

@@ -9,7 +9,8 @@ import ./lenders { family_of }
 import ./packer { Packer }
 import ./rows { refuse_duplicates }
 
-pub data Renaming { old_name: Text, new_name: Text }
+// The old name may be any bytes, though only UTF-8 can be a station's.
+pub data Renaming { old_name: List<u8>, new_name: Text }
 
 pub data NoSuchStation {}
 

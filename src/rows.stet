@@ -16,6 +16,11 @@ pub table Problem | message: Str {
   out_of_order    | "the date is earlier than the one before it, so sort the rows first"
 }
 
+// Returns none unless a row could have this name, in quotes if need be.
+pub fn station_name(bytes: [u8]) -> Str? {
+  if bytes.is_empty() or bytes.has('\n') { none } else { bytes.utf8() }
+}
+
 pub data Duplicate { date: Date, hour: Hour, origin: Text, destination: Text }
 
 pub Duplicate is Shown {

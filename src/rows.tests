@@ -52,3 +52,13 @@ test "two rows for one cell are refused, even if one is zero" {
   text = "2026-01-05,8,a,b,1\n2026-01-05,8,b,a,1\n2026-01-05,8,a,b,{each(0, 1)}"
   expect parse(text) fails Duplicate { hour: 8, origin: "a", destination: "b", .. }
 }
+
+type NamePiece = Int where 0 <= it < 10
+
+test "a station may have just the names that a row may" (picked: List<NamePiece>) {
+  pieces: [u8; 10] = ['a', ' ', ',', '"', '\r', '\n', '\t', 0, 0xc3, 0xa9]
+  name = picked.first_items(4).map(at => pieces[at])
+  row = concat([`2026-01-05,8,"`, name.replace(`"`, `""`), `","`, name.replace(`"`, `""`), `",1`])
+  packed: Text? = (copy parse(row)[0].stations[0]) catch _ { none }
+  expect station_name(name) == packed
+}

@@ -1,4 +1,5 @@
-// An archive that `add` has to itself. Another run waits until this is saved or dropped.
+// An archive that `add` or `rename` has to itself. Another run waits until this is saved or
+// dropped.
 
 import file_changes
 import io
@@ -11,13 +12,13 @@ import ./output { with_output }
 // `seen` is how the file looked when the turn began.
 pub type Turn { path: Path, file: ArchiveFile, seen: io.Stat }
 
-pub data NothingToAddTo { name: Text }
+pub data NothingToChange { name: Text }
 
 // The lock is on the archive itself, so it holds by any name, and a kill leaves nothing behind.
 pub fn Turn.wait_for(path: Path) -> Turn {
   loop {
     if io.stat(path) is some(found) and found.kind != :file {
-      fail NothingToAddTo { name: path.display() }
+      fail NothingToChange { name: path.display() }
     }
 
     locked = open_locked(path)
@@ -26,7 +27,7 @@ pub fn Turn.wait_for(path: Path) -> Turn {
     seen = locked.stat()
     if io.stat(path) is some(now) and now.is_same_file(seen) {
       file = ArchiveFile.from_file(locked) catch Unreadable.not_an_archive {
-        fail NothingToAddTo { name: path.display() }
+        fail NothingToChange { name: path.display() }
       }
 
       return Turn { path, file, seen }
@@ -35,7 +36,7 @@ pub fn Turn.wait_for(path: Path) -> Turn {
 }
 
 // Nothing is written through the file, but only one that's open for writing can be locked for
-// oneself. A read-only archive can't be saved, and may still turn out to have the days already.
+// oneself. A read-only archive can't be saved, and may still turn out to need no change.
 fn open_locked(path: Path) -> io.File {
   file = io.open_to_write(path, create: false) catch io.Error { reason: :denied | :read_only, .. } {
     read_only = io.open(path)
