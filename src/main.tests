@@ -513,7 +513,8 @@ test "add reports damage anywhere, unless --replace is given every day that's lo
   })
 }
 
-test "add can't repair an index, or an archive that has extra bytes" with scenarios {
+test "add can't repair an index, or an archive that has extra bytes, and nor can rename"
+    with scenarios {
   with_archive(() => {
     bytes = read_file_bytes("a") else panic("it was just packed")
     for damaged in [
@@ -526,6 +527,7 @@ test "add can't repair an index, or an archive that has extra bytes" with scenar
       write_file("a", damaged)
       result = run_command("add a mon tue --replace")
       expect result.exit_code == 1 and result == run_command("unpack a")
+      expect run_command("rename a Elm Fir") == result
       expect read_file_bytes("a") == damaged
     }
   })
@@ -758,5 +760,134 @@ test "renaming a station to its own name writes nothing" with scenarios {
   with_archive(() => {
     set_disk_fault(:full, optional: true)
     expect run_command("rename a Elm Elm") == CommandResult {}
+  })
+}
+
+test "rename reports damage anywhere, whichever days have the station" with scenarios {
+  set_time_limit(120s)
+  (day, is_cut) = (Size(each(0..6)), each(false, true))
+  with_tool(() => {
+    harm_week(day, is_cut)
+    before = files_on_disk()
+    for names in ["Elm Fir", "s13 Fir", "s07 s07", "Fir Elm"] {
+      expect run_command("rename a {names}") == damaged_day(week[day])
+    }
+
+    expect files_on_disk() == before
+  })
+}
+
+test "a read-only archive can't have a station renamed, except to its own name" with scenarios {
+  with_archive(() => {
+    main_host().edit_disk(disk => {
+      with Fs, Disk, FileInfo, FileControl = edit disk { file_details.chmod("./a", 0o444) }
+    })
+
+    expect run_command("rename a Elm Elm") == CommandResult {}
+    expect run_command("rename a Elm Fir") == failure(2, "\"a\": access is denied")
+    expect_packed("a", monday + tuesday)
+  })
+}
+
+test "an old archive loses its day of zeros once a station is renamed, and not before"
+    with scenarios {
+  archive = each(day_of_zeros1, day_of_zeros2)
+  with_tool(() => {
+    write_file("old", archive)
+    expect run_command("rename old Elm Elm") == CommandResult {}
+    expect run_command("rename old Fir Elm") == failure(1, no_such_station)
+    expect read_file_bytes("old") == archive
+
+    expect run_command("rename old Elm Pine") == CommandResult {}
+    expect_packed("old", old_wednesday.replace("Elm", "Pine"))
+  })
+}
+
+test "an old archive that has no days has no stations" with scenarios {
+  archive = each(no_days1, no_days2)
+  with_tool(() => {
+    write_file("old", archive)
+    expect run_command("rename old Elm {each("Elm", "Fir")}") == failure(1, no_such_station)
+    expect read_file_bytes("old") == archive
+  })
+}
+
+test "an archive in the first version keeps its counts when a station is renamed" with scenarios {
+  set_time_limit(120s)
+  with_tool(() => {
+    write_file("a", version1)
+    before = run_command("unpack a").stdout
+    name = before.split(',').get(2) else panic("it has rows")
+    expect run_command(rename_command(name, name)) == CommandResult {}
+    expect read_file_bytes("a") == version1
+
+    expect run_command(rename_command(name, "Zoo")) == CommandResult {}
+    rows = before.lines().map(line => {
+      line.split(',').map(field => if field == name { "Zoo" } else { field }).join(",")
+    })
+
+    expect_packed("a", rows.join("\n"))
+  })
+}
+
+test "whatever fails, a rename leaves the old archive or the finished one" with scenarios {
+  with_archive(() => check_all_or_nothing("rename a Elm Pine", reads: ["unpack a"]))
+}
+
+test "a rename acts as if it ran before or after another command" with scenarios {
+  set_time_limit(120s)
+  rename = "rename a Elm Fir"
+  (first, second) = each(
+    (rename, "add a wed"),
+    ("add a wed", rename),
+    (rename, rename),
+    (rename, "rename a Oak Yew"),
+    (rename, "rename a Fir Yew"),
+    (rename, "unpack a"),
+  )
+
+  with_archive(() => {
+    write_file("wed", wednesday)
+    check_concurrent(first, second, reads: ["unpack a"])
+  })
+}
+
+test "renames and adds wait their turns, and keep each other's changes" with scenarios {
+  with_archive(() => {
+    first = start_command("add a -")
+    expect first.wait_for_exit(1s) is none
+    write_file("fri", "2026-01-09,8,Ash,Ash,1\n")
+    others = ["rename a Elm Fir", "add a fri", "rename a Pine Yew"].map(line => start_command(line))
+    stopped = start_command("rename a Oak Lost")
+    expect (others + [stopped]).all(other => other.wait_for_exit(1s) is none)
+    stopped.signal(:int)
+    expect stopped.wait_for_exit(1s) == 130 and stopped.stderr() == ""
+
+    // Pine only comes with this day.
+    first.type_text(wednesday)
+    first.close_input()
+    expect ([first] + others).all(process => process.wait_for_exit(1m) == 0)
+    renamed = (monday + tuesday + wednesday).replace("Elm", "Fir").replace("Pine", "Yew")
+    expect_packed("a", renamed + "2026-01-09,8,Ash,Ash,1\n")
+  })
+}
+
+test "a signal at any time leaves a station renamed on every day, or on none" with scenarios {
+  (signal, number) = each((unix.SignalKind.int, 2), (:term, 15), (:hup, 1))
+  delay = 50ms * each(0..5)
+  with_archive(() => {
+    before = files_on_disk()
+    set_disk_fault(:slow(100ms), optional: true)
+    process = start_command("rename a Elm Fir")
+    if process.wait_for_exit(delay) is none {
+      process.signal(signal)
+      expect process.wait_for_exit(1s) == 128 + number and process.stderr() == ""
+    }
+
+    after = files_on_disk()
+    expect run_command("rename a Elm Fir")
+      == if after == before { CommandResult {} } else { failure(1, no_such_station) }
+    expect after == before or after == files_on_disk()
+    expect_packed("a", (monday + tuesday).replace("Elm", "Fir"))
   })
 }
