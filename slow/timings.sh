@@ -14,7 +14,7 @@ try_network() {
   shift
   test -f "$name.csv" || python3 "$(dirname "$0")/../test/make_trips.py" "$@" > "$name.csv"
 
-  echo "$name: seconds to pack, to unpack, to restore thirty days, and to add one"
+  echo "$name: seconds to pack, to unpack, to restore thirty days, to add one, and to rename a station"
   time "$PROGRAM" pack "$name.csv" -o "$name.pp"
   time "$PROGRAM" unpack "$name.pp" > /dev/null
   days=$("$PROGRAM" list "$name.pp" | awk -F, "NR > 1 && (NR - 1) % $(($1 / 30)) == 0 { print \$1 }")
@@ -26,6 +26,11 @@ try_network() {
   cp "$name.pp" added.pp
   echo "$last,0,a,a,0" | "$PROGRAM" add added.pp - --replace > /dev/null
   time "$PROGRAM" add added.pp last.csv > /dev/null
+  cmp added.pp "$name.pp"
+
+  station=$(head -n 1 "$name.csv" | cut -d, -f3)
+  time "$PROGRAM" rename added.pp "$station" Zoo
+  "$PROGRAM" rename added.pp Zoo "$station"
   cmp added.pp "$name.pp"
 
   "$PROGRAM" unpack "$name.pp" | cmp - "$name.csv"
