@@ -55,6 +55,8 @@ pub fn Cell.renumbered(self, positions: [u32]) -> Cell {
 
 // Puts the cells in order.
 pub fn Table.new(hour: Hour, take cells: List<Cell>) -> Table {
+  claim every at in 1..result.cells.size { result.cells[at - 1].pair() <= result.cells[at].pair() }
+
   if not is_in_order(cells) { cells.sort_by_int(cell => cell.pair()) }
   Table { hour, cells }
 }

@@ -128,6 +128,28 @@ fn add_days(path: Path, files: [cli.FileOrDash], may_replace: Bool) {
 
 // The names are as they were typed, and so may not be UTF-8.
 fn rename_station(path: Path, old_name: [u8], new_name: [u8]) {
+  // The archive is saved once at most, after every refusal, and is otherwise only locked or synced.
+  claim never uses files except [
+    files.read,
+    io.open_to_write,
+    io.File.lock,
+    io.sync_parent,
+    file_changes.save_by_writer,
+    file_changes.Writer.add,
+    file_changes.Writer.sync,
+  ]
+  claim file_changes.save_by_writer.calls.size <= 1
+  claim before file_changes.save_by_writer(_, _, _) {
+    Turn.wait_for(path) returned _
+      and Renaming.changed_days returned _
+      and merger.merge returned some(_)
+  }
+
+  // It never saves a name that would break a row, or a rename that changes nothing.
+  claim if new_name.is_empty() or new_name.has('\n') or new_name == old_name {
+    file_changes.save_by_writer never called
+  }
+
   renaming = Renaming { old_name, new_name: rows.station_name(new_name) else fail BadNewName {} }
   turn = Turn.wait_for(path)
   stored = turn.load()

@@ -31,6 +31,9 @@ pub Duplicate is Shown {
 
 // The cells have to be in order.
 pub fn refuse_duplicates(date: Date, table: Table, stations: [Text]) {
+  claim succeeds
+    == every at in 1..table.cells.size { table.cells[at - 1].pair() != table.cells[at].pair() }
+
   for at in 1..table.cells.size {
     each = table.cells[at]
     if each.pair() == table.cells[at - 1].pair() {
