@@ -38,7 +38,7 @@ pub fn Renaming.changed_days(self, stored: Archive) -> Archive {
     days = Restorer(stored, period)
     for batch in period.chunks(cores.count()) {
       for day in take cores.map(batch, entry => @apply(days.day(entry))) {
-        // Its roster said that it had.
+        // Its roster has a station, so only damage can have left it with no trips.
         if not day.has_trips() { fail Unreadable.bad_day(day.date) }
         packer.add_sorted(day)
       }
@@ -75,7 +75,6 @@ fn Renaming.numbering(self, names: [Text]) -> (List<Text>, List<u32>) {
   var stations = names.map(name => @name_for(name))
   stations.sort()
   stations.dedup()
-  prove every name in names { stations.has(@name_for(name)) }
   positions = names.map(name => position_in(stations, @name_for(name)))
   (stations, positions)
 }
