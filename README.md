@@ -11,6 +11,7 @@ against the estimate. Every count comes back exactly, and any day can be restore
     printf '2026-01-05,8,Elm,Oak,12\n2026-01-05,17,Oak,Elm,11\n' > trips.csv
     ./pairpack pack trips.csv -o trips.pp         # several files will do, or - for standard input
     echo 2026-01-06,8,Elm,Oak,9 | ./pairpack add trips.pp -    # files will do here too
+    ./pairpack rename trips.pp Elm 'Elm Park'     # on every stored day
     ./pairpack unpack trips.pp                    # every row
     ./pairpack unpack trips.pp --day 2026-01-05
     ./pairpack unpack trips.pp --from 2026-01-01 --to 2026-01-31 -o january.csv
@@ -44,20 +45,32 @@ Once it has saved, it prints `date,change` and a line for each:
 
 Without `--replace`, a day that differs is refused. So is an input with no rows, or one that would
 leave no trips. If every date is `unchanged`, the file isn't touched. Otherwise it becomes what `pack`
-would make of the final rows, though an old archive's other days may stay coded as they were. A second
-`add` waits for the first, and says so after ten seconds.
+would make of the final rows, though an old archive's other days may stay coded as they were. Runs of
+`add` and `rename` take turns, and one that's waiting says so after ten seconds.
 
 `add` refuses an archive that's damaged anywhere. To repair one whose index is sound, use `--replace`
 and give every day that can't be restored. Those are the damaged days, and any that `list` shows with
 one of them as their key day. Giving more days does no harm.
+
+`rename ARCHIVE OLD NEW` has the station OLD go by NEW on every stored day, as origin and as
+destination. It changes the archive in place, all or nothing, and prints nothing. Give each name whole,
+without CSV quoting, and after `--` if it starts with a dash. Names are compared by their bytes. The
+archive doesn't remember OLD, so a later `add` takes its rows' names as given.
+
+If the archive has NEW already, the two become one station, and renaming it back won't part them. But
+counts are never added up. If two rows would get the same date, hour and stations, the rename is
+refused and names the first such pair. Correct that day with `add --replace`, and try again. `rename`
+also refuses a damaged archive, or an OLD that no stored trip starts or ends at. Otherwise, if the names
+are the same, the file isn't touched.
 
 Ctrl-C or an ordinary `kill` stops a command and leaves nothing behind. If the output is already being
 synced to the disk, it waits up to a minute for that. A second Ctrl-C, `kill -9` or a power cut may
 leave a hidden file beside the output, such as `.out.csv.….saving~`, which is safe to delete.
 
 The exit code is 1 for a bad row, no trips, a damaged archive, a missing day or one that the archive
-already has. It's 2 for a wrong command line, a file that can't be read or written, or one that
-`pack` or `add` won't change because it isn't an archive. If `add` saves but can't print, it says so.
+already has, no such station, or rows that a rename would make meet. It's 2 for a wrong command line,
+a new name that `pack` wouldn't take, a file that can't be read or written, or one that `pack`, `add`
+or `rename` won't change because it isn't an archive. If `add` saves but can't print, it says so.
 
 ## How it works
 
@@ -82,12 +95,13 @@ Three coders work that way, and src/coders.stet picks one for each day.
   under 1,000 rows, and days that are too large for the others, or whose key day is: over 65,535
   stations or trips in a cell, or 8,388,607 in an hour.
 
-src/index.stet and src/body.stet describe the file's layout. `pack` and `add` write version 2 of it.
-Archives in version 1, which has only the general coder, still open.
+src/index.stet and src/body.stet describe the file's layout. Every command that saves writes
+version 2 of it. Archives in version 1, which has only the general coder, still open.
 
 `add` packs its input on its own, and decodes the dates that both archives have to compare them
 (src/changes.stet). It then copies each day from one archive or the other, and codes again only those
-whose key day has changed (src/merger.stet).
+whose key day has changed (src/merger.stet). `rename` decodes the days that have the station, renames
+it and packs them on their own (src/renaming.stet), and then merges those in the same way.
 
 ## Size and speed
 
@@ -108,6 +122,10 @@ sparse coder's follow the trips, though each row may also scan the stations, 32 
 which packs them in 1.1 s, copying and syncing the archive takes 20 ms, and unpacking and packing four
 weeks 70 ms. On three years of the other two networks (403 and 104 MB), one more day takes 0.8 and
 0.3 s, and a key day 1.5 and 0.8 s. `add` holds the archive in memory, and its input once that's packed.
+
+Renaming a station that's on every day takes a little longer than unpacking and packing them all: 0.9 s
+for the three years, and 20 to 30 s for three years of either other network. It holds both the old days
+and the new ones in memory, packed, which comes to 65, 960 and 270 MB.
 
 ## What's proved
 
@@ -171,6 +189,16 @@ bounds, even from damaged bytes.
 - It saves once at most, after it has worked out every change, and what it built has at least one day.
   It prints its lines only if it has saved, or found nothing to save.
 
+**Renaming**
+- In a day's new list of stations, the one with exactly the old name has the new one, every other
+  keeps its own, and none is listed twice.
+- A table that's renumbered keeps its hour and every count, gains no row, and never has two rows for
+  one pair. Joining those steps into a day, and picking the days and merging them in, are only tested.
+  So is that a rename is refused only when it should be.
+- It saves once at most, and only after it has taken its turn, found no day to be lost, and found a day
+  that lists the old name. Finding the lost days is only tested.
+- It never saves if the names are the same, or if the new one is empty or has a line feed.
+
 ## What's checked at run time, or only tested
 
 - That every count comes back isn't proved as a whole. `pack` decodes each day that it codes, and
@@ -185,9 +213,13 @@ bounds, even from damaged bytes.
   what `pack` would make is tested against a model on generated series of adds, on every mix of three
   days, with key days for each coder, and through the built program. So are repairs, with a flipped
   bit and a cut in each day of a small archive, and old archives in both versions.
-- That runs of `add` take turns is tested by pausing one at each file operation, and with twenty real
-  ones at once. It looks just before it saves, and fails if another program has changed the archive.
-  A change in the instant after that is still lost.
+- `rename` reads back each day that it codes, too. That it leaves what `pack` would make, and refuses
+  just the rows that would meet, is tested against a model on generated series of adds and renames,
+  and with key days for each coder. Scenarios try damage to each day, old archives and odd names, and
+  test/rename.sh runs the built program.
+- That runs of `add` and `rename` take turns is tested by pausing one at each file operation, with
+  twenty real adds at once, and with six of each. Both look just before they save, and fail if another
+  program has changed the archive. A change in the instant after that is still lost.
 - test/speed.sh limits the time for days that have thousands of stations, with busy pairs or hubs.
 - The reader of CSV is compared with a plain one, on generated rows and damaged ones.
 - For each coder, which cells take a coding step is compared with a brute-force model, on every table
