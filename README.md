@@ -129,48 +129,53 @@ and the new ones in memory, packed, which comes to 65, 960 and 270 MB.
 
 ## What's proved
 
-**Coding steps**
-- Any list of steps comes back from the range coder in src/range_coder.stet, which has all of the
-  general coder's steps and the sparse coder's cells. Turning a count into steps and back is only
-  tested.
-- The vector range coder (src/fast/lanes.stet) has the dense coder's cells and both fast coders'
-  totals. One step of it is proved. Every count gets a part of its lane's range, no two parts
-  overlap, the reader only moves into a part that has its offset, and a refill undoes what the writer
-  did for it. That takes for granted that a curve's chances are between 0 and 1 and fall as the count
-  rises. That, the search for a count, escapes, and the order of the lanes' bytes are only tested.
+Each proof covers one part of the work. Unless a rule says otherwise, passing one part's answer to the
+next is only tested. So it isn't proved that every count comes back, though `pack` checks that as it
+runs (see the next section).
 
-**Bounds, and cells that take no step.** In each coder, the bounds allow a count exactly if it fits
-what's left of its row, its column and the columns still to come. A decoded count is within its
-bounds, even from damaged bytes.
-- General: what's left is the totals less the cells so far, and the cells use up every total. A
-  forecast is never made for a count whose bounds meet.
-- Dense: going through any table by diagonals gives every cell those bounds, and a count whose bounds
-  meet leaves the vector coder as it was. The first is proved of a copy of the coder's loop, which
-  calls the same functions. The real loop is only tested, and so is that counts and bounds pass
-  exactly between floats and integers, which the claim on decoded counts relies on.
-- Sparse: each cell's trips come off its row and its column. The encoder takes a step for the next
-  cell's place only if there's a choice, and one for each trip that its bounds leave in doubt. Going
-  on to the row's next cell takes for granted that no column is listed twice in the row, which is
-  only tested.
+**Coding steps**
+- The ordinary range coder (src/range_coder.stet) reads back any list of steps that it wrote. The
+  general coder uses it for everything, and the sparse coder for its cells. Turning a count into steps
+  and back is only tested.
+- The vector range coder (src/fast/lanes.stet) is proved for a single step. Every count gets a part of
+  the range, no two parts overlap, the reader only picks a part that the bytes point to, and taking in
+  more bytes undoes what the writer did. The dense coder uses it for its cells, and both fast coders
+  (dense and sparse) for their totals. The proof assumes that the chance of "this many trips or more"
+  is between 0 and 1, and falls as the count rises. That is only tested, as are searching for a count,
+  coding a very unlikely one, and the order of the bytes.
+
+**Cells that take no step.** A cell's *bounds* are the least and the most trips that it could have. In
+each coder, they allow a count exactly if it fits what's left of its row, its column and the columns
+still to come. A decoded count is within its bounds, even from damaged bytes.
+- General: what's left is the totals less the cells so far, and the cells use up every total. A cell
+  whose bounds leave just one count is never coded.
+- Dense: writing a cell whose bounds leave just one count takes no step. The bounds are proved of a
+  copy of the coder's loop, which calls the same functions. The real loop is only tested, and so is
+  that counts and bounds pass exactly between floats and integers.
+- Sparse: each cell's trips come off its row and its column. Writing takes a step for the next cell's
+  place only if there's a choice, and one for each trip that its bounds leave in doubt. After a row's
+  first cell, the proof assumes that the row lists no column twice, which is only tested.
 
 **Lenders**
-- A permitted lender is always among the tables listed as earlier. The key day's hour, the previous
-  table and the busiest morning table in reverse are permitted whenever they're listed, and every
-  permitted lender is offered. Making that list, and the other three mornings, are only tested.
-- The general coder picks an option that's priced no higher than any other that's offered. The fast
-  coders pick the lowest from a list of prices, and making that list is only tested. So is that the
-  prices match real bytes.
+- Given a list of the earlier tables, a table only borrows from one that's on it. The key day's hour,
+  the previous table and the busiest morning table in reverse are always offered if they're listed.
+  Making that list, and offering the other three mornings, are only tested.
+- Each coder picks the lender with the lowest price. That the prices match real bytes is only tested.
+  In the fast coders, so is that each price belongs to the right lender.
 
 **Archives**
-- The quick way of reading a day never passes the fast coders' limits on stations or on an hour's
-  trips, or takes a count that was marked as too large. The marking, and the slow way, are only tested.
-- A day of 1,000 rows or more that fits the fast coders, as its key day does, only gets a coder that
-  visits every pair if there are at most 32 pairs for each trip.
-- In every index, the dates are in order, and a day names at most one key day, which comes earlier and
+- In every index, the dates are in order. A day names at most one key day, which comes earlier and
   names none.
 - An index or a day whose checksum doesn't match is refused, before any of it is decoded. No bytes can
-  crash the reader of the index, or the decoder in src/range_coder.stet. That they can't crash the
-  rest of decoding is only tested.
+  crash the reader of the index, or the ordinary range coder. That they can't crash the rest of
+  decoding is only tested.
+- A day of 1,000 rows or more only gets a coder that visits every pair if there are at most 32 pairs
+  for each trip, or if it or its key day is too large for the fast coders.
+- Keeping too large a day from the fast coders is partly proved. The quick way of sorting a day's rows
+  never takes one with too many stations, too many trips in an hour, or a count that was marked as too
+  large. The marking, and the slow way that such days take, are only tested.
+
+**Packing**
 - `pack` changes files only by saving, and only once the whole archive is built.
 - Every day that `pack` stores has a trip, going by its tables' totals, and the archive that it saves
   has at least one day. That it leaves out no other day is only tested.
@@ -178,26 +183,32 @@ bounds, even from damaged bytes.
   a regular file, or starts as an archive does. That it looks again just before it saves is only
   tested. A file that another program puts there during the save itself is still replaced.
 
+**Adding and renaming.** Each command saves once at most, and only after it has built a new archive
+that has at least one day. These parts of both are only tested:
+- that runs take turns
+- that the days picked for the new archive are copied or coded again rightly, and then saved
+- that it saves whenever something has changed
+- finding the days that can't be restored, though a day whose checksum doesn't match is never copied
+
 **Adding days**
-- `add` decides on changes only for dates in its input. Without `--replace`, each is `unchanged`, or is
-  `added` and wasn't stored. That the counts are compared rightly is only tested.
-- Every other stored day that has trips is picked for the new archive, and a day is only picked from
-  the input if it's `added` or `replaced`. Telling an old day of zeros, and copying or recoding the
-  days that were picked, are only tested.
-- If any days were found to be lost, it goes on only with `--replace` and all of them in the input.
-  Finding them is only tested. A day whose checksum doesn't match is never copied.
-- It saves once at most, after it has worked out every change, and what it built has at least one day.
-  It prints its lines only if it has saved, or found nothing to save.
+- `add` plans changes only for dates in its input. Without `--replace`, each is `unchanged`, or is
+  `added` and wasn't stored. That no date is missed, and that the counts are compared rightly, are only
+  tested.
+- A stored day that has trips is picked for the new archive unless the plan changes it. A day is only
+  picked from the input if it's `added` or `replaced`. That all of those are picked is only tested, and
+  so is telling an old day of zeros from one with trips.
+- Its check for damage passes only if no day is lost, or you gave `--replace` and every lost day. That
+  `add` makes this check is only tested.
+- It prints its lines only after it has saved, or has decided that there's nothing to save.
 
 **Renaming**
 - In a day's new list of stations, the one with exactly the old name has the new one, every other
   keeps its own, and none is listed twice.
-- A table that's renumbered keeps its hour and every count, gains no row, and never has two rows for
-  one pair. Joining those steps into a day, and picking the days and merging them in, are only tested.
-  So is that a rename is refused only when it should be.
-- It saves once at most, and only after it has taken its turn, found no day to be lost, and found a day
-  that lists the old name. Finding the lost days is only tested.
+- When a table moves to that list, it keeps its hour and every count, gains no row, and never has two
+  rows for one pair.
+- It never saves if it found a day that can't be restored, or found no day with the old name.
 - It never saves if the names are the same, or if the new one is empty or has a line feed.
+- That it finds every day with the old name, and refuses only when it should, is only tested.
 
 ## What's checked at run time, or only tested
 
@@ -219,7 +230,8 @@ bounds, even from damaged bytes.
   test/rename.sh runs the built program.
 - That runs of `add` and `rename` take turns is tested by pausing one at each file operation, with
   twenty real adds at once, and with six of each. Both look just before they save, and fail if another
-  program has changed the archive. A change in the instant after that is still lost.
+  program has changed the archive. A change in the instant after that is still lost, with no warning,
+  so don't run `pack` on an archive while one of them is running.
 - test/speed.sh limits the time for days that have thousands of stations, with busy pairs or hubs.
 - The reader of CSV is compared with a plain one, on generated rows and damaged ones.
 - For each coder, which cells take a coding step is compared with a brute-force model, on every table
