@@ -41,7 +41,7 @@ Each of these was seen, and is a gap that's already named or could be deliberate
 7. **`rename` parts an archive from its other hard links,** which keep the old name.
 
 ### What was tried
-- Over 4,000 random series of `pack`, `add` and `rename` against a separate model, comparing exit codes,
+- Over 3,000 random series of `pack`, `add` and `rename` against a separate model, comparing exit codes,
   rows and the archive's bytes. They had odd names, mixed quoting, CR LF, shuffled rows, days of zeros,
   the years 1 and 9999, and days for each coder.
 - 18,000 archives of hubs, diagonals, blocks and large counts, with up to 20,000 stations. A century of
