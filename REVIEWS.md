@@ -52,3 +52,60 @@ Each of these was seen, and is a gap that's already named or could be deliberate
 - 600 randomly timed signals to `rename`, and ten rounds of 15 renames and 15 adds at once, some
   through a link. Pipes, closed streams, a limit on file size, and piping an archive into itself.
 - Not tried: a day of over 65,535 stations, a real power cut, and files that the user may not write.
+
+## 2027-01-08, at ad56ebb
+
+A second review, of what the first didn't try. One small bug. No count came back wrong, and nothing
+panicked. The code hasn't changed, so the first review's bug and questions still stand.
+
+### Bug
+1. **A `pack` that fails or is interrupted at its very end has still replaced the archive,** and doesn't
+   say so. Here the disk fails the second of its two syncs:
+
+       echo 2026-01-05,8,Elm,Oak,12 | pairpack pack - -o a.pp
+       echo 2020-01-01,1,Ash,Yew,1 > t.csv
+       strace -f -o /dev/null -e inject=fsync:error=EIO:when=2 pairpack pack t.csv -o a.pp
+       echo $?; pairpack unpack a.pp
+
+   The archive should still have 2026-01-05. Rule 6 in NOTES.md says that "a pack that fails or is
+   interrupted leaves my files as they were", where rule 12 lets `add` and `rename` leave the finished
+   archive too. But it printed `"a.pp": the system reported an error` and exited with 2, and the archive
+   had only 2020-01-01. Ctrl-C does the same with no fault in the disk. Of 1,000 one-row packs that got
+   SIGINT at random in their first 4 ms, 560 ended by that signal, and 238 of those had replaced the
+   archive. The harm is slight, since the new archive is whole and is the one that was asked for.
+   README.md only says that the old archive or the new one is left, so the rule may be what's wrong.
+
+### For the owner to decide
+1. **A network of few, busy routes can pack worse than with gzip or xz.** Four weeks of daily totals for
+   400 two-way shuttles, with about 3,000 trips each way, took 83 KB, against 64 KB with xz and 575 KB
+   as CSV. Counts that swing widely are worse: the day below takes 22 KB, and 12 KB with gzip. One
+   generated input, with counts from 1 to 65,535, packed to over three times the size of its CSV. With
+   about 20 trips a pair, all eight shapes of network that I tried beat xz.
+
+       awk 'BEGIN { for (h = 6; h < 22; h++) for (i = 0; i < 200; i++)
+         printf "2026-01-06,%d,s%03d,s%03d,%d\n", h, i, 199 - i, h % 2 ? 3000 : 1 }'
+
+2. **`unpack a.pp --day A --day B` prints only B,** and exits with 0. Someone who wanted both days gets
+   no warning. A repeated `-o` also takes the last.
+3. **A save that fails can leave its hidden `.saving~` file,** as when closing that file fails, or the
+   system refuses `unpack -o` a file descriptor. README.md names only a second Ctrl-C, `kill -9` and a
+   power cut.
+
+### What was tried
+- About 2,700 failures of one system call each, injected into the built `pack`, `add`, `rename` and
+  `unpack`. Each left the old file or the whole new one, and exit code 0 always meant the new one. A
+  read-only archive and a disk with no locks were imitated in the same way.
+- 27,000 archives of two to four days, made to mislead the lenders: tables that were repeated, reversed
+  or inverted, triangles, shifting stations, and counts up to 10^18. Each was restored whole and for
+  its last day, and that day's pairs and trips were checked in `explain`.
+- 48,000 packs of files, redirected files and pipes, with odd names, and with a line's start, a header
+  or a bad row within three bytes of where the input is cut into pieces. Rows and line numbers were right.
+- A CSV of 5 GB, and an archive of 4.5 GB, made by repeating one day, through `unpack`, `add` and
+  `rename`. 26,280 hourly files with only 32 descriptors, and 336,000 stations over ten years.
+- The year 0, and every day from the year 1 to 9999. That took four minutes to pack, and `add` and
+  `rename` were each stopped after 100 s. A century takes under a second.
+- Days of 65,536 stations. A hub packs in 0.3 s and 280 MB, and comes back. A ring runs out of 22 GB of
+  addresses, exits with 102 and leaves the archive alone. 70,000 stations that mostly have zeros are fine.
+- Non-blocking pipes, a socket, a terminal that hangs up, and stopping and continuing a command. Paths
+  such as /dev/fd/3, of 255 bytes, or that aren't UTF-8. New names such as `-`, `--` and `--help`.
+- Not tried: a real power cut, a network disk, and running as a user other than root.
