@@ -142,6 +142,24 @@ test "nor is a file replaced that was written while the rows were being read" wi
   })
 }
 
+fn is_an_archive(name: Str) -> CommandResult {
+  failure(2, "the output would overwrite {name}, which is an archive")
+}
+
+test "forgetting the CSV's name doesn't lose an archive" with scenarios {
+  with_archive(() => {
+    expect run_command("pack tue -o b") == CommandResult {}
+    write_file("broken", "PAIRPACK and then damage")
+    before = files_on_disk()
+    expect run_command("unpack -o a b") == is_an_archive("a")
+    expect run_command("unpack a -o broken") == is_an_archive("broken")
+    expect run_command("unpack mon -o a") == is_an_archive("a")
+    expect files_on_disk() == before
+
+    expect run_command("unpack b -o mon") == CommandResult {} and read_file("mon") == tuesday
+  })
+}
+
 test "a damaged archive is reported, and its intact days can still be restored" with scenarios {
   with_archive(() => {
     bytes = read_file_bytes("a") else panic("it was just packed")
