@@ -160,6 +160,53 @@ test "forgetting the CSV's name doesn't lose an archive" with scenarios {
   })
 }
 
+fn make_link(target: Path, name: Path) {
+  main_host().edit_disk(disk => {
+    with Fs, Disk, FileInfo, FileControl = edit disk { file_details.make_symlink(target, name) }
+  })
+}
+
+test "unpack replaces a file only if it doesn't start as an archive does" (rest: List<u8>)
+    with scenarios {
+  contents = concat(["PAIRPACK".first_bytes(each(0, 7, 8)), rest])
+  name = each("old", "link")
+  with_archive(() => {
+    write_file("old", contents)
+    make_link("old", "link")
+    result = run_command("unpack a -o {name}")
+    if contents.starts_with("PAIRPACK") {
+      expect result == is_an_archive(name) and read_file_bytes("old") == contents
+    } else {
+      expect result == CommandResult {} and read_file("old") == monday + tuesday
+    }
+  })
+}
+
+test "nor does it replace an archive that was put there while the rows were being synced"
+    with scenarios {
+  name = each("new", "mon")
+  with_archive(() => {
+    set_disk_fault(:slow(100ms))
+    unpacking = start_command("unpack a -o {name}")
+    expect unpacking.wait_for_exit(50ms) is none
+    write_file(name, "PAIRPACK")
+    expect unpacking.wait_for_exit(1s) == 2 and unpacking.stderr() == is_an_archive(name).stderr
+    expect read_file(name) == "PAIRPACK"
+  })
+}
+
+test "a file that may not be read is never replaced" with scenarios {
+  command = each("pack mon", "unpack a")
+  with_archive(() => {
+    main_host().edit_disk(disk => {
+      with Fs, Disk, FileInfo, FileControl = edit disk { file_details.chmod("./tue", 0o200) }
+    })
+
+    expect run_command("{command} -o tue") == failure(2, "\"tue\": access is denied")
+    expect files_on_disk().get("tue") == tuesday.bytes
+  })
+}
+
 test "a damaged archive is reported, and its intact days can still be restored" with scenarios {
   with_archive(() => {
     bytes = read_file_bytes("a") else panic("it was just packed")
