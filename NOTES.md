@@ -16,7 +16,8 @@
 5. A damaged archive is reported, and never gives me wrong counts.
 6. A pack that fails or is interrupted leaves my files as they were.
 7. Every day that `pack` stores has at least one trip, and it never saves an archive with no trips.
-8. `pack` never replaces a file that has something in it and isn't an archive.
+8. `pack` never replaces a file that has something in it and isn't an archive. `unpack` never replaces
+   an archive.
 9. When `unpack` reports damage, it has printed every wanted day before the first that it can't
    restore, and no wrong count.
 10. Starting from an archive that today's `pack` wrote, any series of adds and renames leaves, byte for
@@ -57,7 +58,9 @@
 - `pack` replaces an archive that's already there, and never adds to it. Any file that starts with
   `PAIRPACK` counts as one. It looks before it reads any row, and again just before it saves, and
   refuses a file that it may not read.
-- `-o` is refused if it's one of the inputs, by any name or as `< file`.
+- `unpack` looks at its output before it opens the archive, and again just before it saves. It too
+  refuses a file that it may not read.
+- `-o` is refused if it's one of the inputs, by any name or as `< file`. That's checked first.
 - SIGINT, SIGTERM and SIGHUP end a command by that signal, with no message, unless it started with
   them ignored.
 - An archive has to be a file, and not a pipe.

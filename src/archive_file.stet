@@ -57,8 +57,30 @@ pub fn refuse_other_file(path: Path) {
     }
   }
 
-  if io.stat(path)?.kind != :file { return }
+  front = front_of(path)
+  if not front.is_empty() and front != magic.bytes { fail NotAnArchive { name: path.display() } }
+}
+
+pub data IsAnArchive { name: Text }
+
+// Fails if the path leads to a regular file that starts as an archive does, however damaged.
+pub fn refuse_archive(path: Path) {
+  claim never uses files except [files.read]
+  claim every contents: List<u8> {
+    if succeeds and io.holds(path.display(), contents) {
+      any io.stat(looked_at) returned found {
+        looked_at == path and (found?.kind != :file or not contents.starts_with("PAIRPACK"))
+      }
+    }
+  }
+
+  if front_of(path) == magic.bytes { fail IsAnArchive { name: path.display() } }
+}
+
+// Reads the bytes that would mark an archive. Anything but a regular file has none.
+inline fn front_of(path: Path) -> List<u8> {
+  if io.stat(path)?.kind != :file { return [] }
   var front = [u8(0); magic.size]
   size = io.open(path).read_at(0, edit front)
-  if size > 0 and front[..size] != magic.bytes { fail NotAnArchive { name: path.display() } }
+  front[..size]
 }

@@ -6,7 +6,7 @@ import file_changes
 import io
 import system
 import time { Date }
-import ./archive_file { ArchiveFile, NotAnArchive, refuse_other_file }
+import ./archive_file { ArchiveFile, IsAnArchive, NotAnArchive, refuse_archive, refuse_other_file }
 import ./builder
 import ./changes { AlreadyHas, Feed, PartlyRepaired }
 import ./decoders { Canceled, Crew, ForPrinter, FromLeader, Job, new_queue }
@@ -188,8 +188,18 @@ fn would_overwrite(out: Path, input: cli.FileOrDash) -> Bool {
 }
 
 fn unpack(path: Path, options: UnpackOptions) {
+  // Nothing is written until it has seen that the output isn't an archive.
+  claim never uses files except [files.read, Output.write]
+  claim before Output.write(output, _, _) {
+    if output.path is some(target) { refuse_archive(target) returned _ }
+  }
+
   out = options.out?.path()
-  if out is some(target) and io.is_same_file(path, target) { fail OutputIsInput {} }
+  if out is some(target) {
+    if io.is_same_file(path, target) { fail OutputIsInput {} }
+    refuse_archive(target)
+  }
+
   archive = ArchiveFile.open(path)
   period = Period { from: options.day else options.from, to: options.day else options.to }
   if period != Period {} and not archive.index.entries.any(entry => period.has(entry.date)) {
@@ -210,7 +220,7 @@ fn unpack(path: Path, options: UnpackOptions) {
 // Damage leaves a file as it was. A stream gets the rest of what's buffered first.
 fn print_days(archive: ArchiveFile, period: Period, output: Output) {
   var damage: Unreadable? = none
-  io.save_or_print(output.path, add => {
+  output.write(refuse_archive, add => {
     unpacker.unpack(
       archive.index,
       period,
@@ -291,6 +301,7 @@ fn main() -> u8 {
       OutputIsInput(_) => report(2, "the output would overwrite an input")
       NotAnArchive(file) =>
         report(2, "the output would overwrite {file.name}, which is not an archive")
+      IsAnArchive(file) => report(2, "the output would overwrite {file.name}, which is an archive")
       NothingToChange(file) => report(2, "{file.name} is not an archive")
       SavedButNotPrinted(lost) =>
         report(2, "the archive was saved, but its changes couldn't be printed: {lost.cause}")

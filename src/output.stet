@@ -1,6 +1,7 @@
 // Where a command writes. A file is saved by way of a hidden temporary one, which a signal would
 // leave behind. So while it's being saved, a signal cancels the save, and then ends the program.
 
+import file_changes
 import io
 import sockets { SignalQueue }
 import tasks
@@ -36,6 +37,29 @@ pub fn with_output<E>(path: Path?, write: fn(Output) fails E | io.Error) {
   // The caller mustn't go on as if the file had been saved.
   if received is some(signal) { end_by(signal) }
   if not is_written { panic("only a signal cancels a save") }
+}
+
+// Writes what `fill` adds, as `io.save_or_print` does. A file is left alone if `last_look` fails.
+pub fn Output.write<E>(
+  self,
+  last_look: fn(Path) fails E | io.Error,
+  fill: fn(fn([u8]) fails io.Error) fails E | io.Error,
+) {
+  path = @path else return io.with_stdout(fill)
+
+  // A link may lead to a descriptor, as /dev/stdout does, and that can't have a Writer.
+  if not @is_file() or io.stat_no_follow(path)?.kind == :link {
+    return io.save_or_print(path, add => {
+      fill(add)
+      last_look(path)
+    })
+  }
+
+  file_changes.save_by_writer(path, writer => {
+    fill(bytes => writer.add(bytes))
+    writer.sync()  // This can be most of the wait, so it comes first.
+    last_look(path)
+  })
 }
 
 fn end_by(signal: SignalKind) {

@@ -47,6 +47,21 @@ done
 "$PROGRAM" pack trips.csv -o /dev/stdout > printed.pp
 cmp printed.pp trips.pp
 
+# `unpack` never writes over an archive, by any name.
+for out in linked.pp link.pp /dev/stdout; do
+  code=0
+  "$PROGRAM" unpack trips.pp -o $out >> linked.pp 2> err || code=$?
+  cmp linked.pp trips.pp
+  test "$code" = 2
+  grep -q "is an archive" err
+done
+
+# Its rows can still go through a link, or to a descriptor.
+for out in kept.csv soft.csv /dev/stdout /dev/stderr /dev/fd/3; do
+  "$PROGRAM" unpack trips.pp -o $out > kept.csv 2>&1 3>&1
+  cmp kept.csv trips.csv
+done
+
 # Standard input only counts if it's read.
 "$PROGRAM" pack trips.csv -o trips.pp < trips.pp
 
