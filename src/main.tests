@@ -956,3 +956,8 @@ test "a signal at any time leaves a station renamed on every day, or on none" wi
     expect_packed("a", (monday + tuesday).replace("Elm", "Fir"))
   })
 }
+
+test "a pack isn't lost to a rename that's saving" with scenarios {
+  set_time_limit(120s)
+  with_archive(() => check_concurrent("rename a Elm Fir", "pack tue -o a", reads: ["unpack a"]))
+}
