@@ -5,6 +5,7 @@ import server/scenarios {
 }
 import file_details
 import shlex
+import sim
 import unix
 
 const monday = "2026-01-05,8,Elm,Oak,12\n2026-01-05,8,Oak,Elm,3\n2026-01-05,17,Oak,Elm,11\n"
@@ -960,4 +961,108 @@ test "a signal at any time leaves a station renamed on every day, or on none" wi
 test "a pack isn't lost to a rename that's saving" with scenarios {
   set_time_limit(120s)
   with_archive(() => check_concurrent("rename a Elm Fir", "pack tue -o a", reads: ["unpack a"]))
+}
+
+// "a" is left as it is, or is damaged, emptied, removed, or made a link to a missing file.
+type Found = whole | damaged | empty | missing | dangling_link
+
+fn with_found(found: Found, scene: fn()) {
+  with_tool(() => {
+    write_file("wed", wednesday)
+    expect run_command("pack mon -o other") == CommandResult {}
+    match found {
+      :whole => expect run_command("pack mon tue -o a") == CommandResult {}
+      :damaged => write_file("a", "PAIRPACK and then damage")
+      :empty => write_file("a", "")
+      :missing => {}
+      :dangling_link => make_link("target", "a")
+    }
+
+    scene()
+  })
+}
+
+test "a pack acts as if it ran before or after any other command that saves" with scenarios {
+  set_time_limit(300s)
+  (found, other) = each(
+    (Found.whole, "add a wed"),
+    (:whole, "add a tue"),
+    (:whole, "rename a Oak Yew"),
+    (:damaged, "pack wed -o a"),
+    (:empty, "pack wed -o a"),
+    (:empty, "unpack other -o a"),
+    (:missing, "pack wed -o a"),
+    (:missing, "add a wed"),
+    (:missing, "unpack other -o a"),
+    (:dangling_link, "unpack other -o a"),
+  )
+
+  (first, second) = each(("pack mon -o a", other), (other, "pack mon -o a"))
+
+  // `unpack` never waits, so it may give way.
+  busy: List<Text> = if other.starts_with("unpack") { ["busy"] } else { [] }
+  with_found(found, () => check_concurrent(first, second, reads: ["unpack a"], busy: busy))
+}
+
+test "a pack that found no archive still waits, if one has been made since" with scenarios {
+  set_time_limit(120s)
+  (found, operation) = (each(Found.empty, :missing, :dangling_link), each(1..=80))
+  with_found(found, () => {
+    (packed, others) = sim.pause_at_file_operation(
+      operation,
+      2s,
+      () => run_command("pack mon -o a"),
+      _ => {
+        expect run_command("pack tue -o a") == CommandResult {}
+        adding = start_command("add a -")
+        expect adding.wait_for_exit(4s) is none
+        adding.type_text(wednesday)
+        adding.close_input()
+        adding.wait_for_exit(1s)
+      },
+    )
+
+    if operation == 80 { expect others is none }  // So no operation was left out.
+    expect packed == CommandResult {}
+    if others is some(exit_code) { expect exit_code == 0 }
+    expect [monday, monday + wednesday, tuesday + wednesday].has(run_command("unpack a").stdout)
+  })
+}
+
+test "a pack reads its rows, and then waits its turn, but readers never wait" with scenarios {
+  with_archive(() => {
+    packing = start_command("pack - -o a")
+    packing.type_text(thursday)
+    expect packing.wait_for_exit(1s) is none
+    expect run_command("rename a Elm Fir") == CommandResult {}
+
+    adding = start_command("add a -")
+    expect adding.wait_for_exit(1s) is none
+    before = files_on_disk()
+    packing.close_input()
+    stopped = start_command("pack mon -o a")
+    expect [packing, stopped].all(process => process.wait_for_exit(1s) is none)
+    stopped.signal(:int)
+    expect stopped.wait_for_exit(1s) == 130 and stopped.stderr() == ""
+    expect run_command("pack - -o a") == failure(1, "the input has no trips")
+    for reader in ["unpack a", "list a", "explain a 2026-01-05"] {
+      expect run_command(reader).exit_code == 0
+    }
+
+    expect files_on_disk() == before
+    adding.type_text(wednesday)
+    adding.close_input()
+    expect [adding, packing].all(process => process.wait_for_exit(1m) == 0)
+    expect_packed("a", thursday)
+  })
+}
+
+test "pack needs no turn on a disk that has no locks, where nothing else can take one"
+    with scenarios {
+  with_archive(() => {
+    main_host().edit_disk(disk => { disk.has_flock = false })
+    expect run_command("rename a Elm Fir").exit_code == 2
+    expect run_command("pack tue -o a") == CommandResult {}
+    expect_packed("a", tuesday)
+  })
 }
