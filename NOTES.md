@@ -26,7 +26,8 @@
     `--replace`.
 12. An `add` or a `rename` that's refused leaves the archive as it was. One that fails or is
     interrupted leaves that or the finished one.
-13. Runs of `add` and `rename` on one archive take turns, and never lose each other's changes.
+13. Runs of `pack`, `add` and `rename` on one archive leave what they would if run one after another,
+    in some order.
 14. Neither `add` nor `rename` saves an archive that has no trips, a day of zeros or a damaged day.
 
 ## Other rules
@@ -75,9 +76,13 @@
   another that can't be restored, a second line names the earliest of those.
 - If `add` has several reasons to refuse, it gives the first of: the archive's file or index, a bad
   row, no rows, a damaged day, "already has", and no trips being left.
-- An `add` takes its turn before it reads any row, so a slow input keeps the next `add` or `rename`
-  waiting. No other command waits. If `pack` or another program changes the archive during a turn,
-  that run saves nothing and exits with 2.
+- An `add` takes its turn before it reads any row, so a slow input keeps the next `pack`, `add` or
+  `rename` waiting. A `pack` takes its turn only once it has an archive to save. On a disk that has no
+  locks it goes ahead without one, since `add` and `rename` fail there.
+- If `pack` and `unpack` save to the same new or empty file at once, one of them exits with 2. `unpack`
+  never waits, so it may say that the file is busy.
+- If another program changes the archive during its turn, `add` or `rename` saves nothing and exits
+  with 2.
 - `add` gives an old archive that has no days "no trips", even if every date is `unchanged`.
 - If `rename` has several reasons to refuse, it gives the first of: the new name, the archive's file or
   index, a damaged day, "no such station", and the earliest two rows that would meet. So renaming a

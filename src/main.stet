@@ -19,7 +19,7 @@ import ./packer { NoTrips, Packer }
 import ./renaming { NoSuchStation, Renaming }
 import ./reports
 import ./rows
-import ./turn { NothingToChange, Turn }
+import ./turn { NothingToChange, Turn, save_packed }
 import ./unpacker { Period }
 
 // Packs hourly tables of trips between stations. A row is date,hour,origin,destination,trips.
@@ -61,11 +61,24 @@ data OutputIsInput {}
 data SavedButNotPrinted { cause: io.Error }
 
 fn pack(files: [cli.FileOrDash], out: Path) {
-  // The archive is saved once and whole, after every input has been read.
-  claim never uses files except [files.read, io.save]
+  // The archive is saved whole, after every input has been read, and is otherwise only locked.
+  claim never uses files except [
+    files.read,
+    io.open_to_write,
+    io.File.lock,
+    io.save,
+    file_changes.Snapshot.replace_if_unchanged,
+  ]
   claim before io.save(_, saved) {
     any Packer.finish(_) returned archive { saved == archive }
   }
+
+  claim before file_changes.Snapshot.replace_if_unchanged(_, _, saved) {
+    any Packer.finish(_) returned archive { saved == archive }
+  }
+
+  // A slow input keeps no other run waiting.
+  claim before io.File.lock(_) { Packer.finish returned _ }
 
   // Every day is coded afresh, and so read back.
   claim builder.Builder.copy_day never called
@@ -73,14 +86,13 @@ fn pack(files: [cli.FileOrDash], out: Path) {
   // No row is read, and nothing is saved, unless the output may be replaced.
   claim before intake.read(_, _, _) { refuse_other_file(out) returned _ }
   claim before io.save(path, _) { last refuse_other_file(path) returned _ }
+  claim before file_changes.Snapshot.replace_if_unchanged(_, path, _) {
+    last refuse_other_file(path) returned _
+  }
 
   refuse_inputs_at(out, files)
   refuse_other_file(out)
-  archive = read_rows(files).finish()
-
-  // Reading a pipe can take long enough for another file to have been put there.
-  refuse_other_file(out)
-  with_output(out, _ => io.save(out, archive))
+  save_packed(out, read_rows(files).finish())
 }
 
 fn add_days(path: Path, files: [cli.FileOrDash], may_replace: Bool) {

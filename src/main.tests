@@ -294,7 +294,13 @@ test "whatever fails, the archive is the old one or the new one" with scenarios 
   with_archive(() => check_all_or_nothing("pack mon -o a", reads: ["unpack a"]))
 }
 
-fn files_on_disk() -> Map<Text, List<u8>> { main_host().edit_disk(disk => copy disk.files) }
+// The fake disk lists a file that was replaced while it was open, under a key that's no file's
+// name.
+fn files_on_disk() -> Map<Text, List<u8>> {
+  var files = main_host().edit_disk(disk => copy disk.files)
+  files.retain((name, _) => not name.starts_with("\0"))
+  files
+}
 
 test "a signal at any time leaves every file as it was, or as it would have been" with scenarios {
   command = each("pack mon -o a", "pack mon -o b", "unpack a -o b", "unpack a -o tue", "add a wed")
@@ -641,14 +647,23 @@ test "a signal ends an add that's waiting for its turn, or for its rows" with sc
   })
 }
 
+fn move_file(from: Path, to: Path) {
+  main_host().edit_disk(disk => {
+    with Fs, Disk, FileInfo, FileControl = edit disk {
+      expect Fs.rename(:path(from), :path(to)) is :done
+    }
+  })
+}
+
 test "an add doesn't undo what was put there while it ran" with scenarios {
-  by_pack = each(true, false)
+  is_moved = each(true, false)
   with_archive(() => {
     adding = start_command("add a -")
     adding.type_text(wednesday)
     expect adding.wait_for_exit(1s) is none
-    if by_pack {
-      expect run_command("pack tue -o a") == CommandResult {}
+    if is_moved {
+      expect run_command("pack tue -o b") == CommandResult {}
+      move_file("b", "a")
     } else {
       write_file("a", monday)
     }

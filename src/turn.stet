@@ -1,37 +1,38 @@
-// An archive that `add` or `rename` has to itself. Another run waits until this is saved or
-// dropped.
+// Runs of `pack`, `add` and `rename` take turns at an archive.
 
-import file_changes
+import file_changes { Snapshot }
 import io
 import ./archive { Archive }
-import ./archive_file { ArchiveFile }
+import ./archive_file { ArchiveFile, refuse_other_file }
 import ./index { Unreadable }
 import ./merger { Merged }
 import ./output { with_output }
 
-// `seen` is how the file looked when the turn began.
+// An archive that `add` or `rename` has to itself. Another run waits until this is saved or
+// dropped. `seen` is how the file looked when the turn began.
 pub type Turn { path: Path, file: ArchiveFile, seen: io.Stat }
 
 pub data NothingToChange { name: Text }
 
-// The lock is on the archive itself, so it holds by any name, and a kill leaves nothing behind.
 pub fn Turn.wait_for(path: Path) -> Turn {
-  loop {
-    if io.stat(path) is some(found) and found.kind != :file {
-      fail NothingToChange { name: path.display() }
-    }
+  (locked, seen) = lock(path) else fail NothingToChange { name: path.display() }
+  file = ArchiveFile.from_file(locked) catch Unreadable.not_an_archive {
+    fail NothingToChange { name: path.display() }
+  }
 
+  Turn { path, file, seen }
+}
+
+// The lock is on the archive itself, so it holds by any name, and a kill leaves nothing behind.
+// Returns none if something other than a regular file is there.
+fn lock(path: Path) -> (io.File, io.Stat)? {
+  loop {
+    if io.stat(path) is some(found) and found.kind != :file { return none }
     locked = open_locked(path)
 
     // The run before may have saved, which puts another file at the path.
     seen = locked.stat()
-    if io.stat(path) is some(now) and now.is_same_file(seen) {
-      file = ArchiveFile.from_file(locked) catch Unreadable.not_an_archive {
-        fail NothingToChange { name: path.display() }
-      }
-
-      return Turn { path, file, seen }
-    }
+    if io.stat(path) is some(now) and now.is_same_file(seen) { return (locked, seen) }
   }
 }
 
@@ -58,7 +59,7 @@ pub fn Turn.save(take self, merged: Merged) {
       writer.add(body.copied_tables)
     }
 
-    // `pack` doesn't take turns. Syncing first leaves it only an instant to come after this look.
+    // Syncing first leaves another program only an instant to come after this look.
     writer.sync()
     if io.stat(@path) != @seen { fail io.error(@path, :changed) }
   }))
@@ -66,3 +67,50 @@ pub fn Turn.save(take self, merged: Merged) {
 
 // The run that last saved it may have been stopped before it synced the folder.
 pub fn Turn.leave_as_it_is(take self) { io.sync_parent(@path) }
+
+// Saves what `pack` has made, in a turn of its own. The archive that it replaces may be damaged.
+pub fn save_packed(path: Path, archive: [u8]) {
+  loop {
+    blank = blank_at(path)
+    _locked = if blank is not none {
+      none
+    } else {
+      lock(path) catch error {
+        if error.reason == :missing { continue }
+        if error.reason != :unsupported { fail error }
+        none  // Where there are no locks, `add` and `rename` can't run.
+      }
+    }
+
+    // Reading a pipe, or waiting, can take long enough for another file to have been put there.
+    refuse_other_file(path)
+    with_output(
+      path,
+      _ => save_over(blank, path, archive),
+    ) catch io.Error { reason: :changed, .. } {
+      continue
+    }
+
+    return
+  }
+}
+
+// Returns none unless the file is missing or empty.
+fn blank_at(path: Path) -> Snapshot? {
+  found = io.stat(path) else return Snapshot { bytes: none }
+  if found.kind == :file and found.size == 0 { Snapshot { bytes: List<u8>() } } else { none }
+}
+
+// With no archive to lock, it fails with `changed` if another run has saved something first.
+fn save_over(blank: Snapshot?, path: Path, archive: [u8]) {
+  if blank is some(expected) {
+    expected.replace_if_unchanged(path, archive) catch io.Error { reason: :invalid, .. } {
+      io.save(path, archive)  // It's a descriptor, such as /dev/stdout.
+    }
+  } else {
+    io.save(path, archive) catch io.Error { reason: :busy, .. } {
+      // This waits for a `pack` that has yet to notice that there's an archive now.
+      file_changes.snapshot(path).replace_if_unchanged(path, archive)
+    }
+  }
+}
