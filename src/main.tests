@@ -1081,3 +1081,19 @@ test "pack needs no turn on a disk that has no locks, where nothing else can tak
     expect_packed("a", tuesday)
   })
 }
+
+const has_changed = "\"a\": it has changed since it was read"
+
+test "add doesn't call a day unchanged that went while it waited for rows" with scenarios {
+  with_archive(() => {
+    expect run_command("pack tue -o b") == CommandResult {}
+    adding = start_command("add a -")
+    expect adding.wait_for_exit(1s) is none
+    move_file("b", "a")
+    adding.type_text(monday)
+    adding.close_input()
+    expect adding.wait_for_exit(1s) == 2
+    expect adding.stdout() == "" and adding.stderr() == failure(2, has_changed).stderr
+    expect_packed("a", tuesday)
+  })
+}
