@@ -1097,3 +1097,62 @@ test "add doesn't call a day unchanged that went while it waited for rows" with 
     expect_packed("a", tuesday)
   })
 }
+
+type Meddling = moved_over | overwritten | moved_away
+
+fn meddle(meddling: Meddling) {
+  match meddling {
+    :moved_over => move_file("other", "a")
+    :overwritten => write_file("a", "PAIRPACK and then damage")
+    :moved_away => move_file("a", "b")
+  }
+}
+
+fn is_locked(path: Path) -> Bool {
+  main_host().edit_disk(disk => {
+    with Fs, Disk, FileInfo, FileControl = edit disk {
+      file = io.open(path)
+      FileControl.flock(file.handle, :shared) is :failed(:busy)
+    }
+  })
+}
+
+test "whatever a turn would have ended in, a change by another program makes it fail"
+    with scenarios {
+  set_time_limit(300s)
+  command = each(
+    "add a wed",
+    "add a tue",
+    "add a -",
+    "add a tue mon",
+    "rename a Elm Fir",
+    "rename a Elm Elm",
+    "rename a Fir Elm",
+    "rename a Oak 'Ash, North'",
+  )
+
+  // Once it has the lock, a run makes sure of its turn by two operations. The next few read.
+  meddling = each(Meddling.all)
+  var operation = 0, with_lock = 0
+  while with_lock < 6 {
+    operation += 1
+    with_found(:whole, () => {
+      (result, meddled) = sim.pause_at_file_operation(
+        operation,
+        1m,
+        () => run_command(command, input: "2026-01-06,8,Elm,Oak,1\n"),
+        _ => {
+          has_lock = is_locked("a")
+          meddle(meddling)
+          (has_lock, files_on_disk())
+        },
+      )
+
+      (has_lock, files) = meddled else panic("it was paused")
+      if has_lock { with_lock += 1 }
+      if with_lock > 2 {
+        expect result == failure(2, has_changed) and files_on_disk() == files
+      }
+    })
+  }
+}
