@@ -82,7 +82,8 @@
 - If `pack` and `unpack` save to the same new or empty file at once, one of them exits with 2. `unpack`
   never waits, so it may say that the file is busy.
 - If another program changes the archive during its turn, `add` or `rename` saves nothing and exits
-  with 2.
+  with 2, even if it had nothing to save or another reason to refuse. It goes by the file's identity,
+  size and time of modification.
 - `add` gives an old archive that has no days "no trips", even if every date is `unchanged`.
 - If `rename` has several reasons to refuse, it gives the first of: the new name, the archive's file or
   index, a damaged day, "no such station", and the earliest two rows that would meet. So renaming a

@@ -6,9 +6,14 @@ import ./index { Entry, Header, Index, Unreadable, header_size, magic }
 
 pub type ArchiveFile { pub readonly index: Index, file: io.File, bodies_start: Int }
 
-pub fn ArchiveFile.open(path: Path) -> ArchiveFile { ArchiveFile.from_file(io.open(path)) }
+pub fn ArchiveFile.open(path: Path) -> ArchiveFile {
+  file = io.open(path)
+  (index, bodies_start) = read_index(file)
+  ArchiveFile { index, file, bodies_start }
+}
 
-pub fn ArchiveFile.from_file(take file: io.File) -> ArchiveFile {
+// It also returns where the days start.
+fn read_index(file: io.File) -> (Index, Int) {
   front = file.read_exact(0, min(file.size(), header_size)) else fail Unreadable.bad_index
   header = Header.decode(front)
   bodies_start = header_size + Int(header.listing_size)
@@ -19,7 +24,7 @@ pub fn ArchiveFile.from_file(take file: io.File) -> ArchiveFile {
   // Two archives that were joined mustn't pass for the first. One that was cut short is accepted,
   // so that the days before the cut can still be restored.
   if file.size() > bodies_start + index.bodies_size() { fail Unreadable.extra_bytes }
-  ArchiveFile { index, file, bodies_start }
+  (index, bodies_start)
 }
 
 pub fn ArchiveFile.read_body(self, entry: Entry) -> List<u8> {
@@ -28,10 +33,11 @@ pub fn ArchiveFile.read_body(self, entry: Entry) -> List<u8> {
 }
 
 // Reads all of the days, or as much of them as the file has.
-pub fn ArchiveFile.load(self) -> Archive {
-  size = max(@file.size() - @bodies_start, 0)
-  bodies = @file.read_exact(@bodies_start, size) else fail @file.error(:changed)
-  Archive { index: @index, bodies }
+pub fn load(file: io.File) -> Archive {
+  (index, bodies_start) = read_index(file)
+  size = max(file.size() - bodies_start, 0)
+  bodies = file.read_exact(bodies_start, size) else fail file.error(:changed)
+  Archive { index, bodies }
 }
 
 // Fails if the file ends before one of its days does. It reads none of them.

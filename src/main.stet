@@ -19,7 +19,7 @@ import ./packer { NoTrips, Packer }
 import ./renaming { NoSuchStation, Renaming }
 import ./reports
 import ./rows
-import ./turn { NothingToChange, Turn, save_packed }
+import ./turn { NothingToChange, has_turn, save_packed, with_turn }
 import ./unpacker { Period }
 
 // Packs hourly tables of trips between stations. A row is date,hour,origin,destination,trips.
@@ -117,25 +117,21 @@ fn add_days(path: Path, files: [cli.FileOrDash], may_replace: Bool) {
   }
 
   // No row is read until it has its turn at a file that starts as an archive does.
-  claim before intake.read(_, _, _) { Turn.wait_for(path) returned _ }
+  claim before intake.read(_, _, _) { has_turn(path) }
 
   refuse_inputs_at(path, files)
-  turn = Turn.wait_for(path)
-  stored = turn.load()
-  feed = Feed(read_rows(files))
-  if feed.dates.is_empty() { fail NoTrips {} }
-
-  found = changes.find(stored, feed, may_replace)
-  lines = "{reports.date_changes(found)}\n"
-  merged = merger.merge(stored, feed.archive, found) else {
-    turn.leave_as_it_is()
-    return io.write_stdout(lines)
-  }
-
-  turn.save(merged)
+  var found = changes.Changes()
+  is_saved = with_turn(path, (edit turn, stored) => {
+    feed = Feed(read_rows(files))
+    if feed.dates.is_empty() { fail NoTrips {} }
+    found = changes.find(stored, feed, may_replace)
+    turn.save(merger.merge(stored, feed.archive, found) else return)
+  })
 
   // Unlike `print`, this also fails if the pipe is closed.
-  io.write_stdout(lines) catch cause { fail SavedButNotPrinted { cause } }
+  io.write_stdout("{reports.date_changes(found)}\n") catch cause {
+    if is_saved { fail SavedButNotPrinted { cause } } else { fail cause }
+  }
 }
 
 // The names are as they were typed, and so may not be UTF-8.
@@ -152,9 +148,7 @@ fn rename_station(path: Path, old_name: [u8], new_name: [u8]) {
   ]
   claim file_changes.save_by_writer.calls.size <= 1
   claim before file_changes.save_by_writer(_, _, _) {
-    Turn.wait_for(path) returned _
-      and Renaming.changed_days returned _
-      and merger.merge returned some(_)
+    has_turn(path) and Renaming.changed_days returned _ and merger.merge returned some(_)
   }
 
   // It never saves a name that would break a row, or a rename that changes nothing.
@@ -163,15 +157,13 @@ fn rename_station(path: Path, old_name: [u8], new_name: [u8]) {
   }
 
   renaming = Renaming { old_name, new_name: rows.station_name(new_name) else fail BadNewName {} }
-  turn = Turn.wait_for(path)
-  stored = turn.load()
-  given = renaming.changed_days(stored) catch rows.Duplicate(duplicate) {
-    fail RowsWouldMeet { duplicate }
-  }
+  _ = with_turn(path, (edit turn, stored) => {
+    given = renaming.changed_days(stored) catch rows.Duplicate(duplicate) {
+      fail RowsWouldMeet { duplicate }
+    }
 
-  merged =
-    merger.merge(stored, given, changes.all_replaced(given)) else return turn.leave_as_it_is()
-  turn.save(merged)
+    turn.save(merger.merge(stored, given, changes.all_replaced(given)) else return)
+  })
 }
 
 fn read_rows(files: [cli.FileOrDash]) -> Packer {

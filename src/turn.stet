@@ -3,24 +3,63 @@
 import file_changes { Snapshot }
 import io
 import ./archive { Archive }
-import ./archive_file { ArchiveFile, refuse_other_file }
+import ./archive_file { refuse_other_file }
 import ./index { Unreadable }
 import ./merger { Merged }
 import ./output { with_output }
 
-// An archive that `add` or `rename` has to itself. Another run waits until this is saved or
-// dropped. `seen` is how the file looked when the turn began.
-pub type Turn { path: Path, file: ArchiveFile, seen: io.Stat }
+// An archive that `add` or `rename` has to itself. `seen` is how it looked when the turn began.
+pub type Turn { path: Path, seen: io.Stat, has_tried_saving: Bool = false }
 
 pub data NothingToChange { name: Text }
 
-pub fn Turn.wait_for(path: Path) -> Turn {
+// Waits for a turn, passes the archive to `work`, and returns whether that saved. If another
+// program changes the file meanwhile, it fails with `changed`, whatever `work` made of the old one.
+pub fn with_turn<E>(
+  path: Path,
+  work: fn(edit Turn, Archive) fails E | Unreadable | io.Error,
+) -> Bool {
   (locked, seen) = lock(path) else fail NothingToChange { name: path.display() }
-  file = ArchiveFile.from_file(locked) catch Unreadable.not_an_archive {
-    fail NothingToChange { name: path.display() }
+  var turn = Turn { path, seen }
+  work(edit turn, load(locked)) catch failure {
+    if not turn.has_tried_saving { turn.refuse_change() }
+    fail failure
   }
 
-  Turn { path, file, seen }
+  if turn.has_tried_saving { return true }
+
+  // The run that last saved it may have been stopped before it synced the folder.
+  io.sync_parent(path)
+  turn.refuse_change()
+  false
+}
+
+// Whether it has locked the file, and has read an archive.
+pub spec fn has_turn(path: Path) -> Bool { lock(path) returned some(_) and load returned _ }
+
+fn load(file: io.File) -> Archive {
+  archive_file.load(file) catch Unreadable.not_an_archive {
+    fail NothingToChange { name: file.name }
+  }
+}
+
+fn Turn.refuse_change(self) {
+  if io.stat(@path) != @seen { fail io.error(@path, :changed) }
+}
+
+pub fn Turn.save(edit self, merged: Merged) {
+  @has_tried_saving = true
+  with_output(@path, _ => file_changes.save_by_writer(@path, writer => {
+    writer.add(merged.index.encode())
+    for body in merged.bodies {
+      writer.add(body.new_bytes)
+      writer.add(body.copied_tables)
+    }
+
+    // Syncing first leaves another program only an instant to come after this look.
+    writer.sync()
+    @refuse_change()
+  }))
 }
 
 // The lock is on the archive itself, so it holds by any name, and a kill leaves nothing behind.
@@ -48,25 +87,6 @@ fn open_locked(path: Path) -> io.File {
   file.lock()
   file
 }
-
-pub fn Turn.load(self) -> Archive { @file.load() }
-
-pub fn Turn.save(take self, merged: Merged) {
-  with_output(@path, _ => file_changes.save_by_writer(@path, writer => {
-    writer.add(merged.index.encode())
-    for body in merged.bodies {
-      writer.add(body.new_bytes)
-      writer.add(body.copied_tables)
-    }
-
-    // Syncing first leaves another program only an instant to come after this look.
-    writer.sync()
-    if io.stat(@path) != @seen { fail io.error(@path, :changed) }
-  }))
-}
-
-// The run that last saved it may have been stopped before it synced the folder.
-pub fn Turn.leave_as_it_is(take self) { io.sync_parent(@path) }
 
 // Saves what `pack` has made, in a turn of its own. The archive that it replaces may be damaged.
 pub fn save_packed(path: Path, archive: [u8]) {
