@@ -1156,3 +1156,25 @@ test "whatever a turn would have ended in, a change by another program makes it 
     })
   }
 }
+
+// The place is an input's name and its last line's number.
+fn no_ending(place: Str) -> Text {
+  "pairpack: {place}: warning: no line ending, so the input may have been cut short\n"
+}
+
+test "a count that may have been cut short is stored, with a warning" with scenarios {
+  with_tool(() => {
+    write_file("base.csv", "2026-01-05,8,Elm,Oak,12\n2026-01-06,8,Elm,Oak,9\n")
+    write_file("cut.csv", "2026-01-07,8,Elm,Oak,1")
+    write_file("old.csv", "2025-06-02,8,Ash,Yew,3\n")
+    expect run_command("pack base.csv -o a.pp") == CommandResult {}
+    expect run_command("pack - -o b.pp", input: "2025-12-31,8,Ash,Yew,1")
+      == CommandResult { stderr: no_ending("-:1") }
+    expect run_command("unpack b.pp -o old.csv") == CommandResult {}
+    lines = changed([
+      "2025-12-31,added", "2026-01-05,unchanged", "2026-01-06,unchanged", "2026-01-07,added",
+    ])
+    expect run_command("add a.pp old.csv base.csv cut.csv")
+      == CommandResult { ..lines, stderr: no_ending("cut.csv:1") }
+  })
+}
