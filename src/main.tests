@@ -1178,3 +1178,29 @@ test "a count that may have been cut short is stored, with a warning" with scena
       == CommandResult { ..lines, stderr: no_ending("cut.csv:1") }
   })
 }
+
+test "wherever its inputs are cut, a run that succeeds warns of each that ends inside a line" (
+  cuts: (u8, u8),
+  is_add: Bool,
+) with scenarios {
+  whole_file = "\u{feff}date,hour,from,to,trips\r\n\n{wednesday}2026-01-07,9,Elm,Oak,1234567\n"
+  whole_input = "{thursday}2026-01-08,9,Elm,Oak,123456789012345678\n"
+  file = whole_file.first_bytes(cuts.0 % (whole_file.size + 1))
+  input = whole_input.first_bytes(cuts.1 % (whole_input.size + 1))
+  var warnings = ""
+  for (name, text) in [("cut", file), ("-", input)] {
+    if text != "" and not text.ends_with("\n") {
+      warnings += no_ending("{name}:{text.count("\n") + 1}")
+    }
+  }
+
+  with_archive(() => {
+    write_file("cut", file)
+    result = run_command("{if is_add { "add" } else { "pack -o" }} a mon cut -", input: input)
+    if result.exit_code == 0 {
+      expect result.stderr == warnings
+    } else {
+      expect result.exit_code == 1 and not result.stderr.contains("no line ending")
+    }
+  })
+}
