@@ -48,6 +48,8 @@
 - An hour may have up to 10^18 trips, so that its sums fit in 64 bits.
 - A file's first line is a header if its date, hour and trips have no digits. The columns' order is
   fixed, whatever the header calls them. Empty lines are skipped.
+- The warning of no line ending comes last, and only if the command succeeds. It gives the line's number,
+  and is given even if that line is a header.
 - A station's name is any UTF-8 that isn't empty and has no line feed. Names are compared and sorted
   by their bytes, and quoted only where CSV needs it.
 - A day with no trips isn't stored, so it's never a key day, but its rows are still checked. Asking

@@ -11,7 +11,7 @@ import ./builder
 import ./changes { AlreadyHas, Feed, PartlyRepaired }
 import ./decoders { Canceled, Crew, ForPrinter, FromLeader, Job, new_queue }
 import ./index { Unreadable }
-import ./input/gatherer { BadRow, Gatherer }
+import ./input/gatherer { BadRow, Gatherer, OpenLine }
 import ./intake
 import ./merger { NoTripsLeft }
 import ./output { Output, with_output }
@@ -92,7 +92,9 @@ fn pack(files: [cli.FileOrDash], out: Path) {
 
   refuse_inputs_at(out, files)
   refuse_other_file(out)
-  save_packed(out, read_rows(files).finish())
+  var open_lines = List<OpenLine>()
+  save_packed(out, read_rows(files, edit open_lines).finish())
+  warn_of(open_lines)
 }
 
 fn add_days(path: Path, files: [cli.FileOrDash], may_replace: Bool) {
@@ -120,9 +122,9 @@ fn add_days(path: Path, files: [cli.FileOrDash], may_replace: Bool) {
   claim before intake.read(_, _, _) { has_turn(path) }
 
   refuse_inputs_at(path, files)
-  var found = changes.Changes()
+  var found = changes.Changes(), open_lines = List<OpenLine>()
   is_saved = with_turn(path, (edit turn, stored) => {
-    feed = Feed(read_rows(files))
+    feed = Feed(read_rows(files, edit open_lines))
     if feed.dates.is_empty() { fail NoTrips {} }
     found = changes.find(stored, feed, may_replace)
     turn.save(merger.merge(stored, feed.archive, found) else return)
@@ -132,6 +134,8 @@ fn add_days(path: Path, files: [cli.FileOrDash], may_replace: Bool) {
   io.write_stdout("{reports.date_changes(found)}\n") catch cause {
     if is_saved { fail SavedButNotPrinted { cause } } else { fail cause }
   }
+
+  warn_of(open_lines)
 }
 
 // The names are as they were typed, and so may not be UTF-8.
@@ -166,7 +170,7 @@ fn rename_station(path: Path, old_name: [u8], new_name: [u8]) {
   })
 }
 
-fn read_rows(files: [cli.FileOrDash]) -> Packer {
+fn read_rows(files: [cli.FileOrDash], edit open_lines: List<OpenLine>) -> Packer {
   var gatherer = Gatherer.new(), packer = Packer.new()
   for file in files {
     gatherer.start_file(file.text())
@@ -175,7 +179,15 @@ fn read_rows(files: [cli.FileOrDash]) -> Packer {
 
   gatherer.end_day()
   intake.hand_over(edit gatherer, edit packer)
+  open_lines.extend(gatherer.open_lines)
   packer
+}
+
+fn warn_of(open_lines: [OpenLine]) {
+  for line in open_lines {
+    place = system.unquoted_line("{line.file}:{line.line_number}")
+    Log.line("pairpack: {place}: warning: no line ending, so the input may have been cut short")
+  }
 }
 
 fn refuse_inputs_at(out: Path, files: [cli.FileOrDash]) {

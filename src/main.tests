@@ -435,14 +435,14 @@ test "late, repeated, corrected and withdrawn days are added to an archive" with
   scenarios.run(
     main,
     autostart: false,
-    files: [("base", base), ("late", late), ("clash", clash)],
+    files: [("base", "{base}\n"), ("late", "{late}\n"), ("clash", clash)],
     () => {
       expect run_command("pack base -o a") == CommandResult {}
       expect run_command("add a late") == changed([
         "2026-01-06,added", "2026-01-08,unchanged", "2026-01-11,unchanged", "2026-01-13,added",
       ])
       expect run_command("add a clash") == already_has("2026-01-07")
-      expect run_command("add a - --replace", input: corrected) == changed([
+      expect run_command("add a - --replace", input: "{corrected}\n") == changed([
         "2026-01-06,removed", "2026-01-07,replaced", "2026-01-09,unchanged", "2026-01-12,added",
       ])
       expect run_command("add a - --replace", input: zeros) == failure(1, none_left)
@@ -457,7 +457,7 @@ test "late, repeated, corrected and withdrawn days are added to an archive" with
         "2026-01-13,14,",
       ]
       expect run_command("add base late") == failure(2, "base is not an archive")
-      expect_packed("a", final_rows)
+      expect_packed("a", "{final_rows}\n")
     },
   )
 }
@@ -736,7 +736,7 @@ test "an archive in the first version keeps its counts, whichever of its days ch
       == changed(["2024-01-01,unchanged", "2024-01-02,unchanged", "2024-01-03,unchanged"])
     expect read_file_bytes("old") == version1
 
-    expect run_command("add old - --replace", input: row)
+    expect run_command("add old - --replace", input: "{row}\n")
       == changed(["{date},{if before.contains(date) { "replaced" } else { "added" }}"])
     lines = before.lines().filter(line => not line.starts_with(date)) + [row[..]]
     expect run_command("unpack old").stdout.lines() == lines.sorted_by(line => line[..10])
@@ -774,7 +774,7 @@ test "a station is renamed on every day, and a later add takes its names as give
   ].join("\n")
 
   with_tool(() => {
-    expect run_command("pack - -o a", input: base) == CommandResult {}
+    expect run_command("pack - -o a", input: "{base}\n") == CommandResult {}
     expect run_command("rename a Elm 'Elm Park'") == CommandResult {}
     expect run_command(`rename a Oak 'Oak, "North"'`) == CommandResult {}
     expect run_command("rename a Pine Poplar") == failure(1, no_such_station)
@@ -783,7 +783,7 @@ test "a station is renamed on every day, and a later add takes its names as give
     expect run_command("add a -", input: later)
       == changed(["2026-01-06,unchanged", "2026-01-08,added"])
     expect run_command("unpack a") == CommandResult { stdout: "{final_rows}\n" }
-    expect_packed("a", final_rows)
+    expect_packed("a", "{final_rows}\n")
   })
 }
 
@@ -907,7 +907,7 @@ test "an archive in the first version keeps its counts when a station is renamed
       line.split(',').map(field => if field == name { "Zoo" } else { field }).join(",")
     })
 
-    expect_packed("a", rows.join("\n"))
+    expect_packed("a", rows.join("\n") + "\n")
   })
 }
 

@@ -7,9 +7,13 @@ import ./scanner { Part, Scanned }
 
 pub data BadRow { file: Text, line_number: Int, problem: Problem }
 
+// An input's last line, which has no line feed and so may have been cut short.
+pub data OpenLine { file: Text, line_number: Int }
+
 // `ended` has the days that are complete, for the caller to take.
 pub type Gatherer {
   pub ended: List<Draft> = [],
+  pub readonly open_lines: List<OpenLine> = [],
   today: Draft? = none,
   file: Text = "",
   lines_before: Int = 0,
@@ -44,6 +48,9 @@ pub fn Gatherer.add(edit self, take piece: Scanned) {
 
   if piece.problem is some(problem) { fail @bad_row(piece.line_count, problem) }
   @lines_before += piece.line_count
+  if piece.lacks_ending {
+    @open_lines.push(OpenLine { file: @file, line_number: @lines_before })
+  }
 }
 
 pub fn Gatherer.end_day(edit self) {

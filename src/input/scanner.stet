@@ -43,8 +43,9 @@ pub fn Part.each_row<E>(self, visit: fn(Int, Hour, day.Cell) fails E) {
   }
 }
 
-// If there's a problem, it's on the line after those that were counted.
-pub data Scanned { parts: List<Part>, line_count: Size, problem: Problem? }
+// If there's a problem, it's on the line after those that were counted. `lacks_ending` is about the
+// last line.
+pub data Scanned { parts: List<Part>, line_count: Size, lacks_ending: Bool, problem: Problem? }
 
 // `stations` and `date_field` are the last part's.
 pub type Scanner {
@@ -53,6 +54,7 @@ pub type Scanner {
   stations: Stations = Stations.new(),
   date_field: List<u8> = [],
   line_count: Size = 0,
+  lacks_ending: Bool = false,
   pub readonly problem: Problem? = none,
 }
 
@@ -70,6 +72,7 @@ pub fn Scanner.add(edit self, text: [u8]) {
 
     (line, rest) = text[at..].cut('\n')
     at += line.size + 1
+    @lacks_ending = rest is none
     @add_line(if rest is none { line } else { line.strip_suffix("\r") else line }) catch problem {
       @problem = problem
       return
@@ -81,7 +84,7 @@ pub fn Scanner.add(edit self, text: [u8]) {
 
 pub fn Scanner.finish(take self) -> Scanned {
   @end_part()
-  Scanned { parts: @parts, line_count: @line_count, problem: @problem }
+  Scanned { parts: @parts, line_count: @line_count, lacks_ending: @lacks_ending, problem: @problem }
 }
 
 fn Scanner.end_part(edit self) {
