@@ -271,7 +271,7 @@ fn explain(path: Path, date: Date) {
 fn print(text: Str) { io.with_stdout(add => add("{text}\n")) }
 
 fn run() -> u8 {
-  command = cli.read<Command>("pairpack", prints_help: false) catch e {
+  command = cli.read<Command>("pairpack", reject_repeats: true, prints_help: false) catch e {
     if e.reason != :help { return cli.report(e) }
     print(e.help.map(line => "{line}").join("\n"))
     return 0
