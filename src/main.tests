@@ -1225,3 +1225,15 @@ test "an option that takes a value may be given only once" with scenarios {
     expect run_command("add a mon --replace --replace") == changed(["2026-01-05,unchanged"])
   })
 }
+
+test "a pack whose last sync fails says that the archive was saved" with scenarios {
+  with_archive(() => {
+    set_disk_fault(:error_after(1))
+    expect run_command("pack tue -o a") == failure(
+      2,
+      "the file was saved, but may not survive a power cut: \"a\": the system reported an error",
+    )
+    set_disk_fault(:ok)
+    expect_packed("a", tuesday)
+  })
+}
