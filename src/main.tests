@@ -1237,3 +1237,53 @@ test "a pack whose last sync fails says that the archive was saved" with scenari
     expect_packed("a", tuesday)
   })
 }
+
+test "whichever call fails, a command says that its file was saved just if it was" with scenarios {
+  set_time_limit(300s)
+  (found, command) = each(
+    (Found.whole, "pack wed -o a"),
+    (:empty, "pack wed -o a"),
+    (:missing, "pack wed -o a"),
+    (:whole, "add a wed"),
+    (:whole, "add a tue"),
+    (:whole, "rename a Elm Fir"),
+    (:empty, "unpack other -o a"),
+    (:missing, "unpack other -o a"),
+    (:dangling_link, "unpack other -o a"),
+  )
+
+  name = if found == :dangling_link { "target" } else { "a" }
+  stays_broken = each(false, true)
+  var calls_before = 0, has_met_fault = true
+  while has_met_fault {
+    with_found(found, () => {
+      before = read_file_bytes(name)
+      faults = [calls_before] + List.filled(if stays_broken { 100 } else { 0 }, 0)
+      main_host().edit_disk(disk => { disk.failing_calls = faults })
+      result = run_command(command)
+      has_met_fault = main_host().edit_disk(disk => disk.failing_calls.take()).size < faults.size
+
+      is_saved = read_file_bytes(name) != before
+      if result.exit_code == 0 {
+        expect is_saved == (command != "add a tue")
+      } else {
+        expect result.exit_code == 2
+        expect result.stderr.contains("was saved") == is_saved
+          or (stays_broken and result.stderr.contains("can't tell whether the file was saved"))
+      }
+    })
+
+    calls_before += 1
+  }
+}
+
+test "an add doesn't take another program's archive for the one that it was saving" with scenarios {
+  with_found(:whole, () => {
+    set_disk_fault(:slow(100ms))
+    adding = start_command("add a wed")
+    expect adding.wait_for_exit(50ms) is none
+    meddle(:moved_over)
+    expect adding.wait_for_exit(1s) == 2 and adding.stderr() == failure(2, has_changed).stderr
+    expect_packed("a", monday)
+  })
+}
