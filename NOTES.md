@@ -14,7 +14,8 @@
    with its directions reversed is one of those.
 4. Restoring a day never needs more than one other day, however many years the archive holds.
 5. A damaged archive is reported, and never gives me wrong counts.
-6. A pack that fails or is interrupted leaves my files as they were.
+6. A command that reports a failure has left its file as it was, unless it says that the file was
+   saved. One that's interrupted says nothing, and leaves the old file or the finished one.
 7. Every day that `pack` stores has at least one trip, and it never saves an archive with no trips.
 8. `pack` never replaces a file that has something in it and isn't an archive. `unpack` never replaces
    an archive.
@@ -64,6 +65,9 @@
 - `unpack` looks at its output before it opens the archive, and again just before it saves. It too
   refuses a file that it may not read.
 - `-o` is refused if it's one of the inputs, by any name or as `< file`. That's checked first.
+- If the disk fails during a save, and then can't even say which file is there, the message is "can't
+  tell whether the file was saved". A stream or a descriptor, such as /dev/stdout, is written as the
+  bytes come, and is never said to be saved.
 - SIGINT, SIGTERM and SIGHUP end a command by that signal, with no message, unless it started with
   them ignored.
 - An archive has to be a file, and not a pipe.

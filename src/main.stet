@@ -14,7 +14,7 @@ import ./index { Unreadable }
 import ./input/gatherer { BadRow, Gatherer, OpenLine }
 import ./intake
 import ./merger { NoTripsLeft }
-import ./output { Output, with_output }
+import ./output { Output, PerhapsSaved, SavedButNotSynced, with_output }
 import ./packer { NoTrips, Packer }
 import ./renaming { NoSuchStation, Renaming }
 import ./reports
@@ -321,6 +321,9 @@ fn main() -> u8 {
       NothingToChange(file) => report(2, "{file.name} is not an archive")
       SavedButNotPrinted(lost) =>
         report(2, "the archive was saved, but its changes couldn't be printed: {lost.cause}")
+      SavedButNotSynced(save) =>
+        report(2, "the file was saved, but may not survive a power cut: {save.cause}")
+      PerhapsSaved(save) => report(2, "can't tell whether the file was saved: {save.cause}")
       io.Error(error) => report(2, "{error}")
       Canceled(_) => panic("only a signal cancels the printer, and with_output handles that")
     }

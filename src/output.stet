@@ -19,14 +19,14 @@ pub type Output { pub readonly path: Path?, signals: read SignalQueue? }
 pub fn Output.is_file(self) -> Bool { @signals is not none }
 
 pub fn with_output<E>(path: Path?, write: fn(Output) fails E | io.Error) {
-  is_file = path is some(named) and io.stat(named)?.kind is none | some(:file)
-  if not is_file { return write(Output { path, signals: none }) }
+  named = path else return write(Output { path, signals: none })
+  old_file = io.stat(named)
+  if old_file?.kind is not none | some(:file) { return write(Output { path, signals: none }) }
 
   (is_written, received) = sockets.until_signal(stop_signals, grace, () => {
-    sockets.receive_signals(stop_signals, signals => write(Output {
-      path,
-      signals,
-    })) catch failure {
+    sockets.receive_signals(stop_signals, signals => {
+      write(Output { path, signals }) catch io.Error(cause) { fail_save(named, old_file, cause) }
+    }) catch failure {
       if tasks.is_canceled() { return false }
       fail failure
     }
@@ -37,6 +37,20 @@ pub fn with_output<E>(path: Path?, write: fn(Output) fails E | io.Error) {
   // The caller mustn't go on as if the file had been saved.
   if received is some(signal) { end_by(signal) }
   if not is_written { panic("only a signal cancels a save") }
+}
+
+pub data SavedButNotSynced { cause: io.Error }
+pub data PerhapsSaved { cause: io.Error }
+
+// A save's last step is to sync the folder, with the new file already in place. Whatever goes wrong
+// then, the reason is `other`, but so it may be earlier.
+fn fail_save(path: Path, old_file: io.Stat?, cause: io.Error) {
+  claim fails
+
+  if cause.reason != :other { fail cause }
+  found = (io.stat(path) catch _ { fail PerhapsSaved { cause } }) else fail cause
+  if old_file is some(seen) and found.is_same_file(seen) { fail cause }
+  fail SavedButNotSynced { cause }
 }
 
 // Writes what `fill` adds, as `io.save_or_print` does. A file is left alone if `last_look` fails.
