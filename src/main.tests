@@ -1022,12 +1022,17 @@ test "a pack acts as if it ran before or after any other command that saves" wit
 test "a pack that found no archive still waits, if one has been made since" with scenarios {
   set_time_limit(120s)
   (found, operation) = (each(Found.empty, :missing, :dangling_link), each(1..=80))
+  is_moved_in = each(false, true)
   with_found(found, () => {
     (packed, others) = sim.pause_at_file_operation(
       operation,
       2s,
       () => run_command("pack mon -o a"),
       _ => {
+        if is_moved_in {
+          move_file("other", if found == :dangling_link { "target" } else { "a" })
+        }
+
         expect run_command("pack tue -o a") == CommandResult {}
         adding = start_command("add a -")
         expect adding.wait_for_exit(4s) is none

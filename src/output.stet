@@ -43,7 +43,7 @@ pub data SavedButNotSynced { cause: io.Error }
 pub data PerhapsSaved { cause: io.Error }
 
 // A save's last step is to sync the folder, with the new file already in place. Whatever goes wrong
-// then, the reason is `other`, but so it may be earlier.
+// then has the reason `other`. An earlier step can have it too, so this looks at the file.
 fn fail_save(path: Path, old_file: io.Stat?, cause: io.Error) {
   claim fails
 
