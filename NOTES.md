@@ -1,10 +1,7 @@
 # Notes
 
 ## Open questions
-1. What should `rename` do if two stored rows would end up with the same date, hour and stations? The
-   feed may have given those trips twice, once under each name, and a sum couldn't be undone. So for
-   now it's refused with exit code 1, as `pack` refuses such rows. Both names may share a day or an
-   hour as long as no two rows meet.
+None.
 
 ## Rules that must always hold
 1. Every count comes back exactly, under its own date, hour and stations. Only `rename` changes a
@@ -94,6 +91,8 @@
 - If `rename` has several reasons to refuse, it gives the first of: the new name, the archive's file or
   index, a damaged day, "no such station", and the earliest two rows that would meet. So renaming a
   station to its own name still reports damage, or that there's no such station.
+- Rows that a rename would make meet are refused, since they may be the same trips. Both names may
+  share a day or an hour as long as no two rows meet.
 - `rename` finds damage to the days that it doesn't code again by their checksums, as `add` does.
 - An old name that `pack` wouldn't take is "no such station", as is any name in an old archive that
   has no days.

@@ -25,7 +25,12 @@ the file's layout, so rows come back sorted, without the header or any zeros.
 
 A day with no trips isn't stored, and if the inputs together have none, `pack` says so and writes
 nothing. It replaces an archive or an empty file, and refuses any other, so `pack -o *.csv` loses
-nothing.
+nothing. Likewise `unpack -o` refuses a file that starts as an archive does, however damaged, and
+replaces any other. Both refuse a file that they may not read.
+
+An input's last line needs no line feed, but without one its count may have been cut short. So `pack`
+and `add` take it, and warn of "no line ending" on standard error. A cut between lines can't be seen,
+so piping a damaged archive's `unpack` into `pack` loses days.
 
 If an archive is damaged or cut short, `unpack` prints each wanted day before the first that it can't
 restore, and then reports the damage. Days that are whole can still be asked for. `list` prints its
@@ -45,8 +50,7 @@ Once it has saved, it prints `date,change` and a line for each:
 
 Without `--replace`, a day that differs is refused. So is an input with no rows, or one that would
 leave no trips. If every date is `unchanged`, the file isn't touched. Otherwise it becomes what `pack`
-would make of the final rows, though an old archive's other days may stay coded as they were. Runs of
-`add` and `rename` take turns, and one that's waiting says so after ten seconds.
+would make of the final rows, though an old archive's other days may stay coded as they were.
 
 `add` refuses an archive that's damaged anywhere. To repair one whose index is sound, use `--replace`
 and give every day that can't be restored. Those are the damaged days, and any that `list` shows with
@@ -63,14 +67,28 @@ refused and names the first such pair. Correct that day with `add --replace`, an
 also refuses a damaged archive, or an OLD that no stored trip starts or ends at. Otherwise, if the names
 are the same, the file isn't touched.
 
-Ctrl-C or an ordinary `kill` stops a command and leaves nothing behind. If the output is already being
-synced to the disk, it waits up to a minute for that. A second Ctrl-C, `kill -9` or a power cut may
-leave a hidden file beside the output, such as `.out.csv.….saving~`, which is safe to delete.
+Runs of `pack`, `add` and `rename` on one archive take turns, and one that's waiting says so after ten
+seconds. `pack` reads its rows first. `unpack`, `list` and `explain` never wait. If another program
+changes the archive during its turn, `add` or `rename` fails, even with nothing to save.
+
+A command that reports a failure has left its file as it was, unless it says that the file "was saved".
+That happens if the disk fails the last sync, or if `add` can't print its lines.
+
+Ctrl-C or an ordinary `kill` stops a command silently, and leaves just the old file or the finished
+one. If the output is already being synced to the disk, it waits up to a minute for that. A failed
+save, a second Ctrl-C, `kill -9` or a power cut may leave a hidden file beside the output, such as
+`.out.csv.….saving~`, which is safe to delete.
 
 The exit code is 1 for a bad row, no trips, a damaged archive, a missing day or one that the archive
 already has, no such station, or rows that a rename would make meet. It's 2 for a wrong command line,
-a new name that `pack` wouldn't take, a file that can't be read or written, or one that `pack`, `add`
-or `rename` won't change because it isn't an archive. If `add` saves but can't print, it says so.
+such as one that gives an option's value twice, or a new name that `pack` wouldn't take. It's also 2
+for a file that can't be read or written, that changed during a turn, or that a command won't replace
+because it is or isn't an archive.
+
+**Limits**
+- Saving parts an archive from its other hard links, which keep the old rows.
+- Separate, busy shuttle routes can pack worse than with xz.
+- One count over 65,535 on a key day slows every day that depends on it.
 
 ## How it works
 
@@ -176,16 +194,22 @@ still to come. A decoded count is within its bounds, even from damaged bytes.
   large. The marking, and the slow way that such days take, are only tested.
 
 **Packing**
-- `pack` changes files only by saving, and only once the whole archive is built.
+- `pack` changes files only by saving. It locks or saves only once the whole archive is built.
 - Every day that `pack` stores has a trip, going by its tables' totals, and the archive that it saves
   has at least one day. That it leaves out no other day is only tested.
 - `pack` reads no row and saves nothing until it has seen that the output is missing, is empty, isn't
   a regular file, or starts as an archive does. That it looks again just before it saves is only
-  tested. A file that another program puts there during the save itself is still replaced.
+  tested. A file that another program puts there during the save itself may still be replaced.
+
+**Unpacking**
+- `unpack -o` writes nothing until it has seen that the output is missing, isn't a regular file, or
+  doesn't start as an archive does. That it looks again just before it saves is only tested. An archive
+  that another program puts there in the instant after that is still replaced. If `-o` names a link,
+  that gap lasts as long as syncing the rows does.
 
 **Adding and renaming.** Each command saves once at most, and only after it has built a new archive
 that has at least one day. These parts of both are only tested:
-- that runs take turns
+- that runs take turns, and notice another program's change
 - that the days picked for the new archive are copied or coded again rightly, and then saved
 - that it saves whenever something has changed
 - finding the days that can't be restored, though a day whose checksum doesn't match is never copied
@@ -228,10 +252,14 @@ that has at least one day. These parts of both are only tested:
   just the rows that would meet, is tested against a model on generated series of adds and renames,
   and with key days for each coder. Scenarios try damage to each day, old archives and odd names, and
   test/rename.sh runs the built program.
-- That runs of `add` and `rename` take turns is tested by pausing one at each file operation, with
-  twenty real adds at once, and with six of each. Both look just before they save, and fail if another
-  program has changed the archive. A change in the instant after that is still lost, with no warning,
-  so don't run `pack` on an archive while one of them is running.
+- That runs of `pack`, `add` and `rename` take turns is tested by pausing one at each file operation,
+  and with up to twenty real runs at once. `add` and `rename` look for another program's change just
+  before they save, or else as their turn ends. They miss one that comes in the instant after that, or
+  that's made in place and keeps the file's size and time.
+- That a failure says "was saved" just when it should is tested by failing each of a command's disk
+  calls in turn. It goes by which file is in place, so it can say so wrongly if another run or program
+  replaces the file just as the disk fails.
+- The warning of no line ending is tested on inputs that are cut at random, and on large files and pipes.
 - test/speed.sh limits the time for days that have thousands of stations, with busy pairs or hubs.
 - The reader of CSV is compared with a plain one, on generated rows and damaged ones.
 - For each coder, which cells take a coding step is compared with a brute-force model, on every table
