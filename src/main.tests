@@ -1,29 +1,20 @@
 // These tests run the real main on a simulated machine.
-import server/scenarios {
-  CommandResult, check_all_or_nothing, check_concurrent, read_file, read_file_bytes, run_command,
-  main_host, set_disk_fault, start_command, write_file,
-}
-import file_details
-import shlex
+
 import sim
 import unix
-
-const monday = "2026-01-05,8,Elm,Oak,12\n2026-01-05,8,Oak,Elm,3\n2026-01-05,17,Oak,Elm,11\n"
-const tuesday = "2026-01-06,8,Elm,\"Ash, North\",2\n2026-01-06,8,Elm,Oak,14\n"
-
-fn with_tool(scene: fn()) {
-  scenarios.run(main, autostart: false, files: [("mon", monday), ("tue", tuesday)], scene)
+import server/scenarios {
+  CommandResult, check_all_or_nothing, check_concurrent, main_host, read_file, read_file_bytes,
+  run_command, set_disk_fault, start_command, write_file,
+}
+import ./scenes/helpers {
+  Found, already_has, change_disk, changed, expect_packed, failure, files_on_disk, is_locked,
+  monday, no_such_station, none_left, rename_command, thursday, tuesday, wednesday, with_archive,
+  with_found, with_tool,
 }
 
-fn with_archive(scene: fn()) {
-  with_tool(() => {
-    expect run_command("pack mon tue -o a") == CommandResult {}
-    scene()
-  })
-}
-
-fn failure(exit_code: u8, message: Str) -> CommandResult {
-  CommandResult { exit_code, stderr: "pairpack: {message}\n" }
+// A setting is an environment variable, as "NAME=value".
+pub fn play(files: [(Str, [u8])] = [], settings: [Str] = [], scene: fn()) {
+  scenarios.run(main, autostart: false, settings: settings, files: files, scene)
 }
 
 test "an archive gives back all of its days, or some" with scenarios {
@@ -161,19 +152,13 @@ test "forgetting the CSV's name doesn't lose an archive" with scenarios {
   })
 }
 
-fn make_link(target: Path, name: Path) {
-  main_host().edit_disk(disk => {
-    with Fs, Disk, FileInfo, FileControl = edit disk { file_details.make_symlink(target, name) }
-  })
-}
-
 test "unpack replaces a file only if it doesn't start as an archive does" (rest: List<u8>)
     with scenarios {
   contents = concat(["PAIRPACK".first_bytes(each(0, 7, 8)), rest])
   name = each("old", "link")
   with_archive(() => {
     write_file("old", contents)
-    make_link("old", "link")
+    change_disk(:link("link", "old"))
     result = run_command("unpack a -o {name}")
     if contents.starts_with("PAIRPACK") {
       expect result == is_an_archive(name) and read_file_bytes("old") == contents
@@ -199,10 +184,7 @@ test "nor does it replace an archive that was put there while the rows were bein
 test "a file that may not be read is never replaced" with scenarios {
   command = each("pack mon", "unpack a")
   with_archive(() => {
-    main_host().edit_disk(disk => {
-      with Fs, Disk, FileInfo, FileControl = edit disk { file_details.chmod("./tue", 0o200) }
-    })
-
+    change_disk(:set_mode("tue", 0o200))
     expect run_command("{command} -o tue") == failure(2, "\"tue\": access is denied")
     expect files_on_disk().get("tue") == tuesday.bytes
   })
@@ -250,7 +232,7 @@ test "wherever the cut is, and on any number of cores, each whole day comes back
   cores = each(1, 3, 64)
   dates = List.filled_by(10, offset => "2026-01-{(7 + offset).zero_pad(2)}")
   days = dates.map(date => "{date},8,Elm,Oak,{date.last_bytes(2).trim_prefix("0")}\n")
-  scenarios.run(main, autostart: false, settings: ["STET_CORES={cores}"], () => {
+  play(settings: ["STET_CORES={cores}"], () => {
     expect run_command("pack - -o a", input: days.join("")) == CommandResult {}
     bytes = read_file_bytes("a") else panic("it was just packed")
     listed = run_command("list a").stdout
@@ -294,20 +276,11 @@ test "whatever fails, the archive is the old one or the new one" with scenarios 
   with_archive(() => check_all_or_nothing("pack mon -o a", reads: ["unpack a"]))
 }
 
-// The fake disk lists a file that was replaced while it was open, under a key that's no file's
-// name.
-fn files_on_disk() -> Map<Text, List<u8>> {
-  var files = main_host().edit_disk(disk => copy disk.files)
-  files.retain((name, _) => not name.starts_with("\0"))
-  files
-}
-
 test "a signal at any time leaves every file as it was, or as it would have been" with scenarios {
   command = each("pack mon -o a", "pack mon -o b", "unpack a -o b", "unpack a -o tue", "add a wed")
   (signal, number) = each((unix.SignalKind.int, 2), (:term, 15), (:hup, 1))
   delay = 50ms * each(0..5)
   with_archive(() => {
-    write_file("wed", wednesday)
     before = files_on_disk()
     set_disk_fault(:slow(100ms), optional: true)
     process = start_command(command)
@@ -379,22 +352,6 @@ test "an old archive opens, though it has no days" with scenarios {
   })
 }
 
-fn changed(lines: [Text]) -> CommandResult {
-  CommandResult { stdout: "date,change\n{lines.join("\n")}\n" }
-}
-
-fn already_has(date: Str) -> CommandResult {
-  failure(1, "the archive already has other counts for {date}, and --replace wasn't given")
-}
-
-const none_left = "the archive would be left with no trips"
-
-// Expects the archive to be, byte for byte, what `pack` makes of these rows.
-fn expect_packed(path: Str, text: Str) {
-  expect run_command("pack - -o packed", input: text) == CommandResult {}
-  expect read_file_bytes(path) == read_file_bytes("packed")
-}
-
 test "late, repeated, corrected and withdrawn days are added to an archive" with scenarios {
   base = """
     2026-01-07,8,Elm,Oak,12
@@ -432,42 +389,33 @@ test "late, repeated, corrected and withdrawn days are added to an archive" with
     2026-01-13,8,Elm,Oak,6
     """
 
-  scenarios.run(
-    main,
-    autostart: false,
-    files: [("base", "{base}\n"), ("late", "{late}\n"), ("clash", clash)],
-    () => {
-      expect run_command("pack base -o a") == CommandResult {}
-      expect run_command("add a late") == changed([
-        "2026-01-06,added", "2026-01-08,unchanged", "2026-01-11,unchanged", "2026-01-13,added",
-      ])
-      expect run_command("add a clash") == already_has("2026-01-07")
-      expect run_command("add a - --replace", input: "{corrected}\n") == changed([
-        "2026-01-06,removed", "2026-01-07,replaced", "2026-01-09,unchanged", "2026-01-12,added",
-      ])
-      expect run_command("add a - --replace", input: zeros) == failure(1, none_left)
-      expect run_command("unpack a") == CommandResult { stdout: "{final_rows}\n" }
-      expect run_command("list a").stdout.lines() == [
-        "date,bytes,key day",
-        "2026-01-07,15,",
-        "2026-01-08,16,2026-01-07",
-        "2026-01-09,14,2026-01-07",
-        "2026-01-10,13,",
-        "2026-01-12,16,2026-01-07",
-        "2026-01-13,14,",
-      ]
-      expect run_command("add base late") == failure(2, "base is not an archive")
-      expect_packed("a", "{final_rows}\n")
-    },
-  )
+  play(files: [("base", "{base}\n"), ("late", "{late}\n"), ("clash", clash)], () => {
+    expect run_command("pack base -o a") == CommandResult {}
+    expect run_command("add a late") == changed([
+      "2026-01-06,added", "2026-01-08,unchanged", "2026-01-11,unchanged", "2026-01-13,added",
+    ])
+    expect run_command("add a clash") == already_has("2026-01-07")
+    expect run_command("add a - --replace", input: "{corrected}\n") == changed([
+      "2026-01-06,removed", "2026-01-07,replaced", "2026-01-09,unchanged", "2026-01-12,added",
+    ])
+    expect run_command("add a - --replace", input: zeros) == failure(1, none_left)
+    expect run_command("unpack a") == CommandResult { stdout: "{final_rows}\n" }
+    expect run_command("list a").stdout.lines() == [
+      "date,bytes,key day",
+      "2026-01-07,15,",
+      "2026-01-08,16,2026-01-07",
+      "2026-01-09,14,2026-01-07",
+      "2026-01-10,13,",
+      "2026-01-12,16,2026-01-07",
+      "2026-01-13,14,",
+    ]
+    expect run_command("add base late") == failure(2, "base is not an archive")
+    expect_packed("a", "{final_rows}\n")
+  })
 }
-
-const wednesday = "2026-01-07,8,Elm,Pine,5\n"
-const thursday = "2026-01-08,8,Oak,Ash,6\n"
 
 test "an add that's refused says why, and leaves the files alone" with scenarios {
   with_archive(() => {
-    write_file("wed", wednesday)
     write_file("empty", "")
     write_file("short", "PAIRPAC")
     before = files_on_disk()
@@ -609,7 +557,6 @@ test "an add acts as if it ran before or after another command" with scenarios {
   set_time_limit(120s)
   other = each("add a thu", "add a wed", "add a - --replace", "unpack a")
   with_archive(() => {
-    write_file("wed", wednesday)
     write_file("thu", thursday)
     check_concurrent("add a wed", other, reads: ["unpack a"], second_input: "2026-01-07,8,a,b,1\n")
   })
@@ -647,14 +594,6 @@ test "a signal ends an add that's waiting for its turn, or for its rows" with sc
   })
 }
 
-fn move_file(from: Path, to: Path) {
-  main_host().edit_disk(disk => {
-    with Fs, Disk, FileInfo, FileControl = edit disk {
-      expect Fs.rename(:path(from), :path(to)) is :done
-    }
-  })
-}
-
 test "an add doesn't undo what was put there while it ran" with scenarios {
   is_moved = each(true, false)
   with_archive(() => {
@@ -663,7 +602,7 @@ test "an add doesn't undo what was put there while it ran" with scenarios {
     expect adding.wait_for_exit(1s) is none
     if is_moved {
       expect run_command("pack tue -o b") == CommandResult {}
-      move_file("b", "a")
+      change_disk(:move("b", "a"))
     } else {
       write_file("a", monday)
     }
@@ -677,12 +616,7 @@ test "an add doesn't undo what was put there while it ran" with scenarios {
 
 test "a read-only archive can't take a day, but may have it already" with scenarios {
   with_archive(() => {
-    main_host().edit_disk(disk => {
-      with Fs, Disk, FileInfo, FileControl = edit disk {
-        for name in ["a", "mon"] { file_details.chmod("./{name}", 0o444) }
-      }
-    })
-
+    for name in ["a", "mon"] { change_disk(:set_mode("./{name}", 0o444)) }
     expect run_command("add a tue") == changed(["2026-01-06,unchanged"])
     expect run_command("add a -", input: wednesday) == failure(2, "\"a\": access is denied")
     expect run_command("add mon tue") == failure(2, "mon is not an archive")
@@ -744,12 +678,6 @@ test "an archive in the first version keeps its counts, whichever of its days ch
   })
 }
 
-fn rename_command(old_name: [u8], new_name: [u8]) -> Text {
-  (from, to) = (system.decode_file_name(old_name), system.decode_file_name(new_name))
-  shlex.join(["rename", "a", "--", from, to])
-}
-
-const no_such_station = "the archive has no such station"
 const bad_new_name = "the new name has to be UTF-8, not empty, and on one line"
 
 test "a station is renamed on every day, and a later add takes its names as given" with scenarios {
@@ -860,10 +788,7 @@ test "rename reports damage anywhere, whichever days have the station" with scen
 
 test "a read-only archive can't have a station renamed, except to its own name" with scenarios {
   with_archive(() => {
-    main_host().edit_disk(disk => {
-      with Fs, Disk, FileInfo, FileControl = edit disk { file_details.chmod("./a", 0o444) }
-    })
-
+    change_disk(:set_mode("a", 0o444))
     expect run_command("rename a Elm Elm") == CommandResult {}
     expect run_command("rename a Elm Fir") == failure(2, "\"a\": access is denied")
     expect_packed("a", monday + tuesday)
@@ -927,10 +852,7 @@ test "a rename acts as if it ran before or after another command" with scenarios
     (rename, "unpack a"),
   )
 
-  with_archive(() => {
-    write_file("wed", wednesday)
-    check_concurrent(first, second, reads: ["unpack a"])
-  })
+  with_archive(() => { check_concurrent(first, second, reads: ["unpack a"]) })
 }
 
 test "renames and adds wait their turns, and keep each other's changes" with scenarios {
@@ -978,25 +900,6 @@ test "a pack isn't lost to a rename that's saving" with scenarios {
   with_archive(() => check_concurrent("rename a Elm Fir", "pack tue -o a", reads: ["unpack a"]))
 }
 
-// "a" is left as it is, or is damaged, emptied, removed, or made a link to a missing file.
-type Found = whole | damaged | empty | missing | dangling_link
-
-fn with_found(found: Found, scene: fn()) {
-  with_tool(() => {
-    write_file("wed", wednesday)
-    expect run_command("pack mon -o other") == CommandResult {}
-    match found {
-      :whole => expect run_command("pack mon tue -o a") == CommandResult {}
-      :damaged => write_file("a", "PAIRPACK and then damage")
-      :empty => write_file("a", "")
-      :missing => {}
-      :dangling_link => make_link("target", "a")
-    }
-
-    scene()
-  })
-}
-
 test "a pack acts as if it ran before or after any other command that saves" with scenarios {
   set_time_limit(300s)
   (found, other) = each(
@@ -1030,7 +933,7 @@ test "a pack that found no archive still waits, if one has been made since" with
       () => run_command("pack mon -o a"),
       _ => {
         if is_moved_in {
-          move_file("other", if found == :dangling_link { "target" } else { "a" })
+          change_disk(:move("other", if found == :dangling_link { "target" } else { "a" }))
         }
 
         expect run_command("pack tue -o a") == CommandResult {}
@@ -1094,7 +997,7 @@ test "add doesn't call a day unchanged that went while it waited for rows" with 
     expect run_command("pack tue -o b") == CommandResult {}
     adding = start_command("add a -")
     expect adding.wait_for_exit(1s) is none
-    move_file("b", "a")
+    change_disk(:move("b", "a"))
     adding.type_text(monday)
     adding.close_input()
     expect adding.wait_for_exit(1s) == 2
@@ -1107,19 +1010,10 @@ type Meddling = moved_over | overwritten | moved_away
 
 fn meddle(meddling: Meddling) {
   match meddling {
-    :moved_over => move_file("other", "a")
+    :moved_over => change_disk(:move("other", "a"))
     :overwritten => write_file("a", "PAIRPACK and then damage")
-    :moved_away => move_file("a", "b")
+    :moved_away => change_disk(:move("a", "b"))
   }
-}
-
-fn is_locked(path: Path) -> Bool {
-  main_host().edit_disk(disk => {
-    with Fs, Disk, FileInfo, FileControl = edit disk {
-      file = io.open(path)
-      FileControl.flock(file.handle, :shared) is :failed(:busy)
-    }
-  })
 }
 
 test "whatever a turn would have ended in, a change by another program makes it fail"
