@@ -6,7 +6,7 @@ import server/scenarios {
   start_command,
 }
 import ./helpers {
-  Found, expect_packed, failure, files_on_disk, monday, no_such_station, thursday, tuesday,
+  Found, changed, expect_packed, failure, files_on_disk, monday, no_such_station, thursday, tuesday,
   wednesday, with_archive, with_found,
 }
 
@@ -91,8 +91,26 @@ test "whichever call fails, a command says that its file was saved just if it wa
   }
 }
 
+// What a command answers, given whether an earlier run of it has already saved.
+fn answer_to(command: Str, is_repeat: Bool) -> CommandResult {
+  match command {
+    "add a wed" => changed(["2026-01-07,{if is_repeat { "unchanged" } else { "added" }}"])
+    "rename a Elm Fir" if is_repeat => failure(1, no_such_station)
+    else => CommandResult {}
+  }
+}
+
 test "a signal at any time leaves every file as it was, or as it would have been" with scenarios {
-  command = each("pack mon -o a", "pack mon -o b", "unpack a -o b", "unpack a -o tue", "add a wed")
+  stored = monday + tuesday
+  (command, final_rows) = each(
+    ("pack mon -o a", copy monday),
+    ("pack mon -o b", stored),
+    ("unpack a -o b", stored),
+    ("unpack a -o tue", stored),
+    ("add a wed", stored + wednesday),
+    ("rename a Elm Fir", stored.replace("Elm", "Fir")),
+  )
+
   (signal, number) = each((unix.SignalKind.int, 2), (:term, 15), (:hup, 1))
   delay = 50ms * each(0..5)
   with_archive(() => {
@@ -108,34 +126,9 @@ test "a signal at any time leaves every file as it was, or as it would have been
     }
 
     after = files_on_disk()
-    printed = if command != "add a wed" {
-      ""
-    } else {
-      "date,change\n2026-01-07,{if after == before { "added" } else { "unchanged" }}\n"
-    }
-
-    expect run_command(command) == CommandResult { stdout: printed }
+    expect run_command(command) == answer_to(command, after != before)
     expect after == before or after == files_on_disk()
-  })
-}
-
-test "a signal at any time leaves a station renamed on every day, or on none" with scenarios {
-  (signal, number) = each((unix.SignalKind.int, 2), (:term, 15), (:hup, 1))
-  delay = 50ms * each(0..5)
-  with_archive(() => {
-    before = files_on_disk()
-    set_disk_fault(:slow(100ms), optional: true)
-    process = start_command("rename a Elm Fir")
-    if process.wait_for_exit(delay) is none {
-      process.signal(signal)
-      expect process.wait_for_exit(1s) == 128 + number and process.stderr() == ""
-    }
-
-    after = files_on_disk()
-    expect run_command("rename a Elm Fir")
-      == if after == before { CommandResult {} } else { failure(1, no_such_station) }
-    expect after == before or after == files_on_disk()
-    expect_packed("a", (monday + tuesday).replace("Elm", "Fir"))
+    expect_packed("a", final_rows)
   })
 }
 
