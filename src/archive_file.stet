@@ -2,7 +2,7 @@
 
 import io
 import ./archive { Archive }
-import ./index { Entry, Header, Index, Unreadable, header_size, magic }
+import ./index { Entry, Header, Index, Unreadable, header_size }
 
 pub type ArchiveFile { pub readonly index: Index, file: io.File, bodies_start: Int }
 
@@ -46,47 +46,4 @@ pub fn ArchiveFile.check_size(self) {
   if @index.entries.first_where(entry => entry.offset + entry.size > present) is some(entry) {
     fail Unreadable.cut_short(entry.date)
   }
-}
-
-pub data NotAnArchive { name: Text }
-
-// Fails if the path leads to a regular file that has something in it, and doesn't start as an
-// archive does. Damage further on makes no difference.
-pub fn refuse_other_file(path: Path) {
-  claim never uses files except [files.read]
-  claim every contents: List<u8> {
-    if succeeds and io.holds(path.display(), contents) {
-      any io.stat(looked_at) returned found {
-        looked_at == path
-          and (found?.kind != :file or contents.is_empty() or contents.starts_with("PAIRPACK"))
-      }
-    }
-  }
-
-  front = front_of(path)
-  if not front.is_empty() and front != magic.bytes { fail NotAnArchive { name: path.display() } }
-}
-
-pub data IsAnArchive { name: Text }
-
-// Fails if the path leads to a regular file that starts as an archive does, however damaged.
-pub fn refuse_archive(path: Path) {
-  claim never uses files except [files.read]
-  claim every contents: List<u8> {
-    if succeeds and io.holds(path.display(), contents) {
-      any io.stat(looked_at) returned found {
-        looked_at == path and (found?.kind != :file or not contents.starts_with("PAIRPACK"))
-      }
-    }
-  }
-
-  if front_of(path) == magic.bytes { fail IsAnArchive { name: path.display() } }
-}
-
-// Reads the bytes that would mark an archive. Anything but a regular file has none.
-inline fn front_of(path: Path) -> List<u8> {
-  if io.stat(path)?.kind != :file { return [] }
-  var front = [u8(0); magic.size]
-  size = io.open(path).read_at(0, edit front)
-  front[..size]
 }

@@ -6,7 +6,7 @@ import file_changes
 import io
 import system
 import time { Date }
-import ./archive_file { ArchiveFile, IsAnArchive, NotAnArchive, refuse_archive, refuse_other_file }
+import ./archive_file { ArchiveFile }
 import ./builder
 import ./changes { AlreadyHas, Feed, PartlyRepaired }
 import ./decoders { Canceled, Crew, ForPrinter, FromLeader, Job, new_queue }
@@ -19,7 +19,8 @@ import ./packer { NoTrips, Packer }
 import ./renaming { NoSuchStation, Renaming }
 import ./reports
 import ./rows
-import ./turn { NothingToChange, has_turn, save_packed, with_turn }
+import ./saving/overwrites { WouldOverwrite, refuse_archive, refuse_input, refuse_other_file }
+import ./turn { NotAnArchive, has_turn, save_packed, with_turn }
 import ./unpacker { Period }
 
 // Packs hourly tables of trips between stations. A row is date,hour,origin,destination,trips.
@@ -57,7 +58,6 @@ UnpackOptions is cli.Cli { out as "-o --out" }
 data NoSuchDay {}
 data BadNewName {}
 data RowsWouldMeet { duplicate: rows.Duplicate }
-data OutputIsInput {}
 data SavedButNotPrinted { cause: io.Error }
 
 fn pack(files: [cli.FileOrDash], out: Path) {
@@ -90,7 +90,7 @@ fn pack(files: [cli.FileOrDash], out: Path) {
     last refuse_other_file(path) returned _
   }
 
-  refuse_inputs_at(out, files)
+  for file in files { refuse_input(out, file.path()) }
   refuse_other_file(out)
   var open_lines = List<OpenLine>()
   save_packed(out, read_rows(files, edit open_lines).finish())
@@ -121,7 +121,7 @@ fn add_days(path: Path, files: [cli.FileOrDash], may_replace: Bool) {
   // No row is read until it has its turn at a file that starts as an archive does.
   claim before intake.read(_, _, _) { has_turn(path) }
 
-  refuse_inputs_at(path, files)
+  for file in files { refuse_input(path, file.path()) }
   var found = changes.Changes(), open_lines = List<OpenLine>()
   is_saved = with_turn(path, (edit turn, stored) => {
     feed = Feed(read_rows(files, edit open_lines))
@@ -190,19 +190,6 @@ fn warn_of(open_lines: [OpenLine]) {
   }
 }
 
-fn refuse_inputs_at(out: Path, files: [cli.FileOrDash]) {
-  for file in files {
-    if would_overwrite(out, file) { fail OutputIsInput {} }
-  }
-}
-
-fn would_overwrite(out: Path, input: cli.FileOrDash) -> Bool {
-  if input.path() is some(path) { return io.is_same_file(path, out) }
-  Stdin.stat_file() is :ok(redirected)
-    and io.stat(out) is some(old_file)
-    and old_file.is_same_file(redirected)
-}
-
 fn unpack(path: Path, options: UnpackOptions) {
   // Nothing is written until it has seen that the output isn't an archive.
   claim never uses files except [files.read, Output.write]
@@ -212,7 +199,7 @@ fn unpack(path: Path, options: UnpackOptions) {
 
   out = options.out?.path()
   if out is some(target) {
-    if io.is_same_file(path, target) { fail OutputIsInput {} }
+    refuse_input(target, path)
     refuse_archive(target)
   }
 
@@ -314,11 +301,8 @@ fn main() -> u8 {
         report(1, "{repair.lacking} can't be restored either, and isn't in the input")
       }
       BadNewName(_) => report(2, "the new name has to be UTF-8, not empty, and on one line")
-      OutputIsInput(_) => report(2, "the output would overwrite an input")
-      NotAnArchive(file) =>
-        report(2, "the output would overwrite {file.name}, which is not an archive")
-      IsAnArchive(file) => report(2, "the output would overwrite {file.name}, which is an archive")
-      NothingToChange(file) => report(2, "{file.name} is not an archive")
+      WouldOverwrite(file) => report(2, file.text())
+      NotAnArchive(file) => report(2, "{file.name} is not an archive")
       SavedButNotPrinted(lost) =>
         report(2, "the archive was saved, but its changes couldn't be printed: {lost.cause}")
       SavedButNotSynced(save) =>

@@ -3,15 +3,16 @@
 import file_changes { Snapshot }
 import io
 import ./archive { Archive }
-import ./archive_file { refuse_other_file }
+import ./archive_file
 import ./index { Unreadable }
 import ./merger { Merged }
 import ./output { with_output }
+import ./saving/overwrites { refuse_other_file }
 
 // An archive that `add` or `rename` has to itself. `seen` is how it looked when the turn began.
 pub type Turn { path: Path, seen: io.Stat, has_tried_saving: Bool = false }
 
-pub data NothingToChange { name: Text }
+pub data NotAnArchive { name: Text }
 
 // Waits for a turn, passes the archive to `work`, and returns whether that saved. If another
 // program changes the file meanwhile, it fails with `changed`, whatever `work` made of the old one.
@@ -19,7 +20,7 @@ pub fn with_turn<E>(
   path: Path,
   work: fn(edit Turn, Archive) fails E | Unreadable | io.Error,
 ) -> Bool {
-  (locked, seen) = lock(path) else fail NothingToChange { name: path.display() }
+  (locked, seen) = lock(path) else fail NotAnArchive { name: path.display() }
   var turn = Turn { path, seen }
   work(edit turn, load(locked)) catch failure {
     if not turn.has_tried_saving { turn.refuse_change() }
@@ -38,9 +39,7 @@ pub fn with_turn<E>(
 pub spec fn has_turn(path: Path) -> Bool { lock(path) returned some(_) and load returned _ }
 
 fn load(file: io.File) -> Archive {
-  archive_file.load(file) catch Unreadable.not_an_archive {
-    fail NothingToChange { name: file.name }
-  }
+  archive_file.load(file) catch Unreadable.not_an_archive { fail NotAnArchive { name: file.name } }
 }
 
 fn Turn.refuse_change(self) {
