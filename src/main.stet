@@ -14,13 +14,14 @@ import ./index { Unreadable }
 import ./input/gatherer { BadRow, Gatherer, OpenLine }
 import ./intake
 import ./merger { NoTripsLeft }
-import ./output { Output, PerhapsSaved, SavedButNotSynced, with_output }
 import ./packer { NoTrips, Packer }
 import ./renaming { NoSuchStation, Renaming }
 import ./reports
 import ./rows
+import ./saving/output { Output, with_output }
 import ./saving/overwrites { WouldOverwrite, refuse_archive, refuse_input, refuse_other_file }
-import ./turn { NotAnArchive, has_turn, save_packed, with_turn }
+import ./saving/save { PerhapsSaved, SavedButNotSynced }
+import ./saving/turn { NotAnArchive, has_turn, save_packed, with_turn }
 import ./unpacker { Period }
 
 // Packs hourly tables of trips between stations. A row is date,hour,origin,destination,trips.
@@ -193,7 +194,7 @@ fn warn_of(open_lines: [OpenLine]) {
 fn unpack(path: Path, options: UnpackOptions) {
   // Nothing is written until it has seen that the output isn't an archive.
   claim never uses files except [files.read, Output.write]
-  claim before Output.write(output, _, _) {
+  claim before Output.write(output, _) {
     if output.path is some(target) { refuse_archive(target) returned _ }
   }
 
@@ -223,7 +224,7 @@ fn unpack(path: Path, options: UnpackOptions) {
 // Damage leaves a file as it was. A stream gets the rest of what's buffered first.
 fn print_days(archive: ArchiveFile, period: Period, output: Output) {
   var damage: Unreadable? = none
-  output.write(refuse_archive, add => {
+  output.write(add => {
     unpacker.unpack(
       archive.index,
       period,

@@ -24,6 +24,14 @@ fn Pick.home(self, stored: Archive, given: Archive) -> read Archive {
 pub data Merged { index: Index, bodies: List<Body> }
 pub data Body { new_bytes: List<u8>, copied_tables: [u8] }
 
+pub fn Merged.write<E>(self, add: fn([u8]) fails E) {
+  add(@index.encode())
+  for body in @bodies {
+    add(body.new_bytes)
+    add(body.copied_tables)
+  }
+}
+
 pub data NoTripsLeft {}
 
 // Returns none if nothing changes. `given` is the input's archive.

@@ -2,12 +2,12 @@
 
 import file_changes { Snapshot }
 import io
-import ./archive { Archive }
-import ./archive_file
-import ./index { Unreadable }
-import ./merger { Merged }
-import ./output { with_output }
-import ./saving/overwrites { refuse_other_file }
+import ../archive { Archive }
+import ../archive_file
+import ../index { Unreadable }
+import ../merger { Merged }
+import ./overwrites { refuse_other_file }
+import ./save { guard_save, save_after_look }
 
 // An archive that `add` or `rename` has to itself. `seen` is how it looked when the turn began.
 pub type Turn { path: Path, seen: io.Stat, has_tried_saving: Bool = false }
@@ -48,17 +48,7 @@ fn Turn.refuse_change(self) {
 
 pub fn Turn.save(edit self, merged: Merged) {
   @has_tried_saving = true
-  with_output(@path, _ => file_changes.save_by_writer(@path, writer => {
-    writer.add(merged.index.encode())
-    for body in merged.bodies {
-      writer.add(body.new_bytes)
-      writer.add(body.copied_tables)
-    }
-
-    // Syncing first leaves another program only an instant to come after this look.
-    writer.sync()
-    @refuse_change()
-  }))
+  guard_save(@path, () => save_after_look(@path, () => @refuse_change(), add => merged.write(add)))
 }
 
 // The lock is on the archive itself, so it holds by any name, and a kill leaves nothing behind.
@@ -103,9 +93,9 @@ pub fn save_packed(path: Path, archive: [u8]) {
 
     // Reading a pipe, or waiting, can take long enough for another file to have been put there.
     refuse_other_file(path)
-    with_output(
+    guard_save(
       path,
-      _ => save_over(blank, path, archive),
+      () => save_over(blank, path, archive),
     ) catch io.Error { reason: :changed, .. } {
       continue
     }
