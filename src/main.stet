@@ -20,8 +20,9 @@ import ./reports
 import ./rows
 import ./saving/output { Output, with_output }
 import ./saving/overwrites { WouldOverwrite, refuse_archive, refuse_input, refuse_other_file }
+import ./saving/packed { save_packed }
 import ./saving/save { PerhapsSaved, SavedButNotSynced }
-import ./saving/turn { NotAnArchive, has_turn, save_packed, with_turn }
+import ./saving/turn { NotAnArchive, has_turn, with_turn }
 import ./unpacker { Period }
 
 // Packs hourly tables of trips between stations. A row is date,hour,origin,destination,trips.

@@ -1,12 +1,10 @@
 // Runs of `pack`, `add` and `rename` take turns at an archive.
 
-import file_changes { Snapshot }
 import io
 import ../archive { Archive }
 import ../archive_file
 import ../index { Unreadable }
 import ../merger { Merged }
-import ./overwrites { refuse_other_file }
 import ./save { guard_save, save_after_look }
 
 // An archive that `add` or `rename` has to itself. `seen` is how it looked when the turn began.
@@ -53,7 +51,7 @@ pub fn Turn.save(edit self, merged: Merged) {
 
 // The lock is on the archive itself, so it holds by any name, and a kill leaves nothing behind.
 // Returns none if something other than a regular file is there.
-fn lock(path: Path) -> (io.File, io.Stat)? {
+internal fn lock(path: Path) -> (io.File, io.Stat)? {
   loop {
     if io.stat(path) is some(found) and found.kind != :file { return none }
     locked = open_locked(path)
@@ -75,51 +73,4 @@ fn open_locked(path: Path) -> io.File {
 
   file.lock()
   file
-}
-
-// Saves what `pack` has made, in a turn of its own. The archive that it replaces may be damaged.
-pub fn save_packed(path: Path, archive: [u8]) {
-  loop {
-    blank = blank_at(path)
-    _locked = if blank is not none {
-      none
-    } else {
-      lock(path) catch error {
-        if error.reason == :missing { continue }
-        if error.reason != :unsupported { fail error }
-        none  // Where there are no locks, `add` and `rename` can't run.
-      }
-    }
-
-    // Reading a pipe, or waiting, can take long enough for another file to have been put there.
-    refuse_other_file(path)
-    guard_save(
-      path,
-      () => save_over(blank, path, archive),
-    ) catch io.Error { reason: :changed, .. } {
-      continue
-    }
-
-    return
-  }
-}
-
-// Returns none unless the file is missing or empty.
-fn blank_at(path: Path) -> Snapshot? {
-  found = io.stat(path) else return Snapshot { bytes: none }
-  if found.kind == :file and found.size == 0 { Snapshot { bytes: List<u8>() } } else { none }
-}
-
-// With no archive to lock, it fails with `changed` if another run has saved something first.
-fn save_over(blank: Snapshot?, path: Path, archive: [u8]) {
-  if blank is some(expected) {
-    expected.replace_if_unchanged(path, archive) catch io.Error { reason: :invalid, .. } {
-      io.save(path, archive)  // It's a descriptor, such as /dev/stdout.
-    }
-  } else {
-    io.save(path, archive) catch io.Error { reason: :busy, .. } {
-      // This waits for a `pack` that has yet to notice that there's an archive now.
-      file_changes.snapshot(path).replace_if_unchanged(path, archive)
-    }
-  }
 }
