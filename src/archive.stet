@@ -42,7 +42,7 @@ fn Archive.is_whole(self, entry: Entry) -> Bool {
 }
 
 fn Archive.decode(self, entry: Entry, key: read Day?) -> Day {
-  body.decode(@body_of(entry), entry, key, @index.stations, () => none, (_, _) => {}).day
+  body.decode(@body_of(entry), entry, key, @index.stations).day
 }
 
 // Restores some of an archive's days, on any cores. It holds their key days, or none for one that

@@ -41,31 +41,29 @@ pub fn encode(day: Day, key: read Day?) -> Coded {
 
 // `known` is the index's stations, which include these.
 pub fn roster(stations: [Text], known: [Text]) -> List<u8> {
-  claim any read_roster(_, _) returned restored { restored == stations }
+  // It's the roster of numbers that give back just these stations.
+  claim any numbered_roster(numbers, _) returned bytes {
+    bytes == result and names_of(numbers, known) == stations
+  }
 
-  var bytes = List<u8>()
-  write_roster(stations, known, edit bytes)
-  var input = cursor.new(bytes)
-  restored = read_roster(edit input, known) catch _ { panic("a roster can't be read") }
-  if restored != stations or not input.is_at_end() { panic("a roster reads back differently") }
-  bytes
+  numbers = numbers_of(stations, known)
+  if names_of(numbers, known) != stations { panic("a roster reads back differently") }
+  numbered_roster(numbers, known.size)
 }
 
-// The same, for stations that are given by their positions among the index's, in order.
+// A station's number is its position among the index's. They have to be in order.
 pub fn numbered_roster(numbers: [Size], known_count: Size) -> List<u8> {
   claim any read_numbers(_, _) returned restored { restored == numbers }
 
-  var bytes = List<u8>()
-  write_numbers(numbers, edit bytes)
+  bytes = write_numbers(numbers)
   var input = cursor.new(bytes)
   restored = read_numbers(edit input, known_count) catch _ { panic("a roster can't be read") }
   if restored != numbers or not input.is_at_end() { panic("a roster reads back differently") }
   bytes
 }
 
-// A stored day. Only `split` makes one, so its checksum has matched. `numbers` are its stations'
-// positions among the index's. The tables don't depend on those, so they can go into another
-// archive as they are.
+// A stored day. Only `split` makes one, so its checksum has matched. The tables don't depend on its
+// stations' `numbers`, so they can go into another archive as they are.
 pub type Parts {
   pub readonly entry: Entry,
   pub readonly numbers: List<Size>,
@@ -90,8 +88,16 @@ pub fn Parts.checksum_with(self, roster: [u8]) -> u32 {
 // Only an old archive has a day of zeros, and its roster has no runs.
 pub fn has_trips(body: [u8]) -> Bool { body.first() != 0 }
 
-// The last two parameters are for `coders.decode`.
-pub fn decode<E>(
+// Decodes a day whose key day, if it has one, is already whole.
+pub fn decode(body: [u8], entry: Entry, key: read Day?, known: [Text]) -> Restored {
+  claim if crc.crc32(0, body) != entry.checksum { fails }
+
+  decode_by_table(body, entry, key, known, more_of_key: () => none, preview: (_, _) => {})
+}
+
+// Lets a day be decoded while its key day still is, and be printed before it's finished.
+// `coders.decode` describes the last two parameters.
+pub fn decode_by_table<E>(
   body: [u8],
   entry: Entry,
   key: read Day?,
@@ -104,29 +110,33 @@ pub fn decode<E>(
   // Tables may be printed as they're decoded, so failing afterward would be too late.
   claim before coders.decode(_, _, _, _, _, _) { crc.crc32(0, body) == entry.checksum }
 
-  if crc.crc32(0, body) != entry.checksum { fail Unreadable.bad_day(entry.date) }
-  var input = cursor.new(body)
-  {
-    stations = read_roster(edit input, known)
-    coders.decode(input.rest, entry, stations, key, more_of_key, preview)
-  } catch _ {
+  parts = split(body, entry, known.size)
+  stations = names_of(parts.numbers, known)
+  coders.decode(parts.tables, entry, stations, key, more_of_key, preview) catch _ {
     fail Unreadable.bad_day(entry.date)
   }
 }
 
-data Run { skipped: Size = 0, taken: Size = 0 }
-
-fn write_roster(stations: [Text], known: [Text], edit out: List<u8>) {
+fn numbers_of(stations: [Text], known: [Text]) -> List<Size> {
   present = Set.of(stations)
   var numbers = List<Size>()
   for number, name in known {
     if present.has(name) { numbers.push(number) }
   }
 
-  write_numbers(numbers, edit out)
+  numbers
 }
 
-fn write_numbers(numbers: [Size], edit out: List<u8>) {
+// A day has its stations in order of name, which the index may not.
+fn names_of(numbers: [Size], known: [Text]) -> List<Text> {
+  var stations = numbers.map(number => copy known[number])
+  stations.sort()
+  stations
+}
+
+data Run { skipped: Size = 0, taken: Size = 0 }
+
+fn write_numbers(numbers: [Size]) -> List<u8> {
   var runs = List<Run>(), end = 0
   for number in numbers {
     if number != end or runs.is_empty() { runs.push(Run { skipped: number - end }) }
@@ -134,17 +144,14 @@ fn write_numbers(numbers: [Size], edit out: List<u8>) {
     end = number + 1
   }
 
-  leb128.put(edit out, u64(runs.size))
+  var bytes = List<u8>()
+  leb128.put(edit bytes, u64(runs.size))
   for run in runs {
-    leb128.put(edit out, u64(run.skipped))
-    leb128.put(edit out, u64(run.taken))
+    leb128.put(edit bytes, u64(run.skipped))
+    leb128.put(edit bytes, u64(run.taken))
   }
-}
 
-fn read_roster(edit input: Cursor, known: [Text]) -> List<Text> {
-  var stations = read_numbers(edit input, known.size).map(number => copy known[number])
-  stations.sort()
-  stations
+  bytes
 }
 
 fn read_numbers(edit input: Cursor, known_count: Size) -> List<Size> {
@@ -164,9 +171,8 @@ type Letter = a | b | c | d | e
 test "a roster comes back, in order of name" (picked: List<Letter>) {
   known: List<Text> = ["d", "a", "b", "e", "c"]
   stations = known.filter(name => picked.any(letter => letter.name == name)).sorted()
-  var bytes = List<u8>()
-  write_roster(stations, known, edit bytes)
+  bytes = write_numbers(numbers_of(stations, known))
   var input = cursor.new(bytes)
-  restored = read_roster(edit input, known)
+  restored = names_of(read_numbers(edit input, known.size), known)
   expect restored == stations and input.is_at_end()
 }

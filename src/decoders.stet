@@ -70,7 +70,7 @@ fn Job.decode_with<E>(
   more_of_key: fn() -> Table? fails E,
 ) -> Day {
   var is_first = true
-  restored = body.decode(@bytes, @entry, key, known, more_of_key, (stations, table) => {
+  restored = body.decode_by_table(@bytes, @entry, key, known, more_of_key, (stations, table) => {
     if @role == :goes_later { return }
     if replace(edit is_first, false) { @send_early(:stations(@position, stations)) }
     @send_early(:table(table))

@@ -5,7 +5,6 @@ import io
 import time { Date }
 import ./body
 import ./coders { Restored }
-import ./day { Day }
 import ./decoders { Decoded, Job, Key, Role }
 import ./index { Entry, Index, Unreadable }
 import ./printer { Printer }
@@ -124,15 +123,10 @@ pub fn restore<E>(
   entry: Entry,
   read_body: fn(Entry) -> List<u8> fails E,
 ) -> Restored {
-  key_day = entry.key.map(key => restore_with(none, index, index.entries[key], read_body).day)
-  restore_with(key_day, index, entry, read_body)
-}
+  key_day = entry.key.map(position => {
+    key = index.entries[position]
+    body.decode(read_body(key), key, none, index.stations).day
+  })
 
-fn restore_with<E>(
-  key: read Day?,
-  index: Index,
-  entry: Entry,
-  read_body: fn(Entry) -> List<u8> fails E,
-) -> Restored {
-  body.decode(read_body(entry), entry, key, index.stations, () => none, (_, _) => {})
+  body.decode(read_body(entry), entry, key_day, index.stations)
 }
