@@ -3,6 +3,7 @@
 import cores
 import io
 import queue { Queue, Request, Response }
+import time { Date }
 import ./body
 import ./compact { Table }
 import ./day { Day }
@@ -12,7 +13,7 @@ import ./index { Entry, Unreadable }
 // waiting for `goes_now`, and passes it each table. To restore the first day sooner, its key day
 // `leads`, and passes its own tables to that day's job.
 pub data Job { position: Size, entry: Entry, bytes: List<u8>, key: Key, role: Role }
-pub type Key = not_needed | ready(Frozen<Day>) | from_leader
+pub type Key = not_needed | ready(Frozen<Day>) | from_leader(Date)
 pub type Role = leads | goes_now | goes_later
 
 pub type Decoded = day(Frozen<Day>) | damaged(Unreadable) | unread(io.Error)
@@ -50,17 +51,22 @@ fn Job.decode(self, known: [Text]) -> Day {
   match @key {
     :not_needed => @decode_with(none, known, () => none)
     :ready(day) => @decode_with(day.value, known, () => none)
-    :from_leader => {
-      // A leader that has no tables has nothing to lend.
-      :stations(_, stations) = @hear_leader() else return @decode_with(none, known, () => none)
-      var is_done = false
-      @decode_with(Day { date: @entry.date, stations, tables: :compact([]) }, known, () => {
-        if not is_done and @hear_leader() is :table(table) { return table }
-        is_done = true
-        none
-      })
-    }
+    :from_leader(date) => @follow_leader(date, known)
   }
+}
+
+// The key day is still being decoded. So this starts with just its stations, which the coder needs
+// in order to match them with this day's, and waits for each of its tables as that's asked for.
+fn Job.follow_leader(self, key_date: Date, known: [Text]) -> Day {
+  // A leader that has no tables has nothing to lend.
+  :stations(_, stations) = @hear_leader() else return @decode_with(none, known, () => none)
+  key_so_far = Day { date: key_date, stations, tables: :compact([]) }
+  var is_done = false
+  @decode_with(key_so_far, known, () => {
+    if not is_done and @hear_leader() is :table(table) { return table }
+    is_done = true
+    none
+  })
 }
 
 fn Job.decode_with<E>(

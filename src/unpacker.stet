@@ -74,7 +74,8 @@ fn Progress.start_with_key(
   @launch(key, :not_needed, :leads, read_body)
 
   // A key day that couldn't be read has no job to follow.
-  if @decoded(key) is none { @launch(first, :from_leader, :goes_now, read_body) }
+  if @decoded(key) is not none { return }
+  @launch(first, :from_leader(@index.entries[key].date), :goes_now, read_body)
 }
 
 // Does nothing if the day has been started, or its key day isn't ready.
