@@ -9,6 +9,8 @@ import ./index { Entry, Index, Unreadable }
 // `bodies` may be damaged or cut short.
 pub data Archive { index: Index, bodies: List<u8> }
 
+pub fn Archive.dates(self) -> Set<Date> { Set.of(@index.entries.map(entry => entry.date)) }
+
 fn Archive.body_of(self, entry: Entry) -> [u8] {
   @bodies.slice(entry.offset, entry.offset + entry.size) else fail Unreadable.bad_day(entry.date)
 }

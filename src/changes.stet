@@ -1,4 +1,4 @@
-// What `add` does to each date in its input, and `rename` to each day that has the station.
+// What `add` does to each date in its input.
 
 import cores
 import time { Date }
@@ -21,8 +21,17 @@ pub type Change = unchanged | added | replaced | removed
 // They're in order of date.
 pub type Changes = Map<Date, Change>
 
-pub fn all_replaced(given: Archive) -> Changes {
-  Map.of(given.index.entries, entry => (entry.date, Change.replaced))
+pub fn changed_dates(changes: Changes) -> Set<Date> {
+  claim every date: Date {
+    result.has(date) == (changes.get(date) is some(:added | :replaced | :removed))
+  }
+
+  var dates = Set<Date>()
+  for date, change in changes {
+    if change != :unchanged { _ = dates.add(date) }
+  }
+
+  dates
 }
 
 // How the stored day compares with the input's. One that can't be restored is different.
@@ -50,6 +59,13 @@ pub fn find(stored: Archive, feed: Feed, may_replace: Bool) -> Changes {
   claim if succeeds and not may_replace {
     every date, change in result {
       change == :unchanged or (change == :added and stored.index.find(date) is none)
+    }
+  }
+
+  // So the merger can't take a day that's removed from the input.
+  claim if succeeds {
+    every date, change in result {
+      if change == :removed { feed.archive.index.find(date) is none }
     }
   }
 

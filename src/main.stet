@@ -115,6 +115,11 @@ fn add_days(path: Path, files: [cli.FileOrDash], may_replace: Bool) {
     changes.find(_, _, may_replace) returned _ and merger.merge returned some(_)
   }
 
+  // The days that it changes are just those in its plan.
+  claim before merger.merge(_, _, changed) {
+    any changes.find(_, _, _) returned plan { changes.changed_dates(plan) returned changed }
+  }
+
   // Changes are only printed once they've been saved.
   claim before io.write_stdout(_) {
     file_changes.save_by_writer returned _ or merger.merge returned none
@@ -129,7 +134,7 @@ fn add_days(path: Path, files: [cli.FileOrDash], may_replace: Bool) {
     feed = Feed(read_rows(files, edit open_lines))
     if feed.dates.is_empty() { fail NoTrips {} }
     found = changes.find(stored, feed, may_replace)
-    turn.save(merger.merge(stored, feed.archive, found) else return)
+    turn.save(merger.merge(stored, feed.archive, changes.changed_dates(found)) else return)
   })
 
   // Unlike `print`, this also fails if the pipe is closed.
@@ -164,11 +169,12 @@ fn rename_station(path: Path, old_name: [u8], new_name: [u8]) {
 
   renaming = Renaming { old_name, new_name: rows.station_name(new_name) else fail BadNewName {} }
   _ = with_turn(path, (edit turn, stored) => {
-    given = renaming.changed_days(stored) catch rows.Duplicate(duplicate) {
+    renamed = renaming.changed_days(stored) catch rows.Duplicate(duplicate) {
       fail RowsWouldMeet { duplicate }
     }
 
-    turn.save(merger.merge(stored, given, changes.all_replaced(given)) else return)
+    given = renamed else return
+    turn.save(merger.merge(stored, given, given.dates()) else panic("a day has the station"))
   })
 }
 

@@ -7,7 +7,6 @@ import time { Date }
 import ./archive { Archive, Restorer }
 import ./body { Coded }
 import ./builder { Builder, Source }
-import ./changes { Changes }
 import ./day { Day }
 import ./index { Entry, Index, Unreadable }
 import ./lenders { Family, family_of }
@@ -34,13 +33,14 @@ pub fn Merged.write<E>(self, add: fn([u8]) fails E) {
 
 pub data NoTripsLeft {}
 
-// Returns none if nothing changes. `given` is the input's archive.
-pub fn merge(stored: Archive, given: Archive, changes: Changes) -> Merged? {
+// Each `changed` date gets its day from `given`, or is left out if that has none. Returns none if
+// no date has changed.
+pub fn merge(stored: Archive, given: Archive, changed: Set<Date>) -> Merged? {
   claim if succeeds and result is some(merged) { merged.index.entries.size > 0 }
 
-  picks = pick_days(stored, given, changes)
+  picks = pick_days(stored, given, changed)
   if picks.is_empty() { fail NoTripsLeft {} }
-  if changes.all((_, change) => change == :unchanged) { return none }
+  if changed.is_empty() { return none }
 
   var recoded = Map<Date, Coded>()
   for _, family in picks.group_by(pick => family_of(pick.entry.date)) {
@@ -65,32 +65,32 @@ pub fn merge(stored: Archive, given: Archive, changes: Changes) -> Merged? {
   Merged { index: builder.finish(), bodies }
 }
 
-fn pick_days(stored: Archive, given: Archive, changes: Changes) -> List<Pick> {
+fn pick_days(stored: Archive, given: Archive, changed: Set<Date>) -> List<Pick> {
   // A stored day that has trips is kept unless it's to change, and only such a change brings a day
   // from the input.
   claim every entry in stored.index.entries {
-    if succeeds and changes.get(entry.date) is none | some(:unchanged) and stored.has_trips(entry) {
+    if succeeds and not changed.has(entry.date) and stored.has_trips(entry) {
       result.has(Pick { side: :stored, entry })
     }
   }
 
   claim if succeeds {
     every pick in result {
-      if pick.side == :given { changes.get(pick.entry.date) is some(:added | :replaced) }
+      if pick.side == :given {
+        changed.has(pick.entry.date) and given.index.entries.has(pick.entry)
+      }
     }
   }
 
   var picks = List<Pick>()
   for entry in stored.index.entries {
-    if changes.get(entry.date) is none | some(:unchanged) and stored.has_trips(entry) {
+    if not changed.has(entry.date) and stored.has_trips(entry) {
       picks.push(Pick { side: :stored, entry })
     }
   }
 
   for entry in given.index.entries {
-    if changes.get(entry.date) is some(:added | :replaced) {
-      picks.push(Pick { side: :given, entry })
-    }
+    if changed.has(entry.date) { picks.push(Pick { side: :given, entry }) }
   }
 
   picks.sorted_by(pick => pick.entry.date)

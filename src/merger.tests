@@ -1,4 +1,4 @@
-import ./changes { AlreadyHas, Change, all_replaced, find }
+import ./changes { AlreadyHas, Change, changed_dates, find }
 import ./renaming { NoSuchStation, Renaming }
 import ./rows { Duplicate }
 import ./samples { Row, archive_of, feed_of, monday, text_of, tidy_text_of }
@@ -51,25 +51,20 @@ fn add_to_both(
   for offset, text in days { next[offset] = text }
   next.retain((_, text) => text != "")
   if next.is_empty() {
-    expect merge(archive, feed.archive, changes) fails NoTripsLeft {}
+    expect merge(archive, feed.archive, changed_dates(changes)) fails NoTripsLeft {}
     return
   }
 
-  merge_into_both(edit archive, edit model, feed.archive, changes, next)
+  merged = merge(archive, feed.archive, changed_dates(changes)).map(result => result.to_archive())
+  update_both(edit archive, edit model, merged, next)
 }
 
-fn merge_into_both(
-  edit archive: Archive,
-  edit model: Model,
-  given: Archive,
-  changes: Changes,
-  next: Model,
-) {
-  merged = merge(archive, given, changes).map(result => Archive {
-    index: result.index,
-    bodies: result.bodies.flat_map(body => body.new_bytes + body.copied_tables),
-  })
+fn Merged.to_archive(self) -> Archive {
+  Archive { index: @index, bodies: @bodies.flat_map(body => body.new_bytes + body.copied_tables) }
+}
 
+// `merged` is none if the command would have saved nothing.
+fn update_both(edit archive: Archive, edit model: Model, merged: Archive?, next: Model) {
   expect (merged is none) == (next == model)
   if merged is some(changed) { archive = changed }
   model = next
@@ -148,7 +143,8 @@ test "only the days whose key day has changed are coded again" {
   )
 
   feed = feed_of(day_text(offset, version))
-  merged = merge(stored, feed.archive, find(stored, feed, true)) else panic("a day has changed")
+  changed = changed_dates(find(stored, feed, true))
+  merged = merge(stored, feed.archive, changed) else panic("a day has changed")
   expect merged.bodies.count(body => body.copied_tables.is_empty()) == expected
 }
 
@@ -195,8 +191,11 @@ fn rename_in_both(edit archive: Archive, edit model: Model, old_name: Str, new_n
     return
   }
 
-  given = renaming.changed_days(archive)
-  merge_into_both(edit archive, edit model, given, all_replaced(given), next)
+  merged = renaming.changed_days(archive).map(given => {
+    merge(archive, given, given.dates())?.to_archive() else panic("a day has changed")
+  })
+
+  update_both(edit archive, edit model, merged, next)
 }
 
 // Generated rows have the four in the middle.
@@ -243,8 +242,9 @@ test "a rename codes again only the days that have the station, or whose key day
   texts =
     List.filled_by(90, at => day_text(at, if at == offset { :other_stations } else { :small }))
   stored = archive_of(texts.join(""))
-  given = Renaming { old_name: "s000", new_name: "t" }.changed_days(stored)
-  merged = merge(stored, given, all_replaced(given)) else panic("a day has changed")
+  given =
+    Renaming { old_name: "s000", new_name: "t" }.changed_days(stored) else panic("the names differ")
+  merged = merge(stored, given, given.dates()) else panic("a day has changed")
   expect given.index.entries.size == 1
   expect merged.bodies.count(body => body.copied_tables.is_empty()) == expected
 }

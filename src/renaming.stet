@@ -5,7 +5,7 @@ import cores
 import time { Date }
 import ./archive { Archive, Restorer }
 import ./day { Cell, Day, Table }
-import ./index { Index, Unreadable }
+import ./index { Unreadable }
 import ./lenders { family_of }
 import ./packer { Packer }
 import ./rows { refuse_duplicates }
@@ -15,9 +15,9 @@ pub data Renaming { old_name: List<u8>, new_name: Text }
 
 pub data NoSuchStation {}
 
-// Returns the days that change, packed on their own, for the merger. Only a few are decoded at a
-// time, so that years of them fit in memory.
-pub fn Renaming.changed_days(self, stored: Archive) -> Archive {
+// Returns the days that change, packed on their own, or none if the names are the same. Only a few
+// are decoded at a time, so that years of them fit in memory.
+pub fn Renaming.changed_days(self, stored: Archive) -> Archive? {
   claim if succeeds {
     any Archive.lost_dates(_) returned lost { lost.is_empty() }
   }
@@ -26,12 +26,12 @@ pub fn Renaming.changed_days(self, stored: Archive) -> Archive {
     any entry in stored.index.entries { stored.has_station(entry, @old_name) }
   }
 
-  claim if succeeds and @old_name == @new_name { result.index.entries.is_empty() }
+  claim if succeeds and @old_name == @new_name { result is none }
 
   if stored.lost_dates().keys().first() is some(date) { fail Unreadable.bad_day(date) }
   served = stored.index.entries.filter(entry => stored.has_station(entry, @old_name))
   if served.is_empty() { fail NoSuchStation {} }
-  if @old_name == @new_name { return Archive { index: Index.new(), bodies: [] } }
+  if @old_name == @new_name { return none }
 
   var packer = Packer.new()
   for period in served.chunks_by(entry => family_of(entry.date).period) {
