@@ -12,7 +12,7 @@ import ./packer { Packer }
 pub data Feed { dates: List<Date>, archive: Archive }
 
 pub fn Feed.new(take packer: Packer) -> Feed {
-  dates = copy packer.dates
+  dates = copy packer.draft_dates
   Feed { dates, archive: packer.into_archive() }
 }
 

@@ -12,10 +12,10 @@ import ./lenders { Family, family_of }
 
 data KeyDay { position: Size, day: Day }
 
-// A day's rows are put in order by one job, and then it's coded by another. `dates` has every day
-// that was added, even one of zeros.
+// A day's rows are put in order by one job, and then it's coded by another. `draft_dates` tells
+// `add` which dates its input had, since the archive leaves out a day of zeros.
 pub type Packer {
-  pub readonly dates: List<Date> = [],
+  pub readonly draft_dates: List<Date> = [],
   builder: Builder = Builder.new(),
   key_days: Map<Family, KeyDay> = Map(),
   unsorted: Deque<Draft> = Deque(),
@@ -29,16 +29,15 @@ pub fn Packer.new() -> Packer { Packer {} }
 
 // The days have to come in order.
 pub fn Packer.add(edit self, take draft: Draft) {
-  @dates.push(draft.date)
+  @draft_dates.push(draft.date)
   @unsorted.push_back(draft)
 }
 
-// The same, for a day whose rows are in order already. It runs the jobs itself.
+// Takes a day whose rows are in order already, in place of a draft. It runs the jobs itself.
 pub fn Packer.add_sorted(edit self, take day: Day) {
   proved require day.has_trips()
   require @unsorted.is_empty()
 
-  @dates.push(day.date)
   @queue(day)
   @run_jobs(cores.count())
 }
