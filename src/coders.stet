@@ -94,9 +94,9 @@ pub fn decode<E>(
   preview: fn([Text], Table),
 ) -> Restored {
   if entry.coder == :general {
-    (wide, loans) = general.decode(bytes, History.at_dawn(stations, key))
-    lenders = loans.map(loan => Borrowed { totals: loan.totals, cells: loan.cells?.lender })
-    return Restored { day: Day(entry.date, stations, wide), borrowings: lenders }
+    (wide, choices) = general.decode(bytes, History.at_dawn(stations, key))
+    borrowings = choices.map(chosen => chosen.lenders())
+    return Restored { day: Day(entry.date, stations, wide), borrowings }
   }
 
   refuse_unsuited(entry.coder, stations.size, key)

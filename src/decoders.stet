@@ -12,7 +12,7 @@ import ./index { Entry, Unreadable }
 // Most jobs wait for their key day, and report when they're done. One that the printer is already
 // waiting for `goes_now`, and passes it each table. To restore the first day sooner, its key day
 // `leads`, and passes its own tables to that day's job.
-pub data Job { position: Size, entry: Entry, bytes: List<u8>, key: Key, role: Role }
+pub data DecodingJob { position: Size, entry: Entry, bytes: List<u8>, key: Key, role: Role }
 pub type Key = not_needed | ready(Frozen<Day>) | from_leader(Date)
 pub type Role = leads | goes_now | goes_later
 
@@ -21,7 +21,7 @@ pub type Decoded = day(Frozen<Day>) | damaged(Unreadable) | unread(io.Error)
 // A job sends either all of its tables, after its stations, or else none of them.
 pub type News = stations(position: Size, List<Text>) | table(Table) | done(position: Size, Decoded)
 
-pub locked port Crew = cores.Crew<Job>
+pub locked port Crew = cores.Crew<DecodingJob>
 pub locked port ForPrinter = Queue<News> { handle }
 pub locked port FromLeader = Queue<News> { handle }
 
@@ -32,22 +32,22 @@ fn from_leader(take request: Request<News>) -> Response<News> { FromLeader.handl
 pub fn new_queue() -> Queue<News> { Queue<News>.new(1 << 20) }
 
 // `known` is the index's stations.
-pub fn Job.start(self, known: [Text]) {
+pub fn DecodingJob.start(self, known: [Text]) {
   if not Crew.start(self) { @run(known) }
 }
 
 // Sending only fails once the printing has, and then nobody is listening.
-pub fn Job.run(self, known: [Text]) {
+pub fn DecodingJob.run(self, known: [Text]) {
   decoded = Decoded.day(Frozen.of(@decode(known))) catch reason { Decoded.damaged(reason) }
   if @role == :leads { _ = queue.put(from_leader, :done(@position, decoded)) }
   _ = queue.put(for_printer, :done(@position, decoded))
 }
 
-fn Job.send_early(self, take news: News) {
+fn DecodingJob.send_early(self, take news: News) {
   _ = if @role == :leads { queue.put(from_leader, news) } else { queue.put(for_printer, news) }
 }
 
-fn Job.decode(self, known: [Text]) -> Day {
+fn DecodingJob.decode(self, known: [Text]) -> Day {
   match @key {
     :not_needed => @decode_with(none, known, () => none)
     :ready(day) => @decode_with(day.value, known, () => none)
@@ -57,7 +57,7 @@ fn Job.decode(self, known: [Text]) -> Day {
 
 // The key day is still being decoded. So this starts with just its stations, which the coder needs
 // in order to match them with this day's, and waits for each of its tables as that's asked for.
-fn Job.follow_leader(self, key_date: Date, known: [Text]) -> Day {
+fn DecodingJob.follow_leader(self, key_date: Date, known: [Text]) -> Day {
   // A leader that has no tables has nothing to lend.
   :stations(_, stations) = @hear_leader() else return @decode_with(none, known, () => none)
   key_so_far = Day { date: key_date, stations, tables: :compact([]) }
@@ -69,7 +69,7 @@ fn Job.follow_leader(self, key_date: Date, known: [Text]) -> Day {
   })
 }
 
-fn Job.decode_with<E>(
+fn DecodingJob.decode_with<E>(
   self,
   key: read Day?,
   known: [Text],
@@ -86,7 +86,7 @@ fn Job.decode_with<E>(
 }
 
 // Fails if the leader has, or if the printing has and so the wait is canceled.
-fn Job.hear_leader(self) -> News {
+fn DecodingJob.hear_leader(self) -> News {
   :ok(news) = take queue.pop(from_leader) else fail Unreadable.bad_day(@entry.date)
   if news is :done(_, :damaged(reason)) { fail reason }
   news

@@ -5,9 +5,9 @@ import cores
 import ./input/gatherer { Gatherer }
 import ./input/pieces { Input, Piece }
 import ./input/scanner { Scanned }
-import ./packer { Done, Job, Packer }
+import ./packer { Done, PackingJob, Packer }
 
-type Work = pack(Job) | scan(Piece)
+type Work = pack(PackingJob) | scan(Piece)
 type Finished = packed(Done) | scanned(Scanned)
 
 // Reads standard input if there's no path. The last day is left open, since the next input may add

@@ -9,7 +9,7 @@ import time { Date }
 import ./archive_file { ArchiveFile }
 import ./builder
 import ./changes { AlreadyHas, Feed, PartlyRepaired }
-import ./decoders { Canceled, Crew, ForPrinter, FromLeader, Job, new_queue }
+import ./decoders { Canceled, Crew, ForPrinter, FromLeader, DecodingJob, new_queue }
 import ./index { Unreadable }
 import ./input/gatherer { BadRow, Gatherer, OpenLine }
 import ./intake
@@ -218,7 +218,7 @@ fn unpack(path: Path, options: UnpackOptions) {
   }
 
   with_output(out, output => {
-    with Crew = cores.Crew<Job>.new(), ForPrinter = new_queue(), FromLeader = new_queue() {
+    with Crew = cores.Crew<DecodingJob>.new(), ForPrinter = new_queue(), FromLeader = new_queue() {
       cores.with_threads(
         Crew,
         () => print_days(archive, period, output),

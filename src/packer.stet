@@ -42,18 +42,18 @@ pub fn Packer.add_sorted(edit self, take day: Day) {
   @run_jobs(cores.count())
 }
 
-pub type Job = code(Size) | sort(Size)
+pub type PackingJob = code(Size) | sort(Size)
 pub type Done = coded(Coded) | sorted(Day)
 
 // Returns the jobs that are ready, longest first. Days are coded in multiples of `at_once`, to keep
 // that many cores equally busy. All of the results have to be accepted, in order, before it's
 // called again.
-pub fn Packer.jobs(self, at_once: Size) -> List<Job> {
-  List.filled_by(@uncoded.size - @uncoded.size % at_once, at => Job.code(at))
-    + List.filled_by(@unsorted.size, at => Job.sort(at))
+pub fn Packer.jobs(self, at_once: Size) -> List<PackingJob> {
+  List.filled_by(@uncoded.size - @uncoded.size % at_once, at => PackingJob.code(at))
+    + List.filled_by(@unsorted.size, at => PackingJob.sort(at))
 }
 
-pub fn Packer.run(self, job: Job) -> Done {
+pub fn Packer.run(self, job: PackingJob) -> Done {
   match job {
     :sort(at) => :sorted(@unsorted[at].finish())
     :code(at) => :coded(body.encode(@uncoded[at], @key_for(@uncoded[at].date)?.day))

@@ -15,7 +15,7 @@ type Block = [u8; block_bytes]
 // `fields` are those of `stations`, which seldom change from one day to the next.
 pub type Printer {
   stations: List<Text> = [],
-  fields: Fields = Fields {},
+  fields: StationFields = StationFields {},
   tables_printed: Size = 0,
   buffer: List<u8> = [],
   used: Size = 0,
@@ -27,7 +27,7 @@ pub fn Printer.new() -> Printer { Printer {} }
 pub fn Printer.start_day(edit self, stations: [Text]) {
   if stations == @stations { return }
   @stations = stations
-  @fields = Fields(stations.map(name => field_with_comma(name)))
+  @fields = StationFields(stations.map(name => field_with_comma(name)))
 }
 
 // Prints whichever of the day's tables haven't been.
@@ -71,11 +71,11 @@ fn wide_rows(time: Str, table: day.Table, names: [Text]) -> List<u8> {
 }
 
 // Each station's name and comma. What doesn't fit in a field's `head` is in `tails`.
-data Fields { list: List<Field> = [], tails: List<Block> = [], total_size: Size = 0 }
+data StationFields { list: List<Field> = [], tails: List<Block> = [], total_size: Size = 0 }
 data Field { head: Block, size: u32, first_tail: u32 }
 
-fn Fields.new(names: [Text]) -> Fields {
-  var fields = Fields {}
+fn StationFields.new(names: [Text]) -> StationFields {
+  var fields = StationFields {}
   for name in names {
     first_tail = u32(fields.tails.size)
     fields.list.push(Field { head: first_block(name), size: u32(name.size), first_tail })
@@ -121,7 +121,7 @@ simd fn write_lines(
   time: Field,
   origin: Field,
   cells: [compact.Cell],
-  fields: Fields,
+  fields: StationFields,
   edit out: [u8],
 ) -> Size {
   require time.size <= time_bytes

@@ -5,7 +5,7 @@ import io
 import time { Date }
 import ./body
 import ./coders { Restored }
-import ./decoders { Decoded, Job, Key, Role }
+import ./decoders { Decoded, DecodingJob, Key, Role }
 import ./index { Entry, Index, Unreadable }
 import ./printer { Printer }
 
@@ -114,7 +114,7 @@ fn Progress.launch(
     return
   }
 
-  Job { position, entry, bytes, key, role }.start(@index.stations)
+  DecodingJob { position, entry, bytes, key, role }.start(@index.stations)
   @days[position] = none
 }
 

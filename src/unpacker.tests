@@ -16,7 +16,7 @@ fn unpacked(archive: List<u8>, period: Period) -> Unpacked {
   header = Header.decode(archive[..header_size])
   start = header_size + Int(header.listing_size)
   index = Index.decode(header, archive[header_size..start])
-  with Crew = cores.Crew<Job>.new(), ForPrinter = new_queue(), FromLeader = new_queue() {
+  with Crew = cores.Crew<DecodingJob>.new(), ForPrinter = new_queue(), FromLeader = new_queue() {
     cores.with_threads(
       Crew,
       () => collected(index, archive[start..], period),
@@ -223,7 +223,7 @@ type Harm = flipped_bit | cut_short | bad_sector
 fn harmed(archive: List<u8>, period: Period, date: Date, harm: Harm) -> (Text, Text?) {
   index = index_of(archive)
   bodies = archive.last_items(index.bodies_size())
-  with Crew = cores.Crew<Job>.new(), ForPrinter = new_queue(), FromLeader = new_queue() {
+  with Crew = cores.Crew<DecodingJob>.new(), ForPrinter = new_queue(), FromLeader = new_queue() {
     cores.with_threads(
       Crew,
       () => {

@@ -59,9 +59,10 @@ pub fn Model.write(
   grid = @layout.lay_out(table.rows, false)
   find_usual(table.totals, @background, history.visits, @layout, edit @usual)
   subject = Subject { layout: @layout, totals: table.totals, usual: @usual }
-  loans = options.map(option => Loan { lent: lent_by(@lent, option) })
-  spread = subject.measure_spread(grid, loans[min(1, loans.size - 1)].lent)
-  chosen = cheapest(subject.costs(grid, loans, spread))
+  var offers = List<read Lent>()
+  for option in options { offers.push(lent_by(@lent, option)) }
+  spread = subject.measure_spread(grid, offers[min(1, offers.size - 1)])
+  chosen = cheapest(subject.costs(grid, offers, spread))
 
   spread.write(edit writer.side)
   write_uniform(chosen, options.size - 1, edit writer.side)
@@ -129,7 +130,6 @@ simd fn add_to_background(counts: [u32], layout: Layout, edit background: [F32])
 
 // A table's cells, ready to be tried with each option.
 data Subject { layout: read Layout, totals: read Totals, usual: [u32] }
-data Loan { lent: read Lent }
 
 inline fn counts_at(grid: [u16], place: Place) -> Floats {
   part = grid[place.cell..][..width]
@@ -168,8 +168,8 @@ simd fn Subject.measure_spread(self, grid: [u16], lent: Lent) -> Spread {
 }
 
 // Prices every cell against the very curve that each lender would have it written with.
-simd fn Subject.costs(self, grid: [u16], loans: [Loan], spread: Spread) -> List<Int> {
-  var meter = Meter(loans.size, spread)
+simd fn Subject.costs(self, grid: [u16], offers: [read Lent], spread: Spread) -> List<Int> {
+  var meter = Meter(offers.size, spread)
   @sweep(grid, @layout.diagonal_count(), (place, counts, rooms, usual) => {
     if masks.bitmask_x16(lane => rooms.low[lane] < rooms.high[lane]) == 0 { return }
     for lane in 0..width {
@@ -177,7 +177,7 @@ simd fn Subject.costs(self, grid: [u16], loans: [Loan], spread: Spread) -> List<
     }
 
     means = usual.means(rooms)
-    meter.add(option => loans[option].lent.adjust(means, usual, place))
+    meter.add(option => offers[option].adjust(means, usual, place))
   })
 
   meter.costs()

@@ -81,7 +81,7 @@ pub fn Walk.new<lanes>(take memory: Memory, totals: Totals) -> Walk<lanes> {
 
 pub fn Walk.finish<lanes>(take self) -> Memory { @memory }
 
-pub inline fn Walk.start_row<lanes>(edit self, origin: u16, total: u32, lent: [Loan]) {
+pub inline fn Walk.start_row<lanes>(edit self, origin: u16, total: u32, lent: [MarkedRows]) {
   claim @row_left == total and @columns.left == old @columns.left and @knows_its_room()
 
   @memory.familiar.prefetch(Int(origin) + 1)
@@ -91,8 +91,8 @@ pub inline fn Walk.start_row<lanes>(edit self, origin: u16, total: u32, lent: [L
     @first_tag = 256
   }
 
-  for loan in lent {
-    for each in loan.rows.from(origin) { @tags[destination_of(each)] |= loan.mark }
+  for marked in lent {
+    for each in marked.rows.from(origin) { @tags[destination_of(each)] |= marked.mark }
   }
 
   @origin = origin
@@ -119,7 +119,7 @@ pub inline fn Walk.start_row<lanes>(edit self, origin: u16, total: u32, lent: [L
 }
 
 // A lender's table. Its mark has the bit for its lane.
-pub data Loan { mark: u32, rows: read Rows }
+pub data MarkedRows { mark: u32, rows: read Rows }
 
 // Fills in the sums and the tags of the row's partners, from this slot on.
 inline fn Walk.sum_partners<lanes>(edit self, first: Size) {

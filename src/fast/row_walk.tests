@@ -13,7 +13,7 @@ test "a row's partners each get one position, even when the tags run out and sta
   var walk = Walk<1>(Memory(familiar), table.totals)
   walk.first_tag = (1 << 31) - 256 * u32(1 + rng.below(table.rows.cells.size))
   for origin in 0..40 {
-    walk.start_row(u16(origin), 1, [Loan { mark: 1, rows: table.rows }])
+    walk.start_row(u16(origin), 1, [MarkedRows { mark: 1, rows: table.rows }])
     for column in u16(0)..40 {
       has_trips = seen.counts[origin * 40 + column] + seen.counts[column * 40 + origin] > 0
       position = walk.position_of(column)

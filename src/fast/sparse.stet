@@ -10,7 +10,7 @@ import ../range_coder { Corrupt, Decoder, Encoder, Share, Sink }
 import ../uniform { read_uniform, write_uniform }
 import ./familiar { Familiar }
 import ./history { History, cheapest }
-import ./row_walk { Loan, Memory, Span, Stop, Walk, all_points, escape_point }
+import ./row_walk { MarkedRows, Memory, Span, Stop, Walk, all_points, escape_point }
 
 // There's a lane for every option.
 const lanes = 8
@@ -32,7 +32,7 @@ pub fn Model.write(
 ) {
   @turn_around(options, history)
   var walk = Walk<lanes>(@take_memory(), table.totals)
-  steps = plan(table, loans(options, history, @reversed), edit walk) catch _ {
+  steps = plan(table, marked_rows(options, history, @reversed), edit walk) catch _ {
     panic("a table's cells fit its totals")
   }
 
@@ -52,7 +52,7 @@ pub fn Model.read(
   option = options[read_uniform(options.size - 1, edit decoder)]
   @turn_around([option], history)
   var walk = Walk<1>(@take_memory(), totals)
-  rows = read_rows(totals, loans([option], history, @reversed), edit walk, edit decoder)
+  rows = read_rows(totals, marked_rows([option], history, @reversed), edit walk, edit decoder)
   @memory = walk.finish()
   (rows, option)
 }
@@ -67,11 +67,15 @@ fn Model.turn_around(edit self, options: [Lender?], history: History) {
   }
 }
 
-fn loans(options: [Lender?], history: History, reversed: Map<Lender, Rows>) -> List<Loan> {
-  var all = List<Loan>()
+fn marked_rows(
+  options: [Lender?],
+  history: History,
+  reversed: Map<Lender, Rows>,
+) -> List<MarkedRows> {
+  var all = List<MarkedRows>()
   for lane, option in options {
     lender = option else continue
-    all.push(Loan {
+    all.push(MarkedRows {
       mark: u32(1) << lane,
       rows: reversed.get(lender) else history.find(lender).rows,
     })
@@ -84,7 +88,7 @@ fn loans(options: [Lender?], history: History, reversed: Map<Lender, Rows>) -> L
 // as an escape, and then as its position out of those before the cursor.
 data Step { starts: [u32; lanes], ends: [u32; lanes], position: u32 = 0, cursor: u32 = 1 }
 
-simd fn plan(table: Table, lent: [Loan], edit walk: Walk<lanes>) -> List<Step> {
+simd fn plan(table: Table, lent: [MarkedRows], edit walk: Walk<lanes>) -> List<Step> {
   simd512.enable()
   var steps = List<Step>(), targets = List<u64>()
   steps.reserve(table.rows.cells.size + table.totals.trips)
@@ -174,7 +178,12 @@ fn write_steps<S: Sink>(steps: [Step], lane: Int, edit sink: S) {
 
 inline fn share(start: Int, end: Int) -> Share { Share { start, end, total: all_points } }
 
-simd fn read_rows(totals: Totals, lent: [Loan], edit walk: Walk<1>, edit decoder: Decoder) -> Rows {
+simd fn read_rows(
+  totals: Totals,
+  lent: [MarkedRows],
+  edit walk: Walk<1>,
+  edit decoder: Decoder,
+) -> Rows {
   simd512.enable()
   var starts: List<u32> = [0], cells = List<Cell>()
   starts.reserve_exact(totals.origins.size)

@@ -104,7 +104,7 @@ test "no permitted option would have been written in fewer bytes" (seed: u32) {
     var decoder = Decoder.new(bytes)
     chosen = read_uniform(options.size - 1, edit decoder)
 
-    steps = plan(table, loans(options, history, model.reversed), edit walk)
+    steps = plan(table, marked_rows(options, history, model.reversed), edit walk)
     sizes = List.filled_by(options.size, lane => {
       var out = Encoder.new()
       write_steps(steps, lane, edit out)

@@ -2,7 +2,7 @@
 
 import ../day { Table, hours_per_day }
 import ./history { History }
-import ./model { Borrowed, Model }
+import ./model { Choices, Model }
 import ../range_coder { Decoder, Encoder }
 import ../uniform
 
@@ -15,18 +15,18 @@ pub fn encode(tables: [Table], take history: History) -> List<u8> {
   encoder.finish()
 }
 
-// Returns the tables, and what each one borrowed.
-pub fn decode(bytes: [u8], take history: History) -> (List<Table>, List<Borrowed>) {
+// Returns the tables, and the options that each was written with.
+pub fn decode(bytes: [u8], take history: History) -> (List<Table>, List<Choices>) {
   var decoder = Decoder.new(bytes), model = Model(history)
-  var tables = List<Table>(), borrowings = List<Borrowed>()
+  var tables = List<Table>(), choices = List<Choices>()
   hours = uniform.read_uniform(all_hours, edit decoder)
   for hour in 0..hours_per_day {
     if (hours >> hour) & 1 == 0 { continue }
-    (table, borrowed) = model.read(hour, edit decoder)
+    (table, chosen) = model.read(hour, edit decoder)
     tables.push(table)
-    borrowings.push(borrowed)
+    choices.push(chosen)
   }
 
   decoder.finish()
-  (tables, borrowings)
+  (tables, choices)
 }

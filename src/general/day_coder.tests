@@ -2,7 +2,7 @@ import ../day { Day }
 import ../samples { Row, monday, parse, patterned, text_of, turned_around }
 
 // Returns what each table borrowed.
-fn round_trip(tables: [Table], history: History) -> List<Borrowed> {
+fn round_trip(tables: [Table], history: History) -> List<Choices> {
   (restored, borrowings) = decode(encode(tables, history), history)
   expect restored == tables
   borrowings
@@ -30,7 +30,7 @@ const stations = 10
 test "each table borrows from the one that it resembles" {
   tables = [patterned(7, 1), patterned(8, 2), patterned(9, 2), turned_around(patterned(17, 1))]
   borrowings = round_trip(tables, History(stations))
-  expect borrowings[0] == Borrowed { totals: none, cells: none }
+  expect borrowings[0] == Choices { totals: none, cells: none }
   expect borrowings[2].totals == :earlier(8) and borrowings[2].cells?.lender == :earlier(8)
   expect borrowings[3].totals == :reversed(7) and borrowings[3].cells?.lender == :reversed(7)
 }

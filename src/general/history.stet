@@ -12,7 +12,7 @@ pub table Trust | doubt: F32 {
   heavy         | 3.0
 }
 
-pub data Loan { lender: Lender, trust: Trust }
+pub data TrustedLender { lender: Lender, trust: Trust }
 
 data Seen { table: Table, totals: Totals }
 
@@ -73,19 +73,19 @@ pub fn History.total_options(self, hour: Hour) -> List<Lender?> {
 }
 
 // Returns the ways to predict the next table's cells. The first borrows nothing.
-pub fn History.cell_options(self, hour: Hour) -> List<Loan?> {
+pub fn History.cell_options(self, hour: Hour) -> List<TrustedLender?> {
   claim result.has(none) and every lender in @lenders(hour) {
-    every trust: Trust { result.has(Loan { lender, trust }) }
+    every trust: Trust { result.has(TrustedLender { lender, trust }) }
   }
 
-  var options: List<Loan?> = [none]
+  var options: List<TrustedLender?> = [none]
   for at, lender in @lenders(hour) {
     invariant options.has(none)
     invariant every done in @lenders(hour)[..at] {
-      every trust: Trust { options.has(Loan { lender: done, trust }) }
+      every trust: Trust { options.has(TrustedLender { lender: done, trust }) }
     }
 
-    for trust in Trust.all { options.push(Loan { lender, trust }) }
+    for trust in Trust.all { options.push(TrustedLender { lender, trust }) }
   }
 
   options
@@ -132,12 +132,12 @@ pub fn History.baseline(self, grid: Grid) -> List<F32> {
 
 // Scales each cell of the baseline by how much busier that pair was in the lender than the
 // lender's own totals would suggest.
-pub fn History.estimates(self, grid: Grid, baseline: [F32], option: Loan?) -> List<F32> {
-  loan = option else return copy baseline
-  lent = lay_out(@find(loan.lender).table, grid, loan.lender is :reversed(_))
+pub fn History.estimates(self, grid: Grid, baseline: [F32], option: TrustedLender?) -> List<F32> {
+  trusted = option else return copy baseline
+  lent = lay_out(@find(trusted.lender).table, grid, trusted.lender is :reversed(_))
   var weights = copy baseline
   fit(edit weights, lent.row_totals, lent.column_totals)
-  reweigh(edit weights, lent.counts, baseline, loan.trust.doubt)
+  reweigh(edit weights, lent.counts, baseline, trusted.trust.doubt)
   grid.estimates(weights)
 }
 

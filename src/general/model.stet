@@ -6,8 +6,8 @@
 import ./cells
 import ../day { Hour, Table, Trips }
 import ./grid { Grid, Totals }
-import ./history { History, Loan }
-import ../lenders { Lender }
+import ./history { History, TrustedLender }
+import ../lenders { Borrowed, Lender }
 import ../range_coder { Corrupt, Decoder, Encoder, Meter, Sink }
 import ./spreads { Spreads }
 import ./totals as totals_coder
@@ -22,7 +22,10 @@ pub type Model {
 
 pub fn Model.new(take history: History) -> Model { Model { history } }
 
-pub data Borrowed { totals: Lender?, cells: Loan? }
+// The options that a table was written with.
+pub data Choices { totals: Lender?, cells: TrustedLender? }
+
+pub fn Choices.lenders(self) -> Borrowed { Borrowed { totals: @totals, cells: @cells?.lender } }
 
 // A table's cells, ready to be tried with each option.
 data Subject { grid: Grid, counts: List<Trips>, baseline: List<F32> }
@@ -38,15 +41,15 @@ pub fn Model.write(edit self, table: Table, edit encoder: Encoder) {
 
   grid = Grid(totals)
   subject = Subject { counts: grid.counts_of(table), baseline: @history.baseline(grid), grid }
-  loans = @history.cell_options(table.hour)
-  loan = @cheapest_for_cells(subject, loans)
-  uniform.write_uniform(loan, loans.size - 1, edit encoder)
-  @cell_spreads = @write_cells(subject, loans[loan], edit encoder)
+  options = @history.cell_options(table.hour)
+  chosen = @cheapest_for_cells(subject, options)
+  uniform.write_uniform(chosen, options.size - 1, edit encoder)
+  @cell_spreads = @write_cells(subject, options[chosen], edit encoder)
 
   @history.add(table, totals)
 }
 
-pub fn Model.read(edit self, hour: Hour, edit decoder: Decoder) -> (Table, Borrowed) {
+pub fn Model.read(edit self, hour: Hour, edit decoder: Decoder) -> (Table, Choices) {
   trips = uniform.read_number(edit decoder)
   if trips == 0 or @history.station_count == 0 { fail Corrupt {} }
 
@@ -58,13 +61,13 @@ pub fn Model.read(edit self, hour: Hour, edit decoder: Decoder) -> (Table, Borro
   totals = Totals { origins, destinations }
 
   grid = Grid(totals)
-  loans = @history.cell_options(hour)
-  loan = loans[uniform.read_uniform(loans.size - 1, edit decoder)]
-  estimates = @history.estimates(grid, @history.baseline(grid), loan)
+  options = @history.cell_options(hour)
+  option = options[uniform.read_uniform(options.size - 1, edit decoder)]
+  estimates = @history.estimates(grid, @history.baseline(grid), option)
   table = Table(hour, cells.read(grid, estimates, edit @cell_spreads, edit decoder))
 
   @history.add(table, totals)
-  (table, Borrowed { totals: lender, cells: loan })
+  (table, Choices { totals: lender, cells: option })
 }
 
 fn Model.cheapest_for_totals(self, totals: Totals, options: [Lender?]) -> Int {
@@ -75,7 +78,7 @@ fn Model.cheapest_for_totals(self, totals: Totals, options: [Lender?]) -> Int {
   options.find_min_by(option => @totals_cost(totals, option)) else panic("there's always an option")
 }
 
-fn Model.cheapest_for_cells(self, subject: Subject, options: [Loan?]) -> Int {
+fn Model.cheapest_for_cells(self, subject: Subject, options: [TrustedLender?]) -> Int {
   claim every option in options {
     @cells_cost(subject, options[result]) <= @cells_cost(subject, option)
   }
@@ -90,7 +93,7 @@ fn Model.totals_cost(self, totals: Totals, option: Lender?) -> Int {
   meter.cost()
 }
 
-fn Model.cells_cost(self, subject: Subject, option: Loan?) -> Int {
+fn Model.cells_cost(self, subject: Subject, option: TrustedLender?) -> Int {
   var meter = Meter.new()
   _ = @write_cells(subject, option, edit meter)
   meter.cost()
@@ -105,7 +108,12 @@ fn Model.write_totals<S: Sink>(self, totals: Totals, option: Lender?, edit sink:
   spreads
 }
 
-fn Model.write_cells<S: Sink>(self, subject: Subject, option: Loan?, edit sink: S) -> Spreads {
+fn Model.write_cells<S: Sink>(
+  self,
+  subject: Subject,
+  option: TrustedLender?,
+  edit sink: S,
+) -> Spreads {
   var spreads = @cell_spreads
   estimates = @history.estimates(subject.grid, subject.baseline, option)
   cells.write(subject.counts, subject.grid, estimates, edit spreads, edit sink)

@@ -42,12 +42,11 @@ test "no permitted option would have been written in fewer bytes" (seed: u32) {
       grid,
     }
 
-    loans = permitted.flat_map(option => Trust.all.map(trust => option.map(lender => Loan {
-      lender,
-      trust,
-    })))
+    trusted = permitted.flat_map(
+      option => Trust.all.map(trust => option.map(lender => TrustedLender { lender, trust }))
+    )
 
-    for option in loans {
+    for option in trusted {
       expect size_written((edit out) => { _ = before.write_cells(subject, chosen.cells, edit out) })
         <= size_written((edit out) => { _ = before.write_cells(subject, option, edit out) })
     }
