@@ -37,8 +37,15 @@ pub const last_edge: F32 = 1e9
 
 pub data Curve { mean: F32, padded_mean: F32, slope: F32, intercept: F32 }
 
+pub inline fn intercept_for(mean: F32, slope: F32) -> F32 {
+  (-slope).mul_add(root(mean + 0.5), middle_exponent)
+}
+
 pub inline fn Curve.new(mean: F32, slope: F32, spread: Spread) -> Curve {
-  intercept = (-slope).mul_add(root(mean + 0.5), middle_exponent)
+  Curve.with_intercept(mean, slope, intercept_for(mean, slope), spread)
+}
+
+pub inline fn Curve.with_intercept(mean: F32, slope: F32, intercept: F32, spread: Spread) -> Curve {
   Curve { mean, padded_mean: mean + zero_weight * spread.base, slope, intercept }
 }
 

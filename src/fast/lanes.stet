@@ -35,11 +35,13 @@ pub const escape_chance: F32 = 1.0 / F32(min_range)
 // A count is certain to be in `low..=high`. If those meet, it takes no step.
 data Forecast { low: F32, high: F32, curve: Curve }
 
-// A forecast for each lane.
+// A forecast for each lane. `set` fills in the first four fields, and then `shape_curves` works out
+// the rest, in a loop of its own.
 pub type Forecasts {
   low: Floats = zeros,
   high: Floats = zeros,
   mean: Floats = zeros,
+  size: Floats = zeros,
   padded_mean: Floats = zeros,
   slope: Floats = zeros,
   intercept: Floats = zeros,
@@ -47,15 +49,14 @@ pub type Forecasts {
 
 pub fn Forecasts.new() -> Forecasts { Forecasts {} }
 
-// The slope holds the size, until `shape_curves` has been called.
 pub inline fn Forecasts.set(edit self, lane: Int, low: F32, high: F32, mean: F32, size: F32) {
-  (@low[lane], @high[lane], @mean[lane], @slope[lane]) = (low, high, mean, size)
+  (@low[lane], @high[lane], @mean[lane], @size[lane]) = (low, high, mean, size)
 }
 
 pub inline fn shape_curves(edit all: [Forecasts], spread: Spread) {
   for edit forecasts in all {
     for lane in 0..width {
-      curve = Curve(forecasts.mean[lane], slope_for(spread, forecasts.slope[lane]), spread)
+      curve = Curve(forecasts.mean[lane], slope_for(spread, forecasts.size[lane]), spread)
       forecasts.padded_mean[lane] = curve.padded_mean
       forecasts.slope[lane] = curve.slope
       forecasts.intercept[lane] = curve.intercept

@@ -1,6 +1,6 @@
 // Measures what lanes.stet would write, without writing it, under several options at once.
 
-import ./curve { Curve, edge_of, first_edge, last_edge, slope_for }
+import ./curve { Curve, edge_of, first_edge, intercept_for, last_edge, slope_for }
 import ./lanes { escape_chance, least_chance }
 import ./spread { Spread }
 import ./vectors { Floats, reciprocal, width, zeros }
@@ -39,22 +39,21 @@ pub inline fn Meter.set(edit self, lane: Int, count: F32, low: F32, high: F32, s
   @chances_if_rare[lane] = escape_chance * reciprocal(high - low + 1.0)
 }
 
-// Adds the counts that have been set in every lane, given each option's means for them.
+// Adds the counts that have been set in every lane, given each option's means for them. Each stage
+// has a loop of its own, since a processor overlaps the passes of a short loop, but stalls on one
+// long chain of arithmetic.
 pub inline fn Meter.add(edit self, means: fn(Int) -> Floats) {
   for option, edit trial in @trials { trial.means = means(option) }
   for edit trial in @trials {
     for lane in 0..width {
-      trial.intercepts[lane] = Curve(trial.means[lane], @slopes[lane], @spread).intercept
+      trial.intercepts[lane] = intercept_for(trial.means[lane], @slopes[lane])
     }
   }
 
   for edit trial in @trials {
     for lane in 0..width {
-      curve = Curve {
-        ..Curve(trial.means[lane], @slopes[lane], @spread),
-        intercept: trial.intercepts[lane],
-      }
-
+      curve =
+        Curve.with_intercept(trial.means[lane], @slopes[lane], trial.intercepts[lane], @spread)
       trial.chances[lane] = curve.chance_between(@from_edges[lane], @to_edges[lane])
     }
   }
