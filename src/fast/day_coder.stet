@@ -1,20 +1,17 @@
-// Codes a day of compact tables: a bit for each hour that has one, and then each table's totals and
-// cells.
+// Codes a day of compact tables: the hours that have one, and then each table's totals and cells.
 //
 // Each function here takes `next_key`, which gives the key day's tables in turn. They have to be on
 // the day's own stations.
 
 import ../compact { Table }
-import ../day { Hour, hours_per_day }
+import ../day { Hour }
+import ../hours { read_hours, write_hours }
 import ../lenders { Borrowed }
-import ../uniform { read_uniform, write_uniform }
 import ./dense
 import ./history { History, Visits }
 import ./lanes { Reader, Writer }
 import ./sparse
 import ./totals as totals_coder
-
-const all_hours = (1 << hours_per_day) - 1
 
 // What both the encoder and the decoder know before each table, apart from the day's own tables.
 pub type Knowledge { visits: Visits, model: Model, key_day: List<Table> = [] }
@@ -45,7 +42,7 @@ fn Knowledge.catch_up<E>(edit self, hour: Hour, next_key: fn() -> Table? fails E
 
 pub fn encode(tables: [Table], take known: Knowledge, next_key: fn() -> Table?) -> List<u8> {
   var writer = Writer.new()
-  write_uniform(tables.sum(table => 1 << table.hour), all_hours, edit writer.side)
+  write_hours(tables.map(table => table.hour), edit writer.side)
   for at, table in tables {
     known.catch_up(table.hour, next_key)
     known.write_table(table, tables[..at], edit writer)
@@ -62,7 +59,7 @@ pub fn decode<E>(
   preview: fn(Table),
 ) -> (List<Table>, List<Borrowed>) {
   var reader = Reader.new(bytes), tables = List<Table>(), borrowings = List<Borrowed>()
-  for hour in read_hours(edit reader) {
+  for hour in read_hours(edit reader.side) {
     known.catch_up(hour, next_key)
     (table, borrowed) = known.read_table(hour, tables, edit reader)
     preview(table)
@@ -91,7 +88,7 @@ pub fn reads_back(
   }
 
   var reader = Reader.new(bytes)
-  hours = read_hours(edit reader)
+  hours = read_hours(edit reader.side)
   if hours.size != tables.size { return false }
   for at, hour in hours {
     known.catch_up(hour, next_key)
@@ -101,11 +98,6 @@ pub fn reads_back(
 
   reader.finish()
   true
-}
-
-fn read_hours(edit reader: Reader) -> List<Hour> {
-  bits = read_uniform(all_hours, edit reader.side)
-  List.filled_by(hours_per_day, hour => Hour(hour)).filter(hour => (bits >> hour) & 1 == 1)
 }
 
 fn Knowledge.write_table(edit self, table: Table, today: [Table], edit writer: Writer) {

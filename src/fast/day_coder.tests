@@ -96,7 +96,7 @@ fn forged_with_one_cell(origin: Int, destination: Int, trips: u32, known: Knowle
   }
 
   var writer = Writer.new()
-  write_uniform(1 << 8, all_hours, edit writer.side)
+  write_hours([8], edit writer.side)
   totals_coder.write(
     totals,
     [none],

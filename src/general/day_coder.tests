@@ -1,4 +1,4 @@
-import ../day { Day }
+import ../day { Day, hours_per_day }
 import ../samples { Row, monday, parse, patterned, text_of, turned_around }
 
 // Returns what each table borrowed.
