@@ -27,10 +27,7 @@ pub fn permitted(hour: Hour, today: [Summary], key_hours: [Hour]) -> List<Lender
     }
   }
 
-  // Once there's been a morning table, one is offered in reverse.
-  claim if today.any(table => table.hour < 12) { result.any(lender => lender is :reversed(0..=11)) }
-
-  // So is the busiest of them, or one that's as busy.
+  // Once there's been a morning table, the busiest is offered in reverse, or one that's as busy.
   claim every table in today {
     if table.hour < 12 {
       today.any(
