@@ -1,6 +1,4 @@
-import crc
-import ./index { Index }
-import ./samples { archive_of, feed_of }
+import ./samples { archive_of, feed_of, forged_archive_of }
 
 const key_day = "2026-01-07,8,Elm,Oak,12\n"
 const thursday = "2026-01-08,8,Elm,Oak,9\n2026-01-08,17,Oak,Elm,8\n"
@@ -38,13 +36,7 @@ test "any other counts differ, and need --replace" {
 }
 
 test "a day that can't be decoded counts as damaged, though its checksum matches" {
-  var stored = archive_of(key_day)
-  stored.bodies.extend([0, 0, 0, 0, 0, 0, 0, 0, 0])
-  date = stored.index.entries[0].date
-  var forged = Index.new()
-  forged.stations = stored.index.stations
-  expect forged.add(date, none, stored.bodies.size, crc.crc32(0, stored.bodies), :general)
-  stored.index = forged
+  stored = forged_archive_of(key_day)
   expect find(stored, feed_of(key_day), false) fails Unreadable.bad_day(_)
   expect find(stored, feed_of(key_day), true).values() == [:replaced]
 }

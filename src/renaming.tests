@@ -1,7 +1,5 @@
-import crc
-import ./index { Index }
 import ./rows { Duplicate }
-import ./samples { archive_of, monday, parse }
+import ./samples { forged_archive_of, monday, parse }
 
 // Each row is `hour,origin,destination,trips`.
 fn day_of(rows: [Text]) -> Day { parse(rows.map(row => "{monday},{row}\n").join(""))[0] }
@@ -42,11 +40,6 @@ test "two rows that would meet are refused, and not added up" {
 }
 
 test "a day that can't be decoded is reported, though its checksum matches" {
-  var stored = archive_of("{monday},8,Elm,Ash,12\n")
-  stored.bodies.extend([0, 0, 0, 0, 0, 0, 0, 0, 0])
-  var forged = Index.new()
-  forged.stations = stored.index.stations
-  expect forged.add(monday, none, stored.bodies.size, crc.crc32(0, stored.bodies), :general)
-  stored.index = forged
+  stored = forged_archive_of("{monday},8,Elm,Ash,12\n")
   expect elm_to_oak.changed_days(stored) fails Unreadable.bad_day(_)
 }

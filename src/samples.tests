@@ -1,9 +1,11 @@
 // Days for the other tests to use.
+import crc
 import random
 import time { Date }
 import ./archive { Archive }
 import ./changes { Feed }
 import ./day { Cell, Day, Hour, Table }
+import ./index { Index }
 import ./input/draft { Draft }
 import ./input/gatherer { Gatherer }
 import ./input/scanner { Scanner }
@@ -25,10 +27,23 @@ pub fn drafts(text: [u8]) -> List<Draft> {
 
 pub fn archive_of(text: [u8]) -> Archive { feed_of(text).archive }
 
-pub fn feed_of(text: [u8]) -> Feed {
+pub fn feed_of(text: [u8]) -> Feed { Feed(packer_of(text)) }
+
+pub fn packer_of(text: [u8]) -> Packer {
   var packer = Packer.new()
   for draft in drafts(text) { packer.add(draft) }
-  Feed(packer)
+  packer
+}
+
+// Makes an archive of one small day that can't be decoded, though its checksum matches.
+pub fn forged_archive_of(text: [u8]) -> Archive {
+  genuine = archive_of(text)
+  bodies = genuine.bodies + List.filled(9, u8(0))
+  var index = Index.new()
+  index.stations = genuine.index.stations
+  date = genuine.index.entries[0].date
+  expect index.add(date, none, bodies.size, crc.crc32(0, bodies), :general)
+  Archive { index, bodies }
 }
 
 pub fn printed(day: Day) -> List<u8> {

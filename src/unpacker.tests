@@ -1,43 +1,73 @@
 import crc
 import ./decoders { Crew, ForPrinter, FromLeader, new_queue }
 import ./index { Header, header_size }
-import ./packer { NoTrips, Packer }
-import ./samples { Row, drafts, monday, text_of, tidy_text_of }
+import ./packer { NoTrips }
+import ./samples { Row, monday, packer_of, text_of, tidy_text_of }
 
-fn pack(text: Str) -> List<u8> {
-  var packer = Packer.new()
-  for draft in drafts(text) { packer.add(draft) }
-  packer.finish()
+fn pack(text: Str) -> List<u8> { packer_of(text).finish() }
+
+fn index_of(archive: [u8]) -> Index {
+  header = Header.decode(archive)
+  Index.decode(header, archive[header_size..][..header.listing_size])
 }
 
-data Unpacked { text: Text = "", dates_read: List<Date> = [] }
+fn bodies_start(archive: [u8]) -> Int { header_size + Int(Header.decode(archive).listing_size) }
 
-fn unpacked(archive: List<u8>, period: Period) -> Unpacked {
-  header = Header.decode(archive[..header_size])
-  start = header_size + Int(header.listing_size)
-  index = Index.decode(header, archive[header_size..start])
+data Unpacked { text: Text, dates_read: List<Date>, failure: Failure? }
+type Failure = damaged(Unreadable) | other(message: Text)
+
+// What may happen to a day as it's read.
+type Harm = flipped_bit | cut_short | bad_sector
+
+// Unpacks on threads, as main does. If that fails, the result still has what was printed.
+fn try_unpacking(archive: [u8], period: Period, harms: Map<Date, Harm>) -> Unpacked {
+  index = index_of(archive)
   with Crew = cores.Crew<DecodingJob>.new(), ForPrinter = new_queue(), FromLeader = new_queue() {
     cores.with_threads(
       Crew,
-      () => collected(index, archive[start..], period),
+      () => collected(index, archive[bodies_start(archive)..], period, harms),
       job => job.run(index.stations),
     )
   }
 }
 
-fn collected(index: Index, bodies: [u8], period: Period) -> Unpacked {
-  var text = List<u8>(), dates_read = List<Date>()
+fn collected(index: Index, bodies: [u8], period: Period, harms: Map<Date, Harm>) -> Unpacked {
+  var text = List<u8>(), dates_read = List<Date>(), failure: Failure? = none
   unpack(
     index,
     period,
     entry => {
       dates_read.push(entry.date)
-      copy bodies[entry.offset..][..entry.size]
+      read_harmed(bodies, entry, harms.get(entry.date))
     },
     piece => text.extend(piece),
-  )
+  ) catch error {
+    failure = match error {
+      Unreadable(reason) => Failure.damaged(reason)
+      else => Failure.other("{error}")
+    }
+  }
 
-  Unpacked { text: text.into_text_lossy(), dates_read }
+  Unpacked { text: text.into_text_lossy(), dates_read, failure }
+}
+
+fn read_harmed(bodies: [u8], entry: Entry, harm: Harm?) -> List<u8> {
+  var bytes = copy bodies[entry.offset..][..entry.size]
+  match harm else return bytes {
+    :flipped_bit => bytes[entry.size / 2] ^= 1
+    :cut_short => fail Unreadable.bad_day(entry.date)
+    :bad_sector => fail io.error("./{entry.date}", :busy)
+  }
+
+  bytes
+}
+
+fn unpacked(archive: [u8], period: Period) -> Unpacked {
+  result = try_unpacking(archive, period, Map())
+  match result.failure else return result {
+    :damaged(reason) => fail reason
+    :other(message) => panic("only damage can fail it, but {message}")
+  }
 }
 
 // Returns none if the rows have no trips, which has to be just when they're refused.
@@ -94,7 +124,7 @@ test "any day is restored from itself and at most one key day" {
 
 test "a flipped bit in any day is reported" {
   archive = pack(seventy_days()[..3].join(""))
-  for at in header_size + Int(Header.decode(archive).listing_size)..archive.size {
+  for at in bodies_start(archive)..archive.size {
     var damaged = copy archive
     damaged[at] ^= u8(1) << (at % 8)
     expect unpacked(damaged, Period {}) fails :bad_day(_)
@@ -123,7 +153,7 @@ test "an archive in the second version still unpacks, with each of its coders" {
 test "damage that moves a table to another hour is reported" {
   var archive = pack("2026-01-05,17,a,b,5")
   other = pack("2026-01-05,16,a,b,5")
-  start = header_size + Int(Header.decode(archive).listing_size)
+  start = bodies_start(archive)
   archive[start..].copy_from(other[start..])
   expect unpacked(archive, Period {}) fails :bad_day(_)
 }
@@ -145,11 +175,6 @@ fn busy_days(coder: index.Coder) -> List<Text> {
   })
 }
 
-fn index_of(archive: [u8]) -> Index {
-  header = Header.decode(archive)
-  Index.decode(header, archive[header_size..][..header.listing_size])
-}
-
 test "a day that's decoded along with its key day comes back, however the threads take turns" {
   set_time_limit(120s)
   coder = each(index.Coder.dense, index.Coder.sparse)
@@ -164,7 +189,7 @@ test "a day that's decoded along with its key day comes back, however the thread
 
 test "damage to a key day is reported for a day that's decoded along with it" {
   var archive = pack(busy_days(:dense).join(""))
-  archive[archive.size - index_of(archive).bodies_size() + 100] ^= 1
+  archive[bodies_start(archive) + 100] ^= 1
   expect unpacked(archive, Period { from: monday.plus_days(2) }) fails :bad_day(Date { day: 5, .. })
 }
 
@@ -217,44 +242,6 @@ test "large days come back under their own dates, whichever days the calendar ha
   }
 }
 
-type Harm = flipped_bit | cut_short | bad_sector
-
-// Returns what's printed, and the failure's message, if one day can't be restored.
-fn harmed(archive: List<u8>, period: Period, date: Date, harm: Harm) -> (Text, Text?) {
-  index = index_of(archive)
-  bodies = archive.last_items(index.bodies_size())
-  with Crew = cores.Crew<DecodingJob>.new(), ForPrinter = new_queue(), FromLeader = new_queue() {
-    cores.with_threads(
-      Crew,
-      () => {
-        var text = List<u8>(), message: Text? = none
-        unpack(
-          index,
-          period,
-          entry => read_harmed(bodies, entry, if entry.date == date { harm } else { none }),
-          piece => text.extend(piece),
-        ) catch failure {
-          message = "{failure}"
-        }
-
-        (text.into_text_lossy(), message)
-      },
-      job => job.run(index.stations),
-    )
-  }
-}
-
-fn read_harmed(bodies: [u8], entry: Entry, harm: Harm?) -> List<u8> {
-  var bytes = copy bodies[entry.offset..][..entry.size]
-  match harm else return bytes {
-    :flipped_bit => bytes[entry.size / 2] ^= 1
-    :cut_short => fail Unreadable.bad_day(entry.date)
-    :bad_sector => fail io.error("./{entry.date}", :busy)
-  }
-
-  bytes
-}
-
 // The key days are Saturday's and Monday's. Wednesday is small enough for the general coder.
 test "every wanted day is printed, up to the first that needs a harmed one" {
   set_time_limit(120s)
@@ -268,9 +255,11 @@ test "every wanted day is printed, up to the first that needs a harmed one" {
         bad == at or bad == if dates[at].weekday() >= 6 { 0 } else { 2 }
       })
 
-      (text, message) = harmed(archive, Period { from: dates[first] }, bad_date, harm)
-      expect text == days[first..(lost else days.size)].join("")
-      expect message?.contains("{bad_date}") == lost.map(_ => true)
+      result =
+        try_unpacking(archive, Period { from: dates[first] }, Map.of_pairs([(bad_date, harm)]))
+      expect result.text == days[first..(lost else days.size)].join("")
+      expect result.failure.map(failure => "{failure}".contains("{bad_date}"))
+        == lost.map(_ => true)
     }
   }
 }
