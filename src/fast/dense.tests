@@ -3,31 +3,6 @@ import ../rivals { Puzzle }
 import ../samples { blended, blended_key_day, each_small_table, permitted_by_hour }
 import ./history { Visits }
 
-test "a cell takes a step exactly if the totals leave it open, in every table of up to 6 trips" {
-  layout = Layout(3)
-  (visits, background) = (Visits(3), Model(3).background)
-  lent = lay_out(none, History { key_day: [], today: [], visits }, layout)
-  each_small_table((own, rivals) => {
-    totals = Table.from_wide(samples.table_of(own), 3).totals
-    var sum = 0, usual = List.filled(layout.size, u32(0))
-    find_usual(totals, background, visits, layout, edit usual)
-    plan = Plan { layout, totals, lent, spread: Spread.nearest(1.0, 0.0) }
-    plan.walk(edit usual, (_, forecasts, edit counts) => {
-      counts[0] = zeros
-      for lane in 0..width {
-        row = max(sum - 2, 0) + lane
-        at = row * 3 + sum - row
-        is_cell = row <= min(sum, 2)
-        if is_cell { counts[0][lane] = F32(own[at]) }
-        expect forecasts[0].is_open(lane)
-          == (is_cell and rivals.any(rival => rival[..at] == own[..at] and rival[at] != own[at]))
-      }
-
-      sum += 1
-    })
-  })
-}
-
 // Gives `check` each lane's forecasts and its number, with its row and column unless it's padding.
 fn each_forecast(puzzle: Puzzle, check: fn(Forecasts, Int, (Int, Int)?)) {
   stations = puzzle.stations
@@ -53,7 +28,22 @@ fn each_forecast(puzzle: Puzzle, check: fn(Forecasts, Int, (Int, Int)?)) {
   })
 }
 
-test "and in tables that fill one vector, two or three" {
+test "a cell takes a step exactly if the totals leave it open, in every table of up to 6 trips" {
+  each_small_table((own, rivals) => {
+    each_forecast(Puzzle(own), (forecasts, lane, place) => {
+      (row, column) = place else {
+        expect not forecasts.is_open(lane)
+        return
+      }
+
+      at = row * 3 + column
+      expect forecasts.is_open(lane)
+        == rivals.any(rival => rival[..at] == own[..at] and rival[at] != own[at])
+    })
+  })
+}
+
+test "a cell takes a step exactly if the totals leave it open, in tables of one to three vectors" {
   var rng = random.new(each(0..8))
   stations = each(15, 16, 17, 32, 35)
   puzzle = Puzzle.uneven(stations, edit rng)
