@@ -33,7 +33,7 @@ test "a day that's damaged or cut short isn't copied under a new checksum" {
   }
 }
 
-test "nor is a day whose index has lost one of its stations, or lists one twice" {
+test "a day isn't copied if its index has lost one of its stations, or lists one twice" {
   var archive = archive_of("2026-01-05,8,a,b,1\n")
   archive.index.stations = ["a"]
   expect copied(archive, 0) fails :bad_day(_)

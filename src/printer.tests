@@ -22,7 +22,7 @@ test "a compact day prints as a wide one does" (name_sizes: [u8; 5], counts: Lis
   expect_same_as_wide(name_sizes.map(size => Int(size)), counts)
 }
 
-test "so does one that takes many pieces, with names of every size up to three blocks" {
+test "a compact day of many pieces prints as a wide one does, with names of up to three blocks" {
   expect_same_as_wide(
     List.filled_by(95, size => size),
     List.filled_by(95 * 95, at => u16(at % 1100)),

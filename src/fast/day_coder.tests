@@ -67,7 +67,7 @@ test "a stream with any byte changed is refused, or gives tables that match thei
   }
 }
 
-test "so is one with several bytes changed, on more than a vector of stations and with a key day" (
+test "a larger stream with a key day and several bytes changed gives only tables that match their totals" (
   seed: u32,
 ) {
   var rng = random.new(seed)

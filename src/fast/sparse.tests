@@ -52,7 +52,7 @@ fn steps_needed(edit puzzle: Puzzle, skipped: [Int], at: Int) -> Int {
   steps
 }
 
-test "and in tables that fill one block of columns, two or three" {
+test "a step is taken exactly if the totals leave it open, in one to three blocks of columns" {
   var rng = random.new(each(0..8))
   stations = each(31, 32, 33, 70)
   var memory = Memory(Familiar(stations))

@@ -26,7 +26,9 @@ test "totals come back, and borrow from the table that they resemble" {
   expect round_trip(Table.from_wide(evening, size), today) == :reversed(7)
 }
 
-test "so do a single station's" { _ = round_trip(Table.from_wide(patterned(7, 1, 1), 1), []) }
+test "a single station's totals come back" {
+  _ = round_trip(Table.from_wide(patterned(7, 1, 1), 1), [])
+}
 
 // Ending the lanes takes a few bytes more or less, so this repeats the totals to drown them out.
 fn size_written(forecasts: [Forecasts], counts: [Floats]) -> Int {

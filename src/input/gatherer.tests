@@ -105,7 +105,7 @@ test "rows give the plain reader's days, and damaged ones its problem and line" 
   _ = read_both_ways(text, 1 + rng.below(200))
 }
 
-test "so does any one change to a row that would have been skimmed" {
+test "any one change to a row that would have been skimmed gives the plain reader's answer" {
   lines = List.filled_by(16, at => "2026-01-05,{9 + at / 4},s{at / 2 % 2},s{at % 2},1{at}\n")
   var text = lines.join("").into_bytes()
   text[lines[..4].join("").size + each(0..46)] = each(concat([",\"\r\n0159/:s", [0x8a]]))
