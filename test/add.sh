@@ -2,20 +2,7 @@
 # Adds days to archives with the built program, $PROGRAM. However they come, the archive has to be
 # the one that `pack` makes.
 set -e
-
-# The arguments are the exit code to expect, and a command.
-exits() {
-  wanted=$1
-  shift
-  code=0
-  "$PROGRAM" "$@" 2> err || code=$?
-  test "$code" = "$wanted"
-}
-
-same_as_packed() {
-  "$PROGRAM" pack days/* -o packed.pp
-  cmp trips.pp packed.pp
-}
+. "$(dirname "$0")/helpers.sh"
 
 try_network() {
   rm -rf days
@@ -32,24 +19,24 @@ try_network() {
 
   for run in $runs; do wait $run; done
   test "$(cat printed.* | grep -c ',added$')" = $(($1 - 1))
-  same_as_packed
+  same_as_packed days/*
 
   # The first day goes, and with it the order of the stations. Then a key day is corrected.
   echo 2024-01-01,0,a,b,0 | "$PROGRAM" add --replace trips.pp - | grep -q 2024-01-01,removed
   rm days/2024-01-01
-  same_as_packed
+  same_as_packed days/*
   echo 2024-01-16,3,Aardvark,Zoo,2 >> days/2024-01-16
   exits 1 add trips.pp days/*
   grep -q 'already has.*2024-01-16' err
   test "$("$PROGRAM" add trips.pp days/* --replace | grep -v unchanged | tail -n +2)" = 2024-01-16,replaced
-  same_as_packed
+  same_as_packed days/*
 
   # The end is lost, and comes back from the CSV.
   truncate -s -$(($(wc -c < trips.pp) / 3)) trips.pp
   exits 1 add trips.pp days/*
   grep -q 'damaged or cut short' err
   "$PROGRAM" add trips.pp days/* --replace > /dev/null
-  same_as_packed
+  same_as_packed days/*
   rm printed.*
 }
 
@@ -72,7 +59,7 @@ done
 
 test -L elsewhere/link.pp
 test "$(stat -c %a trips.pp)" = 640
-same_as_packed
+same_as_packed days/*
 
 # It can't be an input by any name, or be anything but a file.
 for input in trips.pp elsewhere/link.pp - /dev/stdin; do
@@ -92,6 +79,6 @@ exits 2 add trips.pp days/2024-02-02 > /dev/full
 grep -q "archive was saved" err
 exits 2 add trips.pp days/2024-02-02 > /dev/full
 test "$(cat err)" = 'pairpack: "standard output": the disk is full'
-same_as_packed
+same_as_packed days/*
 
 test -z "$(ls -A . elsewhere | grep '^\.[^:]')"

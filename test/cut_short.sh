@@ -2,19 +2,11 @@
 # Cuts an archive in the middle of a day, and has the built program, $PROGRAM, give back the days
 # before it, on any number of cores and to any kind of output.
 set -e
+. "$(dirname "$0")/helpers.sh"
 
 python3 "$(dirname "$0")/make_trips.py" 24 20 60000 > trips.csv
 "$PROGRAM" pack trips.csv -o trips.pp
 "$PROGRAM" list trips.pp > days.csv
-
-# The arguments are the exit code to expect, and a command.
-exits() {
-  wanted=$1
-  shift
-  code=0
-  "$PROGRAM" "$@" 2> err || code=$?
-  test "$code" = "$wanted"
-}
 
 mkfifo pipe
 echo kept > kept.csv

@@ -2,15 +2,14 @@
 # Renames stations with the built program, $PROGRAM. The archive has to be the one that `pack` makes
 # of the renamed rows.
 set -e
+. "$(dirname "$0")/helpers.sh"
 
 # The arguments are the exit code to expect, and those of `rename`. The archive mustn't be touched.
 leaves_alone() {
   wanted=$1
   shift
   before=$(stat -c '%i %y %z' trips.pp)
-  code=0
-  "$PROGRAM" rename trips.pp "$@" 2> err || code=$?
-  test "$code" = "$wanted"
+  exits "$wanted" rename trips.pp "$@"
   test "$(stat -c '%i %y %z' trips.pp)" = "$before"
 }
 
@@ -22,11 +21,6 @@ rename_rows() {
   mv renamed.csv trips.csv
 }
 
-same_as_packed() {
-  "$PROGRAM" pack trips.csv -o packed.pp
-  cmp trips.pp packed.pp
-}
-
 try_network() {
   python3 "$(dirname "$0")/make_trips.py" "$@" > trips.csv
 
@@ -36,7 +30,7 @@ try_network() {
   "$PROGRAM" pack trips.csv -o trips.pp
   test -z "$("$PROGRAM" rename trips.pp "$station" "Zoo Gate" 2>&1)"
   rename_rows "$station" "Zoo Gate"
-  same_as_packed
+  same_as_packed trips.csv
 
   # Six renames and six adds come at once.
   cut -d, -f3 trips.csv | uniq | LC_ALL=C sort -u | head -n 6 > names
@@ -54,7 +48,7 @@ try_network() {
   for run in $runs; do wait $run; done
   cat later.csv >> trips.csv
   rm later.csv
-  same_as_packed
+  same_as_packed trips.csv
 }
 
 try_network 20 300 15000
@@ -69,7 +63,7 @@ escape=$(printf '\364\217\273\277')
 leaves_alone 2 "New 1" "$(printf '\377')"
 "$PROGRAM" rename trips.pp "New 1" "$escape"
 rename_rows "New 1" "$escape"
-same_as_packed
+same_as_packed trips.csv
 leaves_alone 1 "$(printf '\377')" "New 1"
 grep -q "no such station" err
 
@@ -83,7 +77,7 @@ for name in --out=trips.csv -h / trips.csv "$(printf '%05000d' 0)"; do
   last=$name
 done
 
-same_as_packed
+same_as_packed trips.csv
 test -L link.pp
 test "$(stat -c %a trips.pp)" = 640
 test -z "$(ls -A | grep '^\.')"

@@ -1,14 +1,13 @@
 #!/bin/sh
 # Runs the built program, $PROGRAM, through real pipes.
 set -e
+. "$(dirname "$0")/helpers.sh"
 
 printf '2026-01-05,8,Elm,Oak,12\n2026-01-05,8,Oak,Elm,3\n2026-01-06,17,Oak,Elm,11\n' > trips.csv
 cat trips.csv | "$PROGRAM" pack - -o trips.pp
 "$PROGRAM" unpack trips.pp | cmp - trips.csv
 
-code=0
-"$PROGRAM" unpack trips.csv 2> err || code=$?
-test "$code" = 1
+exits 1 unpack trips.csv
 grep -q "isn't a pairpack archive" err
 
 # An input is never overwritten, however it and the output are named.
@@ -18,20 +17,16 @@ ln kept.csv hard.csv
 : > empty.csv
 for out in kept.csv ./kept.csv soft.csv hard.csv; do
   for inputs in kept.csv soft.csv hard.csv /dev/stdin "empty.csv kept.csv" - "empty.csv -"; do
-    code=0
-    "$PROGRAM" pack $inputs -o $out < kept.csv 2> err || code=$?
+    exits 2 pack $inputs -o $out < kept.csv
     cmp $out trips.csv
-    test "$code" = 2
     grep -q "would overwrite an input" err
   done
 done
 
 # Nor is any other file that isn't an archive.
 for out in kept.csv soft.csv hard.csv /dev/stdout; do
-  code=0
-  "$PROGRAM" pack trips.csv -o $out >> kept.csv 2> err || code=$?
+  exits 2 pack trips.csv -o $out >> kept.csv
   cmp kept.csv trips.csv
-  test "$code" = 2
   grep -q "not an archive" err
 done
 
@@ -49,10 +44,8 @@ cmp printed.pp trips.pp
 
 # `unpack` never writes over an archive, by any name.
 for out in linked.pp link.pp /dev/stdout; do
-  code=0
-  "$PROGRAM" unpack trips.pp -o $out >> linked.pp 2> err || code=$?
+  exits 2 unpack trips.pp -o $out >> linked.pp
   cmp linked.pp trips.pp
-  test "$code" = 2
   grep -q "is an archive" err
 done
 
@@ -86,8 +79,6 @@ done
 
 # Every command says so if its output can't be written.
 for command in "unpack trips.pp" "list trips.pp" "explain trips.pp 2026-01-05" --help "pack --help"; do
-  code=0
-  "$PROGRAM" $command > /dev/full 2> err || code=$?
-  test "$code" = 2
+  exits 2 $command > /dev/full
   test "$(cat err)" = 'pairpack: "standard output": the disk is full'
 done
