@@ -3,6 +3,24 @@
 import server/scenarios { CommandResult, run_command, write_file }
 import ./helpers { failure, with_tool }
 
+test "the example in README.md restores its day" with scenarios {
+  trips = """
+    date,hour,origin,destination,trips
+    2026-01-05,8,Ash,Elm,900
+    2026-01-05,8,Elm,Oak,300
+    2026-01-05,17,Elm,Ash,880
+    2026-01-06,8,Elm,Oak,310
+    2026-01-06,8,Ash,Elm,905
+    """
+
+  with_tool(() => {
+    write_file("trips.csv", "{trips}\n")
+    expect run_command("pack trips.csv -o trips.pp") == CommandResult {}
+    expect run_command("unpack trips.pp --day 2026-01-06")
+      == CommandResult { stdout: "2026-01-06,8,Ash,Elm,905\n2026-01-06,8,Elm,Oak,310\n" }
+  })
+}
+
 test "untidy rows in two files come back tidy, after a series of refusals" with scenarios {
   one = "\u{feff}Date,Hour,From,To,Trips\r\n2026-01-05,17,Elm,Ash,900\r\n"
     + "2026-01-05,08,Oak,Ash,50\r\n\r\n2026-01-05,17,Oak,Elm,300\r\n"
