@@ -9,7 +9,7 @@ import time { Date }
 import ./archive_file { ArchiveFile }
 import ./builder
 import ./changes { AlreadyHas, Feed, PartlyRepaired }
-import ./decoders { Canceled, Crew, ForPrinter, FromLeader, DecodingJob, new_queue }
+import ./decoders { Canceled, Crew, DecodingJob, ForPrinter, FromLeader, new_queue }
 import ./index { Unreadable }
 import ./input/gatherer { BadRow, Gatherer, OpenLine }
 import ./intake
